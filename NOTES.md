@@ -1,0 +1,36 @@
+# Notes
+
+## Open questions
+- **Where does a pot go if it's on no ballot?** It has no wins and no expected wins, so it scores 0, and ranks above the pots that did worse than luck. That follows the spec, by which a pot loses nothing from a ballot that didn't try it. The standings mark it "On no ballot", and it's never on the podium.
+- **How is a tie broken?** It isn't. Pots with exactly the same score share a place.
+- **Can voting be opened again?** No, since people would then vote knowing the standings.
+- **How do we know whose pot is whose?** The organizer names each pot's cooks, by email address. A cook who isn't named, or who signs in with another address, can't be told from any other taster. So the organizer is shown which pots have no cook, and which cooks haven't joined.
+
+## Rules that always hold
+Ballots
+- A ballot has at least two pots, and its favorite is one of them.
+- Nobody's ballot has their own pot, even if they're named as its cook after they've voted.
+- Nobody has two ballots in one cook-off.
+- A ballot has only pots of its own cook-off, and comes from one of its tasters.
+- Nobody can tick a pot or pick a favorite for someone else.
+- Ballots only change while voting is open.
+
+Scores
+- A ballot with N pots gives each an expected 1/N of a win, and gives its favorite one win.
+- Pots are ranked by wins minus expected wins, with no rounding.
+- A pot neither gains nor loses from a ballot that didn't try it.
+- Picking a pot never lowers its score, and passing it over never raises it.
+
+Who may do what
+- Anyone with an account can host a cook-off, and is its organizer. Anyone with an account and its code can join it as a taster. The organizer is a taster too.
+- Only its organizer changes a cook-off or its pots, opens and closes its voting, or removes a taster.
+- Once voting has closed, the result never changes.
+- The site's staff and admins look after accounts, and have no special rights in a cook-off.
+
+Who may see what
+- Someone who hasn't joined sees nothing of a cook-off. With its code, they see its name, its description and who organizes it.
+- Nobody sees wins or standings before voting closes, not even the organizer.
+- Nobody is shown another person's favorite or tasting notes.
+- While voting is open, tasters see how many visitors each pot has had. The organizer also sees who has voted.
+- Until voting closes, only the organizer sees who cooked what. A cook sees which pots are their own.
+- Of the people in a cook-off, only the organizer sees email addresses.
