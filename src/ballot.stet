@@ -1,0 +1,81 @@
+// A taster's card, and the ballot that it becomes when they pick a favorite.
+import calls
+import ../share/limits { max_pots, min_pots }
+
+// A pot's number in its cook-off, as on its sign.
+pub type PotNumber = Int where it >= 1
+
+pub data Ballot { tried: Set<PotNumber>, favorite: PotNumber }
+  where min_pots <= tried.size <= max_pots and tried.has(favorite)
+
+// Ticks are saved as the taster goes, so that everyone can see which pots need visitors. Until
+// there's a favorite, they count for nothing else.
+pub data Card { tried: Set<PotNumber> = Set(), favorite: PotNumber? = none }
+  where tried.size <= max_pots
+    and (favorite is none or (favorite is some(pot) and tried.has(pot) and tried.size >= min_pots))
+
+pub fn Card.ballot(self) -> Ballot? {
+  claim (result is none) == (@favorite is none)
+  claim if result is some(cast) { cast.tried == @tried and cast.favorite == @favorite }
+
+  Ballot { tried: @tried, favorite: try @favorite }
+}
+
+pub fn Card.ticked(self, pot: PotNumber) -> Card {
+  claim every other: PotNumber {
+    result.tried.has(other) == (other == pot or @tried.has(other))
+  }
+
+  claim result.favorite == @favorite
+
+  var tried = copy @tried
+  tried.add(pot)
+  Card { tried, favorite: @favorite }
+}
+
+// This refuses to spoil a ballot, so that a stray tap can't cost someone their vote.
+pub fn Card.unticked(self, pot: PotNumber) -> Card {
+  claim if succeeds {
+    every other: PotNumber {
+      result.tried.has(other) == (other != pot and @tried.has(other))
+    }
+  }
+
+  claim if succeeds { result.favorite == @favorite }
+
+  tried = without(@tried, pot)
+  if @favorite == pot {
+    fail calls.invalid("That's your favorite. Pick another first, or withdraw your ballot.")
+  }
+
+  if @favorite is not none and tried.size < min_pots {
+    fail calls.invalid(
+      "A ballot needs at least two pots. Tick another first, or withdraw your ballot."
+    )
+  }
+
+  Card { tried, favorite: @favorite }
+}
+
+pub fn Card.with_favorite(self, pot: PotNumber) -> Card {
+  claim succeeds == (@tried.size >= 2 and @tried.has(pot))
+  claim if succeeds { result.favorite == pot and result.tried == @tried }
+
+  if not @tried.has(pot) {
+    fail calls.invalid("Your favorite has to be a pot that you've tried.")
+  }
+
+  if @tried.size < min_pots {
+    fail calls.invalid("Try at least two pots before you pick a favorite.")
+  }
+
+  Card { tried: @tried, favorite: pot }
+}
+
+pub fn Card.withdrawn(self) -> Card { Card { tried: @tried } }
+
+fn without(pots: Set<PotNumber>, pot: PotNumber) -> Set<PotNumber> {
+  var rest = copy pots
+  rest.swap_remove(pot)
+  rest
+}
