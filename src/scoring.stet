@@ -1,0 +1,88 @@
+// Compares each pot's wins with what luck alone would have given it.
+import ../share/limits { max_tasters }
+import ./ballot { Ballot, PotNumber }
+
+// Scores are counted in parts of a win. Every number up to `max_pots` divides this, so thirds and
+// sevenths add up exactly, and rounding can't make or break a tie.
+pub const one_win = 5_342_931_457_063_200
+
+// `expected` and `score` are in parts of a win.
+pub data Tally { pot: PotNumber, ballots: Int, wins: Int, expected: Int, score: Int }
+
+pub data Standing { place: Int, tally: Tally }
+
+// What luck alone would give each of the pots on this ballot.
+pub fn luck(ballot: Ballot) -> Int {
+  claim result * ballot.tried.size == one_win
+  claim 0 < result < one_win
+
+  one_win / ballot.tried.size
+}
+
+// The rule as the spec gives it: what one ballot adds to one pot's score.
+spec fn gain(pot: PotNumber, ballot: Ballot) -> Int {
+  actual = if ballot.favorite == pot { one_win } else { 0 }
+  if ballot.tried.has(pot) { actual - one_win / ballot.tried.size } else { 0 }
+}
+
+pub fn tally(pot: PotNumber, ballots: [Ballot]) -> Tally {
+  require ballots.size <= max_tasters
+
+  claim result.pot == pot
+  claim result.ballots == ballots.count(ballot => ballot.tried.has(pot))
+  claim result.wins == ballots.count(ballot => ballot.favorite == pot)
+  claim result.score == ballots.sum(ballot => gain(pot, ballot))
+  claim result.score == result.wins * one_win - result.expected
+  claim never panics
+
+  var tried_by = 0, wins = 0, expected = 0
+  for counted, ballot in ballots {
+    invariant 0 <= expected <= counted * one_win and 0 <= wins <= counted
+
+    if not ballot.tried.has(pot) { continue }
+    tried_by += 1
+    expected += luck(ballot)
+    if ballot.favorite == pot { wins += 1 }
+  }
+
+  Tally { pot, ballots: tried_by, wins, expected, score: wins * one_win - expected }
+}
+
+// Ranks the pots, best first. Those with the same score share a place.
+pub fn standings(pots: [PotNumber], ballots: [Ballot]) -> List<Standing> {
+  require ballots.size <= max_tasters
+
+  claim is_permutation(result.map(it => it.tally), pots.map(pot => tally(pot, ballots)))
+  claim every i in 1..result.size { result[i - 1].tally.score >= result[i].tally.score }
+  claim every standing in result {
+    standing.place == 1 + result.count(other => other.tally.score > standing.tally.score)
+  }
+
+  tallies = pots.map(pot => tally(pot, ballots)).sorted_by(it => -i128(it.score))
+  tallies.map(own => {
+    Standing { place: 1 + tallies.count(other => other.score > own.score), tally: own }
+  })
+}
+
+// A pot neither gains nor loses from a ballot that didn't try it.
+pub proof fn untried_pot_is_untouched(pot: PotNumber, ballots: [Ballot], at: Size) {
+  require at < ballots.size <= max_tasters and not ballots[at].tried.has(pot)
+
+  claim tally(pot, ballots) == tally(pot, ballots.without(at))
+}
+
+// Nobody hurts a pot by picking it, or helps one by passing it over.
+pub proof fn vote_never_backfires(pot: PotNumber, ballots: [Ballot], at: Size) {
+  require at < ballots.size <= max_tasters and ballots[at].tried.has(pot)
+
+  spec change = tally(pot, ballots).score - tally(pot, ballots.without(at)).score
+  claim if ballots[at].favorite == pot { change > 0 } else { change < 0 }
+  claim -one_win < change < one_win
+}
+
+// Rounds parts of a win to hundredths, with halves going away from zero.
+pub fn hundredths(parts: Int) -> Int {
+  step = one_win / 100
+  rounded = (parts.abs() + step / 2) / step
+  if parts < 0 { -rounded } else { rounded }
+}
