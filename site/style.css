@@ -19,6 +19,17 @@ h1, h2, h3, p { overflow-wrap: anywhere }
   list-style: none;
 }
 
+/* A centered announcement. */
+.hero {
+  display: grid;
+  justify-items: center;
+  gap: 0.6rem;
+  padding: 2rem 1rem;
+  border-radius: var(--radius);
+  background: var(--selected);
+  text-align: center;
+}
+
 /* A large icon on a disc. */
 .emblem {
   display: grid;

@@ -1,9 +1,36 @@
 // Who may see and do what. Queries and mutations get their rows from these functions, and don't
 // test the user themselves.
+import calls
+import email { Email }
 import server/backend { User }
 import ./state { CookOff, State }
 
-// The user's cook-offs and their ids, newest first.
-pub fn cook_offs_of(db: State, user: User) -> List<(Text, CookOff)> {
-  db.cook_offs.all_with_key(it => it.organizer, user.id).reversed().to_list()
+// A user and a cook-off that they're in. Only this module can make one.
+pub check Viewer {
+  pub readonly user_id: Text,
+  pub readonly email: Email,
+  pub readonly cook_off_id: Text,
+  pub readonly cook_off: CookOff,
+}
+
+// A stranger can't tell whether the cook-off exists.
+pub fn taster(db: State, user: User, id: Str) -> Viewer {
+  (some(cook_off), some(member)) = (db.cook_offs.get(id), db.tasters.get((id, user.id)))
+    else fail calls.not_found("You aren't in this cook-off. Ask its organizer for the code.")
+
+  Viewer { user_id: user.id, email: member.email, cook_off_id: id, cook_off }
+}
+
+pub fn Viewer.is_organizer(self) -> Bool { @cook_off.organizer_id == @user_id }
+
+// The cook-offs that the user is in, newest first.
+pub fn cook_offs_of(db: State, user: User) -> List<Viewer> {
+  keys = db.tasters.all_with_key(it => it.user, user.id).reversed().keys()
+  keys.map(key => taster(db, user, key.0))
+}
+
+// Whoever has a cook-off's code is invited to it. This returns its id too.
+pub fn invitation(db: State, code: Str) -> (Text, CookOff) {
+  db.cook_offs.find(it => it.code, code)
+    else fail calls.not_found("No cook-off has that code. Check it with the organizer.")
 }

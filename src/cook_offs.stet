@@ -1,21 +1,84 @@
-// Hosting a cook-off, and finding one's own.
-import server/backend { Tx, User }
-import ./access
-import ./state { Blurb, CookOff, State, Title }
+// Hosting a cook-off, joining one, and finding one's own.
+import calls
+import email { Email }
+import server/backend { After, Tx, User }
+import ../share/limits { max_tasters }
+import ./access { Viewer }
+import ./account
+import ./join_code
+import ./state { Blurb, CookOff, State, Taster, Title }
 
 pub data Details { title: Title, description: Blurb }
 
-pub data Overview { key id: Text, details: Details }
-
-export query mine(user: User, db: State) -> List<Overview> {
-  access.cook_offs_of(db, user).map(((id, cook_off)) => {
-    Overview { id, details: Details { title: cook_off.title, description: cook_off.description } }
-  })
+pub fn Details.new(cook_off: CookOff) -> Details {
+  Details { title: cook_off.title, description: cook_off.description }
 }
 
-export mutation host(user: User, edit db: State, edit tx: Tx, details: Details) -> Text {
-  Details { title, description } = details
-  id = tx.new_id()
-  db.cook_offs.insert(id, CookOff { organizer_id: user.id, title, description })
+pub data Overview {
+  key id: Text,
+  details: Details,
+  code: Text,
+  organizer: Text,
+  is_organizer: Bool,
+  taster_count: Int,
+}
+
+fn Overview.new(db: State, viewer: Viewer) -> Overview {
+  Overview {
+    id: viewer.cook_off_id,
+    details: Details(viewer.cook_off),
+    code: viewer.cook_off.code,
+    organizer: account.name_of(db, viewer.cook_off.organizer_id),
+    is_organizer: viewer.is_organizer(),
+    taster_count: db.tasters.count_under(viewer.cook_off_id),
+  }
+}
+
+export query mine(user: User, db: State) -> List<Overview> {
+  access.cook_offs_of(db, user).map(viewer => Overview(db, viewer))
+}
+
+export query overview(user: User, db: State, id: Text) -> Overview {
+  Overview(db, access.taster(db, user, id))
+}
+
+// A transaction can't draw random numbers, so the code is made first.
+export mutation host(_user: User, details: Details) -> After<NewCookOff, Text> {
+  After(NewCookOff { details, code: join_code.random() })
+}
+
+data NewCookOff { details: Details, code: Text }
+
+NewCookOff is backend.Change {
+  fn save(self, user: User, edit db: State, edit tx: Tx) -> Text {
+    Details { title, description } = @details
+    id = tx.new_id()
+    db.cook_offs.insert(id, CookOff { organizer_id: user.id, code: @code, title, description })
+    add_taster(edit db, tx, id)
+    id
+  }
+}
+
+pub data Invitation { details: Details, organizer: Text }
+
+export query invitation(_user: User, db: State, code: Text) -> Invitation {
+  (_, cook_off) = access.invitation(db, join_code.tidy(code))
+  Invitation { details: Details(cook_off), organizer: account.name_of(db, cook_off.organizer_id) }
+}
+
+// Returns the cook-off's id. Joining again changes nothing.
+export mutation join(user: User, edit db: State, edit tx: Tx, code: Text) -> Text {
+  (id, _) = access.invitation(db, join_code.tidy(code))
+  if not db.tasters.has((id, user.id)) { add_taster(edit db, tx, id) }
   id
+}
+
+fn add_taster(edit db: State, tx: Tx, id: Str) {
+  if db.tasters.count_under(id) >= max_tasters { fail calls.invalid("This cook-off is full.") }
+
+  // Cooks are known by their addresses, so someone without one could vote for their own pot.
+  address = Email.read(tx.members.get(tx.user_id)?.name else "")
+    else fail calls.invalid("Your account's email address can't be used in a cook-off.")
+
+  db.tasters.insert((id, tx.user_id), Taster { email: address })
 }

@@ -1,6 +1,7 @@
 import test_tabs { css, open_tab }
 import server/scenarios
-import ./account { join_by_form }
+import ./account { join_by_form, joined }
+import ./cast { Event, gathered }
 import ./main { play }
 
 with scenarios
@@ -19,5 +20,45 @@ test "a newcomer hosts two cook-offs, and finds the newest first" with test_tabs
 
     tab.visit("/")
     expect tab.texts(css(".cook-offs h2")) == ["Pie Day", "Chili Friday"]
+  })
+}
+
+test "a visitor follows the organizer's link, signs up and joins" with test_tabs {
+  play(() => {
+    Event { id, code, ann, .. } = gathered()
+    organizer = ann.open_tab("/cook-offs/{id}")
+    organizer.click("Copy invitation link")
+    expect organizer.copied() is some(link)
+      and link.starts_with("http")
+      and link.ends_with("/join/{code}")
+
+    tab = open_tab("/join/{code}", browser: "phone")
+    join_by_form(tab, "Di")
+    expect tab.is_visible("Ann has invited you to") and tab.is_visible("Chili Friday")
+    tab.click("Join as a taster")
+    expect tab.address() == "/cook-offs/{id}" and tab.has_text(css("main"), "4 tasters")
+  })
+}
+
+test "a wrong code is explained, and a right one works however it's typed" with test_tabs {
+  play(() => {
+    Event { id, code, bo, .. } = gathered()
+    tab = bo.open_tab("/")
+    tab.type("Cook-off code", "AAAA-AAAA")
+    tab.click("Join")
+    expect tab.is_visible("No cook-off has that code. Check it with the organizer.")
+    tab.type("Cook-off code", code.lower_ascii().replace("-", " "))
+    tab.click("Join")
+
+    // Bo had joined already, and isn't counted twice.
+    expect tab.address() == "/cook-offs/{id}" and tab.has_text(css("main"), "3 tasters")
+  })
+}
+
+test "a cook-off is hidden from anyone who hasn't joined" {
+  play(() => {
+    (event, stranger) = (gathered(), joined("Mal"))
+    expect stranger.send(Server.cook_offs.mine()).is_empty()
+    expect stranger.send(Server.cook_offs.overview(event.id)) fails e and e.kind is :not_found
   })
 }

@@ -1,5 +1,6 @@
 // What the server saves, and the rules that it follows. Rows are held in memory, and each change is
 // synced to a log on disk before the reply is sent.
+import email { Email }
 import server/members
 import server/saved_state
 import server/store
@@ -14,18 +15,31 @@ pub type Title = Text
 
 pub type Blurb = Text where it.char_count() <= 200, "Keep that to 200 characters."
 
-pub data CookOff { organizer_id: Text, title: Title, description: Blurb }
+pub data CookOff { organizer_id: Text, code: Text, title: Title, description: Blurb }
 
-pub data CookOffIndexes { organizer: store.Index<Text> }
+pub data CookOffIndexes { code: store.Index<Text> }
 
 pub CookOffIndexes is store.Indexes<Text, CookOff> {
-  fn add_keys(edit self, _id: Text, cook_off: CookOff) { @organizer.add(cook_off.organizer_id) }
+  fn add_keys(edit self, _id: Text, cook_off: CookOff) { @code.add_unique(cook_off.code) }
+}
+
+// A cook-off's id, and then a user's.
+pub type TasterKey = (Text, Text)
+
+// `email` is the address that they sign in with, which they've shown is theirs.
+pub data Taster { email: Email }
+
+pub data TasterIndexes { user: store.Index<Text> }
+
+pub TasterIndexes is store.Indexes<TasterKey, Taster> {
+  fn add_keys(edit self, key: TasterKey, _taster: Taster) { @user.add(key.1) }
 }
 
 pub type State {
   // By user id. Show these to others, and not email addresses.
   pub names: store.Table<Text, UserName> = store.Table(),
   pub cook_offs: store.Table<Text, CookOff, store.InMemory, CookOffIndexes> = store.Table(),
+  pub tasters: store.Table<TasterKey, Taster, store.InMemory, TasterIndexes> = store.Table(),
 }
 
 pub State is store.Tables
@@ -50,7 +64,7 @@ pub State is saved_state.Stored {
 
   // This runs after every change. If a rule is broken, nothing is saved.
   fn rules(before: State, after: State, edit tx: saved_state.Tx) {
-    State { names, cook_offs } = after
+    State { names, cook_offs, tasters } = after
 
     only_own_name = names.all_changes(before.names, (member_id, _, _) => member_id == tx.user_id)
     tx.guard_rule(
@@ -66,5 +80,9 @@ pub State is saved_state.Stored {
       )
     kept_by_organizer = tx.keeps_rule("only its organizer changes a cook-off", by_organizer)
     proved require kept_by_organizer
+
+    by_themselves = tasters.all_changes(before.tasters, (key, _, _) => key.1 == tx.user_id)
+    kept_by_themselves = tx.keeps_rule("tasters join by themselves", by_themselves)
+    proved require kept_by_themselves
   }
 }

@@ -1,7 +1,9 @@
 // These tests break each rule on purpose. The mutations never do, so nothing else would notice if
 // a rule were weakened or removed.
 
-fn chili(organizer_id: Str) -> CookOff { CookOff { organizer_id, title: "Chili", description: "" } }
+fn chili(organizer_id: Str) -> CookOff {
+  CookOff { organizer_id, code: "CODE", title: "Chili", description: "" }
+}
 
 // Returns whether the rules let `user_id` make this edit to Ann's cook-off.
 fn is_allowed(user_id: Str, role: Int = 0, make_edit: fn(edit State)) -> Bool {
@@ -24,4 +26,14 @@ test "only its organizer changes a cook-off" {
   expect not is_allowed("bo", db => db.cook_offs.remove("chili"))
   expect not is_allowed("bo", db => db.cook_offs.put("chili", chili("bo")))
   expect not is_allowed("bo", db => db.cook_offs.put("other", chili("ann")))
+}
+
+fn address_of(name: Str) -> Email {
+  Email.read("{name}@example.com") else panic("that's an address")
+}
+
+test "tasters join by themselves" {
+  di = Taster { email: address_of("di") }
+  expect is_allowed("di", db => db.tasters.put(("chili", "di"), di))
+  expect not is_allowed("ann", db => db.tasters.put(("chili", "di"), di))
 }

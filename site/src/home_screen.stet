@@ -1,7 +1,9 @@
 // The first screen has the user's cook-offs, and the ways to get another.
 import icons { Icon }
+import router
 import widgets/dialog
 import ../../src/cook_offs { Overview }
+import ./cook_off_layout { Byline }
 import ./layout { Field, Shell }
 
 view Home() at "/" in Shell {
@@ -12,6 +14,7 @@ view Home() at "/" in Shell {
     <h1>"Your cook-offs"</h1>
     <button on.click={@is_hosting = true}><Icon name={icons.plus}/>"Host a cook-off"</button>
   </header>
+  <JoinForm/>
   if @mine.is_empty() {
     <p class="empty">"No cook-offs yet. Join one with its code, or host your own."</p>
   }
@@ -21,10 +24,38 @@ view Home() at "/" in Shell {
   if @is_hosting { <HostDialog on.close={@is_hosting = false}/> }
 }
 
+view JoinForm() {
+  <form
+    class="card join"
+    on.submit={
+      id = await Server.cook_offs.join(form)
+      form.reset()
+      router.push("/cook-offs/{id}")
+    }
+  >
+    <h2>"Here to taste?"</h2>
+    <div class="row">
+      <div>
+        <input
+          name="code"
+          aria-label="Cook-off code"
+          placeholder="Cook-off code"
+          autocomplete="off"
+          autocapitalize="characters"
+          required
+        />
+      </div>
+      <button class="primary">"Join"</button>
+    </div>
+  </form>
+}
+
 view CookOffTile(cook_off: Overview) {
-  <li class="card stack">
-    <h2>{cook_off.details.title}</h2>
-    <p class="muted">{cook_off.details.description}</p>
+  <li>
+    <a class="card stack" href="/cook-offs/{cook_off.id}">
+      <h2>{cook_off.details.title}</h2>
+      <Byline cook_off={cook_off}/>
+    </a>
   </li>
 }
 
@@ -32,8 +63,8 @@ view HostDialog(on.close) {
   <dialog.Dialog aria-label="Host a cook-off" on.close={on.close()}>
     <form
       on.submit={
-        _ = await Server.cook_offs.host(form)
-        on.close()
+        id = await Server.cook_offs.host(form)
+        router.push("/cook-offs/{id}")
       }
     >
       <h2>"Host a cook-off"</h2>

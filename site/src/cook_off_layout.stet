@@ -1,0 +1,48 @@
+// The heading that a cook-off's screens share.
+import browser
+import icons { Icon }
+import widgets/toasts
+import ../../src/cook_offs { Overview }
+import ./layout { Shell }
+
+pub view CookOffLayout(id: Text, children: view()) at "/cook-offs/{id}" in Shell {
+  live cook_off = await Server.cook_offs.overview(id)
+
+  <title>{@cook_off.details.title}</title>
+  <header>
+    <hgroup>
+      <h1>{@cook_off.details.title}</h1>
+      <Byline cook_off={@cook_off}/>
+    </hgroup>
+    <InviteButton code={@cook_off.code}/>
+  </header>
+  children()
+}
+
+pub view Byline(cook_off: Overview) {
+  <p class="muted">
+    if not cook_off.details.description.is_blank() { "{cook_off.details.description} · " }
+    "Hosted by {cook_off.organizer} · {cook_off.taster_count.with_noun("taster", "tasters")}"
+  </p>
+}
+
+pub fn invitation_link(code: Str) -> Text { "{browser.window.location.origin}/join/{code}" }
+
+view InviteButton(code: Text) {
+  <button
+    aria-label="Copy invitation link"
+    title="Copy invitation link"
+    on.click={
+      link = invitation_link(code)
+      if await Clipboard.write(link) {
+        toasts.show("Link copied. Anyone who has it can join.", kind: :success)
+      } else {
+        toasts.show("Send people this link: {link}", duration: 0s)
+      }
+    }
+  >
+    <Icon name={icons.link}/>
+    "Invite"
+    <code>{code}</code>
+  </button>
+}

@@ -1,0 +1,4 @@
+.join { max-width: none; background: var(--selected); border-color: transparent }
+.join .row { flex-wrap: nowrap; align-items: start }
+a.card { height: 100%; color: inherit; text-decoration: none; --gap: 0.5rem }
+a.card:hover { border-color: var(--primary) }
