@@ -3,7 +3,7 @@
 import calls
 import email { Email }
 import server/backend { User }
-import ./state { CookOff, State }
+import ./state { CookOff, Pot, State, Taster }
 
 // A user and a cook-off that they're in. Only this module can make one.
 pub check Viewer {
@@ -23,6 +23,15 @@ pub fn taster(db: State, user: User, id: Str) -> Viewer {
 
 pub fn Viewer.is_organizer(self) -> Bool { @cook_off.organizer_id == @user_id }
 
+// A viewer who organizes their cook-off.
+pub check Organizer { pub readonly viewer: Viewer }
+
+pub fn organizer(db: State, user: User, id: Str) -> Organizer {
+  viewer = taster(db, user, id)
+  if not viewer.is_organizer() { fail calls.forbidden("Only the organizer can do that.") }
+  Organizer { viewer }
+}
+
 // The cook-offs that the user is in, newest first.
 pub fn cook_offs_of(db: State, user: User) -> List<Viewer> {
   keys = db.tasters.all_with_key(it => it.user, user.id).reversed().keys()
@@ -33,4 +42,14 @@ pub fn cook_offs_of(db: State, user: User) -> List<Viewer> {
 pub fn invitation(db: State, code: Str) -> (Text, CookOff) {
   db.cook_offs.find(it => it.code, code)
     else fail calls.not_found("No cook-off has that code. Check it with the organizer.")
+}
+
+// The tasters and their ids.
+pub fn roster(db: State, host: Organizer) -> List<(Text, Taster)> {
+  db.tasters.all().under(host.viewer.cook_off_id).map(row => (row.key().1, row.value()))
+}
+
+// The pots and their numbers, with who cooked them.
+pub fn pots_with_cooks(db: State, host: Organizer) -> List<(Int, Pot)> {
+  db.pots.all().under(host.viewer.cook_off_id).map(row => (row.key().1, row.value()))
 }

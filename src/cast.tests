@@ -1,7 +1,9 @@
 // The people and the cook-off that most scenes start from.
 import server/scenarios { TestClient }
+import ../share/dishes { Dish }
 import ./account { joined }
 import ./cook_offs { Details }
+import ./pots { Entry }
 
 // Ann organizes it, and Bo and Cy have joined.
 pub data Event { id: Text, code: Text, ann: TestClient, bo: TestClient, cy: TestClient }
@@ -18,4 +20,19 @@ pub fn guest(name: Str, code: Str) -> TestClient {
   client = joined(name)
   _ = client.send(Server.cook_offs.join(code))
   client
+}
+
+// The pots are 1 Texas Red, by Bo, 2 Verde, by Cy, 3 Three Bean, by Di, who has no account yet,
+// and 4 White, which has no cook.
+pub fn with_pots() -> Event {
+  event = gathered()
+  event.add_pot("Texas Red", ["bo@example.com"])
+  event.add_pot("Verde", ["cy@example.com"])
+  event.add_pot("Three Bean", ["DI@example.com"])
+  event.add_pot("White", [])
+  event
+}
+
+pub fn Event.add_pot(self, name: Str, cooks: List<Text>) {
+  @ann.send(Server.pots.add(@id, Entry { dish: Dish { name }, cooks }))
 }

@@ -5,8 +5,10 @@ import ./account
 import ./account_mail
 import ./cook_offs
 import ./people
+import ./pots
 import ./reset
 import ./state { database }
+import ./tasters
 
 // To keep one user from filling the server, add `calls_per_tenant` (`stet doc OVERLOAD`).
 pub fn config() -> http.Config {
@@ -20,7 +22,9 @@ pub fn add(edit router: backend.Router) {
   account.add_routes(edit router)
   cook_offs.add_routes(edit router)
   people.add_routes(edit router)
+  pots.add_routes(edit router)
   reset.add_routes(edit router)
+  tasters.add_routes(edit router)
   backend.add_sign_out(edit router, database)
   router.background(() => account_mail.send_codes(database))
   router.background(() => account_mail.send_links(database))

@@ -4,6 +4,8 @@ import email { Email }
 import server/members
 import server/saved_state
 import server/store
+import ../share/dishes { Dish }
+import ./ballot { PotNumber }
 import ./roles { Role }
 
 // A form shows the message that follows each `where`.
@@ -15,7 +17,14 @@ pub type Title = Text
 
 pub type Blurb = Text where it.char_count() <= 200, "Keep that to 200 characters."
 
-pub data CookOff { organizer_id: Text, code: Text, title: Title, description: Blurb }
+// A pot's number is never used again, since it may be on a sign or on a screen that's out of date.
+pub data CookOff {
+  organizer_id: Text,
+  code: Text,
+  title: Title,
+  description: Blurb,
+  next_pot: PotNumber = 1,
+}
 
 pub data CookOffIndexes { code: store.Index<Text> }
 
@@ -35,11 +44,18 @@ pub TasterIndexes is store.Indexes<TasterKey, Taster> {
   fn add_keys(edit self, key: TasterKey, _taster: Taster) { @user.add(key.1) }
 }
 
+// A cook-off's id, and then a pot's number.
+pub type PotKey = (Text, Int)
+
+// Cooks go by their addresses, so that they can be named before they have accounts.
+pub data Pot { dish: Dish, cooks: List<Email> }
+
 pub type State {
   // By user id. Show these to others, and not email addresses.
   pub names: store.Table<Text, UserName> = store.Table(),
   pub cook_offs: store.Table<Text, CookOff, store.InMemory, CookOffIndexes> = store.Table(),
   pub tasters: store.Table<TasterKey, Taster, store.InMemory, TasterIndexes> = store.Table(),
+  pub pots: store.Table<PotKey, Pot> = store.Table(),
 }
 
 pub State is store.Tables
@@ -64,7 +80,7 @@ pub State is saved_state.Stored {
 
   // This runs after every change. If a rule is broken, nothing is saved.
   fn rules(before: State, after: State, edit tx: saved_state.Tx) {
-    State { names, cook_offs, tasters } = after
+    State { names, cook_offs, tasters, pots } = after
 
     only_own_name = names.all_changes(before.names, (member_id, _, _) => member_id == tx.user_id)
     tx.guard_rule(
@@ -84,5 +100,12 @@ pub State is saved_state.Stored {
     by_themselves = tasters.all_changes(before.tasters, (key, _, _) => key.1 == tx.user_id)
     kept_by_themselves = tx.keeps_rule("tasters join by themselves", by_themselves)
     proved require kept_by_themselves
+
+    pots_by_organizer = pots.all_changes(before.pots, (key, _, _) => {
+      before.cook_offs.get(key.0)?.organizer_id == tx.user_id
+    })
+
+    kept_pots = tx.keeps_rule("only the organizer changes the pots", pots_by_organizer)
+    proved require kept_pots
   }
 }

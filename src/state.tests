@@ -37,3 +37,9 @@ test "tasters join by themselves" {
   expect is_allowed("di", db => db.tasters.put(("chili", "di"), di))
   expect not is_allowed("ann", db => db.tasters.put(("chili", "di"), di))
 }
+
+test "only the organizer changes the pots" {
+  pot = Pot { dish: Dish { name: "Verde" }, cooks: [] }
+  expect is_allowed("ann", db => db.pots.put(("chili", 1), pot))
+  expect not is_allowed("bo", db => db.pots.put(("chili", 1), pot))
+}

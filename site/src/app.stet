@@ -8,6 +8,7 @@ import ./cook_off_screen
 import ./home_screen
 import ./join_screen
 import ./people_screen
+import ./pots_screen
 import ./reset_screens
 import ./welcome { Welcome }
 

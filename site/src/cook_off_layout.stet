@@ -1,6 +1,7 @@
 // The heading that a cook-off's screens share.
 import browser
 import icons { Icon }
+import router
 import widgets/toasts
 import ../../src/cook_offs { Overview }
 import ./layout { Shell }
@@ -16,7 +17,21 @@ pub view CookOffLayout(id: Text, children: view()) at "/cook-offs/{id}" in Shell
     </hgroup>
     <InviteButton code={@cook_off.code}/>
   </header>
+  if @cook_off.is_organizer { <OrganizerNav cook_off={@cook_off}/> }
   children()
+}
+
+view OrganizerNav(cook_off: Overview) {
+  live section = Text(router.segments().get(2) else "")
+
+  <nav class="sections" aria-label="Cook-off">
+    <a href="/cook-offs/{cook_off.id}" aria-current={if @section == "" { "page" }}>
+      "Ballot"
+    </a>
+    <a href="/cook-offs/{cook_off.id}/pots" aria-current={if @section == "pots" { "page" }}>
+      "Pots"
+    </a>
+  </nav>
 }
 
 pub view Byline(cook_off: Overview) {

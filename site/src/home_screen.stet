@@ -64,7 +64,7 @@ view HostDialog(on.close) {
     <form
       on.submit={
         id = await Server.cook_offs.host(form)
-        router.push("/cook-offs/{id}")
+        router.push("/cook-offs/{id}/pots")
       }
     >
       <h2>"Host a cook-off"</h2>

@@ -1,0 +1,21 @@
+// How a pot is shown on every screen.
+import icons { Icon }
+import ../../share/dishes { Dish }
+
+pub view PotTitle(number: Int, name: Str) {
+  <span class="pot-title"><span class="pot-number">"{number}"</span>" " <span>{name}</span></span>
+}
+
+pub view DishLabels(dish: Dish) {
+  <span class="labels">
+    <span class="heat">
+      for _ in 0..dish.heat.flames { <Icon name={icons.flame}/> }
+      <span>{dish.heat.label}</span>
+    </span>
+    for diet in dish.diets {
+      <span class="badge" class.warning={diet.is_warning} class.success={not diet.is_warning}>
+        {diet.label}
+      </span>
+    }
+  </span>
+}

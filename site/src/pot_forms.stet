@@ -1,0 +1,105 @@
+// The forms that add a pot and edit one.
+import editing { Draft }
+import text_search
+import widgets/combobox { MultiSelect, Option }
+import widgets/dialog
+import ../../share/dishes { Diet, Dish, Heat }
+import ../../src/pots { Entry, ListedPot }
+import ../../src/tasters { ListedTaster }
+import ./layout { Field }
+
+pub view NewPotDialog(id: Text, roster: [ListedTaster], on.close) {
+  var draft = Draft<Entry>.blank()
+
+  <dialog.AlertDialog aria-label="New pot" on.close={on.close()}>
+    <form
+      edits={edit @draft}
+      key={id}
+      on.submit={
+        await Server.pots.add(id, form)
+        on.close()
+      }
+    >
+      <h2>"New pot"</h2>
+      <DishFields dish={edit @draft.dish}/>
+      <CooksField entry={edit @draft} roster={roster}/>
+      <Buttons on.close={on.close()}/>
+    </form>
+  </dialog.AlertDialog>
+}
+
+pub view EditPotDialog(id: Text, pot: ListedPot, roster: [ListedTaster], on.close) {
+  var draft = Draft.of(pot.entry)
+
+  <dialog.AlertDialog aria-label="Pot {pot.number}" on.close={on.close()}>
+    <form
+      edits={edit @draft}
+      key={pot.number}
+      on.submit={
+        await Server.pots.change(id, pot.number, form)
+        on.close()
+      }
+    >
+      <h2>"Pot {pot.number}"</h2>
+      <DishFields dish={edit @draft.dish}/>
+      <CooksField entry={edit @draft} roster={roster}/>
+      <Buttons on.close={on.close()}/>
+    </form>
+  </dialog.AlertDialog>
+}
+
+view DishFields(edit dish: Draft<Dish>) {
+  <Field label="Name" value={edit @dish.name} required autofocus/>
+  <Field label="What's in it" value={edit @dish.ingredients}/>
+  <label>
+    "Heat"
+    <select value={edit @dish.heat}>
+      for heat in Heat.all { <option value={heat.name}>{heat.label}</option> }
+    </select>
+  </label>
+  <fieldset>
+    <legend>"Labels"</legend>
+    <div class="row">
+      for diet in Diet.all {
+        <label>
+          <input type="checkbox" value={diet.name} checked={edit @dish.diets}/>{diet.label}
+        </label>
+      }
+    </div>
+  </fieldset>
+}
+
+view CooksField(edit entry: Draft<Entry>, roster: [ListedTaster]) {
+  var search = ""
+  live options = roster
+    .filter(it => text_search.contains("{it.name} {it.email}", @search))
+    .map(it => Option { value: it.email, label: it.name })
+  live chosen = (@entry.cooks.value() else []).map(cook => {
+    Option { value: cook, label: roster.first_where(it => it.email == cook)?.name else cook }
+  })
+
+  <div class="stack" style.gap="0.35rem">
+    <label for="cooks">"Cooks"</label>
+    <MultiSelect
+      id="cooks"
+      allows_custom={true}
+      chosen={@chosen}
+      options={@options}
+      no_options=""
+      on.search={@search = value}
+      on.change={@entry.cooks.set(value.map(cook => cook.value))}
+    >
+      view row(option) { "{option.label} ({option.value})" }
+    </MultiSelect>
+    <small class="muted">
+      "Pick a taster, or type the email address of someone who hasn't joined yet."
+    </small>
+  </div>
+}
+
+view Buttons(on.close) {
+  <footer>
+    <button type="button" on.click={on.close()}>"Cancel"</button>
+    <button class="primary">"Save pot"</button>
+  </footer>
+}

@@ -1,0 +1,73 @@
+// The organizer lists the pots, and says who cooked each.
+import calls { Edit, Seen }
+import email { Email }
+import fields
+import server/backend { User }
+import ../share/dishes { Dish }
+import ../share/limits { max_cooks, max_pots }
+import ./access
+import ./ballot { PotNumber }
+import ./state { CookOff, Pot, State }
+
+// A pot as its form has it. `cooks` are email addresses.
+pub data Entry { dish: Dish, cooks: List<Text> = [] }
+
+pub data ListedPot { key number: Int, entry: Entry }
+
+pub ListedPot is fields.Fields
+
+fn Entry.new(pot: Pot) -> Entry {
+  Entry { dish: pot.dish, cooks: pot.cooks.map(cook => "{cook}") }
+}
+
+fn Entry.to_pot(self) -> Pot {
+  if @cooks.size > max_cooks {
+    fail calls.invalid("A pot can have up to {max_cooks} cooks.")
+  }
+
+  var cooks = List<Email>()
+  for typed in @cooks {
+    cook = Email.read(typed.trim())
+      else fail calls.invalid("Pick “{typed}” from the list, or enter their email address.")
+    if not cooks.has(cook) { cooks.push(cook) }
+  }
+
+  Pot { dish: @dish, cooks }
+}
+
+export query list(user: User, db: State, id: Text) -> List<ListedPot> {
+  pots = access.pots_with_cooks(db, access.organizer(db, user, id))
+  pots.map(((number, pot)) => ListedPot { number, entry: Entry(pot) })
+}
+
+export mutation add(user: User, edit db: State, id: Text, entry: Entry) {
+  cook_off = access.organizer(db, user, id).viewer.cook_off
+  if db.pots.count_under(id) >= max_pots {
+    fail calls.invalid("A cook-off can have up to {max_pots} pots.")
+  }
+
+  db.pots.insert((id, cook_off.next_pot), entry.to_pot())
+  db.cook_offs.put(id, CookOff { ..cook_off, next_pot: cook_off.next_pot + 1 })
+}
+
+export mutation change(
+  user: User,
+  edit db: State,
+  id: Text,
+  number: PotNumber,
+  entry: Edit<Entry>,
+) -> Entry {
+  _ = access.organizer(db, user, id)
+  saved = db.pots.get((id, number)) else fail calls.not_found("That pot has been removed.")
+  pot = entry.over(Entry(saved)).to_pot()
+  db.pots.put((id, number), pot)
+  Entry(pot)
+}
+
+export mutation remove(user: User, edit db: State, id: Text, seen: Seen<ListedPot>) {
+  _ = access.organizer(db, user, id)
+  number = seen.value.number
+  saved = db.pots.get((id, number)) else return
+  seen.check_unchanged(ListedPot { number, entry: Entry(saved) })
+  db.pots.remove((id, number))
+}
