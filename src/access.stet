@@ -32,6 +32,16 @@ pub fn organizer(db: State, user: User, id: Str) -> Organizer {
   Organizer { viewer }
 }
 
+// The organizer of a cook-off that can still be changed.
+pub fn editor(db: State, user: User, id: Str) -> Organizer {
+  host = organizer(db, user, id)
+  if host.viewer.cook_off.phase is :closed {
+    fail calls.invalid("Voting has closed, so this cook-off can't be changed.")
+  }
+
+  host
+}
+
 // The cook-offs that the user is in, newest first.
 pub fn cook_offs_of(db: State, user: User) -> List<Viewer> {
   keys = db.tasters.all_with_key(it => it.user, user.id).reversed().keys()

@@ -1,9 +1,13 @@
+import calls { Edit }
 import server/access_test { Customer }
-import server/scenarios { anonymous }
+import server/scenarios { TestClient, anonymous }
 import server/two_worlds
+import ../share/dishes { Dish }
 import ./account { joined, signed_in }
+import ./cook_offs { Details }
 import ./main { play }
 import ./people { invited }
+import ./pots { Entry }
 
 // This fails if a user can see or change what's another's, or use what's only for staff. It finds
 // each export by itself.
@@ -45,6 +49,7 @@ fn set_up_users(name: Str) -> Customer {
   expect signed_out.post("/_calls/sign_out", "").status() == 204
   ((clerk, _), (leaver, leaver_id)) =
     (invited("clerk-{name}", :staff), invited("left-{name}", :staff))
+  host_cook_off(user, name)
   Customer {
     people: [user],
     staff: [copy admin, copy clerk],  // They may see every user's data.
@@ -52,4 +57,11 @@ fn set_up_users(name: Str) -> Customer {
     refused: [(signed_out, "/_calls/account/my_name"), (clerk, only_for_admins)],
     leavers: [(leaver, admin.new_call(Server.people.set_disabled(leaver_id, true)))],
   }
+}
+
+fn host_cook_off(host: TestClient, name: Str) {
+  id = host.send(Server.cook_offs.host(Details { title: "{name} chili", description: name }))
+  entry = Entry { dish: Dish { name: "{name} pot", diets: [:vegan, :has_nuts] } }
+  for _ in 0..3 { host.send(Server.pots.add(id, entry)) }
+  _ = host.send(Server.pots.change(id, 1, Edit.of(entry, entry)))
 }

@@ -6,7 +6,7 @@ import ../share/limits { max_tasters }
 import ./access { Viewer }
 import ./account
 import ./join_code
-import ./state { Blurb, CookOff, State, Taster, Title }
+import ./state { Blurb, CookOff, Phase, State, Taster, Title }
 
 pub data Details { title: Title, description: Blurb }
 
@@ -17,6 +17,7 @@ pub fn Details.new(cook_off: CookOff) -> Details {
 pub data Overview {
   key id: Text,
   details: Details,
+  phase: Phase,
   code: Text,
   organizer: Text,
   is_organizer: Bool,
@@ -27,6 +28,7 @@ fn Overview.new(db: State, viewer: Viewer) -> Overview {
   Overview {
     id: viewer.cook_off_id,
     details: Details(viewer.cook_off),
+    phase: viewer.cook_off.phase,
     code: viewer.cook_off.code,
     organizer: account.name_of(db, viewer.cook_off.organizer_id),
     is_organizer: viewer.is_organizer(),

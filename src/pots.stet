@@ -41,7 +41,7 @@ export query list(user: User, db: State, id: Text) -> List<ListedPot> {
 }
 
 export mutation add(user: User, edit db: State, id: Text, entry: Entry) {
-  cook_off = access.organizer(db, user, id).viewer.cook_off
+  cook_off = access.editor(db, user, id).viewer.cook_off
   if db.pots.count_under(id) >= max_pots {
     fail calls.invalid("A cook-off can have up to {max_pots} pots.")
   }
@@ -57,7 +57,7 @@ export mutation change(
   number: PotNumber,
   entry: Edit<Entry>,
 ) -> Entry {
-  _ = access.organizer(db, user, id)
+  _ = access.editor(db, user, id)
   saved = db.pots.get((id, number)) else fail calls.not_found("That pot has been removed.")
   pot = entry.over(Entry(saved)).to_pot()
   db.pots.put((id, number), pot)
@@ -65,7 +65,7 @@ export mutation change(
 }
 
 export mutation remove(user: User, edit db: State, id: Text, seen: Seen<ListedPot>) {
-  _ = access.organizer(db, user, id)
+  _ = access.editor(db, user, id)
   number = seen.value.number
   saved = db.pots.get((id, number)) else return
   seen.check_unchanged(ListedPot { number, entry: Entry(saved) })

@@ -4,6 +4,7 @@ import server/http
 import ./account
 import ./account_mail
 import ./cook_offs
+import ./organizing
 import ./people
 import ./pots
 import ./reset
@@ -21,6 +22,7 @@ pub fn config() -> http.Config {
 pub fn add(edit router: backend.Router) {
   account.add_routes(edit router)
   cook_offs.add_routes(edit router)
+  organizing.add_routes(edit router)
   people.add_routes(edit router)
   pots.add_routes(edit router)
   reset.add_routes(edit router)

@@ -1,5 +1,7 @@
-// What the server saves, and the rules that it follows. Rows are held in memory, and each change is
-// synced to a log on disk before the reply is sent.
+// What the server saves, and the rules that every change has to pass. rules.stet says how each
+// rule is tested.
+part rules
+
 import email { Email }
 import server/members
 import server/saved_state
@@ -17,12 +19,16 @@ pub type Title = Text
 
 pub type Blurb = Text where it.char_count() <= 200, "Keep that to 200 characters."
 
+// A cook-off goes through these in order, and never goes back.
+pub type Phase = setup | voting | closed
+
 // A pot's number is never used again, since it may be on a sign or on a screen that's out of date.
 pub data CookOff {
   organizer_id: Text,
   code: Text,
   title: Title,
   description: Blurb,
+  phase: Phase = :setup,
   next_pot: PotNumber = 1,
 }
 
@@ -78,9 +84,10 @@ pub State is saved_state.Stored {
   keeps_jobs = true
   staff_role = Role.staff.rank()  // The lowest rank for an export that takes `Staff`.
 
-  // This runs after every change. If a rule is broken, nothing is saved.
+  // If a change breaks one of these, nothing is saved. Each `proved require` says that none can.
   fn rules(before: State, after: State, edit tx: saved_state.Tx) {
-    State { names, cook_offs, tasters, pots } = after
+    // A new table won't compile until it's listed here, as a reminder to give it a rule.
+    State { names, cook_offs: _, tasters: _, pots: _ } = after
 
     only_own_name = names.all_changes(before.names, (member_id, _, _) => member_id == tx.user_id)
     tx.guard_rule(
@@ -88,24 +95,21 @@ pub State is saved_state.Stored {
       only_own_name or tx.role >= Role.staff.rank(),
     )
 
-    by_organizer = cook_offs.all_old_rows(before.cook_offs, row => row.organizer_id == tx.user_id)
-      and cook_offs.all_new_values(
-        before.cook_offs,
-        row => row.organizer_id,
-        id => id == tx.user_id,
-      )
-    kept_by_organizer = tx.keeps_rule("only its organizer changes a cook-off", by_organizer)
-    proved require kept_by_organizer
+    kept_organizer = tx.keeps_rule(
+      "only its organizer changes a cook-off or its pots",
+      is_by_organizer(before, after, tx.user_id),
+    )
+    proved require kept_organizer
 
-    by_themselves = tasters.all_changes(before.tasters, (key, _, _) => key.1 == tx.user_id)
-    kept_by_themselves = tx.keeps_rule("tasters join by themselves", by_themselves)
-    proved require kept_by_themselves
+    kept_tasters =
+      tx.keeps_rule("tasters join by themselves", may_change_tasters(before, after, tx.user_id))
+    proved require kept_tasters
 
-    pots_by_organizer = pots.all_changes(before.pots, (key, _, _) => {
-      before.cook_offs.get(key.0)?.organizer_id == tx.user_id
-    })
+    kept_order = tx.keeps_rule("voting opens once, and closes once", moves_forward(before, after))
+    proved require kept_order
 
-    kept_pots = tx.keeps_rule("only the organizer changes the pots", pots_by_organizer)
-    proved require kept_pots
+    kept_result =
+      tx.keeps_rule("a closed cook-off never changes", leaves_results_alone(before, after))
+    proved require kept_result
   }
 }

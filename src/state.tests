@@ -1,14 +1,38 @@
 // These tests break each rule on purpose. The mutations never do, so nothing else would notice if
 // a rule were weakened or removed.
 
-fn chili(organizer_id: Str) -> CookOff {
-  CookOff { organizer_id, code: "CODE", title: "Chili", description: "" }
+fn address_of(name: Str) -> Email {
+  Email.read("{name}@example.com") else panic("that's an address")
 }
 
-// Returns whether the rules let `user_id` make this edit to Ann's cook-off.
-fn is_allowed(user_id: Str, role: Int = 0, make_edit: fn(edit State)) -> Bool {
-  var before = State {}
-  before.cook_offs.insert("chili", chili("ann"))
+fn chili(phase: Phase, organizer_id: Str = "ann") -> CookOff {
+  CookOff { organizer_id, code: "CODE", title: "Chili", description: "", phase }
+}
+
+fn pot_by(cook: Str) -> Pot {
+  Pot { dish: Dish { name: "Verde" }, cooks: [address_of(cook)] }
+}
+
+// Ann organizes a cook-off, in which she cooked pot 1, Bo pot 2 and Cy pot 3.
+fn sample(phase: Phase) -> State {
+  var db = State {}
+  db.cook_offs.insert("chili", chili(phase))
+  for i, name in ["ann", "bo", "cy"] {
+    db.tasters.insert(("chili", name), Taster { email: address_of(name) })
+    db.pots.insert(("chili", i + 1), pot_by(name))
+  }
+
+  db
+}
+
+// Returns whether the rules let `user_id` make this edit to the sample.
+fn is_allowed(
+  user_id: Str,
+  phase: Phase = :voting,
+  role: Int = 0,
+  make_edit: fn(edit State),
+) -> Bool {
+  before = sample(phase)
   var after = copy before, tx = saved_state.fake_tx(user_id, Moment.epoch(), role)
   make_edit(edit after)
   saved_state.run_rules(before, after, edit tx)
@@ -16,30 +40,35 @@ fn is_allowed(user_id: Str, role: Int = 0, make_edit: fn(edit State)) -> Bool {
 }
 
 test "only staff can set someone else's name" {
-  expect is_allowed("ann", current => current.names.put("ann", "Ann"))
-  expect not is_allowed("bo", current => current.names.put("ann", "Ann"))
-  expect is_allowed("bo", Role.staff.rank(), current => current.names.put("ann", "Ann"))
+  expect is_allowed("ann", db => db.names.put("ann", "Ann"))
+  expect not is_allowed("bo", db => db.names.put("ann", "Ann"))
+  expect is_allowed("bo", role: Role.staff.rank(), db => db.names.put("ann", "Ann"))
 }
 
-test "only its organizer changes a cook-off" {
-  expect is_allowed("ann", db => db.cook_offs.remove("chili"))
-  expect not is_allowed("bo", db => db.cook_offs.remove("chili"))
-  expect not is_allowed("bo", db => db.cook_offs.put("chili", chili("bo")))
-  expect not is_allowed("bo", db => db.cook_offs.put("other", chili("ann")))
-}
-
-fn address_of(name: Str) -> Email {
-  Email.read("{name}@example.com") else panic("that's an address")
+test "only its organizer changes a cook-off or its pots" {
+  expect not is_allowed("bo", db => db.cook_offs.put("chili", chili(:closed)))
+  expect not is_allowed(each("ann", "bo"), db => db.cook_offs.put("chili", chili(:voting, "bo")))
+  expect is_allowed("ann", db => db.pots.put(("chili", 4), pot_by("di")))
+  expect not is_allowed("bo", db => db.pots.put(("chili", 4), pot_by("di")))
 }
 
 test "tasters join by themselves" {
   di = Taster { email: address_of("di") }
   expect is_allowed("di", db => db.tasters.put(("chili", "di"), di))
   expect not is_allowed("ann", db => db.tasters.put(("chili", "di"), di))
+  expect not is_allowed(each("ann", "cy"), db => db.tasters.put(("chili", "cy"), di))
+  expect not is_allowed("bo", db => db.tasters.remove(("chili", "cy")))
 }
 
-test "only the organizer changes the pots" {
-  pot = Pot { dish: Dish { name: "Verde" }, cooks: [] }
-  expect is_allowed("ann", db => db.pots.put(("chili", 1), pot))
-  expect not is_allowed("bo", db => db.pots.put(("chili", 1), pot))
+test "voting opens once, and closes once" {
+  expect is_allowed("ann", :setup, db => db.cook_offs.put("chili", chili(:voting)))
+  expect is_allowed("ann", :voting, db => db.cook_offs.put("chili", chili(:closed)))
+  expect not is_allowed("ann", :voting, db => db.cook_offs.put("chili", chili(:setup)))
+  expect not is_allowed("ann", :closed, db => db.cook_offs.put("chili", chili(:voting)))
+}
+
+test "a closed cook-off never changes" {
+  renamed = CookOff { ..chili(:closed), title: "Pie" }
+  expect not is_allowed("ann", :closed, db => db.cook_offs.put("chili", renamed))
+  expect not is_allowed("ann", :closed, db => db.pots.put(("chili", 4), pot_by("di")))
 }

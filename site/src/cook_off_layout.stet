@@ -4,7 +4,9 @@ import icons { Icon }
 import router
 import widgets/toasts
 import ../../src/cook_offs { Overview }
+import ../../src/state { Phase }
 import ./layout { Shell }
+import ./organizer_controls { OrganizerControls }
 
 pub view CookOffLayout(id: Text, children: view()) at "/cook-offs/{id}" in Shell {
   live cook_off = await Server.cook_offs.overview(id)
@@ -15,7 +17,12 @@ pub view CookOffLayout(id: Text, children: view()) at "/cook-offs/{id}" in Shell
       <h1>{@cook_off.details.title}</h1>
       <Byline cook_off={@cook_off}/>
     </hgroup>
-    <InviteButton code={@cook_off.code}/>
+    <div class="row">
+      <InviteButton code={@cook_off.code}/>
+      if @cook_off.is_organizer and @cook_off.phase is not :closed {
+        <OrganizerControls cook_off={@cook_off}/>
+      }
+    </div>
   </header>
   if @cook_off.is_organizer { <OrganizerNav cook_off={@cook_off}/> }
   children()
@@ -36,9 +43,19 @@ view OrganizerNav(cook_off: Overview) {
 
 pub view Byline(cook_off: Overview) {
   <p class="muted">
+    <PhaseBadge phase={cook_off.phase}/>
+    " "
     if not cook_off.details.description.is_blank() { "{cook_off.details.description} · " }
     "Hosted by {cook_off.organizer} · {cook_off.taster_count.with_noun("taster", "tasters")}"
   </p>
+}
+
+view PhaseBadge(phase: Phase) {
+  match phase {
+    :setup => <span class="badge">"Setting up"</span>
+    :voting => <span class="badge success">"Voting is open"</span>
+    :closed => <span class="badge primary">"Results are in"</span>
+  }
 }
 
 pub fn invitation_link(code: Str) -> Text { "{browser.window.location.origin}/join/{code}" }

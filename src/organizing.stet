@@ -1,0 +1,47 @@
+// What the organizer does to the cook-off as a whole.
+import calls { Edit }
+import server/backend { User }
+import ../share/limits { min_pots }
+import ./access
+import ./cook_offs { Details }
+import ./state { CookOff, State }
+
+export mutation describe(user: User, edit db: State, id: Text, change: Edit<Details>) -> Details {
+  cook_off = access.editor(db, user, id).viewer.cook_off
+  details = change.over(Details(cook_off))
+  db.cook_offs.put(id, CookOff {
+    ..cook_off,
+    title: details.title,
+    description: details.description,
+  })
+
+  details
+}
+
+export mutation open_voting(user: User, edit db: State, id: Text) {
+  cook_off = access.editor(db, user, id).viewer.cook_off
+  if db.pots.count_under(id) < min_pots {
+    fail calls.invalid("List at least two pots before you open voting.")
+  }
+
+  db.cook_offs.put(id, CookOff { ..cook_off, phase: :voting })
+}
+
+export mutation close_voting(user: User, edit db: State, id: Text) {
+  cook_off = access.organizer(db, user, id).viewer.cook_off
+  match cook_off.phase {
+    :setup => fail calls.invalid("Voting hasn't opened yet.")
+    :voting => db.cook_offs.put(id, CookOff { ..cook_off, phase: :closed })
+    :closed => {}
+  }
+}
+
+export mutation delete(user: User, edit db: State, id: Text) {
+  if access.organizer(db, user, id).viewer.cook_off.phase is not :setup {
+    fail calls.invalid("A cook-off can't be deleted once voting has opened.")
+  }
+
+  for key in db.pots.all().under(id).keys() { db.pots.remove(key) }
+  for key in db.tasters.all().under(id).keys() { db.tasters.remove(key) }
+  db.cook_offs.remove(id)
+}

@@ -1,0 +1,46 @@
+// The tests behind the rules in state.stet. Each compares the State before and after one change.
+part of state
+
+fn State.is_run_by(self, id: Str, user_id: Str) -> Bool {
+  @cook_offs.get(id)?.organizer_id == user_id
+}
+
+fn State.phase_of(self, id: Str) -> Phase? { @cook_offs.get(id)?.phase }
+
+fn is_by_organizer(before: State, after: State, user_id: Str) -> Bool {
+  after.cook_offs.all_old_rows(before.cook_offs, it => it.organizer_id == user_id)
+    and after.cook_offs.all_new_values(before.cook_offs, it => it.organizer_id, id => id == user_id)
+    and after.pots.all_changes(before.pots, (key, _, _) => before.is_run_by(key.0, user_id))
+}
+
+// A taster's row only goes when its cook-off does.
+fn may_change_tasters(before: State, after: State, user_id: Str) -> Bool {
+  after.tasters.all_changes(before.tasters, (key, old_taster, new_taster) => {
+    if old_taster is none {
+      key.1 == user_id
+    } else {
+      new_taster is none and not after.cook_offs.has(key.0)
+    }
+  })
+}
+
+fn moves_forward(before: State, after: State) -> Bool {
+  after.cook_offs.all_changes(
+    before.cook_offs,
+    (_, earlier, later) => is_step(earlier?.phase, later?.phase),
+  )
+}
+
+// A cook-off's phase is none before it's created, and after it's deleted.
+fn is_step(earlier: Phase?, later: Phase?) -> Bool {
+  match (earlier, later) {
+    (none, some(:setup)) | (some(:setup), none) => true
+    (some(:setup), some(:voting)) | (some(:voting), some(:closed)) => true
+    else => earlier == later
+  }
+}
+
+fn leaves_results_alone(before: State, after: State) -> Bool {
+  after.cook_offs.all_old_rows(before.cook_offs, it => it.phase != :closed)
+    and after.pots.all_changes(before.pots, (key, _, _) => before.phase_of(key.0) != :closed)
+}
