@@ -3,7 +3,10 @@
 import calls
 import email { Email }
 import server/backend { User }
-import ./state { CookOff, Pot, State, Taster }
+import server/private_rows
+import ../share/dishes { Dish }
+import ./ballot { Card }
+import ./state { CookOff, Pot, State, Taster, TasterKey }
 
 // A user and a cook-off that they're in. Only this module can make one.
 pub check Viewer {
@@ -21,7 +24,19 @@ pub fn taster(db: State, user: User, id: Str) -> Viewer {
   Viewer { user_id: user.id, email: member.email, cook_off_id: id, cook_off }
 }
 
+pub fn Viewer.key(self) -> TasterKey { (@cook_off_id, @user_id) }
+
 pub fn Viewer.is_organizer(self) -> Bool { @cook_off.organizer_id == @user_id }
+
+// A taster who may change their card now.
+pub fn voter(db: State, user: User, id: Str) -> Viewer {
+  viewer = taster(db, user, id)
+  match viewer.cook_off.phase {
+    :setup => fail calls.invalid("Voting hasn't opened yet.")
+    :voting => viewer
+    :closed => fail calls.invalid("Voting has closed, so that change wasn't counted.")
+  }
+}
 
 // A viewer who organizes their cook-off.
 pub check Organizer { pub readonly viewer: Viewer }
@@ -62,4 +77,28 @@ pub fn roster(db: State, host: Organizer) -> List<(Text, Taster)> {
 // The pots and their numbers, with who cooked them.
 pub fn pots_with_cooks(db: State, host: Organizer) -> List<(Int, Pot)> {
   db.pots.all().under(host.viewer.cook_off_id).map(row => (row.key().1, row.value()))
+}
+
+// All that a taster knows of a pot until voting closes.
+pub data BlindPot { number: Int, dish: Dish, is_own: Bool }
+
+pub fn blind_pots(db: State, viewer: Viewer) -> List<BlindPot> {
+  db.pots.all().under(viewer.cook_off_id).map(row => {
+    Pot { dish, cooks } = row.value()
+    BlindPot { number: row.key().1, dish, is_own: cooks.has(viewer.email) }
+  })
+}
+
+pub fn check_may_tick(db: State, viewer: Viewer, number: Int) {
+  pot = db.pots.get((viewer.cook_off_id, number))
+    else fail calls.invalid("That pot has been removed.")
+  if pot.cooks.has(viewer.email) {
+    fail calls.forbidden("Your own pot can't be on your ballot.")
+  }
+}
+
+pub fn own_card(db: State, viewer: Viewer) -> Card {
+  stored = db.cards.get(viewer.key()) else return Card {}
+  stored.read(private_rows.read_as(viewer.user_id))
+    else panic("a card is saved under its owner's id")
 }

@@ -4,10 +4,12 @@ import server/scenarios { TestClient, anonymous }
 import server/two_worlds
 import ../share/dishes { Dish }
 import ./account { joined, signed_in }
+import ./cast { vote }
 import ./cook_offs { Details }
 import ./main { play }
 import ./people { invited }
 import ./pots { Entry }
+import ./organizing
 
 // This fails if a user can see or change what's another's, or use what's only for staff. It finds
 // each export by itself.
@@ -64,4 +66,6 @@ fn host_cook_off(host: TestClient, name: Str) {
   entry = Entry { dish: Dish { name: "{name} pot", diets: [:vegan, :has_nuts] } }
   for _ in 0..3 { host.send(Server.pots.add(id, entry)) }
   _ = host.send(Server.pots.change(id, 1, Edit.of(entry, entry)))
+  host.send(Server.organizing.open_voting(id))
+  vote(host, id, [2, 3], 2)
 }

@@ -4,6 +4,8 @@ import ../share/dishes { Dish }
 import ./account { joined }
 import ./cook_offs { Details }
 import ./pots { Entry }
+import ./organizing
+import ./voting
 
 // Ann organizes it, and Bo and Cy have joined.
 pub data Event { id: Text, code: Text, ann: TestClient, bo: TestClient, cy: TestClient }
@@ -35,4 +37,25 @@ pub fn with_pots() -> Event {
 
 pub fn Event.add_pot(self, name: Str, cooks: List<Text>) {
   @ann.send(Server.pots.add(@id, Entry { dish: Dish { name }, cooks }))
+}
+
+pub fn under_way() -> Event {
+  event = with_pots()
+  event.ann.send(Server.organizing.open_voting(event.id))
+  event
+}
+
+pub fn taste(taster: TestClient, id: Str, pots: [Int]) {
+  for pot in pots { taster.send(Server.voting.set_tried(id, pot, true)) }
+}
+
+pub fn vote(taster: TestClient, id: Str, tried: [Int], favorite: Int) {
+  taste(taster, id, tried)
+  taster.send(Server.voting.pick_favorite(id, favorite))
+}
+
+// The taster's ticks and favorite, as the server has them.
+pub fn card_of(taster: TestClient, id: Str) -> (List<Int>, Int?) {
+  sheet = taster.send(Server.voting.sheet(id))
+  (sheet.pots.filter(pot => pot.is_tried).map(pot => pot.number), sheet.favorite)
 }

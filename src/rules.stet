@@ -44,3 +44,17 @@ fn leaves_results_alone(before: State, after: State) -> Bool {
   after.cook_offs.all_old_rows(before.cook_offs, it => it.phase != :closed)
     and after.pots.all_changes(before.pots, (key, _, _) => before.phase_of(key.0) != :closed)
 }
+
+fn is_own_vote(before: State, after: State, user_id: Str) -> Bool {
+  after.cards.all_changes(before.cards, (key, _, _) => key.1 == user_id)
+}
+
+// Whether this taster's card, if they have one, has only pots that they may vote for.
+fn State.has_fair_card(self, key: TasterKey) -> Bool {
+  stored = @cards.get(key) else return true
+  card = stored.read(private_rows.read_as(key.1)) else return false
+  taster = @tasters.get(key) else return false
+  card.tried.all(
+    number => @pots.get((key.0, number)) is some(pot) and not pot.cooks.has(taster.email)
+  )
+}

@@ -4,10 +4,11 @@ part rules
 
 import email { Email }
 import server/members
+import server/private_rows { Private }
 import server/saved_state
 import server/store
 import ../share/dishes { Dish }
-import ./ballot { PotNumber }
+import ./ballot { Card, PotNumber }
 import ./roles { Role }
 
 // A form shows the message that follows each `where`.
@@ -62,6 +63,9 @@ pub type State {
   pub cook_offs: store.Table<Text, CookOff, store.InMemory, CookOffIndexes> = store.Table(),
   pub tasters: store.Table<TasterKey, Taster, store.InMemory, TasterIndexes> = store.Table(),
   pub pots: store.Table<PotKey, Pot> = store.Table(),
+
+  // The key leaves room for only one card, and so one ballot, for each taster.
+  pub cards: store.Table<TasterKey, Private<Card>> = store.Table(),
 }
 
 pub State is store.Tables
@@ -87,7 +91,7 @@ pub State is saved_state.Stored {
   // If a change breaks one of these, nothing is saved. Each `proved require` says that none can.
   fn rules(before: State, after: State, edit tx: saved_state.Tx) {
     // A new table won't compile until it's listed here, as a reminder to give it a rule.
-    State { names, cook_offs: _, tasters: _, pots: _ } = after
+    State { names, cook_offs: _, tasters: _, pots: _, cards } = after
 
     only_own_name = names.all_changes(before.names, (member_id, _, _) => member_id == tx.user_id)
     tx.guard_rule(
@@ -111,5 +115,20 @@ pub State is saved_state.Stored {
     kept_result =
       tx.keeps_rule("a closed cook-off never changes", leaves_results_alone(before, after))
     proved require kept_result
+
+    in_time = cards.all_changes(before.cards, (key, _, _) => before.phase_of(key.0) == :voting)
+    kept_in_time = tx.keeps_rule("ballots only change while voting is open", in_time)
+    proved require kept_in_time
+
+    kept_own_vote =
+      tx.keeps_rule("nobody votes for someone else", is_own_vote(before, after, tx.user_id))
+    proved require kept_own_vote
+  }
+
+  // These are proved too, and a new release tests them on the rows that it starts with.
+  fn invariants(before: State, after: State, edit checks: saved_state.Checks) {
+    are_fair = after.cards.all_changes(before.cards, (key, _, _) => after.has_fair_card(key))
+    kept_fair = checks.keeps_rule("a taster only ticks listed pots that aren't their own", are_fair)
+    proved require kept_fair
   }
 }

@@ -72,3 +72,21 @@ test "a closed cook-off never changes" {
   expect not is_allowed("ann", :closed, db => db.cook_offs.put("chili", renamed))
   expect not is_allowed("ann", :closed, db => db.pots.put(("chili", 4), pot_by("di")))
 }
+
+fn vote(edit db: State, taster: Str, tried: [PotNumber], favorite: PotNumber? = none) {
+  db.cards.put(("chili", taster), Private(taster, Card { tried: Set.of(tried), favorite }))
+}
+
+test "ballots only change while voting is open" {
+  expect is_allowed("cy", :voting, db => vote(edit db, "cy", [1, 2], 1))
+  expect not is_allowed("cy", each(:setup, :closed), db => vote(edit db, "cy", [1, 2], 1))
+}
+
+test "nobody votes for someone else" {
+  expect not is_allowed(each("ann", "bo"), db => vote(edit db, "cy", [1, 2], 1))
+}
+
+test "a taster only ticks listed pots that aren't their own" {
+  expect not is_allowed("cy", db => vote(edit db, "cy", [1, each(3, 9)]))
+  expect not is_allowed("stranger", db => vote(edit db, "stranger", [1, 2]))
+}

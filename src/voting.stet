@@ -1,0 +1,54 @@
+// A taster ticks the pots that they've tried, and picks a favorite.
+import server/backend { User }
+import server/private_rows { Private }
+import ../share/dishes { Dish }
+import ./access { Viewer }
+import ./ballot { Card, PotNumber }
+import ./state { State }
+
+pub data SheetPot { key number: Int, dish: Dish, is_own: Bool, is_tried: Bool }
+
+// Every pot, and what this taster has made of them. It's a ballot if it has a favorite.
+pub data Sheet { pots: List<SheetPot>, favorite: Int? }
+
+export query sheet(user: User, db: State, id: Text) -> Sheet {
+  viewer = access.taster(db, user, id)
+  card = access.own_card(db, viewer)
+  pots = access.blind_pots(db, viewer).map(pot => SheetPot {
+    number: pot.number,
+    dish: pot.dish,
+    is_own: pot.is_own,
+    is_tried: card.tried.has(pot.number),
+  })
+
+  Sheet { pots, favorite: card.favorite }
+}
+
+// Each tick is sent by itself, so that one from a phone can't undo another from a laptop.
+export mutation set_tried(user: User, edit db: State, id: Text, pot: PotNumber, is_tried: Bool) {
+  viewer = access.voter(db, user, id)
+  card = access.own_card(db, viewer)
+  if is_tried {
+    access.check_may_tick(db, viewer, pot)
+    save(edit db, viewer, card.ticked(pot))
+  } else {
+    save(edit db, viewer, card.unticked(pot))
+  }
+}
+
+// Casts the taster's ballot, or changes it.
+export mutation pick_favorite(user: User, edit db: State, id: Text, pot: PotNumber) {
+  viewer = access.voter(db, user, id)
+  card = access.own_card(db, viewer)
+  save(edit db, viewer, card.with_favorite(pot))
+}
+
+export mutation withdraw(user: User, edit db: State, id: Text) {
+  viewer = access.voter(db, user, id)
+  card = access.own_card(db, viewer)
+  save(edit db, viewer, card.withdrawn())
+}
+
+fn save(edit db: State, viewer: Viewer, take card: Card) {
+  db.cards.put(viewer.key(), Private(viewer.user_id, card))
+}

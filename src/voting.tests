@@ -1,0 +1,99 @@
+// These call the server directly, as anyone could.
+import tasks
+import server/scenarios { anonymous, kill, start }
+import ./account { joined, signed_in }
+import ./cast { Event, card_of, guest, taste, under_way, vote, with_pots }
+import ./main { play }
+import ./organizing
+
+with scenarios
+
+test "a taster casts a ballot, changes it and withdraws it" {
+  play(() => {
+    Event { id, ann, .. } = under_way()
+    vote(ann, id, [1, 2], 1)
+    vote(ann, id, [3], 3)
+    ann.send(Server.voting.set_tried(id, 1, false))
+    expect card_of(ann, id) == ([2, 3], some(3))
+    ann.send(Server.voting.withdraw(id))
+    expect card_of(ann, id) == ([2, 3], none)
+  })
+}
+
+test "a ballot needs two listed pots, with the favorite among them" {
+  play(() => {
+    Event { id, ann, .. } = under_way()
+    expect vote(ann, id, [1, 1], 1) fails e and e.message.contains("at least two pots")
+    expect vote(ann, id, [9], 1) fails e and e.message == "That pot has been removed."
+    expect vote(ann, id, [2], 3) fails e and e.message.contains("a pot that you've tried")
+    expect card_of(ann, id) == ([1, 2], none)
+  })
+}
+
+test "no cook can tick their own pot, even one who was named before they had an account" {
+  play(() => {
+    Event { id, code, bo, .. } = under_way()
+    expect taste(bo, id, [1]) fails e and e.message == "Your own pot can't be on your ballot."
+    expect vote(bo, id, [2, 3], 1) fails _
+    expect taste(guest("Di", code), id, [3]) fails e and e.kind is :forbidden
+  })
+}
+
+test "nobody votes before voting opens, or after it closes" {
+  play(() => {
+    Event { id, ann, bo, .. } = with_pots()
+    expect taste(bo, id, [2]) fails e and e.message == "Voting hasn't opened yet."
+    ann.send(Server.organizing.open_voting(id))
+    vote(bo, id, [2, 3], 2)
+    ann.send(Server.organizing.close_voting(id))
+    for call in [
+      Server.voting.set_tried(id, 4, true),
+      Server.voting.pick_favorite(id, 3),
+      Server.voting.withdraw(id),
+    ] {
+      expect bo.send(call) fails e and e.message.contains("Voting has closed")
+    }
+  })
+}
+
+test "someone who hasn't joined can't vote, even the site's admin" {
+  play(() => {
+    id = under_way().id
+    for stranger in [joined("Mal"), signed_in("admin")] {
+      expect taste(stranger, id, [1]) fails e and e.kind is :not_found
+      expect card_of(stranger, id) fails e and e.kind is :not_found
+    }
+
+    expect taste(anonymous(), id, [1]) fails e and e.kind is :signed_out
+  })
+}
+
+test "picking a pot on one device while unticking it on another can't spoil the ballot" {
+  play(() => {
+    Event { id, ann, .. } = under_way()
+    vote(ann, id, [1, 2, 3], 1)
+    racing = [Server.voting.pick_favorite(id, 2), Server.voting.set_tried(id, 2, false)]
+    simulate(only: [], () => {
+      replies = tasks.map_index(2, i => ann.post_call(racing[i]))
+      expect replies.count(reply => reply.status() == 200) == 1
+      if replies[0].status() == 200 {
+        expect card_of(ann, id) == ([1, 2, 3], some(2))
+      } else {
+        expect card_of(ann, id) == ([1, 3], some(1))
+      }
+    })
+  })
+}
+
+test "a ballot outlasts a crash, a failing disk and a restart" {
+  play(() => {
+    Event { id, bo, .. } = under_way()
+    taste(bo, id, [2, 3])
+    same_call = bo.with_header("idempotency-key", "pick")
+    _ = simulate(() => same_call.post_call(Server.voting.pick_favorite(id, 3)))
+    same_call.send(Server.voting.pick_favorite(id, 3))
+    kill()
+    start([])
+    expect card_of(bo, id) == ([2, 3], some(3))
+  })
+}
