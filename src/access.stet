@@ -3,9 +3,9 @@
 import calls
 import email { Email }
 import server/backend { User }
-import server/private_rows
+import server/private_rows { Private }
 import ../share/dishes { Dish }
-import ./ballot { Card }
+import ./ballot { Card, PotNumber }
 import ./state { CookOff, Pot, State, Taster, TasterKey }
 
 // A user and a cook-off that they're in. Only this module can make one.
@@ -97,8 +97,23 @@ pub fn check_may_tick(db: State, viewer: Viewer, number: Int) {
   }
 }
 
-pub fn own_card(db: State, viewer: Viewer) -> Card {
-  stored = db.cards.get(viewer.key()) else return Card {}
-  stored.read(private_rows.read_as(viewer.user_id))
-    else panic("a card is saved under its owner's id")
+// ## Cards
+// main.stet lists the functions that may open one.
+
+fn open_card(db: State, key: TasterKey) -> Card {
+  stored = db.cards.get(key) else return Card {}
+  stored.read(private_rows.read_as(key.1)) else panic("a card is saved under its owner's id")
+}
+
+pub fn own_card(db: State, viewer: Viewer) -> Card { open_card(db, viewer.key()) }
+
+// Takes a pot off its own cooks' cards. This returns nothing, so it shows the organizer no card.
+pub fn hand_back_cooks_cards(edit db: State, host: Organizer, number: PotNumber, cooks: [Email]) {
+  for key in db.cards.all().under(host.viewer.cook_off_id).keys() {
+    member = db.tasters.get(key) else continue
+    card = open_card(db, key)
+    if cooks.has(member.email) and card.tried.has(number) {
+      db.cards.put(key, Private(key.1, card.handed_back(number)))
+    }
+  }
 }

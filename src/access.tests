@@ -10,6 +10,7 @@ import ./main { play }
 import ./people { invited }
 import ./pots { Entry }
 import ./organizing
+import ./voting
 
 // This fails if a user can see or change what's another's, or use what's only for staff. It finds
 // each export by itself.
@@ -67,5 +68,6 @@ fn host_cook_off(host: TestClient, name: Str) {
   for _ in 0..3 { host.send(Server.pots.add(id, entry)) }
   _ = host.send(Server.pots.change(id, 1, Edit.of(entry, entry)))
   host.send(Server.organizing.open_voting(id))
-  vote(host, id, [2, 3], 2)
+  vote(host, id, [1, 2, 3], 2)
+  host.send(Server.voting.set_tried(id, 1, false))
 }

@@ -10,7 +10,11 @@ pub data Ballot { tried: Set<PotNumber>, favorite: PotNumber }
 
 // Ticks are saved as the taster goes, so that everyone can see which pots need visitors. Until
 // there's a favorite, they count for nothing else.
-pub data Card { tried: Set<PotNumber> = Set(), favorite: PotNumber? = none }
+pub data Card {
+  tried: Set<PotNumber> = Set(),
+  favorite: PotNumber? = none,
+  was_handed_back: Bool = false,  // See `handed_back`.
+}
   where tried.size <= max_pots
     and (favorite is none or (favorite is some(pot) and tried.has(pot) and tried.size >= min_pots))
 
@@ -30,7 +34,7 @@ pub fn Card.ticked(self, pot: PotNumber) -> Card {
 
   var tried = copy @tried
   tried.add(pot)
-  Card { tried, favorite: @favorite }
+  Card { ..self, tried }
 }
 
 // This refuses to spoil a ballot, so that a stray tap can't cost someone their vote.
@@ -54,7 +58,7 @@ pub fn Card.unticked(self, pot: PotNumber) -> Card {
     )
   }
 
-  Card { tried, favorite: @favorite }
+  Card { ..self, tried }
 }
 
 pub fn Card.with_favorite(self, pot: PotNumber) -> Card {
@@ -73,6 +77,21 @@ pub fn Card.with_favorite(self, pot: PotNumber) -> Card {
 }
 
 pub fn Card.withdrawn(self) -> Card { Card { tried: @tried } }
+
+// For a taster who turns out to have cooked a pot that they've ticked. They have to pick a favorite
+// again whichever it was, or else the count of ballots would tell the organizer if it was this one.
+pub fn Card.handed_back(self, own_pot: PotNumber) -> Card {
+  claim every other: PotNumber {
+    result.tried.has(other) == (other != own_pot and @tried.has(other))
+  }
+
+  claim result.favorite is none
+
+  Card {
+    tried: without(@tried, own_pot),
+    was_handed_back: @was_handed_back or @favorite is not none,
+  }
+}
 
 fn without(pots: Set<PotNumber>, pot: PotNumber) -> Set<PotNumber> {
   var rest = copy pots

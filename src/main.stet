@@ -18,7 +18,12 @@ import ./routes
 import ./state { database }
 
 // Only these can look inside a saved card.
-claim never uses private_rows.read_as except [access.own_card, state.State.invariants]
+claim never uses private_rows.read_as except [
+  access.own_card,
+  access.hand_back_cooks_cards,
+  state.State.rules,
+  state.State.invariants,
+]
 
 fn main() {
   system.private_file_modes()  // so that this machine's other users can't read what it saves

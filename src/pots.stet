@@ -57,9 +57,10 @@ export mutation change(
   number: PotNumber,
   entry: Edit<Entry>,
 ) -> Entry {
-  _ = access.editor(db, user, id)
+  host = access.editor(db, user, id)
   saved = db.pots.get((id, number)) else fail calls.not_found("That pot has been removed.")
   pot = entry.over(Entry(saved)).to_pot()
+  access.hand_back_cooks_cards(edit db, host, number, pot.cooks)
   db.pots.put((id, number), pot)
   Entry(pot)
 }
@@ -69,5 +70,9 @@ export mutation remove(user: User, edit db: State, id: Text, seen: Seen<ListedPo
   number = seen.value.number
   saved = db.pots.get((id, number)) else return
   seen.check_unchanged(ListedPot { number, entry: Entry(saved) })
+  if db.cards.count_by(it => it.visited, (id, number)) > 0 {
+    fail calls.invalid("Someone has already tried that pot, so it has to stay.")
+  }
+
   db.pots.remove((id, number))
 }

@@ -1,8 +1,9 @@
 import test_tabs { css }
-import server/scenarios { wait }
-import ./cast { Event, gathered, with_pots }
+import server/scenarios
+import ./cast { Event, card_of, gathered, taste, under_way, vote, with_pots }
 import ./main { play }
 import ./tasters
+import ./voting
 
 with scenarios
 
@@ -66,5 +67,32 @@ test "a number isn't used twice, and there's room for 40 pots" {
     for _ in 0..37 { event.add_pot("More", []) }
     expect ann.send(Server.pots.list(id))[..4].map(pot => pot.number) == [1, 2, 3, 5]
     expect event.add_pot("Too many", []) fails e and e.message.contains("up to 40 pots")
+  })
+}
+
+test "a cook who is named after voting gets their ballot back, without their own pot" {
+  play(() => {
+    Event { id, ann, bo, cy, .. } = under_way()
+    vote(bo, id, [2, 3, 4], 4)
+    vote(cy, id, [1, 3], 3)
+    vote(ann, id, [1, 4], 4)
+    white = copy ann.send(Server.pots.list(id))[3].entry
+    claimed = Entry { ..white, cooks: ["bo@example.com", "cy@example.com"] }
+    _ = ann.send(Server.pots.change(id, 4, Edit.of(white, claimed)))
+    expect card_of(bo, id) == ([2, 3], none) and bo.send(Server.voting.sheet(id)).was_handed_back
+    expect card_of(cy, id) == ([1, 3], some(3))
+    expect card_of(ann, id) == ([1, 4], some(4))
+  })
+}
+
+test "a pot can't be removed once someone has tried it" {
+  play(() => {
+    Event { id, ann, bo, .. } = under_way()
+    listed = ann.send(Server.pots.list(id))
+    taste(bo, id, [4])
+    expect ann.send(Server.pots.remove(id, Seen.of(listed[3]))) fails e
+      and e.message.contains("has to stay")
+    ann.send(Server.pots.remove(id, Seen.of(listed[2])))
+    expect taste(bo, id, [3]) fails e and e.message == "That pot has been removed."
   })
 }

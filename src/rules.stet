@@ -45,8 +45,31 @@ fn leaves_results_alone(before: State, after: State) -> Bool {
     and after.pots.all_changes(before.pots, (key, _, _) => before.phase_of(key.0) != :closed)
 }
 
+// The organizer can hand a ballot back, but can't add a tick or leave a favorite on what they edit.
 fn is_own_vote(before: State, after: State, user_id: Str) -> Bool {
-  after.cards.all_changes(before.cards, (key, _, _) => key.1 == user_id)
+  after.cards.all_changes(before.cards, (key, _, _) => {
+    key.1 == user_id
+      or (before.is_run_by(key.0, user_id) and only_takes_away(before.card(key), after.card(key)))
+  })
+}
+
+fn only_takes_away(earlier: Card, later: Card) -> Bool {
+  later.favorite is none and later.tried.all(pot => earlier.tried.has(pot))
+}
+
+fn State.card(self, key: TasterKey) -> Card {
+  stored = @cards.get(key) else return Card {}
+  stored.read(private_rows.read_as(stored.owner)) else never
+}
+
+// A card can be made unfair by a change to itself, to its taster or to a pot.
+fn keeps_cards_fair(before: State, after: State) -> Bool {
+  after.cards.all_changes(before.cards, (key, _, _) => after.has_fair_card(key))
+    and after.tasters.all_changes(before.tasters, (key, _, _) => after.has_fair_card(key))
+    and after.pots.all_changes(before.pots, (pot_key, old_pot, _) => {
+      old_pot is none
+        or after.cards.all().under(pot_key.0).keys().all(key => after.has_fair_card(key))
+    })
 }
 
 // Whether this taster's card, if they have one, has only pots that they may vote for.
@@ -58,3 +81,9 @@ fn State.has_fair_card(self, key: TasterKey) -> Bool {
     number => @pots.get((key.0, number)) is some(pot) and not pot.cooks.has(taster.email)
   )
 }
+
+spec fn State.is_valid(self) -> Bool {
+  every key: TasterKey { @has_fair_card(key) }
+}
+
+pub proof fn new_state_is_valid() { claim State {}.is_valid() }

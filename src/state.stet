@@ -57,6 +57,16 @@ pub type PotKey = (Text, Int)
 // Cooks go by their addresses, so that they can be named before they have accounts.
 pub data Pot { dish: Dish, cooks: List<Email> }
 
+// Any code can read these, so they never say which pot is a favorite.
+pub data CardIndexes { visited: store.Index<PotKey> }
+
+pub CardIndexes is store.Indexes<TasterKey, Private<Card>> {
+  fn add_keys(edit self, key: TasterKey, stored: Private<Card>) {
+    card = stored.read_for_index(@visited)
+    for pot in card.tried { @visited.add((key.0, pot)) }
+  }
+}
+
 pub type State {
   // By user id. Show these to others, and not email addresses.
   pub names: store.Table<Text, UserName> = store.Table(),
@@ -65,7 +75,7 @@ pub type State {
   pub pots: store.Table<PotKey, Pot> = store.Table(),
 
   // The key leaves room for only one card, and so one ballot, for each taster.
-  pub cards: store.Table<TasterKey, Private<Card>> = store.Table(),
+  pub cards: store.Table<TasterKey, Private<Card>, store.InMemory, CardIndexes> = store.Table(),
 }
 
 pub State is store.Tables
@@ -125,10 +135,10 @@ pub State is saved_state.Stored {
     proved require kept_own_vote
   }
 
-  // These are proved too, and a new release tests them on the rows that it starts with.
+  // A new release also tests these on the rows that it starts with.
   fn invariants(before: State, after: State, edit checks: saved_state.Checks) {
-    are_fair = after.cards.all_changes(before.cards, (key, _, _) => after.has_fair_card(key))
-    kept_fair = checks.keeps_rule("a taster only ticks listed pots that aren't their own", are_fair)
-    proved require kept_fair
+    are_fair = keeps_cards_fair(before, after)
+    checks.guard_rule("a card only has listed pots that aren't its taster's own", are_fair)
+    proved require if before.is_valid() and checks.have_passed() { after.is_valid() }
   }
 }

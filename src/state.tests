@@ -13,7 +13,7 @@ fn pot_by(cook: Str) -> Pot {
   Pot { dish: Dish { name: "Verde" }, cooks: [address_of(cook)] }
 }
 
-// Ann organizes a cook-off, in which she cooked pot 1, Bo pot 2 and Cy pot 3.
+// Ann organizes a cook-off, in which she cooked pot 1, Bo pot 2 and Cy pot 3. Bo has voted.
 fn sample(phase: Phase) -> State {
   var db = State {}
   db.cook_offs.insert("chili", chili(phase))
@@ -22,6 +22,7 @@ fn sample(phase: Phase) -> State {
     db.pots.insert(("chili", i + 1), pot_by(name))
   }
 
+  vote(edit db, "bo", [1, 3], 3)
   db
 }
 
@@ -83,10 +84,15 @@ test "ballots only change while voting is open" {
 }
 
 test "nobody votes for someone else" {
-  expect not is_allowed(each("ann", "bo"), db => vote(edit db, "cy", [1, 2], 1))
+  expect not is_allowed(each("ann", "bo"), db => vote(edit db, "cy", [1]))
+  expect not is_allowed("ann", db => vote(edit db, "bo", [1, 3], 1))
+  expect is_allowed("ann", db => vote(edit db, "bo", [1]))
+  expect not is_allowed("cy", db => vote(edit db, "bo", [1]))
 }
 
-test "a taster only ticks listed pots that aren't their own" {
+test "a card only has listed pots that aren't its taster's own" {
   expect not is_allowed("cy", db => vote(edit db, "cy", [1, each(3, 9)]))
   expect not is_allowed("stranger", db => vote(edit db, "stranger", [1, 2]))
+  expect not is_allowed("ann", db => db.pots.put(("chili", 3), pot_by("bo")))
+  expect not is_allowed("ann", db => db.pots.remove(("chili", 3)))
 }

@@ -9,7 +9,7 @@ import ./state { State }
 pub data SheetPot { key number: Int, dish: Dish, is_own: Bool, is_tried: Bool }
 
 // Every pot, and what this taster has made of them. It's a ballot if it has a favorite.
-pub data Sheet { pots: List<SheetPot>, favorite: Int? }
+pub data Sheet { pots: List<SheetPot>, favorite: Int?, was_handed_back: Bool }
 
 export query sheet(user: User, db: State, id: Text) -> Sheet {
   viewer = access.taster(db, user, id)
@@ -21,7 +21,7 @@ export query sheet(user: User, db: State, id: Text) -> Sheet {
     is_tried: card.tried.has(pot.number),
   })
 
-  Sheet { pots, favorite: card.favorite }
+  Sheet { pots, favorite: card.favorite, was_handed_back: card.was_handed_back }
 }
 
 // Each tick is sent by itself, so that one from a phone can't undo another from a laptop.
