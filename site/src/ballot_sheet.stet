@@ -1,0 +1,96 @@
+// The pots to tick and choose from. Each tap is saved at once.
+import icons { Icon }
+import ../../share/limits { min_pots }
+import ../../src/voting { Sheet, SheetPot }
+import ./dish_views { DishLabels, PotTitle }
+
+pub view BallotSheet(id: Text, sheet: Sheet, is_open: Bool) {
+  if sheet.pots.is_empty() {
+    <p class="empty">"The organizer hasn't listed any pots yet."</p>
+  } else if not is_open {
+    <p class="alert">"Here's the lineup. You can start ticking when the organizer opens voting."</p>
+  }
+  <ul class="tiles">
+    for pot in sheet.pots {
+      <PotTile id={id} pot={pot} is_favorite={sheet.favorite == pot.number} is_open={is_open}/>
+    }
+  </ul>
+  if is_open { <BallotStatus id={id} sheet={sheet}/> }
+}
+
+view PotTile(id: Text, pot: SheetPot, is_favorite: Bool, is_open: Bool) {
+  <li class="card pot" class.tried={pot.is_tried} class.favorite={is_favorite}>
+    <h2><PotTitle number={pot.number} name={pot.dish.name}/></h2>
+    if not pot.dish.ingredients.is_blank() { <p class="muted">{pot.dish.ingredients}</p> }
+    <DishLabels dish={pot.dish}/>
+    <div class="foot">
+      if pot.is_own {
+        <p class="own"><Icon name={icons.chef_hat}/>"Your pot, so it's not on your ballot"</p>
+      } else if is_open {
+        <Choices id={id} pot={pot} is_favorite={is_favorite}/>
+      }
+    </div>
+  </li>
+}
+
+view Choices(id: Text, pot: SheetPot, is_favorite: Bool) {
+  // A tick shows while it's being saved, and goes back if it's refused.
+  live saving = Server.voting.set_tried.pending.last_where(
+    call => call.args.id == id and call.args.pot == pot.number
+  )
+  live is_tried = @saving?.args.is_tried else pot.is_tried
+
+  <div class="choices">
+    <label>
+      <input
+        type="checkbox"
+        aria-label="Tried {pot.dish.name}"
+        checked={@is_tried}
+        on.change={Server.voting.set_tried(id, pot.number, checked)}
+      />
+      "Tried"
+    </label>
+    <button
+      aria-label="Favorite {pot.dish.name}"
+      aria-pressed={is_favorite}
+      disabled={not @is_tried}
+      on.click={await Server.voting.pick_favorite(id, pot.number)}
+    >
+      <Icon name={icons.star}/>
+      "Favorite"
+    </button>
+  </div>
+}
+
+// This goes only by what the server has saved, so it never says that a ballot is in too soon.
+view BallotStatus(id: Text, sheet: Sheet) {
+  live tried = sheet.pots.count(pot => pot.is_tried)
+
+  <div class="ballot-status" class.cast={sheet.favorite is not none} role="status">
+    if sheet.pots.first_where(pot => pot.number == sheet.favorite) is some(favorite) {
+      <Icon name={icons.circle_check}/>
+      <p>
+        <strong>"Your ballot is in. "</strong>
+        "{favorite.dish.name} is the best of the {@tried} you've tried."
+      </p>
+      <button class="small" on.click={await Server.voting.withdraw(id)}>"Withdraw"</button>
+    } else {
+      <Icon name={icons.utensils}/>
+      <p>
+        if sheet.was_handed_back {
+          <strong>"Please vote again. "</strong>
+          "You've been named as the cook of a pot on your ballot. "
+        } else {
+          <strong>"You haven't voted yet. "</strong>
+        }
+        if @tried >= min_pots {
+          "Pick your favorite of the {@tried} you've tried."
+        } else if @tried == 0 {
+          "Tick at least two pots, then pick your favorite."
+        } else {
+          "Tick one more pot, then pick your favorite."
+        }
+      </p>
+    }
+  </div>
+}

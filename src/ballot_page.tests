@@ -1,0 +1,96 @@
+// A taster votes through the page.
+import calls { Edit }
+import test_tabs { BrowserTab, css }
+import server/scenarios { becomes_true, wait }
+import ./cast { Event, card_of, taste, under_way, vote, with_pots }
+import ./main { play }
+import ./organizing
+import ./pots { Entry }
+
+with scenarios
+
+fn status(tab: BrowserTab) -> Text { tab.texts(css(".ballot-status p")).join("") }
+
+test "a taster is led from their first tick to a ballot" with test_tabs {
+  play(() => {
+    Event { id, bo, .. } = under_way()
+    tab = bo.open_tab("/cook-offs/{id}")
+    expect not tab.is_visible("Tried Texas Red") and tab.is_disabled("Favorite Verde")
+    expect status(tab) == "You haven't voted yet. Tick at least two pots, then pick your favorite."
+    tab.click("Tried Verde")
+    expect status(tab) == "You haven't voted yet. Tick one more pot, then pick your favorite."
+    tab.click("Favorite Verde")
+    expect tab.has_text(css("body"), "Try at least two pots before you pick a favorite.")
+    tab.click("Tried White")
+    expect status(tab) == "You haven't voted yet. Pick your favorite of the 2 you've tried."
+    tab.click("Favorite White")
+    tab.click("Tried Three Bean")
+    tab.reload()
+    expect status(tab) == "Your ballot is in. White is the best of the 3 you've tried."
+    expect tab.texts(css(".favorite h2")) == ["4 White"]
+    tab.click("Withdraw")
+    expect card_of(bo, id) == ([2, 3, 4], none)
+  })
+}
+
+test "before voting opens, the pots are listed but can't be ticked" with test_tabs {
+  play(() => {
+    Event { id, bo, .. } = with_pots()
+    tab = bo.open_tab("/cook-offs/{id}")
+    expect tab.texts(css(".pot h2")) == ["1 Texas Red", "2 Verde", "3 Three Bean", "4 White"]
+    expect not tab.is_visible("Tried Verde")
+  })
+}
+
+test "unticking a favorite is explained, and the tick comes back" with test_tabs {
+  play(() => {
+    Event { id, bo, .. } = under_way()
+    vote(bo, id, [2, 3, 4], 2)
+    tab = bo.open_tab("/cook-offs/{id}")
+    tab.click("Tried Verde")
+    expect tab.has_text(css("body"), "That's your favorite.") and tab.is_checked("Tried Verde")
+  })
+}
+
+test "quick taps all count, whatever the network does" with test_tabs {
+  play(() => {
+    Event { id, bo, .. } = under_way()
+    tab = bo.open_tab("/cook-offs/{id}")
+    tab.set_network(each(:lost_request(1), :lost_reply(1), :late_request(3s), :repeat(5s)))
+    for label in ["Tried Verde", "Tried White", "Favorite White"] { tab.click(label) }
+    wait(45s)
+    expect card_of(bo, id) == ([2, 4], some(4))
+  })
+}
+
+test "a favorite that arrives after the close isn't counted, and its taster is told"
+    with test_tabs {
+  play(() => {
+    Event { id, ann, bo, .. } = under_way()
+    taste(bo, id, [2, 3])
+    tab = bo.open_tab("/cook-offs/{id}")
+    tab.set_network(:late_request(2s))
+    tab.click("Favorite Verde")
+    expect status(tab).starts_with("You haven't voted yet.")
+    ann.send(Server.organizing.close_voting(id))
+    expect becomes_true(10s, () => tab.has_text(css("body"), "that change wasn't counted"))
+    expect card_of(bo, id) == ([2, 3], none)
+  })
+}
+
+test "a taster whose ballot is handed back is asked to vote again" with test_tabs {
+  play(() => {
+    Event { id, ann, bo, .. } = under_way()
+    vote(bo, id, [2, 3, 4], 2)
+    white = copy ann.send(Server.pots.list(id))[3].entry
+    _ = ann.send(Server.pots.change(id, 4, Edit.of(white, Entry {
+      ..white,
+      cooks: ["bo@example.com"],
+    })))
+
+    tab = bo.open_tab("/cook-offs/{id}")
+    expect status(tab).starts_with("Please vote again. You've been named as the cook")
+    tab.click("Favorite Verde")
+    expect status(tab) == "Your ballot is in. Verde is the best of the 2 you've tried."
+  })
+}
