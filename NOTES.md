@@ -34,3 +34,12 @@ Who may see what
 - While voting is open, tasters see how many visitors each pot has had. The organizer also sees who has voted.
 - Until voting closes, only the organizer sees who cooked what. A cook sees which pots are their own.
 - Of the people in a cook-off, only the organizer sees email addresses.
+
+## Other rules that people will notice
+- Ticks are saved as they're made, and picking a favorite casts the ballot. A later tick joins that ballot.
+- An untick that would spoil a ballot is refused. Withdrawing a ballot keeps its ticks.
+- A pot's visitors are those who have ticked it, whether or not they've picked a favorite yet. It needs visitors if it has had fewer than the average pot.
+- If someone is named as the cook of a pot that they've ticked, the tick is removed and they have to pick a favorite again, whichever pot that was. Otherwise the count of ballots would give their favorite away.
+- Pots can be added and edited until voting closes, but not removed once they've been ticked. A removed pot's number isn't used again.
+- Voting needs two pots to open. A cook-off can only be deleted before then.
+- A cook-off has up to 40 pots and 1,000 tasters, and a pot has up to 8 cooks.

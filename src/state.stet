@@ -58,12 +58,21 @@ pub type PotKey = (Text, Int)
 pub data Pot { dish: Dish, cooks: List<Email> }
 
 // Any code can read these, so they never say which pot is a favorite.
-pub data CardIndexes { visited: store.Index<PotKey> }
+pub data CardIndexes {
+  visited: store.Index<PotKey>,
+  cast: store.Index<Text>,       // the cook-off's id, if the card is a ballot
+  undecided: store.Index<Text>,  // the same, if it has ticks and no favorite
+}
 
 pub CardIndexes is store.Indexes<TasterKey, Private<Card>> {
   fn add_keys(edit self, key: TasterKey, stored: Private<Card>) {
     card = stored.read_for_index(@visited)
     for pot in card.tried { @visited.add((key.0, pot)) }
+    if card.favorite is not none {
+      @cast.add(key.0)
+    } else if not card.tried.is_empty() {
+      @undecided.add(key.0)
+    }
   }
 }
 

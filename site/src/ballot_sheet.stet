@@ -1,29 +1,47 @@
 // The pots to tick and choose from. Each tap is saved at once.
 import icons { Icon }
 import ../../share/limits { min_pots }
+import ../../src/turnout { Turnout }
 import ../../src/voting { Sheet, SheetPot }
 import ./dish_views { DishLabels, PotTitle }
+import ./traffic_views { TrafficBar, TryNext }
 
-pub view BallotSheet(id: Text, sheet: Sheet, is_open: Bool) {
+pub view BallotSheet(id: Text, sheet: Sheet, turnout: Turnout, is_open: Bool) {
   if sheet.pots.is_empty() {
     <p class="empty">"The organizer hasn't listed any pots yet."</p>
   } else if not is_open {
     <p class="alert">"Here's the lineup. You can start ticking when the organizer opens voting."</p>
+  } else {
+    <TryNext sheet={sheet} turnout={turnout}/>
   }
   <ul class="tiles">
     for pot in sheet.pots {
-      <PotTile id={id} pot={pot} is_favorite={sheet.favorite == pot.number} is_open={is_open}/>
+      <PotTile
+        id={id}
+        pot={pot}
+        is_favorite={sheet.favorite == pot.number}
+        turnout={turnout}
+        is_open={is_open}
+      />
     }
   </ul>
   if is_open { <BallotStatus id={id} sheet={sheet}/> }
 }
 
-view PotTile(id: Text, pot: SheetPot, is_favorite: Bool, is_open: Bool) {
-  <li class="card pot" class.tried={pot.is_tried} class.favorite={is_favorite}>
+view PotTile(id: Text, pot: SheetPot, is_favorite: Bool, turnout: Turnout, is_open: Bool) {
+  <li
+    id="pot-{pot.number}"
+    class="card pot"
+    class.tried={pot.is_tried}
+    class.favorite={is_favorite}
+  >
     <h2><PotTitle number={pot.number} name={pot.dish.name}/></h2>
     if not pot.dish.ingredients.is_blank() { <p class="muted">{pot.dish.ingredients}</p> }
     <DishLabels dish={pot.dish}/>
     <div class="foot">
+      if is_open and turnout.pots.first_where(it => it.number == pot.number) is some(traffic) {
+        <TrafficBar pot={traffic} turnout={turnout}/>
+      }
       if pot.is_own {
         <p class="own"><Icon name={icons.chef_hat}/>"Your pot, so it's not on your ballot"</p>
       } else if is_open {

@@ -5,14 +5,20 @@ import router
 import widgets/dialog
 import ../../src/cook_offs { Overview }
 import ../../src/organizing
+import ../../src/turnout
 import ./layout { Field }
 
 pub view OrganizerControls(cook_off: Overview) {
   var is_editing = false
 
   fn close_voting() {
-    detail = "Everyone will see the standings, and voting can't be opened again."
-    if await dialog.confirm("Close voting?", detail, accept: "Close and reveal") {
+    so_far = await Server.turnout.so_far(cook_off.id)
+    question = "Close voting with {so_far.ballots.with_noun("ballot", "ballots")} in?"
+    if await dialog.confirm(
+      question,
+      closing_warning(so_far.undecided),
+      accept: "Close and reveal",
+    ) {
       await Server.organizing.close_voting(cook_off.id)
     }
   }
@@ -35,6 +41,13 @@ pub view OrganizerControls(cook_off: Overview) {
   if @is_editing {
     <DetailsDialog cook_off={cook_off} on.close={@is_editing = false}/>
   }
+}
+
+fn closing_warning(undecided: Int) -> Text {
+  finality = "Everyone will see the standings, and voting can't be opened again."
+  if undecided == 0 { return finality }
+  who = undecided.with_noun("taster has", "tasters have")
+  "{who} ticked pots without picking a favorite, and won't be counted. {finality}"
 }
 
 view DetailsDialog(cook_off: Overview, on.close) {

@@ -1,0 +1,33 @@
+// What everyone sees while voting is open. It comes from the cards' indexes, which don't know the
+// favorites.
+import server/backend { User }
+import ./access
+import ./state { State }
+
+pub data Traffic { key number: Int, name: Text, visitors: Int, needs_visitors: Bool }
+
+// `undecided` counts the tasters who have ticked a pot, but haven't picked a favorite.
+pub data Turnout { pots: List<Traffic>, ballots: Int, undecided: Int }
+
+export query so_far(user: User, db: State, id: Text) -> Turnout {
+  pots = access.blind_pots(db, access.taster(db, user, id))
+  counts = pots.map(pot => db.cards.count_by(it => it.visited, (id, pot.number)))
+  traffic = List.filled_by(pots.size, i => Traffic {
+    number: pots[i].number,
+    name: pots[i].dish.name,
+    visitors: counts[i],
+    needs_visitors: is_below_average(counts[i], counts),
+  })
+
+  Turnout {
+    pots: traffic,
+    ballots: db.cards.count_by(it => it.cast, id),
+    undecided: db.cards.count_by(it => it.undecided, id),
+  }
+}
+
+fn is_below_average(count: Int, counts: [Int]) -> Bool { count * counts.size < counts.sum() }
+
+expect is_below_average(2, [2, 2, 3])
+expect not is_below_average(2, [1, 2, 3])
+expect not is_below_average(0, [0, 0])
