@@ -1,7 +1,7 @@
 # Notes
 
 ## Open questions
-- **Where does a pot go if it's on no ballot?** It has no wins and no expected wins, so it scores 0, and ranks above the pots that did worse than luck. That follows the spec, by which a pot loses nothing from a ballot that didn't try it. The standings mark it "On no ballot", and it's never on the podium.
+- **Where does a pot go if it's on no ballot?** It has no wins and no expected wins, so it scores 0, and ranks above the pots that did worse than luck. That follows the spec, by which a pot loses nothing from a ballot that didn't try it. The standings mark it "On no ballot", and it's never called the winner.
 - **How is a tie broken?** It isn't. Pots with exactly the same score share a place.
 - **Can voting be opened again?** No, since people would then vote knowing the standings.
 - **How do we know whose pot is whose?** The organizer names each pot's cooks, by email address. A cook who isn't named, or who signs in with another address, can't be told from any other taster. So the organizer is shown which pots have no cook, and which cooks haven't joined.

@@ -5,7 +5,7 @@ import email { Email }
 import server/backend { User }
 import server/private_rows { Private }
 import ../share/dishes { Dish }
-import ./ballot { Card, PotNumber }
+import ./ballot { Ballot, Card, PotNumber }
 import ./state { CookOff, Pot, State, Taster, TasterKey }
 
 // A user and a cook-off that they're in. Only this module can make one.
@@ -115,5 +115,20 @@ pub fn hand_back_cooks_cards(edit db: State, host: Organizer, number: PotNumber,
     if cooks.has(member.email) and card.tried.has(number) {
       db.cards.put(key, Private(key.1, card.handed_back(number)))
     }
+  }
+}
+
+// What closing a cook-off uncovers. The ballots don't say whose they are.
+pub data Unveiled { pots: Map<PotNumber, Pot>, ballots: List<Ballot> }
+
+// Returns none until voting has closed, whoever asks.
+pub fn unveil(db: State, viewer: Viewer) -> Unveiled? {
+  claim (result is not none) == (db.cook_offs.get(viewer.cook_off_id)?.phase == :closed)
+
+  id = viewer.cook_off_id
+  if db.cook_offs.get(id)?.phase != :closed { return none }
+  Unveiled {
+    pots: Map.of(db.pots.all().under(id).to_list(), ((key, pot)) => (PotNumber(key.1), pot)),
+    ballots: db.cards.all().under(id).keys().filter_map(key => open_card(db, key).ballot()),
   }
 }

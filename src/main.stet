@@ -20,6 +20,7 @@ import ./state { database }
 // Only these can look inside a saved card.
 claim never uses private_rows.read_as except [
   access.own_card,
+  access.unveil,
   access.hand_back_cooks_cards,
   state.State.rules,
   state.State.invariants,

@@ -8,6 +8,7 @@ import ./organizing
 import ./people
 import ./pots
 import ./reset
+import ./results
 import ./state { database }
 import ./tasters
 import ./turnout
@@ -28,6 +29,7 @@ pub fn add(edit router: backend.Router) {
   people.add_routes(edit router)
   pots.add_routes(edit router)
   reset.add_routes(edit router)
+  results.add_routes(edit router)
   tasters.add_routes(edit router)
   turnout.add_routes(edit router)
   voting.add_routes(edit router)

@@ -45,10 +45,13 @@ pub type TasterKey = (Text, Text)
 // `email` is the address that they sign in with, which they've shown is theirs.
 pub data Taster { email: Email }
 
-pub data TasterIndexes { user: store.Index<Text> }
+pub data TasterIndexes { user: store.Index<Text>, email: store.Index<(Text, Text)> }
 
 pub TasterIndexes is store.Indexes<TasterKey, Taster> {
-  fn add_keys(edit self, key: TasterKey, _taster: Taster) { @user.add(key.1) }
+  fn add_keys(edit self, key: TasterKey, taster: Taster) {
+    @user.add(key.1)
+    @email.add_unique((key.0, "{taster.email}"))
+  }
 }
 
 // A cook-off's id, and then a pot's number.

@@ -33,7 +33,7 @@ view OrganizerNav(cook_off: Overview) {
 
   <nav class="sections" aria-label="Cook-off">
     <a href="/cook-offs/{cook_off.id}" aria-current={if @section == "" { "page" }}>
-      "Ballot"
+      if cook_off.phase is :closed { "Standings" } else { "Ballot" }
     </a>
     <a href="/cook-offs/{cook_off.id}/pots" aria-current={if @section == "pots" { "page" }}>
       "Pots"

@@ -1,14 +1,28 @@
 // A cook-off, as its tasters see it.
 import ../../src/cook_offs
+import ../../src/results
 import ../../src/turnout
 import ../../src/voting
 import ./ballot_sheet { BallotSheet }
 import ./cook_off_layout { CookOffLayout }
+import ./standings { Standings, Winners }
+import ./scoring_notes { HowScoringWorks, OwnBallot }
 
 view CookOffScreen(id: Text) at "/cook-offs/{id}" in CookOffLayout {
   live cook_off = await Server.cook_offs.overview(id)
   live sheet = await Server.voting.sheet(id)
   live so_far = await Server.turnout.so_far(id)
+  live standings = await Server.results.standings(id)
 
-  <BallotSheet id={id} sheet={@sheet} turnout={@so_far} is_open={@cook_off.phase is :voting}/>
+  if @standings is some(outcome) {
+    <Winners outcome={outcome}/>
+    <Standings outcome={outcome}/>
+    <div class="columns">
+      <HowScoringWorks/>
+      <OwnBallot sheet={@sheet}/>
+    </div>
+  } else {
+    <BallotSheet id={id} sheet={@sheet} turnout={@so_far} is_open={@cook_off.phase is :voting}/>
+    <HowScoringWorks/>
+  }
 }

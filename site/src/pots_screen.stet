@@ -8,10 +8,13 @@ import ../../src/tasters { ListedTaster }
 import ./cook_off_layout { CookOffLayout }
 import ./dish_views { DishLabels, PotTitle }
 import ./pot_forms { EditPotDialog, NewPotDialog }
+import ../../src/cook_offs
 
 view PotsScreen(id: Text) at "/cook-offs/{id}/pots" in CookOffLayout {
+  live cook_off = await Server.cook_offs.overview(id)
   live listed = await Server.pots.list(id)
   live roster = await Server.tasters.list(id)
+  live may_edit = @cook_off.phase is not :closed
   live columns = [
     data_table.column("entry.dish.name", "Pot", cell_class: "wrap"),
     data_table.column("entry.dish.heat", "Labels", cell_class: "wrap"),
@@ -26,7 +29,9 @@ view PotsScreen(id: Text) at "/cook-offs/{id}/pots" in CookOffLayout {
     <p class="muted">
       "Cooks can't vote for their own pots. Tasters learn who cooked what when voting closes."
     </p>
-    <button on.click={@is_adding = true}><Icon name={icons.plus}/>"Add a pot"</button>
+    if @may_edit {
+      <button on.click={@is_adding = true}><Icon name={icons.plus}/>"Add a pot"</button>
+    }
   </header>
   <data_table.Table table={@table} label="Pots" empty="No pots yet. Add the first one.">
     view cell(pot, field) {
@@ -34,7 +39,9 @@ view PotsScreen(id: Text) at "/cook-offs/{id}/pots" in CookOffLayout {
         "entry.dish.name" => <PotTitle number={pot.number} name={pot.entry.dish.name}/>
         "entry.dish.heat" => <DishLabels dish={pot.entry.dish}/>
         "cooks" => <Cooks cooks={pot.entry.cooks} roster={@roster}/>
-        else => <PotButtons id={id} pot={pot} on.edit={@edited_number = pot.number}/>
+        else => if @may_edit {
+          <PotButtons id={id} pot={pot} on.edit={@edited_number = pot.number}/>
+        }
       }
     }
   </data_table.Table>

@@ -1,0 +1,39 @@
+// Explains the scores, in general and for the taster's own ballot.
+import ../../src/voting { Sheet }
+import ./dish_views { PotTitle }
+
+pub view HowScoringWorks() {
+  <section class="stack">
+    <h2>"How scoring works"</h2>
+    <p>
+      "If you try four pots, luck alone gives each a quarter of your vote. So your favorite gains three quarters of a win, and the other three lose a quarter each. Pots that you didn't try neither gain nor lose."
+    </p>
+    <p class="muted">
+      "Pots are ranked by their wins minus those expected wins, before any rounding. Nobody else is shown your favorite, and nobody sees the standings until voting closes."
+    </p>
+  </section>
+}
+
+pub view OwnBallot(sheet: Sheet) {
+  live tried = sheet.pots.filter(pot => pot.is_tried)
+
+  <section class="stack own-ballot">
+    <h2>"What your ballot did"</h2>
+    if sheet.favorite is some(favorite) {
+      <ul class="list">
+        for pot in @tried {
+          <li>
+            <div><PotTitle number={pot.number} name={pot.dish.name}/></div>
+            if pot.number == favorite {
+              <strong class="primary">"+{@tried.size - 1}/{@tried.size}"</strong>
+            } else {
+              <span class="muted">"−1/{@tried.size}"</span>
+            }
+          </li>
+        }
+      </ul>
+    } else {
+      <p class="muted">"You had no favorite when voting closed, so you didn't change any score."</p>
+    }
+  </section>
+}

@@ -1,0 +1,13 @@
+.hero h2 { font-size: 2.4em; line-height: 1.1 }
+.place { font-size: 1.15em; font-weight: 700; white-space: nowrap }
+.place small { font-weight: 400 }
+.winner { color: var(--primary-text) }
+.entrant { display: flex; flex-wrap: wrap; align-items: center; gap: 0.1rem 0.6rem; padding-block: 0.3rem }
+
+.score { display: inline-flex; align-items: center; gap: 0.5rem }
+.score strong { min-width: 3.6em; text-align: end }
+.axis { position: relative; width: clamp(6rem, 16vw, 14rem); height: 1.5rem }
+.axis::after { content: ""; position: absolute; inset: 0 auto 0 50%; border-left: 1px solid var(--input) }
+.bar { position: absolute; inset: 20% 50% 20% auto; border-radius: 4px 0 0 4px; background: var(--input) }
+.ahead { color: var(--primary-text) }
+.ahead .bar { inset: 20% auto 20% 50%; border-radius: 0 4px 4px 0; background: var(--primary) }

@@ -1,0 +1,93 @@
+// The winners, and every pot's place.
+import icons { Icon }
+import locale
+import extra/data_table
+import ../../src/results { Placing, Results, Wins }
+import ./dish_views { PotTitle }
+
+pub view Winners(outcome: Results) {
+  live winners = outcome.placings.filter(it => it.is_winner)
+
+  <div class="hero">
+    <span class="emblem"><Icon name={icons.trophy}/></span>
+    if outcome.ballots == 0 {
+      <h2>"Nobody voted"</h2>
+    } else if @winners.is_empty() {
+      <h2>"It's a dead heat"</h2>
+      <p>"Every pot did exactly as well as luck would have it."</p>
+    } else {
+      <p class="muted">
+        if @winners.size == 1 { "The winner" } else { "Joint winners" }
+        ", from {outcome.ballots.with_noun("ballot", "ballots")}"
+      </p>
+    }
+    for winner in @winners {
+      <h2>{winner.name}</h2>
+      if not winner.cooks.is_empty() { <strong>"by {locale.list(winner.cooks)}"</strong> }
+      <p>
+        "It won {winner.wins} of its {winner.ballots.with_noun("ballot", "ballots")}. Luck alone would have given it {winner.expected}."
+      </p>
+    }
+  </div>
+}
+
+pub view Standings(outcome: Results) {
+  live columns = [
+    data_table.column("place", "Place", width: 96, cell_class: "card-top"),
+    data_table.column("name", "Pot", cell_class: "wrap"),
+    data_table.column("ballots", "Ballots"),
+    data_table.column("wins", "Wins"),
+    data_table.column("expected", "Expected"),
+    data_table.column("score", "Wins − expected"),
+  ]
+  live table = data_table.table(
+    outcome.placings,
+    it => "{it.number}",
+    @columns,
+    default_sort: "place",
+    is_paged: false,
+  )
+  live widest = outcome.placings.map(it => it.score.units.abs()).max() else 0
+
+  <data_table.Table table={@table} label="Standings">
+    view cell(placing, field) {
+      match field {
+        "place" => <Place placing={placing}/>
+        "name" => <Entrant placing={placing}/>
+        "score" => <Score score={placing.score} widest={@widest}/>
+        else => "{@table.cell_text(placing, field)}"
+      }
+    }
+  </data_table.Table>
+}
+
+view Place(placing: Placing) {
+  <span class="place" class.winner={placing.is_winner}>
+    if placing.is_tied { <small>"tied "</small> }
+    "{placing.place}"
+  </span>
+}
+
+view Entrant(placing: Placing) {
+  <div class="entrant">
+    <PotTitle number={placing.number} name={placing.name}/>
+    if not placing.cooks.is_empty() { <div class="muted">"by {locale.list(placing.cooks)}"</div> }
+    if placing.ballots == 0 { <div class="badge">"On no ballot"</div> }
+  </div>
+}
+
+// The bar starts from a line in the middle, which is what luck alone would score. `widest` is in
+// hundredths.
+view Score(score: Wins, widest: Int) {
+  <span class="score" class.ahead={score.units > 0}>
+    <span class="axis">
+      <span class="bar" style.width="{50 * score.units.abs() / max(1, widest)}%"></span>
+    </span>
+    <strong>{signed(score)}</strong>
+  </span>
+}
+
+fn signed(score: Wins) -> Text {
+  sign = if score.units > 0 { "+" } else if score.units < 0 { "−" } else { "" }
+  "{sign}{Wins.units(score.units.abs())}"
+}
