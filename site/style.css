@@ -29,6 +29,7 @@ h1, h2, h3, p { overflow-wrap: anywhere }
   background: var(--selected);
   text-align: center;
 }
+.hero > * { margin: 0 }
 
 /* A large icon on a disc. */
 .emblem {

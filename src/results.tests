@@ -25,7 +25,7 @@ test "the standings appear on a taster's screen when voting closes" with test_ta
     ann.send(Server.organizing.close_voting(id))
     expect becomes_true(5s, () => tab.is_visible("The winner, from 4 ballots"))
     expect tab.texts(css(".hero h2")) == ["Verde"]
-    expect tab.is_visible("It won 2 of its 3 ballots. Luck alone would have given it 1.08.")
+    expect tab.is_visible("It has 2 wins from 3 ballots. Luck alone would have given it 1.08.")
     expect tab.texts(css("tbody tr:has(.place)")) == [
       "1 2 Verde by Cy 3 2 1.08 +0.92",
       "2 3 Three Bean by di 4 2 1.58 +0.42",

@@ -1,4 +1,5 @@
 .pot { display: flex; flex-direction: column; gap: 0.5rem; padding: 1rem; scroll-margin: 5rem }
+h2, p { margin: 0 }
 .pot.tried { border-color: var(--primary) }
 .pot.favorite { background: var(--selected); box-shadow: 0 0 0 1px var(--primary) }
 .foot { display: grid; gap: 0.6rem; margin-top: auto }

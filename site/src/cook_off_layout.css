@@ -10,3 +10,4 @@
 }
 
 .sections a[aria-current] { border-color: var(--primary); color: var(--foreground) }
+.badge { margin-inline-end: 0.3rem }

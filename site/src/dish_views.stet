@@ -3,7 +3,9 @@ import icons { Icon }
 import ../../share/dishes { Dish }
 
 pub view PotTitle(number: Int, name: Str) {
-  <span class="pot-title"><span class="pot-number">"{number}"</span>" " <span>{name}</span></span>
+  <span class="pot-title">
+    <span class="pot-number">"{number}"</span>" " <span class="pot-name">{name}</span>
+  </span>
 }
 
 pub view DishLabels(dish: Dish) {

@@ -43,6 +43,9 @@ pub view EditPotDialog(id: Text, pot: ListedPot, roster: [ListedTaster], on.clos
       <h2>"Pot {pot.number}"</h2>
       <DishFields dish={edit @draft.dish}/>
       <CooksField entry={edit @draft} roster={roster}/>
+      <small class="muted">
+        "If you add a cook who has ticked this pot, they'll have to vote again."
+      </small>
       <Buttons on.close={on.close()}/>
     </form>
   </dialog.AlertDialog>
@@ -59,7 +62,7 @@ view DishFields(edit dish: Draft<Dish>) {
   </label>
   <fieldset>
     <legend>"Labels"</legend>
-    <div class="row">
+    <div class="diets">
       for diet in Diet.all {
         <label>
           <input type="checkbox" value={diet.name} checked={edit @dish.diets}/>{diet.label}
@@ -78,7 +81,7 @@ view CooksField(edit entry: Draft<Entry>, roster: [ListedTaster]) {
     Option { value: cook, label: roster.first_where(it => it.email == cook)?.name else cook }
   })
 
-  <div class="stack" style.gap="0.35rem">
+  <div class="cooks-field">
     <label for="cooks">"Cooks"</label>
     <MultiSelect
       id="cooks"

@@ -1,8 +1,9 @@
 // The organizer's list of pots.
 import calls
 import icons { Icon }
-import extra/data_table
+import extra/data_table { Query }
 import widgets/dialog
+import ../../share/limits { max_pots }
 import ../../src/pots { ListedPot }
 import ../../src/tasters { ListedTaster }
 import ./cook_off_layout { CookOffLayout }
@@ -21,7 +22,9 @@ view PotsScreen(id: Text) at "/cook-offs/{id}/pots" in CookOffLayout {
     data_table.column("cooks", "Cooks", cell_class: "wrap", has_data: false),
     data_table.actions_column("Actions", width: 104),
   ]
-  live table = data_table.table(@listed, pot => "{pot.number}", @columns, is_paged: false)
+  var query = Query { page_size: max_pots }
+  live table =
+    data_table.table(@listed, pot => "{pot.number}", @columns, @query, on.query: @query = value)
   var is_adding = false
   var edited_number: Int? = none
 
@@ -71,18 +74,20 @@ view PotButtons(id: Text, pot: ListedPot, on.edit) {
   live name = pot.entry.dish.name
   live decision = calls.deciding_on(pot)
 
-  <button class="ghost icon" aria-label="Edit {@name}" on.click={on.edit()}>
-    <Icon name={icons.pencil}/>
-  </button>
-  <button
-    class="ghost icon"
-    aria-label="Remove {@name}"
-    on.click={
-      if await dialog.confirm("Remove {@name}?", accept: "Remove pot", is_destructive: true) {
-        await Server.pots.remove(id, @decision.seen)
+  <span class="row" style.flex-wrap="nowrap">
+    <button class="ghost icon" aria-label="Edit {@name}" on.click={on.edit()}>
+      <Icon name={icons.pencil}/>
+    </button>
+    <button
+      class="ghost icon"
+      aria-label="Remove {@name}"
+      on.click={
+        if await dialog.confirm("Remove {@name}?", accept: "Remove pot", is_destructive: true) {
+          await Server.pots.remove(id, @decision.seen)
+        }
       }
-    }
-  >
-    <Icon name={icons.trash_2}/>
-  </button>
+    >
+      <Icon name={icons.trash_2}/>
+    </button>
+  </span>
 }

@@ -9,7 +9,7 @@ pub view HowScoringWorks() {
       "If you try four pots, luck alone gives each a quarter of your vote. So your favorite gains three quarters of a win, and the other three lose a quarter each. Pots that you didn't try neither gain nor lose."
     </p>
     <p class="muted">
-      "Pots are ranked by their wins minus those expected wins, before any rounding. Nobody else is shown your favorite, and nobody sees the standings until voting closes."
+      "A pot's score is its wins minus those expected wins, and pots are ranked before any rounding. Nobody else is shown your favorite, and nobody sees the standings until voting closes."
     </p>
   </section>
 }

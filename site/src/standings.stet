@@ -1,7 +1,8 @@
 // The winners, and every pot's place.
 import icons { Icon }
 import locale
-import extra/data_table
+import extra/data_table { Query }
+import ../../share/limits { max_pots }
 import ../../src/results { Placing, Results, Wins }
 import ./dish_views { PotTitle }
 
@@ -25,7 +26,7 @@ pub view Winners(outcome: Results) {
       <h2>{winner.name}</h2>
       if not winner.cooks.is_empty() { <strong>"by {locale.list(winner.cooks)}"</strong> }
       <p>
-        "It won {winner.wins} of its {winner.ballots.with_noun("ballot", "ballots")}. Luck alone would have given it {winner.expected}."
+        "It has {winner.wins.with_noun("win", "wins")} from {winner.ballots.with_noun("ballot", "ballots")}. Luck alone would have given it {winner.expected}."
       </p>
     }
   </div>
@@ -33,23 +34,25 @@ pub view Winners(outcome: Results) {
 
 pub view Standings(outcome: Results) {
   live columns = [
-    data_table.column("place", "Place", width: 96, cell_class: "card-top"),
+    data_table.column("place", "Place"),
     data_table.column("name", "Pot", cell_class: "wrap"),
     data_table.column("ballots", "Ballots"),
     data_table.column("wins", "Wins"),
     data_table.column("expected", "Expected"),
-    data_table.column("score", "Wins − expected"),
+    data_table.column("score", "Score"),
   ]
+  var query = Query { page_size: max_pots }
   live table = data_table.table(
     outcome.placings,
     it => "{it.number}",
     @columns,
+    @query,
     default_sort: "place",
-    is_paged: false,
+    on.query: @query = value,
   )
   live widest = outcome.placings.map(it => it.score.units.abs()).max() else 0
 
-  <data_table.Table table={@table} label="Standings">
+  <data_table.Table table={@table} label="Standings" cards={false} class="standings">
     view cell(placing, field) {
       match field {
         "place" => <Place placing={placing}/>
@@ -72,7 +75,13 @@ view Entrant(placing: Placing) {
   <div class="entrant">
     <PotTitle number={placing.number} name={placing.name}/>
     if not placing.cooks.is_empty() { <div class="muted">"by {locale.list(placing.cooks)}"</div> }
-    if placing.ballots == 0 { <div class="badge">"On no ballot"</div> }
+    if placing.ballots == 0 {
+      <div class="badge">"On no ballot"</div>
+    } else {
+      <small class="muted record">
+        "Won {placing.wins} of {placing.ballots}, {placing.expected} expected"
+      </small>
+    }
   </div>
 }
 

@@ -15,3 +15,9 @@
 /* Its height is fixed, so that other people's ticks can't move the ballot under a finger. */
 .try-next { display: flex; align-items: center; gap: 0.5rem; height: 3rem; overflow-x: auto; white-space: nowrap }
 .try-next > *, .try-next > :global(svg) { flex: none }
+.try-next button { min-height: 2.6rem }
+
+/* A phone only has room for the pots' numbers. */
+@media (width < 40rem) {
+  .try-next :global(.pot-name) { display: none }
+}

@@ -35,7 +35,7 @@ pub view TryNext(sheet: Sheet, turnout: Turnout) {
       <strong>"Try next"</strong>
     }
     for pot in @quiet[..min(@quiet.size, most_suggestions)] {
-      <button on.click={Window.scroll_to("pot-{pot.number}")}>
+      <button aria-label="Go to {pot.name}" on.click={Window.scroll_to("pot-{pot.number}")}>
         <PotTitle number={pot.number} name={pot.name}/>
       </button>
     }

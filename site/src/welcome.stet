@@ -13,7 +13,7 @@ pub view Welcome() {
         <li><Icon name={icons.star}/>"Pick your favorite among them."</li>
         <li>
           <Icon name={icons.trophy}/>
-          "The pot that beats luck by the most wins, even from the far end of the table."
+          "Each pot is judged only by those who tried it."
         </li>
       </ul>
     </div>

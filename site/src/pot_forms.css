@@ -1,0 +1,2 @@
+.diets { display: grid; grid-template-columns: repeat(auto-fill, minmax(7rem, 1fr)); gap: 0.5rem }
+.cooks-field { display: grid; gap: 0.35rem }

@@ -1,0 +1,81 @@
+// A realistic cook-off, to lay the screens out with. It suits screenshots by `stet eval` too.
+import test_tabs { css }
+import server/scenarios
+import ../share/dishes { Dish }
+import ./cast { Event, gathered, guest, taste, vote }
+import ./main { play }
+import ./organizing
+import ./pots { Entry }
+
+const lineup: List<Entry> = [
+  Entry {
+    dish: Dish {
+      name: "Texas Red",
+      ingredients: "Chuck, anchos and absolutely no beans",
+      heat: :hot,
+      diets: [:gluten_free],
+    },
+    cooks: ["bo@example.com"],
+  },
+  Entry {
+    dish: Dish {
+      name: "Hatch Verde",
+      ingredients: "Pork shoulder and roasted tomatillos",
+      diets: [:has_pork],
+    },
+    cooks: ["cy@example.com", "priya@example.com"],
+  },
+  Entry {
+    dish: Dish { name: "Three Bean Counter", heat: :mild, diets: [:vegan, :gluten_free] },
+    cooks: ["a.very.long.address.from.accounting@example.com"],
+  },
+  Entry {
+    dish: Dish {
+      name: "Grandma Rosalind's Five-Alarm Peanut Mole Surprise",
+      ingredients: "Habaneros, dark chocolate, peanuts and turkey, with sour cream to put it out",
+      heat: :scorching,
+      diets: [:has_nuts, :has_dairy],
+    },
+    cooks: ["marcus@example.com"],
+  },
+  Entry {
+    dish: Dish { name: "White Lightning", ingredients: "Chicken and cannellini", heat: :no_heat },
+  },
+  Entry {
+    dish: Dish { name: "Cincinnati Kid", ingredients: "Cinnamon, on spaghetti", heat: :mild },
+    cooks: ["ines@example.com"],
+  },
+]
+
+pub fn lunchtime() -> Event {
+  event = gathered()
+  Event { id, code, ann, bo, cy } = event
+  for entry in lineup { ann.send(Server.pots.add(id, entry)) }
+  ann.send(Server.organizing.open_voting(id))
+  vote(bo, id, [2, 3], 2)
+  taste(cy, id, [1, 3])
+  vote(guest("Priya", code), id, [1, 3, 4], 4)
+  vote(guest("Marcus", code), id, [1, 2], 1)
+  vote(guest("Ines", code), id, [1, 2, 3, 5], 2)
+  vote(guest("Tomas", code), id, [1, 2, 6], 1)
+  event
+}
+
+test "no screen is too wide for a phone or a laptop, and no score is cut off"
+    with scenarios, test_tabs {
+  set_time_limit(2m)
+  play(() => {
+    Event { id, ann, .. } = lunchtime()
+    tab = ann.open_tab("/")
+    tab.resize(each(360, 1280), 800)
+    screens: [Str] = ["/pots", ""]
+    for screen in screens {
+      tab.visit("/cook-offs/{id}{screen}")
+      expect not tab.overflows_horizontally(css("html"))
+    }
+
+    ann.send(Server.organizing.close_voting(id))
+    tab.reload()
+    expect not tab.overflows_horizontally(css("html, td:has(.score)"))
+  })
+}
