@@ -21,6 +21,10 @@ pub fn taster(db: State, user: User, id: Str) -> Viewer {
   (some(cook_off), some(member)) = (db.cook_offs.get(id), db.tasters.get((id, user.id)))
     else fail calls.not_found("You aren't in this cook-off. Ask its organizer for the code.")
 
+  if member.is_removed {
+    fail calls.forbidden("The organizer has removed you from this cook-off.")
+  }
+
   Viewer { user_id: user.id, email: member.email, cook_off_id: id, cook_off }
 }
 

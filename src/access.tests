@@ -52,7 +52,7 @@ fn set_up_users(name: Str) -> Customer {
   expect signed_out.post("/_calls/sign_out", "").status() == 204
   ((clerk, _), (leaver, leaver_id)) =
     (invited("clerk-{name}", :staff), invited("left-{name}", :staff))
-  host_cook_off(user, name)
+  host_cook_off(user, leaver, name)
   Customer {
     people: [user],
     staff: [copy admin, copy clerk],  // They may see every user's data.
@@ -62,8 +62,9 @@ fn set_up_users(name: Str) -> Customer {
   }
 }
 
-fn host_cook_off(host: TestClient, name: Str) {
+fn host_cook_off(host: TestClient, guest: TestClient, name: Str) {
   id = host.send(Server.cook_offs.host(Details { title: "{name} chili", description: name }))
+  _ = guest.send(Server.cook_offs.join(host.send(Server.cook_offs.overview(id)).code))
   entry = Entry { dish: Dish { name: "{name} pot", diets: [:vegan, :has_nuts] } }
   for _ in 0..3 { host.send(Server.pots.add(id, entry)) }
   _ = host.send(Server.pots.change(id, 1, Edit.of(entry, entry)))

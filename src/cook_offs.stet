@@ -32,7 +32,7 @@ fn Overview.new(db: State, viewer: Viewer) -> Overview {
     code: viewer.cook_off.code,
     organizer: account.name_of(db, viewer.cook_off.organizer_id),
     is_organizer: viewer.is_organizer(),
-    taster_count: db.tasters.count_under(viewer.cook_off_id),
+    taster_count: db.tasters.count_by(it => it.cook_off, viewer.cook_off_id),
   }
 }
 
@@ -68,11 +68,11 @@ export query invitation(_user: User, db: State, code: Text) -> Invitation {
   Invitation { details: Details(cook_off), organizer: account.name_of(db, cook_off.organizer_id) }
 }
 
-// Returns the cook-off's id. Joining again changes nothing.
+// Returns the cook-off's id. Joining again changes nothing, even for someone who was removed.
 export mutation join(user: User, edit db: State, edit tx: Tx, code: Text) -> Text {
   (id, _) = access.invitation(db, join_code.tidy(code))
   if not db.tasters.has((id, user.id)) { add_taster(edit db, tx, id) }
-  id
+  access.taster(db, user, id).cook_off_id
 }
 
 fn add_taster(edit db: State, tx: Tx, id: Str) {

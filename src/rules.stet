@@ -13,14 +13,10 @@ fn is_by_organizer(before: State, after: State, user_id: Str) -> Bool {
     and after.pots.all_changes(before.pots, (key, _, _) => before.is_run_by(key.0, user_id))
 }
 
-// A taster's row only goes when its cook-off does.
 fn may_change_tasters(before: State, after: State, user_id: Str) -> Bool {
-  after.tasters.all_changes(before.tasters, (key, old_taster, new_taster) => {
-    if old_taster is none {
-      key.1 == user_id
-    } else {
-      new_taster is none and not after.cook_offs.has(key.0)
-    }
+  after.tasters.all_changes(before.tasters, (key, earlier, later) => {
+    joined = earlier else return key.1 == user_id
+    before.is_run_by(key.0, user_id) and (later is none or later?.email == joined.email)
   })
 }
 
@@ -77,6 +73,7 @@ fn State.has_fair_card(self, key: TasterKey) -> Bool {
   stored = @cards.get(key) else return true
   card = stored.read(private_rows.read_as(key.1)) else return false
   taster = @tasters.get(key) else return false
+  if taster.is_removed { return false }
   card.tried.all(
     number => @pots.get((key.0, number)) is some(pot) and not pot.cooks.has(taster.email)
   )

@@ -42,15 +42,22 @@ pub CookOffIndexes is store.Indexes<Text, CookOff> {
 // A cook-off's id, and then a user's.
 pub type TasterKey = (Text, Text)
 
-// `email` is the address that they sign in with, which they've shown is theirs.
-pub data Taster { email: Email }
+// `email` is the address that they sign in with, which they've shown is theirs. Someone who is
+// removed keeps their row, so that the code won't let them back in.
+pub data Taster { email: Email, is_removed: Bool = false }
 
-pub data TasterIndexes { user: store.Index<Text>, email: store.Index<(Text, Text)> }
+pub data TasterIndexes {
+  user: store.Index<Text>,
+  cook_off: store.Index<Text>,
+  email: store.Index<(Text, Text)>,
+}
 
 pub TasterIndexes is store.Indexes<TasterKey, Taster> {
   fn add_keys(edit self, key: TasterKey, taster: Taster) {
-    @user.add(key.1)
     @email.add_unique((key.0, "{taster.email}"))
+    if taster.is_removed { return }
+    @cook_off.add(key.0)
+    @user.add(key.1)
   }
 }
 
@@ -127,8 +134,10 @@ pub State is saved_state.Stored {
     )
     proved require kept_organizer
 
-    kept_tasters =
-      tx.keeps_rule("tasters join by themselves", may_change_tasters(before, after, tx.user_id))
+    kept_tasters = tx.keeps_rule(
+      "tasters join by themselves, and only the organizer removes one",
+      may_change_tasters(before, after, tx.user_id),
+    )
     proved require kept_tasters
 
     kept_order = tx.keeps_rule("voting opens once, and closes once", moves_forward(before, after))

@@ -61,6 +61,14 @@ test "tasters join by themselves" {
   expect not is_allowed("bo", db => db.tasters.remove(("chili", "cy")))
 }
 
+test "only the organizer removes a taster, whose card has to go too" {
+  removed = Taster { email: address_of("cy"), is_removed: true }
+  expect is_allowed("ann", db => db.tasters.put(("chili", "cy"), removed))
+  expect not is_allowed("bo", db => db.tasters.put(("chili", "cy"), removed))
+  with_card = Taster { email: address_of("bo"), is_removed: true }
+  expect not is_allowed("ann", db => db.tasters.put(("chili", "bo"), with_card))
+}
+
 test "voting opens once, and closes once" {
   expect is_allowed("ann", :setup, db => db.cook_offs.put("chili", chili(:voting)))
   expect is_allowed("ann", :voting, db => db.cook_offs.put("chili", chili(:closed)))

@@ -1,13 +1,57 @@
-// The organizer's list of who has joined.
+// The organizer's list of who has joined, and who has voted.
+import calls
+import fields
 import server/backend { User }
 import ./access
 import ./account
-import ./state { State }
+import ./state { State, Taster }
 
-pub data ListedTaster { key id: Text, name: Text, email: Text }
+pub type Progress = undecided | not_started | voted | removed
+
+pub data ListedTaster {
+  key id: Text,
+  name: Text,
+  email: Text,
+  progress: Progress,
+  is_organizer: Bool,
+}
+
+pub ListedTaster is fields.Fields
 
 export query list(user: User, db: State, id: Text) -> List<ListedTaster> {
-  access.roster(db, access.organizer(db, user, id)).map(((user_id, taster)) => {
-    ListedTaster { id: user_id, name: account.name_of(db, user_id), email: "{taster.email}" }
+  host = access.organizer(db, user, id)
+  voted = Set.of(db.cards.all_with_key(it => it.cast, id).keys().map(key => key.1))
+  undecided = Set.of(db.cards.all_with_key(it => it.undecided, id).keys().map(key => key.1))
+  access.roster(db, host).map(((user_id, taster)) => ListedTaster {
+    id: user_id,
+    name: account.name_of(db, user_id),
+    email: "{taster.email}",
+    progress: progress_of(taster.is_removed, voted.has(user_id), undecided.has(user_id)),
+    is_organizer: user_id == user.id,
   })
+}
+
+table progress_of(is_removed: Bool, has_voted: Bool, is_undecided: Bool) -> Progress {
+  true | _    | _    => :removed
+  _    | true | _    => :voted
+  _    | _    | true => :undecided
+  _    | _    | _    => :not_started
+}
+
+// For a gatecrasher, or someone's second account. Their card is thrown away.
+export mutation set_removed(
+  user: User,
+  edit db: State,
+  id: Text,
+  taster_id: Text,
+  is_removed: Bool,
+) {
+  _ = access.editor(db, user, id)
+  if taster_id == user.id {
+    fail calls.invalid("You can't remove yourself from your own cook-off.")
+  }
+
+  taster = db.tasters.get((id, taster_id)) else fail calls.not_found("They haven't joined.")
+  db.tasters.put((id, taster_id), Taster { ..taster, is_removed })
+  if is_removed { db.cards.remove((id, taster_id)) }
 }

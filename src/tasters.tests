@@ -1,0 +1,59 @@
+import test_tabs { css }
+import server/scenarios
+import ./cast { Event, card_of, guest, taste, under_way, vote }
+import ./cook_offs
+import ./main { play }
+import ./organizing
+import ./results
+
+with scenarios
+
+fn id_of(event: Event, name: Str) -> Text {
+  everyone = event.ann.send(Server.tasters.list(event.id))
+  everyone.first_where(it => it.name == name)?.id else panic("not listed")
+}
+
+test "the organizer sees who has voted, removes someone and lets them back in" with test_tabs {
+  play(() => {
+    Event { id, code, ann, bo, cy } = under_way()
+    vote(bo, id, [2, 3], 2)
+    vote(guest("Ed", code), id, [1, 2], 2)
+    taste(cy, id, [1])
+    tab = ann.open_tab("/cook-offs/{id}/tasters")
+    expect tab.texts(css(".stats dd")) == ["2", "1", "1"]
+    expect tab.texts(css("tbody .badge")) == ["Not started", "Voted", "No favorite yet", "Voted"]
+    tab.click("Remove bo@example.com")
+    tab.click("Remove taster")
+    expect tab.texts(css(".stats dd")) == ["1", "1", "1"]
+      and tab.has_text(css("hgroup"), "3 tasters")
+    tab.click("Let bo@example.com back in")
+    expect tab.texts(css(".stats dd")) == ["1", "1", "2"] and card_of(bo, id) == ([], none)
+  })
+}
+
+test "someone who is removed can't get back in, and their ballot isn't counted" {
+  play(() => {
+    event = under_way()
+    Event { id, code, ann, bo, .. } = event
+    vote(bo, id, [2, 3], 2)
+    ann.send(Server.tasters.set_removed(id, id_of(event, "Bo"), true))
+    expect bo.send(Server.cook_offs.join(code)) fails e and e.message.contains("has removed you")
+    expect taste(bo, id, [4]) fails e and e.kind is :forbidden
+    expect bo.send(Server.cook_offs.mine()).is_empty()
+    ann.send(Server.organizing.close_voting(id))
+    expect ann.send(Server.results.standings(id))?.ballots == 0
+  })
+}
+
+test "only the organizer removes a taster, never themselves, and not after the close" {
+  play(() => {
+    event = under_way()
+    Event { id, ann, bo, .. } = event
+    remove_cy = Server.tasters.set_removed(id, id_of(event, "Cy"), true)
+    remove_ann = Server.tasters.set_removed(id, id_of(event, "Ann"), true)
+    expect bo.send(remove_cy) fails e and e.kind is :forbidden
+    expect ann.send(remove_ann) fails e and e.message.contains("can't remove yourself")
+    ann.send(Server.organizing.close_voting(id))
+    expect ann.send(remove_cy) fails e and e.message.contains("Voting has closed")
+  })
+}
