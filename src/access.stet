@@ -6,7 +6,7 @@ import server/backend { User }
 import server/private_rows { Private }
 import ../share/dishes { Dish }
 import ./ballot { Ballot, Card, PotNumber }
-import ./state { CookOff, Pot, State, Taster, TasterKey }
+import ./state { Blurb, CookOff, Pot, State, Taster, TasterKey }
 
 // A user and a cook-off that they're in. Only this module can make one.
 pub check Viewer {
@@ -101,7 +101,7 @@ pub fn check_may_tick(db: State, viewer: Viewer, number: Int) {
   }
 }
 
-// ## Cards
+// ## Cards and notes
 // main.stet lists the functions that may open one.
 
 fn open_card(db: State, key: TasterKey) -> Card {
@@ -110,6 +110,12 @@ fn open_card(db: State, key: TasterKey) -> Card {
 }
 
 pub fn own_card(db: State, viewer: Viewer) -> Card { open_card(db, viewer.key()) }
+
+pub fn own_note(db: State, viewer: Viewer, pot: Int) -> Blurb {
+  stored = db.notes.get((viewer.cook_off_id, pot, viewer.user_id)) else return ""
+  stored.read(private_rows.read_as(viewer.user_id))
+    else panic("a note is saved under its owner's id")
+}
 
 // Takes a pot off its own cooks' cards. This returns nothing, so it shows the organizer no card.
 pub fn hand_back_cooks_cards(edit db: State, host: Organizer, number: PotNumber, cooks: [Email]) {

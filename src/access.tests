@@ -71,4 +71,5 @@ fn host_cook_off(host: TestClient, guest: TestClient, name: Str) {
   host.send(Server.organizing.open_voting(id))
   vote(host, id, [1, 2, 3], 2)
   host.send(Server.voting.set_tried(id, 1, false))
+  _ = host.send(Server.voting.write_note(id, 2, Edit.of("", "{name} note")))
 }

@@ -94,3 +94,18 @@ test "a taster whose ballot is handed back is asked to vote again" with test_tab
     expect status(tab) == "Your ballot is in. Verde is the best of the 2 you've tried."
   })
 }
+
+test "a tasting note stays with its pot, and comes back with the results" with test_tabs {
+  play(() => {
+    Event { id, ann, bo, .. } = under_way()
+    vote(bo, id, [2, 3], 2)
+    tab = bo.open_tab("/cook-offs/{id}")
+    tab.click(css("#pot-3 .note"))
+    tab.type("Your note on Three Bean", "Smoky")
+    tab.click("Save")
+    expect tab.texts(css(".note")) == ["Add a private note", "Smoky", "Add a private note"]
+    ann.send(Server.organizing.close_voting(id))
+    tab.reload()
+    expect tab.texts(css(".own-ballot q")) == ["Smoky"]
+  })
+}

@@ -17,9 +17,10 @@ import ./people
 import ./routes
 import ./state { database }
 
-// Only these can look inside a saved card.
+// Only these can look inside a saved card or note.
 claim never uses private_rows.read_as except [
   access.own_card,
+  access.own_note,
   access.unveil,
   access.hand_back_cooks_cards,
   state.State.rules,

@@ -74,5 +74,6 @@ export mutation remove(user: User, edit db: State, id: Text, seen: Seen<ListedPo
     fail calls.invalid("Someone has already tried that pot, so it has to stay.")
   }
 
+  for key in db.notes.all().under((id, number)).keys() { db.notes.remove(key) }
   db.pots.remove((id, number))
 }

@@ -95,6 +95,9 @@ pub type State {
 
   // The key leaves room for only one card, and so one ballot, for each taster.
   pub cards: store.Table<TasterKey, Private<Card>, store.InMemory, CardIndexes> = store.Table(),
+
+  // Tasting notes, by cook-off, pot and writer.
+  pub notes: store.Table<(Text, Int, Text), Private<Blurb>> = store.Table(),
 }
 
 pub State is store.Tables
@@ -120,7 +123,7 @@ pub State is saved_state.Stored {
   // If a change breaks one of these, nothing is saved. Each `proved require` says that none can.
   fn rules(before: State, after: State, edit tx: saved_state.Tx) {
     // A new table won't compile until it's listed here, as a reminder to give it a rule.
-    State { names, cook_offs: _, tasters: _, pots: _, cards } = after
+    State { names, cook_offs: _, tasters: _, pots, cards, notes } = after
 
     only_own_name = names.all_changes(before.names, (member_id, _, _) => member_id == tx.user_id)
     tx.guard_rule(
@@ -154,6 +157,12 @@ pub State is saved_state.Stored {
     kept_own_vote =
       tx.keeps_rule("nobody votes for someone else", is_own_vote(before, after, tx.user_id))
     proved require kept_own_vote
+
+    by_writer = notes.all_changes(before.notes, (key, _, note) => {
+      key.2 == tx.user_id or (note is none and not pots.has((key.0, key.1)))
+    })
+
+    tx.guard_rule("only its writer changes a note, until its pot is removed", by_writer)
   }
 
   // A new release also tests these on the rows that it starts with.

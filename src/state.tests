@@ -104,3 +104,9 @@ test "a card only has listed pots that aren't its taster's own" {
   expect not is_allowed("ann", db => db.pots.put(("chili", 3), pot_by("bo")))
   expect not is_allowed("ann", db => db.pots.remove(("chili", 3)))
 }
+
+test "only its writer changes a note" {
+  note = Private<Blurb>("bo", "Smoky")
+  expect is_allowed("bo", db => db.notes.put(("chili", 1, "bo"), note))
+  expect not is_allowed("ann", db => db.notes.put(("chili", 1, "bo"), note))
+}

@@ -1,12 +1,13 @@
 // A taster ticks the pots that they've tried, and picks a favorite.
+import calls { Edit }
 import server/backend { User }
 import server/private_rows { Private }
 import ../share/dishes { Dish }
 import ./access { Viewer }
 import ./ballot { Card, PotNumber }
-import ./state { State }
+import ./state { Blurb, State }
 
-pub data SheetPot { key number: Int, dish: Dish, is_own: Bool, is_tried: Bool }
+pub data SheetPot { key number: Int, dish: Dish, is_own: Bool, is_tried: Bool, note: Blurb }
 
 // Every pot, and what this taster has made of them. It's a ballot if it has a favorite.
 pub data Sheet { pots: List<SheetPot>, favorite: Int?, was_handed_back: Bool }
@@ -19,6 +20,7 @@ export query sheet(user: User, db: State, id: Text) -> Sheet {
     dish: pot.dish,
     is_own: pot.is_own,
     is_tried: card.tried.has(pot.number),
+    note: access.own_note(db, viewer, pot.number),
   })
 
   Sheet { pots, favorite: card.favorite, was_handed_back: card.was_handed_back }
@@ -47,6 +49,20 @@ export mutation withdraw(user: User, edit db: State, id: Text) {
   viewer = access.voter(db, user, id)
   card = access.own_card(db, viewer)
   save(edit db, viewer, card.withdrawn())
+}
+
+export mutation write_note(
+  user: User,
+  edit db: State,
+  id: Text,
+  pot: PotNumber,
+  change: Edit<Blurb>,
+) -> Blurb {
+  viewer = access.voter(db, user, id)
+  access.check_may_tick(db, viewer, pot)
+  note = change.over(access.own_note(db, viewer, pot))
+  db.notes.put((id, pot, user.id), Private(user.id, note))
+  note
 }
 
 fn save(edit db: State, viewer: Viewer, take card: Card) {

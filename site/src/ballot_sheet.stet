@@ -4,6 +4,7 @@ import ../../share/limits { min_pots }
 import ../../src/turnout { Turnout }
 import ../../src/voting { Sheet, SheetPot }
 import ./dish_views { DishLabels, PotTitle }
+import ./tasting_note { TastingNote }
 import ./traffic_views { TrafficBar, TryNext }
 
 pub view BallotSheet(id: Text, sheet: Sheet, turnout: Turnout, is_open: Bool) {
@@ -39,6 +40,7 @@ view PotTile(id: Text, pot: SheetPot, is_favorite: Bool, turnout: Turnout, is_op
     if not pot.dish.ingredients.is_blank() { <p class="muted">{pot.dish.ingredients}</p> }
     <DishLabels dish={pot.dish}/>
     <div class="foot">
+      if is_open and not pot.is_own { <TastingNote id={id} pot={pot}/> }
       if is_open and turnout.pots.first_where(it => it.number == pot.number) is some(traffic) {
         <TrafficBar pot={traffic} turnout={turnout}/>
       }

@@ -23,7 +23,10 @@ pub view OwnBallot(sheet: Sheet) {
       <ul class="list">
         for pot in @tried {
           <li>
-            <div><PotTitle number={pot.number} name={pot.dish.name}/></div>
+            <div>
+              <PotTitle number={pot.number} name={pot.dish.name}/>
+              if not pot.note.is_blank() { <small><q>{pot.note}</q></small> }
+            </div>
             if pot.number == favorite {
               <strong class="primary">"+{@tried.size - 1}/{@tried.size}"</strong>
             } else {
