@@ -3,6 +3,7 @@ import server/scenarios { becomes_true }
 import ./cast { Event, guest, taste, under_way, vote }
 import ./main { play }
 import ./voting
+import ./organizing
 
 with scenarios
 
@@ -45,5 +46,20 @@ test "the organizer is told how many haven't finished before they close" with te
     tab.click("Close voting")
     expect tab.has_text(css("dialog"), "Close voting with 2 ballots in?")
     expect tab.has_text(css("dialog"), "1 taster has ticked pots without picking a favorite")
+  })
+}
+
+test "the big screen has the quietest pots first, and then the winner" with test_tabs {
+  play(() => {
+    Event { id, ann, bo, cy, .. } = under_way()
+    vote(bo, id, [3, 4], 4)
+    taste(cy, id, [1, 3])
+    tab = ann.open_tab("/cook-offs/{id}/screen")
+    expect tab.texts(css(".count")) == ["1 ballot in"]
+    expect tab.texts(css(".pot-title")) == ["2 Verde", "1 Texas Red", "4 White", "3 Three Bean"]
+    expect tab.count(css(`.track [style*="width: 50%"]`)) == 2
+    expect tab.count(css(`li:last-child .track [style*="width: 100%"]`)) == 1
+    ann.send(Server.organizing.close_voting(id))
+    expect becomes_true(5s, () => tab.texts(css(".hero h2")) == ["White"])
   })
 }

@@ -41,6 +41,7 @@ view OrganizerNav(cook_off: Overview) {
     <a href="/cook-offs/{cook_off.id}/tasters" aria-current={if @section == "tasters" { "page" }}>
       "Tasters"
     </a>
+    <a href="/cook-offs/{cook_off.id}/screen">"Big screen"</a>
   </nav>
 }
 
@@ -61,7 +62,9 @@ view PhaseBadge(phase: Phase) {
   }
 }
 
-pub fn invitation_link(code: Str) -> Text { "{browser.window.location.origin}/join/{code}" }
+var origin = browser.window.location.origin
+
+pub fn invitation_link(code: Str) -> Text { "{@origin}/join/{code}" }
 
 view InviteButton(code: Text) {
   <button

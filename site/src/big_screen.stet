@@ -1,0 +1,54 @@
+// For a TV in the room. It shows nothing that's private to whoever opened it.
+import icons { Icon }
+import ../../src/cook_offs
+import ../../src/results
+import ../../src/turnout { Turnout }
+import ./cook_off_layout { Byline, invitation_link }
+import ./dish_views { PotTitle }
+import ./layout { Layout }
+import ./standings { Standings, Winners }
+import ./traffic_views { TrafficBar }
+
+view BigScreen(id: Text) at "/cook-offs/{id}/screen" in Layout {
+  live cook_off = await Server.cook_offs.overview(id)
+  live so_far = await Server.turnout.so_far(id)
+  live standings = await Server.results.standings(id)
+
+  task live { await Server.follow_changes() }
+
+  <title>{@cook_off.details.title}</title>
+  <main class="dark">
+    <header>
+      <hgroup>
+        <h1><a href="/cook-offs/{id}">{@cook_off.details.title}</a></h1>
+        <Byline cook_off={@cook_off}/>
+      </hgroup>
+      <p class="count">
+        <strong>"{@so_far.ballots}"</strong> if @so_far.ballots == 1 {
+          " ballot in"
+        } else {
+          " ballots in"
+        }
+      </p>
+    </header>
+    if @standings is some(outcome) {
+      <div class="outcome"><Winners outcome={outcome}/><Standings outcome={outcome}/></div>
+    } else {
+      <p class="invitation">
+        <Icon name={icons.smartphone}/>"Vote at " <strong>{invitation_link(@cook_off.code)}</strong>
+      </p>
+      <QuietestFirst turnout={@so_far}/>
+    }
+  </main>
+}
+
+view QuietestFirst(turnout: Turnout) {
+  <ul class="tiles" class.crowded={turnout.pots.size > 12}>
+    for pot in turnout.pots.sorted_by(it => it.visitors) {
+      <li class="card" class.quiet={pot.needs_visitors}>
+        <PotTitle number={pot.number} name={pot.name}/>
+        <TrafficBar pot={pot} turnout={turnout}/>
+      </li>
+    }
+  </ul>
+}
