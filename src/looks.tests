@@ -68,7 +68,7 @@ test "no screen is too wide for a phone or a laptop, and no score is cut off"
     Event { id, ann, .. } = lunchtime()
     tab = ann.open_tab("/")
     tab.resize(each(360, 1280), 800)
-    screens: [Str] = ["/pots", "/tasters", "/screen", ""]
+    screens: [Str] = ["/pots", "/tasters", "/screen", "/signs", ""]
     for screen in screens {
       tab.visit("/cook-offs/{id}{screen}")
       expect not tab.overflows_horizontally(css("html"))

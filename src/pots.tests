@@ -96,3 +96,14 @@ test "a pot can't be removed once someone has tried it" {
     expect taste(bo, id, [3]) fails e and e.message == "That pot has been removed."
   })
 }
+
+test "each pot gets a sign with the link to join, and without its cooks" with test_tabs {
+  play(() => {
+    Event { id, code, ann, .. } = with_pots()
+    tab = ann.open_tab("/cook-offs/{id}/pots")
+    tab.click("Print signs")
+    signs = tab.texts(css(".sign"))
+    expect signs.size == 4 and signs[1].starts_with("2 Verde Medium Tried it? Tick it at http")
+    expect signs.all(sign => sign.ends_with("/join/{code}"))
+  })
+}

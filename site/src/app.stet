@@ -11,6 +11,7 @@ import ./join_screen
 import ./people_screen
 import ./pots_screen
 import ./reset_screens
+import ./signs_screen
 import ./tasters_screen
 import ./welcome { Welcome }
 

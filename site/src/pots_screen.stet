@@ -32,6 +32,11 @@ view PotsScreen(id: Text) at "/cook-offs/{id}/pots" in CookOffLayout {
     <p class="muted">
       "Cooks can't vote for their own pots. Tasters learn who cooked what when voting closes."
     </p>
+    if not @listed.is_empty() {
+      <a class="button ghost" href="/cook-offs/{id}/signs">
+        <Icon name={icons.printer}/>"Print signs"
+      </a>
+    }
     if @may_edit {
       <button on.click={@is_adding = true}><Icon name={icons.plus}/>"Add a pot"</button>
     }
