@@ -6,8 +6,8 @@ h2, p { margin: 0 }
 .own { display: flex; align-items: center; gap: 0.5rem; min-height: 2.75rem; color: var(--muted-foreground) }
 
 /* These are pressed with one thumb, by someone who's holding a bowl. */
-.choices { display: flex; gap: 0.5rem }
-.choices > * { flex: 1; min-height: 2.75rem }
+.choices { display: grid; grid-template-columns: 1fr 1fr; gap: 0.5rem }
+.choices > * { min-height: 2.75rem }
 
 .choices label {
   display: flex;

@@ -79,7 +79,7 @@ view PotButtons(id: Text, pot: ListedPot, on.edit) {
   live name = pot.entry.dish.name
   live decision = calls.deciding_on(pot)
 
-  <span class="row" style.flex-wrap="nowrap">
+  <span class="row">
     <button class="ghost icon" aria-label="Edit {@name}" on.click={on.edit()}>
       <Icon name={icons.pencil}/>
     </button>
