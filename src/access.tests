@@ -1,5 +1,6 @@
 import calls { Edit }
 import server/access_test { Customer }
+import server/request_search
 import server/scenarios { TestClient, anonymous }
 import server/two_worlds
 import ../share/dishes { Dish }
@@ -11,6 +12,7 @@ import ./people { invited }
 import ./pots { Entry }
 import ./organizing
 import ./voting
+import ./tasters
 
 // This fails if a user can see or change what's another's, or use what's only for staff. It finds
 // each export by itself.
@@ -64,7 +66,8 @@ fn set_up_users(name: Str) -> Customer {
 
 fn host_cook_off(host: TestClient, guest: TestClient, name: Str) {
   id = host.send(Server.cook_offs.host(Details { title: "{name} chili", description: name }))
-  _ = guest.send(Server.cook_offs.join(host.send(Server.cook_offs.overview(id)).code))
+  joining = Server.cook_offs.join(host.send(Server.cook_offs.overview(id)).code)
+  _ = guest.send(joining)
   entry = Entry { dish: Dish { name: "{name} pot", diets: [:vegan, :has_nuts] } }
   for _ in 0..3 { host.send(Server.pots.add(id, entry)) }
   _ = host.send(Server.pots.change(id, 1, Edit.of(entry, entry)))
@@ -72,4 +75,18 @@ fn host_cook_off(host: TestClient, guest: TestClient, name: Str) {
   vote(host, id, [1, 2, 3], 2)
   host.send(Server.voting.set_tried(id, 1, false))
   _ = host.send(Server.voting.write_note(id, 2, Edit.of("", "{name} note")))
+  gatecrasher = joined("extra-{name}")
+  _ = gatecrasher.send(joining)
+  vote(gatecrasher, id, [2, 3], 3)
+  for taster in host.send(Server.tasters.list(id)) {
+    if taster.name.starts_with("extra") {
+      host.send(Server.tasters.set_removed(id, taster.id, true))
+    }
+  }
+}
+
+test "no request breaks a rule, or goes without a proper refusal" (seed: request_search.Seed)
+    with scenarios {
+  set_time_limit(15m)
+  request_search.run(play, seed, set_up_users)
 }

@@ -73,7 +73,9 @@ test "a number isn't used twice, and there's room for 40 pots" {
 test "a cook who is named after voting gets their ballot back, without their own pot" {
   play(() => {
     Event { id, ann, bo, cy, .. } = under_way()
-    vote(bo, id, [2, 3, 4], 4)
+
+    // Either favorite ends the same way, so the organizer can't learn which it was.
+    vote(bo, id, [2, 3, 4], each(2, 4))
     vote(cy, id, [1, 3], 3)
     vote(ann, id, [1, 4], 4)
     white = copy ann.send(Server.pots.list(id))[3].entry
