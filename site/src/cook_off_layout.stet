@@ -62,7 +62,10 @@ view PhaseBadge(phase: Phase) {
   }
 }
 
-var origin = browser.window.location.origin
+var origin = ""
+
+// This is a task since a server that draws the page has no browser to ask.
+task find_origin { @origin = browser.window.location.origin }
 
 pub fn invitation_link(code: Str) -> Text { "{@origin}/join/{code}" }
 
