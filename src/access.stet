@@ -119,13 +119,41 @@ pub fn own_note(db: State, viewer: Viewer, pot: Int) -> Blurb {
 
 // Takes a pot off its own cooks' cards. This returns nothing, so it shows the organizer no card.
 pub fn hand_back_cooks_cards(edit db: State, host: Organizer, number: PotNumber, cooks: [Email]) {
-  for key in db.cards.all().under(host.viewer.cook_off_id).keys() {
+  spec id = host.viewer.cook_off_id
+  claim identical(db, State { ..old db, cards: db.cards })
+  claim every key: TasterKey { is_kept_or_cut(old db, db, id, key) }
+  claim every key: TasterKey { key.0 != id or not is_cooks_tick(db, key, number, cooks) }
+
+  keys = db.cards.all().under(host.viewer.cook_off_id).keys()
+  for done, key in keys {
+    invariant identical(db, State { ..old db, cards: db.cards })
+    invariant every other: TasterKey { is_kept_or_cut(old db, db, id, other) }
+    invariant every i in 0..done { not is_cooks_tick(db, keys[i], number, cooks) }
+
     member = db.tasters.get(key) else continue
     card = open_card(db, key)
     if cooks.has(member.email) and card.tried.has(number) {
       db.cards.put(key, Private(key.1, card.handed_back(number)))
     }
   }
+}
+
+spec fn card_at(db: State, key: TasterKey) -> Card? {
+  (try db.cards.row(key)).read(private_rows.read_as(key.1))
+}
+
+spec fn is_cooks_tick(db: State, key: TasterKey, number: PotNumber, cooks: [Email]) -> Bool {
+  db.tasters.row(key) is some(member)
+    and cooks.has(member.email)
+    and card_at(db, key) is some(card)
+    and card.tried.has(number)
+}
+
+// Whether a card is as it was, or else is in this cook-off and has only lost things.
+spec fn is_kept_or_cut(before: State, after: State, id: Str, key: TasterKey) -> Bool {
+  if identical(after.cards.row(key), before.cards.row(key)) { return true }
+  (some(earlier), some(later)) = (card_at(before, key), card_at(after, key)) else return false
+  key.0 == id and later.favorite is none and every pot in later.tried { earlier.tried.has(pot) }
 }
 
 // What closing a cook-off uncovers. The ballots don't say whose they are.

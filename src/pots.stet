@@ -60,7 +60,10 @@ export mutation change(
   host = access.editor(db, user, id)
   saved = db.pots.get((id, number)) else fail calls.not_found("That pot has been removed.")
   pot = entry.over(Entry(saved)).to_pot()
-  access.hand_back_cooks_cards(edit db, host, number, pot.cooks)
+  if host.viewer.cook_off.phase is :voting {
+    access.hand_back_cooks_cards(edit db, host, number, pot.cooks)
+  }
+
   db.pots.put((id, number), pot)
   Entry(pot)
 }

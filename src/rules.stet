@@ -50,6 +50,8 @@ fn is_own_vote(before: State, after: State, user_id: Str) -> Bool {
 }
 
 fn only_takes_away(earlier: Card, later: Card) -> Bool {
+  claim result == (later.favorite is none and every pot in later.tried { earlier.tried.has(pot) })
+
   later.favorite is none and later.tried.all(pot => earlier.tried.has(pot))
 }
 
@@ -58,29 +60,42 @@ fn State.card(self, key: TasterKey) -> Card {
   stored.read(private_rows.read_as(stored.owner)) else never
 }
 
-// A card can be made unfair by a change to itself, to its taster or to a pot.
-fn keeps_cards_fair(before: State, after: State) -> Bool {
-  after.cards.all_changes(before.cards, (key, _, _) => after.has_fair_card(key))
-    and after.tasters.all_changes(before.tasters, (key, _, _) => after.has_fair_card(key))
-    and after.pots.all_changes(before.pots, (pot_key, old_pot, _) => {
-      old_pot is none
-        or after.cards.all().under(pot_key.0).keys().all(key => after.has_fair_card(key))
-    })
+fn State.has_fair_cards_in(self, id: Str) -> Bool {
+  @cards.all().under(id).keys().all(key => @has_fair_card(key))
+}
+
+fn State.has_only_fair_cards(self) -> Bool {
+  claim if result { @is_valid() }
+
+  @cards.all().keys().all(key => @has_fair_card(key))
 }
 
 // Whether this taster's card, if they have one, has only pots that they may vote for.
 fn State.has_fair_card(self, key: TasterKey) -> Bool {
+  claim result == @is_fair(key)
+
   stored = @cards.get(key) else return true
   card = stored.read(private_rows.read_as(key.1)) else return false
   taster = @tasters.get(key) else return false
-  if taster.is_removed { return false }
+  if taster.is_removed or @phase_of(key.0) is none | some(:setup) { return false }
   card.tried.all(
     number => @pots.get((key.0, number)) is some(pot) and not pot.cooks.has(taster.email)
   )
 }
 
+// The same rule, as the proofs know it.
+spec fn State.is_fair(self, key: TasterKey) -> Bool {
+  stored = @cards.row(key) else return true
+  card = stored.read(private_rows.read_as(key.1)) else return false
+  taster = @tasters.row(key) else return false
+  cook_off = @cook_offs.row(key.0) else return false
+  cook_off.phase != :setup and not taster.is_removed and every number in card.tried {
+    @pots.row((key.0, number)) is some(pot) and not pot.cooks.has(taster.email)
+  }
+}
+
 spec fn State.is_valid(self) -> Bool {
-  every key: TasterKey { @has_fair_card(key) }
+  every key: TasterKey { @is_fair(key) }
 }
 
 pub proof fn new_state_is_valid() { claim State {}.is_valid() }

@@ -76,6 +76,8 @@ pub data CardIndexes {
 
 pub CardIndexes is store.Indexes<TasterKey, Private<Card>> {
   fn add_keys(edit self, key: TasterKey, stored: Private<Card>) {
+    claim every pot in stored.read_for_index(@visited).tried { @visited.has((key.0, pot)) }
+
     card = stored.read_for_index(@visited)
     for pot in card.tried { @visited.add((key.0, pot)) }
     if card.favorite is not none {
@@ -167,8 +169,24 @@ pub State is saved_state.Stored {
 
   // A new release also tests these on the rows that it starts with.
   fn invariants(before: State, after: State, edit checks: saved_state.Checks) {
-    are_fair = keeps_cards_fair(before, after)
-    checks.guard_rule("a card only has listed pots that aren't its taster's own", are_fair)
-    proved require if before.is_valid() and checks.have_passed() { after.is_valid() }
+    State { cards, tasters, pots, .. } = after
+
+    fair_ticks = cards.all_changes(before.cards, (key, _, _) => after.has_fair_card(key))
+    checks.guard_rule("a taster only ticks listed pots that aren't their own", fair_ticks)
+
+    fair_tasters = tasters.all_changes(before.tasters, (key, _, _) => after.has_fair_card(key))
+    checks.guard_rule("a taster's card goes when they do", fair_tasters)
+
+    fair_pots = pots.all_changes(
+      before.pots,
+      (key, old_pot, _) => old_pot is none or after.has_fair_cards_in(key.0),
+    )
+    checks.guard_rule("a ticked pot isn't removed, or made its taster's own", fair_pots)
+
+    // A release starts from an empty `before`, and the proof needs to know that all is well then.
+    fair_start = before.cook_offs.size() > 0 or after.has_only_fair_cards()
+    checks.guard_rule("the saved cards are all fair", fair_start)
+
+    proved require if before.is_valid() and fair_start and checks.have_passed() { after.is_valid() }
   }
 }

@@ -46,12 +46,12 @@ export mutation set_removed(
   taster_id: Text,
   is_removed: Bool,
 ) {
-  _ = access.editor(db, user, id)
+  phase = access.editor(db, user, id).viewer.cook_off.phase
   if taster_id == user.id {
     fail calls.invalid("You can't remove yourself from your own cook-off.")
   }
 
   taster = db.tasters.get((id, taster_id)) else fail calls.not_found("They haven't joined.")
   db.tasters.put((id, taster_id), Taster { ..taster, is_removed })
-  if is_removed { db.cards.remove((id, taster_id)) }
+  if is_removed and phase is :voting { db.cards.remove((id, taster_id)) }
 }
