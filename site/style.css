@@ -45,7 +45,7 @@ h1, h2, h3, p { overflow-wrap: anywhere }
 .emblem svg { width: 55%; height: 55% }
 
 /* A refusal shouldn't cover the ballot's status. */
-:root:has(.ballot-status) #notices { margin-bottom: 5rem }
+#notices { margin-bottom: 5rem }
 
 .sign-in { width: 100%; max-width: 24rem; margin-inline: auto }
 .signed-out { visibility: hidden }
