@@ -42,6 +42,6 @@ Who may see what
 - If someone is named as the cook of a pot that they've ticked, the tick is removed and they have to pick a favorite again, whichever pot that was. Otherwise the count of ballots would give their favorite away.
 - Pots can be added and edited until voting closes, but not removed once they've been ticked. A removed pot's number isn't used again.
 - Voting needs two pots to open. A cook-off can only be deleted before then.
-- A cook-off has up to 40 pots and 1,000 tasters, and a pot has up to 8 cooks.
+- A cook-off has up to 40 pots and 500 tasters, counting any who were removed, and a pot has up to 8 cooks.
 - Removing a taster throws away their ballot, and the code won't let them back in. The organizer can, and they then start afresh.
 - Any taster can pass on the code. Someone who joins after the close can see the standings.

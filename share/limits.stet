@@ -1,9 +1,11 @@
 // A favorite means nothing unless it beat something.
 pub const min_pots = 2
 
-// With no more than these in a cook-off, its scores are exact in 64 bits. See src/scoring.stet.
+// With more pots than this, scores couldn't be exact in 64 bits. See src/scoring.stet.
 pub const max_pots = 40
-pub const max_tasters = 1_000
+
+// They can all sign up at once from one office, since the server takes 600 an hour from a network.
+pub const max_tasters = 500
 
 // The largest team that one pot can have.
 pub const max_cooks = 8

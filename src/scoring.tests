@@ -31,7 +31,7 @@ test "with no ballots, every pot ties" { expect ranking([1, 2], []) == [(1, 1, 0
 test "the largest cook-off is scored exactly" {
   others = List.filled_by(each(1, max_pots - 1), i => PotNumber(i + 2))
   expect ranking([1], List.filled(max_tasters, cast(1, others)))
-    == [(1, 1, if others.size == 1 { 50_000 } else { 97_500 })]
+    == [(1, 1, if others.size == 1 { 25_000 } else { 48_750 })]
 }
 
 test "an eighth rounds alike on both sides of zero" {

@@ -1,0 +1,123 @@
+#!/usr/bin/env python3
+"""Runs the largest cook-off through the built server, and checks its standings with fractions.
+
+Everyone signs up from one address, as they would on an office's network.
+"""
+import http.client
+import json
+import os
+import queue
+import random
+import re
+import subprocess
+import threading
+import time
+import uuid
+from concurrent.futures import ThreadPoolExecutor
+from fractions import Fraction
+
+POTS = range(1, 41)
+TASTERS = 500
+is_ready = threading.Event()
+mailed_codes = queue.Queue()
+
+# The log can put other lines between a mail's address and its code, so only one is sent at a time.
+mail_turn = threading.Lock()
+
+
+class Person:
+    def __init__(self, number):
+        self.cookie = ""
+        email = f"taster{number}@example.com"
+        details = dict(name=f"Taster {number}", email=email, password="a-long-password")
+        with mail_turn:
+            self.call("account/join", **details, code=None)
+            code = mailed_codes.get(timeout=60)
+        self.call("account/join", **details, code=code)
+
+    def call(self, export, status=200, **arguments):
+        headers = {
+            "content-type": "application/json",
+            "cookie": self.cookie,
+            "idempotency-key": str(uuid.uuid4()),
+        }
+        connection = http.client.HTTPConnection("127.0.0.1", int(os.environ["PORT"]), timeout=60)
+        connection.request("POST", f"/_calls/{export}", json.dumps(arguments), headers)
+        reply = connection.getresponse()
+        body = reply.read()
+        connection.close()
+        assert reply.status == status, (export, reply.status, body)
+        self.cookie = reply.getheader("set-cookie", self.cookie).split(";")[0]
+        return json.loads(body or "null")
+
+
+def check_standings(placings, ballots):
+    scores = {pot: Fraction(0) for pot in POTS}
+    for tried in ballots:
+        scores[tried[0]] += 1
+        for pot in tried:
+            scores[pot] -= Fraction(1, len(tried))
+
+    assert [it["number"] for it in placings] == sorted(POTS, key=lambda pot: -scores[pot])
+    for placing in placings:
+        score = scores[placing["number"]]
+        assert placing["place"] == 1 + sum(other > score for other in scores.values())
+        assert abs(Fraction(str(placing["score"])) - score) <= Fraction(1, 200)
+
+
+def run_cook_off():
+    host = Person(0)
+    id = host.call("cook_offs/host", details=dict(title="All hands", description=""))
+    code = host.call("cook_offs/overview", id=id)["code"]
+    for pot in POTS:
+        host.call("pots/add", id=id, entry=dict(dish=dict(name=f"Pot {pot}")))
+    host.call("organizing/open_voting", id=id)
+
+    # There's a ballot of every size. The first pot on each is its favorite.
+    chance = random.Random(1)
+    sizes = [n if n in POTS[1:] else chance.randint(2, 6) for n in range(TASTERS)]
+    ballots = [chance.sample(POTS, size) for size in sizes]
+
+    def vote(number):
+        taster = Person(number) if number else host
+        taster.call("cook_offs/join", code=code)
+        for pot in ballots[number]:
+            taster.call("voting/set_tried", id=id, pot=pot, is_tried=True)
+        taster.call("voting/pick_favorite", id=id, pot=ballots[number][0])
+
+    with ThreadPoolExecutor(16) as pool:
+        list(pool.map(vote, range(TASTERS)))
+
+    refusal = Person(TASTERS).call("cook_offs/join", status=400, code=code)
+    assert refusal["message"] == "This cook-off is full."
+    host.call("organizing/close_voting", id=id)
+    started = time.monotonic()
+    results = host.call("results/standings", id=id)
+    print(f"The standings took {time.monotonic() - started:.3f} s.")
+    assert results["ballots"] == TASTERS
+    check_standings(results["placings"], ballots)
+
+
+def watch_log(server):
+    for line in server.stdout:
+        if line.startswith("ready "):
+            is_ready.set()
+        elif code := re.search(r" mail: +(\w{4}-\w{4}-\w{4})$", line):
+            mailed_codes.put(code[1])
+
+
+with subprocess.Popen(
+    [os.environ["PROGRAM"]],
+    env={**os.environ, "SMTP": "log"},
+    stdout=subprocess.PIPE,
+    stderr=subprocess.STDOUT,
+    text=True,
+) as server:
+    reader = threading.Thread(target=watch_log, args=[server])
+    reader.start()
+    try:
+        assert is_ready.wait(60)
+        run_cook_off()
+    finally:
+        server.terminate()
+        reader.join()
