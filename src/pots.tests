@@ -34,7 +34,7 @@ test "the organizer lists a pot, edits it and removes it" with test_tabs {
   })
 }
 
-test "a cook who is neither a taster nor an address is explained" with test_tabs {
+test "a cook can be typed by name, but only if they've joined" with test_tabs {
   play(() => {
     Event { id, ann, .. } = gathered()
     tab = ann.open_tab("/cook-offs/{id}/pots")
@@ -43,6 +43,10 @@ test "a cook who is neither a taster nor an address is explained" with test_tabs
     tab.type("Cooks", "Grandma")
     tab.click("Save pot")
     expect tab.is_visible("Pick “Grandma” from the list, or enter their email address.")
+    tab.click(css(".chip-remove"))
+    tab.type("Cooks", "cy,")
+    tab.click("Save pot")
+    expect ann.send(Server.pots.list(id))[0].entry.cooks == ["cy@example.com"]
   })
 }
 

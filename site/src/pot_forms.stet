@@ -1,6 +1,7 @@
 // The forms that add a pot and edit one.
 import editing { Draft }
 import text_search
+import unicode
 import widgets/combobox { MultiSelect, Option }
 import widgets/dialog
 import ../../share/dishes { Diet, Dish, Heat }
@@ -90,7 +91,7 @@ view CooksField(edit entry: Draft<Entry>, roster: [ListedTaster]) {
       options={@options}
       no_options=""
       on.search={@search = value}
-      on.change={@entry.cooks.set(value.map(cook => cook.value))}
+      on.change={@entry.cooks.set(value.map(cook => address_for(cook.value, roster)))}
     >
       view row(option) { "{option.label} ({option.value})" }
     </MultiSelect>
@@ -98,6 +99,12 @@ view CooksField(edit entry: Draft<Entry>, roster: [ListedTaster]) {
       "Pick a taster, or type the email address of someone who hasn't joined yet."
     </small>
   </div>
+}
+
+// A name that's typed in full counts as picking that taster, unless two have it.
+fn address_for(typed: Str, roster: [ListedTaster]) -> Text {
+  namesakes = roster.filter(it => unicode.name_key(it.name) == unicode.name_key(typed))
+  if namesakes is [only] and not typed.has('@') { only.email } else { typed }
 }
 
 view Buttons(on.close) {
