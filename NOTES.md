@@ -28,12 +28,12 @@ Who may do what
 - The site's staff and admins look after accounts, and have no special rights in a cook-off.
 
 Who may see what
-- Someone who hasn't joined sees nothing of a cook-off. With its code, they see its name, its description and who organizes it.
+- Someone who hasn't joined sees nothing of a cook-off. With an account and its code, they see its name, its description and who organizes it.
 - Nobody sees wins or standings before voting closes, not even the organizer.
 - Nobody is shown another person's favorite or tasting notes.
 - While voting is open, tasters see how many visitors each pot has had. The organizer also sees who has voted.
 - Until voting closes, only the organizer sees who cooked what. A cook sees which pots are their own.
-- Of the people in a cook-off, only the organizer sees email addresses.
+- Of the people in a cook-off, only the organizer sees whole email addresses.
 
 ## Other rules that people will notice
 - Ticks are saved as they're made, and picking a favorite casts the ballot. A later tick joins that ballot.
@@ -45,3 +45,6 @@ Who may see what
 - A cook-off has up to 40 pots and 500 tasters, counting any who were removed, and a pot has up to 8 cooks.
 - Removing a taster throws away their ballot, and the code won't let them back in. The organizer can, and they then start afresh.
 - Any taster can pass on the code. Someone who joins after the close can see the standings.
+- Scores are shown to two decimals, so two pots can look level without being tied. A real tie says so. If every pot scores 0, there's no winner.
+- The standings credit a cook who never joined by the part of their address before the @.
+- Tasting notes can only be written while voting is open.
