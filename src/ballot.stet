@@ -37,8 +37,14 @@ pub fn Card.ticked(self, pot: PotNumber) -> Card {
   Card { ..self, tried }
 }
 
+// Whether this is a ballot that would no longer be one without the pot.
+pub spec fn Card.needs(self, pot: PotNumber) -> Bool {
+  @favorite == pot or (@favorite is not none and @tried.has(pot) and @tried.size == 2)
+}
+
 // This refuses to spoil a ballot, so that a stray tap can't cost someone their vote.
 pub fn Card.unticked(self, pot: PotNumber) -> Card {
+  claim fails == @needs(pot)
   claim if succeeds {
     every other: PotNumber {
       result.tried.has(other) == (other != pot and @tried.has(other))
@@ -46,6 +52,7 @@ pub fn Card.unticked(self, pot: PotNumber) -> Card {
   }
 
   claim if succeeds { result.favorite == @favorite }
+  claim never panics
 
   tried = without(@tried, pot)
   if @favorite == pot {
@@ -64,6 +71,7 @@ pub fn Card.unticked(self, pot: PotNumber) -> Card {
 pub fn Card.with_favorite(self, pot: PotNumber) -> Card {
   claim succeeds == (@tried.size >= 2 and @tried.has(pot))
   claim if succeeds { result.favorite == pot and result.tried == @tried }
+  claim never panics
 
   if not @tried.has(pot) {
     fail calls.invalid("Your favorite has to be a pot that you've tried.")
@@ -76,7 +84,12 @@ pub fn Card.with_favorite(self, pot: PotNumber) -> Card {
   Card { tried: @tried, favorite: pot }
 }
 
-pub fn Card.withdrawn(self) -> Card { Card { tried: @tried } }
+pub fn Card.withdrawn(self) -> Card {
+  claim result.tried == @tried and result.favorite is none
+  claim never panics
+
+  Card { tried: @tried }
+}
 
 // For a taster who turns out to have cooked a pot that they've ticked. They have to pick a favorite
 // again whichever it was, or else the count of ballots would tell the organizer if it was this one.
@@ -86,6 +99,7 @@ pub fn Card.handed_back(self, own_pot: PotNumber) -> Card {
   }
 
   claim result.favorite is none
+  claim result.was_handed_back == (@was_handed_back or @favorite is not none)
 
   Card {
     tried: without(@tried, own_pot),

@@ -1,5 +1,6 @@
 // What the server saves, and the rules that every change has to pass. rules.stet says how each
 // rule is tested.
+part facts
 part rules
 
 import email { Email }

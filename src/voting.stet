@@ -1,4 +1,5 @@
-// A taster ticks the pots that they've tried, and picks a favorite.
+// A taster ticks the pots that they've tried, and picks a favorite. The rules in state.stet would
+// hold even if every vote were refused or dropped, so the claims here say that none is.
 import calls { Edit }
 import server/backend { User }
 import server/private_rows { Private }
@@ -28,6 +29,19 @@ export query sheet(user: User, db: State, id: Text) -> Sheet {
 
 // Each tick is sent by itself, so that one from a phone can't undo another from a laptop.
 export mutation set_tried(user: User, edit db: State, id: Text, pot: PotNumber, is_tried: Bool) {
+  spec key = (id, user.id)
+  spec earlier = (old db).card_at(key)
+  spec may_tick = old (db.pots.row((id, pot)) is not none and not db.is_cook(key, pot))
+  claim succeeds
+    == ((old db).may_vote(id, user.id) and if is_tried { may_tick } else { not earlier.needs(pot) })
+  claim if succeeds { db.card_at(key).tried.has(pot) == is_tried }
+  claim every other: PotNumber {
+    other == pot or db.card_at(key).tried.has(other) == earlier.tried.has(other)
+  }
+
+  claim db.card_at(key).favorite == earlier.favorite
+  claim db.differs_only_in_card(old db, key)
+
   viewer = access.voter(db, user, id)
   card = access.own_card(db, viewer)
   if is_tried {
@@ -40,12 +54,30 @@ export mutation set_tried(user: User, edit db: State, id: Text, pot: PotNumber, 
 
 // Casts the taster's ballot, or changes it.
 export mutation pick_favorite(user: User, edit db: State, id: Text, pot: PotNumber) {
+  spec key = (id, user.id)
+  spec tried = (old db).card_at(key).tried
+  claim succeeds == ((old db).may_vote(id, user.id) and tried.size >= 2 and tried.has(pot))
+  claim if succeeds {
+    db.card_at(key).favorite == pot and db.card_at(key).tried == tried
+  }
+
+  claim db.differs_only_in_card(old db, key)
+
   viewer = access.voter(db, user, id)
   card = access.own_card(db, viewer)
   save(edit db, viewer, card.with_favorite(pot))
 }
 
 export mutation withdraw(user: User, edit db: State, id: Text) {
+  spec key = (id, user.id)
+  spec tried = (old db).card_at(key).tried
+  claim succeeds == (old db).may_vote(id, user.id)
+  claim if succeeds {
+    db.card_at(key).favorite is none and db.card_at(key).tried == tried
+  }
+
+  claim db.differs_only_in_card(old db, key)
+
   viewer = access.voter(db, user, id)
   card = access.own_card(db, viewer)
   save(edit db, viewer, card.withdrawn())

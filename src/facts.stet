@@ -1,0 +1,27 @@
+// What the saved rows mean, in the words that the claims use. None of this runs, and it calls none
+// of the code that it describes.
+part of state
+
+pub spec fn State.is_taster(self, id: Str, user_id: Str) -> Bool {
+  @cook_offs.row(id) is not none and @tasters.row((id, user_id))?.is_removed == false
+}
+
+pub spec fn State.may_vote(self, id: Str, user_id: Str) -> Bool {
+  @is_taster(id, user_id) and @cook_offs.row(id)?.phase == :voting
+}
+
+pub spec fn State.is_cook(self, key: TasterKey, number: Int) -> Bool {
+  @tasters.row(key) is some(taster)
+    and @pots.row((key.0, number)) is some(pot)
+    and pot.cooks.has(taster.email)
+}
+
+// Someone who has no card yet has a blank one.
+pub spec fn State.card_at(self, key: TasterKey) -> Card {
+  stored = @cards.row(key) else return Card {}
+  stored.read(private_rows.read_as(key.1)) else Card {}
+}
+
+pub spec fn State.differs_only_in_card(self, was: State, key: TasterKey) -> Bool {
+  identical(self, State { ..was, cards: @cards }) and @cards.differs_only_at(was.cards, key)
+}
