@@ -121,13 +121,21 @@ pub fn own_note(db: State, viewer: Viewer, pot: Int) -> Blurb {
 pub fn hand_back_cooks_cards(edit db: State, host: Organizer, number: PotNumber, cooks: [Email]) {
   spec id = host.viewer.cook_off_id
   claim identical(db, State { ..old db, cards: db.cards })
-  claim every key: TasterKey { is_kept_or_cut(old db, db, id, key) }
-  claim every key: TasterKey { key.0 != id or not is_cooks_tick(db, key, number, cooks) }
+  claim every key: TasterKey {
+    if key.0 == id and is_cooks_tick(old db, key, number, cooks) {
+      db.has_handed_back(old db, key, number)
+    } else {
+      identical(db.cards.row(key), (old db).cards.row(key))
+    }
+  }
 
   keys = db.cards.all().under(host.viewer.cook_off_id).keys()
   for done, key in keys {
     invariant identical(db, State { ..old db, cards: db.cards })
-    invariant every other: TasterKey { is_kept_or_cut(old db, db, id, other) }
+    invariant every other: TasterKey {
+      identical(db.cards.row(other), (old db).cards.row(other))
+        or (other.0 == id and is_cooks_tick(old db, other, number, cooks) and db.has_handed_back(old db, other, number))
+    }
     invariant every i in 0..done { not is_cooks_tick(db, keys[i], number, cooks) }
 
     member = db.tasters.get(key) else continue
@@ -138,22 +146,8 @@ pub fn hand_back_cooks_cards(edit db: State, host: Organizer, number: PotNumber,
   }
 }
 
-spec fn card_at(db: State, key: TasterKey) -> Card? {
-  (try db.cards.row(key)).read(private_rows.read_as(key.1))
-}
-
 spec fn is_cooks_tick(db: State, key: TasterKey, number: PotNumber, cooks: [Email]) -> Bool {
-  db.tasters.row(key) is some(member)
-    and cooks.has(member.email)
-    and card_at(db, key) is some(card)
-    and card.tried.has(number)
-}
-
-// Whether a card is as it was, or else is in this cook-off and has only lost things.
-spec fn is_kept_or_cut(before: State, after: State, id: Str, key: TasterKey) -> Bool {
-  if identical(after.cards.row(key), before.cards.row(key)) { return true }
-  (some(earlier), some(later)) = (card_at(before, key), card_at(after, key)) else return false
-  key.0 == id and later.favorite is none and every pot in later.tried { earlier.tried.has(pot) }
+  db.tasters.row(key) is some(member) and cooks.has(member.email) and db.card_at(key).tried.has(number)
 }
 
 // What closing a cook-off uncovers. The ballots don't say whose they are.

@@ -7,7 +7,7 @@ import ../share/dishes { Dish }
 import ../share/limits { max_cooks, max_pots }
 import ./access
 import ./ballot { PotNumber }
-import ./state { CookOff, Pot, State }
+import ./state { CookOff, Pot, State, TasterKey }
 
 // A pot as its form has it. `cooks` are email addresses.
 pub data Entry { dish: Dish, cooks: List<Text> = [] }
@@ -57,6 +57,17 @@ export mutation change(
   number: PotNumber,
   entry: Edit<Entry>,
 ) -> Entry {
+  // A card stays as it was, unless its taster had ticked this pot and is now one of its cooks.
+  spec is_open = (old db).cook_offs.row(id)?.phase == :voting
+  claim every key: TasterKey {
+    had_ticked = is_open and key.0 == id and (old db).card_at(key).tried.has(number)
+    if succeeds and had_ticked and db.is_cook(key, number) {
+      db.has_handed_back(old db, key, number)
+    } else {
+      identical(db.cards.row(key), (old db).cards.row(key))
+    }
+  }
+
   host = access.editor(db, user, id)
   saved = db.pots.get((id, number)) else fail calls.not_found("That pot has been removed.")
   pot = entry.over(Entry(saved)).to_pot()

@@ -55,6 +55,29 @@ fn only_takes_away(earlier: Card, later: Card) -> Bool {
   later.favorite is none and later.tried.all(pot => earlier.tried.has(pot))
 }
 
+// An edit to a pot mustn't cost anyone their ballot without cause, not even the one who makes it.
+fn leaves_cards_alone(before: State, after: State, user_id: Str) -> Bool {
+  has_same_pots = after.pots.all_changes(before.pots, (_, _, _) => false)
+  after.cards.all_changes(before.cards, (key, _, _) => {
+    (key.1 == user_id and has_same_pots) or has_cause_to_cut(before, after, key)
+  })
+}
+
+// Whether the taster is removed, or else has cooked a pot on their card and loses no other tick.
+fn has_cause_to_cut(before: State, after: State, key: TasterKey) -> Bool {
+  taster = after.tasters.get(key) else return false
+  (earlier, later) = (before.card(key), after.card(key))
+  taster.is_removed
+    or (earlier.tried.any(pot => after.names_cook((key.0, pot), taster.email))
+      and earlier.tried.all(
+        pot => later.tried.has(pot) or after.names_cook((key.0, pot), taster.email)
+      ))
+}
+
+fn State.names_cook(self, key: PotKey, address: Email) -> Bool {
+  @pots.get(key) is some(pot) and pot.cooks.has(address)
+}
+
 fn State.card(self, key: TasterKey) -> Card {
   stored = @cards.get(key) else return Card {}
   stored.read(private_rows.read_as(stored.owner)) else never

@@ -160,6 +160,12 @@ pub State is saved_state.Stored {
       tx.keeps_rule("nobody votes for someone else", is_own_vote(before, after, tx.user_id))
     proved require kept_own_vote
 
+    kept_cards = tx.keeps_rule(
+      "a card is only cut if its taster is removed, or cooked a pot on it",
+      leaves_cards_alone(before, after, tx.user_id),
+    )
+    proved require kept_cards
+
     by_writer = notes.all_changes(before.notes, (key, _, note) => {
       key.2 == tx.user_id or (note is none and not pots.has((key.0, key.1)))
     })

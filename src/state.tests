@@ -13,7 +13,8 @@ fn pot_by(cook: Str) -> Pot {
   Pot { dish: Dish { name: "Verde" }, cooks: [address_of(cook)] }
 }
 
-// Ann organizes a cook-off, in which she cooked pot 1, Bo pot 2 and Cy pot 3. Bo has voted.
+// Ann organizes a cook-off, in which she cooked pot 1, Bo pot 2 and Cy pot 3. She and Bo have
+// voted.
 fn sample(phase: Phase) -> State {
   var db = State {}
   db.cook_offs.insert("chili", chili(phase))
@@ -22,6 +23,7 @@ fn sample(phase: Phase) -> State {
     db.pots.insert(("chili", i + 1), pot_by(name))
   }
 
+  vote(edit db, "ann", [2, 3], 2)
   vote(edit db, "bo", [1, 3], 3)
   db
 }
@@ -33,11 +35,21 @@ fn is_allowed(
   role: Int = 0,
   make_edit: fn(edit State),
 ) -> Bool {
+  broken_rule(user_id, phase, role, make_edit) is none
+}
+
+// The first rule that the edit breaks, for an edit that a later rule would refuse too.
+fn broken_rule(
+  user_id: Str,
+  phase: Phase = :voting,
+  role: Int = 0,
+  make_edit: fn(edit State),
+) -> Text? {
   before = sample(phase)
   var after = copy before, tx = saved_state.fake_tx(user_id, Moment.epoch(), role)
   make_edit(edit after)
   saved_state.run_rules(before, after, edit tx)
-  tx.broken_rule is none
+  tx.broken_rule.map(rule => "{rule}")
 }
 
 test "only staff can set someone else's name" {
@@ -92,10 +104,40 @@ test "ballots only change while voting is open" {
 }
 
 test "nobody votes for someone else" {
-  expect not is_allowed(each("ann", "bo"), db => vote(edit db, "cy", [1]))
-  expect not is_allowed("ann", db => vote(edit db, "bo", [1, 3], 1))
-  expect is_allowed("ann", db => vote(edit db, "bo", [1]))
-  expect not is_allowed("cy", db => vote(edit db, "bo", [1]))
+  rule = "nobody votes for someone else"
+  expect broken_rule(each("ann", "bo"), db => vote(edit db, "cy", [1])) == rule
+  expect broken_rule("ann", db => vote(edit db, "bo", [1, 3], 1)) == rule
+  expect broken_rule("cy", db => vote(edit db, "bo", [1])) == rule
+}
+
+// Bo turns out to have cooked his favorite, pot 3, and is left with this card.
+fn hand_back(edit db: State, tried: [PotNumber], favorite: PotNumber? = none) {
+  db.pots.put(("chili", 3), pot_by("bo"))
+  vote(edit db, "bo", tried, favorite)
+}
+
+test "a cook who is named late loses the tick on their own pot, and no other" {
+  expect is_allowed("ann", db => hand_back(edit db, [1]))
+  expect not is_allowed("ann", db => hand_back(edit db, []))
+  expect not is_allowed("ann", db => {
+    db.pots.put(("chili", 4), pot_by("di"))
+    hand_back(edit db, [1, 4])
+  })
+}
+
+test "the organizer can't cut a card without cause" {
+  expect not is_allowed("ann", db => vote(edit db, "bo", [1]))
+  expect not is_allowed("ann", db => vote(edit db, "bo", [1, 3]))
+  expect not is_allowed("ann", db => db.cards.remove(("chili", "bo")))
+  expect not is_allowed("ann", db => {
+    db.pots.put(("chili", 3), pot_by("di"))
+    vote(edit db, each("ann", "bo"), [])
+  })
+
+  expect is_allowed("ann", db => {
+    db.tasters.put(("chili", "bo"), Taster { email: address_of("bo"), is_removed: true })
+    db.cards.remove(("chili", "bo"))
+  })
 }
 
 test "a card only has listed pots that aren't its taster's own" {

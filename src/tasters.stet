@@ -46,6 +46,9 @@ export mutation set_removed(
   taster_id: Text,
   is_removed: Bool,
 ) {
+  claim db.cards.differs_only_at((old db).cards, (id, taster_id))
+  claim if not is_removed { identical(db.cards, (old db).cards) }
+
   phase = access.editor(db, user, id).viewer.cook_off.phase
   if taster_id == user.id {
     fail calls.invalid("You can't remove yourself from your own cook-off.")
