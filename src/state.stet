@@ -171,6 +171,11 @@ pub State is saved_state.Stored {
     })
 
     tx.guard_rule("only its writer changes a note, until its pot is removed", by_writer)
+
+    // `invariants` would refuse an unfair card. This says that no change even tries to save one.
+    if not tx.skips_proof {
+      proved require if before.is_valid() { after.is_valid() }
+    }
   }
 
   // A new release also tests these on the rows that it starts with.
