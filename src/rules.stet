@@ -117,7 +117,7 @@ spec fn State.is_fair(self, key: TasterKey) -> Bool {
   }
 }
 
-spec fn State.is_valid(self) -> Bool {
+pub spec fn State.is_valid(self) -> Bool {
   every key: TasterKey { @is_fair(key) }
 }
 

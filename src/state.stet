@@ -77,7 +77,20 @@ pub data CardIndexes {
 
 pub CardIndexes is store.Indexes<TasterKey, Private<Card>> {
   fn add_keys(edit self, key: TasterKey, stored: Private<Card>) {
-    claim every pot in stored.read_for_index(@visited).tried { @visited.has((key.0, pot)) }
+    // Each index gains just the keys that it should. So a card is counted once as a visit to each
+    // pot that it has ticked, and once as a ballot or as undecided, and in no other cook-off.
+    spec saved = stored.read_for_index(old @visited)
+    claim every pot: PotKey {
+      @visited.has(pot) == ((old @visited).has(pot) or (pot.0 == key.0 and saved.has_ticked(pot.1)))
+    }
+
+    claim every id: Text {
+      @cast.has(id) == ((old @cast).has(id) or (id == key.0 and saved.is_cast()))
+    }
+
+    claim every id: Text {
+      @undecided.has(id) == ((old @undecided).has(id) or (id == key.0 and saved.is_undecided()))
+    }
 
     card = stored.read_for_index(@visited)
     for pot in card.tried { @visited.add((key.0, pot)) }
