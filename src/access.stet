@@ -105,6 +105,8 @@ pub fn check_may_tick(db: State, viewer: Viewer, number: Int) {
 // main.stet lists the functions that may open one.
 
 fn open_card(db: State, key: TasterKey) -> Card {
+  claim identical(result, db.card_at(key))
+
   stored = db.cards.get(key) else return Card {}
   stored.read(private_rows.read_as(key.1)) else panic("a card is saved under its owner's id")
 }
@@ -156,11 +158,42 @@ pub data Unveiled { pots: Map<PotNumber, Pot>, ballots: List<Ballot> }
 // Returns none until voting has closed, whoever asks.
 pub fn unveil(db: State, viewer: Viewer) -> Unveiled? {
   claim (result is not none) == (db.cook_offs.get(viewer.cook_off_id)?.phase == :closed)
+  claim if result is some(found) {
+    are_all_pots(found.pots, db, viewer.cook_off_id)
+      and identical(found.ballots, db.ballots_in(viewer.cook_off_id))
+  }
 
   id = viewer.cook_off_id
   if db.cook_offs.get(id)?.phase != :closed { return none }
-  Unveiled {
-    pots: Map.of(db.pots.all().under(id).to_list(), ((key, pot)) => (PotNumber(key.1), pot)),
-    ballots: db.cards.all().under(id).keys().filter_map(key => open_card(db, key).ballot()),
-  }
+  Unveiled { pots: all_pots(db, id), ballots: all_ballots(db, id) }
+}
+
+spec fn are_all_pots(pots: Map<PotNumber, Pot>, db: State, id: Str) -> Bool {
+  numbers = db.pot_numbers(id)
+  pots.size == numbers.size
+    and every i, number in pots.keys() { number == numbers[i] }
+    and every number, pot in pots { identical(db.pots.row((id, number)), some(pot)) }
+}
+
+fn all_pots(db: State, id: Str) -> Map<PotNumber, Pot> {
+  claim are_all_pots(result, db, id)
+
+  rows = db.pots.all().under(id).to_list()
+  proof same_members_sorted(rows.map(row => row.0), db.pot_keys(id), (a, b) => a < b)
+  prove rows.all_distinct(row => row.0.1)
+  pots = Map.of(rows, ((key, pot)) => (PotNumber(key.1), pot))
+  prove rows.size == db.pot_keys(id).size
+  prove every i, row in rows { row.0 == db.pot_keys(id)[i] }
+  prove every row in rows { row.0.1 >= 1 }
+  prove pots.size == rows.size
+  prove every i, number in pots.keys() { number == rows[i].0.1 }
+  pots
+}
+
+fn all_ballots(db: State, id: Str) -> List<Ballot> {
+  claim identical(result, db.ballots_in(id))
+
+  keys = db.cards.all().under(id).keys()
+  proof same_members_sorted(keys, db.card_keys(id), (a, b) => a < b)
+  keys.filter_map(key => open_card(db, key).ballot())
 }

@@ -24,7 +24,7 @@ pub spec fn Card.is_undecided(self) -> Bool { @favorite is none and @tried.size 
 
 pub fn Card.ballot(self) -> Ballot? {
   claim (result is none) == (@favorite is none)
-  claim if result is some(cast) { cast.tried == @tried and cast.favorite == @favorite }
+  claim if result is some(cast) { identical(cast.tried, @tried) and cast.favorite == @favorite }
 
   Ballot { tried: @tried, favorite: try @favorite }
 }

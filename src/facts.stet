@@ -32,3 +32,31 @@ pub spec fn State.has_handed_back(self, was: State, key: TasterKey, number: PotN
     @card_at(key).tried.has(pot) == (pot != number and was.card_at(key).tried.has(pot))
   }
 }
+
+// Each of a cook-off's cards, once.
+pub spec fn State.card_keys(self, id: Str) -> [TasterKey] {
+  claim every key: TasterKey { result.has(key) == (key.0 == id and @cards.row(key) is not none) }
+  claim result.strictly_sorted((a, b) => a < b)
+
+  @cards.entries().map(entry => entry.0).filter(key => key.0 == id)
+}
+
+// Each of its pots, once.
+pub spec fn State.pot_keys(self, id: Str) -> [PotKey] {
+  claim every key: PotKey { result.has(key) == (key.0 == id and @pots.row(key) is not none) }
+  claim result.strictly_sorted((a, b) => a < b)
+
+  @pots.entries().map(entry => entry.0).filter(key => key.0 == id)
+}
+
+pub spec fn State.pot_numbers(self, id: Str) -> [Int] { @pot_keys(id).map(key => key.1) }
+
+// A ballot for each of its cards that has a favorite, with all of that card's ticks.
+pub spec fn State.ballots_in(self, id: Str) -> [Ballot] {
+  @card_keys(id).filter_map(key => @ballot_at(key))
+}
+
+pub spec fn State.ballot_at(self, key: TasterKey) -> Ballot? {
+  card = @card_at(key)
+  Ballot { tried: card.tried, favorite: try card.favorite }
+}

@@ -32,15 +32,15 @@ export query standings(user: User, db: State, id: Text) -> Results? {
   access.Unveiled { pots, ballots } = try access.unveil(db, access.taster(db, user, id))
   ranked = scoring.standings(pots.keys(), ballots)
   placings = ranked.map(standing => {
-    Standing { place, tally } = standing
+    Standing { place, is_tied, is_winner, tally } = standing
     pot = pots.get(tally.pot) else panic("only these pots were ranked")
     Placing {
       number: tally.pot,
       name: pot.dish.name,
       cooks: pot.cooks.map(cook => cook_name(db, id, cook)),
       place,
-      is_tied: ranked.count(other => other.place == place) > 1,
-      is_winner: place == 1 and tally.score > 0,
+      is_tied,
+      is_winner,
       ballots: tally.ballots,
       wins: tally.wins,
       expected: Wins.units(scoring.hundredths(tally.expected)),

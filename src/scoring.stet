@@ -9,7 +9,7 @@ pub const one_win = 5_342_931_457_063_200
 // `expected` and `score` are in parts of a win.
 pub data Tally { pot: PotNumber, ballots: Int, wins: Int, expected: Int, score: Int }
 
-pub data Standing { place: Int, tally: Tally }
+pub data Standing { place: Int, is_tied: Bool, is_winner: Bool, tally: Tally }
 
 // What luck alone would give each of the pots on this ballot.
 pub fn luck(ballot: Ballot) -> Int {
@@ -33,6 +33,7 @@ pub fn tally(pot: PotNumber, ballots: [Ballot]) -> Tally {
   claim result.wins == ballots.count(ballot => ballot.favorite == pot)
   claim result.score == ballots.sum(ballot => gain(pot, ballot))
   claim result.score == result.wins * one_win - result.expected
+  claim result.expected >= 0
   claim never panics
 
   var tried_by = 0, wins = 0, expected = 0
@@ -58,10 +59,34 @@ pub fn standings(pots: [PotNumber], ballots: [Ballot]) -> List<Standing> {
     standing.place == 1 + result.count(other => other.tally.score > standing.tally.score)
   }
 
+  claim every standing in result {
+    standing.is_tied == (result.count(other => other.tally.score == standing.tally.score) > 1)
+  }
+
+  claim every standing in result {
+    standing.is_winner
+      == (standing.tally.score > 0
+        and every other in result { other.tally.score <= standing.tally.score })
+  }
+
+  // A pot that nobody picked is never called the winner.
+  claim every standing in result {
+    if standing.is_winner { standing.tally.wins > 0 }
+  }
+
   tallies = pots.map(pot => tally(pot, ballots)).sorted_by(it => -i128(it.score))
-  tallies.map(own => {
-    Standing { place: 1 + tallies.count(other => other.score > own.score), tally: own }
+  ranked = tallies.map(own => {
+    place = 1 + tallies.count(other => other.score > own.score)
+    is_tied = tallies.count(other => other.score == own.score) > 1
+    Standing { place, is_tied, is_winner: place == 1 and own.score > 0, tally: own }
   })
+
+  prove every i, own in tallies { ranked[i].tally.score == own.score }
+  prove every standing in ranked {
+    (standing.place == 1) == every other in tallies { other.score <= standing.tally.score }
+  }
+
+  ranked
 }
 
 // A pot neither gains nor loses from a ballot that didn't try it.
@@ -80,9 +105,23 @@ pub proof fn vote_never_backfires(pot: PotNumber, ballots: [Ballot], at: Size) {
   claim -one_win < change < one_win
 }
 
-// Rounds parts of a win to hundredths, with halves going away from zero.
+// Whether `shown` is the nearest number of hundredths of a win, with halves going away from zero.
+pub spec fn is_rounded(shown: Int, parts: Int) -> Bool {
+  twice_error = 2 * (shown * one_win - 100 * parts)
+  if parts >= 0 { -one_win < twice_error <= one_win } else { -one_win <= twice_error < one_win }
+}
+
 pub fn hundredths(parts: Int) -> Int {
+  claim is_rounded(result, parts)
+
   step = one_win / 100
   rounded = (parts.abs() + step / 2) / step
   if parts < 0 { -rounded } else { rounded }
+}
+
+// A pot is never shown with a lower score than one that it beat.
+pub proof fn rounding_keeps_order(lower: Int, higher: Int) {
+  require -max_tasters * one_win <= lower <= higher <= max_tasters * one_win
+
+  claim hundredths(lower) <= hundredths(higher)
 }

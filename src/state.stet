@@ -9,7 +9,7 @@ import server/private_rows { Private }
 import server/saved_state
 import server/store
 import ../share/dishes { Dish }
-import ./ballot { Card, PotNumber }
+import ./ballot { Ballot, Card, PotNumber }
 import ./roles { Role }
 
 // A form shows the message that follows each `where`.
