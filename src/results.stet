@@ -4,8 +4,9 @@ import fields
 import server/backend { User }
 import ./access
 import ./account
-import ./scoring { Standing }
-import ./state { State }
+import ./ballot { Ballot, PotNumber }
+import ./scoring { Standing, comes_before, is_rounded, one_win, score_of }
+import ./state { Pot, State }
 
 pub type Wins = Decimal(2)
 
@@ -29,9 +30,75 @@ pub data Results { placings: List<Placing>, ballots: Int }
 
 // Returns none until voting has closed.
 export query standings(user: User, db: State, id: Text) -> Results? {
+  claim succeeds == db.is_taster(id, user.id)
+  claim if succeeds {
+    (result is not none) == (db.cook_offs.row(id)?.phase == :closed)
+  }
+
+  claim if succeeds and result is some(sent) {
+    sent.ballots == db.ballots_in(id).size
+      and are_right(sent.placings, db.pot_numbers(id), db.ballots_in(id))
+  }
+
+  claim if succeeds and result is some(sent) {
+    every placing in sent.placings {
+      db.pots.row((id, placing.number)) is some(pot)
+        and placing.name == pot.dish.name
+        and placing.cooks.size == pot.cooks.size
+    }
+  }
+
   access.Unveiled { pots, ballots } = try access.unveil(db, access.taster(db, user, id))
+  prove pots.keys().map(number => Int(number)) == db.pot_numbers(id)
+  Results { placings: list_placings(db, id, pots, ballots), ballots: ballots.size }
+}
+
+// Whether each pot is listed once, best first, with the figures that these ballots give it.
+spec fn are_right(listed: [Placing], pots: [Int], ballots: [Ballot]) -> Bool {
+  is_permutation(listed.map(it => it.number), pots)
+    and every i in 1..listed.size {
+      comes_before(listed[i - 1].number, listed[i].number, ballots)
+    }
+    and every placing in listed {
+      has_right_figures(placing, ballots) and has_right_place(placing, pots, ballots)
+    }
+}
+
+spec fn has_right_figures(placing: Placing, ballots: [Ballot]) -> Bool {
+  score = score_of(placing.number, ballots)
+  placing.number >= 1
+    and placing.ballots == ballots.count(ballot => ballot.tried.has(placing.number))
+    and placing.wins == ballots.count(ballot => ballot.favorite == placing.number)
+    and is_rounded(placing.expected.units, placing.wins * one_win - score)
+    and is_rounded(placing.score.units, score)
+}
+
+spec fn has_right_place(placing: Placing, pots: [Int], ballots: [Ballot]) -> Bool {
+  score = score_of(placing.number, ballots)
+  placing.place == 1 + pots.count(pot => score_of(pot, ballots) > score)
+    and placing.is_tied == (pots.count(pot => score_of(pot, ballots) == score) > 1)
+    and placing.is_winner == (placing.place == 1 and score > 0)
+}
+
+fn list_placings(
+  db: State,
+  id: Str,
+  pots: Map<PotNumber, Pot>,
+  ballots: [Ballot],
+) -> List<Placing> {
+  proved require pots.keys().strictly_sorted((a, b) => a < b)
+
+  spec numbers = pots.keys().map(number => Int(number))
+  claim are_right(result, numbers, ballots)
+  claim every placing in result {
+    placing.number >= 1
+      and pots.get(placing.number) is some(pot)
+      and placing.name == pot.dish.name
+      and placing.cooks.size == pot.cooks.size
+  }
+
   ranked = scoring.standings(pots.keys(), ballots)
-  placings = ranked.map(standing => {
+  listed = ranked.map(standing => {
     Standing { place, is_tied, is_winner, tally } = standing
     pot = pots.get(tally.pot) else panic("only these pots were ranked")
     Placing {
@@ -48,7 +115,35 @@ export query standings(user: User, db: State, id: Text) -> Results? {
     }
   })
 
-  Results { placings, ballots: ballots.size }
+  prove listed.map(it => it.number) == ranked.map(it => it.tally.pot).map(pot => Int(pot))
+  proof permutation_map(ranked.map(it => it.tally.pot), pots.keys(), pot => Int(pot))
+  prove is_permutation(listed.map(it => it.number), numbers)
+  prove every i, placing in listed { ranked[i].tally.score == score_of(placing.number, ballots) }
+  prove every own in ranked {
+    ranked.count(other => other.tally.score > own.tally.score)
+      == listed.map(it => it.number).count(pot => score_of(pot, ballots) > own.tally.score)
+  }
+
+  prove every own in ranked {
+    ranked.count(other => other.tally.score == own.tally.score)
+      == listed.map(it => it.number).count(pot => score_of(pot, ballots) == own.tally.score)
+  }
+
+  prove every placing in listed {
+    has_right_place(placing, listed.map(it => it.number), ballots)
+  }
+
+  prove every placing in listed { has_right_place(placing, numbers, ballots) } by {
+    place_ignores_order(placing, listed.map(it => it.number), numbers, ballots)
+  }
+
+  listed
+}
+
+proof fn place_ignores_order(placing: Placing, pots: [Int], reordered: [Int], ballots: [Ballot]) {
+  require is_permutation(pots, reordered) and has_right_place(placing, pots, ballots)
+
+  claim has_right_place(placing, reordered, ballots)
 }
 
 // A cook who never joined still gets the credit, without giving away their whole address.

@@ -25,6 +25,18 @@ spec fn gain(pot: PotNumber, ballot: Ballot) -> Int {
   if ballot.tried.has(pot) { actual - one_win / ballot.tried.size } else { 0 }
 }
 
+// A pot's exact score, in parts of a win. No ballot has a number below 1.
+pub spec fn score_of(pot: Int, ballots: [Ballot]) -> Int {
+  if pot < 1 { 0 } else { ballots.sum(ballot => gain(pot, ballot)) }
+}
+
+pub spec fn Tally.is_count_of(self, ballots: [Ballot]) -> Bool {
+  @ballots == ballots.count(ballot => ballot.tried.has(@pot))
+    and @wins == ballots.count(ballot => ballot.favorite == @pot)
+    and @score == score_of(@pot, ballots)
+    and @score == @wins * one_win - @expected
+}
+
 pub fn tally(pot: PotNumber, ballots: [Ballot]) -> Tally {
   require ballots.size <= max_tasters
 
@@ -49,12 +61,26 @@ pub fn tally(pot: PotNumber, ballots: [Ballot]) -> Tally {
   Tally { pot, ballots: tried_by, wins, expected, score: wins * one_win - expected }
 }
 
+// Pots that tie are listed by number.
+pub spec fn comes_before(pot: Int, other: Int, ballots: [Ballot]) -> Bool {
+  score_of(pot, ballots) > score_of(other, ballots)
+    or (score_of(pot, ballots) == score_of(other, ballots) and pot < other)
+}
+
 // Ranks the pots, best first. Those with the same score share a place.
 pub fn standings(pots: [PotNumber], ballots: [Ballot]) -> List<Standing> {
   require ballots.size <= max_tasters
 
   claim is_permutation(result.map(it => it.tally), pots.map(pot => tally(pot, ballots)))
+  claim is_permutation(result.map(it => it.tally.pot), pots)
+  claim every standing in result { standing.tally.is_count_of(ballots) }
   claim every i in 1..result.size { result[i - 1].tally.score >= result[i].tally.score }
+  claim if pots.strictly_sorted((a, b) => a < b) {
+    every i in 1..result.size {
+      comes_before(result[i - 1].tally.pot, result[i].tally.pot, ballots)
+    }
+  }
+
   claim every standing in result {
     standing.place == 1 + result.count(other => other.tally.score > standing.tally.score)
   }
@@ -74,7 +100,19 @@ pub fn standings(pots: [PotNumber], ballots: [Ballot]) -> List<Standing> {
     if standing.is_winner { standing.tally.wins > 0 }
   }
 
-  tallies = pots.map(pot => tally(pot, ballots)).sorted_by(it => -i128(it.score))
+  var tallies = pots.map(pot => tally(pot, ballots))
+  spec unsorted = tallies
+  prove unsorted.map(it => it.pot) == pots
+  prove every own in unsorted { own.is_count_of(ballots) }
+  tallies.sort_by(it => -i128(it.score))
+  proof permutation_map(tallies, unsorted, it => it.pot)
+  prove every own in tallies { own.is_count_of(ballots) }
+  prove if pots.strictly_sorted((a, b) => a < b) {
+    every i in 1..tallies.size {
+      tallies[i - 1].score > tallies[i].score or tallies[i - 1].pot < tallies[i].pot
+    }
+  }
+
   ranked = tallies.map(own => {
     place = 1 + tallies.count(other => other.score > own.score)
     is_tied = tallies.count(other => other.score == own.score) > 1
@@ -86,6 +124,7 @@ pub fn standings(pots: [PotNumber], ballots: [Ballot]) -> List<Standing> {
     (standing.place == 1) == every other in tallies { other.score <= standing.tally.score }
   }
 
+  prove ranked.map(it => it.tally.pot) == tallies.map(it => it.pot)
   ranked
 }
 
