@@ -24,7 +24,8 @@ Scores
 Who may do what
 - Anyone with an account can host a cook-off, and is its organizer. Anyone with an account and its code can join it as a taster. The organizer is a taster too.
 - Only its organizer changes a cook-off or its pots, opens and closes its voting, or removes a taster.
-- Once voting has closed, the result never changes.
+- Closing the vote fixes the cook-off's name and description, its pots with their cooks' addresses, and every card. So it fixes all of the standings but the cooks' names: the count of ballots, the pots' order, and each one's name, place, tie, win and figures.
+- After the close, people can still join, and nobody can be removed or let back in.
 - The site's staff and admins look after accounts, and have no special rights in a cook-off.
 
 Who may see what
@@ -46,5 +47,5 @@ Who may see what
 - Removing a taster throws away their ballot, and the code won't let them back in. The organizer can, and they then start afresh.
 - Any taster can pass on the code. Someone who joins after the close can see the standings.
 - Scores are shown to two decimals, so two pots can look level without being tied. A real tie says so. If every pot scores 0, there's no winner.
-- The standings credit a cook who never joined by the part of their address before the @.
+- The standings credit a cook who hasn't joined by the part of their address before the @. Once they join, even after the close, it's by their name.
 - Tasting notes can only be written while voting is open.

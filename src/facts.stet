@@ -35,7 +35,10 @@ pub spec fn State.has_handed_back(self, was: State, key: TasterKey, number: PotN
 
 // Each of a cook-off's cards, once.
 pub spec fn State.card_keys(self, id: Str) -> [TasterKey] {
-  claim every key: TasterKey { result.has(key) == (key.0 == id and @cards.row(key) is not none) }
+  claim every key: TasterKey {
+    result.has(key) == (key.0 == id and @cards.row(key) is not none)
+  }
+
   claim result.strictly_sorted((a, b) => a < b)
 
   @cards.entries().map(entry => entry.0).filter(key => key.0 == id)
@@ -43,7 +46,10 @@ pub spec fn State.card_keys(self, id: Str) -> [TasterKey] {
 
 // Each of its pots, once.
 pub spec fn State.pot_keys(self, id: Str) -> [PotKey] {
-  claim every key: PotKey { result.has(key) == (key.0 == id and @pots.row(key) is not none) }
+  claim every key: PotKey {
+    result.has(key) == (key.0 == id and @pots.row(key) is not none)
+  }
+
   claim result.strictly_sorted((a, b) => a < b)
 
   @pots.entries().map(entry => entry.0).filter(key => key.0 == id)
@@ -59,4 +65,13 @@ pub spec fn State.ballots_in(self, id: Str) -> [Ballot] {
 pub spec fn State.ballot_at(self, key: TasterKey) -> Ballot? {
   card = @card_at(key)
   Ballot { tried: card.tried, favorite: try card.favorite }
+}
+
+// Whether the cook-off, its pots and its cards are all as they were.
+pub spec fn State.has_same_result(self, was: State, id: Str) -> Bool {
+  identical(@cook_offs.row(id), was.cook_offs.row(id))
+    and every key: PotKey { key.0 != id or identical(@pots.row(key), was.pots.row(key)) }
+    and every key: TasterKey {
+      key.0 != id or identical(@cards.row(key), was.cards.row(key))
+    }
 }

@@ -1,4 +1,6 @@
 // The standings, which appear when voting closes.
+part finality
+
 import email { Email }
 import fields
 import server/backend { User }

@@ -1,9 +1,11 @@
 import tasks
 import test_tabs { css }
 import server/scenarios { becomes_true, kill, start }
+import ./account { joined, signed_in }
 import ./cast { Event, guest, taste, under_way, vote }
 import ./main { play }
 import ./organizing
+import ./people
 import ./voting
 import ./cook_offs
 
@@ -105,5 +107,30 @@ test "one cook-off's ballots don't count in another" {
     outcome = second.ann.send(Server.results.standings(id)) else panic("it's closed")
     expect outcome.placings.map(it => "{it.name} {it.score}") == ["Pecan 0.50", "Apple -0.50"]
     expect first.ann.send(Server.results.standings(first.id)) is none
+  })
+}
+
+test "after the close, the standings only change to credit a cook who joins by their name" {
+  play(() => {
+    Event { id, code, ann, bo, cy } = under_way()
+    vote(bo, id, [2, 3, 4], 3)
+    vote(cy, id, [1, 3], 3)
+    ann.send(Server.organizing.close_voting(id))
+    asking = Server.results.standings(id)
+    var expected = ann.send(asking) else panic("it's closed")
+    expect expected.placings.map(it => it.cooks.join(",")) == ["di", "Cy", "", "Bo"]
+
+    // Staff can't rename a cook by inviting them, or take a ballot away by disabling its taster.
+    admin = signed_in("admin")
+    expect admin.send(Server.people.invite("Cheat", "cy@example.com", :member)) fails _
+    admin.send(Server.people.set_disabled(people.id_of(admin, "Bo"), true))
+    di = joined("Di")
+    expect guest("Ed", code).send(asking) == expected
+
+    _ = di.send(Server.cook_offs.join(code))
+    expected.placings[0].cooks = ["Di"]
+    kill()
+    start([])
+    for taster in [ann, cy, di] { expect taster.send(asking) == expected }
   })
 }

@@ -36,9 +36,14 @@ fn is_step(earlier: Phase?, later: Phase?) -> Bool {
   }
 }
 
+// People can still join, but nobody loses sight of the standings, or their credit as a cook.
 fn leaves_results_alone(before: State, after: State) -> Bool {
   after.cook_offs.all_old_rows(before.cook_offs, it => it.phase != :closed)
     and after.pots.all_changes(before.pots, (key, _, _) => before.phase_of(key.0) != :closed)
+    and after.tasters.all_changes(
+      before.tasters,
+      (key, earlier, _) => earlier is none or before.phase_of(key.0) != :closed,
+    )
 }
 
 // The organizer can hand a ballot back, but can't add a tick or leave a favorite on what they edit.

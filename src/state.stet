@@ -185,9 +185,14 @@ pub State is saved_state.Stored {
 
     tx.guard_rule("only its writer changes a note, until its pot is removed", by_writer)
 
-    // `invariants` would refuse an unfair card. This says that no change even tries to save one.
     if not tx.skips_proof {
+      // `invariants` would refuse an unfair card. This says that no change even tries to save one.
       proved require if before.is_valid() { after.is_valid() }
+
+      // finality.stet proves that the standings then stay the same.
+      proved require every id: Text {
+        if before.cook_offs.row(id)?.phase == :closed { after.has_same_result(before, id) }
+      }
     }
   }
 

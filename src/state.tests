@@ -94,6 +94,14 @@ test "a closed cook-off never changes" {
   expect not is_allowed("ann", :closed, db => db.pots.put(("chili", 4), pot_by("di")))
 }
 
+test "after the close, a taster can join but can't be removed" {
+  (di, cy) =
+    (Taster { email: address_of("di") }, Taster { email: address_of("cy"), is_removed: true })
+  expect is_allowed("di", :closed, db => db.tasters.put(("chili", "di"), di))
+  expect not is_allowed("ann", :closed, db => db.tasters.put(("chili", "cy"), cy))
+  expect not is_allowed("ann", :closed, db => db.tasters.remove(("chili", "cy")))
+}
+
 fn vote(edit db: State, taster: Str, tried: [PotNumber], favorite: PotNumber? = none) {
   db.cards.put(("chili", taster), Private(taster, Card { tried: Set.of(tried), favorite }))
 }

@@ -1,0 +1,53 @@
+// Proves that the standings never change once voting has closed. Nothing calls this code.
+part of results
+
+// `State.rules` proves `has_same_result` of every change. Tasters and names may differ in any way,
+// and so may who is asking. Only the names by which the cooks are credited can then differ.
+pub proof fn standings_are_final(before: State, after: State, id: Text, first: User, second: User) {
+  require after.has_same_result(before, id) and after.is_taster(id, second.id)
+
+  claim if standings(first, before, id) returns some(earlier) {
+    if standings(second, after, id) returns reply {
+      reply is some(later) and differ_only_in_credits(earlier, later)
+    }
+  }
+
+  same_rows_give_same_count(before, after, id)
+  prove if standings(first, before, id) returns some(earlier) {
+    if standings(second, after, id) returns some(later) {
+      earlier.placings.map(it => it.number) == later.placings.map(it => it.number)
+    }
+  }
+}
+
+spec fn differ_only_in_credits(earlier: Results, later: Results) -> Bool {
+  earlier.ballots == later.ballots
+    and earlier.placings.size == later.placings.size
+    and every i, placing in later.placings {
+      placing == Placing { ..earlier.placings[i], cooks: placing.cooks }
+        and placing.cooks.size == earlier.placings[i].cooks.size
+    }
+}
+
+proof fn same_rows_give_same_count(before: State, after: State, id: Text) {
+  require after.has_same_result(before, id)
+
+  claim identical(after.pot_numbers(id), before.pot_numbers(id))
+  claim identical(after.ballots_in(id), before.ballots_in(id))
+
+  same_members_sorted(after.pot_keys(id), before.pot_keys(id), (a, b) => a < b)
+  same_members_sorted(after.card_keys(id), before.card_keys(id), (a, b) => a < b)
+}
+
+proof fn only_one_order_is_right(a: [Placing], b: [Placing], pots: [Int], ballots: [Ballot]) {
+  require are_right(a, pots, ballots) and are_right(b, pots, ballots)
+
+  about are_right(a, pots, ballots), are_right(b, pots, ballots)
+  claim a.map(it => it.number) == b.map(it => it.number)
+
+  permutation_sorted(
+    a.map(it => it.number),
+    b.map(it => it.number),
+    (pot, other) => comes_before(pot, other, ballots),
+  )
+}
