@@ -1,0 +1,276 @@
+// Plays generated steps on the real server and on a plain model of NOTES.md, which calls none of
+// the server's code. They have to accept the same steps, and show everyone the same things.
+import calls { Edit, Seen }
+import random
+import server/scenarios { TestClient, kill, start }
+import ../share/dishes { Dish }
+import ./account { joined }
+import ./cook_offs { Details }
+import ./main { play }
+import ./organizing
+import ./pots { Entry, ListedPot }
+import ./results
+import ./tasters { Progress }
+import ./turnout
+import ./voting
+
+// A person is their position here.
+const names: List<Text> = ["ann", "bo", "cy", "di"]
+
+// So that every score is a whole number of sixtieths.
+const most_pots = 6
+
+data ModelPot { number: Int, cooks: List<Int> }
+
+data ModelTaster {
+  is_removed: Bool = false,
+  tried: List<Int> = [],
+  favorite: Int? = none,
+  was_handed_back: Bool = false,
+}
+
+data Model {
+  id: Text,
+  organizer: Int,
+  tasters: List<ModelTaster>,
+  pots: List<ModelPot> = [],
+  next_pot: Int = 1,
+  is_closed: Bool = false,
+}
+
+type Step =
+  | tick(Int)
+  | untick(Int)
+  | pick(Int)
+  | withdraw
+  | add_pot(List<Int>)
+  | name_cooks(Int, List<Int>)
+  | remove_pot(Int)
+  | set_removed(Int, Bool)
+  | close
+
+// Returns whether the step is accepted.
+fn Model.apply(edit self, person: Int, step: Step) -> Bool {
+  if @is_closed { return step is :close and person == @organizer }
+  if step is :tick(_) | :untick(_) | :pick(_) | :withdraw { return @vote(person, step) }
+  if person != @organizer { return false }
+  match step {
+    :add_pot(cooks) => {
+      @pots.push(ModelPot { number: @next_pot, cooks })
+      @next_pot += 1
+    }
+    :name_cooks(number, cooks) => {
+      at = @pots.find_where(pot => pot.number == number) else return false
+      @pots[at].cooks = cooks
+      for cook in cooks {
+        edit taster = @tasters[cook]
+        if not taster.tried.has(number) { continue }
+        taster.tried.retain(pot => pot != number)
+        if taster.favorite.take() is not none { taster.was_handed_back = true }
+      }
+    }
+    :remove_pot(number) => {
+      if @visitors(number) > 0 { return false }
+      @pots.retain(pot => pot.number != number)
+    }
+    :set_removed(other, is_removed) => {
+      if other == person { return false }
+      if is_removed or @tasters[other].is_removed { @tasters[other] = ModelTaster { is_removed } }
+    }
+    else => @is_closed = true
+  }
+
+  true
+}
+
+fn Model.vote(edit self, person: Int, step: Step) -> Bool {
+  edit taster = @tasters[person]
+  if taster.is_removed { return false }
+  match step {
+    :tick(number) => {
+      if not @pots.any(pot => pot.number == number and not pot.cooks.has(person)) { return false }
+      if not taster.tried.has(number) { taster.tried.push(number) }
+    }
+    :untick(number) => {
+      left = taster.tried.filter(pot => pot != number)
+      if taster.favorite is some(pot) and (left.size < 2 or not left.has(pot)) { return false }
+      taster.tried = left
+    }
+    :pick(number) => {
+      if taster.tried.size < 2 or not taster.tried.has(number) { return false }
+      taster = ModelTaster { tried: taster.tried, favorite: number }
+    }
+    else => taster = ModelTaster { tried: taster.tried }
+  }
+
+  true
+}
+
+fn Model.visitors(self, number: Int) -> Int { @tasters.count(it => it.tried.has(number)) }
+
+fn Model.wins(self, number: Int) -> Int { @tasters.count(it => it.favorite == number) }
+
+fn Model.ballots_with(self, number: Int) -> List<ModelTaster> {
+  @tasters.filter(it => it.favorite is not none and it.tried.has(number))
+}
+
+// In sixtieths of a win.
+fn Model.score(self, number: Int) -> Int {
+  60 * @wins(number) - @ballots_with(number).sum(it => 60 / it.tried.size)
+}
+
+// ## The server's side
+
+fn entry(number: Int, cooks: [Int]) -> Entry {
+  Entry {
+    dish: Dish { name: "Pot {number}" },
+    cooks: cooks.map(cook => "{names[cook]}@example.com"),
+  }
+}
+
+// Returns the reply's status.
+fn send(people: [TestClient], model: Model, person: Int, step: Step) -> Int {
+  (client, id) = (people[person], model.id)
+  reply = match step {
+    :tick(number) => client.post_call(Server.voting.set_tried(id, number, true))
+    :untick(number) => client.post_call(Server.voting.set_tried(id, number, false))
+    :pick(number) => client.post_call(Server.voting.pick_favorite(id, number))
+    :withdraw => client.post_call(Server.voting.withdraw(id))
+    :add_pot(cooks) => client.post_call(Server.pots.add(id, entry(model.next_pot, cooks)))
+    :name_cooks(number, cooks) => {
+      change = Edit.of(model.listed(number).entry, entry(number, cooks))
+      client.post_call(Server.pots.change(id, number, change))
+    }
+    :remove_pot(number) => client.post_call(Server.pots.remove(id, Seen.of(model.listed(number))))
+    :set_removed(other, is_removed) => {
+      roster = people[model.organizer].send(Server.tasters.list(id)).sorted_by(it => it.name[..])
+      client.post_call(Server.tasters.set_removed(id, roster[other].id, is_removed))
+    }
+    :close => client.post_call(Server.organizing.close_voting(id))
+  }
+
+  reply.status()
+}
+
+fn Model.listed(self, number: Int) -> ListedPot {
+  cooks = @pots.filter(pot => pot.number == number).flat_map(pot => copy pot.cooks)
+  ListedPot { number, entry: entry(number, cooks) }
+}
+
+fn check_sheets(people: [TestClient], model: Model) {
+  for person, taster in model.tasters {
+    asking = Server.voting.sheet(model.id)
+    if taster.is_removed {
+      expect people[person].send(asking) fails e and e.kind is :forbidden
+      continue
+    }
+
+    sheet = people[person].send(asking)
+    expect (sheet.favorite, sheet.was_handed_back) == (taster.favorite, taster.was_handed_back)
+    expect sheet.pots.map(pot => (pot.number, pot.is_own, pot.is_tried))
+      == model.pots.map(pot => (pot.number, pot.cooks.has(person), taster.tried.has(pot.number)))
+  }
+}
+
+fn check_turnout(organizer: TestClient, model: Model) {
+  progress = model.tasters.map(it => {
+    if it.is_removed { return Progress.removed }
+    if it.favorite is not none { return Progress.voted }
+    if it.tried.is_empty() { Progress.not_started } else { Progress.undecided }
+  })
+
+  roster = organizer.send(Server.tasters.list(model.id)).sorted_by(it => it.name[..])
+  expect roster.map(it => it.progress) == progress
+
+  turnout = organizer.send(Server.turnout.so_far(model.id))
+  expect turnout.ballots == progress.count(it => it is :voted)
+  expect turnout.undecided == progress.count(it => it is :undecided)
+  ticks = model.tasters.sum(it => it.tried.size)
+  expect turnout.pots.map(pot => (pot.number, pot.visitors, pot.needs_visitors))
+    == model.pots.map(pot => {
+      visitors = model.visitors(pot.number)
+      (pot.number, visitors, F64(visitors) < F64(ticks) / F64(model.pots.size))
+    })
+}
+
+fn check_standings(organizer: TestClient, model: Model) {
+  reply = organizer.send(Server.results.standings(model.id))
+  expect (reply is not none) == model.is_closed
+  sent = reply else return
+  numbers = model.pots.map(pot => pot.number).sorted_by(number => -model.score(number))
+  scores = numbers.map(number => model.score(number))
+  expect sent.ballots == model.tasters.count(it => it.favorite is not none)
+  expect sent.placings.map(it => it.number) == numbers
+  for i, placing in sent.placings {
+    expect placing.ballots == model.ballots_with(numbers[i]).size
+    expect placing.wins == model.wins(numbers[i])
+    expect scores.find(scores[i]) == placing.place - 1
+    expect placing.is_tied == (scores.count(score => score == scores[i]) > 1)
+    expect placing.is_winner == (scores[i] == scores[0] and scores.any(score => score != 0))
+    expect F64(placing.score.units) == (F64(scores[i]) / 0.6).round()
+    expect F64(placing.expected.units) == (F64(60 * placing.wins - scores[i]) / 0.6).round()
+  }
+}
+
+fn take_step(people: [TestClient], edit model: Model, person: Int, step: Step) {
+  status = send(people, model, person, step)
+  if model.apply(person, step) { expect status == 200 } else { expect status is 400 | 403 | 404 }
+  check_sheets(people, model)
+  check_turnout(people[model.organizer], model)
+  check_standings(people[model.organizer], model)
+}
+
+// Everyone has joined, there are four pots, and voting is open.
+fn opened_by(people: [TestClient], organizer: Int) -> Model {
+  host = people[organizer]
+  id = host.send(Server.cook_offs.host(Details { title: "Chili", description: "" }))
+  joining = Server.cook_offs.join(host.send(Server.cook_offs.overview(id)).code)
+  for client in people { _ = client.send(joining) }
+  var model = Model { id, organizer, tasters: List.filled(names.size, ModelTaster {}) }
+  for _ in 0..4 { take_step(people, edit model, organizer, :add_pot([])) }
+  host.send(Server.organizing.open_voting(id))
+  model
+}
+
+// Most steps are ticks and picks, so that the organizer's steps have ballots to disturb.
+fn drawn_step(edit rng: random.Rng, model: Model) -> (Int, Step) {
+  (anyone, pot) = (rng.below(names.size), 1 + rng.below(model.next_pot))
+  manager = if rng.below(5) == 0 { anyone } else { model.organizer }
+  cooks = [0, 1, 2, 3].filter(_ => rng.below(4) == 0)
+  match rng.below(25) {
+    0..=8 => (anyone, :tick(pot))
+    9..=15 => (anyone, :pick(pot))
+    16 | 17 => (anyone, :untick(pot))
+    18 => (anyone, :withdraw)
+    19 | 20 => (manager, :name_cooks(pot, cooks))
+    21 | 22 => (manager, :set_removed(rng.below(names.size), rng.below(4) == 0))
+    23 if model.pots.size < most_pots => (manager, :add_pot(cooks))
+    else => (manager, :remove_pot(pot))
+  }
+}
+
+test "two cook-offs with the same tasters each agree with the model" (seed: u32) with scenarios {
+  set_time_limit(10m)
+  play(() => {
+    var rng = random.new(seed)
+    people = names.map(name => joined(name))
+    var models = [opened_by(people, 0), opened_by(people, 1)]
+    for round in 0..60 {
+      if round == 40 {
+        kill()
+        start([])
+      }
+
+      for edit model in models {
+        is_time = round == 50 + 5 * model.organizer
+        (person, step) = if is_time {
+          (model.organizer, Step.close)
+        } else {
+          drawn_step(edit rng, model)
+        }
+
+        take_step(people, edit model, person, step)
+      }
+    }
+  })
+}
