@@ -1,11 +1,14 @@
 // Each test plays a scene twice, changing only a secret, and fails if any route then sends an
 // outsider something different.
 import calls { Edit }
-import server/scenarios
+import server/scenarios { TestClient, anonymous, as_user, checkpoint }
 import server/two_worlds
 import ../share/dishes { Dish }
-import ./cast { Event, taste, under_way, vote }
+import ./account { mailed_code }
+import ./cast { Event, guest, taste, under_way, vote }
+import ./cook_offs
 import ./main { play }
+import ./organizing
 import ./pots { Entry }
 import ./voting
 
@@ -54,5 +57,121 @@ test "until voting closes, a taster can't tell who cooked someone else's pot" {
     )
 
     vote(bo, id, [2, 5], 5)
+  })
+}
+
+// ## What one taster can tell of another
+// Everyone sees the totals. So in these tests the totals are equal, and the secret is whose they
+// are.
+
+fn close(event: Event) { event.ann.send(Server.organizing.close_voting(event.id)) }
+
+// An outsider makes each kind of change, so that those replies are compared too.
+fn take_part(taster: TestClient, id: Str) {
+  vote(taster, id, [2, 4], 2)
+  taster.send(Server.voting.withdraw(id))
+  _ = taster.send(Server.voting.write_note(id, 4, Edit.of("", "Smoky")))
+}
+
+// Someone called Ed signs up, with an address that has this before the @.
+fn ed_at(mailbox: Str) -> TestClient {
+  (address, since) = ("{mailbox}@example.com", checkpoint())
+  _ = anonymous().post_call(Server.account.join("Ed", address, "a-password", none))
+  joining = Server.account.join("Ed", address, "a-password", mailed_code(mailbox, since))
+  as_user(mailbox).with_login(anonymous().post_call(joining))
+}
+
+test "a taster can't tell what another's address is" {
+  set_time_limit(5m)
+  is_closed = each(false, true)
+  two_worlds.run(play, worlds => {
+    (event, ed, eddy) = (under_way(), ed_at("ed"), ed_at("eddy"))
+    _ = worlds.secretly_either(
+      owner: event.ann,
+      outsiders: [event.bo],
+      () => ed.post_call(Server.cook_offs.join(event.code)),
+      () => eddy.post_call(Server.cook_offs.join(event.code)),
+    )
+
+    take_part(event.bo, event.id)
+    if is_closed { close(event) }
+  })
+}
+
+test "the standings don't give away a cook's whole address, whether or not they've joined" {
+  set_time_limit(5m)
+  two_worlds.run(play, worlds => {
+    event = under_way()
+    for cook in [ed_at("ed"), ed_at("eddy")] { _ = cook.send(Server.cook_offs.join(event.code)) }
+    first = Entry { dish: Dish { name: "Mystery" }, cooks: ["ed@example.com", "zed@example.com"] }
+    second = Entry { ..first, cooks: ["eddy@example.com", "zed@example.org"] }
+    _ = worlds.secretly_either(
+      owner: event.ann,
+      outsiders: [event.bo],
+      () => event.ann.post_call(Server.pots.add(event.id, first)),
+      () => event.ann.post_call(Server.pots.add(event.id, second)),
+    )
+
+    take_part(event.bo, event.id)
+    close(event)
+  })
+}
+
+test "a taster can't tell which of two others has voted" {
+  set_time_limit(5m)
+  is_closed = each(false, true)
+  two_worlds.run(play, worlds => {
+    event = under_way()
+    Event { id, code, bo, cy, .. } = event
+    di = guest("Di", code)
+    for taster in [bo, cy] { taste(taster, id, [3, 4]) }
+    _ = worlds.secretly_either(
+      owner: bo,
+      outsiders: [di],
+      () => bo.post_call(Server.voting.pick_favorite(id, 3)),
+      () => cy.post_call(Server.voting.pick_favorite(id, 3)),
+    )
+
+    take_part(di, id)
+    if is_closed { close(event) }
+  })
+}
+
+test "a taster can't tell which of two others has ticked a pot, even one that they cooked" {
+  set_time_limit(5m)
+  is_closed = each(false, true)
+  two_worlds.run(play, worlds => {
+    event = under_way()
+    Event { id, code, bo, cy, .. } = event
+    di = guest("Di", code)
+    _ = worlds.secretly_either(
+      owner: bo,
+      outsiders: [di],
+      () => bo.post_call(Server.voting.set_tried(id, 3, true)),
+      () => cy.post_call(Server.voting.set_tried(id, 3, true)),
+    )
+
+    expect taste(di, id, [3]) fails _
+    take_part(di, id)
+    if is_closed { close(event) }
+  })
+}
+
+test "after the close, not even the organizer can tell which of two ballots is whose" {
+  set_time_limit(5m)
+  two_worlds.run(play, worlds => {
+    event = under_way()
+    Event { id, code, ann, bo, cy } = event
+    di = guest("Di", code)
+    for taster in [bo, cy] { vote(taster, id, [3, 4], 3) }
+    _ = worlds.secretly_either(
+      owner: bo,
+      outsiders: [ann, di],
+      () => bo.post_call(Server.voting.pick_favorite(id, 4)),
+      () => cy.post_call(Server.voting.pick_favorite(id, 4)),
+    )
+
+    for outsider in [ann, di] { take_part(outsider, id) }
+    close(event)
   })
 }
