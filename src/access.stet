@@ -18,6 +18,9 @@ pub check Viewer {
 
 // A stranger can't tell whether the cook-off exists.
 pub fn taster(db: State, user: User, id: Str) -> Viewer {
+  claim succeeds == db.is_taster(id, user.id)
+  claim if succeeds { result.user_id == user.id and result.cook_off_id == id }
+
   (some(cook_off), some(member)) = (db.cook_offs.get(id), db.tasters.get((id, user.id)))
     else fail calls.not_found("You aren't in this cook-off. Ask its organizer for the code.")
 
@@ -111,7 +114,11 @@ fn open_card(db: State, key: TasterKey) -> Card {
   stored.read(private_rows.read_as(key.1)) else panic("a card is saved under its owner's id")
 }
 
-pub fn own_card(db: State, viewer: Viewer) -> Card { open_card(db, viewer.key()) }
+pub fn own_card(db: State, viewer: Viewer) -> Card {
+  claim identical(result, db.card_at((viewer.cook_off_id, viewer.user_id)))
+
+  open_card(db, viewer.key())
+}
 
 pub fn own_note(db: State, viewer: Viewer, pot: Int) -> Blurb {
   stored = db.notes.get((viewer.cook_off_id, pot, viewer.user_id)) else return ""
@@ -136,8 +143,11 @@ pub fn hand_back_cooks_cards(edit db: State, host: Organizer, number: PotNumber,
     invariant identical(db, State { ..old db, cards: db.cards })
     invariant every other: TasterKey {
       identical(db.cards.row(other), (old db).cards.row(other))
-        or (other.0 == id and is_cooks_tick(old db, other, number, cooks) and db.has_handed_back(old db, other, number))
+        or (other.0 == id
+          and is_cooks_tick(old db, other, number, cooks)
+          and db.has_handed_back(old db, other, number))
     }
+
     invariant every i in 0..done { not is_cooks_tick(db, keys[i], number, cooks) }
 
     member = db.tasters.get(key) else continue
@@ -149,7 +159,9 @@ pub fn hand_back_cooks_cards(edit db: State, host: Organizer, number: PotNumber,
 }
 
 spec fn is_cooks_tick(db: State, key: TasterKey, number: PotNumber, cooks: [Email]) -> Bool {
-  db.tasters.row(key) is some(member) and cooks.has(member.email) and db.card_at(key).tried.has(number)
+  db.tasters.row(key) is some(member)
+    and cooks.has(member.email)
+    and db.card_at(key).tried.has(number)
 }
 
 // What closing a cook-off uncovers. The ballots don't say whose they are.

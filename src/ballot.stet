@@ -18,7 +18,10 @@ pub data Card {
   where tried.size <= max_pots
     and (favorite is none or (favorite is some(pot) and tried.has(pot) and tried.size >= min_pots))
 
-pub spec fn Card.has_ticked(self, number: Int) -> Bool { any pot in @tried { pot == number } }
+pub spec fn Card.has_ticked(self, number: Int) -> Bool {
+  any pot in @tried { pot == number }
+}
+
 pub spec fn Card.is_cast(self) -> Bool { @favorite is not none }
 pub spec fn Card.is_undecided(self) -> Bool { @favorite is none and @tried.size > 0 }
 

@@ -41,6 +41,8 @@ export query mine(user: User, db: State) -> List<Overview> {
 }
 
 export query overview(user: User, db: State, id: Text) -> Overview {
+  claim succeeds == db.is_taster(id, user.id)
+
   Overview(db, access.taster(db, user, id))
 }
 

@@ -6,6 +6,10 @@ pub spec fn State.is_taster(self, id: Str, user_id: Str) -> Bool {
   @cook_offs.row(id) is not none and @tasters.row((id, user_id))?.is_removed == false
 }
 
+pub spec fn State.is_organizer(self, id: Str, user_id: Str) -> Bool {
+  @is_taster(id, user_id) and @cook_offs.row(id)?.organizer_id == user_id
+}
+
 pub spec fn State.may_vote(self, id: Str, user_id: Str) -> Bool {
   @is_taster(id, user_id) and @cook_offs.row(id)?.phase == :voting
 }

@@ -28,6 +28,10 @@ export mutation open_voting(user: User, edit db: State, id: Text) {
 }
 
 export mutation close_voting(user: User, edit db: State, id: Text) {
+  claim succeeds == old (db.is_organizer(id, user.id) and db.cook_offs.row(id)?.phase != :setup)
+  claim if succeeds { db.cook_offs.row(id)?.phase == :closed }
+  claim identical(db, State { ..old db, cook_offs: db.cook_offs })
+
   cook_off = access.organizer(db, user, id).viewer.cook_off
   match cook_off.phase {
     :setup => fail calls.invalid("Voting hasn't opened yet.")

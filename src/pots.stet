@@ -36,6 +36,8 @@ fn Entry.to_pot(self) -> Pot {
 }
 
 export query list(user: User, db: State, id: Text) -> List<ListedPot> {
+  claim succeeds == db.is_organizer(id, user.id)
+
   pots = access.pots_with_cooks(db, access.organizer(db, user, id))
   pots.map(((number, pot)) => ListedPot { number, entry: Entry(pot) })
 }

@@ -19,6 +19,8 @@ pub data ListedTaster {
 pub ListedTaster is fields.Fields
 
 export query list(user: User, db: State, id: Text) -> List<ListedTaster> {
+  claim succeeds == db.is_organizer(id, user.id)
+
   host = access.organizer(db, user, id)
   voted = Set.of(db.cards.all_with_key(it => it.cast, id).keys().map(key => key.1))
   undecided = Set.of(db.cards.all_with_key(it => it.undecided, id).keys().map(key => key.1))

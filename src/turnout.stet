@@ -10,6 +10,8 @@ pub data Traffic { key number: Int, name: Text, visitors: Int, needs_visitors: B
 pub data Turnout { pots: List<Traffic>, ballots: Int, undecided: Int }
 
 export query so_far(user: User, db: State, id: Text) -> Turnout {
+  claim succeeds == db.is_taster(id, user.id)
+
   pots = access.blind_pots(db, access.taster(db, user, id))
   counts = pots.map(pot => db.cards.count_by(it => it.visited, (id, pot.number)))
   traffic = List.filled_by(pots.size, i => Traffic {

@@ -14,6 +14,8 @@ pub data SheetPot { key number: Int, dish: Dish, is_own: Bool, is_tried: Bool, n
 pub data Sheet { pots: List<SheetPot>, favorite: Int?, was_handed_back: Bool }
 
 export query sheet(user: User, db: State, id: Text) -> Sheet {
+  claim succeeds == db.is_taster(id, user.id)
+
   viewer = access.taster(db, user, id)
   card = access.own_card(db, viewer)
   pots = access.blind_pots(db, viewer).map(pot => SheetPot {
