@@ -4,7 +4,7 @@ import server/backend { User }
 import ../share/limits { min_pots }
 import ./access
 import ./cook_offs { Details }
-import ./state { CookOff, State }
+import ./state { CookOff, PotKey, State, TasterKey }
 
 export mutation describe(user: User, edit db: State, id: Text, change: Edit<Details>) -> Details {
   cook_off = access.editor(db, user, id).viewer.cook_off
@@ -45,7 +45,21 @@ export mutation delete(user: User, edit db: State, id: Text) {
     fail calls.invalid("A cook-off can't be deleted once voting has opened.")
   }
 
-  for key in db.pots.all().under(id).keys() { db.pots.remove(key) }
-  for key in db.tasters.all().under(id).keys() { db.tasters.remove(key) }
+  for key in db.pots.all().under(id).keys() {
+    invariant every pot: PotKey {
+      db.pots.row(pot) is none or (old db).pots.row(pot) is not none
+    }
+
+    db.pots.remove(key)
+  }
+
+  for key in db.tasters.all().under(id).keys() {
+    invariant every taster: TasterKey {
+      db.tasters.row(taster) is none or (old db).tasters.row(taster) is not none
+    }
+
+    db.tasters.remove(key)
+  }
+
   db.cook_offs.remove(id)
 }

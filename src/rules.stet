@@ -20,6 +20,17 @@ fn may_change_tasters(before: State, after: State, user_id: Str) -> Bool {
   })
 }
 
+// A larger cook-off couldn't be scored.
+fn stays_within_limits(before: State, after: State) -> Bool {
+  pots_fit = after.pots.all_changes(before.pots, (key, earlier, later) => {
+    earlier is not none or later is none or after.pots.count_under(key.0) <= max_pots
+  })
+
+  pots_fit and after.tasters.all_changes(before.tasters, (key, earlier, later) => {
+    earlier is not none or later is none or after.tasters.count_under(key.0) <= max_tasters
+  })
+}
+
 fn moves_forward(before: State, after: State) -> Bool {
   after.cook_offs.all_changes(
     before.cook_offs,

@@ -9,6 +9,7 @@ import server/private_rows { Private }
 import server/saved_state
 import server/store
 import ../share/dishes { Dish }
+import ../share/limits { max_pots, max_tasters }
 import ./ballot { Ballot, Card, PotNumber }
 import ./roles { Role }
 
@@ -157,6 +158,12 @@ pub State is saved_state.Stored {
       may_change_tasters(before, after, tx.user_id),
     )
     proved require kept_tasters
+
+    kept_limits = tx.keeps_rule(
+      "no pot or taster is added to a full cook-off",
+      stays_within_limits(before, after),
+    )
+    proved require kept_limits
 
     kept_order = tx.keeps_rule("voting opens once, and closes once", moves_forward(before, after))
     proved require kept_order

@@ -81,6 +81,28 @@ test "only the organizer removes a taster, whose card has to go too" {
   expect not is_allowed("ann", db => db.tasters.put(("chili", "bo"), with_card))
 }
 
+test "no pot or taster is added to a full cook-off" {
+  rule = "no pot or taster is added to a full cook-off"
+  extra = each(0, 1)
+  by_pots = broken_rule("ann", db => {
+    for number in 4..=40 + extra { db.pots.put(("chili", number), pot_by("di")) }
+  })
+
+  var before = sample(:voting), tx = saved_state.fake_tx("di", Moment.epoch(), 0)
+  for i in 4..500 + extra {
+    before.tasters.put(("chili", "t{i}"), Taster { email: address_of("t{i}") })
+  }
+
+  var after = copy before
+  after.tasters.put(("chili", "di"), Taster { email: address_of("di") })
+  saved_state.run_rules(before, after, edit tx)
+  if extra == 0 {
+    expect by_pots is none and tx.broken_rule is none
+  } else {
+    expect by_pots == rule and tx.broken_rule.map(name => "{name}") == rule
+  }
+}
+
 test "voting opens once, and closes once" {
   expect is_allowed("ann", :setup, db => db.cook_offs.put("chili", chili(:voting)))
   expect is_allowed("ann", :voting, db => db.cook_offs.put("chili", chili(:closed)))
