@@ -5,6 +5,7 @@
 - **How is a tie broken?** It isn't. Pots with exactly the same score share a place.
 - **Can voting be opened again?** No, since people would then vote knowing the standings.
 - **How do we know whose pot is whose?** The organizer names each pot's cooks, by email address. A cook who isn't named, or who signs in with another address, can't be told from any other taster. So the organizer is shown which pots have no cook, and which cooks haven't joined.
+- **Should the totals be hidden when they'd give someone away?** They aren't, since the spec has tasters see the visitors. So in a tiny cook-off, or by watching a count move, a taster can work out who ticked or voted, and the standings can show who picked a pot that's on very few ballots. The organizer can also learn someone's ticks by removing them or naming them as a cook, though that person would notice.
 
 ## Rules that always hold
 Ballots
@@ -13,9 +14,11 @@ Ballots
 - Nobody has two ballots in one cook-off.
 - A ballot has only pots of its own cook-off, and comes from one of its tasters.
 - Nobody can tick a pot or pick a favorite for someone else.
-- Ballots only change while voting is open.
+- A card stays as its taster left it, unless they're removed, or are named as the cook of a pot that they ticked.
+- Ballots only change while voting is open. While it is, a taster's tick, untick, pick or withdrawal is accepted and saved, unless it would break one of these rules.
 
 Scores
+- The standings count each of the cook-off's ballots once, and no others.
 - A ballot with N pots gives each an expected 1/N of a win, and gives its favorite one win.
 - Pots are ranked by wins minus expected wins, with no rounding.
 - A pot neither gains nor loses from a ballot that didn't try it.
@@ -32,7 +35,7 @@ Who may see what
 - Someone who hasn't joined sees nothing of a cook-off. With an account and its code, they see its name, its description and who organizes it.
 - Nobody sees wins or standings before voting closes, not even the organizer.
 - Nobody is shown another person's favorite or tasting notes.
-- While voting is open, tasters see how many visitors each pot has had. The organizer also sees who has voted.
+- While voting is open, tasters see how many visitors each pot has had, how many ballots are in, and how many tasters are undecided. Only the organizer is shown who has voted, and nobody is shown which pots another person ticked.
 - Until voting closes, only the organizer sees who cooked what. A cook sees which pots are their own.
 - Of the people in a cook-off, only the organizer sees whole email addresses.
 
@@ -44,8 +47,8 @@ Who may see what
 - Pots can be added and edited until voting closes, but not removed once they've been ticked. A removed pot's number isn't used again.
 - Voting needs two pots to open. A cook-off can only be deleted before then.
 - A cook-off has up to 40 pots and 500 tasters, counting any who were removed, and a pot has up to 8 cooks.
-- Removing a taster throws away their ballot, and the code won't let them back in. The organizer can, and they then start afresh.
+- Removing a taster throws away their ballot, and the code won't let them back in. The organizer can, and they then start with a blank card, but keep their notes.
 - Any taster can pass on the code. Someone who joins after the close can see the standings.
-- Scores are shown to two decimals, so two pots can look level without being tied. A real tie says so. If every pot scores 0, there's no winner.
+- Scores are shown to two decimals, so two pots can look level without being tied. A real tie says so, and its pots are listed by number. If every pot scores 0, there's no winner.
 - The standings credit a cook who hasn't joined by the part of their address before the @. Once they join, even after the close, it's by their name.
 - Tasting notes can only be written while voting is open.
