@@ -1,6 +1,6 @@
 import test_tabs { css }
 import server/scenarios
-import ./cast { Event, card_of, gathered, taste, under_way, vote, with_pots }
+import ./cast { Event, card_of, gathered, guest, taste, under_way, vote, with_pots }
 import ./main { play }
 import ./tasters
 import ./voting
@@ -47,6 +47,20 @@ test "a cook can be typed by name, but only if they've joined" with test_tabs {
     tab.type("Cooks", "cy,")
     tab.click("Save pot")
     expect ann.send(Server.pots.list(id))[0].entry.cooks == ["cy@example.com"]
+  })
+}
+
+test "a cook's address isn't taken for a longer one that contains it" with test_tabs {
+  play(() => {
+    Event { id, code, ann, .. } = gathered()
+    _ = guest("Heidi", code)
+    tab = ann.open_tab("/cook-offs/{id}/pots")
+    tab.click("Add a pot")
+    tab.type("Name", "Verde")
+    tab.type("Cooks", "di@example.com")
+    tab.press("enter")
+    tab.click("Save pot")
+    expect ann.send(Server.pots.list(id))[0].entry.cooks == ["di@example.com"]
   })
 }
 
