@@ -1,5 +1,7 @@
 import test_tabs { css }
 import server/scenarios
+import ./account { joined_at }
+import ./cook_offs
 import ./cast { Event, card_of, gathered, guest, taste, under_way, vote, with_pots }
 import ./main { play }
 import ./tasters
@@ -61,6 +63,45 @@ test "a cook's address isn't taken for a longer one that contains it" with test_
     tab.press("enter")
     tab.click("Save pot")
     expect ann.send(Server.pots.list(id))[0].entry.cooks == ["di@example.com"]
+  })
+}
+
+// Each taster's mailbox and name, in the order in which they join.
+const lookalikes: List<(Text, Text)> = [
+  ("heidi", "Heidi"),
+  ("mal", "ed@example.com"),
+  ("joanna", "Joanna"),
+  ("anna", "Anna"),
+  ("sam.k", "Sam"),
+  ("sam.t", "Sam"),
+]
+
+test "a typed cook is the one person with that whole address or name, or else is refused"
+    with test_tabs {
+  set_time_limit(5m)
+  play(() => {
+    Event { id, code, ann, .. } = gathered()
+    for (mailbox, name) in lookalikes {
+      _ = joined_at(mailbox, name).send(Server.cook_offs.join(code))
+    }
+
+    typed = each("di@example.com", "ed@example.com", "anna@example.com", "Anna", "Sam", "Hei")
+    tab = ann.open_tab("/cook-offs/{id}/pots")
+    tab.click("Add a pot")
+    tab.type("Cooks", typed)
+    tab.press(each("enter", "tab"))
+    tab.type("Name", "Verde")
+    tab.click("Save pot")
+
+    expected: List<Text> = if typed.has('@') {
+      [typed]
+    } else if lookalikes.filter(it => it.1 == typed) is [(mailbox, _)] {
+      ["{mailbox}@example.com"]
+    } else {
+      []
+    }
+
+    expect ann.send(Server.pots.list(id)).map(pot => pot.entry.cooks.join(" ")) == expected
   })
 }
 

@@ -1,10 +1,10 @@
 // Each test plays a scene twice, changing only a secret, and fails if any route then sends an
 // outsider something different.
 import calls { Edit }
-import server/scenarios { TestClient, anonymous, as_user, checkpoint }
+import server/scenarios { TestClient }
 import server/two_worlds
 import ../share/dishes { Dish }
-import ./account { mailed_code }
+import ./account { joined_at }
 import ./cast { Event, guest, taste, under_way, vote }
 import ./cook_offs
 import ./main { play }
@@ -74,12 +74,7 @@ fn take_part(taster: TestClient, id: Str) {
 }
 
 // Someone called Ed signs up, with an address that has this before the @.
-fn ed_at(mailbox: Str) -> TestClient {
-  (address, since) = ("{mailbox}@example.com", checkpoint())
-  _ = anonymous().post_call(Server.account.join("Ed", address, "a-password", none))
-  joining = Server.account.join("Ed", address, "a-password", mailed_code(mailbox, since))
-  as_user(mailbox).with_login(anonymous().post_call(joining))
-}
+fn ed_at(mailbox: Str) -> TestClient { joined_at(mailbox, "Ed") }
 
 test "a taster can't tell what another's address is" {
   set_time_limit(5m)
