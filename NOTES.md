@@ -43,6 +43,7 @@ Who may see what
 - Ticks are saved as they're made, and picking a favorite casts the ballot. A later tick joins that ballot.
 - An untick that would spoil a ballot is refused. Withdrawing a ballot keeps its ticks.
 - A pot's visitors are those who have ticked it, whether or not they've picked a favorite yet. It needs visitors if it has had fewer than the average pot.
+- A cook is picked from the list of tasters, or typed as a whole address, or as a whole name that just one taster has. Anything else is refused.
 - If someone is named as the cook of a pot that they've ticked, the tick is removed and they have to pick a favorite again, whichever pot that was. Otherwise the count of ballots would give their favorite away.
 - Pots can be added and edited until voting closes, but not removed once they've been ticked. A removed pot's number isn't used again.
 - Voting needs two pots to open. A cook-off can only be deleted before then.

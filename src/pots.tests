@@ -59,10 +59,28 @@ test "a cook's address isn't taken for a longer one that contains it" with test_
     tab = ann.open_tab("/cook-offs/{id}/pots")
     tab.click("Add a pot")
     tab.type("Name", "Verde")
-    tab.type("Cooks", "di@example.com")
-    tab.press("enter")
+    for _ in 0..each(1, 2) {
+      tab.type("Cooks", "di@example.com")
+      tab.press("enter")
+    }
+
     tab.click("Save pot")
     expect ann.send(Server.pots.list(id))[0].entry.cooks == ["di@example.com"]
+  })
+}
+
+test "a cook can be picked from the tasters whose names contain what's typed" with test_tabs {
+  play(() => {
+    Event { id, code, ann, .. } = gathered()
+    _ = guest("Heidi", code)
+    tab = ann.open_tab("/cook-offs/{id}/pots")
+    tab.click("Add a pot")
+    tab.type("Name", "Verde")
+    tab.type("Cooks", "Hei")
+    expect tab.texts(css("[role=option]")) == ["“Hei”", "Heidi (heidi@example.com)"]
+    for key in ["down", "enter"] { tab.press(key) }
+    tab.click("Save pot")
+    expect ann.send(Server.pots.list(id))[0].entry.cooks == ["heidi@example.com"]
   })
 }
 

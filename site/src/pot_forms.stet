@@ -75,12 +75,8 @@ view DishFields(edit dish: Draft<Dish>) {
 
 view CooksField(edit entry: Draft<Entry>, roster: [ListedTaster]) {
   var search = ""
-  live options = roster
-    .filter(it => text_search.contains("{it.name} {it.email}", @search))
-    .map(it => Option { value: it.email, label: it.name })
-  live chosen = (@entry.cooks.value() else []).map(cook => {
-    Option { value: cook, label: roster.first_where(it => it.email == cook)?.name else cook }
-  })
+  live chosen = (@entry.cooks.value() else []).map(cook => option_for(cook, roster))
+  live options = suggestions(@search.trim(), @chosen, roster)
 
   <div class="cooks-field">
     <label for="cooks">"Cooks"</label>
@@ -93,12 +89,29 @@ view CooksField(edit entry: Draft<Entry>, roster: [ListedTaster]) {
       on.search={@search = value}
       on.change={@entry.cooks.set(value.map(cook => address_for(cook.value, roster)))}
     >
-      view row(option) { "{option.label} ({option.value})" }
+      view row(option) {
+        if option.label == option.value { "“{option.value}”" } else { "{option.label} ({option.value})" }
+      }
     </MultiSelect>
     <small class="muted">
       "Pick a taster, or type the email address of someone who hasn't joined yet."
     </small>
   </div>
+}
+
+// Enter picks the first of these, so that has to be just what was typed, and not a taster whose
+// name or address contains it. The list leaves out whoever is chosen already.
+fn suggestions(typed: Str, chosen: [Option], roster: [ListedTaster]) -> List<Option> {
+  matches = roster
+    .filter(it => text_search.contains("{it.name} {it.email}", typed))
+    .map(it => Option { value: it.email, label: it.name })
+  if typed.is_empty() { return matches }
+  exact = option_for(address_for(typed, roster), roster)
+  if chosen.has(exact) { [] } else { [exact] + matches.filter(it => it != exact) }
+}
+
+fn option_for(cook: Str, roster: [ListedTaster]) -> Option {
+  Option { value: cook, label: roster.first_where(it => it.email == cook)?.name else cook }
 }
 
 // A name that's typed in full counts as picking that taster, unless two have it.
