@@ -123,6 +123,20 @@ test "a typed cook is the one person with that whole address or name, or else is
   })
 }
 
+fn set_removed(event: Event, name: Str, is_removed: Bool) {
+  event.ann.send(Server.tasters.set_removed(event.id, tasters.id_of(event, name), is_removed))
+}
+
+test "the organizer is warned of a cook who has been removed" with test_tabs {
+  play(() => {
+    event = under_way()
+    set_removed(event, "Bo", true)
+    tab = event.ann.open_tab("/cook-offs/{event.id}/pots")
+    expect tab.texts(css(".cooks .warning"))
+      == ["bo@example.com was removed", "di@example.com hasn't joined", "No cook named"]
+  })
+}
+
 test "a taster can't read or change the organizer's lists" {
   play(() => {
     Event { id, ann, bo, .. } = with_pots()
