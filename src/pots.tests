@@ -123,17 +123,48 @@ test "a typed cook is the one person with that whole address or name, or else is
   })
 }
 
-fn set_removed(event: Event, name: Str, is_removed: Bool) {
-  event.ann.send(Server.tasters.set_removed(event.id, tasters.id_of(event, name), is_removed))
+fn remove_taster(event: Event, mailbox: Str) {
+  for taster in event.ann.send(Server.tasters.list(event.id)) {
+    if taster.email == "{mailbox}@example.com" {
+      event.ann.send(Server.tasters.set_removed(event.id, taster.id, true))
+    }
+  }
 }
 
 test "the organizer is warned of a cook who has been removed" with test_tabs {
   play(() => {
     event = under_way()
-    set_removed(event, "Bo", true)
+    remove_taster(event, "bo")
     tab = event.ann.open_tab("/cook-offs/{event.id}/pots")
     expect tab.texts(css(".cooks .warning"))
       == ["bo@example.com was removed", "di@example.com hasn't joined", "No cook named"]
+  })
+}
+
+test "a name alone stands for a cook just if they're the only taster left who has it"
+    with test_tabs {
+  set_time_limit(2m)
+  play(() => {
+    event = under_way()
+    Event { id, code, ann, .. } = event
+    _ = joined_at("bo.home", "Bo").send(Server.cook_offs.join(code))
+    var left = List<Text>()
+    for mailbox in [Text("bo"), Text("bo.home")] {
+      if each(false, true) {
+        remove_taster(event, mailbox)
+      } else {
+        left.push("{mailbox}@example.com")
+      }
+    }
+
+    tab = ann.open_tab("/cook-offs/{id}/pots")
+    expect (tab.texts(css(".cooks"))[0] == "Bo") == (left == ["bo@example.com"])
+
+    tab.click("Edit White")
+    tab.type("Cooks", "Bo,")
+    tab.press_in("Name", "enter")
+    expected: List<Text> = if left.size == 1 { left } else { [] }
+    expect ann.send(Server.pots.list(id))[3].entry.cooks == expected
   })
 }
 

@@ -8,7 +8,7 @@ import ./results
 
 with scenarios
 
-pub fn id_of(event: Event, name: Str) -> Text {
+fn id_of(event: Event, name: Str) -> Text {
   everyone = event.ann.send(Server.tasters.list(event.id))
   everyone.first_where(it => it.name == name)?.id else panic("not listed")
 }
