@@ -4,7 +4,7 @@
 - **Where does a pot go if it's on no ballot?** It has no wins and no expected wins, so it scores 0, and ranks above the pots that did worse than luck. That follows the spec, by which a pot loses nothing from a ballot that didn't try it. The standings mark it "On no ballot", and it's never called the winner.
 - **How is a tie broken?** It isn't. Pots with exactly the same score share a place.
 - **Can voting be opened again?** No, since people would then vote knowing the standings.
-- **How do we know whose pot is whose?** The organizer names each pot's cooks, by email address. A cook who isn't named, or who signs in with another address, can't be told from any other taster. So the organizer is shown which pots have no cook, and which cooks haven't joined.
+- **How do we know whose pot is whose?** The organizer names each pot's cooks, by email address. A cook who isn't named, or who signs in with another address, can't be told from any other taster. So the organizer is shown which pots have no cook, and which cooks haven't joined, were removed or share their name with another taster.
 - **Should the totals be hidden when they'd give someone away?** They aren't, since the spec has tasters see the visitors. So in a tiny cook-off, or by watching a count move, a taster can work out who ticked or voted, and the standings can show who picked a pot that's on very few ballots. The organizer can also learn someone's ticks by removing them or naming them as a cook, though that person would notice.
 
 ## Rules that always hold
@@ -43,7 +43,7 @@ Who may see what
 - Ticks are saved as they're made, and picking a favorite casts the ballot. A later tick joins that ballot.
 - An untick that would spoil a ballot is refused. Withdrawing a ballot keeps its ticks.
 - A pot's visitors are those who have ticked it, whether or not they've picked a favorite yet. It needs visitors if it has had fewer than the average pot.
-- A cook is picked from the list of tasters, or typed as a whole address, or as a whole name that just one taster has. Anything else is refused.
+- A cook is picked from the list of tasters, or typed as a whole address, or as a whole name that just one taster has, not counting any who were removed. Anything else is refused.
 - If someone is named as the cook of a pot that they've ticked, the tick is removed and they have to pick a favorite again, whichever pot that was. Otherwise the count of ballots would give their favorite away.
 - Pots can be added and edited until voting closes, but not removed once they've been ticked. A removed pot's number isn't used again.
 - Voting needs two pots to open. A cook-off can only be deleted before then.

@@ -90,7 +90,11 @@ view CooksField(edit entry: Draft<Entry>, roster: [ListedTaster]) {
       on.change={@entry.cooks.set(value.map(cook => address_for(cook.value, roster)))}
     >
       view row(option) {
-        if option.label == option.value { "“{option.value}”" } else { "{option.label} ({option.value})" }
+        if option.label == option.value {
+          "“{option.value}”"
+        } else {
+          "{option.label} ({option.value})"
+        }
       }
     </MultiSelect>
     <small class="muted">
@@ -103,7 +107,9 @@ view CooksField(edit entry: Draft<Entry>, roster: [ListedTaster]) {
 // name or address contains it. The list leaves out whoever is chosen already.
 fn suggestions(typed: Str, chosen: [Option], roster: [ListedTaster]) -> List<Option> {
   matches = roster
-    .filter(it => text_search.contains("{it.name} {it.email}", typed))
+    .filter(
+      it => it.progress is not :removed and text_search.contains("{it.name} {it.email}", typed)
+    )
     .map(it => Option { value: it.email, label: it.name })
   if typed.is_empty() { return matches }
   exact = option_for(address_for(typed, roster), roster)
@@ -116,8 +122,13 @@ fn option_for(cook: Str, roster: [ListedTaster]) -> Option {
 
 // A name that's typed in full counts as picking that taster, unless two have it.
 fn address_for(typed: Str, roster: [ListedTaster]) -> Text {
-  namesakes = roster.filter(it => unicode.name_key(it.name) == unicode.name_key(typed))
-  if namesakes is [only] and not typed.has('@') { only.email } else { typed }
+  if tasters_named(typed, roster) is [only] and not typed.has('@') { only.email } else { typed }
+}
+
+// This leaves out those who were removed, such as someone's second account.
+pub fn tasters_named(name: Str, roster: [ListedTaster]) -> List<ListedTaster> {
+  wanted = unicode.name_key(name)
+  roster.filter(it => it.progress is not :removed and unicode.name_key(it.name) == wanted)
 }
 
 view Buttons(on.close) {

@@ -8,7 +8,7 @@ import ../../src/pots { ListedPot }
 import ../../src/tasters { ListedTaster }
 import ./cook_off_layout { CookOffLayout }
 import ./dish_views { DishLabels, PotTitle }
-import ./pot_forms { EditPotDialog, NewPotDialog }
+import ./pot_forms { EditPotDialog, NewPotDialog, tasters_named }
 import ../../src/cook_offs
 
 view PotsScreen(id: Text) at "/cook-offs/{id}/pots" in CookOffLayout {
@@ -61,13 +61,19 @@ view PotsScreen(id: Text) at "/cook-offs/{id}/pots" in CookOffLayout {
   }
 }
 
-// Either warning means that someone might be able to vote for their own pot.
+// Each warning means that someone might be able to vote for their own pot.
 view Cooks(cooks: [Text], roster: [ListedTaster]) {
   <div class="cooks">
     if cooks.is_empty() { <span class="badge warning">"No cook named"</span> }
     for cook in cooks {
       if roster.first_where(it => it.email == cook) is some(taster) {
-        <div>{taster.name}</div>
+        if taster.progress is :removed {
+          <div class="warning">"{cook} was removed"</div>
+        } else if tasters_named(taster.name, roster).size > 1 {
+          <div class="warning">"{taster.name} ({cook}) has a namesake"</div>
+        } else {
+          <div>{taster.name}</div>
+        }
       } else {
         <div class="warning">"{cook} hasn't joined"</div>
       }
