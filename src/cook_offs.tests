@@ -1,8 +1,10 @@
+import tasks
 import test_tabs { css, open_tab }
 import server/scenarios
 import ./account { join_by_form, joined }
 import ./cast { Event, gathered }
 import ./main { play }
+import ./organizing
 
 with scenarios
 
@@ -60,5 +62,23 @@ test "a cook-off is hidden from anyone who hasn't joined" {
     (event, stranger) = (gathered(), joined("Mal"))
     expect stranger.send(Server.cook_offs.mine()).is_empty()
     expect stranger.send(Server.cook_offs.overview(event.id)) fails e and e.kind is :not_found
+  })
+}
+
+test "an account can host 100 cook-offs, and no more until it deletes one" {
+  set_time_limit(2m)
+  play(() => {
+    Event { id, ann, bo, .. } = gathered()
+    hosting = Server.cook_offs.host(Details { title: "Again", description: "" })
+    for _ in 1..99 { _ = ann.send(hosting) }
+    replies = tasks.map_index(3, _ => ann.post_call(hosting))
+    expect replies.map(reply => reply.status()).sorted() == [200, 400, 400]
+    expect ann.send(hosting) fails e and e.message == "An account can host up to 100 cook-offs."
+
+    // Those that she only tastes at don't count.
+    _ = ann.send(Server.cook_offs.join(bo.send(Server.cook_offs.overview(bo.send(hosting))).code))
+    ann.send(Server.organizing.delete(id))
+    _ = ann.send(hosting)
+    expect ann.send(Server.cook_offs.mine()).size == 101
   })
 }
