@@ -9,3 +9,6 @@ pub const max_tasters = 500
 
 // The largest team that one pot can have.
 pub const max_cooks = 8
+
+// The most cook-offs that one account can host, so that it can't fill the server.
+pub const max_hosted = 100

@@ -31,6 +31,22 @@ fn stays_within_limits(before: State, after: State) -> Bool {
   })
 }
 
+// With the limits above, this bounds every table: a taster has one card in a cook-off, and one note
+// on each of its pots.
+fn keeps_to_share(before: State, after: State) -> Bool {
+  cook_offs_fit = after.cook_offs.all_new_values(
+    before.cook_offs,
+    it => it.organizer_id,
+    id => {
+      after.cook_offs.count_by(it => it.organizer, id) <= max_hosted
+    },
+  )
+
+  cook_offs_fit and after.notes.all_changes(before.notes, (key, _, note) => {
+    note is none or after.pots.has((key.0, key.1))
+  })
+}
+
 fn moves_forward(before: State, after: State) -> Bool {
   after.cook_offs.all_changes(
     before.cook_offs,

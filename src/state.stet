@@ -9,7 +9,7 @@ import server/private_rows { Private }
 import server/saved_state
 import server/store
 import ../share/dishes { Dish }
-import ../share/limits { max_pots, max_tasters }
+import ../share/limits { max_hosted, max_pots, max_tasters }
 import ./ballot { Ballot, Card, PotNumber }
 import ./roles { Role }
 
@@ -35,10 +35,13 @@ pub data CookOff {
   next_pot: PotNumber = 1,
 }
 
-pub data CookOffIndexes { code: store.Index<Text> }
+pub data CookOffIndexes { code: store.Index<Text>, organizer: store.Index<Text> }
 
 pub CookOffIndexes is store.Indexes<Text, CookOff> {
-  fn add_keys(edit self, _id: Text, cook_off: CookOff) { @code.add_unique(cook_off.code) }
+  fn add_keys(edit self, _id: Text, cook_off: CookOff) {
+    @code.add_unique(cook_off.code)
+    @organizer.add(cook_off.organizer_id)
+  }
 }
 
 // A cook-off's id, and then a user's.
@@ -164,6 +167,9 @@ pub State is saved_state.Stored {
       stays_within_limits(before, after),
     )
     proved require kept_limits
+
+    kept_share = tx.keeps_rule("one account can only save so much", keeps_to_share(before, after))
+    proved require kept_share
 
     kept_order = tx.keeps_rule("voting opens once, and closes once", moves_forward(before, after))
     proved require kept_order

@@ -103,6 +103,22 @@ test "no pot or taster is added to a full cook-off" {
   }
 }
 
+test "one account can only save so much" {
+  rule = "one account can only save so much"
+  expect broken_rule("bo", db => db.notes.put(("chili", 9, "bo"), Private<Blurb>("bo", ""))) == rule
+
+  hosted = each(99, 100)
+  var before = State {}, tx = saved_state.fake_tx("ann", Moment.epoch(), 0)
+  for i in 0..hosted {
+    before.cook_offs.put("{i}", CookOff { ..chili(:setup), code: "{i}" })
+  }
+
+  var after = copy before
+  after.cook_offs.put("chili", chili(:setup))
+  saved_state.run_rules(before, after, edit tx)
+  expect tx.broken_rule.map(name => "{name}") == if hosted == 100 { some(Text(rule)) } else { none }
+}
+
 test "voting opens once, and closes once" {
   expect is_allowed("ann", :setup, db => db.cook_offs.put("chili", chili(:voting)))
   expect is_allowed("ann", :voting, db => db.cook_offs.put("chili", chili(:closed)))
