@@ -47,7 +47,7 @@ Who may see what
 - If someone is named as the cook of a pot that they've ticked, the tick is removed and they have to pick a favorite again, whichever pot that was. Otherwise the count of ballots would give their favorite away.
 - Pots can be added and edited until voting closes, but not removed once they've been ticked. A removed pot's number isn't used again.
 - Voting needs two pots to open. A cook-off can only be deleted before then.
-- A cook-off has up to 40 pots and 500 tasters, counting any who were removed, and a pot has up to 8 cooks.
+- A cook-off has up to 40 pots and 500 tasters, counting any who were removed, and a pot has up to 8 cooks. An account can host up to 100 cook-offs, counting those that have closed.
 - Removing a taster throws away their ballot, and the code won't let them back in. The organizer can, and they then start with a blank card, but keep their notes.
 - Any taster can pass on the code. Someone who joins after the close can see the standings.
 - Scores are shown to two decimals, so two pots can look level without being tied. A real tie says so, and its pots are listed by number. If every pot scores 0, there's no winner.

@@ -2,7 +2,7 @@
 import calls
 import email { Email }
 import server/backend { After, Tx, User }
-import ../share/limits { max_tasters }
+import ../share/limits { max_hosted, max_tasters }
 import ./access { Viewer }
 import ./account
 import ./join_code
@@ -55,6 +55,10 @@ data NewCookOff { details: Details, code: Text }
 
 NewCookOff is backend.Change {
   fn save(self, user: User, edit db: State, edit tx: Tx) -> Text {
+    if db.cook_offs.count_by(it => it.organizer, user.id) >= max_hosted {
+      fail calls.invalid("An account can host up to {max_hosted} cook-offs.")
+    }
+
     Details { title, description } = @details
     id = tx.new_id()
     db.cook_offs.insert(id, CookOff { organizer_id: user.id, code: @code, title, description })

@@ -90,6 +90,14 @@ export mutation remove(user: User, edit db: State, id: Text, seen: Seen<ListedPo
     fail calls.invalid("Someone has already tried that pot, so it has to stay.")
   }
 
-  for key in db.notes.all().under((id, number)).keys() { db.notes.remove(key) }
+  for key in db.notes.all().under((id, number)).keys() {
+    invariant identical(db, State { ..old db, notes: db.notes })
+    invariant every note: (Text, Int, Text) {
+      db.notes.row(note) is none or identical(db.notes.row(note), (old db).notes.row(note))
+    }
+
+    db.notes.remove(key)
+  }
+
   db.pots.remove((id, number))
 }
