@@ -85,3 +85,7 @@ test "nobody joins without the code that was mailed to their address" with scena
     expect anonymous().send(Server.account.sign_in("bo@example.com", "a-password")) fails _
   })
 }
+
+test "an address that no cook-off would take is refused before a code is mailed" with scenarios {
+  play(() => { expect post_join("sales/east", "Ann", none).status() == 400 })
+}
