@@ -17,7 +17,7 @@ pub fn joined(name: Str) -> TestClient {
 pub fn joined_at(mailbox: Str, name: Str) -> TestClient {
   since = checkpoint()
   _ = post_join(mailbox, name, none)
-  as_user(mailbox).with_login(post_join(mailbox, name, mailed_code(mailbox, since)))
+  as_user(mailbox).with_login(post_join(mailbox, name, mailed_code(mailbox.lower_ascii(), since)))
 }
 
 fn post_join(mailbox: Str, name: Str, code: Text?) -> Reply {
@@ -25,9 +25,9 @@ fn post_join(mailbox: Str, name: Str, code: Text?) -> Reply {
 }
 
 // Returns the code in the newest mail to them, which starts with that or with a link that ends in
-// it.
+// it. An invitation goes to the address as it was typed, and a code to join goes to its lower case.
 pub fn mailed_code(name: Str, since: Checkpoint) -> Text {
-  to_them: Text = "MAIL {name.lower_ascii()}@example.com"
+  to_them: Text = "MAIL {name}@example.com"
   expect becomes_true(20s, () => not since.outgoing_calls(to_them).is_empty())
   line = copy last_as_reply(since.outgoing_calls(to_them)).body.lines()[0]
   Text(line.cut('#').1 else line)
@@ -51,7 +51,7 @@ pub fn join_by_form(tab: BrowserTab, name: Str) {
   tab.type("Password", "a-password")
   since = checkpoint()
   tab.click("Join")
-  tab.type("Code", mailed_code(name, since))
+  tab.type("Code", mailed_code(name.lower_ascii(), since))
   tab.click("Join")
 }
 

@@ -1,10 +1,13 @@
 // These call the server directly, as anyone could.
 import tasks
-import server/scenarios { anonymous, kill, start }
-import ./account { joined, signed_in }
+import server/scenarios { anonymous, checkpoint, kill, start }
+import ./account { joined, mailed_code, signed_in }
 import ./cast { Event, card_of, guest, taste, under_way, vote, with_pots }
 import ./main { play }
+import ./cook_offs
 import ./organizing
+import ./people
+import ./reset
 
 with scenarios
 
@@ -36,6 +39,39 @@ test "no cook can tick their own pot, even one who was named before they had an 
     expect taste(bo, id, [1]) fails e and e.message == "Your own pot can't be on your ballot."
     expect vote(bo, id, [2, 3], 1) fails _
     expect taste(guest("Di", code), id, [3]) fails e and e.kind is :forbidden
+  })
+}
+
+test "whoever is offered an account can join a cook-off, and be kept from their own pot" {
+  set_time_limit(5m)
+  play(() => {
+    event = under_way()
+    sign = each(".", "+", "-", "_", "'", "X", "/", "?", "!", "%", "#", "=", "é")
+    is_invited = each(false, true)
+    mailbox: Text = "di{sign}lee"
+    (address, since) = (Text("{mailbox}@example.com"), checkpoint())
+    offer = if is_invited {
+      signed_in("admin").post_call(Server.people.invite("Di", address, :member))
+    } else {
+      anonymous().post_call(Server.account.join("Di", address, "a-password", none))
+    }
+
+    if offer.status() != 200 {
+      expect offer.status() == 400 and not ".+-_'X".contains(sign)
+      return
+    }
+
+    if is_invited {
+      anonymous().send(Server.reset.set_password(mailed_code(mailbox, since), "a-password"))
+    } else {
+      code = mailed_code(mailbox.lower_ascii(), since)
+      anonymous().send(Server.account.join("Di", address, "a-password", code))
+    }
+
+    di = signed_in(mailbox)
+    _ = di.send(Server.cook_offs.join(event.code))
+    event.add_pot("Mole", [address])
+    expect taste(di, event.id, [5]) fails e and e.message == "Your own pot can't be on your ballot."
   })
 }
 
