@@ -6,6 +6,7 @@ import ./cast { Event, card_of, taste, under_way, vote, with_pots }
 import ./main { play }
 import ./organizing
 import ./pots { Entry }
+import ./voting
 
 with scenarios
 
@@ -107,5 +108,15 @@ test "a tasting note stays with its pot, and comes back with the results" with t
     ann.send(Server.organizing.close_voting(id))
     tab.reload()
     expect tab.texts(css(".own-ballot q")) == ["Smoky"]
+  })
+}
+
+test "a taster who picked no favorite can still read their notes after the close" with test_tabs {
+  play(() => {
+    Event { id, ann, bo, .. } = under_way()
+    taste(bo, id, [2, 3])
+    _ = bo.send(Server.voting.write_note(id, 2, Edit.of("", "Get the recipe")))
+    ann.send(Server.organizing.close_voting(id))
+    expect bo.open_tab("/cook-offs/{id}").texts(css("q")) == ["Get the recipe"]
   })
 }
