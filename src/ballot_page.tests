@@ -120,3 +120,26 @@ test "a taster who picked no favorite can still read their notes after the close
     expect bo.open_tab("/cook-offs/{id}").texts(css("q")) == ["Get the recipe"]
   })
 }
+
+test "each note is shown once, whatever has become of the ballot or the pot's cooks"
+    with test_tabs {
+  set_time_limit(3m)
+  play(() => {
+    Event { id, ann, bo, .. } = under_way()
+    for pot in 2..=4 {
+      _ = bo.send(Server.voting.write_note(id, pot, Edit.of("", "On {pot}")))
+    }
+
+    if each(true, false) { vote(bo, id, [2, 3], 2) }
+    if each(false, true) {
+      white = copy ann.send(Server.pots.list(id))[3].entry
+      claimed = Entry { ..white, cooks: ["bo@example.com"] }
+      _ = ann.send(Server.pots.change(id, 4, Edit.of(white, claimed)))
+    }
+
+    if each(false, true) { ann.send(Server.organizing.close_voting(id)) }
+    tab = bo.open_tab("/cook-offs/{id}")
+    expect tab.texts(css("q")) == ["On 2", "On 3", "On 4"]
+    expect tab.texts(css("li:has(q) .pot-number")) == ["2", "3", "4"]
+  })
+}
