@@ -53,4 +53,4 @@ Who may see what
 - Any taster can pass on the code. Someone who joins after the close can see the standings.
 - Scores are shown to two decimals, so two pots can look level without being tied. A real tie says so, and its pots are listed by number. If every pot scores 0, there's no winner.
 - The standings credit a cook who hasn't joined by the part of their address before the @. Once they join, even after the close, it's by their name.
-- Tasting notes can only be written while voting is open.
+- Tasting notes can only be written while voting is open, and not on one's own pot. They can still be read after that, whether or not the pot is on the ballot. Removing a pot erases the notes on it.

@@ -40,7 +40,12 @@ view PotTile(id: Text, pot: SheetPot, is_favorite: Bool, turnout: Turnout, is_op
     if not pot.dish.ingredients.is_blank() { <p class="muted">{pot.dish.ingredients}</p> }
     <DishLabels dish={pot.dish}/>
     <div class="foot">
-      if is_open and not pot.is_own { <TastingNote id={id} pot={pot}/> }
+      if is_open and not pot.is_own {
+        <TastingNote id={id} pot={pot}/>
+      } else if not pot.note.is_blank() {
+        // They wrote it before they were named as its cook.
+        <p><q>{pot.note}</q></p>
+      }
       if is_open and turnout.pots.first_where(it => it.number == pot.number) is some(traffic) {
         <TrafficBar pot={traffic} turnout={turnout}/>
       }

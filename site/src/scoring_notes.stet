@@ -1,5 +1,5 @@
 // Explains the scores, in general and for the taster's own ballot.
-import ../../src/voting { Sheet }
+import ../../src/voting { Sheet, SheetPot }
 import ./dish_views { PotTitle }
 
 pub view HowScoringWorks() {
@@ -16,6 +16,9 @@ pub view HowScoringWorks() {
 
 pub view OwnBallot(sheet: Sheet) {
   live tried = sheet.pots.filter(pot => pot.is_tried)
+  live only_noted = sheet.pots.filter(pot => {
+    not pot.note.is_blank() and (sheet.favorite is none or not pot.is_tried)
+  })
 
   <section class="stack own-ballot">
     <h2>"What your ballot did"</h2>
@@ -23,10 +26,7 @@ pub view OwnBallot(sheet: Sheet) {
       <ul class="list">
         for pot in @tried {
           <li>
-            <div>
-              <PotTitle number={pot.number} name={pot.dish.name}/>
-              if not pot.note.is_blank() { <small><q>{pot.note}</q></small> }
-            </div>
+            <NotedPot pot={pot}/>
             if pot.number == favorite {
               <strong class="primary">"+{@tried.size - 1}/{@tried.size}"</strong>
             } else {
@@ -38,5 +38,18 @@ pub view OwnBallot(sheet: Sheet) {
     } else {
       <p class="muted">"You had no favorite when voting closed, so you didn't change any score."</p>
     }
+    if not @only_noted.is_empty() {
+      <h3>if sheet.favorite is none { "Your notes" } else { "Your other notes" }</h3>
+      <ul class="list">
+        for pot in @only_noted { <li><NotedPot pot={pot}/></li> }
+      </ul>
+    }
   </section>
+}
+
+view NotedPot(pot: SheetPot) {
+  <div>
+    <PotTitle number={pot.number} name={pot.dish.name}/>
+    if not pot.note.is_blank() { <small><q>{pot.note}</q></small> }
+  </div>
 }
