@@ -1,6 +1,6 @@
 // A realistic cook-off, to lay the screens out with. It suits screenshots by `stet eval` too.
 import test_tabs { css }
-import server/scenarios
+import server/scenarios { becomes_true }
 import ../share/dishes { Dish }
 import ./cast { Event, gathered, guest, taste, vote }
 import ./main { play }
@@ -77,5 +77,31 @@ test "no screen is too wide for a phone or a laptop, and no score is cut off"
     ann.send(Server.organizing.close_voting(id))
     tab.reload()
     expect not tab.overflows_horizontally(css("html, td:has(.score)"))
+  })
+}
+
+test "the ballot's status never covers the control that Tab has reached" with scenarios, test_tabs {
+  set_time_limit(2m)
+  play(() => {
+    event = lunchtime()
+    for i in 0..15 { event.add_pot("Chili {i}", []) }
+    tab = event.ann.open_tab("/cook-offs/{event.id}")
+    tab.resize(each(1280, 360), 720)
+    tab.focus("Tried Texas Red")
+    for _ in 0..40 {
+      tab.press("tab")
+      expect not tab.bounding_box(css(":focus")).overlaps(tab.bounding_box(css(".ballot-status")))
+    }
+
+    expect tab.is_focused("Tried Chili 14")
+  })
+}
+
+test "the keyboard can find out what a button with only an icon does" with scenarios, test_tabs {
+  play(() => {
+    Event { id, ann, .. } = gathered()
+    tab = ann.open_tab("/cook-offs/{id}")
+    tab.press_in("Copy invitation link", "tab")
+    expect becomes_true(1s, () => tab.texts(css("[role=tooltip]")) == ["Edit cook-off"])
   })
 }
