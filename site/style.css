@@ -47,6 +47,9 @@ h1, h2, h3, p { overflow-wrap: anywhere }
 /* A refusal shouldn't cover the ballot's status. */
 #notices { margin-bottom: 5rem }
 
+/* Nor should that status cover the control that has the focus. */
+html { scroll-padding-bottom: 8rem }
+
 .sign-in { width: 100%; max-width: 24rem; margin-inline: auto }
 .signed-out { visibility: hidden }
 .sign-in-again { width: 26rem; border: 0; background: none; box-shadow: none }

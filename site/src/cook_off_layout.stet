@@ -72,7 +72,7 @@ pub fn invitation_link(code: Str) -> Text { "{@origin}/join/{code}" }
 view InviteButton(code: Text) {
   <button
     aria-label="Copy invitation link"
-    title="Copy invitation link"
+    data-tip="Copy invitation link"
     on.click={
       link = invitation_link(code)
       if await Clipboard.write(link) {

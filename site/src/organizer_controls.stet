@@ -26,7 +26,7 @@ pub view OrganizerControls(cook_off: Overview) {
   <button
     class="icon"
     aria-label="Edit cook-off"
-    title="Edit cook-off"
+    data-tip="Edit cook-off"
     on.click={@is_editing = true}
   >
     <Icon name={icons.pencil}/>
