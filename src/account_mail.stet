@@ -19,7 +19,10 @@ pub fn check_can_send() {
 // An account could have any of several forms of address that a taster or a cook can't.
 pub fn check_address(typed: Str) {
   if Email.read(typed) is none {
-    fail calls.invalid("That email address can't be used here. Check it, or try another.", field: "email")
+    fail calls.invalid(
+      "That email address can't be used here. Check it, or try another.",
+      field: "email",
+    )
   }
 }
 

@@ -39,7 +39,9 @@ pub view OwnBallot(sheet: Sheet) {
       <p class="muted">"You had no favorite when voting closed, so you didn't change any score."</p>
     }
     if not @only_noted.is_empty() {
-      <h3>if sheet.favorite is none { "Your notes" } else { "Your other notes" }</h3>
+      <h3>
+        if sheet.favorite is none { "Your notes" } else { "Your other notes" }
+      </h3>
       <ul class="list">
         for pot in @only_noted { <li><NotedPot pot={pot}/></li> }
       </ul>
