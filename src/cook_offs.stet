@@ -55,6 +55,8 @@ data NewCookOff { details: Details, code: Text }
 
 NewCookOff is backend.Change {
   fn save(self, user: User, edit db: State, edit tx: Tx) -> Text {
+    claim identical(db.cards, (old db).cards)
+
     if db.cook_offs.count_by(it => it.organizer, user.id) >= max_hosted {
       fail calls.invalid("An account can host up to {max_hosted} cook-offs.")
     }
@@ -76,6 +78,8 @@ export query invitation(_user: User, db: State, code: Text) -> Invitation {
 
 // Returns the cook-off's id. Joining again changes nothing, even for someone who was removed.
 export mutation join(user: User, edit db: State, edit tx: Tx, code: Text) -> Text {
+  claim identical(db.cards, (old db).cards)
+
   (id, _) = access.invitation(db, join_code.tidy(code))
   if not db.tasters.has((id, user.id)) { add_taster(edit db, tx, id) }
   access.taster(db, user, id).cook_off_id

@@ -7,6 +7,8 @@ import ./cook_offs { Details }
 import ./state { CookOff, PotKey, State, TasterKey }
 
 export mutation describe(user: User, edit db: State, id: Text, change: Edit<Details>) -> Details {
+  claim identical(db.cards, (old db).cards)
+
   cook_off = access.editor(db, user, id).viewer.cook_off
   details = change.over(Details(cook_off))
   db.cook_offs.put(id, CookOff {
@@ -19,6 +21,8 @@ export mutation describe(user: User, edit db: State, id: Text, change: Edit<Deta
 }
 
 export mutation open_voting(user: User, edit db: State, id: Text) {
+  claim identical(db.cards, (old db).cards)
+
   cook_off = access.editor(db, user, id).viewer.cook_off
   if db.pots.count_under(id) < min_pots {
     fail calls.invalid("List at least two pots before you open voting.")
@@ -41,6 +45,8 @@ export mutation close_voting(user: User, edit db: State, id: Text) {
 }
 
 export mutation delete(user: User, edit db: State, id: Text) {
+  claim identical(db.cards, (old db).cards)
+
   if access.organizer(db, user, id).viewer.cook_off.phase is not :setup {
     fail calls.invalid("A cook-off can't be deleted once voting has opened.")
   }

@@ -43,6 +43,8 @@ export query list(user: User, db: State, id: Text) -> List<ListedPot> {
 }
 
 export mutation add(user: User, edit db: State, id: Text, entry: Entry) {
+  claim identical(db.cards, (old db).cards)
+
   cook_off = access.editor(db, user, id).viewer.cook_off
   if db.pots.count_under(id) >= max_pots {
     fail calls.invalid("A cook-off can have up to {max_pots} pots.")
@@ -82,6 +84,8 @@ export mutation change(
 }
 
 export mutation remove(user: User, edit db: State, id: Text, seen: Seen<ListedPot>) {
+  claim identical(db.cards, (old db).cards)
+
   _ = access.editor(db, user, id)
   number = seen.value.number
   saved = db.pots.get((id, number)) else return

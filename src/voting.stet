@@ -92,6 +92,8 @@ export mutation write_note(
   pot: PotNumber,
   change: Edit<Blurb>,
 ) -> Blurb {
+  claim identical(db.cards, (old db).cards)
+
   viewer = access.voter(db, user, id)
   access.check_may_tick(db, viewer, pot)
   note = change.over(access.own_note(db, viewer, pot))

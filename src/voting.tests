@@ -1,4 +1,5 @@
 // These call the server directly, as anyone could.
+import calls { Edit }
 import tasks
 import server/scenarios { anonymous, checkpoint, kill, start }
 import ./account { joined, mailed_code, signed_in }
@@ -20,6 +21,19 @@ test "a taster casts a ballot, changes it and withdraws it" {
     expect card_of(ann, id) == ([2, 3], some(3))
     ann.send(Server.voting.withdraw(id))
     expect card_of(ann, id) == ([2, 3], none)
+  })
+}
+
+test "a ballot outlasts its taster's joining again, writing a note or renaming the cook-off" {
+  play(() => {
+    Event { id, code, ann, .. } = under_way()
+    vote(ann, id, [1, 2], 1)
+    _ = ann.send(Server.cook_offs.join(code))
+    _ = ann.send(Server.voting.write_note(id, 3, Edit.of("", "Smoky")))
+    details = copy ann.send(Server.cook_offs.overview(id)).details
+    renamed = cook_offs.Details { ..details, title: "Chili Monday" }
+    _ = ann.send(Server.organizing.describe(id, Edit.of(details, renamed)))
+    expect card_of(ann, id) == ([1, 2], some(1))
   })
 }
 
