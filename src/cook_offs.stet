@@ -86,6 +86,11 @@ export mutation join(user: User, edit db: State, edit tx: Tx, code: Text) -> Tex
 }
 
 fn add_taster(edit db: State, tx: Tx, id: Str) {
+  claim if succeeds {
+    db.tasters.row((id, tx.user_id)) is some(taster)
+      and Email.read(tx.members.get(tx.user_id)?.name else "") == taster.email
+  }
+
   if db.tasters.count_under(id) >= max_tasters { fail calls.invalid("This cook-off is full.") }
 
   // Cooks are known by their addresses, so someone without one could vote for their own pot.

@@ -20,7 +20,20 @@ fn Entry.new(pot: Pot) -> Entry {
   Entry { dish: pot.dish, cooks: pot.cooks.map(cook => "{cook}") }
 }
 
+// Whether the pot has this dish, and these cooks and no others.
+spec fn Entry.is_saved_as(self, pot: Pot) -> Bool {
+  identical(pot.dish, @dish)
+    and every typed in @cooks {
+      Email.read(typed.trim()) is some(cook) and pot.cooks.has(cook)
+    }
+    and every cook in pot.cooks {
+      any typed in @cooks { Email.read(typed.trim()) == cook }
+    }
+}
+
 fn Entry.to_pot(self) -> Pot {
+  claim if succeeds { @is_saved_as(result) }
+
   if @cooks.size > max_cooks {
     fail calls.invalid("A pot can have up to {max_cooks} cooks.")
   }
@@ -44,6 +57,11 @@ export query list(user: User, db: State, id: Text) -> List<ListedPot> {
 
 export mutation add(user: User, edit db: State, id: Text, entry: Entry) {
   claim identical(db.cards, (old db).cards)
+  claim if succeeds {
+    (old db).cook_offs.row(id) is some(was)
+      and db.pots.row((id, was.next_pot)) is some(pot)
+      and entry.is_saved_as(pot)
+  }
 
   cook_off = access.editor(db, user, id).viewer.cook_off
   if db.pots.count_under(id) >= max_pots {
@@ -70,6 +88,12 @@ export mutation change(
     } else {
       identical(db.cards.row(key), (old db).cards.row(key))
     }
+  }
+
+  claim if succeeds {
+    (old db).pots.row((id, number)) is some(was)
+      and db.pots.row((id, number)) is some(now)
+      and if entry.over(Entry(was)) returns typed { typed.is_saved_as(now) }
   }
 
   host = access.editor(db, user, id)
