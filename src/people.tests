@@ -58,3 +58,17 @@ test "an admin can disable another, even the first, but not themselves" with sce
     expect ann.send(Server.people.set_disabled(ann_id, true)) fails e and e.kind is :forbidden
   })
 }
+
+test "withdrawing an invitation ends its link, but a member can't be withdrawn" with scenarios {
+  play(() => {
+    ((bo, bo_id), admin, since) = (invited("bo"), signed_in("admin"), checkpoint())
+    admin.send(Server.people.invite("ann", "ann@example.com", :member))
+    (code, withdrawing) = (mailed_code("ann", since), Server.people.withdraw(id_of(admin, "ann")))
+    expect bo.send(withdrawing) fails e and e.kind is :forbidden
+    admin.send(withdrawing)
+    expect anonymous().send(Server.reset.set_password(code, "a-password")) fails e
+      and e.message == "This link has been used or has expired."
+    expect admin.send(Server.people.withdraw(bo_id)) fails e and e.code == "in_use"
+    expect admin.send(Server.people.list()).map(it => it.name).sorted() == ["Admin", "bo"]
+  })
+}
