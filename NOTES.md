@@ -1,17 +1,23 @@
 # Notes
 
 ## Open questions
+Settle the first three before the site is open to the public.
+- **How far is the organizer trusted?** Fully, for now. While voting is open they can void any ballot, by removing its taster or naming them as the cook of a pot on it, and then undoing that. The visitor counts then show which of those pots that person had ticked. The taster is only told why if they lost a favorite by being named as a cook. The organizer can also take themselves off a pot's cooks and vote for it, or rename a pot that has votes. The alternative is to fix a pot's name and cooks at its first tick, and to tell everyone of each removal, but then a forgotten cook couldn't be added.
+- **Should anyone be able to sign up?** They can, and one mailbox gives any number of accounts, as with bo+2@example.com. So one person can cast several ballots, or vote for their own pot, unless the organizer spots it. Each account can also save about 17 MB, so a few dozen could fill a small server, and then no vote is saved. The alternative is to have staff invite everyone, by `anyone_may_join` in share/joining.stet, or to allow just the office's domain, with no +tags.
+- **What if a code gets out?** It can't be changed, and removed tasters still count toward the 500. So a gatecrasher with many accounts can fill a cook-off for good, in seconds. Wrong guesses at a code aren't limited either, though there are 850 billion codes. The alternative is to let the organizer draw a new code, which spoils the printed signs, and to free a removed taster's place.
+- **Should a cook who's named late keep their favorite, if it's another pot?** They don't, so that it stays secret. But if they've gone home, their ballot isn't counted.
+- **Who closes the vote if the organizer's account is disabled?** Nobody can, until it's enabled again. The alternative is to let an admin close it.
 - **Where does a pot go if it's on no ballot?** It has no wins and no expected wins, so it scores 0, and ranks above the pots that did worse than luck. That follows the spec, by which a pot loses nothing from a ballot that didn't try it. The standings mark it "On no ballot", and it's never called the winner.
 - **How is a tie broken?** It isn't. Pots with exactly the same score share a place.
 - **Can voting be opened again?** No, since people would then vote knowing the standings.
 - **How do we know whose pot is whose?** The organizer names each pot's cooks, by email address. A cook who isn't named, or who signs in with another address, can't be told from any other taster. So the organizer is shown which pots have no cook, and which cooks haven't joined, were removed or share their name with another taster.
-- **Should the totals be hidden when they'd give someone away?** They aren't, since the spec has tasters see the visitors. So in a tiny cook-off, or by watching a count move, a taster can work out who ticked or voted, and the standings can show who picked a pot that's on very few ballots. The organizer can also learn someone's ticks by removing them or naming them as a cook, though that person would notice.
+- **Should the totals be hidden when they'd give someone away?** They aren't, since the spec has tasters see the visitors. So in a tiny cook-off, or by watching a count move, a taster can work out who ticked or voted, and the standings can show who picked a pot that's on very few ballots.
 
 ## Rules that always hold
 Ballots
 - A ballot has at least two pots, and its favorite is one of them.
 - Nobody's ballot has their own pot, even if they're named as its cook after they've voted.
-- Nobody has two ballots in one cook-off.
+- No account has two ballots in one cook-off.
 - A ballot has only pots of its own cook-off, and comes from one of its tasters.
 - Nobody can tick a pot or pick a favorite for someone else.
 - A card stays as its taster left it, unless they're removed, or are named as the cook of a pot that they ticked.

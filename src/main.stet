@@ -18,7 +18,8 @@ import ./privacy
 import ./routes
 import ./state { database }
 
-// Only these can look inside a saved card or note.
+// Only these can look inside a saved card or note, apart from `CardIndexes.add_keys`. Any code can
+// still compare one with a guess, which privacy.stet rules out for the queries that it lists.
 claim never uses private_rows.read_as except [
   access.own_card,
   access.own_note,
