@@ -1,10 +1,13 @@
 // The people and the cook-off that most scenes start from.
+import calls { Edit }
 import server/scenarios { TestClient }
 import ../share/dishes { Dish }
 import ./account { joined }
+import ./ballot { PotNumber }
 import ./cook_offs { Details }
 import ./pots { Entry }
 import ./organizing
+import ./tasters
 import ./voting
 
 // Ann organizes it, and Bo and Cy have joined.
@@ -43,6 +46,34 @@ pub fn under_way() -> Event {
   event = with_pots()
   event.ann.send(Server.organizing.open_voting(event.id))
   event
+}
+
+// Voting is open on the same four pots, but the only cook is Bo, of pot 1.
+pub fn with_one_cook() -> Event {
+  event = gathered()
+  event.add_pot("Texas Red", ["bo@example.com"])
+  for name in ["Verde", "Three Bean", "White"] { event.add_pot(name, []) }
+  event.ann.send(Server.organizing.open_voting(event.id))
+  event
+}
+
+pub fn Event.name_cooks(self, number: PotNumber, cooks: List<Text>) {
+  listed = @ann.send(Server.pots.list(@id))
+  pot = listed.first_where(it => it.number == number) else panic("not listed")
+  _ = @ann.send(Server.pots.change(@id, number, Edit.of(pot.entry, Entry { ..pot.entry, cooks })))
+}
+
+pub fn Event.id_of(self, name: Str) -> Text {
+  everyone = @ann.send(Server.tasters.list(@id))
+  everyone.first_where(it => it.name == name)?.id else panic("not listed")
+}
+
+pub fn Event.remove(self, name: Str) {
+  @ann.send(Server.tasters.set_removed(@id, @id_of(name), true))
+}
+
+pub fn Event.let_back_in(self, name: Str) {
+  @ann.send(Server.tasters.set_removed(@id, @id_of(name), false))
 }
 
 pub fn taste(taster: TestClient, id: Str, pots: [Int]) {

@@ -8,11 +8,6 @@ import ./results
 
 with scenarios
 
-fn id_of(event: Event, name: Str) -> Text {
-  everyone = event.ann.send(Server.tasters.list(event.id))
-  everyone.first_where(it => it.name == name)?.id else panic("not listed")
-}
-
 test "the organizer sees who has voted, removes someone and lets them back in" with test_tabs {
   play(() => {
     Event { id, code, ann, bo, cy } = under_way()
@@ -36,7 +31,7 @@ test "someone who is removed can't get back in, and their ballot isn't counted" 
     event = under_way()
     Event { id, code, ann, bo, .. } = event
     vote(bo, id, [2, 3], 2)
-    ann.send(Server.tasters.set_removed(id, id_of(event, "Bo"), true))
+    ann.send(Server.tasters.set_removed(id, event.id_of("Bo"), true))
     expect bo.send(Server.cook_offs.join(code)) fails e and e.message.contains("has removed you")
     expect taste(bo, id, [4]) fails e and e.kind is :forbidden
     expect bo.send(Server.cook_offs.mine()).is_empty()
@@ -49,8 +44,8 @@ test "only the organizer removes a taster, never themselves, and not after the c
   play(() => {
     event = under_way()
     Event { id, ann, bo, .. } = event
-    remove_cy = Server.tasters.set_removed(id, id_of(event, "Cy"), true)
-    remove_ann = Server.tasters.set_removed(id, id_of(event, "Ann"), true)
+    remove_cy = Server.tasters.set_removed(id, event.id_of("Cy"), true)
+    remove_ann = Server.tasters.set_removed(id, event.id_of("Ann"), true)
     expect bo.send(remove_cy) fails e and e.kind is :forbidden
     expect ann.send(remove_ann) fails e and e.message.contains("can't remove yourself")
     ann.send(Server.organizing.close_voting(id))
