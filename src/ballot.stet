@@ -1,5 +1,6 @@
 // A taster's card, and the ballot that it becomes when they pick a favorite.
 import calls
+import server/store
 import ../share/limits { max_pots, min_pots }
 
 // A pot's number in its cook-off, as on its sign.
@@ -8,15 +9,38 @@ pub type PotNumber = Int where it >= 1
 pub data Ballot { tried: Set<PotNumber>, favorite: PotNumber }
   where min_pots <= tried.size <= max_pots and tried.has(favorite)
 
+// Why the organizer took something off a card. The pot is none if a `CardV1` was handed back.
+pub type Notice = removed | named_cook(PotNumber?)
+
 // Ticks are saved as the taster goes, so that everyone can see which pots need visitors. Until
 // there's a favorite, they count for nothing else.
 pub data Card {
   tried: Set<PotNumber> = Set(),
   favorite: PotNumber? = none,
-  was_handed_back: Bool = false,  // See `handed_back`.
+  notice: Notice? = none,  // the latest, until they next pick a favorite
 }
   where tried.size <= max_pots
     and (favorite is none or (favorite is some(pot) and tried.has(pot) and tried.size >= min_pots))
+
+pub Card is store.Row {
+  version = 2
+
+  fn upgrade(take old: CardV1) -> Card {
+    notice = if old.was_handed_back { some(Notice.named_cook(none)) } else { none }
+    Card { tried: old.tried, favorite: old.favorite, notice }
+  }
+}
+
+// A card as it was saved before there were notices.
+data CardV1 {
+  tried: Set<PotNumber> = Set(),
+  favorite: PotNumber? = none,
+  was_handed_back: Bool = false,
+}
+  where tried.size <= max_pots
+    and (favorite is none or (favorite is some(pot) and tried.has(pot) and tried.size >= min_pots))
+
+pub CardV1 is store.Row
 
 pub spec fn Card.has_ticked(self, number: Int) -> Bool {
   any pot in @tried { pot == number }
@@ -106,11 +130,11 @@ pub fn Card.handed_back(self, own_pot: PotNumber) -> Card {
   }
 
   claim result.favorite is none
-  claim result.was_handed_back == (@was_handed_back or @favorite is not none)
+  claim result.notice == Notice.named_cook(own_pot)
 
   Card {
     tried: without(@tried, own_pot),
-    was_handed_back: @was_handed_back or @favorite is not none,
+    notice: if @favorite is none { @notice } else { Notice.named_cook(none) },
   }
 }
 

@@ -30,11 +30,14 @@ pub spec fn State.differs_only_in_card(self, was: State, key: TasterKey) -> Bool
   identical(self, State { ..was, cards: @cards }) and @cards.differs_only_at(was.cards, key)
 }
 
-// Whether the taster's card has lost this pot and its favorite, and has kept its other ticks.
+// Whether the taster's card has lost this pot and its favorite, says so, and has its other ticks.
 pub spec fn State.has_handed_back(self, was: State, key: TasterKey, number: PotNumber) -> Bool {
-  @cards.row(key)?.owner == key.1 and @card_at(key).favorite is none and every pot: PotNumber {
-    @card_at(key).tried.has(pot) == (pot != number and was.card_at(key).tried.has(pot))
-  }
+  @cards.row(key)?.owner == key.1
+    and @card_at(key).favorite is none
+    and @card_at(key).notice == Notice.named_cook(number)
+    and every pot: PotNumber {
+      @card_at(key).tried.has(pot) == (pot != number and was.card_at(key).tried.has(pot))
+    }
 }
 
 // Each of a cook-off's cards, once.

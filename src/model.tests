@@ -5,6 +5,7 @@ import random
 import server/scenarios { TestClient, kill, start }
 import ../share/dishes { Dish }
 import ./account { joined }
+import ./ballot { Notice }
 import ./cook_offs { Details }
 import ./main { play }
 import ./organizing
@@ -26,7 +27,7 @@ data ModelTaster {
   is_removed: Bool = false,
   tried: List<Int> = [],
   favorite: Int? = none,
-  was_handed_back: Bool = false,
+  notice: Notice? = none,
 }
 
 data Model {
@@ -66,7 +67,8 @@ fn Model.apply(edit self, person: Int, step: Step) -> Bool {
         edit taster = @tasters[cook]
         if not taster.tried.has(number) { continue }
         taster.tried.retain(pot => pot != number)
-        if taster.favorite.take() is not none { taster.was_handed_back = true }
+        taster.favorite = none
+        taster.notice = Notice.named_cook(number)
       }
     }
     :remove_pot(number) => {
@@ -75,7 +77,9 @@ fn Model.apply(edit self, person: Int, step: Step) -> Bool {
     }
     :set_removed(other, is_removed) => {
       if other == person { return false }
-      if is_removed or @tasters[other].is_removed { @tasters[other] = ModelTaster { is_removed } }
+      if is_removed or @tasters[other].is_removed {
+        @tasters[other] = ModelTaster { is_removed, notice: Notice.removed }
+      }
     }
     else => @is_closed = true
   }
@@ -100,7 +104,7 @@ fn Model.vote(edit self, person: Int, step: Step) -> Bool {
       if taster.tried.size < 2 or not taster.tried.has(number) { return false }
       taster = ModelTaster { tried: taster.tried, favorite: number }
     }
-    else => taster = ModelTaster { tried: taster.tried }
+    else => taster.favorite = none
   }
 
   true
@@ -166,7 +170,7 @@ fn check_sheets(people: [TestClient], model: Model) {
     }
 
     sheet = people[person].send(asking)
-    expect (sheet.favorite, sheet.was_handed_back) == (taster.favorite, taster.was_handed_back)
+    expect (sheet.favorite, sheet.notice) == (taster.favorite, taster.notice)
     expect sheet.pots.map(pot => (pot.number, pot.is_own, pot.is_tried))
       == model.pots.map(pot => (pot.number, pot.cooks.has(person), taster.tried.has(pot.number)))
   }

@@ -203,7 +203,8 @@ test "a cook who is named after voting gets their ballot back, without their own
     white = copy ann.send(Server.pots.list(id))[3].entry
     claimed = Entry { ..white, cooks: ["bo@example.com", "cy@example.com"] }
     _ = ann.send(Server.pots.change(id, 4, Edit.of(white, claimed)))
-    expect card_of(bo, id) == ([2, 3], none) and bo.send(Server.voting.sheet(id)).was_handed_back
+    expect card_of(bo, id) == ([2, 3], none)
+    expect bo.send(Server.voting.sheet(id)).notice == :named_cook(4)
     expect card_of(cy, id) == ([1, 3], some(3))
     expect card_of(ann, id) == ([1, 4], some(4))
   })

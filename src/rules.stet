@@ -106,6 +106,33 @@ fn has_cause_to_cut(before: State, after: State, key: TasterKey) -> Bool {
       ))
 }
 
+// Only its taster's picking a favorite clears a notice, and only a later loss replaces it.
+fn explains_losses(before: State, after: State, user_id: Str) -> Bool {
+  has_same_pots = after.pots.all_changes(before.pots, (_, _, _) => false)
+  cards_say_why = after.cards.all_changes(before.cards, (key, _, _) => {
+    (earlier, later) = (before.card(key), after.card(key))
+    if key.1 == user_id and has_same_pots {
+      return later.notice == earlier.notice or (later.notice is none and later.favorite is not none)
+    }
+
+    match later.notice {
+      some(:named_cook(some(pot))) => earlier.tried.has(pot) and not later.tried.has(pot)
+      some(:removed) => before.owes_notice(key)
+      else => after.owes_notice(key)
+    }
+  })
+
+  cards_say_why and after.tasters.all_changes(before.tasters, (key, _, _) => {
+    not before.owes_notice(key) or after.owes_notice(key) or after.card(key).notice == :removed
+  })
+}
+
+// Whether the taster was removed after voting opened. While they're out, each refusal says so.
+fn State.owes_notice(self, key: TasterKey) -> Bool {
+  taster = @tasters.get(key) else return false
+  taster.is_removed and not taster.was_removed_in_setup and @phase_of(key.0) == :voting
+}
+
 fn State.names_cook(self, key: PotKey, address: Email) -> Bool {
   @pots.get(key) is some(pot) and pot.cooks.has(address)
 }

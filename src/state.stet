@@ -10,7 +10,7 @@ import server/saved_state
 import server/store
 import ../share/dishes { Dish }
 import ../share/limits { max_hosted, max_pots, max_tasters }
-import ./ballot { Ballot, Card, PotNumber }
+import ./ballot { Ballot, Card, Notice, PotNumber }
 import ./roles { Role }
 
 // A form shows the message that follows each `where`.
@@ -49,7 +49,11 @@ pub type TasterKey = (Text, Text)
 
 // `email` is the address that they sign in with, which they've shown is theirs. Someone who is
 // removed keeps their row, so that the code won't let them back in.
-pub data Taster { email: Email, is_removed: Bool = false }
+pub data Taster {
+  email: Email,
+  is_removed: Bool = false,
+  was_removed_in_setup: Bool = false,  // If so, they lost no vote, and are owed no notice.
+}
 
 pub data TasterIndexes {
   user: store.Index<Text>,
@@ -191,6 +195,12 @@ pub State is saved_state.Stored {
       leaves_cards_alone(before, after, tx.user_id),
     )
     proved require kept_cards
+
+    kept_told = tx.keeps_rule(
+      "nobody loses a tick or a favorite to the organizer without being told why",
+      explains_losses(before, after, tx.user_id),
+    )
+    proved require kept_told
 
     by_writer = notes.all_changes(before.notes, (key, _, note) => {
       key.2 == tx.user_id or (note is none and not pots.has((key.0, key.1)))

@@ -45,7 +45,15 @@ fn broken_rule(
   role: Int = 0,
   make_edit: fn(edit State),
 ) -> Text? {
-  before = sample(phase)
+  rule_broken_from(sample(phase), user_id, role, make_edit)
+}
+
+fn rule_broken_from(
+  before: State,
+  user_id: Str,
+  role: Int = 0,
+  make_edit: fn(edit State),
+) -> Text? {
   var after = copy before, tx = saved_state.fake_tx(user_id, Moment.epoch(), role)
   make_edit(edit after)
   saved_state.run_rules(before, after, edit tx)
@@ -140,8 +148,14 @@ test "after the close, a taster can join but can't be removed" {
   expect not is_allowed("ann", :closed, db => db.tasters.remove(("chili", "cy")))
 }
 
-fn vote(edit db: State, taster: Str, tried: [PotNumber], favorite: PotNumber? = none) {
-  db.cards.put(("chili", taster), Private(taster, Card { tried: Set.of(tried), favorite }))
+fn vote(
+  edit db: State,
+  taster: Str,
+  tried: [PotNumber],
+  favorite: PotNumber? = none,
+  notice: Notice? = none,
+) {
+  db.cards.put(("chili", taster), Private(taster, Card { tried: Set.of(tried), favorite, notice }))
 }
 
 test "ballots only change while voting is open" {
@@ -157,9 +171,9 @@ test "nobody votes for someone else" {
 }
 
 // Bo turns out to have cooked his favorite, pot 3, and is left with this card.
-fn hand_back(edit db: State, tried: [PotNumber], favorite: PotNumber? = none) {
+fn hand_back(edit db: State, tried: [PotNumber], notice: Notice? = Notice.named_cook(3)) {
   db.pots.put(("chili", 3), pot_by("bo"))
-  vote(edit db, "bo", tried, favorite)
+  vote(edit db, "bo", tried, notice: notice)
 }
 
 test "a cook who is named late loses the tick on their own pot, and no other" {
@@ -184,6 +198,40 @@ test "the organizer can't cut a card without cause" {
     db.tasters.put(("chili", "bo"), Taster { email: address_of("bo"), is_removed: true })
     db.cards.remove(("chili", "bo"))
   })
+}
+
+const must_tell = "nobody loses a tick or a favorite to the organizer without being told why"
+
+test "a cook who loses a tick is told which" {
+  wrong: [Notice?] = [none, Notice.removed, Notice.named_cook(none), Notice.named_cook(1)]
+  for notice in wrong {
+    expect broken_rule("ann", db => hand_back(edit db, [1], notice: notice)) == must_tell
+  }
+}
+
+test "someone who was removed during the vote isn't let back in without a notice" {
+  var out = sample(:voting)
+  bo = Taster { email: address_of("bo") }
+  out.tasters.put(("chili", "bo"), Taster { ..bo, is_removed: true })
+  out.cards.remove(("chili", "bo"))
+  expect rule_broken_from(out, "ann", db => db.tasters.put(("chili", "bo"), bo)) == must_tell
+  expect rule_broken_from(out, "ann", db => {
+    db.tasters.put(("chili", "bo"), bo)
+    vote(edit db, "bo", [], notice: Notice.removed)
+  }) is none
+
+  // Nor can the removal be passed off as an earlier one.
+  expect broken_rule("ann", db => {
+    db.tasters.put(("chili", "bo"), Taster { ..bo, is_removed: true, was_removed_in_setup: true })
+    db.cards.remove(("chili", "bo"))
+  }) == must_tell
+}
+
+test "a notice stays until its taster picks a favorite" {
+  var told = sample(:voting)
+  vote(edit told, "bo", [1], notice: Notice.removed)
+  expect rule_broken_from(told, "bo", db => vote(edit db, "bo", [1, 3])) == must_tell
+  expect rule_broken_from(told, "bo", db => vote(edit db, "bo", [1, 3], 3)) is none
 }
 
 test "a card only has listed pots that aren't its taster's own" {

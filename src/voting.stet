@@ -5,16 +5,17 @@ import server/backend { User }
 import server/private_rows { Private }
 import ../share/dishes { Dish }
 import ./access { Viewer }
-import ./ballot { Card, PotNumber }
+import ./ballot { Card, Notice, PotNumber }
 import ./state { Blurb, State }
 
 pub data SheetPot { key number: Int, dish: Dish, is_own: Bool, is_tried: Bool, note: Blurb }
 
 // Every pot, and what this taster has made of them. It's a ballot if it has a favorite.
-pub data Sheet { pots: List<SheetPot>, favorite: Int?, was_handed_back: Bool }
+pub data Sheet { pots: List<SheetPot>, favorite: Int?, notice: Notice? }
 
 export query sheet(user: User, db: State, id: Text) -> Sheet {
   claim succeeds == db.is_taster(id, user.id)
+  claim if succeeds { result.notice == db.card_at((id, user.id)).notice }
 
   viewer = access.taster(db, user, id)
   card = access.own_card(db, viewer)
@@ -26,7 +27,7 @@ export query sheet(user: User, db: State, id: Text) -> Sheet {
     note: access.own_note(db, viewer, pot.number),
   })
 
-  Sheet { pots, favorite: card.favorite, was_handed_back: card.was_handed_back }
+  Sheet { pots, favorite: card.favorite, notice: card.notice }
 }
 
 // Each tick is sent by itself, so that one from a phone can't undo another from a laptop.
@@ -63,6 +64,7 @@ export mutation pick_favorite(user: User, edit db: State, id: Text, pot: PotNumb
     db.card_at(key).favorite == pot and db.card_at(key).tried == tried
   }
 
+  claim if succeeds { db.card_at(key).notice is none }
   claim db.differs_only_in_card(old db, key)
 
   viewer = access.voter(db, user, id)

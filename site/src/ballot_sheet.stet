@@ -102,7 +102,7 @@ view BallotStatus(id: Text, sheet: Sheet) {
     } else {
       <Icon name={icons.utensils}/>
       <p>
-        if sheet.was_handed_back {
+        if sheet.notice is not none {
           <strong>"Please vote again. "</strong>
           "You've been named as the cook of a pot on your ballot. "
         } else {
