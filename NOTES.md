@@ -21,6 +21,7 @@ Ballots
 - A ballot has only pots of its own cook-off, and comes from one of its tasters.
 - Nobody can tick a pot or pick a favorite for someone else.
 - A card stays as its taster left it, unless they're removed, or are named as the cook of a pot that they ticked.
+- Nobody loses a tick or a favorite to the organizer without being shown why, and nobody else is shown that notice.
 - Ballots only change while voting is open. While it is, a taster's tick, untick, pick or withdrawal is accepted and saved, unless it would break one of these rules.
 
 Scores
@@ -51,6 +52,9 @@ Who may see what
 - A pot's visitors are those who have ticked it, whether or not they've picked a favorite yet. It needs visitors if it has had fewer than the average pot.
 - A cook is picked from the list of tasters, or typed as a whole address, or as a whole name that just one taster has, not counting any who were removed. Anything else is refused.
 - If someone is named as the cook of a pot that they've ticked, the tick is removed and they have to pick a favorite again, whichever pot that was. Otherwise the count of ballots would give their favorite away.
+- Someone who loses a tick by being named as a cook gets a notice with the pot's number, whether or not they had a favorite. If that happened before there were notices, they only have one if they lost a favorite, and it has no number.
+- Someone who's removed while voting is open, and let back in, gets a notice of that, and that any vote of theirs was thrown away. If they were removed before it opened, they don't.
+- A taster's latest notice is on their ballot until they next pick a favorite, even if the organizer undoes the change. If voting closes first, it's shown with their standings, but never on the big screen.
 - Pots can be added and edited until voting closes, but not removed once they've been ticked. A removed pot's number isn't used again.
 - Voting needs two pots to open. A cook-off can only be deleted before then.
 - A cook-off has up to 40 pots and 500 tasters, counting any who were removed, and a pot has up to 8 cooks. An account can host up to 100 cook-offs, counting those that have closed.

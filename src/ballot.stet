@@ -61,7 +61,7 @@ pub fn Card.ticked(self, pot: PotNumber) -> Card {
     result.tried.has(other) == (other == pot or @tried.has(other))
   }
 
-  claim result.favorite == @favorite
+  claim result.favorite == @favorite and result.notice == @notice
 
   var tried = copy @tried
   tried.add(pot)
@@ -82,7 +82,7 @@ pub fn Card.unticked(self, pot: PotNumber) -> Card {
     }
   }
 
-  claim if succeeds { result.favorite == @favorite }
+  claim if succeeds { result.favorite == @favorite and result.notice == @notice }
   claim never panics
 
   tried = without(@tried, pot)
@@ -101,7 +101,10 @@ pub fn Card.unticked(self, pot: PotNumber) -> Card {
 
 pub fn Card.with_favorite(self, pot: PotNumber) -> Card {
   claim succeeds == (@tried.size >= 2 and @tried.has(pot))
-  claim if succeeds { result.favorite == pot and result.tried == @tried }
+  claim if succeeds {
+    result.favorite == pot and result.tried == @tried and result.notice is none
+  }
+
   claim never panics
 
   if not @tried.has(pot) {
@@ -116,10 +119,10 @@ pub fn Card.with_favorite(self, pot: PotNumber) -> Card {
 }
 
 pub fn Card.withdrawn(self) -> Card {
-  claim result.tried == @tried and result.favorite is none
+  claim result.tried == @tried and result.favorite is none and result.notice == @notice
   claim never panics
 
-  Card { tried: @tried }
+  Card { ..self, favorite: none }
 }
 
 // For a taster who turns out to have cooked a pot that they've ticked. They have to pick a favorite
@@ -132,10 +135,7 @@ pub fn Card.handed_back(self, own_pot: PotNumber) -> Card {
   claim result.favorite is none
   claim result.notice == Notice.named_cook(own_pot)
 
-  Card {
-    tried: without(@tried, own_pot),
-    notice: if @favorite is none { @notice } else { Notice.named_cook(none) },
-  }
+  Card { tried: without(@tried, own_pot), notice: Notice.named_cook(own_pot) }
 }
 
 fn without(pots: Set<PotNumber>, pot: PotNumber) -> Set<PotNumber> {

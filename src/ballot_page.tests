@@ -90,7 +90,7 @@ test "a taster whose ballot is handed back is asked to vote again" with test_tab
     })))
 
     tab = bo.open_tab("/cook-offs/{id}")
-    expect status(tab).starts_with("Please vote again. You've been named as the cook")
+    expect status(tab).starts_with("Please vote again. You were named as a cook of pot 4,")
     tab.click("Favorite Verde")
     expect status(tab) == "Your ballot is in. Verde is the best of the 2 you've tried."
   })

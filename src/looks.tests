@@ -85,6 +85,14 @@ test "the ballot's status never covers the control that Tab has reached" with sc
   play(() => {
     event = lunchtime()
     for i in 0..15 { event.add_pot("Chili {i}", []) }
+
+    // A notice makes the status taller.
+    if each(false, true) {
+      taste(event.ann, event.id, [5])
+      event.name_cooks(5, ["ann@example.com"])
+      event.name_cooks(5, [])
+    }
+
     tab = event.ann.open_tab("/cook-offs/{event.id}")
     tab.resize(each(1280, 360), 720)
     tab.focus("Tried Texas Red")

@@ -1,9 +1,12 @@
 // What a taster is told when the organizer takes something off their card.
+import calls { Edit }
+import tasks
 import test_tabs { css }
 import server/scenarios { TestClient, kill, start }
 import ./cast { Event, card_of, taste, vote, with_one_cook, with_pots }
 import ./main { play }
 import ./organizing
+import ./pots { Entry }
 import ./voting
 
 with scenarios, test_tabs
@@ -106,5 +109,26 @@ test "someone who was removed before voting opened had no vote to lose, and has 
     event.remove("Cy")
     event.let_back_in("Cy")
     expect notices(cy, id) == [of_removal]
+  })
+}
+
+test "a tick that races its taster's being named as the cook is refused, or else explained" {
+  play(() => {
+    Event { id, ann, cy, .. } = with_one_cook()
+    verde = copy ann.send(Server.pots.list(id))[1].entry
+    naming = Server.pots.change(id, 2, Edit.of(verde, Entry { ..verde, cooks: ["cy@example.com"] }))
+    simulate(only: [], () => {
+      (tick, named) = tasks.all(
+        () => cy.post_call(Server.voting.set_tried(id, 2, true)),
+        () => ann.post_call(naming),
+      )
+      notice = copy cy.send(Server.voting.sheet(id)).notice
+      expect named.status() == 200 and card_of(cy, id) == ([], none)
+      if tick.status() == 200 {
+        expect notice == :named_cook(2)
+      } else {
+        expect tick.status() == 403 and notice is none
+      }
+    })
   })
 }

@@ -2,6 +2,7 @@
 // and Di, at di+chili@example.com, has joined and is the cook of pot 4. Bo ticked 2 and 3, and
 // picked 3. Cy ticked 1, 2 and 3, picked 1, and was then named as the cook of pot 2. Ed voted, and
 // was removed. Bo also hosts Pie Day.
+import test_tabs { css }
 import server/scenarios
 import ./account { signed_in }
 import ./cast { Event, card_of }
@@ -31,12 +32,13 @@ fn play_upgraded(scene: fn(Event)) {
   })
 }
 
-test "cards that were saved before there were notices are kept" {
+test "cards that were saved before there were notices are kept" with test_tabs {
   play_upgraded(event => {
     Event { id, bo, cy, .. } = event
     expect card_of(bo, id) == ([2, 3], some(3)) and card_of(cy, id) == ([1, 3], none)
     expect bo.send(Server.voting.sheet(id)).notice is none
-    expect cy.send(Server.voting.sheet(id)).notice == :named_cook(none)
+    expect cy.open_tab("/cook-offs/{id}").texts(css(".loss"))
+      == ["You were named as a cook of a pot, so you lost your tick on it, and any favorite."]
   })
 }
 

@@ -95,11 +95,12 @@ fn leaves_cards_alone(before: State, after: State, user_id: Str) -> Bool {
   })
 }
 
-// Whether the taster is removed, or else has cooked a pot on their card and loses no other tick.
+// Whether the taster is or was removed, or else cooked a pot on their card and loses no other tick.
 fn has_cause_to_cut(before: State, after: State, key: TasterKey) -> Bool {
   taster = after.tasters.get(key) else return false
   (earlier, later) = (before.card(key), after.card(key))
   taster.is_removed
+    or before.tasters.get(key)?.is_removed == true
     or (earlier.tried.any(pot => after.names_cook((key.0, pot), taster.email))
       and earlier.tried.all(
         pot => later.tried.has(pot) or after.names_cook((key.0, pot), taster.email)
@@ -111,10 +112,9 @@ fn explains_losses(before: State, after: State, user_id: Str) -> Bool {
   has_same_pots = after.pots.all_changes(before.pots, (_, _, _) => false)
   cards_say_why = after.cards.all_changes(before.cards, (key, _, _) => {
     (earlier, later) = (before.card(key), after.card(key))
-    if key.1 == user_id and has_same_pots {
-      return later.notice == earlier.notice or (later.notice is none and later.favorite is not none)
-    }
-
+    keeps_notice =
+      later.notice == earlier.notice or (later.notice is none and later.favorite is not none)
+    if key.1 == user_id and has_same_pots and keeps_notice { return true }
     match later.notice {
       some(:named_cook(some(pot))) => earlier.tried.has(pot) and not later.tried.has(pot)
       some(:removed) => before.owes_notice(key)

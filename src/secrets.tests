@@ -60,6 +60,28 @@ test "until voting closes, a taster can't tell who cooked someone else's pot" {
   })
 }
 
+test "nobody can tell whether someone has a notice" {
+  set_time_limit(5m)
+  is_closed = each(false, true)
+  two_worlds.run(play, worlds => {
+    event = under_way()
+    Event { id, ann, bo, cy, .. } = event
+    event.remove("Bo")
+    event.let_back_in("Bo")
+    taste(bo, id, [2, 3])
+    _ = worlds.secretly(owner: bo, outsiders: [ann, cy], () => {
+      bo.send(Server.voting.pick_favorite(id, 2))
+      bo.post_call(Server.voting.withdraw(id))
+    })
+
+    for outsider in [ann, cy] {
+      _ = outsider.send(Server.voting.write_note(id, 4, Edit.of("", "Hot")))
+    }
+
+    if is_closed { close(event) }
+  })
+}
+
 // ## What one taster can tell of another
 // Everyone sees the totals. So in these tests the totals are equal, and the secret is whose they
 // are.

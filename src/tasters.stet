@@ -2,8 +2,10 @@
 import calls
 import fields
 import server/backend { User }
+import server/private_rows { Private }
 import ./access
 import ./account
+import ./ballot { Card, Notice }
 import ./state { State, Taster }
 
 pub type Progress = undecided | not_started | voted | removed
@@ -40,7 +42,8 @@ table progress_of(is_removed: Bool, has_voted: Bool, is_undecided: Bool) -> Prog
   _    | _    | _    => :not_started
 }
 
-// For a gatecrasher, or someone's second account. Their card is thrown away.
+// For a gatecrasher, or someone's second account. Their card is thrown away, and if they're let
+// back in, their new one says so.
 export mutation set_removed(
   user: User,
   edit db: State,
@@ -48,15 +51,24 @@ export mutation set_removed(
   taster_id: Text,
   is_removed: Bool,
 ) {
+  spec was_removed = (old db).tasters.row((id, taster_id))?.is_removed == true
   claim db.cards.differs_only_at((old db).cards, (id, taster_id))
-  claim if not is_removed { identical(db.cards, (old db).cards) }
+  claim if not is_removed and not was_removed { identical(db.cards, (old db).cards) }
 
   phase = access.editor(db, user, id).viewer.cook_off.phase
   if taster_id == user.id {
     fail calls.invalid("You can't remove yourself from your own cook-off.")
   }
 
-  taster = db.tasters.get((id, taster_id)) else fail calls.not_found("They haven't joined.")
-  db.tasters.put((id, taster_id), Taster { ..taster, is_removed })
-  if is_removed and phase is :voting { db.cards.remove((id, taster_id)) }
+  key = (id, taster_id)
+  taster = db.tasters.get(key) else fail calls.not_found("They haven't joined.")
+  if taster.is_removed == is_removed { return }
+  was_removed_in_setup = is_removed and phase is :setup
+  db.tasters.put(key, Taster { ..taster, is_removed, was_removed_in_setup })
+  if phase is :setup { return }
+  if is_removed {
+    db.cards.remove(key)
+  } else if not taster.was_removed_in_setup {
+    db.cards.put(key, Private(taster_id, Card { notice: Notice.removed }))
+  }
 }

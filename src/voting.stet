@@ -42,7 +42,7 @@ export mutation set_tried(user: User, edit db: State, id: Text, pot: PotNumber, 
     other == pot or db.card_at(key).tried.has(other) == earlier.tried.has(other)
   }
 
-  claim db.card_at(key).favorite == earlier.favorite
+  claim db.card_at(key).favorite == earlier.favorite and db.card_at(key).notice == earlier.notice
   claim db.differs_only_in_card(old db, key)
 
   viewer = access.voter(db, user, id)
@@ -80,6 +80,7 @@ export mutation withdraw(user: User, edit db: State, id: Text) {
     db.card_at(key).favorite is none and db.card_at(key).tried == tried
   }
 
+  claim db.card_at(key).notice == (old db).card_at(key).notice
   claim db.differs_only_in_card(old db, key)
 
   viewer = access.voter(db, user, id)

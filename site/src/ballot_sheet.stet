@@ -4,6 +4,7 @@ import ../../share/limits { min_pots }
 import ../../src/turnout { Turnout }
 import ../../src/voting { Sheet, SheetPot }
 import ./dish_views { DishLabels, PotTitle }
+import ./loss_notice { LossNotice }
 import ./tasting_note { TastingNote }
 import ./traffic_views { TrafficBar, TryNext }
 
@@ -102,9 +103,10 @@ view BallotStatus(id: Text, sheet: Sheet) {
     } else {
       <Icon name={icons.utensils}/>
       <p>
-        if sheet.notice is not none {
+        if sheet.notice is some(notice) {
           <strong>"Please vote again. "</strong>
-          "You've been named as the cook of a pot on your ballot. "
+          <LossNotice notice={notice}/>
+          " "
         } else {
           <strong>"You haven't voted yet. "</strong>
         }

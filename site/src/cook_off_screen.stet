@@ -5,6 +5,7 @@ import ../../src/turnout
 import ../../src/voting
 import ./ballot_sheet { BallotSheet }
 import ./cook_off_layout { CookOffLayout }
+import ./loss_notice { LossNotice }
 import ./standings { Standings, Winners }
 import ./scoring_notes { HowScoringWorks, OwnBallot }
 
@@ -15,6 +16,7 @@ view CookOffScreen(id: Text) at "/cook-offs/{id}" in CookOffLayout {
   live standings = await Server.results.standings(id)
 
   if @standings is some(outcome) {
+    if @sheet.notice is some(notice) { <p class="alert warning"><LossNotice notice={notice}/></p> }
     <Winners outcome={outcome}/>
     <Standings outcome={outcome}/>
     <div class="columns">
