@@ -1,10 +1,12 @@
 // Scenes get their users from `joined`, `signed_in` and `join_by_form`, and from people.tests.
 import test_tabs { BrowserTab, open_tab }
 import server/scenarios {
-  Checkpoint, Reply, TestClient, anonymous, as_user, becomes_true, checkpoint, last_as_reply,
+  Checkpoint, Reply, TestClient, anonymous, as_user, becomes_true, checkpoint, consistently,
+  last_as_reply,
 }
 import ./main { play }
 import ./people { invited }
+import ./people
 
 // `Server.FILE.NAME(…)` makes the call that the page would. A client's `send` sends it and returns
 // the result, or fails as it would on the page. `post_call` returns the whole reply.
@@ -88,4 +90,19 @@ test "nobody joins without the code that was mailed to their address" with scena
 
 test "an address that no cook-off would take is refused before a code is mailed" with scenarios {
   play(() => { expect post_join("sales/east", "Ann", none).status() == 400 })
+}
+
+const leave_tag_out = "That address has a +tag. Leave the tag out, and try again."
+
+test "an address with a +tag can't sign up or be invited, and gets no mail" with scenarios {
+  play(() => {
+    (_, (staff, _)) = (joined("bo"), invited("clerk", :staff))
+    since = checkpoint()
+    joining = Server.account.join("Bo", "bo+2@example.com", "a-password", none)
+    expect anonymous().send(joining) fails e and e.message == leave_tag_out and e.field == "email"
+    inviting = Server.people.invite("Bo", "bo+2@example.com", :member)
+    expect staff.send(inviting) fails e and e.message == leave_tag_out and e.field == "email"
+    expect joined_at("bo.2", "Bo").send(Server.account.my_name()) == "Bo"
+    expect consistently(1m, () => since.outgoing_calls("MAIL").size == 1)
+  })
 }

@@ -3,10 +3,10 @@
 // picked 3. Cy ticked 1, 2 and 3, picked 1, and was then named as the cook of pot 2. Ed voted, and
 // was removed. Bo also hosts Pie Day.
 import test_tabs { css }
-import server/scenarios
+import server/scenarios { day, wait }
 import ./account { signed_in }
-import ./cast { Event, card_of }
-import ./cook_offs
+import ./cast { Event, card_of, taste, vote }
+import ./cook_offs { Details }
 import ./main { play_from }
 import ./voting
 
@@ -26,6 +26,8 @@ fn play_upgraded(scene: fn(Event)) {
   ]
 
   play_from(files, () => {
+    // Every scene uses the same idempotency keys, so the saved ones have to expire.
+    wait(day * 2)
     ann = signed_in("ann")
     chili = copy ann.send(Server.cook_offs.mine())[0]
     scene(Event { id: chili.id, code: chili.code, ann, bo: signed_in("bo"), cy: signed_in("cy") })
@@ -46,5 +48,28 @@ test "someone whom the old release removed is told so when they're let back in" 
   play_upgraded(event => {
     event.let_back_in("Ed")
     expect signed_in("ed").send(Server.voting.sheet(event.id)).notice == :removed
+  })
+}
+
+test "an account with a +tag carries on in its cook-off, but can't join or host another" {
+  play_upgraded(event => {
+    Event { id, code, bo, .. } = event
+    di = signed_in("di+chili")
+    vote(di, id, [2, 3], 2)
+    expect taste(di, id, [4]) fails e and e.message == "Your own pot can't be on your ballot."
+    expect di.send(Server.cook_offs.join(code)) == id and card_of(di, id) == ([2, 3], some(2))
+
+    pie_day = copy bo.send(Server.cook_offs.mine())[0]
+    hosting = Server.cook_offs.host(Details { title: "Soup", description: "" })
+    expect pie_day.details.title == "Pie Day"
+    for call in [Server.cook_offs.join(pie_day.code), hosting] {
+      expect di.send(call) fails e and e.kind is :invalid and e.message.contains("+tag")
+    }
+
+    // She can still be named as a cook, and let back in.
+    event.name_cooks(1, ["di+chili@example.com"])
+    event.remove("Di")
+    event.let_back_in("Di")
+    expect di.send(Server.cook_offs.mine()).map(it => it.id) == [id]
   })
 }
