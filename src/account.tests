@@ -106,3 +106,22 @@ test "an address with a +tag can't sign up or be invited, and gets no mail" with
     expect consistently(1m, () => since.outgoing_calls("MAIL").size == 1)
   })
 }
+
+test "an address is refused for its tag just if it has a +, wherever that is" with scenarios {
+  set_time_limit(2m)
+  play(() => {
+    (admin, pieces) = (signed_in("admin"), [Text("bo"), Text("+"), Text("2"), Text("-")])
+    mailbox: Text = "{pieces[each(0..4)]}{pieces[each(0..4)]}"
+    (to_join, to_invite) = (Text("{mailbox}@example.com"), Text("{mailbox}@EXAMPLE.org"))
+    for reply in [
+      anonymous().post_call(Server.account.join("Bo", to_join, "a-password", none)),
+      admin.post_call(Server.people.invite("Bo", to_invite, :member)),
+    ] {
+      if mailbox.has('+') {
+        expect reply.status() == 400 and reply.contains(leave_tag_out)
+      } else {
+        expect reply.status() == 200
+      }
+    }
+  })
+}

@@ -20,6 +20,11 @@ fn may_change_tasters(before: State, after: State, user_id: Str) -> Bool {
   })
 }
 
+// An earlier release let such addresses join, and those tasters stay.
+fn adds_no_tagged_taster(before: State, after: State) -> Bool {
+  after.tasters.all_new_values(before.tasters, it => it.email, it => not it.local_part.has('+'))
+}
+
 // A larger cook-off couldn't be scored.
 fn stays_within_limits(before: State, after: State) -> Bool {
   pots_fit = after.pots.all_changes(before.pots, (key, earlier, later) => {

@@ -166,6 +166,12 @@ pub State is saved_state.Stored {
     )
     proved require kept_tasters
 
+    kept_untagged = tx.keeps_rule(
+      "no address with a +tag joins or hosts a cook-off",
+      adds_no_tagged_taster(before, after),
+    )
+    proved require kept_untagged
+
     kept_limits = tx.keeps_rule(
       "no pot or taster is added to a full cook-off",
       stays_within_limits(before, after),

@@ -81,6 +81,12 @@ test "tasters join by themselves" {
   expect not is_allowed("bo", db => db.tasters.remove(("chili", "cy")))
 }
 
+test "no address with a +tag joins a cook-off" {
+  tagged = Taster { email: address_of("bo+2") }
+  expect broken_rule("di", db => db.tasters.put(("chili", "di"), tagged))
+    == "no address with a +tag joins or hosts a cook-off"
+}
+
 test "only the organizer removes a taster, whose card has to go too" {
   removed = Taster { email: address_of("cy"), is_removed: true }
   expect is_allowed("ann", db => db.tasters.put(("chili", "cy"), removed))

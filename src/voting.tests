@@ -71,7 +71,7 @@ test "whoever is offered an account can join a cook-off, and be kept from their 
     }
 
     if offer.status() != 200 {
-      expect offer.status() == 400 and not ".+-_'X".contains(sign)
+      expect offer.status() == 400 and not ".-_'X".contains(sign)
       return
     }
 
