@@ -11,6 +11,9 @@ import server/members
 import server/password_reset
 import ./mail_settings { Mailer }
 
+// Mail to bo+2@example.com reaches bo@example.com, so tags would give one person many ballots.
+pub fn has_tag(address: Email) -> Bool { address.local_part.has('+') }
+
 // Keeps someone from waiting for a mail that can't come.
 pub fn check_can_send() {
   _ = read_settings() catch _ { fail calls.forbidden("This site can't send email yet.") }
@@ -18,11 +21,15 @@ pub fn check_can_send() {
 
 // An account could have any of several forms of address that a taster or a cook can't.
 pub fn check_address(typed: Str) {
-  if Email.read(typed) is none {
+  address = Email.read(typed) else {
     fail calls.invalid(
       "That email address can't be used here. Check it, or try another.",
       field: "email",
     )
+  }
+
+  if has_tag(address) {
+    fail calls.invalid("That address has a +tag. Leave the tag out, and try again.", field: "email")
   }
 }
 

@@ -5,6 +5,7 @@ import server/backend { After, Tx, User }
 import ../share/limits { max_hosted, max_tasters }
 import ./access { Viewer }
 import ./account
+import ./account_mail
 import ./join_code
 import ./state { Blurb, CookOff, Phase, State, Taster, Title }
 
@@ -96,6 +97,12 @@ fn add_taster(edit db: State, tx: Tx, id: Str) {
   // Cooks are known by their addresses, so someone without one could vote for their own pot.
   address = Email.read(tx.members.get(tx.user_id)?.name else "")
     else fail calls.invalid("Your account's email address can't be used in a cook-off.")
+
+  if account_mail.has_tag(address) {
+    fail calls.invalid(
+      "Your address has a +tag, so you can't join or host another cook-off. Use an account without the tag."
+    )
+  }
 
   db.tasters.insert((id, tx.user_id), Taster { email: address })
 }
