@@ -18,6 +18,7 @@ from fractions import Fraction
 
 POTS = range(1, 41)
 TASTERS = 500
+FULL = "This cook-off is full."
 is_ready = threading.Event()
 mailed_codes = queue.Queue()
 
@@ -28,8 +29,8 @@ mail_turn = threading.Lock()
 class Person:
     def __init__(self, number):
         self.cookie = ""
-        email = f"taster{number}@example.com"
-        details = dict(name=f"Taster {number}", email=email, password="a-long-password")
+        self.email = f"taster{number}@example.com"
+        details = dict(name=f"Taster {number}", email=self.email, password="a-long-password")
         with mail_turn:
             self.call("account/join", **details, code=None)
             code = mailed_codes.get(timeout=60)
@@ -65,6 +66,25 @@ def check_standings(placings, ballots):
         assert abs(Fraction(str(placing["score"])) - score) <= Fraction(1, 200)
 
 
+def check_places(host, id, code, cy):
+    """The cook-off is full, and only those who haven't been removed have a place."""
+
+    def set_removed(person, is_removed, status=200):
+        [listed] = [it for it in host.call("tasters/list", id=id) if it["email"] == person.email]
+        arguments = dict(id=id, taster_id=listed["id"], is_removed=is_removed)
+        return host.call("tasters/set_removed", status=status, **arguments)
+
+    di = Person(TASTERS)
+    assert di.call("cook_offs/join", status=400, code=code)["message"] == FULL
+    set_removed(cy, True)
+    di.call("cook_offs/join", code=code)
+    assert set_removed(cy, False, status=400)["message"] == FULL
+    set_removed(di, False)  # She is in already, so this needs no place.
+    set_removed(di, True)
+    set_removed(cy, False)
+    assert host.call("cook_offs/overview", id=id)["taster_count"] == TASTERS
+
+
 def run_cook_off():
     host = Person(0)
     id = host.call("cook_offs/host", details=dict(title="All hands", description=""))
@@ -78,18 +98,18 @@ def run_cook_off():
     sizes = [n if n in POTS[1:] else chance.randint(2, 6) for n in range(TASTERS)]
     ballots = [chance.sample(POTS, size) for size in sizes]
 
-    def vote(number):
-        taster = Person(number) if number else host
+    def vote(taster, tried):
         taster.call("cook_offs/join", code=code)
-        for pot in ballots[number]:
+        for pot in tried:
             taster.call("voting/set_tried", id=id, pot=pot, is_tried=True)
-        taster.call("voting/pick_favorite", id=id, pot=ballots[number][0])
+        taster.call("voting/pick_favorite", id=id, pot=tried[0])
 
     with ThreadPoolExecutor(16) as pool:
-        list(pool.map(vote, range(TASTERS)))
+        tasters = [host, *pool.map(Person, range(1, TASTERS))]
+        list(pool.map(vote, tasters, ballots))
 
-    refusal = Person(TASTERS).call("cook_offs/join", status=400, code=code)
-    assert refusal["message"] == "This cook-off is full."
+    check_places(host, id, code, tasters[2])
+    vote(tasters[2], ballots[2])
     host.call("organizing/close_voting", id=id)
     started = time.monotonic()
     results = host.call("results/standings", id=id)
