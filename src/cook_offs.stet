@@ -87,10 +87,10 @@ export mutation join(user: User, edit db: State, edit tx: Tx, code: Text) -> Tex
 }
 
 fn add_taster(edit db: State, tx: Tx, id: Str) {
-  claim if succeeds {
-    db.tasters.row((id, tx.user_id)) is some(taster)
-      and Email.read(tx.members.get(tx.user_id)?.name else "") == taster.email
-  }
+  spec own_address = Email.read(tx.members.get(tx.user_id)?.name else "")
+  spec is_plain = own_address is some(known) and not known.local_part.has('+')
+  claim succeeds == (is_plain and not (old db).is_full(id))
+  claim if succeeds { db.tasters.row((id, tx.user_id)) is some(taster) and own_address == taster.email }
 
   if db.tasters.count_under(id) >= max_tasters { fail calls.invalid("This cook-off is full.") }
 

@@ -10,8 +10,17 @@ pub spec fn State.is_organizer(self, id: Str, user_id: Str) -> Bool {
   @is_taster(id, user_id) and @cook_offs.row(id)?.organizer_id == user_id
 }
 
+pub spec fn State.may_edit(self, id: Str, user_id: Str) -> Bool {
+  @is_organizer(id, user_id) and @cook_offs.row(id)?.phase != :closed
+}
+
 pub spec fn State.may_vote(self, id: Str, user_id: Str) -> Bool {
   @is_taster(id, user_id) and @cook_offs.row(id)?.phase == :voting
+}
+
+// Whether the cook-off has no place for another taster. `TasterIndexes` says who's counted.
+pub spec fn State.is_full(self, id: Str) -> Bool {
+  @tasters.count_by(it => it.cook_off, id) >= max_tasters
 }
 
 pub spec fn State.is_cook(self, key: TasterKey, number: Int) -> Bool {

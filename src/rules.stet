@@ -32,12 +32,13 @@ fn stays_within_limits(before: State, after: State) -> Bool {
   })
 
   pots_fit and after.tasters.all_changes(before.tasters, (key, earlier, later) => {
-    earlier is not none or later is none or after.tasters.count_under(key.0) <= max_tasters
+    comes_in = later?.is_removed == false and earlier?.is_removed != false
+    not comes_in or after.tasters.count_by(it => it.cook_off, key.0) <= max_tasters
   })
 }
 
-// With the limits above, this bounds every table: a taster has one card in a cook-off, and one note
-// on each of its pots.
+// With the limits above, this bounds what each account adds to a cook-off: one row as a taster, one
+// card, and one note on each of its pots.
 fn keeps_to_share(before: State, after: State) -> Bool {
   cook_offs_fit = after.cook_offs.all_new_values(
     before.cook_offs,

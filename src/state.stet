@@ -63,6 +63,11 @@ pub data TasterIndexes {
 
 pub TasterIndexes is store.Indexes<TasterKey, Taster> {
   fn add_keys(edit self, key: TasterKey, taster: Taster) {
+    // A taster takes a place in their own cook-off, unless they've been removed.
+    claim every id: Text {
+      @cook_off.has(id) == ((old @cook_off).has(id) or (id == key.0 and not taster.is_removed))
+    }
+
     @email.add_unique((key.0, "{taster.email}"))
     if taster.is_removed { return }
     @cook_off.add(key.0)

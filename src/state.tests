@@ -117,6 +117,26 @@ test "no pot or taster is added to a full cook-off" {
   }
 }
 
+test "a removed taster has no place, and needs one to come back" {
+  (others, who) = (each(499, 500), each("di", "ed"))
+  var before = sample(:voting)
+  for i in 3..others {
+    before.tasters.put(("chili", "t{i}"), Taster { email: address_of("t{i}") })
+  }
+
+  out = Taster { email: address_of("ed"), is_removed: true, was_removed_in_setup: true }
+  before.tasters.put(("chili", "ed"), out)
+  broken = rule_broken_from(before, if who == "ed" { "ann" } else { "di" }, db => {
+    db.tasters.put(("chili", who), Taster { email: address_of(who) })
+  })
+
+  if others == 499 {
+    expect broken is none
+  } else {
+    expect broken == "no pot or taster is added to a full cook-off"
+  }
+}
+
 test "one account can only save so much" {
   rule = "one account can only save so much"
   expect broken_rule("bo", db => db.notes.put(("chili", 9, "bo"), Private<Blurb>("bo", ""))) == rule

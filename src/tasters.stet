@@ -52,6 +52,11 @@ export mutation set_removed(
   is_removed: Bool,
 ) {
   spec was_removed = (old db).tasters.row((id, taster_id))?.is_removed == true
+  claim if succeeds { db.tasters.row((id, taster_id))?.is_removed == is_removed }
+  claim if was_removed and not is_removed {
+    succeeds == old (db.may_edit(id, user.id) and not db.is_full(id))
+  }
+
   claim db.cards.differs_only_at((old db).cards, (id, taster_id))
   claim if not is_removed and not was_removed { identical(db.cards, (old db).cards) }
 
