@@ -34,6 +34,7 @@ Scores
 Who may do what
 - Anyone with an account can host a cook-off, and is its organizer. Anyone with an account and its code can join it as a taster. The organizer is a taster too.
 - No account whose address has a + before the @ joins or hosts a cook-off. One that's in some already can still sign in, and carry on in those.
+- A cook-off never has more than 500 tasters who haven't been removed. Joining and being let back in are refused while it has that many.
 - Only its organizer changes a cook-off or its pots, opens and closes its voting, or removes a taster.
 - Closing the vote fixes the cook-off's name and description, its pots with their cooks' addresses, and every card. So it fixes all of the standings but the cooks' names: the count of ballots, the pots' order, and each one's name, place, tie, win and figures.
 - After the close, people can still join, and nobody can be removed or let back in.
@@ -58,7 +59,7 @@ Who may see what
 - A taster's latest notice is on their ballot until they next pick a favorite, even if the organizer undoes the change. If voting closes first, it's shown with their standings, but never on the big screen.
 - Pots can be added and edited until voting closes, but not removed once they've been ticked. A removed pot's number isn't used again.
 - Voting needs two pots to open. A cook-off can only be deleted before then.
-- A cook-off has up to 40 pots and 500 tasters, counting any who were removed, and a pot has up to 8 cooks. An account can host up to 100 cook-offs, counting those that have closed.
+- A cook-off has up to 40 pots, and a pot has up to 8 cooks. An account can host up to 100 cook-offs, counting those that have closed.
 - Removing a taster throws away their ballot, and the code won't let them back in. The organizer can, and they then start with a blank card, but keep their notes.
 - An account's address has to be in ASCII, with none of `% ! / ?`, and at a named domain. Sign-up and invitations also refuse a + before the @, and say to leave the tag out. ADMIN_EMAIL isn't checked for that, and an account with any other address can't host or join.
 - Any taster can pass on the code. Someone who joins after the close can see the standings.

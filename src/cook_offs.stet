@@ -86,13 +86,22 @@ export mutation join(user: User, edit db: State, edit tx: Tx, code: Text) -> Tex
   access.taster(db, user, id).cook_off_id
 }
 
+// Removed tasters take no place, so that gatecrashers can't keep a cook-off full.
+pub fn check_has_room(db: State, id: Str) {
+  if db.tasters.count_by(it => it.cook_off, id) >= max_tasters {
+    fail calls.invalid("This cook-off is full.")
+  }
+}
+
 fn add_taster(edit db: State, tx: Tx, id: Str) {
   spec own_address = Email.read(tx.members.get(tx.user_id)?.name else "")
   spec is_plain = own_address is some(known) and not known.local_part.has('+')
   claim succeeds == (is_plain and not (old db).is_full(id))
-  claim if succeeds { db.tasters.row((id, tx.user_id)) is some(taster) and own_address == taster.email }
+  claim if succeeds {
+    db.tasters.row((id, tx.user_id)) is some(taster) and own_address == taster.email
+  }
 
-  if db.tasters.count_under(id) >= max_tasters { fail calls.invalid("This cook-off is full.") }
+  check_has_room(db, id)
 
   // Cooks are known by their addresses, so someone without one could vote for their own pot.
   address = Email.read(tx.members.get(tx.user_id)?.name else "")

@@ -61,7 +61,7 @@ export mutation delete(user: User, edit db: State, id: Text) {
 
   for key in db.tasters.all().under(id).keys() {
     invariant every taster: TasterKey {
-      db.tasters.row(taster) is none or (old db).tasters.row(taster) is not none
+      db.tasters.row(taster) is none or identical(db.tasters.row(taster), (old db).tasters.row(taster))
     }
 
     db.tasters.remove(key)

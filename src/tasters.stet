@@ -6,6 +6,7 @@ import server/private_rows { Private }
 import ./access
 import ./account
 import ./ballot { Card, Notice }
+import ./cook_offs
 import ./state { State, Taster }
 
 pub type Progress = undecided | not_started | voted | removed
@@ -68,6 +69,7 @@ export mutation set_removed(
   key = (id, taster_id)
   taster = db.tasters.get(key) else fail calls.not_found("They haven't joined.")
   if taster.is_removed == is_removed { return }
+  if not is_removed { cook_offs.check_has_room(db, id) }
   was_removed_in_setup = is_removed and phase is :setup
   db.tasters.put(key, Taster { ..taster, is_removed, was_removed_in_setup })
   if phase is :setup { return }

@@ -18,7 +18,7 @@ from fractions import Fraction
 
 POTS = range(1, 41)
 TASTERS = 500
-FULL = "This cook-off is full."
+FULL = dict(kind="invalid", message="This cook-off is full.")
 is_ready = threading.Event()
 mailed_codes = queue.Queue()
 
@@ -47,7 +47,7 @@ class Person:
         reply = connection.getresponse()
         body = reply.read()
         connection.close()
-        assert reply.status == status, (export, reply.status, body)
+        assert status in (None, reply.status), (export, reply.status, body)
         self.cookie = reply.getheader("set-cookie", self.cookie).split(";")[0]
         return json.loads(body or "null")
 
@@ -75,12 +75,22 @@ def check_places(host, id, code, cy):
         return host.call("tasters/set_removed", status=status, **arguments)
 
     di = Person(TASTERS)
-    assert di.call("cook_offs/join", status=400, code=code)["message"] == FULL
+    assert di.call("cook_offs/join", status=400, code=code) == FULL
     set_removed(cy, True)
     di.call("cook_offs/join", code=code)
-    assert set_removed(cy, False, status=400)["message"] == FULL
+    assert set_removed(cy, False, status=400) == FULL
     set_removed(di, False)  # She is in already, so this needs no place.
     set_removed(di, True)
+
+    # Of those who want the last place at the same time, just one gets it.
+    rivals = [Person(TASTERS + number) for number in range(1, 8)]
+    with ThreadPoolExecutor(8) as pool:
+        tries = [pool.submit(set_removed, di, False, None)]
+        tries += [pool.submit(it.call, "cook_offs/join", None, code=code) for it in rivals]
+    [winner] = [person for person, it in zip([di, *rivals], tries) if it.result() != FULL]
+    assert host.call("cook_offs/overview", id=id)["taster_count"] == TASTERS
+
+    set_removed(winner, True)
     set_removed(cy, False)
     assert host.call("cook_offs/overview", id=id)["taster_count"] == TASTERS
 
