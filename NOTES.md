@@ -35,8 +35,9 @@ Who may do what
 - Anyone with an account can host a cook-off, and is its organizer. Anyone with an account and its code can join it as a taster. The organizer is a taster too.
 - No account whose address has a + before the @ joins or hosts a cook-off. One that's in some already can still sign in, and carry on in those.
 - A cook-off never has more than 500 tasters who haven't been removed. Joining and being let back in are refused while it has that many.
-- Only its organizer changes a cook-off or its pots, opens and closes its voting, or removes a taster.
-- Closing the vote fixes the cook-off's name and description, its pots with their cooks' addresses, and every card. So it fixes all of the standings but the cooks' names: the count of ballots, the pots' order, and each one's name, place, tie, win and figures.
+- Only a cook-off's current code lets anyone join, and changing it changes no card or score.
+- Only its organizer changes a cook-off or its pots, opens and closes its voting, draws a new code, or removes a taster.
+- Closing the vote fixes the cook-off's name, description and code, its pots with their cooks' addresses, and every card. So it fixes all of the standings but the cooks' names: the count of ballots, the pots' order, and each one's name, place, tie, win and figures.
 - After the close, people can still join, and nobody can be removed or let back in.
 - The site's staff and admins look after accounts, and have no special rights in a cook-off.
 
@@ -62,6 +63,8 @@ Who may see what
 - A cook-off has up to 40 pots, and a pot has up to 8 cooks. An account can host up to 100 cook-offs, counting those that have closed.
 - Removing a taster throws away their ballot, and the code won't let them back in. The organizer can, and they then start with a blank card, but keep their notes.
 - An account's address has to be in ASCII, with none of `% ! / ?`, and at a named domain. Sign-up and invitations also refuse a + before the @, and say to leave the tag out. ADMIN_EMAIL isn't checked for that, and an account with any other address can't host or join.
+- Until voting closes, the organizer can draw a new code, on the Tasters screen. They confirm first, warned that printed signs and sent links will stop working, and that every taster will see it, so gatecrashers should be removed first.
+- The old code is then refused like an unknown one, even for a taster. Invitation links, signs and the big screen give the new one. Tasters stay in, and removed ones stay out.
 - Any taster can pass on the code. Someone who joins after the close can see the standings.
 - Scores are shown to two decimals, so two pots can look level without being tied. A real tie says so, and its pots are listed by number. If every pot scores 0, there's no winner.
 - The standings credit a cook who hasn't joined by the part of their address before the @. Once they join, even after the close, it's by their name.

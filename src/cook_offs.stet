@@ -7,7 +7,7 @@ import ./access { Viewer }
 import ./account
 import ./account_mail
 import ./join_code
-import ./state { Blurb, CookOff, Phase, State, Taster, Title }
+import ./state { Blurb, CookOff, Phase, State, Taster, TasterKey, Title }
 
 pub data Details { title: Title, description: Blurb }
 
@@ -73,6 +73,8 @@ NewCookOff is backend.Change {
 pub data Invitation { details: Details, organizer: Text }
 
 export query invitation(_user: User, db: State, code: Text) -> Invitation {
+  claim succeeds == any id: Text { db.has_code(id, join_code.tidy(code)) }
+
   (_, cook_off) = access.invitation(db, join_code.tidy(code))
   Invitation { details: Details(cook_off), organizer: account.name_of(db, cook_off.organizer_id) }
 }
@@ -80,6 +82,13 @@ export query invitation(_user: User, db: State, code: Text) -> Invitation {
 // Returns the cook-off's id. Joining again changes nothing, even for someone who was removed.
 export mutation join(user: User, edit db: State, edit tx: Tx, code: Text) -> Text {
   claim identical(db.cards, (old db).cards)
+
+  // Only a cook-off's current code lets anyone in, and it brings back nobody who was removed.
+  claim if succeeds { (old db).has_code(result, join_code.tidy(code)) }
+  claim every key: TasterKey {
+    identical(db.tasters.row(key), (old db).tasters.row(key))
+      or ((old db).tasters.row(key) is none and (old db).has_code(key.0, join_code.tidy(code)))
+  }
 
   (id, _) = access.invitation(db, join_code.tidy(code))
   if not db.tasters.has((id, user.id)) { add_taster(edit db, tx, id) }
@@ -96,6 +105,7 @@ pub fn check_has_room(db: State, id: Str) {
 fn add_taster(edit db: State, tx: Tx, id: Str) {
   spec own_address = Email.read(tx.members.get(tx.user_id)?.name else "")
   spec is_plain = own_address is some(known) and not known.local_part.has('+')
+  claim db.tasters.differs_only_at((old db).tasters, (id, tx.user_id))
   claim succeeds == (is_plain and not (old db).is_full(id))
   claim if succeeds {
     db.tasters.row((id, tx.user_id)) is some(taster) and own_address == taster.email

@@ -10,6 +10,8 @@ pub spec fn State.is_organizer(self, id: Str, user_id: Str) -> Bool {
   @is_taster(id, user_id) and @cook_offs.row(id)?.organizer_id == user_id
 }
 
+pub spec fn State.has_code(self, id: Str, code: Str) -> Bool { @cook_offs.row(id)?.code == code }
+
 pub spec fn State.may_edit(self, id: Str, user_id: Str) -> Bool {
   @is_organizer(id, user_id) and @cook_offs.row(id)?.phase != :closed
 }

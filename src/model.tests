@@ -33,6 +33,7 @@ data ModelTaster {
 data Model {
   id: Text,
   organizer: Int,
+  codes: List<Text>,  // all that it has had, in order
   tasters: List<ModelTaster>,
   pots: List<ModelPot> = [],
   next_pot: Int = 1,
@@ -48,10 +49,16 @@ type Step =
   | name_cooks(Int, List<Int>)
   | remove_pot(Int)
   | set_removed(Int, Bool)
+  | draw_code
+  | join(Text)
   | close
 
 // Returns whether the step is accepted.
 fn Model.apply(edit self, person: Int, step: Step) -> Bool {
+  if step is :join(code) {
+    return @codes.last() == code and not @tasters[person].is_removed
+  }
+
   if @is_closed { return step is :close and person == @organizer }
   if step is :tick(_) | :untick(_) | :pick(_) | :withdraw { return @vote(person, step) }
   if person != @organizer { return false }
@@ -81,6 +88,7 @@ fn Model.apply(edit self, person: Int, step: Step) -> Bool {
         @tasters[other] = ModelTaster { is_removed, notice: Notice.removed }
       }
     }
+    :draw_code => {}
     else => @is_closed = true
   }
 
@@ -150,6 +158,8 @@ fn send(people: [TestClient], model: Model, person: Int, step: Step) -> Int {
       roster = people[model.organizer].send(Server.tasters.list(id)).sorted_by(it => it.name[..])
       client.post_call(Server.tasters.set_removed(id, roster[other].id, is_removed))
     }
+    :draw_code => client.post_call(Server.organizing.draw_code(id))
+    :join(code) => client.post_call(Server.cook_offs.join(code))
     :close => client.post_call(Server.organizing.close_voting(id))
   }
 
@@ -218,7 +228,15 @@ fn check_standings(organizer: TestClient, model: Model) {
 
 fn take_step(people: [TestClient], edit model: Model, person: Int, step: Step) {
   status = send(people, model, person, step)
-  if model.apply(person, step) { expect status == 200 } else { expect status is 400 | 403 | 404 }
+  is_accepted = model.apply(person, step)
+  if is_accepted { expect status == 200 } else { expect status is 400 | 403 | 404 }
+  code = copy people[model.organizer].send(Server.cook_offs.overview(model.id)).code
+  if is_accepted and step is :draw_code {
+    expect not model.codes.has(code)
+    model.codes.push(code)
+  }
+
+  expect model.codes.last() == code
   check_sheets(people, model)
   check_turnout(people[model.organizer], model)
   check_standings(people[model.organizer], model)
@@ -228,9 +246,15 @@ fn take_step(people: [TestClient], edit model: Model, person: Int, step: Step) {
 fn opened_by(people: [TestClient], organizer: Int) -> Model {
   host = people[organizer]
   id = host.send(Server.cook_offs.host(Details { title: "Chili", description: "" }))
-  joining = Server.cook_offs.join(host.send(Server.cook_offs.overview(id)).code)
-  for client in people { _ = client.send(joining) }
-  var model = Model { id, organizer, tasters: List.filled(names.size, ModelTaster {}) }
+  code = copy host.send(Server.cook_offs.overview(id)).code
+  for client in people { _ = client.send(Server.cook_offs.join(code)) }
+  var model = Model {
+    id,
+    organizer,
+    codes: [code],
+    tasters: List.filled(names.size, ModelTaster {}),
+  }
+
   for _ in 0..4 { take_step(people, edit model, organizer, :add_pot([])) }
   host.send(Server.organizing.open_voting(id))
   model
@@ -241,14 +265,16 @@ fn drawn_step(edit rng: random.Rng, model: Model) -> (Int, Step) {
   (anyone, pot) = (rng.below(names.size), 1 + rng.below(model.next_pot))
   manager = if rng.below(5) == 0 { anyone } else { model.organizer }
   cooks = [0, 1, 2, 3].filter(_ => rng.below(4) == 0)
-  match rng.below(25) {
+  match rng.below(27) {
     0..=8 => (anyone, :tick(pot))
     9..=15 => (anyone, :pick(pot))
     16 | 17 => (anyone, :untick(pot))
     18 => (anyone, :withdraw)
     19 | 20 => (manager, :name_cooks(pot, cooks))
     21 | 22 => (manager, :set_removed(rng.below(names.size), rng.below(4) == 0))
-    23 if model.pots.size < most_pots => (manager, :add_pot(cooks))
+    23 => (manager, :draw_code)
+    24 => (anyone, :join(model.codes[rng.below(model.codes.size)]))
+    25 if model.pots.size < most_pots => (manager, :add_pot(cooks))
     else => (manager, :remove_pot(pot))
   }
 }

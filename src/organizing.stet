@@ -1,9 +1,10 @@
 // What the organizer does to the cook-off as a whole.
 import calls { Edit }
-import server/backend { User }
+import server/backend { After, Tx, User }
 import ../share/limits { min_pots }
 import ./access
 import ./cook_offs { Details }
+import ./join_code
 import ./state { CookOff, PotKey, State, TasterKey }
 
 export mutation describe(user: User, edit db: State, id: Text, change: Edit<Details>) -> Details {
@@ -18,6 +19,31 @@ export mutation describe(user: User, edit db: State, id: Text, change: Edit<Deta
   })
 
   details
+}
+
+// For a code that has got out. A transaction can't draw random numbers, so the code is made first.
+export mutation draw_code(_user: User, id: Text) -> After<NewCode, ()> {
+  After(NewCode { id, code: join_code.random() })
+}
+
+data NewCode { id: Text, code: Text }
+
+NewCode is backend.Change {
+  fn save(self, user: User, edit db: State, edit _tx: Tx) {
+    claim if succeeds {
+      (old db).may_edit(@id, user.id)
+        and (old db).cook_offs.row(@id) is some(was)
+        and was.code != @code
+        and identical(db.cook_offs.row(@id), some(CookOff { ..was, code: @code }))
+    }
+
+    claim db.cook_offs.differs_only_at((old db).cook_offs, @id)
+    claim identical(db, State { ..old db, cook_offs: db.cook_offs })
+
+    cook_off = access.editor(db, user, @id).viewer.cook_off
+    if cook_off.code == @code { fail calls.invalid("The same code came up. Please try again.") }
+    db.cook_offs.put(@id, CookOff { ..cook_off, code: @code })
+  }
 }
 
 export mutation open_voting(user: User, edit db: State, id: Text) {

@@ -10,6 +10,9 @@ view SignsScreen(id: Text) at "/cook-offs/{id}/signs" in Layout {
   live cook_off = await Server.cook_offs.overview(id)
   live sheet = await Server.voting.sheet(id)
 
+  // So that a page that was left open doesn't print a code that has been replaced.
+  task live { await Server.follow_changes() }
+
   <title>"Signs for {@cook_off.details.title}"</title>
   <main class="flow narrow">
     <nav class="row">

@@ -1,7 +1,10 @@
 // The organizer's list of tasters, for chasing the last ballots.
 import extra/data_table { DataTable }
+import icons { Icon }
 import widgets/dialog
+import widgets/toasts
 import ../../src/cook_offs
+import ../../src/organizing
 import ../../src/tasters { ListedTaster, Progress }
 import ./cook_off_layout { CookOffLayout }
 
@@ -30,6 +33,7 @@ view TastersScreen(id: Text) at "/cook-offs/{id}/tasters" in CookOffLayout {
       </div>
     }
   </dl>
+  if @cook_off.phase is not :closed { <NewCodeOffer id={id}/> }
   <DataTable table={@table} label="Tasters">
     view cell(taster, field) {
       match field {
@@ -41,6 +45,21 @@ view TastersScreen(id: Text) at "/cook-offs/{id}/tasters" in CookOffLayout {
       }
     }
   </DataTable>
+}
+
+view NewCodeOffer(id: Text) {
+  fn draw_code() {
+    detail = "Printed signs and links that you've sent will stop working. Every taster will see the new code, so remove any gatecrashers first."
+    if await dialog.confirm("Draw a new code?", detail, accept: "Replace the code", is_destructive: true) {
+      await Server.organizing.draw_code(id)
+      toasts.show("There's a new code. Print the signs again.", kind: :success)
+    }
+  }
+
+  <header>
+    <p class="muted">"If the code has got out, remove the gatecrashers and then draw a new one."</p>
+    <button on.click={await draw_code()}><Icon name={icons.refresh_cw}/>"Draw a new code"</button>
+  </header>
 }
 
 view ProgressBadge(progress: Progress) {
