@@ -1,8 +1,8 @@
 // A realistic cook-off, to lay the screens out with. It suits screenshots by `stet eval` too.
-import test_tabs { css }
+import test_tabs { BrowserTab, css }
 import server/scenarios { becomes_true }
 import ../share/dishes { Dish }
-import ./cast { Event, gathered, guest, taste, vote }
+import ./cast { Event, gathered, guest, taste, vote, with_one_cook }
 import ./main { play }
 import ./organizing
 import ./pots { Entry }
@@ -111,5 +111,34 @@ test "the keyboard can find out what a button with only an icon does" with scena
     tab = ann.open_tab("/cook-offs/{id}")
     tab.press_in("Copy invitation link", "tab")
     expect becomes_true(1s, () => tab.texts(css("[role=tooltip]")) == ["Edit cook-off"])
+  })
+}
+
+// ## The big screen
+
+// Whether each match lies wholly within a TV's 1920 by 1080.
+fn is_on_tv(tab: BrowserTab, selector: Str, count: Int) -> Bool {
+  boxes = tab.bounding_boxes(css(selector))
+  boxes.size == count and boxes.all(it => {
+    it.x >= 0.0 and it.y >= 0.0 and it.x + it.width <= 1920.0 and it.y + it.height <= 1080.0
+  })
+}
+
+test "the big screen shows all 40 pots, the link and the count of ballots, with no scrolling"
+    with scenarios, test_tabs {
+  set_time_limit(2m)
+  play(() => {
+    event = with_one_cook()
+    for i in 5..=40 {
+      event.add_pot("Grandma Rosalind's Five-Alarm Peanut Mole, Take {i.zero_pad(2)}", [])
+    }
+
+    vote(event.bo, event.id, [2, 3], 2)
+    tab = event.ann.open_tab("/cook-offs/{event.id}/screen")
+    tab.resize(1920, 1080)
+    expect is_on_tv(tab, ".card", 40) and is_on_tv(tab, "html, .invitation, .count", 3)
+    expect tab.texts(css(".pot-number")).size == 40 and tab.texts(css(".count")) == ["1 ballot in"]
+    expect tab.texts(css(".traffic"))
+      == List.filled(38, Text("0 visitors Needs visitors")) + ["1 visitor", "1 visitor"]
   })
 }
