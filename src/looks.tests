@@ -2,7 +2,9 @@
 import test_tabs { BrowserTab, css }
 import server/scenarios { becomes_true }
 import ../share/dishes { Dish }
+import ./account { joined_at }
 import ./cast { Event, gathered, guest, taste, vote, with_one_cook }
+import ./cook_offs { Details }
 import ./main { play }
 import ./organizing
 import ./pots { Entry }
@@ -140,5 +142,54 @@ test "the big screen shows all 40 pots, the link and the count of ballots, with 
     expect tab.texts(css(".pot-number")).size == 40 and tab.texts(css(".count")) == ["1 ballot in"]
     expect tab.texts(css(".traffic"))
       == List.filled(38, Text("0 visitors Needs visitors")) + ["1 visitor", "1 visitor"]
+  })
+}
+
+// Whether each card has one match, which is wholly inside it, and tall enough to read from afar.
+fn is_on_each_card(tab: BrowserTab, card: Str, part: Str) -> Bool {
+  (cards, parts) = (tab.bounding_boxes(css(card)), tab.bounding_boxes(css("{card} {part}")))
+  if parts.size != cards.size { return false }
+  for i, inner in parts {
+    outer = cards[i]
+    fits = outer.x <= inner.x
+      and inner.x + inner.width <= outer.x + outer.width
+      and outer.y <= inner.y
+      and inner.y + inner.height <= outer.y + outer.height
+    if not fits or inner.height < 18.0 { return false }
+  }
+
+  true
+}
+
+fn filler(word: Str, length: Int) -> Text { word.repeat(length / word.char_count()) }
+
+test "any number of pots fits on the big screen, however long everything's name is"
+    with scenarios, test_tabs {
+  set_time_limit(5m)
+  play(() => {
+    word = each("W", "Mole ", "🌶")
+    ann = joined_at("ann", filler(word, 100))
+    details = Details { title: filler(word, 60), description: filler(word, 200) }
+    id = ann.send(Server.cook_offs.host(details))
+    adding = Server.pots.add(id, Entry { dish: Dish { name: filler(word, 50) } })
+    ann.send(adding)
+    tab = ann.open_tab("/cook-offs/{id}/screen")
+    tab.resize(1920, 1080)
+    for count in 2..=40 {
+      ann.send(adding)
+      if count == 2 {
+        ann.send(Server.organizing.open_voting(id))
+        taste(ann, id, [1])
+      }
+
+      expect becomes_true(5s, () => tab.count(css(".card")) == count)
+      expect is_on_tv(tab, ".card", count) and is_on_tv(tab, "html, .invitation, .count", 3)
+      expect not tab.overflows_horizontally(css("html, .invitation, .traffic"))
+      for part in [".pot-number", ".pot-name", ".traffic > :first-child"] {
+        expect is_on_each_card(tab, ".card", part)
+      }
+
+      expect is_on_each_card(tab, ".card.quiet", ".warning")
+    }
   })
 }
