@@ -31,9 +31,32 @@ main :global(.badge) { font-size: 0.85em }
 }
 
 .tiles { grid-template-columns: repeat(auto-fill, minmax(min(17em, 100%), 1fr)); font-size: 1.1em }
-.tiles.crowded { font-size: max(1rem, 0.65em) }
 .card { display: grid; align-content: space-between; gap: 0.6em; padding: 0.8em }
 .card.quiet { border-color: var(--warning-mark) }
+
+/* Nobody scrolls a TV. So the pots share the height that's left, and their text shrinks to fit. */
+@media screen and (width >= 56rem) and (height >= 30rem) {
+  .tasting { grid-template-rows: auto auto minmax(0, 1fr); gap: 0.6em; height: 100dvh; padding-block: 0.8em }
+  .tasting header { flex-wrap: nowrap }
+  .count { flex: none }
+  .tasting hgroup { min-width: 0 }
+  .tasting hgroup > :global(*) { max-width: none; overflow: hidden; white-space: nowrap; text-overflow: ellipsis }
+  .invitation { padding-block: 0.3em }
+
+  .tiles { grid-template-columns: repeat(3, 1fr); grid-auto-rows: minmax(0, 7em); gap: 0.3em; margin: 0 }
+  .tiles.busy { grid-template-columns: repeat(4, 1fr) }
+  .tiles.crowded { grid-template-columns: repeat(5, 1fr) }
+  .card { container-type: size; grid-template-columns: minmax(0, 1fr); gap: 0; padding: 0.6em }
+  .crowded .card { padding: 0.2em 0.35em }
+  .card > :global(*) { font-size: min(6.5cqw, 30cqh); line-height: 1.2 }
+  .card :global(.pot-number) { height: 1.5em }
+  .card :global(.track) { height: 0.3em }
+  .card :global(.pot-name) { display: -webkit-box; -webkit-box-orient: vertical; -webkit-line-clamp: 1; overflow: hidden }
+
+  @container (aspect-ratio < 3.6) {
+    .card :global(.pot-name) { -webkit-line-clamp: 2 }
+  }
+}
 
 .outcome { display: flex; flex-wrap: wrap; align-items: start; gap: 1.5em }
 .outcome > :global(*) { flex: 2 1 34em; min-width: 0 }

@@ -17,7 +17,7 @@ view BigScreen(id: Text) at "/cook-offs/{id}/screen" in Layout {
   task live { await Server.follow_changes() }
 
   <title>{@cook_off.details.title}</title>
-  <main class="dark">
+  <main class="dark" class.tasting={@standings is none}>
     <header>
       <hgroup>
         <h1><a href="/cook-offs/{id}">{@cook_off.details.title}</a></h1>
@@ -43,7 +43,7 @@ view BigScreen(id: Text) at "/cook-offs/{id}/screen" in Layout {
 }
 
 view QuietestFirst(turnout: Turnout) {
-  <ul class="tiles" class.crowded={turnout.pots.size > 12}>
+  <ul class="tiles" class.busy={turnout.pots.size > 9} class.crowded={turnout.pots.size > 16}>
     for pot in turnout.pots.sorted_by(it => it.visitors) {
       <li class="card" class.quiet={pot.needs_visitors}>
         <PotTitle number={pot.number} name={pot.name}/>
