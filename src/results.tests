@@ -25,7 +25,7 @@ test "the standings appear on a taster's screen when voting closes" with test_ta
     expect ann.send(Server.results.standings(id)) is none
 
     ann.send(Server.organizing.close_voting(id))
-    expect becomes_true(5s, () => tab.is_visible("The winner, from 4 ballots"))
+    expect becomes_true(5s, () => tab.is_visible("The winner · 4 ballots cast in all"))
     expect tab.texts(css(".hero h2")) == ["Verde"]
     expect tab.is_visible("It has 2 wins from 3 ballots. Luck alone would have given it 1.08.")
     expect tab.texts(css("tbody tr:has(.place)")) == [
@@ -53,6 +53,7 @@ test "pots that tie share the win" with test_tabs {
     ann.send(Server.organizing.close_voting(id))
     tab = bo.open_tab("/cook-offs/{id}")
     expect tab.texts(css(".hero h2")) == ["Texas Red", "White"]
+    expect tab.is_visible("Joint winners · 2 ballots cast in all")
     expect tab.texts(css(".place")) == ["tied 1", "tied 1", "tied 3", "tied 3"]
   })
 }
