@@ -67,6 +67,6 @@ Who may see what
 - The old code is then refused like an unknown one, even for a taster. Invitation links, signs and the big screen give the new one. Tasters stay in, and removed ones stay out.
 - Any taster can pass on the code. Someone who joins after the close can see the standings.
 - Until voting closes, the big screen fits every pot at 1920 by 1080, with its number, its visitors and whether it needs more, along with the link and the count of ballots. Long names are shortened, and so are the cook-off's title and description.
-- Scores are shown to two decimals, so two pots can look level without being tied. A real tie says so, and its pots are listed by number. If every pot scores 0, there's no winner.
+- Scores are shown to two decimals, so two pots can look level without being tied. A real tie says so, and its pots are listed by number. If every pot scores 0, there's no winner. The winner's banner gives the ballots cast in all, and then the winner's own.
 - The standings credit a cook who hasn't joined by the part of their address before the @. Once they join, even after the close, it's by their name.
 - Tasting notes can only be written while voting is open, and not on one's own pot. They can still be read after that, whether or not the pot is on the ballot. Removing a pot erases the notes on it.

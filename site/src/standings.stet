@@ -19,7 +19,7 @@ pub view Winners(outcome: Results) {
     } else {
       <p class="muted">
         if @winners.size == 1 { "The winner" } else { "Joint winners" }
-        ", from {outcome.ballots.with_noun("ballot", "ballots")}"
+        " · {outcome.ballots.with_noun("ballot", "ballots")} cast in all"
       </p>
     }
     for winner in @winners {
