@@ -2,7 +2,7 @@
 import calls { Edit }
 import tasks
 import test_tabs { css }
-import server/scenarios { TestClient, kill, start }
+import server/scenarios { TestClient, becomes_true, kill, start }
 import ./cast { Event, card_of, taste, vote, with_one_cook, with_pots }
 import ./main { play }
 import ./organizing
@@ -43,6 +43,21 @@ test "someone who's removed and let back in is told so, until they pick a favori
     expect notices(cy, id).is_empty()
     cy.send(Server.voting.withdraw(id))
     expect notices(cy, id).is_empty()
+  })
+}
+
+test "someone who's still removed is told so, in place of their ballot and the standings" {
+  play(() => {
+    event = with_one_cook()
+    Event { id, ann, cy, .. } = event
+    vote(cy, id, [1, 2], 1)
+    (tab, why) =
+      (cy.open_tab("/cook-offs/{id}"), "The organizer has removed you from this cook-off.")
+    event.remove("Cy")
+    expect becomes_true(5s, () => tab.is_visible(why))
+    ann.send(Server.organizing.close_voting(id))
+    tab.reload()
+    expect tab.is_visible(why)
   })
 }
 

@@ -56,10 +56,10 @@ view NewCodeOffer(id: Text) {
     }
   }
 
-  <header>
+  <div class="row">
     <p class="muted">"If the code has got out, remove the gatecrashers and then draw a new one."</p>
-    <button on.click={await draw_code()}><Icon name={icons.refresh_cw}/>"Draw a new code"</button>
-  </header>
+    <button class="end" on.click={await draw_code()}><Icon name={icons.refresh_cw}/>"Draw a new code"</button>
+  </div>
 }
 
 view ProgressBadge(progress: Progress) {
