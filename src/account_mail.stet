@@ -21,12 +21,10 @@ pub fn check_can_send() {
 
 // An account could have any of several forms of address that a taster or a cook can't.
 pub fn check_address(typed: Str) {
-  address = Email.read(typed) else {
-    fail calls.invalid(
-      "That email address can't be used here. Check it, or try another.",
-      field: "email",
-    )
-  }
+  address = Email.read(typed) else fail calls.invalid(
+    "That email address can't be used here. Check it, or try another.",
+    field: "email",
+  )
 
   if has_tag(address) {
     fail calls.invalid("That address has a +tag. Leave the tag out, and try again.", field: "email")

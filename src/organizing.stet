@@ -41,7 +41,10 @@ NewCode is backend.Change {
     claim identical(db, State { ..old db, cook_offs: db.cook_offs })
 
     cook_off = access.editor(db, user, @id).viewer.cook_off
-    if cook_off.code == @code { fail calls.invalid("The same code came up. Please try again.") }
+    if cook_off.code == @code {
+      fail calls.invalid("The same code came up. Please try again.")
+    }
+
     db.cook_offs.put(@id, CookOff { ..cook_off, code: @code })
   }
 }
@@ -87,7 +90,8 @@ export mutation delete(user: User, edit db: State, id: Text) {
 
   for key in db.tasters.all().under(id).keys() {
     invariant every taster: TasterKey {
-      db.tasters.row(taster) is none or identical(db.tasters.row(taster), (old db).tasters.row(taster))
+      db.tasters.row(taster) is none
+        or identical(db.tasters.row(taster), (old db).tasters.row(taster))
     }
 
     db.tasters.remove(key)

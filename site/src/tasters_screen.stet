@@ -1,6 +1,6 @@
 // The organizer's list of tasters, for chasing the last ballots.
-import extra/data_table { DataTable }
 import icons { Icon }
+import extra/data_table { DataTable }
 import widgets/dialog
 import widgets/toasts
 import ../../src/cook_offs
@@ -50,7 +50,12 @@ view TastersScreen(id: Text) at "/cook-offs/{id}/tasters" in CookOffLayout {
 view NewCodeOffer(id: Text) {
   fn draw_code() {
     detail = "Printed signs and links that you've sent will stop working. Every taster will see the new code, so remove any gatecrashers first."
-    if await dialog.confirm("Draw a new code?", detail, accept: "Replace the code", is_destructive: true) {
+    if await dialog.confirm(
+      "Draw a new code?",
+      detail,
+      accept: "Replace the code",
+      is_destructive: true,
+    ) {
       await Server.organizing.draw_code(id)
       toasts.show("There's a new code. Print the signs again.", kind: :success)
     }
@@ -58,7 +63,9 @@ view NewCodeOffer(id: Text) {
 
   <div class="row">
     <p class="muted">"If the code has got out, remove the gatecrashers and then draw a new one."</p>
-    <button class="end" on.click={await draw_code()}><Icon name={icons.refresh_cw}/>"Draw a new code"</button>
+    <button class="end" on.click={await draw_code()}>
+      <Icon name={icons.refresh_cw}/>"Draw a new code"
+    </button>
   </div>
 }
 
