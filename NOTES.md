@@ -1,17 +1,8 @@
 # Notes
 
 ## Open questions
-Settle the first three before the site is open to the public.
-- **How far is the organizer trusted?** Fully, for now. While voting is open they can void any ballot, by removing its taster or naming them as the cook of a pot on it, and then undoing that. The visitor counts then show which of those pots that person had ticked. The taster is only told why if they lost a favorite by being named as a cook. The organizer can also take themselves off a pot's cooks and vote for it, or rename a pot that has votes. The alternative is to fix a pot's name and cooks at its first tick, and to tell everyone of each removal, but then a forgotten cook couldn't be added.
-- **Should anyone be able to sign up?** They can, and one mailbox gives any number of accounts, as with bo+2@example.com. So one person can cast several ballots, or vote for their own pot, unless the organizer spots it. Each account can also save about 17 MB, so a few dozen could fill a small server, and then no vote is saved. The alternative is to have staff invite everyone, by `anyone_may_join` in share/joining.stet, or to allow just the office's domain, with no +tags.
-- **What if a code gets out?** It can't be changed, and removed tasters still count toward the 500. So a gatecrasher with many accounts can fill a cook-off for good, in seconds. Wrong guesses at a code aren't limited either, though there are 850 billion codes. The alternative is to let the organizer draw a new code, which spoils the printed signs, and to free a removed taster's place.
-- **Should a cook who's named late keep their favorite, if it's another pot?** They don't, so that it stays secret. But if they've gone home, their ballot isn't counted.
-- **Who closes the vote if the organizer's account is disabled?** Nobody can, until it's enabled again. The alternative is to let an admin close it.
-- **Where does a pot go if it's on no ballot?** It has no wins and no expected wins, so it scores 0, and ranks above the pots that did worse than luck. That follows the spec, by which a pot loses nothing from a ballot that didn't try it. The standings mark it "On no ballot", and it's never called the winner.
-- **How is a tie broken?** It isn't. Pots with exactly the same score share a place.
-- **Can voting be opened again?** No, since people would then vote knowing the standings.
-- **How do we know whose pot is whose?** The organizer names each pot's cooks, by email address. A cook who isn't named, or who signs in with another address, can't be told from any other taster. So the organizer is shown which pots have no cook, and which cooks haven't joined, were removed or share their name with another taster.
-- **Should the totals be hidden when they'd give someone away?** They aren't, since the spec has tasters see the visitors. So in a tiny cook-off, or by watching a count move, a taster can work out who ticked or voted, and the standings can show who picked a pot that's on very few ballots.
+- **Should an old +tag account and its plain address count as one person?** They don't, since cooks go by address. So a cook who's named as di+chili@example.com can sign up as di@example.com, and vote for their own pot or vote twice. The organizer sees both addresses, and can remove one.
+- **Should a cook-off stay on the list of someone who's still removed?** It doesn't, so they're only told of the removal if they have it open, follow its link or enter its current code.
 
 ## Rules that always hold
 Ballots
@@ -21,7 +12,7 @@ Ballots
 - A ballot has only pots of its own cook-off, and comes from one of its tasters.
 - Nobody can tick a pot or pick a favorite for someone else.
 - A card stays as its taster left it, unless they're removed, or are named as the cook of a pot that they ticked.
-- Nobody loses a tick or a favorite to the organizer without being shown why, and nobody else is shown that notice.
+- Nobody loses a tick or a favorite to the organizer without being shown why, and nobody else learns anything of their card from that notice.
 - Ballots only change while voting is open. While it is, a taster's tick, untick, pick or withdrawal is accepted and saved, unless it would break one of these rules.
 
 Scores
@@ -29,6 +20,8 @@ Scores
 - A ballot with N pots gives each an expected 1/N of a win, and gives its favorite one win.
 - Pots are ranked by wins minus expected wins, with no rounding.
 - A pot neither gains nor loses from a ballot that didn't try it.
+- A pot that's on no ballot scores 0, so it ranks above those that did worse than luck. It's marked "On no ballot", and never wins.
+- Pots with exactly the same score share a place.
 - Picking a pot never lowers its score, and passing it over never raises it.
 
 Who may do what
@@ -36,16 +29,20 @@ Who may do what
 - No account whose address has a + before the @ joins or hosts a cook-off. One that's in some already can still sign in, and carry on in those.
 - A cook-off never has more than 500 tasters who haven't been removed. Joining and being let back in are refused while it has that many.
 - Only a cook-off's current code lets anyone join, and changing it changes no card or score.
+- Anyone may sign up, and wrong guesses at a code aren't limited.
 - Only its organizer changes a cook-off or its pots, opens and closes its voting, draws a new code, or removes a taster.
+- The organizer is trusted to name the cooks honestly, themselves included, and to rename pots, even those that have votes.
+- Voting never opens again once it has closed.
 - Closing the vote fixes the cook-off's name, description and code, its pots with their cooks' addresses, and every card. So it fixes all of the standings but the cooks' names: the count of ballots, the pots' order, and each one's name, place, tie, win and figures.
 - After the close, people can still join, and nobody can be removed or let back in.
-- The site's staff and admins look after accounts, and have no special rights in a cook-off.
+- The site's staff and admins look after accounts, and have no special rights in a cook-off. They can't close a vote, even if its organizer is disabled.
 
 Who may see what
 - Someone who hasn't joined sees nothing of a cook-off. With an account and its code, they see its name, its description and who organizes it.
 - Nobody sees wins or standings before voting closes, not even the organizer.
 - Nobody is shown another person's favorite or tasting notes.
 - While voting is open, tasters see how many visitors each pot has had, how many ballots are in, and how many tasters are undecided. Only the organizer is shown who has voted, and nobody is shown which pots another person ticked.
+- The totals always show, even where they give someone away. So in a tiny cook-off, or by watching a count move, a taster can work out who ticked or voted, and the standings can show who picked a pot that's on very few ballots.
 - Until voting closes, only the organizer sees who cooked what. A cook sees which pots are their own.
 - Of the people in a cook-off, only the organizer sees whole email addresses.
 
@@ -53,8 +50,9 @@ Who may see what
 - Ticks are saved as they're made, and picking a favorite casts the ballot. A later tick joins that ballot.
 - An untick that would spoil a ballot is refused. Withdrawing a ballot keeps its ticks.
 - A pot's visitors are those who have ticked it, whether or not they've picked a favorite yet. It needs visitors if it has had fewer than the average pot.
+- Cooks go by email address. One who isn't named, or who signs in with another address, can't be told from any other taster. So the organizer is shown which pots have no cook, and which cooks haven't joined, were removed or share their name with another taster.
 - A cook is picked from the list of tasters, or typed as a whole address, or as a whole name that just one taster has, not counting any who were removed. Anything else is refused.
-- If someone is named as the cook of a pot that they've ticked, the tick is removed and they have to pick a favorite again, whichever pot that was. Otherwise the count of ballots would give their favorite away.
+- If someone is named as the cook of a pot that they've ticked, the tick is removed and they have to pick a favorite again, whichever pot that was, or their ballot isn't counted. Otherwise the count of ballots would give their favorite away.
 - Someone who loses a tick by being named as a cook gets a notice with the pot's number, whether or not they had a favorite. If that happened before there were notices, they only have one if they lost a favorite, and it has no number.
 - Someone who's removed while voting is open, and let back in, gets a notice of that, and that any vote of theirs was thrown away. If they were removed before it opened, they don't.
 - A taster's latest notice is on their ballot until they next pick a favorite, even if the organizer undoes the change. If voting closes first, it's shown with their standings, but never on the big screen.
