@@ -45,8 +45,7 @@ h1, h2, h3, p { overflow-wrap: anywhere }
 .emblem svg { width: 55%; height: 55% }
 
 /* A refusal shouldn't cover the ballot's status. */
-#notices { margin-bottom: 5rem }
-body:has(.ballot-status .loss) #notices { margin-bottom: 8rem }
+#notices { margin-bottom: 8rem }
 
 /* Nor should that status cover the control that has the focus. */
 html { scroll-padding-bottom: 8rem }
