@@ -1,8 +1,7 @@
 # Notes
 
 ## Open questions
-- **Should an old +tag account and its plain address count as one person?** They don't, since cooks go by address. So a cook who's named as di+chili@example.com can sign up as di@example.com, and vote for their own pot or vote twice. The organizer sees both addresses, and can remove one.
-- **Should a cook-off stay on the list of someone who's still removed?** It doesn't, so they're only told of the removal if they have it open, follow its link or enter its current code.
+- **Should a prize keep two pots once voting is open?** Only opening the vote checks that. Afterwards the organizer can take out or remove pots that nobody has ticked, even the last two. Nobody can pick for the prize while it has fewer than two, and no pick is lost.
 
 ## Rules that always hold
 Ballots
@@ -24,24 +23,34 @@ Scores
 - Pots with exactly the same score share a place.
 - Picking a pot never lowers its score, and passing it over never raises it.
 
+Prizes
+- A pick is part of its taster's one ballot, so it needs a favorite. It's an entered pot that they've ticked, and they've ticked at least two of that prize's pots. While voting is open, any such pick is accepted, and so is clearing one.
+- Nobody can make a pick for someone else, or take one away without their being shown why.
+- Whenever a favorite goes, all of that taster's picks go too, and don't return. Changing the favorite leaves them alone.
+- A prize is scored as the cook-off is, among its entered pots. Its standings come only from the ballots with a pick for it, each cut down to the entered pots that its taster ticked.
+- No pick changes the overall standings, or another prize's.
+- A cook-off has up to five prizes. Only its organizer adds, renames or deletes one, and only before voting opens.
+- Only the organizer changes which prizes a pot is entered in, until the close, and never while someone has it ticked. A removed pot leaves its prizes.
+
 Who may do what
 - Anyone with an account can host a cook-off, and is its organizer. Anyone with an account and its code can join it as a taster. The organizer is a taster too.
 - No account whose address has a + before the @ joins or hosts a cook-off. One that's in some already can still sign in, and carry on in those.
+- An old +tag account and its plain address are two people, since cooks go by address. The organizer sees both addresses, and can remove one.
 - A cook-off never has more than 500 tasters who haven't been removed. Joining and being let back in are refused while it has that many.
 - Only a cook-off's current code lets anyone join, and changing it changes no card or score.
 - Anyone may sign up, and wrong guesses at a code aren't limited.
 - Only its organizer changes a cook-off or its pots, opens and closes its voting, draws a new code, or removes a taster.
 - The organizer is trusted to name the cooks honestly, themselves included, and to rename pots, even those that have votes.
 - Voting never opens again once it has closed.
-- Closing the vote fixes the cook-off's name, description and code, its pots with their cooks' addresses, and every card. So it fixes all of the standings but the cooks' names: the count of ballots, the pots' order, and each one's name, place, tie, win and figures.
+- Closing the vote fixes the cook-off's name, description and code, its pots with their cooks' addresses, its prizes with their entries, and every card. So it fixes all of the standings, overall and for each prize, but the cooks' names: the count of ballots, the pots' order, and each one's name, place, tie, win and figures.
 - After the close, people can still join, and nobody can be removed or let back in.
 - The site's staff and admins look after accounts, and have no special rights in a cook-off. They can't close a vote, even if its organizer is disabled.
 
 Who may see what
 - Someone who hasn't joined sees nothing of a cook-off. With an account and its code, they see its name, its description and who organizes it.
-- Nobody sees wins or standings before voting closes, not even the organizer.
-- Nobody is shown another person's favorite or tasting notes.
-- While voting is open, tasters see how many visitors each pot has had, how many ballots are in, and how many tasters are undecided. Only the organizer is shown who has voted, and nobody is shown which pots another person ticked.
+- Nobody sees wins or standings, overall or for a prize, before voting closes, not even the organizer.
+- Nobody is shown another person's favorite, picks or tasting notes.
+- While voting is open, tasters see how many visitors each pot has had, how many ballots are in, how many picks each prize has, and how many tasters are undecided. Only the organizer is shown who has voted, and nobody is shown which pots another person ticked.
 - The totals always show, even where they give someone away. So in a tiny cook-off, or by watching a count move, a taster can work out who ticked or voted, and the standings can show who picked a pot that's on very few ballots.
 - Until voting closes, only the organizer sees who cooked what. A cook sees which pots are their own.
 - Of the people in a cook-off, only the organizer sees whole email addresses.
@@ -63,8 +72,21 @@ Who may see what
 - An account's address has to be in ASCII, with none of `% ! / ?`, and at a named domain. Sign-up and invitations also refuse a + before the @, and say to leave the tag out. ADMIN_EMAIL isn't checked for that, and an account with any other address can't host or join.
 - Until voting closes, the organizer can draw a new code, on the Tasters screen. They confirm first, warned that printed signs and sent links will stop working, and that every taster will see it, so gatecrashers should be removed first.
 - The old code is then refused like an unknown one, even for a taster. Invitation links, signs and the big screen give the new one. Tasters stay in, and removed ones stay out.
+- A cook-off leaves the list of a taster who's removed. They're only told of the removal if they have it open, follow its link or enter its current code.
 - Any taster can pass on the code. Someone who joins after the close can see the standings.
 - Until voting closes, the big screen fits every pot at 1920 by 1080, with its number, its visitors and whether it needs more, along with the link and the count of ballots. Long names are shortened, and so are the cook-off's title and description.
 - Scores are shown to two decimals, so two pots can look level without being tied. A real tie says so, and its pots are listed by number. If every pot scores 0, there's no winner. The winner's banner gives the ballots cast in all, and then the winner's own.
 - The standings credit a cook who hasn't joined by the part of their address before the @. Once they join, even after the close, it's by their name.
 - Tasting notes can only be written while voting is open, and not on one's own pot. They can still be read after that, whether or not the pot is on the ballot. Removing a pot erases the notes on it.
+
+Prizes
+- A prize's name is trimmed, has 1 to 40 characters, and differs from the other prizes' names, ignoring case. Prizes are shown in the order added.
+- Voting won't open while a prize has fewer than two pots, and the refusal names each such prize.
+- "Enter all" enters the pots that are listed then, and not later ones. If someone has ticked a pot that it would enter, it's refused, and enters none. A new pot can be entered as it's added.
+- A pot's tile and sign list its prizes.
+- Picks are optional. They're made in one place, a tap from the ballot's status, which offers only valid picks and says why if a prize has none. The status says how many prizes the taster has picked for.
+- A later tick on an entered pot joins that prize's ballot. An untick that would spoil a pick is refused, naming each such prize, even if it would spoil the favorite too.
+- Where there are prizes, a notice says that any picks went too, and withdrawing warns first if it would lose a pick.
+- The question before closing names each prize that has no picks.
+- The results give the overall winner, then each prize's winners with their cooks, and then a full table overall and for each prize. A pot may win several prizes.
+- At 1920 by 1080, the closed big screen shows the overall winner and every prize's without scrolling. Where there are prizes, it shortens long names, and gives a tie by pot numbers alone. The prizes' tables aren't on it.
