@@ -1,0 +1,69 @@
+// test/store_before_prizes has the data folder that commit c849264 saved in a scene.
+//
+// Chili Friday is `with_one_cook()`. Bo ticked 2 and 3, and picked 3. Cy ticked 1, 2 and 3, picked
+// 1, and was then named as the cook of pot 2.
+//
+// Pie Day has closed. Ann ticked 1, 2 and 3, and picked 1, which is Bo's. Bo ticked 2 and 3, and
+// picked 3. Cy voted, was removed, and was let back in.
+import test_tabs { css }
+import server/scenarios { day, wait }
+import ./account { signed_in }
+import ./cast { Event, card_of, vote }
+import ./cook_offs
+import ./main { play_from }
+import ./organizing
+import ./results
+
+with scenarios, test_tabs
+
+const first_part: [u8] = embed "../test/store_before_prizes/state.0"
+const second_part: [u8] = embed "../test/store_before_prizes/state.1"
+const end: [u8] = embed "../test/store_before_prizes/state.end"
+const repeats: [u8] = embed "../test/store_before_prizes/state.repeats"
+
+fn play_saved(title: Str, scene: fn(Event)) {
+  files: [(Str, [u8])] = [
+    ("data/state.0", first_part),
+    ("data/state.1", second_part),
+    ("data/state.end", end),
+    ("data/state.repeats", repeats),
+  ]
+
+  play_from(files, () => {
+    // Every scene uses the same idempotency keys, so the saved ones have to expire.
+    wait(day * 2)
+    ann = signed_in("ann")
+    hosted = ann.send(Server.cook_offs.mine())
+    found = hosted.first_where(it => it.details.title == title) else panic("it was saved")
+    scene(Event { id: found.id, code: found.code, ann, bo: signed_in("bo"), cy: signed_in("cy") })
+  })
+}
+
+test "a cook-off that was open before there were prizes carries on" {
+  play_saved("Chili Friday", event => {
+    Event { id, ann, bo, cy, .. } = event
+    expect card_of(bo, id) == ([2, 3], some(3)) and card_of(cy, id) == ([1, 3], none)
+    expect cy.open_tab("/cook-offs/{id}").texts(css(".loss"))
+      == ["You were named as a cook of pot 2, so you lost your tick on it, and any favorite."]
+    expect bo.open_tab("/cook-offs/{id}").texts(css(".ballot-status"))
+      == ["Your ballot is in. Three Bean is the best of the 2 you've tried. Withdraw"]
+
+    vote(cy, id, [4], 4)
+    ann.send(Server.organizing.close_voting(id))
+    outcome = ann.send(Server.results.standings(id)) else panic("it's closed")
+    expect outcome.placings.map(it => "{it.number} {it.score}")
+      == ["4 0.67", "3 0.17", "1 -0.33", "2 -0.50"]
+  })
+}
+
+test "a cook-off that closed before there were prizes has its cards, notices and standings" {
+  play_saved("Pie Day", event => {
+    Event { id, bo, cy, .. } = event
+    expect card_of(bo, id) == ([2, 3], some(3)) and card_of(cy, id) == ([], none)
+    tab = cy.open_tab("/cook-offs/{id}")
+    expect tab.texts(css(".loss"))
+      == ["The organizer removed you and let you back in. Any vote of yours was thrown away."]
+    expect tab.texts(css("tbody tr:has(.place)"))
+      == ["1 1 Apple by Bo 1 1 0.33 +0.67", "2 3 Cherry 2 1 0.83 +0.17", "3 2 Pecan 2 0 0.83 −0.83"]
+  })
+}

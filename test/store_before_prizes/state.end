@@ -1,0 +1,2 @@
+
+3383311618 27953 54 2 5127
