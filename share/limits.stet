@@ -12,3 +12,7 @@ pub const max_cooks = 8
 
 // The most cook-offs that one account can host, so that it can't fill the server.
 pub const max_hosted = 100
+
+// The most extra prizes that a cook-off can give, and the most characters in one's name.
+pub const max_prizes = 5
+pub const max_prize_name = 40

@@ -5,7 +5,7 @@ import email { Email }
 import server/backend { User }
 import server/private_rows { Private }
 import ../share/dishes { Dish }
-import ./ballot { Ballot, Card, PotNumber }
+import ./ballot { Ballot, Card, PotNumber, Prize, PrizeNumber }
 import ./state { Blurb, CookOff, Pot, State, Taster, TasterKey }
 
 // A user and a cook-off that they're in. Only this module can make one.
@@ -62,6 +62,20 @@ pub fn editor(db: State, user: User, id: Str) -> Organizer {
   }
 
   host
+}
+
+// The organizer of a cook-off whose list of prizes can still be changed.
+pub fn planner(db: State, user: User, id: Str) -> Organizer {
+  host = organizer(db, user, id)
+  if host.viewer.cook_off.phase is not :setup {
+    fail calls.invalid("Prizes can't be added, renamed or deleted once voting has opened.")
+  }
+
+  host
+}
+
+pub fn prize(cook_off: CookOff, number: PrizeNumber) -> Prize {
+  cook_off.prizes.get(number) else fail calls.invalid("That prize has been deleted.")
 }
 
 // The cook-offs that the user is in, newest first.

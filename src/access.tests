@@ -1,4 +1,4 @@
-import calls { Edit }
+import calls { Edit, Seen }
 import server/access_test { Customer }
 import server/request_search
 import server/scenarios { TestClient, anonymous }
@@ -11,6 +11,7 @@ import ./main { play }
 import ./people { invited }
 import ./pots { Entry }
 import ./organizing
+import ./prizes
 import ./voting
 import ./tasters
 
@@ -71,6 +72,9 @@ fn host_cook_off(host: TestClient, guest: TestClient, name: Str) {
   entry = Entry { dish: Dish { name: "{name} pot", diets: [:vegan, :has_nuts] } }
   for _ in 0..3 { host.send(Server.pots.add(id, entry)) }
   _ = host.send(Server.pots.change(id, 1, Edit.of(entry, entry)))
+  host.send(Server.prizes.add(id, "{name} prize"))
+  _ = host.send(Server.prizes.rename(id, 1, Edit.of("{name} prize", "{name} cup")))
+  host.send(Server.prizes.delete(id, Seen.of(host.send(Server.prizes.list(id))[0])))
   host.send(Server.organizing.open_voting(id))
   vote(host, id, [1, 2, 3], 2)
   host.send(Server.voting.set_tried(id, 1, false))

@@ -1,10 +1,19 @@
 // A taster's card, and the ballot that it becomes when they pick a favorite.
 import calls
 import server/store
-import ../share/limits { max_pots, min_pots }
+import ../share/limits { max_pots, max_prize_name, max_prizes, min_pots }
 
 // A pot's number in its cook-off, as on its sign.
 pub type PotNumber = Int where it >= 1
+
+pub type PrizeNumber = Int where it >= 1
+pub type PrizeName = Text where 1 <= it.char_count() <= max_prize_name
+
+// An extra prize, and the pots that are entered in it.
+pub data Prize { name: PrizeName, pots: Set<PotNumber> = Set() }
+
+// A cook-off's prizes, in the order added.
+pub type Prizes = Map<PrizeNumber, Prize> where it.size <= max_prizes
 
 pub data Ballot { tried: Set<PotNumber>, favorite: PotNumber }
   where min_pots <= tried.size <= max_pots and tried.has(favorite)

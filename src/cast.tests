@@ -7,6 +7,7 @@ import ./ballot { PotNumber }
 import ./cook_offs { Details }
 import ./pots { Entry }
 import ./organizing
+import ./prizes
 import ./tasters
 import ./voting
 
@@ -54,6 +55,17 @@ pub fn with_one_cook() -> Event {
   event.add_pot("Texas Red", ["bo@example.com"])
   for name in ["Verde", "Three Bean", "White"] { event.add_pot(name, []) }
   event.ann.send(Server.organizing.open_voting(event.id))
+  event
+}
+
+pub fn Event.add_prize(self, name: Str) { @ann.send(Server.prizes.add(@id, name)) }
+
+// There are five pots, and Bo cooked pot 1. Prize 1 is Best vegetarian, and 2 is Best name.
+pub fn with_prizes() -> Event {
+  event = gathered()
+  event.add_pot("Texas Red", ["bo@example.com"])
+  for name in ["Verde", "Three Bean", "White", "Mole"] { event.add_pot(name, []) }
+  for name in ["Best vegetarian", "Best name"] { event.add_prize(name) }
   event
 }
 

@@ -5,6 +5,7 @@ import server/private_rows { Private }
 import ./ballot { Card }
 import ./cook_offs
 import ./pots
+import ./prizes
 import ./results
 import ./state { Blurb, State, TasterKey }
 import ./tasters
@@ -12,13 +13,23 @@ import ./turnout
 import ./voting
 
 // Every query about cook-offs. Add a case for each new one.
-pub type Query = mine | invitation | overview | pots | tasters | sheet | turnout | standings
+pub type Query =
+  | mine
+  | invitation
+  | overview
+  | pots
+  | prizes
+  | tasters
+  | sheet
+  | turnout
+  | standings
 
 type Reply =
   | mine(List<cook_offs.Overview>)
   | invitation(cook_offs.Invitation)
   | overview(cook_offs.Overview)
   | pots(List<pots.ListedPot>)
+  | prizes(List<prizes.ListedPrize>)
   | tasters(List<tasters.ListedTaster>)
   | sheet(voting.Sheet)
   | turnout(turnout.Turnout)
@@ -40,6 +51,7 @@ fn answer(db: State, user: User, request: Request) -> Reply {
     :invitation => :invitation(cook_offs.invitation(user, db, argument))
     :overview => :overview(cook_offs.overview(user, db, argument))
     :pots => :pots(pots.list(user, db, argument))
+    :prizes => :prizes(prizes.list(user, db, argument))
     :tasters => :tasters(tasters.list(user, db, argument))
     :sheet => :sheet(voting.sheet(user, db, argument))
     :turnout => :turnout(turnout.so_far(user, db, argument))

@@ -7,6 +7,7 @@ import ./cook_offs
 import ./organizing
 import ./people
 import ./pots
+import ./prizes
 import ./reset
 import ./results
 import ./state { database }
@@ -28,6 +29,7 @@ pub fn add(edit router: backend.Router) {
   organizing.add_routes(edit router)
   people.add_routes(edit router)
   pots.add_routes(edit router)
+  prizes.add_routes(edit router)
   reset.add_routes(edit router)
   results.add_routes(edit router)
   tasters.add_routes(edit router)

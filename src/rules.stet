@@ -69,6 +69,15 @@ fn is_step(earlier: Phase?, later: Phase?) -> Bool {
   }
 }
 
+fn leaves_prizes_alone(before: State, after: State) -> Bool {
+  after.cook_offs.all_changes(before.cook_offs, (_, earlier, later) => {
+    (some(was), some(now)) = (earlier, later) else return true
+    now.phase == :setup
+      or (was.prizes.all((number, _) => now.prizes.has(number))
+        and now.prizes.all((number, prize) => was.prizes.get(number)?.name == prize.name))
+  })
+}
+
 // People can still join, but nobody loses sight of the standings, or their credit as a cook.
 fn leaves_results_alone(before: State, after: State) -> Bool {
   after.cook_offs.all_old_rows(before.cook_offs, it => it.phase != :closed)

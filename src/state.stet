@@ -10,7 +10,7 @@ import server/saved_state
 import server/store
 import ../share/dishes { Dish }
 import ../share/limits { max_hosted, max_pots, max_tasters }
-import ./ballot { Ballot, Card, Notice, PotNumber }
+import ./ballot { Ballot, Card, Notice, PotNumber, PrizeNumber, Prizes }
 import ./roles { Role }
 
 // A form shows the message that follows each `where`.
@@ -26,6 +26,7 @@ pub type Blurb = Text where it.char_count() <= 200, "Keep that to 200 characters
 pub type Phase = setup | voting | closed
 
 // A pot's number is never used again, since it may be on a sign or on a screen that's out of date.
+// Nor is a prize's.
 pub data CookOff {
   organizer_id: Text,
   code: Text,
@@ -33,6 +34,8 @@ pub data CookOff {
   description: Blurb,
   phase: Phase = :setup,
   next_pot: PotNumber = 1,
+  prizes: Prizes = Map(),
+  next_prize: PrizeNumber = 1,
 }
 
 pub data CookOffIndexes { code: store.Index<Text>, organizer: store.Index<Text> }
@@ -188,6 +191,12 @@ pub State is saved_state.Stored {
 
     kept_order = tx.keeps_rule("voting opens once, and closes once", moves_forward(before, after))
     proved require kept_order
+
+    kept_prizes = tx.keeps_rule(
+      "prizes are only added, renamed or deleted before voting opens",
+      leaves_prizes_alone(before, after),
+    )
+    proved require kept_prizes
 
     kept_result =
       tx.keeps_rule("a closed cook-off never changes", leaves_results_alone(before, after))

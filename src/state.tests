@@ -1,5 +1,6 @@
 // These tests break each rule on purpose. The mutations never do, so nothing else would notice if
 // a rule were weakened or removed.
+import ./ballot { Prize, PrizeName }
 
 fn address_of(name: Str) -> Email {
   Email.read("{name}@example.com") else panic("that's an address")
@@ -271,4 +272,33 @@ test "only its writer changes a note" {
   note = Private<Blurb>("bo", "Smoky")
   expect is_allowed("bo", db => db.notes.put(("chili", 1, "bo"), note))
   expect not is_allowed("ann", db => db.notes.put(("chili", 1, "bo"), note))
+}
+
+// ## Prizes
+
+fn set_prize(edit db: State, number: PrizeNumber, name: PrizeName, pots: [PotNumber]) {
+  _ = db.cook_offs.update("chili", it => { it.prizes[number] = Prize { name, pots: Set.of(pots) } })
+}
+
+// The sample, with a fourth pot that nobody has ticked. Pots 1 and 3 are entered in Hottest.
+fn with_prize(phase: Phase) -> State {
+  var db = sample(phase)
+  db.pots.insert(("chili", 4), pot_by("di"))
+  set_prize(edit db, 1, "Hottest", [1, 3])
+  db
+}
+
+test "prizes are only added, renamed or deleted before voting opens" {
+  (phase, change) = (each(Phase.setup, :voting), each(0..3))
+  broken = rule_broken_from(with_prize(phase), "ann", db => match change {
+    0 => set_prize(edit db, 2, "Mildest", [])
+    1 => set_prize(edit db, 1, "Mildest", [1, 3])
+    else => db.cook_offs.put("chili", chili(phase))
+  })
+
+  if phase is :setup {
+    expect broken is none
+  } else {
+    expect broken == "prizes are only added, renamed or deleted before voting opens"
+  }
 }

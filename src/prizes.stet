@@ -1,0 +1,76 @@
+// The organizer lists the extra prizes.
+import calls { Edit, Seen }
+import unicode
+import server/backend { User }
+import ../share/limits { max_prize_name, max_prizes }
+import ./access
+import ./ballot { Prize, PrizeName, PrizeNumber, Prizes }
+import ./state { CookOff, State }
+
+pub data ListedPrize { key number: Int, name: Text, pots: List<Int> }
+
+fn ListedPrize.new(number: Int, prize: Prize) -> ListedPrize {
+  ListedPrize { number, name: prize.name, pots: prize.pots.map(pot => Int(pot)).sorted() }
+}
+
+export query list(user: User, db: State, id: Text) -> List<ListedPrize> {
+  claim succeeds == db.is_organizer(id, user.id)
+
+  cook_off = access.organizer(db, user, id).viewer.cook_off
+  cook_off.prizes.map((number, prize) => ListedPrize(number, prize))
+}
+
+export mutation add(user: User, edit db: State, id: Text, name: Text) {
+  claim identical(db.cards, (old db).cards)
+
+  var cook_off = copy access.planner(db, user, id).viewer.cook_off
+  if cook_off.prizes.size >= max_prizes {
+    fail calls.invalid("A cook-off can have up to {max_prizes} prizes.")
+  }
+
+  number = cook_off.next_prize
+  cook_off.prizes[number] = Prize { name: name_for(cook_off.prizes, number, name) }
+  cook_off.next_prize += 1
+  db.cook_offs.put(id, cook_off)
+}
+
+export mutation rename(
+  user: User,
+  edit db: State,
+  id: Text,
+  number: PrizeNumber,
+  change: Edit<Text>,
+) -> Text {
+  claim identical(db.cards, (old db).cards)
+
+  var cook_off = copy access.planner(db, user, id).viewer.cook_off
+  prize = access.prize(cook_off, number)
+  name = name_for(cook_off.prizes, number, change.over(prize.name))
+  cook_off.prizes[number] = Prize { ..prize, name }
+  db.cook_offs.put(id, cook_off)
+  name
+}
+
+export mutation delete(user: User, edit db: State, id: Text, seen: Seen<ListedPrize>) {
+  claim identical(db.cards, (old db).cards)
+
+  cook_off = access.planner(db, user, id).viewer.cook_off
+  number = PrizeNumber.of(seen.value.number) else return
+  prize = cook_off.prizes.get(number) else return
+  seen.check_unchanged(ListedPrize(number, prize))
+  prizes = cook_off.prizes.filter((other, _) => other != number)
+  db.cook_offs.put(id, CookOff { ..cook_off, prizes })
+}
+
+// Trims what was typed as this prize's name, and refuses it if another prize has it.
+fn name_for(prizes: Prizes, number: PrizeNumber, typed: Str) -> PrizeName {
+  name = PrizeName.of(unicode.trim(typed))
+    else fail calls.invalid("Enter a name of up to {max_prize_name} characters.")
+
+  key = unicode.name_key(name)
+  if prizes.any((other, prize) => other != number and unicode.name_key(prize.name) == key) {
+    fail calls.invalid("Another prize has that name.")
+  }
+
+  name
+}
