@@ -75,6 +75,8 @@ fn host_cook_off(host: TestClient, guest: TestClient, name: Str) {
   host.send(Server.prizes.add(id, "{name} prize"))
   _ = host.send(Server.prizes.rename(id, 1, Edit.of("{name} prize", "{name} cup")))
   host.send(Server.prizes.delete(id, Seen.of(host.send(Server.prizes.list(id))[0])))
+  host.send(Server.prizes.add(id, "{name} medal"))
+  host.send(Server.prizes.set_entered(id, 2, [1, 2, 3], true))
   host.send(Server.organizing.open_voting(id))
   vote(host, id, [1, 2, 3], 2)
   host.send(Server.voting.set_tried(id, 1, false))

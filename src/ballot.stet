@@ -15,6 +15,9 @@ pub data Prize { name: PrizeName, pots: Set<PotNumber> = Set() }
 // A cook-off's prizes, in the order added.
 pub type Prizes = Map<PrizeNumber, Prize> where it.size <= max_prizes
 
+// For a refusal.
+pub fn names_of(prizes: [Prize]) -> Text { prizes.map(prize => "“{prize.name}”").join(" and ") }
+
 pub data Ballot { tried: Set<PotNumber>, favorite: PotNumber }
   where min_pots <= tried.size <= max_pots and tried.has(favorite)
 

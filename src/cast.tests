@@ -3,7 +3,7 @@ import calls { Edit }
 import server/scenarios { TestClient }
 import ../share/dishes { Dish }
 import ./account { joined }
-import ./ballot { PotNumber }
+import ./ballot { PotNumber, PrizeNumber }
 import ./cook_offs { Details }
 import ./pots { Entry }
 import ./organizing
@@ -60,12 +60,28 @@ pub fn with_one_cook() -> Event {
 
 pub fn Event.add_prize(self, name: Str) { @ann.send(Server.prizes.add(@id, name)) }
 
-// There are five pots, and Bo cooked pot 1. Prize 1 is Best vegetarian, and 2 is Best name.
+// There are five pots, and Bo cooked pot 1. Prize 1 is Best vegetarian, which has pots 1 to 3, and
+// prize 2 is Best name, which has them all.
 pub fn with_prizes() -> Event {
   event = gathered()
   event.add_pot("Texas Red", ["bo@example.com"])
   for name in ["Verde", "Three Bean", "White", "Mole"] { event.add_pot(name, []) }
   for name in ["Best vegetarian", "Best name"] { event.add_prize(name) }
+  event.enter(vegetarian, [1, 2, 3])
+  event.enter(best_name, [1, 2, 3, 4, 5])
+  event
+}
+
+pub const vegetarian = 1
+pub const best_name = 2
+
+pub fn Event.enter(self, prize: PrizeNumber, pots: List<PotNumber>) {
+  @ann.send(Server.prizes.set_entered(@id, prize, pots, true))
+}
+
+pub fn voting_for_prizes() -> Event {
+  event = with_prizes()
+  event.ann.send(Server.organizing.open_voting(event.id))
   event
 }
 

@@ -3,6 +3,7 @@ import calls { Edit }
 import server/backend { After, Tx, User }
 import ../share/limits { min_pots }
 import ./access
+import ./ballot { names_of }
 import ./cook_offs { Details }
 import ./join_code
 import ./state { CookOff, PotKey, State, TasterKey }
@@ -55,6 +56,11 @@ export mutation open_voting(user: User, edit db: State, id: Text) {
   cook_off = access.editor(db, user, id).viewer.cook_off
   if db.pots.count_under(id) < min_pots {
     fail calls.invalid("List at least two pots before you open voting.")
+  }
+
+  short = cook_off.prizes.values().filter(prize => prize.pots.size < min_pots)
+  if cook_off.phase is :setup and not short.is_empty() {
+    fail calls.invalid("Enter at least two pots in {names_of(short)} before you open voting.")
   }
 
   db.cook_offs.put(id, CookOff { ..cook_off, phase: :voting })

@@ -6,7 +6,7 @@ import server/backend { User }
 import ../share/dishes { Dish }
 import ../share/limits { max_cooks, max_pots }
 import ./access
-import ./ballot { PotNumber }
+import ./ballot { PotNumber, Prize, PrizeNumber, Prizes }
 import ./state { CookOff, Pot, State, TasterKey }
 
 // A pot as its form has it. `cooks` are email addresses.
@@ -55,7 +55,14 @@ export query list(user: User, db: State, id: Text) -> List<ListedPot> {
   pots.map(((number, pot)) => ListedPot { number, entry: Entry(pot) })
 }
 
-export mutation add(user: User, edit db: State, id: Text, entry: Entry) {
+// The pot is entered in each of `prizes`.
+export mutation add(
+  user: User,
+  edit db: State,
+  id: Text,
+  entry: Entry,
+  prizes: List<PrizeNumber> = [],
+) {
   claim identical(db.cards, (old db).cards)
   claim if succeeds {
     (old db).cook_offs.row(id) is some(was)
@@ -68,8 +75,26 @@ export mutation add(user: User, edit db: State, id: Text, entry: Entry) {
     fail calls.invalid("A cook-off can have up to {max_pots} pots.")
   }
 
-  db.pots.insert((id, cook_off.next_pot), entry.to_pot())
-  db.cook_offs.put(id, CookOff { ..cook_off, next_pot: cook_off.next_pot + 1 })
+  for prize in prizes { _ = access.prize(cook_off, prize) }
+  number = cook_off.next_pot
+  db.pots.insert((id, number), entry.to_pot())
+  db.cook_offs.put(id, CookOff {
+    ..cook_off,
+    next_pot: number + 1,
+    prizes: with_entries(cook_off.prizes, number, prizes),
+  })
+}
+
+// The same prizes, with this pot entered in just those that are chosen.
+fn with_entries(prizes: Prizes, pot: PotNumber, chosen: [PrizeNumber]) -> Prizes {
+  var changed = copy prizes
+  for number, prize in prizes {
+    var pots = copy prize.pots
+    if chosen.has(number) { pots.add(pot) } else { pots.swap_remove(pot) }
+    changed[number] = Prize { ..prize, pots }
+  }
+
+  changed
 }
 
 export mutation change(
@@ -110,8 +135,8 @@ export mutation change(
 export mutation remove(user: User, edit db: State, id: Text, seen: Seen<ListedPot>) {
   claim identical(db.cards, (old db).cards)
 
-  _ = access.editor(db, user, id)
-  number = seen.value.number
+  cook_off = access.editor(db, user, id).viewer.cook_off
+  number = PotNumber.of(seen.value.number) else return
   saved = db.pots.get((id, number)) else return
   seen.check_unchanged(ListedPot { number, entry: Entry(saved) })
   if db.cards.count_by(it => it.visited, (id, number)) > 0 {
@@ -128,4 +153,5 @@ export mutation remove(user: User, edit db: State, id: Text, seen: Seen<ListedPo
   }
 
   db.pots.remove((id, number))
+  db.cook_offs.put(id, CookOff { ..cook_off, prizes: with_entries(cook_off.prizes, number, []) })
 }

@@ -1,10 +1,10 @@
-// The organizer lists the extra prizes.
+// The organizer lists the extra prizes, and enters pots in them.
 import calls { Edit, Seen }
 import unicode
 import server/backend { User }
 import ../share/limits { max_prize_name, max_prizes }
 import ./access
-import ./ballot { Prize, PrizeName, PrizeNumber, Prizes }
+import ./ballot { PotNumber, Prize, PrizeName, PrizeNumber, Prizes }
 import ./state { CookOff, State }
 
 pub data ListedPrize { key number: Int, name: Text, pots: List<Int> }
@@ -60,6 +60,32 @@ export mutation delete(user: User, edit db: State, id: Text, seen: Seen<ListedPr
   seen.check_unchanged(ListedPrize(number, prize))
   prizes = cook_off.prizes.filter((other, _) => other != number)
   db.cook_offs.put(id, CookOff { ..cook_off, prizes })
+}
+
+// Enters the pots in a prize, or takes them out. If one of them is refused, they all are.
+export mutation set_entered(
+  user: User,
+  edit db: State,
+  id: Text,
+  number: PrizeNumber,
+  pots: List<PotNumber>,
+  is_entered: Bool,
+) {
+  claim identical(db.cards, (old db).cards)
+
+  var cook_off = copy access.editor(db, user, id).viewer.cook_off
+  prize = access.prize(cook_off, number)
+  moved = Set.of(pots.filter(pot => prize.pots.has(pot) != is_entered))
+  for pot in moved {
+    if not db.pots.has((id, pot)) { fail calls.invalid("That pot has been removed.") }
+    if db.cards.count_by(it => it.visited, (id, pot)) > 0 {
+      fail calls.invalid("Someone has already tried pot {pot}, so its prizes can't be changed.")
+    }
+  }
+
+  entered = if is_entered { prize.pots.union(moved) } else { prize.pots.difference(moved) }
+  cook_off.prizes[number] = Prize { ..prize, pots: entered }
+  db.cook_offs.put(id, cook_off)
 }
 
 // Trims what was typed as this prize's name, and refuses it if another prize has it.

@@ -1,7 +1,10 @@
 import server/scenarios
-import ./cast { Event, gathered, with_prizes }
+import ../share/dishes { Dish }
+import ./cast { Event, best_name, gathered, taste, vegetarian, voting_for_prizes, with_prizes }
 import ./main { play }
 import ./organizing
+import ./pots { Entry }
+import ./voting
 
 with scenarios
 
@@ -64,5 +67,70 @@ test "only the organizer adds, renames or deletes a prize, and only until voting
       == status
     expect caller.post_call(Server.prizes.delete(id, Seen.of(first))).status() == status
     expect names(event) == ["Best vegetarian", "Best name"]
+  })
+}
+
+// Each prize's pots, as in "1 2 3".
+fn entries(event: Event) -> List<Text> {
+  event.ann.send(Server.prizes.list(event.id)).map(it => it.pots.map(pot => "{pot}").join(" "))
+}
+
+fn remove_pot(event: Event, at: Size) {
+  listed = event.ann.send(Server.pots.list(event.id))
+  event.ann.send(Server.pots.remove(event.id, Seen.of(listed[at])))
+}
+
+test "voting won't open while a prize has fewer than two pots, and the refusal names it" {
+  play(() => {
+    event = with_prizes()
+    open = Server.organizing.open_voting(event.id)
+    for name in ["Hottest", "Mildest"] { event.add_prize(name) }
+    event.enter(3, [4, 4])
+    expect event.ann.send(open) fails e
+      and e.message == "Enter at least two pots in “Hottest” and “Mildest” before you open voting."
+
+    // A removed pot leaves its prizes, and so doesn't count.
+    event.enter(3, [5])
+    event.enter(4, [1, 2])
+    remove_pot(event, 4)
+    expect entries(event) == ["1 2 3", "1 2 3 4", "4", "1 2"]
+    expect event.ann.send(open) fails e
+      and e.message == "Enter at least two pots in “Hottest” before you open voting."
+    expect event.enter(3, [5]) fails e and e.message == "That pot has been removed."
+    event.enter(3, [1])
+    event.ann.send(open)
+  })
+}
+
+test "until the close, a pot's entries can be changed just while nobody has it ticked" {
+  play(() => {
+    event = voting_for_prizes()
+    Event { id, ann, bo, cy, .. } = event
+    taste(cy, id, [3, 4])
+    expect ann.send(Server.prizes.set_entered(id, vegetarian, [3], false)) fails e
+      and e.message == "Someone has already tried pot 3, so its prizes can't be changed."
+    expect event.enter(vegetarian, [4]) fails e and e.message.contains("tried pot 4")
+    expect event.enter(vegetarian, [5, 4]) fails e and e.message.contains("tried pot 4")
+    expect bo.send(Server.prizes.set_entered(id, vegetarian, [5], true)) fails e
+      and e.kind is :forbidden
+    third = copy ann.send(Server.pots.list(id))[2].entry
+    _ = ann.send(Server.pots.change(id, 3, Edit.of(third, Entry { dish: Dish { name: "Bean" } })))
+    expect entries(event) == ["1 2 3", "1 2 3 4 5"]
+
+    // Pot 3 is entered already, so its tick isn't in the way.
+    event.enter(vegetarian, [3, 5])
+    ann.send(Server.prizes.set_entered(id, vegetarian, [2], false))
+    late = Entry { dish: Dish { name: "Late" } }
+    expect ann.send(Server.pots.add(id, late, [vegetarian, 3])) fails e
+      and e.message == "That prize has been deleted."
+    ann.send(Server.pots.add(id, late, [vegetarian, best_name]))
+    event.add_pot("Later", [])
+    expect entries(event) == ["1 3 5 6", "1 2 3 4 5 6"]
+
+    cy.send(Server.voting.set_tried(id, 4, false))
+    event.enter(vegetarian, [4])
+    ann.send(Server.organizing.close_voting(id))
+    expect event.enter(vegetarian, [7]) fails e and e.message.contains("Voting has closed")
+    expect entries(event) == ["1 3 4 5 6", "1 2 3 4 5 6"]
   })
 }

@@ -78,6 +78,21 @@ fn leaves_prizes_alone(before: State, after: State) -> Bool {
   })
 }
 
+fn leaves_entries_alone(before: State, after: State) -> Bool {
+  after.cook_offs.all_changes(before.cook_offs, (id, earlier, later) => {
+    (some(was), some(now)) = (earlier, later) else return true
+    now.prizes.all((number, prize) => {
+      entered = was.prizes.get(number)?.pots else return true
+      entered.all(pot => prize.pots.has(pot) or not before.is_ticked((id, pot)))
+        and prize.pots.all(pot => entered.has(pot) or not before.is_ticked((id, pot)))
+    })
+  })
+}
+
+fn State.is_ticked(self, key: PotKey) -> Bool {
+  @pots.has(key) and @cards.count_by(it => it.visited, key) > 0
+}
+
 // People can still join, but nobody loses sight of the standings, or their credit as a cook.
 fn leaves_results_alone(before: State, after: State) -> Bool {
   after.cook_offs.all_old_rows(before.cook_offs, it => it.phase != :closed)

@@ -198,6 +198,10 @@ pub State is saved_state.Stored {
     )
     proved require kept_prizes
 
+    kept_entries =
+      tx.keeps_rule("a ticked pot's entries don't change", leaves_entries_alone(before, after))
+    proved require kept_entries
+
     kept_result =
       tx.keeps_rule("a closed cook-off never changes", leaves_results_alone(before, after))
     proved require kept_result

@@ -302,3 +302,17 @@ test "prizes are only added, renamed or deleted before voting opens" {
     expect broken == "prizes are only added, renamed or deleted before voting opens"
   }
 }
+
+test "only the organizer changes a pot's entries, and only while nobody has it ticked" {
+  before = with_prize(:voting)
+  late: [PotNumber] = [1, 3, 4]
+  expect rule_broken_from(before, "ann", db => set_prize(edit db, 1, "Hottest", late)) is none
+  expect rule_broken_from(before, "bo", db => set_prize(edit db, 1, "Hottest", late))
+    == "only its organizer changes a cook-off or its pots"
+
+  changes: [List<PotNumber>] = [[1], [1, 2, 3]]
+  for pots in changes {
+    expect rule_broken_from(before, "ann", db => set_prize(edit db, 1, "Hottest", pots))
+      == "a ticked pot's entries don't change"
+  }
+}
