@@ -8,7 +8,15 @@ import ./access { Viewer }
 import ./ballot { Card, Notice, PotNumber }
 import ./state { Blurb, State }
 
-pub data SheetPot { key number: Int, dish: Dish, is_own: Bool, is_tried: Bool, note: Blurb }
+// `prizes` are the names of those that the pot is entered in.
+pub data SheetPot {
+  key number: Int,
+  dish: Dish,
+  is_own: Bool,
+  is_tried: Bool,
+  note: Blurb,
+  prizes: List<Text>,
+}
 
 // Every pot, and what this taster has made of them. It's a ballot if it has a favorite.
 pub data Sheet { pots: List<SheetPot>, favorite: Int?, notice: Notice? }
@@ -25,6 +33,9 @@ export query sheet(user: User, db: State, id: Text) -> Sheet {
     is_own: pot.is_own,
     is_tried: card.tried.has(pot.number),
     note: access.own_note(db, viewer, pot.number),
+    prizes: viewer.cook_off.prizes.filter_map((_, prize) => {
+      if prize.pots.has(pot.number) { some(Text(prize.name)) } else { none }
+    }),
   })
 
   Sheet { pots, favorite: card.favorite, notice: card.notice }

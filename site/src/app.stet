@@ -10,6 +10,7 @@ import ./home_screen
 import ./join_screen
 import ./people_screen
 import ./pots_screen
+import ./prizes_screen
 import ./reset_screens
 import ./signs_screen
 import ./tasters_screen

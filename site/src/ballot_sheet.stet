@@ -3,7 +3,7 @@ import icons { Icon }
 import ../../share/limits { min_pots }
 import ../../src/turnout { Turnout }
 import ../../src/voting { Sheet, SheetPot }
-import ./dish_views { DishLabels, PotTitle }
+import ./dish_views { DishLabels, PotTitle, PrizeLabels }
 import ./loss_notice { LossNotice }
 import ./tasting_note { TastingNote }
 import ./traffic_views { TrafficBar, TryNext }
@@ -40,6 +40,7 @@ view PotTile(id: Text, pot: SheetPot, is_favorite: Bool, turnout: Turnout, is_op
     <h2><PotTitle number={pot.number} name={pot.dish.name}/></h2>
     if not pot.dish.ingredients.is_blank() { <p class="muted">{pot.dish.ingredients}</p> }
     <DishLabels dish={pot.dish}/>
+    <PrizeLabels names={pot.prizes}/>
     <div class="foot">
       if is_open and not pot.is_own {
         <TastingNote id={id} pot={pot}/>

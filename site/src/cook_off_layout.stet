@@ -38,6 +38,9 @@ view OrganizerNav(cook_off: Overview) {
     <a href="/cook-offs/{cook_off.id}/pots" aria-current={if @section == "pots" { "page" }}>
       "Pots"
     </a>
+    <a href="/cook-offs/{cook_off.id}/prizes" aria-current={if @section == "prizes" { "page" }}>
+      "Prizes"
+    </a>
     <a href="/cook-offs/{cook_off.id}/tasters" aria-current={if @section == "tasters" { "page" }}>
       "Tasters"
     </a>

@@ -16,3 +16,7 @@
 .labels { display: flex; flex-wrap: wrap; align-items: center; gap: 0.3rem 0.4rem }
 .heat { display: inline-flex; align-items: center; color: var(--primary-text); font-size: 0.85em }
 .heat span { margin-inline: 0.2em; font-weight: 600 }
+
+.prizes { margin: 0; padding: 0 }
+.prizes li { flex: 0 1 auto; margin: 0; white-space: normal; overflow-wrap: anywhere }
+.prizes :global(svg) { flex: none }

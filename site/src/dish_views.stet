@@ -21,3 +21,14 @@ pub view DishLabels(dish: Dish) {
     }
   </span>
 }
+
+// The prizes that a pot is entered in.
+pub view PrizeLabels(names: [Text]) {
+  if not names.is_empty() {
+    <ul class="labels prizes" aria-label="Prizes">
+      for name in names {
+        <li class="badge primary"><Icon name={icons.award}/>{name}</li>
+      }
+    </ul>
+  }
+}

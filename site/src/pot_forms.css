@@ -1,2 +1,3 @@
 .diets { display: grid; grid-template-columns: repeat(auto-fill, minmax(7rem, 1fr)); gap: 0.5rem }
 .cooks-field { display: grid; gap: 0.35rem }
+.prize { overflow-wrap: anywhere }

@@ -6,10 +6,11 @@ import widgets/combobox { MultiSelect, Option }
 import widgets/dialog
 import ../../share/dishes { Diet, Dish, Heat }
 import ../../src/pots { Entry, ListedPot }
+import ../../src/prizes { ListedPrize }
 import ../../src/tasters { ListedTaster }
 import ./layout { Field }
 
-pub view NewPotDialog(id: Text, roster: [ListedTaster], on.close) {
+pub view NewPotDialog(id: Text, roster: [ListedTaster], prizes: [ListedPrize], on.close) {
   var draft = Draft<Entry>.blank()
 
   <dialog.AlertDialog aria-label="New pot" on.close={on.close()}>
@@ -24,6 +25,7 @@ pub view NewPotDialog(id: Text, roster: [ListedTaster], on.close) {
       <h2>"New pot"</h2>
       <DishFields dish={edit @draft.dish}/>
       <CooksField entry={edit @draft} roster={roster}/>
+      if not prizes.is_empty() { <PrizesField prizes={prizes}/> }
       <Buttons on.close={on.close()}/>
     </form>
   </dialog.AlertDialog>
@@ -70,6 +72,17 @@ view DishFields(edit dish: Draft<Dish>) {
         </label>
       }
     </div>
+  </fieldset>
+}
+
+view PrizesField(prizes: [ListedPrize]) {
+  <fieldset>
+    <legend>"Enter it in"</legend>
+    for prize in prizes {
+      <label class="prize">
+        <input type="checkbox" name="prizes" value="{prize.number}"/>{prize.name}
+      </label>
+    }
   </fieldset>
 }
 

@@ -5,6 +5,7 @@ import extra/data_table { Query }
 import widgets/dialog
 import ../../share/limits { max_pots }
 import ../../src/pots { ListedPot }
+import ../../src/prizes
 import ../../src/tasters { ListedTaster }
 import ./cook_off_layout { CookOffLayout }
 import ./dish_views { DishLabels, PotTitle }
@@ -15,6 +16,7 @@ view PotsScreen(id: Text) at "/cook-offs/{id}/pots" in CookOffLayout {
   live cook_off = await Server.cook_offs.overview(id)
   live listed = await Server.pots.list(id)
   live roster = await Server.tasters.list(id)
+  live listed_prizes = await Server.prizes.list(id)
   live may_edit = @cook_off.phase is not :closed
   live columns = [
     data_table.column("entry.dish.name", "Pot", cell_class: "wrap"),
@@ -54,7 +56,7 @@ view PotsScreen(id: Text) at "/cook-offs/{id}/pots" in CookOffLayout {
     }
   </data_table.Table>
   if @is_adding {
-    <NewPotDialog id={id} roster={@roster} on.close={@is_adding = false}/>
+    <NewPotDialog id={id} roster={@roster} prizes={@listed_prizes} on.close={@is_adding = false}/>
   }
   for pot in @listed if pot.number == @edited_number {
     <EditPotDialog id={id} pot={pot} roster={@roster} on.close={@edited_number = none}/>

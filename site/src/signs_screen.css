@@ -13,3 +13,5 @@
 .sign :global(.badge) { font-size: 0.85em }
 h2 { font: 700 clamp(1.6rem, 6vw, 2.6rem) / 1.1 var(--font-heading) }
 .muted { font-size: 1rem }
+.muted strong { display: block; font-size: 1.5rem }
+.sign :global(.prizes) { justify-content: center }

@@ -3,7 +3,7 @@ import icons { Icon }
 import ../../src/cook_offs
 import ../../src/voting
 import ./cook_off_layout { invitation_link }
-import ./dish_views { DishLabels, PotTitle }
+import ./dish_views { DishLabels, PotTitle, PrizeLabels }
 import ./layout { Layout }
 
 view SignsScreen(id: Text) at "/cook-offs/{id}/signs" in Layout {
@@ -26,6 +26,7 @@ view SignsScreen(id: Text) at "/cook-offs/{id}/signs" in Layout {
         <h2><PotTitle number={pot.number} name={pot.dish.name}/></h2>
         if not pot.dish.ingredients.is_blank() { <p>{pot.dish.ingredients}</p> }
         <DishLabels dish={pot.dish}/>
+        <PrizeLabels names={pot.prizes}/>
         <p class="muted">
           "Tried it? Tick it at " <strong>{invitation_link(@cook_off.code)}</strong>
         </p>
