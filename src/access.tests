@@ -5,7 +5,7 @@ import server/scenarios { TestClient, anonymous }
 import server/two_worlds
 import ../share/dishes { Dish }
 import ./account { joined, signed_in }
-import ./cast { vote }
+import ./cast { pick, vote }
 import ./cook_offs { Details }
 import ./main { play }
 import ./people { invited }
@@ -79,6 +79,7 @@ fn host_cook_off(host: TestClient, guest: TestClient, name: Str) {
   host.send(Server.prizes.set_entered(id, 2, [1, 2, 3], true))
   host.send(Server.organizing.open_voting(id))
   vote(host, id, [1, 2, 3], 2)
+  pick(host, id, 2, 3)
   host.send(Server.voting.set_tried(id, 1, false))
   _ = host.send(Server.voting.write_note(id, 2, Edit.of("", "{name} note")))
   gatecrasher = joined("extra-{name}")

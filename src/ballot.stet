@@ -30,9 +30,11 @@ pub data Card {
   tried: Set<PotNumber> = Set(),
   favorite: PotNumber? = none,
   notice: Notice? = none,  // the latest, until they next pick a favorite
+  picks: Map<PrizeNumber, PotNumber> = Map(),
 }
   where tried.size <= max_pots
     and (favorite is none or (favorite is some(pot) and tried.has(pot) and tried.size >= min_pots))
+    and (favorite is not none or picks.is_empty())
 
 pub Card is store.Row {
   version = 2
@@ -58,6 +60,10 @@ pub spec fn Card.has_ticked(self, number: Int) -> Bool {
   any pot in @tried { pot == number }
 }
 
+pub spec fn Card.has_picked_for(self, number: Int) -> Bool {
+  any prize, _ in @picks { prize == number }
+}
+
 pub spec fn Card.is_cast(self) -> Bool { @favorite is not none }
 pub spec fn Card.is_undecided(self) -> Bool { @favorite is none and @tried.size > 0 }
 
@@ -74,6 +80,7 @@ pub fn Card.ticked(self, pot: PotNumber) -> Card {
   }
 
   claim result.favorite == @favorite and result.notice == @notice
+  claim identical(result.picks, @picks)
 
   var tried = copy @tried
   tried.add(pot)
@@ -95,6 +102,7 @@ pub fn Card.unticked(self, pot: PotNumber) -> Card {
   }
 
   claim if succeeds { result.favorite == @favorite and result.notice == @notice }
+  claim if succeeds { identical(result.picks, @picks) }
   claim never panics
 
   tried = without(@tried, pot)
@@ -117,6 +125,7 @@ pub fn Card.with_favorite(self, pot: PotNumber) -> Card {
     result.favorite == pot and result.tried == @tried and result.notice is none
   }
 
+  claim if succeeds { identical(result.picks, @picks) }
   claim never panics
 
   if not @tried.has(pot) {
@@ -127,14 +136,14 @@ pub fn Card.with_favorite(self, pot: PotNumber) -> Card {
     fail calls.invalid("Try at least two pots before you pick a favorite.")
   }
 
-  Card { tried: @tried, favorite: pot }
+  Card { ..self, favorite: pot, notice: none }
 }
 
 pub fn Card.withdrawn(self) -> Card {
   claim result.tried == @tried and result.favorite is none and result.notice == @notice
   claim never panics
 
-  Card { ..self, favorite: none }
+  Card { ..self, favorite: none, picks: Map() }
 }
 
 // For a taster who turns out to have cooked a pot that they've ticked. They have to pick a favorite
@@ -147,11 +156,70 @@ pub fn Card.handed_back(self, own_pot: PotNumber) -> Card {
   claim result.favorite is none
   claim result.notice == Notice.named_cook(own_pot)
 
-  Card { tried: without(@tried, own_pot), notice: Notice.named_cook(own_pot) }
+  Card { tried: without(@tried, own_pot), notice: Notice.named_cook(own_pot), picks: Map() }
 }
 
 fn without(pots: Set<PotNumber>, pot: PotNumber) -> Set<PotNumber> {
   var rest = copy pots
   rest.swap_remove(pot)
   rest
+}
+
+// ## Picks for the extra prizes
+
+// Whether the pot is one of at least two that are both ticked and entered in the prize.
+pub spec fn Card.allows_pick(self, prize: Prize, pot: PotNumber) -> Bool {
+  @tried.has(pot)
+    and prize.pots.has(pot)
+    and any other in @tried { other != pot and prize.pots.has(other) }
+}
+
+// Whether the pot is one of the picks, or is the only one that a pick was compared with.
+pub spec fn Card.pick_needs(self, pot: PotNumber, prizes: Prizes) -> Bool {
+  any number, prize in prizes {
+    @picks.get(number) is some(pick)
+      and (pick == pot
+        or every other in @tried { other == pick or other == pot or not prize.pots.has(other) })
+  }
+}
+
+pub fn Card.may_pick(self, prize: Prize, pot: PotNumber) -> Bool {
+  claim result == (@favorite is not none and @allows_pick(prize, pot))
+
+  @favorite is not none and is_contested(@tried, prize, pot)
+}
+
+fn is_contested(tried: Set<PotNumber>, prize: Prize, pot: PotNumber) -> Bool {
+  tried.has(pot) and prize.pots.has(pot) and tried.any(it => it != pot and prize.pots.has(it))
+}
+
+pub fn Card.check_may_pick(self, prize: Prize, pot: PotNumber) {
+  claim succeeds == (@favorite is not none and @allows_pick(prize, pot))
+
+  if @may_pick(prize, pot) { return }
+  if @favorite is none {
+    fail calls.invalid("Pick your favorite before you pick for a prize.")
+  }
+
+  if @tried.has(pot) and prize.pots.has(pot) {
+    fail calls.invalid("Try at least two of the pots in “{prize.name}” before you pick for it.")
+  }
+
+  fail calls.invalid("Your pick for “{prize.name}” has to be one of its pots that you've tried.")
+}
+
+// So that a stray tap can't cost someone a pick.
+pub fn Card.check_picks_can_spare(self, pot: PotNumber, prizes: Prizes) {
+  claim fails == @pick_needs(pot, prizes)
+
+  spoiled = prizes.filter((number, prize) => {
+    pick = @picks.get(number) else return false
+    pick == pot or not @tried.any(it => it != pick and it != pot and prize.pots.has(it))
+  })
+
+  if not spoiled.is_empty() {
+    fail calls.invalid(
+      "That would spoil your pick for {names_of(spoiled.values())}. A pick has to be one of at least two entered pots that you've tried, so change or clear it first."
+    )
+  }
 }

@@ -118,3 +118,12 @@ pub fn card_of(taster: TestClient, id: Str) -> (List<Int>, Int?) {
   sheet = taster.send(Server.voting.sheet(id))
   (sheet.pots.filter(pot => pot.is_tried).map(pot => pot.number), sheet.favorite)
 }
+
+pub fn pick(taster: TestClient, id: Str, prize: PrizeNumber, pot: PotNumber?) {
+  taster.send(Server.voting.set_pick(id, prize, pot))
+}
+
+// The taster's pick for each prize.
+pub fn picks_of(taster: TestClient, id: Str) -> List<Int?> {
+  taster.send(Server.voting.sheet(id)).prizes.map(prize => prize.pick)
+}

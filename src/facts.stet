@@ -31,6 +31,8 @@ pub spec fn State.is_cook(self, key: TasterKey, number: Int) -> Bool {
     and pot.cooks.has(taster.email)
 }
 
+pub spec fn State.prizes_in(self, id: Str) -> Prizes { @cook_offs.row(id)?.prizes else Map() }
+
 // Someone who has no card yet has a blank one.
 pub spec fn State.card_at(self, key: TasterKey) -> Card {
   stored = @cards.row(key) else return Card {}

@@ -104,6 +104,7 @@ fn leaves_results_alone(before: State, after: State) -> Bool {
 }
 
 // The organizer can hand a ballot back, but can't add a tick or leave a favorite on what they edit.
+// A card with no favorite has no picks.
 fn is_own_vote(before: State, after: State, user_id: Str) -> Bool {
   after.cards.all_changes(before.cards, (key, _, _) => {
     key.1 == user_id
@@ -182,7 +183,8 @@ fn State.has_only_fair_cards(self) -> Bool {
   @cards.all().keys().all(key => @has_fair_card(key))
 }
 
-// Whether this taster's card, if they have one, has only pots that they may vote for.
+// Whether this taster's card, if they have one, has only pots that they may vote for, and only
+// valid picks.
 fn State.has_fair_card(self, key: TasterKey) -> Bool {
   claim result == @is_fair(key)
 
@@ -190,9 +192,17 @@ fn State.has_fair_card(self, key: TasterKey) -> Bool {
   card = stored.read(private_rows.read_as(key.1)) else return false
   taster = @tasters.get(key) else return false
   if taster.is_removed or @phase_of(key.0) is none | some(:setup) { return false }
-  card.tried.all(
-    number => @pots.get((key.0, number)) is some(pot) and not pot.cooks.has(taster.email)
-  )
+  @has_valid_picks(key.0, card)
+    and card.tried.all(
+      number => @pots.get((key.0, number)) is some(pot) and not pot.cooks.has(taster.email)
+    )
+}
+
+fn State.has_valid_picks(self, id: Str, card: Card) -> Bool {
+  cook_off = @cook_offs.get(id) else return false
+  card.picks.all((number, pick) => {
+    cook_off.prizes.get(number) is some(prize) and card.may_pick(prize, pick)
+  })
 }
 
 // The same rule, as the proofs know it.
@@ -201,9 +211,14 @@ spec fn State.is_fair(self, key: TasterKey) -> Bool {
   card = stored.read(private_rows.read_as(key.1)) else return false
   taster = @tasters.row(key) else return false
   cook_off = @cook_offs.row(key.0) else return false
-  cook_off.phase != :setup and not taster.is_removed and every number in card.tried {
-    @pots.row((key.0, number)) is some(pot) and not pot.cooks.has(taster.email)
-  }
+  cook_off.phase != :setup
+    and not taster.is_removed
+    and every number in card.tried {
+      @pots.row((key.0, number)) is some(pot) and not pot.cooks.has(taster.email)
+    }
+    and every number, pick in card.picks {
+      cook_off.prizes.get(number) is some(prize) and card.allows_pick(prize, pick)
+    }
 }
 
 pub spec fn State.is_valid(self) -> Bool {

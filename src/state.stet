@@ -81,14 +81,18 @@ pub TasterIndexes is store.Indexes<TasterKey, Taster> {
 // A cook-off's id, and then a pot's number.
 pub type PotKey = (Text, Int)
 
+// A cook-off's id, and then a prize's number.
+pub type PrizeKey = (Text, Int)
+
 // Cooks go by their addresses, so that they can be named before they have accounts.
 pub data Pot { dish: Dish, cooks: List<Email> }
 
-// Any code can read these, so they never say which pot is a favorite.
+// Any code can read these, so they never say which pot is a favorite or a pick.
 pub data CardIndexes {
   visited: store.Index<PotKey>,
-  cast: store.Index<Text>,       // the cook-off's id, if the card is a ballot
-  undecided: store.Index<Text>,  // the same, if it has ticks and no favorite
+  cast: store.Index<Text>,        // the cook-off's id, if the card is a ballot
+  undecided: store.Index<Text>,   // the same, if it has ticks and no favorite
+  picked: store.Index<PrizeKey>,  // each prize that it has a pick for
 }
 
 pub CardIndexes is store.Indexes<TasterKey, Private<Card>> {
@@ -108,7 +112,14 @@ pub CardIndexes is store.Indexes<TasterKey, Private<Card>> {
       @undecided.has(id) == ((old @undecided).has(id) or (id == key.0 and saved.is_undecided()))
     }
 
+    // It's also counted once for each prize that it has a pick for.
+    claim every prize: PrizeKey {
+      @picked.has(prize)
+        == ((old @picked).has(prize) or (prize.0 == key.0 and saved.has_picked_for(prize.1)))
+    }
+
     card = stored.read_for_index(@visited)
+    for prize, _ in card.picks { @picked.add((key.0, prize)) }
     for pot in card.tried { @visited.add((key.0, pot)) }
     if card.favorite is not none {
       @cast.add(key.0)
@@ -245,10 +256,13 @@ pub State is saved_state.Stored {
 
   // A new release also tests these on the rows that it starts with.
   fn invariants(before: State, after: State, edit checks: saved_state.Checks) {
-    State { cards, tasters, pots, .. } = after
+    State { cards, tasters, pots, cook_offs, .. } = after
 
     fair_ticks = cards.all_changes(before.cards, (key, _, _) => after.has_fair_card(key))
-    checks.guard_rule("a taster only ticks listed pots that aren't their own", fair_ticks)
+    checks.guard_rule(
+      "a taster only ticks listed pots that aren't their own, and only makes valid picks",
+      fair_ticks,
+    )
 
     fair_tasters = tasters.all_changes(before.tasters, (key, _, _) => after.has_fair_card(key))
     checks.guard_rule("a taster's card goes when they do", fair_tasters)
@@ -258,6 +272,12 @@ pub State is saved_state.Stored {
       (key, old_pot, _) => old_pot is none or after.has_fair_cards_in(key.0),
     )
     checks.guard_rule("a ticked pot isn't removed, or made its taster's own", fair_pots)
+
+    fair_prizes = cook_offs.all_changes(before.cook_offs, (id, earlier, later) => {
+      earlier is none or earlier?.prizes == later?.prizes or after.has_fair_cards_in(id)
+    })
+
+    checks.guard_rule("a change to the prizes spoils no pick", fair_prizes)
 
     // A release starts from an empty `before`, and the proof needs to know that all is well then.
     fair_start = before.cook_offs.size() > 0 or after.has_only_fair_cards()

@@ -285,6 +285,12 @@ fn with_prize(phase: Phase) -> State {
   var db = sample(phase)
   db.pots.insert(("chili", 4), pot_by("di"))
   set_prize(edit db, 1, "Hottest", [1, 3])
+
+  // There are no cards until voting opens.
+  if phase is :setup {
+    for name in ["ann", "bo"] { db.cards.remove(("chili", name)) }
+  }
+
   db
 }
 
@@ -315,4 +321,40 @@ test "only the organizer changes a pot's entries, and only while nobody has it t
     expect rule_broken_from(before, "ann", db => set_prize(edit db, 1, "Hottest", pots))
       == "a ticked pot's entries don't change"
   }
+}
+
+// The taster's first tick is their favorite, and they pick this pot for this prize.
+fn pick(edit db: State, taster: Str, tried: [PotNumber], prize: PrizeNumber, pot: PotNumber) {
+  picks = Map.of_pairs([(prize, pot)])
+  db.cards.put(("chili", taster), Private(taster, Card {
+    tried: Set.of(tried),
+    favorite: tried[0],
+    picks,
+  }))
+}
+
+test "a pick is one of at least two entered pots that its taster ticked" {
+  before = with_prize(:voting)
+  expect rule_broken_from(before, "bo", db => pick(edit db, "bo", [1, 3, 4], 1, 3)) is none
+
+  invalid: [(List<PotNumber>, PrizeNumber, PotNumber)] = [
+    ([1, 3, 4], 1, 4),
+    ([1, 4], 1, 3),
+    ([1, 4], 1, 1),
+    ([1, 3], 2, 1),
+  ]
+  for (tried, prize, pot) in invalid {
+    expect rule_broken_from(before, "bo", db => pick(edit db, "bo", tried, prize, pot))
+      == "a taster only ticks listed pots that aren't their own, and only makes valid picks"
+  }
+}
+
+test "nobody makes a pick for someone else, or takes one away without cause" {
+  var before = with_prize(:voting)
+  pick(edit before, "bo", [1, 3], 1, 3)
+  (rule, who) = ("nobody votes for someone else", each("ann", "cy"))
+  expect rule_broken_from(before, who, db => pick(edit db, "bo", [1, 3], 1, 1)) == rule
+  expect rule_broken_from(before, who, db => vote(edit db, "bo", [1, 3], 1)) == rule
+  expect rule_broken_from(before, who, db => vote(edit db, "bo", [1, 3])) is not none
+  expect rule_broken_from(before, "ann", db => hand_back(edit db, [1], notice: none)) == must_tell
 }

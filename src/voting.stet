@@ -5,7 +5,7 @@ import server/backend { User }
 import server/private_rows { Private }
 import ../share/dishes { Dish }
 import ./access { Viewer }
-import ./ballot { Card, Notice, PotNumber }
+import ./ballot { Card, Notice, PotNumber, PrizeNumber }
 import ./state { Blurb, State }
 
 // `prizes` are the names of those that the pot is entered in.
@@ -18,8 +18,11 @@ pub data SheetPot {
   prizes: List<Text>,
 }
 
+// `choices` are the pots that this taster may pick now.
+pub data SheetPrize { key number: Int, name: Text, pot_count: Int, choices: List<Int>, pick: Int? }
+
 // Every pot, and what this taster has made of them. It's a ballot if it has a favorite.
-pub data Sheet { pots: List<SheetPot>, favorite: Int?, notice: Notice? }
+pub data Sheet { pots: List<SheetPot>, favorite: Int?, notice: Notice?, prizes: List<SheetPrize> }
 
 export query sheet(user: User, db: State, id: Text) -> Sheet {
   claim succeeds == db.is_taster(id, user.id)
@@ -38,7 +41,15 @@ export query sheet(user: User, db: State, id: Text) -> Sheet {
     }),
   })
 
-  Sheet { pots, favorite: card.favorite, notice: card.notice }
+  prizes = viewer.cook_off.prizes.map((number, prize) => SheetPrize {
+    number,
+    name: prize.name,
+    pot_count: prize.pots.size,
+    choices: card.tried.filter(pot => card.may_pick(prize, pot)).map(pot => Int(pot)).sorted(),
+    pick: card.picks.get(number),
+  })
+
+  Sheet { pots, favorite: card.favorite, notice: card.notice, prizes }
 }
 
 // Each tick is sent by itself, so that one from a phone can't undo another from a laptop.
@@ -46,14 +57,16 @@ export mutation set_tried(user: User, edit db: State, id: Text, pot: PotNumber, 
   spec key = (id, user.id)
   spec earlier = (old db).card_at(key)
   spec may_tick = old (db.pots.row((id, pot)) is not none and not db.is_cook(key, pot))
+  spec may_untick = not earlier.needs(pot) and not earlier.pick_needs(pot, (old db).prizes_in(id))
   claim succeeds
-    == ((old db).may_vote(id, user.id) and if is_tried { may_tick } else { not earlier.needs(pot) })
+    == ((old db).may_vote(id, user.id) and if is_tried { may_tick } else { may_untick })
   claim if succeeds { db.card_at(key).tried.has(pot) == is_tried }
   claim every other: PotNumber {
     other == pot or db.card_at(key).tried.has(other) == earlier.tried.has(other)
   }
 
   claim db.card_at(key).favorite == earlier.favorite and db.card_at(key).notice == earlier.notice
+  claim identical(db.card_at(key).picks, earlier.picks)
   claim db.differs_only_in_card(old db, key)
 
   viewer = access.voter(db, user, id)
@@ -62,6 +75,7 @@ export mutation set_tried(user: User, edit db: State, id: Text, pot: PotNumber, 
     access.check_may_tick(db, viewer, pot)
     save(edit db, viewer, card.ticked(pot))
   } else {
+    card.check_picks_can_spare(pot, viewer.cook_off.prizes)
     save(edit db, viewer, card.unticked(pot))
   }
 }
@@ -76,11 +90,48 @@ export mutation pick_favorite(user: User, edit db: State, id: Text, pot: PotNumb
   }
 
   claim if succeeds { db.card_at(key).notice is none }
+  claim identical(db.card_at(key).picks, (old db).card_at(key).picks)
   claim db.differs_only_in_card(old db, key)
 
   viewer = access.voter(db, user, id)
   card = access.own_card(db, viewer)
   save(edit db, viewer, card.with_favorite(pot))
+}
+
+// Makes the taster's pick for one prize, or changes it. With no pot, this clears it.
+export mutation set_pick(
+  user: User,
+  edit db: State,
+  id: Text,
+  prize: PrizeNumber,
+  pot: PotNumber?,
+) {
+  spec key = (id, user.id)
+  spec earlier = (old db).card_at(key)
+  spec is_valid = (old db).prizes_in(id).get(prize) is some(given)
+    and if pot is some(picked) { earlier.is_cast() and earlier.allows_pick(given, picked) }
+  claim succeeds == ((old db).may_vote(id, user.id) and is_valid)
+  claim if succeeds { db.card_at(key).picks.get(prize) == pot }
+  claim every other: PrizeNumber {
+    other == prize or db.card_at(key).picks.get(other) == earlier.picks.get(other)
+  }
+
+  claim identical(db.card_at(key).tried, earlier.tried)
+  claim db.card_at(key).favorite == earlier.favorite and db.card_at(key).notice == earlier.notice
+  claim db.differs_only_in_card(old db, key)
+
+  viewer = access.voter(db, user, id)
+  given = access.prize(viewer.cook_off, prize)
+  card = access.own_card(db, viewer)
+  var picks = copy card.picks
+  if pot is some(picked) {
+    card.check_may_pick(given, picked)
+    picks[prize] = picked
+  } else {
+    picks.swap_remove(prize)
+  }
+
+  save(edit db, viewer, Card { ..card, picks })
 }
 
 export mutation withdraw(user: User, edit db: State, id: Text) {
