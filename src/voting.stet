@@ -19,7 +19,7 @@ pub data SheetPot {
 }
 
 // `choices` are the pots that this taster may pick now.
-pub data SheetPrize { key number: Int, name: Text, pot_count: Int, choices: List<Int>, pick: Int? }
+pub data SheetPrize { key number: Int, name: Text, choices: List<Int>, pick: Int? }
 
 // Every pot, and what this taster has made of them. It's a ballot if it has a favorite.
 pub data Sheet { pots: List<SheetPot>, favorite: Int?, notice: Notice?, prizes: List<SheetPrize> }
@@ -44,7 +44,6 @@ export query sheet(user: User, db: State, id: Text) -> Sheet {
   prizes = viewer.cook_off.prizes.map((number, prize) => SheetPrize {
     number,
     name: prize.name,
-    pot_count: prize.pots.size,
     choices: card.tried.filter(pot => card.may_pick(prize, pot)).map(pot => Int(pot)).sorted(),
     pick: card.picks.get(number),
   })

@@ -26,8 +26,9 @@ h2, p { margin: 0 }
   position: sticky;
   bottom: 0.75rem;
   display: flex;
+  flex-wrap: wrap;
   align-items: center;
-  gap: 0.75rem;
+  gap: 0.3rem 0.75rem;
   min-height: 3.5rem;
   padding: 0.6rem 1rem;
   border: 1px solid var(--warning-mark);
@@ -39,3 +40,5 @@ h2, p { margin: 0 }
 .ballot-status.cast { border-color: var(--success-mark); background: var(--success-soft) }
 .ballot-status p { flex: 1; max-width: none }
 .ballot-status :global(svg) { flex: none; width: 1.4rem; height: 1.4rem }
+.picked { display: flex; flex-basis: 100%; align-items: center; gap: 0.75rem }
+.picked button { min-height: 2.5rem }

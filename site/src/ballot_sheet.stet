@@ -5,16 +5,20 @@ import ../../src/turnout { Turnout }
 import ../../src/voting { Sheet, SheetPot }
 import ./dish_views { DishLabels, PotTitle, PrizeLabels }
 import ./loss_notice { LossNotice }
+import ./prize_picks { PickCounts, PicksDialog }
 import ./tasting_note { TastingNote }
 import ./traffic_views { TrafficBar, TryNext }
 
 pub view BallotSheet(id: Text, sheet: Sheet, turnout: Turnout, is_open: Bool) {
+  var is_picking = false
+
   if sheet.pots.is_empty() {
     <p class="empty">"The organizer hasn't listed any pots yet."</p>
   } else if not is_open {
     <p class="alert">"Here's the lineup. You can start ticking when the organizer opens voting."</p>
   } else {
     <TryNext sheet={sheet} turnout={turnout}/>
+    if not turnout.prizes.is_empty() { <PickCounts turnout={turnout}/> }
   }
   <ul class="tiles">
     for pot in sheet.pots {
@@ -27,7 +31,12 @@ pub view BallotSheet(id: Text, sheet: Sheet, turnout: Turnout, is_open: Bool) {
       />
     }
   </ul>
-  if is_open { <BallotStatus id={id} sheet={sheet}/> }
+  if is_open {
+    <BallotStatus id={id} sheet={sheet} on.pick={@is_picking = true}/>
+  }
+  if @is_picking {
+    <PicksDialog id={id} sheet={sheet} turnout={turnout} on.close={@is_picking = false}/>
+  }
 }
 
 view PotTile(id: Text, pot: SheetPot, is_favorite: Bool, turnout: Turnout, is_open: Bool) {
@@ -90,8 +99,9 @@ view Choices(id: Text, pot: SheetPot, is_favorite: Bool) {
 }
 
 // This goes only by what the server has saved, so it never says that a ballot is in too soon.
-view BallotStatus(id: Text, sheet: Sheet) {
+view BallotStatus(id: Text, sheet: Sheet, on.pick) {
   live tried = sheet.pots.count(pot => pot.is_tried)
+  live picked = sheet.prizes.count(prize => prize.pick is not none)
 
   <div class="ballot-status" class.cast={sheet.favorite is not none} role="status">
     if sheet.pots.first_where(pot => pot.number == sheet.favorite) is some(favorite) {
@@ -119,6 +129,12 @@ view BallotStatus(id: Text, sheet: Sheet) {
           "Tick one more pot, then pick your favorite."
         }
       </p>
+    }
+    if not sheet.prizes.is_empty() {
+      <div class="picked">
+        <p>"You've picked for {@picked} of {sheet.prizes.size.with_noun("prize", "prizes")}."</p>
+        <button on.click={on.pick()}>"Prize picks"</button>
+      </div>
     }
   </div>
 }

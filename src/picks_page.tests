@@ -1,0 +1,107 @@
+// A taster picks for the extra prizes through the page.
+import test_tabs { BrowserTab, css }
+import server/scenarios { becomes_true, wait }
+import ./cast { Event, picks_of, vegetarian, vote, voting_for_prizes }
+import ./main { play }
+import ./organizing
+import ./prizes
+
+with scenarios, test_tabs
+
+fn status(tab: BrowserTab) -> Text { tab.texts(css(".ballot-status")).join("") }
+
+// For each prize, the pots that are offered, or the reason that there are none.
+fn offers(tab: BrowserTab) -> List<Text> {
+  tab.click("Prize picks")
+  shown = tab.texts(css(".prize-pick p, .prize-pick option"))
+  tab.click("Done")
+  shown
+}
+
+test "a taster is offered only valid picks, and is told why if a prize has none" {
+  play(() => {
+    Event { id, cy, .. } = voting_for_prizes()
+    tab = cy.open_tab("/cook-offs/{id}")
+    expect offers(tab)
+      == List.filled(2, Text("You've tried none of its pots. A pick needs two, and a favorite."))
+    for label in ["Tried Verde", "Tried White"] { tab.click(label) }
+    expect offers(tab)[1] == "Pick your favorite first."
+    tab.click("Favorite White")
+    expect offers(tab) == [
+      "You've tried only one of its pots. A pick needs two.",
+      "No pick",
+      "2 · Verde",
+      "4 · White",
+    ]
+
+    tab.click("Tried Three Bean")
+    expect offers(tab) == [
+      "No pick", "2 · Verde", "3 · Three Bean",
+      "No pick", "2 · Verde", "3 · Three Bean", "4 · White",
+    ]
+  })
+}
+
+test "a cook is told if a prize has too few pots besides their own" {
+  play(() => {
+    Event { id, ann, bo, .. } = voting_for_prizes()
+    ann.send(Server.prizes.set_entered(id, vegetarian, [2], false))
+    vote(bo, id, [3, 4], 4)
+    expect offers(bo.open_tab("/cook-offs/{id}"))[0]
+      == "It has fewer than two pots that you can tick."
+  })
+}
+
+test "a taster makes, changes and clears picks, and everyone sees how many there are" {
+  play(() => {
+    Event { id, bo, cy, .. } = voting_for_prizes()
+    vote(cy, id, [2, 3, 4], 4)
+    (tab, other) = (cy.open_tab("/cook-offs/{id}"), bo.open_tab("/cook-offs/{id}"))
+    expect status(tab).contains("You've picked for 0 of 2 prizes.")
+    tab.click("Prize picks")
+    for pot in ["3", "2"] { tab.type("Your pick for Best vegetarian", pot) }
+    tab.type("Your pick for Best name", "4")
+    expect picks_of(cy, id) == [some(2), some(4)] and status(tab).contains("2 of 2 prizes")
+    tab.type("Your pick for Best name", "")
+    expect picks_of(cy, id) == [some(2), none] and status(tab).contains("1 of 2 prizes")
+    expect tab.texts(css(".prize-pick small")) == ["1 pick in", "0 picks in"]
+    expect becomes_true(5s, () => {
+      other.texts(css(".pick-counts li")) == ["Best vegetarian 1 pick", "Best name 0 picks"]
+    })
+
+    tab.reload()
+    tab.click("Tried Three Bean")
+    expect tab.has_text(css("body"), "That would spoil your pick for “Best vegetarian”.")
+    expect tab.is_checked("Tried Three Bean")
+    tab.click("Prize picks")
+    expect tab.value("Your pick for Best vegetarian") == "2"
+  })
+}
+
+test "the last of some quick picks counts, whatever the network does" {
+  play(() => {
+    Event { id, cy, .. } = voting_for_prizes()
+    vote(cy, id, [2, 3, 4], 4)
+    tab = cy.open_tab("/cook-offs/{id}")
+    tab.click("Prize picks")
+    tab.set_network(each(:lost_request(1), :lost_reply(1), :late_request(3s), :repeat(5s)))
+    for pot in ["2", "3"] { tab.type("Your pick for Best name", pot) }
+    wait(45s)
+    expect picks_of(cy, id) == [none, some(3)]
+  })
+}
+
+test "a pick that arrives after the close isn't counted, and its taster is told" {
+  play(() => {
+    Event { id, ann, cy, .. } = voting_for_prizes()
+    vote(cy, id, [2, 3], 2)
+    tab = cy.open_tab("/cook-offs/{id}")
+    tab.click("Prize picks")
+    tab.set_network(:late_request(2s))
+    tab.type("Your pick for Best name", "3")
+    expect status(tab).contains("0 of 2 prizes")
+    ann.send(Server.organizing.close_voting(id))
+    expect becomes_true(10s, () => tab.has_text(css("body"), "that change wasn't counted"))
+    expect picks_of(cy, id) == [none, none]
+  })
+}
