@@ -1,7 +1,7 @@
 // A taster picks for the extra prizes through the page.
 import test_tabs { BrowserTab, css }
 import server/scenarios { becomes_true, wait }
-import ./cast { Event, picks_of, vegetarian, vote, voting_for_prizes }
+import ./cast { Event, best_name, card_of, pick, picks_of, vegetarian, vote, voting_for_prizes }
 import ./main { play }
 import ./organizing
 import ./prizes
@@ -103,5 +103,72 @@ test "a pick that arrives after the close isn't counted, and its taster is told"
     ann.send(Server.organizing.close_voting(id))
     expect becomes_true(10s, () => tab.has_text(css("body"), "that change wasn't counted"))
     expect picks_of(cy, id) == [none, none]
+  })
+}
+
+test "someone whose favorite is taken away is told that any picks went too" {
+  play(() => {
+    event = voting_for_prizes()
+    Event { id, ann, cy, .. } = event
+    vote(cy, id, [2, 3, 4, 5], 4)
+    pick(cy, id, vegetarian, 2)
+    pick(cy, id, best_name, 3)
+    why = if each(true, false) {
+      event.name_cooks(5, ["cy@example.com"])
+      expect card_of(cy, id) == ([2, 3, 4], none)
+      "You were named as a cook of pot 5, so you lost your tick on it, and any favorite."
+    } else {
+      event.remove("Cy")
+      event.let_back_in("Cy")
+      "The organizer removed you and let you back in. Any vote of yours was thrown away."
+    }
+
+    if each(false, true) { ann.send(Server.organizing.close_voting(id)) }
+    expect cy.open_tab("/cook-offs/{id}").texts(css(".loss")) == ["{why} Any prize picks went too."]
+  })
+}
+
+test "withdrawing warns first just if it would lose a pick" {
+  play(() => {
+    Event { id, cy, .. } = voting_for_prizes()
+    vote(cy, id, [2, 3, 4], 4)
+    tab = cy.open_tab("/cook-offs/{id}")
+    tab.click("Withdraw")
+    expect card_of(cy, id).1 is none
+    tab.click("Favorite White")
+
+    // These are made on another device, just before the tap.
+    pick(cy, id, vegetarian, 2)
+    pick(cy, id, best_name, 3)
+    tab.click("Withdraw")
+    expect tab.has_text(css("dialog"), "lose your picks for “Best vegetarian” and “Best name” too.")
+    tab.click("Cancel")
+    expect card_of(cy, id).1 == 4 and picks_of(cy, id) == [some(2), some(3)]
+    tab.click("Withdraw")
+    tab.click("Withdraw ballot")
+    expect card_of(cy, id) == ([2, 3, 4], none)
+    expect tab.texts(css(".pick-counts strong")) == ["0 picks", "0 picks"]
+  })
+}
+
+test "the question before closing names each prize that has no picks" {
+  play(() => {
+    Event { id, ann, cy, .. } = voting_for_prizes()
+    vote(cy, id, [2, 3], 2)
+    tab = ann.open_tab("/cook-offs/{id}")
+    warnings: [Str] = [
+      "“Best vegetarian” and “Best name” have no picks, and will have no winner. ",
+      "“Best name” has no picks, and will have no winner. ",
+      "",
+    ]
+
+    for picked, warning in warnings {
+      if picked > 0 { pick(cy, id, picked, 2) }
+      tab.click("Close voting")
+      expect tab.is_visible(
+        "{warning}Everyone will see the standings, and voting can't be opened again."
+      )
+      tab.click("Cancel")
+    }
   })
 }

@@ -1,5 +1,7 @@
 // The pots to tick and choose from. Each tap is saved at once.
 import icons { Icon }
+import locale
+import widgets/dialog
 import ../../share/limits { min_pots }
 import ../../src/turnout { Turnout }
 import ../../src/voting { Sheet, SheetPot }
@@ -103,6 +105,25 @@ view BallotStatus(id: Text, sheet: Sheet, on.pick) {
   live tried = sheet.pots.count(pot => pot.is_tried)
   live picked = sheet.prizes.count(prize => prize.pick is not none)
 
+  fn withdraw() {
+    if not sheet.prizes.is_empty() {
+      // This asks again, since a pick that was made on another device may not have shown yet.
+      latest = await Server.voting.sheet(id)
+      lost = latest.prizes.filter(prize => prize.pick is not none).map(prize => "“{prize.name}”")
+      if not lost.is_empty()
+          and not await dialog.confirm(
+            "Withdraw your ballot?",
+            "You'll lose your {if lost.size == 1 { "pick" } else { "picks" }} for {locale.list(lost)} too. Picks don't come back when you vote again.",
+            accept: "Withdraw ballot",
+            is_destructive: true,
+          ) {
+        return
+      }
+    }
+
+    await Server.voting.withdraw(id)
+  }
+
   <div class="ballot-status" class.cast={sheet.favorite is not none} role="status">
     if sheet.pots.first_where(pot => pot.number == sheet.favorite) is some(favorite) {
       <Icon name={icons.circle_check}/>
@@ -110,13 +131,13 @@ view BallotStatus(id: Text, sheet: Sheet, on.pick) {
         <strong>"Your ballot is in. "</strong>
         "{favorite.dish.name} is the best of the {@tried} you've tried."
       </p>
-      <button class="small" on.click={await Server.voting.withdraw(id)}>"Withdraw"</button>
+      <button class="small" on.click={await withdraw()}>"Withdraw"</button>
     } else {
       <Icon name={icons.utensils}/>
       <p>
         if sheet.notice is some(notice) {
           <strong>"Please vote again. "</strong>
-          <LossNotice notice={notice}/>
+          <LossNotice notice={notice} has_prizes={not sheet.prizes.is_empty()}/>
           " "
         } else {
           <strong>"You haven't voted yet. "</strong>

@@ -16,7 +16,11 @@ view CookOffScreen(id: Text) at "/cook-offs/{id}" in CookOffLayout {
   live standings = await Server.results.standings(id)
 
   if @standings is some(outcome) {
-    if @sheet.notice is some(notice) { <p class="alert warning"><LossNotice notice={notice}/></p> }
+    if @sheet.notice is some(notice) {
+      <p class="alert warning">
+        <LossNotice notice={notice} has_prizes={not @sheet.prizes.is_empty()}/>
+      </p>
+    }
     <Winners outcome={outcome}/>
     <Standings outcome={outcome}/>
     <div class="columns">

@@ -1,7 +1,7 @@
 // Tells a taster why the organizer took something off their card. That may have been undone since.
 import ../../src/ballot { Notice }
 
-pub view LossNotice(notice: Notice) {
+pub view LossNotice(notice: Notice, has_prizes: Bool) {
   <span class="loss">
     match notice {
       :removed => "The organizer removed you and let you back in. Any vote of yours was thrown away."
@@ -10,5 +10,6 @@ pub view LossNotice(notice: Notice) {
         "You were named as a cook of {pot}, so you lost your tick on it, and any favorite."
       }
     }
+    if has_prizes { " Any prize picks went too." }
   </span>
 }

@@ -1,11 +1,12 @@
 // The organizer's buttons, at the top of a cook-off that hasn't closed.
 import editing { Draft }
 import icons { Icon }
+import locale
 import router
 import widgets/dialog
 import ../../src/cook_offs { Overview }
 import ../../src/organizing
-import ../../src/turnout
+import ../../src/turnout { Turnout }
 import ./layout { Field }
 
 pub view OrganizerControls(cook_off: Overview) {
@@ -14,11 +15,7 @@ pub view OrganizerControls(cook_off: Overview) {
   fn close_voting() {
     so_far = await Server.turnout.so_far(cook_off.id)
     question = "Close voting with {so_far.ballots.with_noun("ballot", "ballots")} in?"
-    if await dialog.confirm(
-      question,
-      closing_warning(so_far.undecided),
-      accept: "Close and reveal",
-    ) {
+    if await dialog.confirm(question, closing_warning(so_far), accept: "Close and reveal") {
       await Server.organizing.close_voting(cook_off.id)
     }
   }
@@ -43,11 +40,20 @@ pub view OrganizerControls(cook_off: Overview) {
   }
 }
 
-fn closing_warning(undecided: Int) -> Text {
-  finality = "Everyone will see the standings, and voting can't be opened again."
-  if undecided == 0 { return finality }
-  who = undecided.with_noun("taster has", "tasters have")
-  "{who} ticked pots without picking a favorite, and won't be counted. {finality}"
+fn closing_warning(so_far: Turnout) -> Text {
+  var warning = ""
+  if so_far.undecided > 0 {
+    who = so_far.undecided.with_noun("taster has", "tasters have")
+    warning.add("{who} ticked pots without picking a favorite, and won't be counted. ")
+  }
+
+  unpicked = so_far.prizes.filter(prize => prize.picks == 0).map(prize => "“{prize.name}”")
+  if not unpicked.is_empty() {
+    verb = if unpicked.size == 1 { "has" } else { "have" }
+    warning.add("{locale.list(unpicked)} {verb} no picks, and will have no winner. ")
+  }
+
+  "{warning}Everyone will see the standings, and voting can't be opened again."
 }
 
 view DetailsDialog(cook_off: Overview, on.close) {
