@@ -44,11 +44,11 @@ h1, h2, h3, p { overflow-wrap: anywhere }
 }
 .emblem svg { width: 55%; height: 55% }
 
-/* A refusal shouldn't cover the ballot's status. */
-#notices { margin-bottom: 8rem }
+/* A refusal shouldn't cover the ballot's status, which is tallest with a notice and prizes. */
+#notices { margin-bottom: 13rem }
 
 /* Nor should that status cover the control that has the focus. */
-html { scroll-padding-bottom: 8rem }
+html { scroll-padding-bottom: 13rem }
 
 .sign-in { width: 100%; max-width: 24rem; margin-inline: auto }
 .signed-out { visibility: hidden }

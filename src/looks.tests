@@ -3,7 +3,7 @@ import test_tabs { BrowserTab, css }
 import server/scenarios { becomes_true }
 import ../share/dishes { Dish }
 import ./account { joined_at }
-import ./cast { Event, gathered, guest, taste, vote, with_one_cook }
+import ./cast { Event, gathered, guest, pick, taste, vote, with_one_cook }
 import ./cook_offs { Details }
 import ./main { play }
 import ./organizing
@@ -70,7 +70,7 @@ test "no screen is too wide for a phone or a laptop, and no score is cut off"
     Event { id, ann, .. } = lunchtime()
     tab = ann.open_tab("/")
     tab.resize(each(360, 1280), 800)
-    screens: [Str] = ["/pots", "/tasters", "/screen", "/signs", ""]
+    screens: [Str] = ["/pots", "/prizes", "/tasters", "/screen", "/signs", ""]
     for screen in screens {
       tab.visit("/cook-offs/{id}{screen}")
       expect not tab.overflows_horizontally(css("html"))
@@ -191,5 +191,76 @@ test "any number of pots fits on the big screen, however long everything's name 
 
       expect is_on_each_card(tab, ".card.quiet", ".warning")
     }
+  })
+}
+
+// ## Prizes
+
+// Voting is open on 40 pots, all entered in five prizes. Each has the longest name, made of `word`.
+pub fn largest(word: Str) -> Event {
+  event = gathered()
+  for number in 1..=5 {
+    event.add_prize("{number}{filler(word, 40)}".first_chars(40))
+  }
+
+  entry = Entry { dish: Dish { name: filler(word, 50) }, cooks: ["di@example.com"] }
+  for _ in 0..40 {
+    event.ann.send(Server.pots.add(event.id, entry, [1, 2, 3, 4, 5]))
+  }
+
+  event.ann.send(Server.organizing.open_voting(event.id))
+  event
+}
+
+test "on a phone, the picks are one tap away, and offer just the pots that were ticked"
+    with scenarios, test_tabs {
+  set_time_limit(3m)
+  play(() => {
+    Event { id, ann, cy, .. } = largest(each("W", "Mole "))
+    vote(cy, id, [40, 7, 22], 7)
+    pick(cy, id, 5, 40)
+    tab = cy.open_tab("/cook-offs/{id}")
+    tab.resize(390, 800)
+    button = tab.bounding_box("Prize picks")
+    expect button.y >= 0.0 and button.y + button.height <= 800.0
+    tab.click("Prize picks")
+    for prize in 1..=5 {
+      offered = tab.texts(css(".prize-pick:nth-of-type({prize}) option"))
+      expect offered.map(it => Text(it.cut(' ').0)) == ["No", "7", "22", "40"]
+    }
+
+    expect not tab.overflows_horizontally(css("html, dialog, .pot"))
+
+    host = ann.open_tab("/")
+    host.resize(360, 800)
+    screens: [Str] = ["/prizes", "/screen", "/signs"]
+    for screen in screens {
+      host.visit("/cook-offs/{id}{screen}")
+      expect not host.overflows_horizontally(css("html, .sign"))
+    }
+  })
+}
+
+test "with prizes too, the ballot's status covers neither the focus nor a refusal"
+    with scenarios, test_tabs {
+  set_time_limit(3m)
+  play(() => {
+    event = largest("Mole ")
+    Event { id, cy, .. } = event
+    vote(cy, id, [1, 2, 3], 1)
+    has_notice = each(false, true)
+    if has_notice { event.name_cooks(3, ["cy@example.com"]) }
+    tab = cy.open_tab("/cook-offs/{id}")
+    tab.resize(360, 720)
+    tab.focus(css("#pot-1 input"))
+    for _ in 0..20 {
+      tab.press("tab")
+      expect not tab.bounding_box(css(":focus")).overlaps(tab.bounding_box(css(".ballot-status")))
+    }
+
+    // That leaves too few ticks for a favorite, or else would spoil the ballot.
+    tab.click(css("#pot-1 input"))
+    if has_notice { tab.click(css("#pot-2 .choices button")) }
+    expect not tab.bounding_box(css("#notices")).overlaps(tab.bounding_box(css(".ballot-status")))
   })
 }

@@ -66,7 +66,8 @@ test "a taster makes, changes and clears picks, and everyone sees how many there
     expect picks_of(cy, id) == [some(2), none] and status(tab).contains("1 of 2 prizes")
     expect tab.texts(css(".prize-pick small")) == ["1 pick in", "0 picks in"]
     expect becomes_true(5s, () => {
-      other.texts(css(".pick-counts li")) == ["Best vegetarian 1 pick", "Best name 0 picks"]
+      other.texts(css(".pick-counts li"))
+        == ["Overall 1 ballot", "Best vegetarian 1 pick", "Best name 0 picks"]
     })
 
     tab.reload()
@@ -147,7 +148,7 @@ test "withdrawing warns first just if it would lose a pick" {
     tab.click("Withdraw")
     tab.click("Withdraw ballot")
     expect card_of(cy, id) == ([2, 3, 4], none)
-    expect tab.texts(css(".pick-counts strong")) == ["0 picks", "0 picks"]
+    expect tab.texts(css(".pick-counts strong")) == ["0 ballots", "0 picks", "0 picks"]
   })
 }
 

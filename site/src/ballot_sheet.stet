@@ -20,7 +20,7 @@ pub view BallotSheet(id: Text, sheet: Sheet, turnout: Turnout, is_open: Bool) {
     <p class="alert">"Here's the lineup. You can start ticking when the organizer opens voting."</p>
   } else {
     <TryNext sheet={sheet} turnout={turnout}/>
-    if not turnout.prizes.is_empty() { <PickCounts turnout={turnout}/> }
+    if not turnout.prizes.is_empty() { <PickCounts turnout={turnout} shows_ballots={true}/> }
   }
   <ul class="tiles">
     for pot in sheet.pots {
@@ -153,8 +153,8 @@ view BallotStatus(id: Text, sheet: Sheet, on.pick) {
     }
     if not sheet.prizes.is_empty() {
       <div class="picked">
-        <p>"You've picked for {@picked} of {sheet.prizes.size.with_noun("prize", "prizes")}."</p>
         <button on.click={on.pick()}>"Prize picks"</button>
+        <p>"You've picked for {@picked} of {sheet.prizes.size.with_noun("prize", "prizes")}."</p>
       </div>
     }
   </div>

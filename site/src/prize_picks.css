@@ -8,7 +8,7 @@ select { width: 100%; text-overflow: ellipsis }
 /* Nothing here wraps, so that other people's picks can't move the ballot under a finger. */
 .pick-counts {
   display: grid;
-  grid-template-columns: repeat(auto-fit, minmax(min(11em, 100%), 1fr));
+  grid-template-columns: repeat(auto-fit, minmax(min(14em, 100%), 1fr));
   gap: 0.3em;
   padding: 0;
   list-style: none;

@@ -66,8 +66,13 @@ fn why_no_choices(prize: SheetPrize, sheet: Sheet) -> Text {
 }
 
 // How many picks each prize has, and never which pots they're for.
-pub view PickCounts(turnout: Turnout) {
+pub view PickCounts(turnout: Turnout, shows_ballots: Bool = false) {
   <ul class="pick-counts" aria-label="Picks so far">
+    if shows_ballots {
+      <li>
+        <span>"Overall"</span>" " <strong>{turnout.ballots.with_noun("ballot", "ballots")}</strong>
+      </li>
+    }
     for prize in turnout.prizes {
       <li>
         <span>{prize.name}</span>" " <strong>{prize.picks.with_noun("pick", "picks")}</strong>
