@@ -179,7 +179,9 @@ spec fn is_cooks_tick(db: State, key: TasterKey, number: PotNumber, cooks: [Emai
 }
 
 // What closing a cook-off uncovers. The ballots don't say whose they are.
-pub data Unveiled { pots: Map<PotNumber, Pot>, ballots: List<Ballot> }
+pub data Unveiled { pots: Map<PotNumber, Pot>, ballots: List<Ballot>, prizes: List<UnveiledPrize> }
+
+pub data UnveiledPrize { number: PrizeNumber, prize: Prize, ballots: List<Ballot> }
 
 // Returns none until voting has closed, whoever asks.
 pub fn unveil(db: State, viewer: Viewer) -> Unveiled? {
@@ -190,8 +192,15 @@ pub fn unveil(db: State, viewer: Viewer) -> Unveiled? {
   }
 
   id = viewer.cook_off_id
-  if db.cook_offs.get(id)?.phase != :closed { return none }
-  Unveiled { pots: all_pots(db, id), ballots: all_ballots(db, id) }
+  cook_off = try db.cook_offs.get(id)
+  if cook_off.phase is not :closed { return none }
+  prizes = cook_off.prizes.map((number, prize) => UnveiledPrize {
+    number,
+    prize,
+    ballots: all_prize_ballots(db, id, number, prize),
+  })
+
+  Unveiled { pots: all_pots(db, id), ballots: all_ballots(db, id), prizes }
 }
 
 spec fn are_all_pots(pots: Map<PotNumber, Pot>, db: State, id: Str) -> Bool {
@@ -222,4 +231,9 @@ fn all_ballots(db: State, id: Str) -> List<Ballot> {
   keys = db.cards.all().under(id).keys()
   proof same_members_sorted(keys, db.card_keys(id), (a, b) => a < b)
   keys.filter_map(key => open_card(db, key).ballot())
+}
+
+fn all_prize_ballots(db: State, id: Str, number: PrizeNumber, prize: Prize) -> List<Ballot> {
+  keys = db.cards.all().under(id).keys()
+  keys.filter_map(key => open_card(db, key).prize_ballot(number, prize))
 }

@@ -223,3 +223,9 @@ pub fn Card.check_picks_can_spare(self, pot: PotNumber, prizes: Prizes) {
     )
   }
 }
+
+// What the card counts as in one prize.
+pub fn Card.prize_ballot(self, number: PrizeNumber, prize: Prize) -> Ballot? {
+  pick = try @picks.get(number)
+  Ballot { tried: @tried.intersection(prize.pots), favorite: pick }
+}

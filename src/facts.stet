@@ -87,6 +87,24 @@ pub spec fn State.ballot_at(self, key: TasterKey) -> Ballot? {
   Ballot { tried: card.tried, favorite: try card.favorite }
 }
 
+// A prize has a ballot for each card with a pick for it, with just the ticks on its entered pots.
+pub spec fn State.prize_ballots(self, id: Str, number: PrizeNumber, prize: Prize) -> [Ballot] {
+  @card_keys(id).filter_map(key => @prize_ballot_at(key, number, prize))
+}
+
+pub spec fn State.prize_ballot_at(
+  self,
+  key: TasterKey,
+  number: PrizeNumber,
+  prize: Prize,
+) -> Ballot? {
+  card = @card_at(key)
+  pick = try card.picks.get(number)
+  tried = card.tried.intersection(prize.pots)
+  if tried.size < 2 or not tried.has(pick) { return none }
+  Ballot { tried, favorite: pick }
+}
+
 // Whether the cook-off, its pots and its cards are all as they were.
 pub spec fn State.has_same_result(self, was: State, id: Str) -> Bool {
   identical(@cook_offs.row(id), was.cook_offs.row(id))

@@ -28,7 +28,10 @@ pub data Placing {
 
 pub Placing is fields.Fields
 
-pub data Results { placings: List<Placing>, ballots: Int }
+// `ballots` counts those with a pick for this prize.
+pub data PrizeResults { key number: Int, name: Text, placings: List<Placing>, ballots: Int }
+
+pub data Results { placings: List<Placing>, ballots: Int, prizes: List<PrizeResults> }
 
 // Returns none until voting has closed.
 export query standings(user: User, db: State, id: Text) -> Results? {
@@ -50,9 +53,25 @@ export query standings(user: User, db: State, id: Text) -> Results? {
     }
   }
 
-  access.Unveiled { pots, ballots } = try access.unveil(db, access.taster(db, user, id))
+  access.Unveiled { pots, ballots, prizes } = try access.unveil(db, access.taster(db, user, id))
   prove pots.keys().map(number => Int(number)) == db.pot_numbers(id)
-  Results { placings: list_placings(db, id, pots, ballots), ballots: ballots.size }
+  Results {
+    placings: list_placings(db, id, pots, ballots),
+    ballots: ballots.size,
+    prizes: prizes.map(it => score_prize(db, id, pots, it)),
+  }
+}
+
+fn score_prize(
+  db: State,
+  id: Str,
+  pots: Map<PotNumber, Pot>,
+  unveiled: access.UnveiledPrize,
+) -> PrizeResults {
+  access.UnveiledPrize { number, prize, ballots } = unveiled
+  entered = pots.filter((pot, _) => prize.pots.has(pot))
+  placings = list_placings(db, id, entered, ballots)
+  PrizeResults { number, name: prize.name, placings, ballots: ballots.size }
 }
 
 // Whether each pot is listed once, best first, with the figures that these ballots give it.

@@ -51,6 +51,7 @@ test "a cook-off that was open before there were prizes carries on" {
     vote(cy, id, [4], 4)
     ann.send(Server.organizing.close_voting(id))
     outcome = ann.send(Server.results.standings(id)) else panic("it's closed")
+    expect outcome.prizes.is_empty()
     expect outcome.placings.map(it => "{it.number} {it.score}")
       == ["4 0.67", "3 0.17", "1 -0.33", "2 -0.50"]
   })

@@ -1,0 +1,114 @@
+// Each prize's standings.
+import tasks
+import server/scenarios { TestClient, kill, start }
+import ./cast { Event, best_name, guest, pick, taste, vegetarian, vote, voting_for_prizes }
+import ./main { play }
+import ./organizing
+import ./results { Placing, Results }
+import ./turnout
+import ./voting
+
+with scenarios
+
+// Four ballots, with three picks for Best vegetarian and two for Best name, if `has_picks`.
+fn four_ballots(has_picks: Bool = true) -> Event {
+  event = voting_for_prizes()
+  Event { id, code, ann, bo, cy } = event
+  di = guest("Di", code)
+  vote(ann, id, [2, 3], 3)
+  vote(bo, id, [2, 3, 4], 4)
+  vote(cy, id, [1, 2, 3, 5], 5)
+  vote(di, id, [1, 3, 4], 4)
+  if has_picks {
+    for (taster, pot) in [(bo, 2), (cy, 2), (di, 1)] { pick(taster, id, vegetarian, pot) }
+    for (taster, pot) in [(bo, 3), (di, 4)] { pick(taster, id, best_name, pot) }
+  }
+
+  event
+}
+
+fn close(event: Event) -> Results {
+  event.ann.send(Server.organizing.close_voting(event.id))
+  event.bo.send(Server.results.standings(event.id)) else panic("it's closed")
+}
+
+fn lines(placings: [Placing]) -> List<Text> {
+  placings.map(it => {
+    place = if it.is_winner { "wins" } else { "is" }
+    "pot {it.number} {place} {it.place}: {it.wins}/{it.ballots} - {it.expected} = {it.score}"
+  })
+}
+
+test "no pick changes the overall standings" {
+  play(() => {
+    outcome = close(four_ballots(has_picks: each(true, false)))
+    expect outcome.ballots == 4
+    expect outcome.placings.map(it => "{it.number} {it.score}")
+      == ["4 1.33", "5 0.75", "3 -0.42", "1 -0.58", "2 -1.08"]
+  })
+}
+
+test "each prize is scored among its entered pots, from the ballots with a pick for it" {
+  play(() => {
+    event = four_ballots()
+    Event { id, ann, bo, cy, .. } = event
+    kill()
+    start([])
+    for taster in [ann, bo, cy] {
+      so_far = taster.send(Server.turnout.so_far(id))
+      expect so_far.ballots == 4 and so_far.prizes.map(it => it.picks) == [3, 2]
+      expect taster.send(Server.results.standings(id)) is none
+    }
+
+    prizes = copy close(event).prizes
+    expect prizes.map(it => "{it.name} {it.ballots}") == ["Best vegetarian 3", "Best name 2"]
+    expect lines(prizes[0].placings) == [
+      "pot 2 wins 1: 2/2 - 0.83 = 1.17",
+      "pot 1 is 2: 1/2 - 0.83 = 0.17",
+      "pot 3 is 3: 0/3 - 1.33 = -1.33",
+    ]
+
+    expect lines(prizes[1].placings) == [
+      "pot 3 wins 1: 1/2 - 0.67 = 0.33",
+      "pot 4 wins 1: 1/2 - 0.67 = 0.33",
+      "pot 5 is 3: 0/0 - 0.00 = 0.00",
+      "pot 1 is 4: 0/1 - 0.33 = -0.33",
+      "pot 2 is 4: 0/1 - 0.33 = -0.33",
+    ]
+  })
+}
+
+test "a later tick joins a prize's ballot, and a prize with no picks has no winner" {
+  play(() => {
+    event = voting_for_prizes()
+    Event { id, cy, .. } = event
+    vote(cy, id, [2, 3, 4, 5], 4)
+    pick(cy, id, vegetarian, 2)
+    taste(cy, id, [1])
+    cy.send(Server.voting.set_tried(id, 3, false))
+    prizes = copy close(event).prizes
+    expect lines(prizes[0].placings) == [
+      "pot 2 wins 1: 1/1 - 0.50 = 0.50",
+      "pot 3 is 2: 0/0 - 0.00 = 0.00",
+      "pot 1 is 3: 0/1 - 0.50 = -0.50",
+    ]
+
+    expect prizes[1].ballots == 0 and prizes[1].placings.count(it => not it.is_winner) == 5
+  })
+}
+
+test "when picks race the close, just those that were accepted are counted" {
+  play(() => {
+    Event { id, ann, bo, cy, .. } = voting_for_prizes()
+    for taster in [bo, cy] { vote(taster, id, [2, 3], 2) }
+    picking = Server.voting.set_pick(id, vegetarian, 3)
+    racers = [(bo, picking), (ann, Server.organizing.close_voting(id)), (cy, picking)]
+    simulate(only: [], () => {
+      replies = tasks.map_index(3, i => racers[i].0.post_call(racers[i].1))
+      expect replies[1].status() == 200
+      accepted = replies.count(reply => reply.status() == 200) - 1
+      outcome = ann.send(Server.results.standings(id)) else panic("it's closed")
+      expect outcome.prizes.map(it => it.ballots) == [accepted, 0]
+    })
+  })
+}
