@@ -1,9 +1,11 @@
 // Each prize's standings.
 import tasks
-import server/scenarios { TestClient, kill, start }
+import test_tabs { css }
+import server/scenarios { kill, start }
 import ./cast { Event, best_name, guest, pick, taste, vegetarian, vote, voting_for_prizes }
 import ./main { play }
 import ./organizing
+import ./prizes
 import ./results { Placing, Results }
 import ./turnout
 import ./voting
@@ -110,5 +112,58 @@ test "when picks race the close, just those that were accepted are counted" {
       outcome = ann.send(Server.results.standings(id)) else panic("it's closed")
       expect outcome.prizes.map(it => it.ballots) == [accepted, 0]
     })
+  })
+}
+
+test "the results have the overall winner, then each prize's with their cooks, then the tables"
+    with test_tabs {
+  play(() => {
+    event = four_ballots()
+    event.name_cooks(2, ["ed@example.com"])
+    event.name_cooks(4, ["flo@example.com", "gus@example.com"])
+    _ = close(event)
+    tab = event.bo.open_tab("/cook-offs/{event.id}")
+    expect tab.texts(css(".hero h2, .award, .prize-standings h2")) == [
+      "White",
+      "Best vegetarian 2 Verde by ed",
+      "Best name Joint winners 3 Three Bean 4 White by flo and gus",
+      "Best vegetarian 3 picks",
+      "Best name 2 picks",
+    ]
+
+    expect tab.texts(css(".prize-standings tr:has(.place)")) == [
+      "1 2 Verde by ed 2 2 0.83 +1.17",
+      "2 1 Texas Red by Bo 2 1 0.83 +0.17",
+      "3 3 Three Bean 3 0 1.33 −1.33",
+      "tied 1 3 Three Bean 2 1 0.67 +0.33",
+      "tied 1 4 White by flo and gus 2 1 0.67 +0.33",
+      "3 5 Mole On no ballot 0 0 0.00 0.00",
+      "tied 4 1 Texas Red by Bo 1 0 0.33 −0.33",
+      "tied 4 2 Verde by ed 1 0 0.33 −0.33",
+    ]
+
+    expect tab.count(css("tr:has(.place)")) == 13
+    expect tab.texts(css(".own-picks li")) == ["2 Verde Best vegetarian", "3 Three Bean Best name"]
+  })
+}
+
+test "a prize has no winner if its picks cancel out, or if it has none, or no pots" with test_tabs {
+  play(() => {
+    event = voting_for_prizes()
+    Event { id, ann, bo, cy, .. } = event
+    if each(false, true) {
+      ann.send(Server.prizes.set_entered(id, vegetarian, [1, 2, 3], false))
+    }
+
+    for (taster, pot) in [(bo, 4), (cy, 5)] {
+      vote(taster, id, [4, 5], 4)
+      pick(taster, id, best_name, pot)
+    }
+
+    _ = close(event)
+    expect bo.open_tab("/cook-offs/{id}").texts(css(".award")) == [
+      "Best vegetarian No winner, since nobody picked for it.",
+      "Best name No winner, since it's a dead heat.",
+    ]
   })
 }

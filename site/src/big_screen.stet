@@ -32,7 +32,9 @@ view BigScreen(id: Text) at "/cook-offs/{id}/screen" in Layout {
       </p>
     </header>
     if @standings is some(outcome) {
-      <div class="outcome"><Winners outcome={outcome}/><Standings outcome={outcome}/></div>
+      <div class="outcome">
+        <Winners outcome={outcome}/><Standings placings={outcome.placings}/>
+      </div>
     } else {
       <p class="invitation">
         <Icon name={icons.smartphone}/>"Vote at " <strong>{invitation_link(@cook_off.code)}</strong>

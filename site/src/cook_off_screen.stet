@@ -6,7 +6,7 @@ import ../../src/voting
 import ./ballot_sheet { BallotSheet }
 import ./cook_off_layout { CookOffLayout }
 import ./loss_notice { LossNotice }
-import ./standings { Standings, Winners }
+import ./standings { PrizeStandings, PrizeWinners, Standings, Winners }
 import ./scoring_notes { HowScoringWorks, OwnBallot }
 
 view CookOffScreen(id: Text) at "/cook-offs/{id}" in CookOffLayout {
@@ -22,7 +22,12 @@ view CookOffScreen(id: Text) at "/cook-offs/{id}" in CookOffLayout {
       </p>
     }
     <Winners outcome={outcome}/>
-    <Standings outcome={outcome}/>
+    if not outcome.prizes.is_empty() {
+      <PrizeWinners prizes={outcome.prizes}/>
+      <h2>"Overall"</h2>
+    }
+    <Standings placings={outcome.placings}/>
+    for prize in outcome.prizes { <PrizeStandings prize={prize}/> }
     <div class="columns">
       <HowScoringWorks/>
       <OwnBallot sheet={@sheet}/>

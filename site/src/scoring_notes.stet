@@ -38,6 +38,20 @@ pub view OwnBallot(sheet: Sheet) {
     } else {
       <p class="muted">"You had no favorite when voting closed, so you didn't change any score."</p>
     }
+    if sheet.prizes.any(prize => prize.pick is not none) {
+      <h3>"Your picks"</h3>
+      <ul class="list own-picks">
+        for prize in sheet.prizes {
+          for pot in @tried if pot.number == prize.pick {
+            <li>
+              <div>
+                <PotTitle number={pot.number} name={pot.dish.name}/><small>{prize.name}</small>
+              </div>
+            </li>
+          }
+        }
+      </ul>
+    }
     if not @only_noted.is_empty() {
       <h3>
         if sheet.favorite is none { "Your notes" } else { "Your other notes" }

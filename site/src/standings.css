@@ -1,4 +1,11 @@
 .hero h2 { font: 700 clamp(1.8em, 5vw, 2.8em) / 1.1 var(--font-heading) }
+
+.award { display: grid; grid-template-columns: minmax(0, 1fr); align-content: start; gap: 0.3em; margin: 0; padding: 1em }
+.award > * { margin: 0 }
+.award h3 { display: flex; align-items: center; gap: 0.4em; color: var(--primary-text); font-size: 1.1em }
+.award h3 > :global(svg), .award small { flex: none }
+h2 small, h3 small { font-weight: 400 }
+
 .place { font-size: 1.15em; font-weight: 700; white-space: nowrap }
 .place small { font-weight: 400 }
 .winner { color: var(--primary-text) }

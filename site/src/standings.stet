@@ -3,7 +3,7 @@ import icons { Icon }
 import locale
 import extra/data_table { Query }
 import ../../share/limits { max_pots }
-import ../../src/results { Placing, Results, Wins }
+import ../../src/results { Placing, PrizeResults, Results, Wins }
 import ./dish_views { PotTitle }
 
 pub view Winners(outcome: Results) {
@@ -32,7 +32,38 @@ pub view Winners(outcome: Results) {
   </div>
 }
 
-pub view Standings(outcome: Results) {
+pub view PrizeWinners(prizes: [PrizeResults]) {
+  <ul class="tiles awards">
+    for prize in prizes {
+      winners = prize.placings.filter(it => it.is_winner)
+      <li class="card award">
+        <h3>
+          <Icon name={icons.award}/>
+          <span class="prize-name">{prize.name}</span>
+          if winners.size > 1 { " " <small class="muted">"Joint winners"</small> }
+        </h3>
+        if prize.ballots == 0 {
+          <p class="muted">"No winner, since nobody picked for it."</p>
+        } else if winners.is_empty() {
+          <p class="muted">"No winner, since it's a dead heat."</p>
+        }
+        for winner in winners {
+          <PotTitle number={winner.number} name={winner.name}/>
+          if not winner.cooks.is_empty() { <p class="muted">"by {locale.list(winner.cooks)}"</p> }
+        }
+      </li>
+    }
+  </ul>
+}
+
+pub view PrizeStandings(prize: PrizeResults) {
+  <section class="stack prize-standings">
+    <h2>{prize.name}" " <small class="muted">{prize.ballots.with_noun("pick", "picks")}</small></h2>
+    <Standings placings={prize.placings} label="Standings for {prize.name}"/>
+  </section>
+}
+
+pub view Standings(placings: List<Placing>, label: Str = "Standings") {
   live columns = [
     data_table.column("place", "Place"),
     data_table.column("name", "Pot", cell_class: "wrap"),
@@ -43,16 +74,22 @@ pub view Standings(outcome: Results) {
   ]
   var query = Query { page_size: max_pots }
   live table = data_table.table(
-    outcome.placings,
+    placings,
     it => "{it.number}",
     @columns,
     @query,
     default_sort: "place",
     on.query: @query = value,
   )
-  live widest = outcome.placings.map(it => it.score.units.abs()).max() else 0
+  live widest = placings.map(it => it.score.units.abs()).max() else 0
 
-  <data_table.Table table={@table} label="Standings" cards={false} class="standings">
+  <data_table.Table
+    table={@table}
+    label={label}
+    empty="No pots were entered."
+    cards={false}
+    class="standings"
+  >
     view cell(placing, field) {
       match field {
         "place" => <Place placing={placing}/>
