@@ -1,4 +1,5 @@
 // A realistic cook-off, to lay the screens out with. It suits screenshots by `stet eval` too.
+import calls { Edit }
 import test_tabs { BrowserTab, css }
 import server/scenarios { becomes_true }
 import ../share/dishes { Dish }
@@ -199,11 +200,15 @@ test "any number of pots fits on the big screen, however long everything's name 
 // Voting is open on 40 pots, all entered in five prizes. Each has the longest name, made of `word`.
 pub fn largest(word: Str) -> Event {
   event = gathered()
+  details = copy event.ann.send(Server.cook_offs.overview(event.id)).details
+  longest = Details { title: filler(word, 60), description: filler(word, 200) }
+  _ = event.ann.send(Server.organizing.describe(event.id, Edit.of(details, longest)))
   for number in 1..=5 {
     event.add_prize("{number}{filler(word, 40)}".first_chars(40))
   }
 
-  entry = Entry { dish: Dish { name: filler(word, 50) }, cooks: ["di@example.com"] }
+  cooks = List.filled_by(8, i => Text("a.very.long.address.from.accounting.{i}@example.com"))
+  entry = Entry { dish: Dish { name: filler(word, 50) }, cooks }
   for _ in 0..40 {
     event.ann.send(Server.pots.add(event.id, entry, [1, 2, 3, 4, 5]))
   }
@@ -262,5 +267,62 @@ test "with prizes too, the ballot's status covers neither the focus nor a refusa
     tab.click(css("#pot-1 input"))
     if has_notice { tab.click(css("#pot-2 .choices button")) }
     expect not tab.bounding_box(css("#notices")).overlaps(tab.bounding_box(css(".ballot-status")))
+  })
+}
+
+test "with five prizes, the big screen fits all 40 pots, and then all six winners"
+    with scenarios, test_tabs {
+  set_time_limit(3m)
+  play(() => {
+    Event { id, ann, cy, .. } = largest(each("W", "Mole ", "🌶"))
+    vote(cy, id, [1, 2, 3, 4, 5, 6], 6)
+    for prize in 1..=5 { pick(cy, id, prize, prize) }
+    tab = ann.open_tab("/cook-offs/{id}/screen")
+    tab.resize(1920, 1080)
+    expect is_on_tv(tab, ".card", 40) and is_on_tv(tab, "html, .invitation, .count", 3)
+    for part in [".pot-number", ".pot-name", ".traffic > :first-child"] {
+      expect is_on_each_card(tab, ".card", part)
+    }
+
+    expect is_on_each_card(tab, ".card.quiet", ".warning")
+    expect tab.texts(css(".pick-counts strong")) == List.filled(5, Text("1 pick"))
+    expect is_on_tv(tab, ".pick-counts strong", 5)
+
+    ann.send(Server.organizing.close_voting(id))
+    expect becomes_true(5s, () => tab.texts(css(".award .pot-number")) == ["1", "2", "3", "4", "5"])
+    expect is_on_tv(tab, "html, .hero, .award", 7) and is_on_each_card(tab, ".hero", "h2")
+    for part in [".prize-name", ".pot-number", ".pot-name", "p"] {
+      expect is_on_each_card(tab, ".award", part)
+    }
+
+    tab.resize(360, 800)
+    expect not tab.overflows_horizontally(css("html"))
+    tab.visit("/cook-offs/{id}")
+    expect not tab.overflows_horizontally(css("html, .award, td:has(.score)"))
+  })
+}
+
+test "the big screen fits ties by giving only the pots' numbers" with scenarios, test_tabs {
+  set_time_limit(5m)
+  play(() => {
+    Event { id, code, ann, .. } = largest("W")
+
+    // Each of these pots beats pot 40 once, overall and in every prize.
+    tied = each(2, 8, 39)
+    for pot in 40 - tied..40 {
+      taster = guest("taster{pot}", code)
+      vote(taster, id, [pot, 40], pot)
+      for prize in 1..=5 { pick(taster, id, prize, pot) }
+    }
+
+    ann.send(Server.organizing.close_voting(id))
+    tab = ann.open_tab("/cook-offs/{id}/screen")
+    tab.resize(1920, 1080)
+    expect is_on_tv(tab, "html, .hero, .award", 7)
+    expect is_on_each_card(tab, ":is(.hero, .award)", ".tied")
+    for shown in tab.texts(css(".tied")) {
+      expect shown.replace(",", "").words().list().filter_map(word => word.to_int())
+        == List.filled_by(tied, i => 40 - tied + i)
+    }
   })
 }

@@ -36,11 +36,14 @@ main :global(.badge) { font-size: 0.85em }
 
 /* Nobody scrolls a TV. So the pots share the height that's left, and their text shrinks to fit. */
 @media screen and (width >= 56rem) and (height >= 30rem) {
-  .tasting { grid-template-rows: auto auto minmax(0, 1fr); gap: 0.6em; height: 100dvh; padding-block: 0.8em }
-  .tasting header { flex-wrap: nowrap }
+  .fitted { grid-template-rows: auto minmax(0, 1fr); gap: 0.6em; height: 100dvh; padding-block: 0.8em }
+  .tasting { grid-template-rows: auto auto minmax(0, 1fr) }
+  .tasting.prized { grid-template-rows: auto auto auto minmax(0, 1fr); gap: 0.4em }
+  main :global(.pick-counts) { margin: 0; font-size: 0.75em }
+  .fitted header { flex-wrap: nowrap }
   .count { flex: none }
-  .tasting hgroup { min-width: 0 }
-  .tasting hgroup > :global(*) { max-width: none; overflow: hidden; white-space: nowrap; text-overflow: ellipsis }
+  .fitted hgroup { min-width: 0 }
+  .fitted hgroup > :global(*) { max-width: none; overflow: hidden; white-space: nowrap; text-overflow: ellipsis }
   .invitation { padding-block: 0.3em }
 
   .tiles { grid-template-columns: repeat(3, 1fr); grid-auto-rows: minmax(0, 7em); gap: 0.3em; margin: 0 }
@@ -63,3 +66,30 @@ main :global(.badge) { font-size: 0.85em }
 .outcome > :global(.hero) { flex: 1 1 16em }
 .outcome :global(table) { font-size: max(1rem, 1.2vw) }
 .outcome :global(.score .axis) { width: 7vw }
+.podium { display: grid; grid-template-columns: minmax(0, 1fr); gap: 0.3em }
+
+/* With prizes, all the winners have to fit. So long names are cut short, and only the table scrolls. */
+@media screen and (width >= 56rem) and (height >= 30rem) {
+  .prized .outcome { flex-wrap: nowrap; gap: 0.8em }
+  .prized .outcome > :global(*) { flex: 1 1 0; max-height: 100% }
+  .prized .outcome :global(.score .axis) { display: none }
+  .podium { font-size: min(1.3vw, 2.3dvh); line-height: 1.2 }
+  .podium :global(.emblem) { display: none }
+  .podium :global(.hero) { grid-template-columns: minmax(0, 1fr); gap: 0.3em; padding: 0.7em }
+  .podium :global(.hero h2) { font-size: 2em }
+  .podium :global(.awards) { grid-template-columns: minmax(0, 1fr); gap: 0.3em; margin: 0 }
+  .podium :global(.award) { gap: 0.1em; padding: 0.25em 0.6em }
+  .podium :global(.award h3) { font-size: 1em; line-height: inherit }
+  .podium :global(.award .pot-title) { font-size: 1.15em }
+  .podium :global(.award .pot-number) { height: 1.5em }
+  .podium :global(.award p.muted) { font-size: 0.9em }
+
+  .podium :global(:is(.hero strong, .prize-name, .pot-name, .award p.muted)) {
+    max-width: 100%;
+    overflow: hidden;
+    white-space: nowrap;
+    text-overflow: ellipsis;
+  }
+
+  .podium :global(.hero h2) { display: -webkit-box; -webkit-box-orient: vertical; -webkit-line-clamp: 2; overflow: hidden }
+}

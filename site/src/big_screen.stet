@@ -6,18 +6,25 @@ import ../../src/turnout { Turnout }
 import ./cook_off_layout { Byline, invitation_link }
 import ./dish_views { PotTitle }
 import ./layout { Layout }
-import ./standings { Standings, Winners }
+import ./prize_picks { PickCounts }
+import ./standings { PrizeWinners, Standings, Winners }
 import ./traffic_views { TrafficBar }
 
 view BigScreen(id: Text) at "/cook-offs/{id}/screen" in Layout {
   live cook_off = await Server.cook_offs.overview(id)
   live so_far = await Server.turnout.so_far(id)
   live standings = await Server.results.standings(id)
+  live has_prizes = not @so_far.prizes.is_empty()
 
   task live { await Server.follow_changes() }
 
   <title>{@cook_off.details.title}</title>
-  <main class="dark" class.tasting={@standings is none}>
+  <main
+    class="dark"
+    class.tasting={@standings is none}
+    class.fitted={@standings is none or @has_prizes}
+    class.prized={@has_prizes}
+  >
     <header>
       <hgroup>
         <h1><a href="/cook-offs/{id}">{@cook_off.details.title}</a></h1>
@@ -33,12 +40,21 @@ view BigScreen(id: Text) at "/cook-offs/{id}/screen" in Layout {
     </header>
     if @standings is some(outcome) {
       <div class="outcome">
-        <Winners outcome={outcome}/><Standings placings={outcome.placings}/>
+        if @has_prizes {
+          <div class="podium">
+            <Winners outcome={outcome} is_brief={true}/>
+            <PrizeWinners prizes={outcome.prizes} is_brief={true}/>
+          </div>
+        } else {
+          <Winners outcome={outcome}/>
+        }
+        <Standings placings={outcome.placings}/>
       </div>
     } else {
       <p class="invitation">
         <Icon name={icons.smartphone}/>"Vote at " <strong>{invitation_link(@cook_off.code)}</strong>
       </p>
+      if @has_prizes { <PickCounts turnout={@so_far}/> }
       <QuietestFirst turnout={@so_far}/>
     }
   </main>

@@ -4,7 +4,9 @@
 .award > * { margin: 0 }
 .award h3 { display: flex; align-items: center; gap: 0.4em; color: var(--primary-text); font-size: 1.1em }
 .award h3 > :global(svg), .award small { flex: none }
-h2 small, h3 small { font-weight: 400 }
+.tied { max-width: none; font-size: 1.5em; font-weight: 700; line-height: 1.2 }
+.tied.many { font-size: 0.85em }
+h2 small, h3 small { font-size: 0.8em; font-weight: 400 }
 
 .place { font-size: 1.15em; font-weight: 700; white-space: nowrap }
 .place small { font-weight: 400 }

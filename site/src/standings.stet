@@ -6,7 +6,8 @@ import ../../share/limits { max_pots }
 import ../../src/results { Placing, PrizeResults, Results, Wins }
 import ./dish_views { PotTitle }
 
-pub view Winners(outcome: Results) {
+// With `is_brief`, a tie is shown by pot numbers alone.
+pub view Winners(outcome: Results, is_brief: Bool = false) {
   live winners = outcome.placings.filter(it => it.is_winner)
 
   <div class="hero">
@@ -22,17 +23,21 @@ pub view Winners(outcome: Results) {
         " · {outcome.ballots.with_noun("ballot", "ballots")} cast in all"
       </p>
     }
-    for winner in @winners {
-      <h2>{winner.name}</h2>
-      if not winner.cooks.is_empty() { <strong>"by {locale.list(winner.cooks)}"</strong> }
-      <p>
-        "It has {winner.wins.with_noun("win", "wins")} from {winner.ballots.with_noun("ballot", "ballots")}. Luck alone would have given it {winner.expected}."
-      </p>
+    if is_brief and @winners.size > 1 {
+      <TiedPots winners={@winners}/>
+    } else {
+      for winner in @winners {
+        <h2>{winner.name}</h2>
+        if not winner.cooks.is_empty() { <strong>"by {locale.list(winner.cooks)}"</strong> }
+        <p>
+          "It has {winner.wins.with_noun("win", "wins")} from {winner.ballots.with_noun("ballot", "ballots")}. Luck alone would have given it {winner.expected}."
+        </p>
+      }
     }
   </div>
 }
 
-pub view PrizeWinners(prizes: [PrizeResults]) {
+pub view PrizeWinners(prizes: [PrizeResults], is_brief: Bool = false) {
   <ul class="tiles awards">
     for prize in prizes {
       winners = prize.placings.filter(it => it.is_winner)
@@ -47,13 +52,23 @@ pub view PrizeWinners(prizes: [PrizeResults]) {
         } else if winners.is_empty() {
           <p class="muted">"No winner, since it's a dead heat."</p>
         }
-        for winner in winners {
-          <PotTitle number={winner.number} name={winner.name}/>
-          if not winner.cooks.is_empty() { <p class="muted">"by {locale.list(winner.cooks)}"</p> }
+        if is_brief and winners.size > 1 {
+          <TiedPots winners={winners}/>
+        } else {
+          for winner in winners {
+            <PotTitle number={winner.number} name={winner.name}/>
+            if not winner.cooks.is_empty() { <p class="muted">"by {locale.list(winner.cooks)}"</p> }
+          }
         }
       </li>
     }
   </ul>
+}
+
+view TiedPots(winners: [Placing]) {
+  <p class="tied" class.many={winners.size > 8}>
+    "Pots {locale.list(winners.map(it => "{it.number}"))}"
+  </p>
 }
 
 pub view PrizeStandings(prize: PrizeResults) {
