@@ -5,12 +5,13 @@ import random
 import server/scenarios { TestClient, kill, start }
 import ../share/dishes { Dish }
 import ./account { joined }
-import ./ballot { Notice }
+import ./ballot { Notice, PotNumber, PrizeNumber }
 import ./cook_offs { Details }
 import ./main { play }
 import ./organizing
 import ./pots { Entry, ListedPot }
-import ./results
+import ./prizes
+import ./results { Placing }
 import ./tasters { Progress }
 import ./turnout
 import ./voting
@@ -21,13 +22,17 @@ const names: List<Text> = ["ann", "bo", "cy", "di"]
 // So that every score is a whole number of sixtieths.
 const most_pots = 6
 
-data ModelPot { number: Int, cooks: List<Int> }
+data ModelPot { number: Int, cooks: List<Int>, prizes: List<Int> = [] }
+
+// Every cook-off has these prizes.
+const all_prizes: List<Int> = [1, 2]
 
 data ModelTaster {
   is_removed: Bool = false,
   tried: List<Int> = [],
   favorite: Int? = none,
   notice: Notice? = none,
+  picks: Map<Int, Int> = Map(),  // by prize
 }
 
 data Model {
@@ -44,8 +49,10 @@ type Step =
   | tick(Int)
   | untick(Int)
   | pick(Int)
+  | pick_for(prize: Int, pot: Int?)
   | withdraw
-  | add_pot(List<Int>)
+  | add_pot(cooks: List<Int>, prizes: List<Int>)
+  | set_entered(prize: Int, pot: Int, is_entered: Bool)
   | name_cooks(Int, List<Int>)
   | remove_pot(Int)
   | set_removed(Int, Bool)
@@ -60,12 +67,22 @@ fn Model.apply(edit self, person: Int, step: Step) -> Bool {
   }
 
   if @is_closed { return step is :close and person == @organizer }
-  if step is :tick(_) | :untick(_) | :pick(_) | :withdraw { return @vote(person, step) }
+  if step is :tick(_) | :untick(_) | :pick(_) | :pick_for(_, _) | :withdraw {
+    return @vote(person, step)
+  }
+
   if person != @organizer { return false }
   match step {
-    :add_pot(cooks) => {
-      @pots.push(ModelPot { number: @next_pot, cooks })
+    :add_pot(cooks, prizes) => {
+      @pots.push(ModelPot { number: @next_pot, cooks, prizes })
       @next_pot += 1
+    }
+    :set_entered(prize, number, is_entered) => {
+      if @entered(prize).has(number) == is_entered { return true }
+      at = @pots.find_where(pot => pot.number == number) else return false
+      if @visitors(number) > 0 { return false }
+      @pots[at].prizes.retain(other => other != prize)
+      if is_entered { @pots[at].prizes.push(prize) }
     }
     :name_cooks(number, cooks) => {
       at = @pots.find_where(pot => pot.number == number) else return false
@@ -75,6 +92,7 @@ fn Model.apply(edit self, person: Int, step: Step) -> Bool {
         if not taster.tried.has(number) { continue }
         taster.tried.retain(pot => pot != number)
         taster.favorite = none
+        taster.picks.clear()
         taster.notice = Notice.named_cook(number)
       }
     }
@@ -96,7 +114,7 @@ fn Model.apply(edit self, person: Int, step: Step) -> Bool {
 }
 
 fn Model.vote(edit self, person: Int, step: Step) -> Bool {
-  edit taster = @tasters[person]
+  var taster = copy @tasters[person]
   if taster.is_removed { return false }
   match step {
     :tick(number) => {
@@ -110,12 +128,37 @@ fn Model.vote(edit self, person: Int, step: Step) -> Bool {
     }
     :pick(number) => {
       if taster.tried.size < 2 or not taster.tried.has(number) { return false }
-      taster = ModelTaster { tried: taster.tried, favorite: number }
+      taster = ModelTaster { tried: taster.tried, favorite: number, picks: taster.picks }
     }
-    else => taster.favorite = none
+    :pick_for(prize, some(number)) => taster.picks[prize] = number
+    :pick_for(prize, none) => { taster.picks.swap_remove(prize) }
+    else => taster = ModelTaster { tried: taster.tried, notice: taster.notice }
   }
 
+  if taster.picks.any((prize, pot) => not @choices(taster, prize).has(pot)) { return false }
+  @tasters[person] = taster
   true
+}
+
+fn Model.entered(self, prize: Int) -> List<Int> {
+  @pots.filter(pot => pot.prizes.has(prize)).map(pot => pot.number)
+}
+
+fn Model.choices(self, taster: ModelTaster, prize: Int) -> List<Int> {
+  compared = @entered(prize).filter(pot => taster.tried.has(pot))
+  if taster.favorite is none or compared.size < 2 { [] } else { compared }
+}
+
+// The cook-off that a prize would be, if it were one of its own.
+fn Model.for_prize(self, prize: Int) -> Model {
+  Model {
+    ..self,
+    pots: @pots.filter(pot => pot.prizes.has(prize)),
+    tasters: @tasters.map(it => ModelTaster {
+      tried: @choices(it, prize),
+      favorite: it.picks.get(prize),
+    }),
+  }
 }
 
 fn Model.visitors(self, number: Int) -> Int { @tasters.count(it => it.tried.has(number)) }
@@ -148,7 +191,16 @@ fn send(people: [TestClient], model: Model, person: Int, step: Step) -> Int {
     :untick(number) => client.post_call(Server.voting.set_tried(id, number, false))
     :pick(number) => client.post_call(Server.voting.pick_favorite(id, number))
     :withdraw => client.post_call(Server.voting.withdraw(id))
-    :add_pot(cooks) => client.post_call(Server.pots.add(id, entry(model.next_pot, cooks)))
+    :pick_for(prize, pot) => {
+      client.post_call(Server.voting.set_pick(id, prize, pot.map(it => PotNumber(it))))
+    }
+    :add_pot(cooks, entered) => {
+      chosen = entered.map(it => PrizeNumber(it))
+      client.post_call(Server.pots.add(id, entry(model.next_pot, cooks), chosen))
+    }
+    :set_entered(prize, pot, is_entered) => {
+      client.post_call(Server.prizes.set_entered(id, prize, [pot], is_entered))
+    }
     :name_cooks(number, cooks) => {
       change = Edit.of(model.listed(number).entry, entry(number, cooks))
       client.post_call(Server.pots.change(id, number, change))
@@ -183,6 +235,10 @@ fn check_sheets(people: [TestClient], model: Model) {
     expect (sheet.favorite, sheet.notice) == (taster.favorite, taster.notice)
     expect sheet.pots.map(pot => (pot.number, pot.is_own, pot.is_tried))
       == model.pots.map(pot => (pot.number, pot.cooks.has(person), taster.tried.has(pot.number)))
+    expect sheet.pots.map(pot => copy pot.prizes)
+      == model.pots.map(pot => pot.prizes.sorted().map(prize => "Prize {prize}"))
+    expect sheet.prizes.map(it => (it.pick, it.choices))
+      == all_prizes.map(prize => (taster.picks.get(prize), model.choices(taster, prize)))
   }
 }
 
@@ -199,6 +255,10 @@ fn check_turnout(organizer: TestClient, model: Model) {
   turnout = organizer.send(Server.turnout.so_far(model.id))
   expect turnout.ballots == progress.count(it => it is :voted)
   expect turnout.undecided == progress.count(it => it is :undecided)
+  expect turnout.prizes.map(it => it.picks)
+    == all_prizes.map(prize => model.tasters.count(it => it.picks.has(prize)))
+  expect organizer.send(Server.prizes.list(model.id)).map(it => copy it.pots)
+    == all_prizes.map(prize => model.entered(prize))
   ticks = model.tasters.sum(it => it.tried.size)
   expect turnout.pots.map(pot => (pot.number, pot.visitors, pot.needs_visitors))
     == model.pots.map(pot => {
@@ -211,11 +271,19 @@ fn check_standings(organizer: TestClient, model: Model) {
   reply = organizer.send(Server.results.standings(model.id))
   expect (reply is not none) == model.is_closed
   sent = reply else return
+  check_placings(sent.placings, sent.ballots, model)
+  expect sent.prizes.map(it => it.number) == all_prizes
+  for prize in sent.prizes {
+    check_placings(prize.placings, prize.ballots, model.for_prize(prize.number))
+  }
+}
+
+fn check_placings(placings: [Placing], ballots: Int, model: Model) {
   numbers = model.pots.map(pot => pot.number).sorted_by(number => -model.score(number))
   scores = numbers.map(number => model.score(number))
-  expect sent.ballots == model.tasters.count(it => it.favorite is not none)
-  expect sent.placings.map(it => it.number) == numbers
-  for i, placing in sent.placings {
+  expect ballots == model.tasters.count(it => it.favorite is not none)
+  expect placings.map(it => it.number) == numbers
+  for i, placing in placings {
     expect placing.ballots == model.ballots_with(numbers[i]).size
     expect placing.wins == model.wins(numbers[i])
     expect scores.find(scores[i]) == placing.place - 1
@@ -242,7 +310,7 @@ fn take_step(people: [TestClient], edit model: Model, person: Int, step: Step) {
   check_standings(people[model.organizer], model)
 }
 
-// Everyone has joined, there are four pots, and voting is open.
+// Everyone has joined, there are four pots, and voting is open. Prize 1 has three, and 2 has all.
 fn opened_by(people: [TestClient], organizer: Int) -> Model {
   host = people[organizer]
   id = host.send(Server.cook_offs.host(Details { title: "Chili", description: "" }))
@@ -255,7 +323,11 @@ fn opened_by(people: [TestClient], organizer: Int) -> Model {
     tasters: List.filled(names.size, ModelTaster {}),
   }
 
-  for _ in 0..4 { take_step(people, edit model, organizer, :add_pot([])) }
+  for prize in all_prizes { host.send(Server.prizes.add(id, "Prize {prize}")) }
+  for i in 0..4 {
+    take_step(people, edit model, organizer, :add_pot([], if i < 3 { [1, 2] } else { [2] }))
+  }
+
   host.send(Server.organizing.open_voting(id))
   model
 }
@@ -265,7 +337,8 @@ fn drawn_step(edit rng: random.Rng, model: Model) -> (Int, Step) {
   (anyone, pot) = (rng.below(names.size), 1 + rng.below(model.next_pot))
   manager = if rng.below(5) == 0 { anyone } else { model.organizer }
   cooks = [0, 1, 2, 3].filter(_ => rng.below(4) == 0)
-  match rng.below(27) {
+  prize = 1 + rng.below(all_prizes.size)
+  match rng.below(37) {
     0..=8 => (anyone, :tick(pot))
     9..=15 => (anyone, :pick(pot))
     16 | 17 => (anyone, :untick(pot))
@@ -274,7 +347,16 @@ fn drawn_step(edit rng: random.Rng, model: Model) -> (Int, Step) {
     21 | 22 => (manager, :set_removed(rng.below(names.size), rng.below(4) == 0))
     23 => (manager, :draw_code)
     24 => (anyone, :join(model.codes[rng.below(model.codes.size)]))
-    25 if model.pots.size < most_pots => (manager, :add_pot(cooks))
+    25 if model.pots.size < most_pots =>
+      (manager, :add_pot(cooks, all_prizes.filter(_ => rng.below(2) == 0)))
+    27..=33 => {
+      // A pot that's drawn at random is seldom a valid pick.
+      choices = model.choices(model.tasters[anyone], prize)
+      is_valid = rng.below(4) > 0 and not choices.is_empty()
+      (anyone, :pick_for(prize, if is_valid { choices[rng.below(choices.size)] } else { pot }))
+    }
+    34 => (anyone, :pick_for(prize, none))
+    35 | 36 => (manager, :set_entered(prize, pot, rng.below(2) == 0))
     else => (manager, :remove_pot(pot))
   }
 }
@@ -285,14 +367,14 @@ test "two cook-offs with the same tasters each agree with the model" (seed: u32)
     var rng = random.new(seed)
     people = names.map(name => joined(name))
     var models = [opened_by(people, 0), opened_by(people, 1)]
-    for round in 0..60 {
-      if round == 40 {
+    for round in 0..90 {
+      if round == 60 {
         kill()
         start([])
       }
 
       for edit model in models {
-        is_time = round == 50 + 5 * model.organizer
+        is_time = round == 80 + 5 * model.organizer
         (person, step) = if is_time {
           (model.organizer, Step.close)
         } else {

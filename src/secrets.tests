@@ -5,14 +5,33 @@ import server/scenarios { TestClient }
 import server/two_worlds
 import ../share/dishes { Dish }
 import ./account { joined_at }
-import ./cast { Event, guest, taste, under_way, vote }
+import ./cast { Event, guest, pick, taste, vote, with_pots }
 import ./cook_offs
 import ./main { play }
 import ./organizing
 import ./pots { Entry }
+import ./prizes
 import ./voting
 
 with scenarios
+
+const hottest = 1
+
+// Voting is open, and all four pots are entered in a prize, so that the calls about prizes are
+// compared too.
+fn under_way() -> Event {
+  event = with_pots()
+  event.add_prize("Hot")
+  _ = event.ann.send(Server.prizes.rename(event.id, hottest, Edit.of("Hot", "Hottest")))
+  event.enter(hottest, [1, 2, 3, 4])
+  event.ann.send(Server.organizing.open_voting(event.id))
+  event
+}
+
+fn vote_and_pick(taster: TestClient, id: Str, tried: [Int]) {
+  vote(taster, id, tried, tried[0])
+  pick(taster, id, hottest, tried[0])
+}
 
 test "until voting closes, nobody can tell which pot is someone's favorite" {
   set_time_limit(5m)
@@ -27,6 +46,8 @@ test "until voting closes, nobody can tell which pot is someone's favorite" {
         () => bo.post_call(Server.voting.pick_favorite(id, 2)),
         () => bo.post_call(Server.voting.pick_favorite(id, 4)),
       )
+
+      vote_and_pick(ann, id, [2, 4])
     },
     except: ["POST /_calls/organizing/close_voting"],
   )
@@ -40,7 +61,7 @@ test "nobody can tell what's in someone's notes" {
       bo.post_call(Server.voting.write_note(id, 2, Edit.of("", "Too salty")))
     })
 
-    for outsider in [ann, cy] { vote(outsider, id, [3, 4], 3) }
+    for outsider in [ann, cy] { vote_and_pick(outsider, id, [3, 4]) }
   })
 }
 
@@ -56,6 +77,7 @@ test "until voting closes, a taster can't tell who cooked someone else's pot" {
       () => ann.post_call(Server.pots.add(id, Entry { dish, cooks: ["ann@example.com"] })),
     )
 
+    vote_and_pick(bo, id, [2, 3])
     vote(bo, id, [2, 5], 5)
   })
 }
@@ -76,6 +98,7 @@ test "nobody can tell whether someone has a notice" {
 
     for outsider in [ann, cy] {
       _ = outsider.send(Server.voting.write_note(id, 4, Edit.of("", "Hot")))
+      vote_and_pick(outsider, id, [3, 4])
     }
 
     if is_closed { close(event) }
@@ -90,7 +113,7 @@ fn close(event: Event) { event.ann.send(Server.organizing.close_voting(event.id)
 
 // An outsider makes each kind of change, so that those replies are compared too.
 fn take_part(taster: TestClient, id: Str) {
-  vote(taster, id, [2, 4], 2)
+  vote_and_pick(taster, id, [2, 4])
   taster.send(Server.voting.withdraw(id))
   _ = taster.send(Server.voting.write_note(id, 4, Edit.of("", "Smoky")))
 }
@@ -190,5 +213,48 @@ test "after the close, not even the organizer can tell which of two ballots is w
 
     for outsider in [ann, di] { take_part(outsider, id) }
     close(event)
+  })
+}
+
+// ## Picks
+
+test "until voting closes, nobody can tell which pot someone picked for a prize" {
+  set_time_limit(5m)
+  two_worlds.run(
+    play,
+    worlds => {
+      Event { id, ann, bo, cy, .. } = under_way()
+      vote(bo, id, [2, 3, 4], 4)
+      _ = worlds.secretly_either(
+        owner: bo,
+        outsiders: [ann, cy],
+        () => bo.post_call(Server.voting.set_pick(id, hottest, 2)),
+        () => bo.post_call(Server.voting.set_pick(id, hottest, 3)),
+      )
+
+      _ = ann.post_call(Server.prizes.set_entered(id, hottest, [2], false))
+      for outsider in [ann, cy] { vote_and_pick(outsider, id, [3, 4]) }
+    },
+    except: ["POST /_calls/organizing/close_voting"],
+  )
+}
+
+test "not even the organizer can tell which of two tasters made a pick, before or after the close" {
+  set_time_limit(5m)
+  is_closed = each(false, true)
+  two_worlds.run(play, worlds => {
+    event = under_way()
+    Event { id, code, ann, bo, cy } = event
+    di = guest("Di", code)
+    for taster in [bo, cy] { vote(taster, id, [3, 4], 3) }
+    _ = worlds.secretly_either(
+      owner: bo,
+      outsiders: [ann, di],
+      () => bo.post_call(Server.voting.set_pick(id, hottest, 4)),
+      () => cy.post_call(Server.voting.set_pick(id, hottest, 4)),
+    )
+
+    for outsider in [ann, di] { take_part(outsider, id) }
+    if is_closed { close(event) }
   })
 }

@@ -18,6 +18,7 @@ from fractions import Fraction
 
 POTS = range(1, 41)
 TASTERS = 500
+PRIZES = {1: POTS, 2: POTS, 3: POTS, 4: POTS[::2], 5: POTS[:3]}  # the pots entered in each
 FULL = dict(kind="invalid", message="This cook-off is full.")
 is_ready = threading.Event()
 mailed_codes = queue.Queue()
@@ -52,18 +53,27 @@ class Person:
         return json.loads(body or "null")
 
 
-def check_standings(placings, ballots):
-    scores = {pot: Fraction(0) for pot in POTS}
+def check_standings(placings, ballots, pots=POTS):
+    scores = {pot: Fraction(0) for pot in pots}
     for tried in ballots:
         scores[tried[0]] += 1
         for pot in tried:
             scores[pot] -= Fraction(1, len(tried))
 
-    assert [it["number"] for it in placings] == sorted(POTS, key=lambda pot: -scores[pot])
+    assert [it["number"] for it in placings] == sorted(pots, key=lambda pot: -scores[pot])
     for placing in placings:
         score = scores[placing["number"]]
         assert placing["place"] == 1 + sum(other > score for other in scores.values())
         assert abs(Fraction(str(placing["score"])) - score) <= Fraction(1, 200)
+
+
+def prize_ballot(tried, prize):
+    """The entered pots that were tried, with the pick first, or None if there's no pick."""
+    entered = [pot for pot in tried if pot in PRIZES[prize]]
+    if len(entered) < 2 or (sum(tried) + prize) % 7 == 0:
+        return None
+    at = prize % len(entered)
+    return entered[at:] + entered[:at]
 
 
 def check_places(host, id, code, cy):
@@ -101,6 +111,9 @@ def run_cook_off():
     code = host.call("cook_offs/overview", id=id)["code"]
     for pot in POTS:
         host.call("pots/add", id=id, entry=dict(dish=dict(name=f"Pot {pot}")))
+    for prize, pots in PRIZES.items():
+        host.call("prizes/add", id=id, name=f"Prize {prize}")
+        host.call("prizes/set_entered", id=id, number=prize, pots=list(pots), is_entered=True)
     host.call("organizing/open_voting", id=id)
 
     # There's a ballot of every size. The first pot on each is its favorite.
@@ -113,6 +126,9 @@ def run_cook_off():
         for pot in tried:
             taster.call("voting/set_tried", id=id, pot=pot, is_tried=True)
         taster.call("voting/pick_favorite", id=id, pot=tried[0])
+        for prize in PRIZES:
+            if ballot := prize_ballot(tried, prize):
+                taster.call("voting/set_pick", id=id, prize=prize, pot=ballot[0])
 
     with ThreadPoolExecutor(16) as pool:
         tasters = [host, *pool.map(Person, range(1, TASTERS))]
@@ -120,12 +136,17 @@ def run_cook_off():
 
     check_places(host, id, code, tasters[2])
     vote(tasters[2], ballots[2])
+    counts = host.call("turnout/so_far", id=id)["prizes"]
     host.call("organizing/close_voting", id=id)
     started = time.monotonic()
     results = host.call("results/standings", id=id)
     print(f"The standings took {time.monotonic() - started:.3f} s.")
     assert results["ballots"] == TASTERS
     check_standings(results["placings"], ballots)
+    for prize, count, result in zip(PRIZES, counts, results["prizes"], strict=True):
+        picked = [ballot for tried in ballots if (ballot := prize_ballot(tried, prize))]
+        assert count["picks"] == result["ballots"] == len(picked)
+        check_standings(result["placings"], picked, PRIZES[prize])
 
 
 def watch_log(server):
