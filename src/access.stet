@@ -191,6 +191,8 @@ pub fn unveil(db: State, viewer: Viewer) -> Unveiled? {
       and identical(found.ballots, db.ballots_in(viewer.cook_off_id))
   }
 
+  claim if result is some(found) { are_all_prizes(found.prizes, db, viewer.cook_off_id) }
+
   id = viewer.cook_off_id
   cook_off = try db.cook_offs.get(id)
   if cook_off.phase is not :closed { return none }
@@ -208,6 +210,15 @@ spec fn are_all_pots(pots: Map<PotNumber, Pot>, db: State, id: Str) -> Bool {
   pots.size == numbers.size
     and every i, number in pots.keys() { number == numbers[i] }
     and every number, pot in pots { identical(db.pots.row((id, number)), some(pot)) }
+}
+
+spec fn are_all_prizes(found: [UnveiledPrize], db: State, id: Str) -> Bool {
+  prizes = db.prizes_in(id)
+  found.size == prizes.size and every i, it in found {
+    it.number == prizes.key_at(i)
+      and identical(it.prize, prizes.value_at(i))
+      and identical(it.ballots, db.prize_ballots(id, it.number, it.prize))
+  }
 }
 
 fn all_pots(db: State, id: Str) -> Map<PotNumber, Pot> {
@@ -234,6 +245,19 @@ fn all_ballots(db: State, id: Str) -> List<Ballot> {
 }
 
 fn all_prize_ballots(db: State, id: Str, number: PrizeNumber, prize: Prize) -> List<Ballot> {
+  claim identical(result, db.prize_ballots(id, number, prize))
+
   keys = db.cards.all().under(id).keys()
-  keys.filter_map(key => open_card(db, key).prize_ballot(number, prize))
+  proof same_members_sorted(keys, db.card_keys(id), (a, b) => a < b)
+  var ballots = List<Ballot>()
+  for done, key in keys {
+    invariant identical(
+      ballots,
+      keys[..done].filter_map(it => db.card_at(it).prize_ballot(number, prize)),
+    )
+
+    if open_card(db, key).prize_ballot(number, prize) is some(ballot) { ballots.push(ballot) }
+  }
+
+  ballots
 }

@@ -186,16 +186,34 @@ pub spec fn Card.pick_needs(self, pot: PotNumber, prizes: Prizes) -> Bool {
 pub fn Card.may_pick(self, prize: Prize, pot: PotNumber) -> Bool {
   claim result == (@favorite is not none and @allows_pick(prize, pot))
 
-  @favorite is not none and is_contested(@tried, prize, pot)
+  @favorite is not none
+    and @tried.has(pot)
+    and prize.pots.has(pot)
+    and @tried.any(it => it != pot and prize.pots.has(it))
 }
 
-fn is_contested(tried: Set<PotNumber>, prize: Prize, pot: PotNumber) -> Bool {
-  tried.has(pot) and prize.pots.has(pot) and tried.any(it => it != pot and prize.pots.has(it))
+// With no pot, this clears the pick.
+pub fn Card.with_pick(self, number: PrizeNumber, prize: Prize, pot: PotNumber?) -> Card {
+  claim succeeds == if pot is some(picked) { @is_cast() and @allows_pick(prize, picked) }
+  claim if succeeds { identical(result, Card { ..self, picks: result.picks }) }
+  claim if succeeds {
+    every other: PrizeNumber {
+      result.picks.get(other) == if other == number { pot } else { @picks.get(other) }
+    }
+  }
+
+  var picks = copy @picks
+  if pot is some(picked) {
+    @check_may_pick(prize, picked)
+    picks[number] = picked
+  } else {
+    picks.swap_remove(number)
+  }
+
+  Card { ..self, picks }
 }
 
-pub fn Card.check_may_pick(self, prize: Prize, pot: PotNumber) {
-  claim succeeds == (@favorite is not none and @allows_pick(prize, pot))
-
+fn Card.check_may_pick(self, prize: Prize, pot: PotNumber) {
   if @may_pick(prize, pot) { return }
   if @favorite is none {
     fail calls.invalid("Pick your favorite before you pick for a prize.")
@@ -226,6 +244,13 @@ pub fn Card.check_picks_can_spare(self, pot: PotNumber, prizes: Prizes) {
 
 // What the card counts as in one prize.
 pub fn Card.prize_ballot(self, number: PrizeNumber, prize: Prize) -> Ballot? {
+  claim (result is none) == (@picks.get(number) is none)
+  claim if result is some(cast) {
+    cast.favorite == @picks.get(number) and every pot: PotNumber {
+      cast.tried.has(pot) == (@tried.has(pot) and prize.pots.has(pot))
+    }
+  }
+
   pick = try @picks.get(number)
-  Ballot { tried: @tried.intersection(prize.pots), favorite: pick }
+  Ballot { tried: @tried.filter(pot => prize.pots.has(pot)), favorite: pick }
 }

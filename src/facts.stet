@@ -1,5 +1,5 @@
-// What the saved rows mean, in the words that the claims use. None of this runs, and it calls none
-// of the code that it describes.
+// What the saved rows mean, in the words that the claims use. None of this runs, and only
+// `prize_ballots` calls any of the code that it describes.
 part of state
 
 pub spec fn State.is_taster(self, id: Str, user_id: Str) -> Bool {
@@ -37,6 +37,10 @@ pub spec fn State.prizes_in(self, id: Str) -> Prizes { @cook_offs.row(id)?.prize
 pub spec fn State.card_at(self, key: TasterKey) -> Card {
   stored = @cards.row(key) else return Card {}
   stored.read(private_rows.read_as(key.1)) else Card {}
+}
+
+pub spec fn State.is_untried(self, id: Str, pot: PotNumber) -> Bool {
+  every key: TasterKey { key.0 != id or not @card_at(key).tried.has(pot) }
 }
 
 pub spec fn State.differs_only_in_card(self, was: State, key: TasterKey) -> Bool {
@@ -88,21 +92,9 @@ pub spec fn State.ballot_at(self, key: TasterKey) -> Ballot? {
 }
 
 // A prize has a ballot for each card with a pick for it, with just the ticks on its entered pots.
+// A spec function can't build that Set, so this goes by `Card.prize_ballot`, whose claims say so.
 pub spec fn State.prize_ballots(self, id: Str, number: PrizeNumber, prize: Prize) -> [Ballot] {
-  @card_keys(id).filter_map(key => @prize_ballot_at(key, number, prize))
-}
-
-pub spec fn State.prize_ballot_at(
-  self,
-  key: TasterKey,
-  number: PrizeNumber,
-  prize: Prize,
-) -> Ballot? {
-  card = @card_at(key)
-  pick = try card.picks.get(number)
-  tried = card.tried.intersection(prize.pots)
-  if tried.size < 2 or not tried.has(pick) { return none }
-  Ballot { tried, favorite: pick }
+  @card_keys(id).filter_map(key => @card_at(key).prize_ballot(number, prize))
 }
 
 // Whether the cook-off, its pots and its cards are all as they were.

@@ -20,13 +20,73 @@ pub proof fn standings_are_final(before: State, after: State, id: Text, first: U
   }
 }
 
-spec fn differ_only_in_credits(earlier: Results, later: Results) -> Bool {
-  earlier.ballots == later.ballots
-    and earlier.placings.size == later.placings.size
-    and every i, placing in later.placings {
-      placing == Placing { ..earlier.placings[i], cooks: placing.cooks }
-        and placing.cooks.size == earlier.placings[i].cooks.size
+// The same holds for each prize.
+pub proof fn prizes_are_final(before: State, after: State, id: Text, first: User, second: User) {
+  require after.has_same_result(before, id) and after.is_taster(id, second.id)
+
+  claim if standings(first, before, id) returns some(earlier) {
+    if standings(second, after, id) returns some(later) {
+      earlier.prizes.size == later.prizes.size
+        and every i, prize in later.prizes { is_same_prize(earlier.prizes[i], prize) }
     }
+  }
+
+  spec prizes = before.prizes_in(id)
+  prove identical(after.prizes_in(id), prizes)
+  if standings(first, before, id) returns some(earlier) {
+    if standings(second, after, id) returns some(later) {
+      prove every i, prize in later.prizes { is_same_prize(earlier.prizes[i], prize) } by {
+        only_one_result_is_right(
+          before,
+          after,
+          id,
+          prizes.key_at(i),
+          prizes.value_at(i),
+          earlier.prizes[i],
+          prize,
+        )
+      }
+    }
+  }
+}
+
+spec fn is_same_prize(earlier: PrizeResults, later: PrizeResults) -> Bool {
+  earlier.number == later.number
+    and earlier.name == later.name
+    and earlier.ballots == later.ballots
+    and are_same_placings(earlier.placings, later.placings)
+}
+
+proof fn only_one_result_is_right(
+  before: State,
+  after: State,
+  id: Text,
+  number: PrizeNumber,
+  prize: Prize,
+  earlier: PrizeResults,
+  later: PrizeResults,
+) {
+  require after.has_same_result(before, id)
+  require is_right_prize(earlier, before, id, number, prize)
+  require is_right_prize(later, after, id, number, prize)
+
+  claim is_same_prize(earlier, later)
+
+  same_rows_give_same_count(before, after, id)
+  same_members_sorted(after.card_keys(id), before.card_keys(id), (a, b) => a < b)
+  prove identical(after.prize_ballots(id, number, prize), before.prize_ballots(id, number, prize))
+  prove earlier.placings.map(it => it.number) == later.placings.map(it => it.number)
+}
+
+spec fn differ_only_in_credits(earlier: Results, later: Results) -> Bool {
+  earlier.ballots == later.ballots and are_same_placings(earlier.placings, later.placings)
+}
+
+spec fn are_same_placings(earlier: [Placing], later: [Placing]) -> Bool {
+  earlier.size == later.size and every i, placing in later {
+    placing == Placing { ..earlier[i], cooks: placing.cooks }
+      and placing.cooks.size == earlier[i].cooks.size
+  }
 }
 
 proof fn same_rows_give_same_count(before: State, after: State, id: Text) {

@@ -52,6 +52,9 @@ NewCode is backend.Change {
 
 export mutation open_voting(user: User, edit db: State, id: Text) {
   claim identical(db.cards, (old db).cards)
+  claim if succeeds and (old db).cook_offs.row(id)?.phase == :setup {
+    every _, prize in db.prizes_in(id) { prize.pots.size >= 2 }
+  }
 
   cook_off = access.editor(db, user, id).viewer.cook_off
   if db.pots.count_under(id) < min_pots {
@@ -81,6 +84,7 @@ export mutation close_voting(user: User, edit db: State, id: Text) {
 
 export mutation delete(user: User, edit db: State, id: Text) {
   claim identical(db.cards, (old db).cards)
+  claim if succeeds and (old db).is_valid() { db.is_valid() }
 
   if access.organizer(db, user, id).viewer.cook_off.phase is not :setup {
     fail calls.invalid("A cook-off can't be deleted once voting has opened.")

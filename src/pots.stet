@@ -68,6 +68,9 @@ export mutation add(
     (old db).cook_offs.row(id) is some(was)
       and db.pots.row((id, was.next_pot)) is some(pot)
       and entry.is_saved_as(pot)
+      and every number, prize in db.prizes_in(id) {
+        prize.pots.has(was.next_pot) == prizes.has(number)
+      }
   }
 
   cook_off = access.editor(db, user, id).viewer.cook_off
@@ -87,14 +90,33 @@ export mutation add(
 
 // The same prizes, with this pot entered in just those that are chosen.
 fn with_entries(prizes: Prizes, pot: PotNumber, chosen: [PrizeNumber]) -> Prizes {
+  claim every number: PrizeNumber {
+    is_same_but_for(prizes.get(number), result.get(number), pot, chosen.has(number))
+  }
+
   var changed = copy prizes
   for number, prize in prizes {
+    invariant changed.size == prizes.size
+    invariant every other: PrizeNumber { changed.has(other) == prizes.has(other) }
+    invariant every other: PrizeNumber {
+      _rest.has(other)
+        or is_same_but_for(prizes.get(other), changed.get(other), pot, chosen.has(other))
+    }
+
     var pots = copy prize.pots
     if chosen.has(number) { pots.add(pot) } else { pots.swap_remove(pot) }
     changed[number] = Prize { ..prize, pots }
   }
 
   changed
+}
+
+spec fn is_same_but_for(earlier: Prize?, later: Prize?, pot: PotNumber, is_entered: Bool) -> Bool {
+  was = earlier else return later is none
+  now = later else return false
+  now.name == was.name and every other: PotNumber {
+    now.pots.has(other) == if other == pot { is_entered } else { was.pots.has(other) }
+  }
 }
 
 export mutation change(
@@ -134,6 +156,12 @@ export mutation change(
 
 export mutation remove(user: User, edit db: State, id: Text, seen: Seen<ListedPot>) {
   claim identical(db.cards, (old db).cards)
+  claim if succeeds and (old db).is_valid() { db.is_valid() }
+  claim every number: PotNumber {
+    if (old db).pots.row((id, number)) is not none and db.pots.row((id, number)) is none {
+      every _, prize in db.prizes_in(id) { not prize.pots.has(number) }
+    }
+  }
 
   cook_off = access.editor(db, user, id).viewer.cook_off
   number = PotNumber.of(seen.value.number) else return
@@ -143,6 +171,7 @@ export mutation remove(user: User, edit db: State, id: Text, seen: Seen<ListedPo
     fail calls.invalid("Someone has already tried that pot, so it has to stay.")
   }
 
+  prove db.is_untried(id, number)
   for key in db.notes.all().under((id, number)).keys() {
     invariant identical(db, State { ..old db, notes: db.notes })
     invariant every note: (Text, Int, Text) {

@@ -5,7 +5,7 @@ import server/backend { User }
 import ../share/limits { max_prize_name, max_prizes }
 import ./access
 import ./ballot { PotNumber, Prize, PrizeName, PrizeNumber, Prizes }
-import ./state { CookOff, State }
+import ./state { CookOff, State, TasterKey }
 
 pub data ListedPrize { key number: Int, name: Text, pots: List<Int> }
 
@@ -72,18 +72,39 @@ export mutation set_entered(
   is_entered: Bool,
 ) {
   claim identical(db.cards, (old db).cards)
+  claim if succeeds {
+    (old db).prizes_in(id).get(number) is some(was)
+      and db.prizes_in(id).get(number) is some(now)
+      and every pot: PotNumber {
+        now.pots.has(pot) == if pots.has(pot) { is_entered } else { was.pots.has(pot) }
+      }
+  }
+
+  claim if succeeds and (old db).is_valid() { db.is_valid() }
 
   var cook_off = copy access.editor(db, user, id).viewer.cook_off
   prize = access.prize(cook_off, number)
   moved = Set.of(pots.filter(pot => prize.pots.has(pot) != is_entered))
   for pot in moved {
+    invariant every done in moved {
+      _rest.has(done)
+        or (db.cards.count_by(it => it.visited, (id, done)) == 0 and db.is_untried(id, done))
+    }
+
     if not db.pots.has((id, pot)) { fail calls.invalid("That pot has been removed.") }
     if db.cards.count_by(it => it.visited, (id, pot)) > 0 {
       fail calls.invalid("Someone has already tried pot {pot}, so its prizes can't be changed.")
     }
+
+    prove db.is_untried(id, pot)
   }
 
+  spec was_entered = prize.pots
   entered = if is_entered { prize.pots.union(moved) } else { prize.pots.difference(moved) }
+  prove every key: TasterKey {
+    key.0 != id or every pot in db.card_at(key).tried { entered.has(pot) == was_entered.has(pot) }
+  }
+
   cook_off.prizes[number] = Prize { ..prize, pots: entered }
   db.cook_offs.put(id, cook_off)
 }

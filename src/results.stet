@@ -6,7 +6,7 @@ import fields
 import server/backend { User }
 import ./access
 import ./account
-import ./ballot { Ballot, PotNumber }
+import ./ballot { Ballot, PotNumber, Prize, PrizeNumber }
 import ./scoring { Standing, comes_before, is_rounded, one_win, score_of }
 import ./state { Pot, State }
 
@@ -53,6 +53,8 @@ export query standings(user: User, db: State, id: Text) -> Results? {
     }
   }
 
+  claim if succeeds and result is some(sent) { are_right_prizes(sent.prizes, db, id) }
+
   access.Unveiled { pots, ballots, prizes } = try access.unveil(db, access.taster(db, user, id))
   prove pots.keys().map(number => Int(number)) == db.pot_numbers(id)
   Results {
@@ -68,10 +70,57 @@ fn score_prize(
   pots: Map<PotNumber, Pot>,
   unveiled: access.UnveiledPrize,
 ) -> PrizeResults {
+  proved require pots.keys().strictly_sorted((a, b) => a < b)
+
+  spec numbers = pots.keys().map(number => Int(number))
+  claim result.number == unveiled.number and result.name == unveiled.prize.name
+  claim result.ballots == unveiled.ballots.size
+  claim are_right(result.placings, entered_in(unveiled.prize, numbers), unveiled.ballots)
+  claim every placing in result.placings {
+    placing.number >= 1
+      and pots.get(placing.number) is some(pot)
+      and placing.name == pot.dish.name
+      and placing.cooks.size == pot.cooks.size
+  }
+
   access.UnveiledPrize { number, prize, ballots } = unveiled
   entered = pots.filter((pot, _) => prize.pots.has(pot))
+  prove entered.keys() == pots.keys().filter(pot => prize.pots.has(pot))
+  prove entered.keys().map(pot => Int(pot)) == entered_in(prize, numbers)
   placings = list_placings(db, id, entered, ballots)
   PrizeResults { number, name: prize.name, placings, ballots: ballots.size }
+}
+
+// Whether each prize is listed once, in the order added, and is scored as the cook-off is: among
+// its entered pots, from the ballots with a pick for it.
+spec fn are_right_prizes(listed: [PrizeResults], db: State, id: Str) -> Bool {
+  prizes = db.prizes_in(id)
+  listed.size == prizes.size and every i, sent in listed {
+    is_right_prize(sent, db, id, prizes.key_at(i), prizes.value_at(i))
+  }
+}
+
+spec fn is_right_prize(
+  sent: PrizeResults,
+  db: State,
+  id: Str,
+  number: PrizeNumber,
+  prize: Prize,
+) -> Bool {
+  ballots = db.prize_ballots(id, number, prize)
+  sent.number == number
+    and sent.name == prize.name
+    and sent.ballots == ballots.size
+    and are_right(sent.placings, entered_in(prize, db.pot_numbers(id)), ballots)
+    and every placing in sent.placings {
+      db.pots.row((id, placing.number)) is some(pot)
+        and placing.name == pot.dish.name
+        and placing.cooks.size == pot.cooks.size
+    }
+}
+
+spec fn entered_in(prize: Prize, pots: [Int]) -> [Int] {
+  pots.filter(pot => pot >= 1 and prize.pots.has(pot))
 }
 
 // Whether each pot is listed once, best first, with the figures that these ballots give it.

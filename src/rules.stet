@@ -81,7 +81,7 @@ fn leaves_prizes_alone(before: State, after: State) -> Bool {
 fn leaves_entries_alone(before: State, after: State) -> Bool {
   after.cook_offs.all_changes(before.cook_offs, (id, earlier, later) => {
     (some(was), some(now)) = (earlier, later) else return true
-    now.prizes.all((number, prize) => {
+    now.phase == :setup or now.prizes.all((number, prize) => {
       entered = was.prizes.get(number)?.pots else return true
       entered.all(pot => prize.pots.has(pot) or not before.is_ticked((id, pot)))
         and prize.pots.all(pot => entered.has(pot) or not before.is_ticked((id, pot)))

@@ -66,6 +66,7 @@ export mutation set_tried(user: User, edit db: State, id: Text, pot: PotNumber, 
 
   claim db.card_at(key).favorite == earlier.favorite and db.card_at(key).notice == earlier.notice
   claim identical(db.card_at(key).picks, earlier.picks)
+  claim if succeeds and (old db).is_valid() { db.is_valid() }
   claim db.differs_only_in_card(old db, key)
 
   viewer = access.voter(db, user, id)
@@ -97,7 +98,8 @@ export mutation pick_favorite(user: User, edit db: State, id: Text, pot: PotNumb
   save(edit db, viewer, card.with_favorite(pot))
 }
 
-// Makes the taster's pick for one prize, or changes it. With no pot, this clears it.
+// Makes the taster's pick for one prize, or changes it. With no pot, this clears it. The claims
+// say that nothing else changes, so neither do the overall standings, or another prize's.
 export mutation set_pick(
   user: User,
   edit db: State,
@@ -122,15 +124,7 @@ export mutation set_pick(
   viewer = access.voter(db, user, id)
   given = access.prize(viewer.cook_off, prize)
   card = access.own_card(db, viewer)
-  var picks = copy card.picks
-  if pot is some(picked) {
-    card.check_may_pick(given, picked)
-    picks[prize] = picked
-  } else {
-    picks.swap_remove(prize)
-  }
-
-  save(edit db, viewer, Card { ..card, picks })
+  save(edit db, viewer, card.with_pick(prize, given, pot))
 }
 
 export mutation withdraw(user: User, edit db: State, id: Text) {
