@@ -106,21 +106,7 @@ view BallotStatus(id: Text, sheet: Sheet, on.pick) {
   live picked = sheet.prizes.count(prize => prize.pick is not none)
 
   fn withdraw() {
-    if not sheet.prizes.is_empty() {
-      // This asks again, since a pick that was made on another device may not have shown yet.
-      latest = await Server.voting.sheet(id)
-      lost = latest.prizes.filter(prize => prize.pick is not none).map(prize => "“{prize.name}”")
-      if not lost.is_empty()
-          and not await dialog.confirm(
-            "Withdraw your ballot?",
-            "You'll lose your {if lost.size == 1 { "pick" } else { "picks" }} for {locale.list(lost)} too. Picks don't come back when you vote again.",
-            accept: "Withdraw ballot",
-            is_destructive: true,
-          ) {
-        return
-      }
-    }
-
+    if not sheet.prizes.is_empty() and not await agrees_to_lose_picks(id) { return }
     await Server.voting.withdraw(id)
   }
 
@@ -158,4 +144,18 @@ view BallotStatus(id: Text, sheet: Sheet, on.pick) {
       </div>
     }
   </div>
+}
+
+// This reads the sheet again, since a pick that was made on another device may not have shown yet.
+fn agrees_to_lose_picks(id: Text) -> Bool {
+  latest = await Server.voting.sheet(id)
+  lost = latest.prizes.filter(prize => prize.pick is not none).map(prize => "“{prize.name}”")
+  if lost.is_empty() { return true }
+  noun = if lost.size == 1 { "pick" } else { "picks" }
+  await dialog.confirm(
+    "Withdraw your ballot?",
+    "You'll lose your {noun} for {locale.list(lost)} too. Picks don't come back when you vote again.",
+    accept: "Withdraw ballot",
+    is_destructive: true,
+  )
 }
