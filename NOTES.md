@@ -11,8 +11,8 @@ Ballots
 - A ballot has only pots of its own cook-off, and comes from one of its tasters.
 - Nobody can tick a pot or pick a favorite for someone else.
 - A card stays as its taster left it, unless they're removed, or are named as the cook of a pot that they ticked.
-- Nobody loses a tick or a favorite to the organizer without being shown why, and nobody else learns anything of their card from that notice.
-- Ballots only change while voting is open. While it is, a taster's tick, untick, pick or withdrawal is accepted and saved, unless it would break one of these rules.
+- Nobody loses a tick, a favorite or a pick to the organizer without being shown why, and nobody else learns anything of their card from that notice.
+- Ballots only change while voting is open. While it is, a taster's tick, untick, favorite, pick or withdrawal is accepted and saved, unless it would break one of these rules.
 
 Scores
 - The standings count each of the cook-off's ballots once, and no others.
@@ -51,7 +51,7 @@ Who may see what
 - Nobody sees wins or standings, overall or for a prize, before voting closes, not even the organizer.
 - Nobody is shown another person's favorite, picks or tasting notes.
 - While voting is open, tasters see how many visitors each pot has had, how many ballots are in, how many picks each prize has, and how many tasters are undecided. Only the organizer is shown who has voted, and nobody is shown which pots another person ticked.
-- The totals always show, even where they give someone away. So in a tiny cook-off, or by watching a count move, a taster can work out who ticked or voted, and the standings can show who picked a pot that's on very few ballots.
+- The totals always show, even where they give someone away. So in a tiny cook-off, or by watching a count move, a taster can work out who ticked or voted, and the standings can show who picked a pot that's on very few ballots, overall or in a prize.
 - Until voting closes, only the organizer sees who cooked what. A cook sees which pots are their own.
 - Of the people in a cook-off, only the organizer sees whole email addresses.
 
@@ -88,5 +88,5 @@ Prizes
 - A later tick on an entered pot joins that prize's ballot. An untick that would spoil a pick is refused, naming each such prize, even if it would spoil the favorite too.
 - Where there are prizes, a notice says that any picks went too, and withdrawing warns first if it would lose a pick.
 - The question before closing names each prize that has no picks.
-- The results give the overall winner, then each prize's winners with their cooks, and then a full table overall and for each prize. A pot may win several prizes.
-- At 1920 by 1080, the closed big screen shows the overall winner and every prize's without scrolling. Where there are prizes, it shortens long names, and gives a tie by pot numbers alone. The prizes' tables aren't on it.
+- The results give the overall winner, then each prize's winners with their cooks, and then a full table overall and for each prize. A pot may win several prizes. Each taster also sees their own picks there.
+- At 1920 by 1080, the closed big screen shows the overall winner and every prize's without scrolling. Where there are prizes, it shortens long names, and gives a tie by pot numbers alone. The prizes' tables aren't on it. While voting is open, it has each prize's count of picks.
