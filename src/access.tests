@@ -77,6 +77,9 @@ fn host_cook_off(host: TestClient, guest: TestClient, name: Str) {
   host.send(Server.prizes.delete(id, Seen.of(host.send(Server.prizes.list(id))[0])))
   host.send(Server.prizes.add(id, "{name} medal"))
   host.send(Server.prizes.set_entered(id, 2, [1, 2, 3], true))
+  host.send(Server.prizes.add(id, "{name} ribbon"))
+  host.send(Server.prizes.set_entered(id, 3, [2], true))
+  host.send(Server.pots.add(id, entry, [2, 3]))
   host.send(Server.organizing.open_voting(id))
   vote(host, id, [1, 2, 3], 2)
   pick(host, id, 2, 3)
