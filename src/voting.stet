@@ -160,5 +160,7 @@ export mutation write_note(
 }
 
 fn save(edit db: State, viewer: Viewer, take card: Card) {
+  claim identical(db.card_at((viewer.cook_off_id, viewer.user_id)), card)
+
   db.cards.put(viewer.key(), Private(viewer.user_id, card))
 }
