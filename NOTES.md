@@ -1,7 +1,7 @@
 # Notes
 
 ## Open questions
-- **Should a prize keep two pots once voting is open?** Only opening the vote checks that. Afterwards the organizer can take out or remove pots that nobody has ticked, even the last two. Nobody can pick for the prize while it has fewer than two, and no pick is lost.
+- **When a pot is taken out of a prize, should those who ticked it but picked another pot keep their pick?** The ticket doesn't say. For now they lose it too, and are asked to pick again. If only the spoiled picks went, the fall in the count of picks would show that pot's wins before the close, and could show whose they were. The cost is that anyone who doesn't pick again isn't counted in that prize.
 
 ## Rules that always hold
 Ballots
@@ -10,7 +10,7 @@ Ballots
 - No account has two ballots in one cook-off.
 - A ballot has only pots of its own cook-off, and comes from one of its tasters.
 - Nobody can tick a pot or pick a favorite for someone else.
-- A card stays as its taster left it, unless they're removed, or are named as the cook of a pot that they ticked.
+- A card stays as its taster left it, unless they're removed, or a pot that they ticked is taken out of a prize or has them named as its cook.
 - Nobody loses a tick, a favorite or a pick to the organizer without being shown why, and nobody else learns anything of their card from that notice.
 - Ballots only change while voting is open. While it is, a taster's tick, untick, favorite, pick or withdrawal is accepted and saved, unless it would break one of these rules.
 
@@ -30,7 +30,9 @@ Prizes
 - A prize is scored as the cook-off is, among its entered pots. Its standings come only from the ballots with a pick for it, each cut down to the entered pots that its taster ticked.
 - No pick changes the overall standings, or another prize's.
 - A cook-off has up to five prizes. Only its organizer adds, renames or deletes one, and only before voting opens.
-- Only the organizer changes which prizes a pot is entered in, until the close, and never while someone has it ticked. A removed pot leaves its prizes.
+- Only the organizer changes which prizes a pot is entered in, and never after the close. A pot can't be entered while someone has it ticked, but it can be taken out. A removed pot leaves its prizes.
+- A pot that's out of a prize can't be picked for it. If it's out at the close, it isn't in that prize's table, and can't win it.
+- Taking a pot out of a prize clears that prize's pick for everyone who has the pot ticked, whichever pot they picked, so that the count of picks gives no pick away. It changes no other pick, and no tick, favorite or note, and so neither the overall standings nor another prize's.
 
 Who may do what
 - Anyone with an account can host a cook-off, and is its organizer. Anyone with an account and its code can join it as a taster. The organizer is a taster too.
@@ -64,7 +66,7 @@ Who may see what
 - If someone is named as the cook of a pot that they've ticked, the tick is removed and they have to pick a favorite again, whichever pot that was, or their ballot isn't counted. Otherwise the count of ballots would give their favorite away.
 - Someone who loses a tick by being named as a cook gets a notice with the pot's number, whether or not they had a favorite. If that happened before there were notices, they only have one if they lost a favorite, and it has no number.
 - Someone who's removed while voting is open, and let back in, gets a notice of that, and that any vote of theirs was thrown away. If they were removed before it opened, they don't.
-- A taster's latest notice is on their ballot until they next pick a favorite, even if the organizer undoes the change. If voting closes first, it's shown with their standings, but never on the big screen.
+- A taster's latest notice of either kind is on their ballot until they next pick a favorite, even if the organizer undoes the change. If voting closes first, it's shown with their standings, but never on the big screen.
 - Pots can be added and edited until voting closes, but not removed once they've been ticked. A removed pot's number isn't used again.
 - Voting needs two pots to open. A cook-off can only be deleted before then.
 - A cook-off has up to 40 pots, and a pot has up to 8 cooks. An account can host up to 100 cook-offs, counting those that have closed.
@@ -83,10 +85,13 @@ Prizes
 - A prize's name is trimmed, has 1 to 40 characters, and differs from the other prizes' names, ignoring case. Prizes are shown in the order added.
 - Voting won't open while a prize has fewer than two pots, and the refusal names each such prize.
 - "Enter all" enters the pots that are listed then, and not later ones. If someone has ticked a pot that it would enter, it's refused, and enters none. A new pot can be entered as it's added.
-- A pot's tile and sign list its prizes.
+- Taking a pot out of a prize needs confirming just if the pot has visitors. The question names both, and says whose picks will be cleared, and that the pot can't be entered again while anyone has it ticked. It warns if the prize would be left with fewer than two pots. If the screen was out of date about the visitors or the prize's pots, nothing changes, and the organizer is told.
+- Once voting is open, a prize may fall below two pots. Nobody can pick for it meanwhile, and if it closes that way it has no winner. The Prizes screen marks it.
+- Someone whose pick is cleared that way gets a notice with the prize and the pot's number, one for each prize. It's on their ballot until they pick for that prize again, even if the pot is entered again, unless a notice of being removed or named as a cook replaces it. If voting closes first, it's shown with their standings. Someone who had no pick for the prize gets none.
+- A pot's tile and sign list its prizes, after "Entered in".
 - Picks are optional. They're made in one place, a tap from the ballot's status, which offers only valid picks and says why if a prize has none. The status says how many prizes the taster has picked for.
 - A later tick on an entered pot joins that prize's ballot. An untick that would spoil a pick is refused, naming each such prize, even if it would spoil the favorite too.
 - Where there are prizes, a notice says that any picks went too, and withdrawing warns first if it would lose a pick.
 - The question before closing names each prize that has no picks.
 - The results give the overall winner, then each prize's winners with their cooks, and then a full table overall and for each prize. A pot may win several prizes. Each taster also sees their own picks there.
-- At 1920 by 1080, the closed big screen shows the overall winner and every prize's without scrolling. Where there are prizes, it shortens long names, and gives a tie by pot numbers alone. The prizes' tables aren't on it. While voting is open, it has each prize's count of picks.
+- At 1920 by 1080, the closed big screen shows the overall winner and every prize's without scrolling. Where there are prizes, it shortens long names, and gives a tie by pot numbers alone. The prizes' tables aren't on it. While voting is open, it has each prize's count of picks, in a labeled panel below the pots.
