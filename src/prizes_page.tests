@@ -81,8 +81,8 @@ test "a pot's tile and its sign list its prizes, and the sign's link is half as 
     event.add_prize("Hottest")
     event.enter(3, [4, 5])
     event.add_pot("Plain", [])
-    expected =
-      List.filled(3, Text("Best vegetarian Best name")) + List.filled(2, Text("Best name Hottest"))
+    expected = List.filled(3, Text("Entered in Best vegetarian Best name"))
+      + List.filled(2, Text("Entered in Best name Hottest"))
     expect bo.open_tab("/cook-offs/{id}").texts(css(".pot .prizes")) == expected
 
     tab = ann.open_tab("/cook-offs/{id}/signs")

@@ -17,6 +17,7 @@
 .heat { display: inline-flex; align-items: center; color: var(--primary-text); font-size: 0.85em }
 .heat span { margin-inline: 0.2em; font-weight: 600 }
 
-.prizes { margin: 0; padding: 0 }
+.entered { color: var(--muted-foreground); font-size: 0.85em }
+.prizes ul { display: contents }
 .prizes li { flex: 0 1 auto; margin: 0; white-space: normal; overflow-wrap: anywhere }
 .prizes :global(svg) { flex: none }

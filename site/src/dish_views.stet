@@ -22,13 +22,16 @@ pub view DishLabels(dish: Dish) {
   </span>
 }
 
-// The prizes that a pot is entered in.
+// The prizes that a pot is entered in. By themselves, they'd look like prizes that it has won.
 pub view PrizeLabels(names: [Text]) {
   if not names.is_empty() {
-    <ul class="labels prizes" aria-label="Prizes">
-      for name in names {
-        <li class="badge primary"><Icon name={icons.award}/>{name}</li>
-      }
-    </ul>
+    <div class="labels prizes">
+      <span class="entered">"Entered in"</span>
+      <ul aria-label="Prizes">
+        for name in names {
+          <li class="badge primary"><Icon name={icons.award}/>{name}</li>
+        }
+      </ul>
+    </div>
   }
 }
