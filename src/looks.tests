@@ -288,6 +288,12 @@ test "with five prizes, the big screen fits all 40 pots, and then all six winner
     expect tab.texts(css(".pick-counts strong")) == List.filled(5, Text("1 pick"))
     expect is_on_tv(tab, ".pick-counts strong", 5)
 
+    // The counts are under their own label, and that's below every pot.
+    expect tab.texts(css(".picks h2")) == ["Prize picks so far"] and is_on_tv(tab, ".picks", 1)
+    label = tab.bounding_box(css(".picks h2"))
+    expect tab.bounding_boxes(css(".card")).all(it => it.y + it.height < label.y)
+    expect tab.bounding_boxes(css(".picks li")).all(it => it.y >= label.y + label.height)
+
     ann.send(Server.organizing.close_voting(id))
     expect becomes_true(5s, () => tab.texts(css(".award .pot-number")) == ["1", "2", "3", "4", "5"])
     expect is_on_tv(tab, "html, .hero, .award", 7) and is_on_each_card(tab, ".hero", "h2")

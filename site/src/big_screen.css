@@ -34,12 +34,20 @@ main :global(.badge) { font-size: 0.85em }
 .card { display: grid; align-content: space-between; gap: 0.6em; padding: 0.8em }
 .card.quiet { border-color: var(--warning-mark) }
 
+.picks { padding: 0.3em 0.6em; border-radius: var(--radius); background: var(--secondary) }
+.picks h2 { margin: 0 0 0.2em; color: var(--primary-text); font-size: 1em; line-height: 1.2 }
+.picks :global(.pick-counts) { margin: 0 }
+.picks :global(.pick-counts li) { padding: 0 }
+
 /* Nobody scrolls a TV. So the pots share the height that's left, and their text shrinks to fit. */
 @media screen and (width >= 56rem) and (height >= 30rem) {
   .fitted { grid-template-rows: auto minmax(0, 1fr); gap: 0.6em; height: 100dvh; padding-block: 0.8em }
   .tasting { grid-template-rows: auto auto minmax(0, 1fr) }
-  .tasting.prized { grid-template-rows: auto auto auto minmax(0, 1fr); gap: 0.4em }
-  main :global(.pick-counts) { margin: 0; font-size: 0.75em }
+  .tasting.prized { grid-template-rows: auto auto minmax(0, 1fr) auto; gap: 0.4em; padding-block: 0.4em }
+  .prized .invitation { margin: 0 }
+  .picks { font-size: 0.75em; line-height: 1.2; text-align: center }
+  .picks :global(.pick-counts) { display: flex; flex-wrap: wrap; justify-content: center; gap: 0.1em 4% }
+  .picks :global(.pick-counts li) { max-width: 30% }
   .fitted header { flex-wrap: nowrap }
   .count { flex: none }
   .fitted hgroup { min-width: 0 }

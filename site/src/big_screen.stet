@@ -54,8 +54,15 @@ view BigScreen(id: Text) at "/cook-offs/{id}/screen" in Layout {
       <p class="invitation">
         <Icon name={icons.smartphone}/>"Vote at " <strong>{invitation_link(@cook_off.code)}</strong>
       </p>
-      if @has_prizes { <PickCounts turnout={@so_far}/> }
       <QuietestFirst turnout={@so_far}/>
+
+      // Above the pots, these would look like the headings of their columns.
+      if @has_prizes {
+        <section class="picks">
+          <h2>"Prize picks so far"</h2>
+          <PickCounts turnout={@so_far}/>
+        </section>
+      }
     }
   </main>
 }
