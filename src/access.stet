@@ -178,6 +178,16 @@ spec fn is_cooks_tick(db: State, key: TasterKey, number: PotNumber, cooks: [Emai
     and db.card_at(key).tried.has(number)
 }
 
+// Clears this prize's pick on each card that has the pot ticked. This returns nothing either.
+pub fn clear_visitors_picks(edit db: State, host: Organizer, prize: PrizeNumber, pot: PotNumber) {
+  for key in db.cards.all().under(host.viewer.cook_off_id).keys() {
+    card = open_card(db, key)
+    if card.tried.has(pot) and card.picks.has(prize) {
+      db.cards.put(key, Private(key.1, card.with_pick_lost(prize, pot)))
+    }
+  }
+}
+
 // What closing a cook-off uncovers. The ballots don't say whose they are.
 pub data Unveiled { pots: Map<PotNumber, Pot>, ballots: List<Ballot>, prizes: List<UnveiledPrize> }
 

@@ -88,6 +88,7 @@ fn host_cook_off(host: TestClient, guest: TestClient, name: Str) {
   gatecrasher = joined("extra-{name}")
   _ = gatecrasher.send(joining)
   vote(gatecrasher, id, [2, 3], 3)
+  host.send(Server.prizes.take_out(id, Seen.of(host.send(Server.prizes.list(id))[1]), 2))
   for taster in host.send(Server.tasters.list(id)) {
     if taster.name.starts_with("extra") {
       host.send(Server.tasters.set_removed(id, taster.id, true))

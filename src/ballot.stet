@@ -31,6 +31,9 @@ pub data Card {
   favorite: PotNumber? = none,
   notice: Notice? = none,  // the latest, until they next pick a favorite
   picks: Map<PrizeNumber, PotNumber> = Map(),
+
+  // The pot whose being taken out of a prize cost them their pick, until they pick for it again.
+  lost_picks: Map<PrizeNumber, PotNumber> = Map(),
 }
   where tried.size <= max_pots
     and (favorite is none or (favorite is some(pot) and tried.has(pot) and tried.size >= min_pots))
@@ -156,7 +159,7 @@ pub fn Card.handed_back(self, own_pot: PotNumber) -> Card {
   claim result.favorite is none
   claim result.notice == Notice.named_cook(own_pot)
 
-  Card { tried: without(@tried, own_pot), notice: Notice.named_cook(own_pot), picks: Map() }
+  Card { tried: without(@tried, own_pot), notice: Notice.named_cook(own_pot), picks: Map(), lost_picks: Map() }
 }
 
 fn without(pots: Set<PotNumber>, pot: PotNumber) -> Set<PotNumber> {
@@ -195,22 +198,42 @@ pub fn Card.may_pick(self, prize: Prize, pot: PotNumber) -> Bool {
 // With no pot, this clears the pick.
 pub fn Card.with_pick(self, number: PrizeNumber, prize: Prize, pot: PotNumber?) -> Card {
   claim succeeds == if pot is some(picked) { @is_cast() and @allows_pick(prize, picked) }
-  claim if succeeds { identical(result, Card { ..self, picks: result.picks }) }
+  claim if succeeds {
+    identical(result, Card { ..self, picks: result.picks, lost_picks: result.lost_picks })
+  }
+
   claim if succeeds {
     every other: PrizeNumber {
       result.picks.get(other) == if other == number { pot } else { @picks.get(other) }
     }
   }
 
-  var picks = copy @picks
+  claim if succeeds {
+    every other: PrizeNumber {
+      result.lost_picks.get(other)
+        == if other == number and pot is not none { none } else { @lost_picks.get(other) }
+    }
+  }
+
+  var picks = copy @picks, lost_picks = copy @lost_picks
   if pot is some(picked) {
     @check_may_pick(prize, picked)
     picks[number] = picked
+    lost_picks.swap_remove(number)
   } else {
     picks.swap_remove(number)
   }
 
-  Card { ..self, picks }
+  Card { ..self, picks, lost_picks }
+}
+
+// For a taster who has ticked a pot that's taken out of the prize. They have to pick again
+// whichever pot they had picked, or else the count of picks would show how many this one had won.
+pub fn Card.with_pick_lost(self, prize: PrizeNumber, taken_out: PotNumber) -> Card {
+  var picks = copy @picks, lost_picks = copy @lost_picks
+  picks.swap_remove(prize)
+  lost_picks[prize] = taken_out
+  Card { ..self, picks, lost_picks }
 }
 
 fn Card.check_may_pick(self, prize: Prize, pot: PotNumber) {

@@ -1,5 +1,5 @@
 // The people and the cook-off that most scenes start from.
-import calls { Edit }
+import calls { Edit, Seen }
 import server/scenarios { TestClient }
 import ../share/dishes { Dish }
 import ./account { joined }
@@ -77,6 +77,16 @@ pub const best_name = 2
 
 pub fn Event.enter(self, prize: PrizeNumber, pots: List<PotNumber>) {
   @ann.send(Server.prizes.set_entered(@id, prize, pots, true))
+}
+
+// As Ann does once she has confirmed.
+pub fn Event.take_out(self, number: PrizeNumber, pot: PotNumber) {
+  @ann.send(Server.prizes.take_out(@id, @seen_prize(number), pot))
+}
+
+pub fn Event.seen_prize(self, number: PrizeNumber) -> Seen<prizes.ListedPrize> {
+  listed = @ann.send(Server.prizes.list(@id))
+  Seen.of(listed.first_where(it => it.number == number) else panic("not listed"))
 }
 
 pub fn voting_for_prizes() -> Event {

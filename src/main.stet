@@ -25,6 +25,7 @@ claim never uses private_rows.read_as except [
   access.own_note,
   access.unveil,
   access.hand_back_cooks_cards,
+  access.clear_visitors_picks,
   state.State.rules,
   state.State.invariants,
 ]

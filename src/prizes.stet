@@ -62,7 +62,8 @@ export mutation delete(user: User, edit db: State, id: Text, seen: Seen<ListedPr
   db.cook_offs.put(id, CookOff { ..cook_off, prizes })
 }
 
-// Enters the pots in a prize, or takes them out. If one of them is refused, they all are.
+// Enters the pots in a prize, or takes them out. If one of them is refused, they all are. A ticked
+// pot is refused either way, so that a screen that's out of date can't skip `take_out`'s question.
 export mutation set_entered(
   user: User,
   edit db: State,
@@ -93,7 +94,8 @@ export mutation set_entered(
 
     if not db.pots.has((id, pot)) { fail calls.invalid("That pot has been removed.") }
     if db.cards.count_by(it => it.visited, (id, pot)) > 0 {
-      fail calls.invalid("Someone has already tried pot {pot}, so its prizes can't be changed.")
+      why = if is_entered { "it can't be entered" } else { "taking it out has to be confirmed" }
+      fail calls.invalid("Someone has already tried pot {pot}, so {why}.")
     }
 
     prove db.is_untried(id, pot)
@@ -106,6 +108,26 @@ export mutation set_entered(
   }
 
   cook_off.prizes[number] = Prize { ..prize, pots: entered }
+  db.cook_offs.put(id, cook_off)
+}
+
+// Takes a pot out of a prize, even if it has been ticked. `seen` is the prize as it was when the
+// organizer was asked to confirm, since the question depends on how many pots would be left.
+export mutation take_out(
+  user: User,
+  edit db: State,
+  id: Text,
+  seen: Seen<ListedPrize>,
+  pot: PotNumber,
+) {
+  host = access.editor(db, user, id)
+  var cook_off = copy host.viewer.cook_off
+  number = PrizeNumber.of(seen.value.number) else return
+  prize = cook_off.prizes.get(number) else return
+  if not prize.pots.has(pot) { return }
+  seen.check_unchanged(ListedPrize(number, prize))
+  if cook_off.phase is :voting { access.clear_visitors_picks(edit db, host, number, pot) }
+  cook_off.prizes[number] = Prize { ..prize, pots: prize.pots.filter(other => other != pot) }
   db.cook_offs.put(id, cook_off)
 }
 

@@ -102,14 +102,15 @@ test "voting won't open while a prize has fewer than two pots, and the refusal n
   })
 }
 
-test "until the close, a pot's entries can be changed just while nobody has it ticked" {
+test "until the close, a pot's entries change with no question just while nobody has it ticked" {
   play(() => {
     event = voting_for_prizes()
     Event { id, ann, bo, cy, .. } = event
     taste(cy, id, [3, 4])
     expect ann.send(Server.prizes.set_entered(id, vegetarian, [3], false)) fails e
-      and e.message == "Someone has already tried pot 3, so its prizes can't be changed."
-    expect event.enter(vegetarian, [4]) fails e and e.message.contains("tried pot 4")
+      and e.message == "Someone has already tried pot 3, so taking it out has to be confirmed."
+    expect event.enter(vegetarian, [4]) fails e
+      and e.message == "Someone has already tried pot 4, so it can't be entered."
     expect event.enter(vegetarian, [5, 4]) fails e and e.message.contains("tried pot 4")
     expect bo.send(Server.prizes.set_entered(id, vegetarian, [5], true)) fails e
       and e.kind is :forbidden

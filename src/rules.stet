@@ -78,13 +78,12 @@ fn leaves_prizes_alone(before: State, after: State) -> Bool {
   })
 }
 
-fn leaves_entries_alone(before: State, after: State) -> Bool {
+fn enters_no_ticked_pot(before: State, after: State) -> Bool {
   after.cook_offs.all_changes(before.cook_offs, (id, earlier, later) => {
     (some(was), some(now)) = (earlier, later) else return true
     now.phase == :setup or now.prizes.all((number, prize) => {
       entered = was.prizes.get(number)?.pots else return true
-      entered.all(pot => prize.pots.has(pot) or not before.is_ticked((id, pot)))
-        and prize.pots.all(pot => entered.has(pot) or not before.is_ticked((id, pot)))
+      prize.pots.all(pot => entered.has(pot) or not before.is_ticked((id, pot)))
     })
   })
 }
@@ -103,12 +102,14 @@ fn leaves_results_alone(before: State, after: State) -> Bool {
     )
 }
 
-// The organizer can hand a ballot back, but can't add a tick or leave a favorite on what they edit.
-// A card with no favorite has no picks.
+// The organizer can hand a ballot back, which leaves no favorite, and so no picks. Or they can
+// clear picks by taking a pot out of a prize. They can't add anything.
 fn is_own_vote(before: State, after: State, user_id: Str) -> Bool {
   after.cards.all_changes(before.cards, (key, _, _) => {
     key.1 == user_id
-      or (before.is_run_by(key.0, user_id) and only_takes_away(before.card(key), after.card(key)))
+      or (before.is_run_by(key.0, user_id)
+        and (only_takes_away(before.card(key), after.card(key))
+          or only_clears_picks(before, after, key)))
   })
 }
 
@@ -118,11 +119,40 @@ fn only_takes_away(earlier: Card, later: Card) -> Bool {
   later.favorite is none and later.tried.all(pot => earlier.tried.has(pot))
 }
 
-// An edit to a pot mustn't cost anyone their ballot without cause, not even the one who makes it.
+// Whether the card loses nothing but picks, and those only for prizes that a pot on it has left.
+fn only_clears_picks(before: State, after: State, key: TasterKey) -> Bool {
+  (earlier, later) = (before.card(key), after.card(key))
+  later.tried == earlier.tried
+    and later.favorite == earlier.favorite
+    and later.notice == earlier.notice
+    and later.picks.all((prize, pot) => earlier.picks.get(prize) == pot)
+    and earlier.picks.all((prize, _) => {
+      later.picks.has(prize)
+        or earlier.tried.any(pot => is_taken_out(before, after, key.0, prize, pot))
+    })
+}
+
+fn is_taken_out(before: State, after: State, id: Str, prize: PrizeNumber, pot: PotNumber) -> Bool {
+  before.is_entered(id, prize, pot) and not after.is_entered(id, prize, pot)
+}
+
+fn State.is_entered(self, id: Str, number: PrizeNumber, pot: PotNumber) -> Bool {
+  cook_off = @cook_offs.get(id) else return false
+  cook_off.prizes.get(number) is some(prize) and prize.pots.has(pot)
+}
+
+fn has_same_pots_and_prizes(before: State, after: State) -> Bool {
+  after.pots.all_changes(before.pots, (_, _, _) => false)
+    and after.cook_offs.all_changes(before.cook_offs, (_, _, _) => false)
+}
+
+// An edit to a pot or a prize mustn't cost anyone a vote without cause, not even whoever makes it.
 fn leaves_cards_alone(before: State, after: State, user_id: Str) -> Bool {
-  has_same_pots = after.pots.all_changes(before.pots, (_, _, _) => false)
+  has_same_lineup = has_same_pots_and_prizes(before, after)
   after.cards.all_changes(before.cards, (key, _, _) => {
-    (key.1 == user_id and has_same_pots) or has_cause_to_cut(before, after, key)
+    (key.1 == user_id and has_same_lineup)
+      or has_cause_to_cut(before, after, key)
+      or only_clears_picks(before, after, key)
   })
 }
 
@@ -138,14 +168,24 @@ fn has_cause_to_cut(before: State, after: State, key: TasterKey) -> Bool {
       ))
 }
 
-// Only its taster's picking a favorite clears a notice, and only a later loss replaces it.
+// Only its taster's choosing again clears a notice, and only a later loss replaces it.
 fn explains_losses(before: State, after: State, user_id: Str) -> Bool {
-  has_same_pots = after.pots.all_changes(before.pots, (_, _, _) => false)
+  has_same_lineup = has_same_pots_and_prizes(before, after)
   cards_say_why = after.cards.all_changes(before.cards, (key, _, _) => {
     (earlier, later) = (before.card(key), after.card(key))
     keeps_notice =
       later.notice == earlier.notice or (later.notice is none and later.favorite is not none)
-    if key.1 == user_id and has_same_pots and keeps_notice { return true }
+    keeps_lost_picks = earlier.lost_picks.all((prize, pot) => {
+      later.lost_picks.get(prize) == pot or later.picks.has(prize) or earlier.picks.has(prize)
+    })
+
+    if key.1 == user_id and has_same_lineup and keeps_notice and keeps_lost_picks { return true }
+    if only_clears_picks(before, after, key)
+        and keeps_lost_picks
+        and explains_lost_picks(before, after, key) {
+      return true
+    }
+
     match later.notice {
       some(:named_cook(some(pot))) => earlier.tried.has(pot) and not later.tried.has(pot)
       some(:removed) => before.owes_notice(key)
@@ -155,6 +195,16 @@ fn explains_losses(before: State, after: State, user_id: Str) -> Bool {
 
   cards_say_why and after.tasters.all_changes(before.tasters, (key, _, _) => {
     not before.owes_notice(key) or after.owes_notice(key) or after.card(key).notice == :removed
+  })
+}
+
+// Whether, for each pick that it loses, the card names a ticked pot that has just left that prize.
+fn explains_lost_picks(before: State, after: State, key: TasterKey) -> Bool {
+  (earlier, later) = (before.card(key), after.card(key))
+  earlier.picks.all((prize, _) => {
+    if later.picks.has(prize) { return true }
+    pot = later.lost_picks.get(prize) else return false
+    earlier.tried.has(pot) and is_taken_out(before, after, key.0, prize, pot)
   })
 }
 

@@ -210,7 +210,7 @@ pub State is saved_state.Stored {
     proved require kept_prizes
 
     kept_entries =
-      tx.keeps_rule("a ticked pot's entries don't change", leaves_entries_alone(before, after))
+      tx.keeps_rule("a ticked pot isn't entered in a prize", enters_no_ticked_pot(before, after))
     proved require kept_entries
 
     kept_result =
@@ -226,13 +226,13 @@ pub State is saved_state.Stored {
     proved require kept_own_vote
 
     kept_cards = tx.keeps_rule(
-      "a card is only cut if its taster is removed, or cooked a pot on it",
+      "a card is only cut if its taster is removed or cooked a pot on it, or one leaves a prize",
       leaves_cards_alone(before, after, tx.user_id),
     )
     proved require kept_cards
 
     kept_told = tx.keeps_rule(
-      "nobody loses a tick or a favorite to the organizer without being told why",
+      "nobody loses a tick, a favorite or a pick to the organizer without being told why",
       explains_losses(before, after, tx.user_id),
     )
     proved require kept_told

@@ -227,7 +227,8 @@ test "the organizer can't cut a card without cause" {
   })
 }
 
-const must_tell = "nobody loses a tick or a favorite to the organizer without being told why"
+const must_tell =
+  "nobody loses a tick, a favorite or a pick to the organizer without being told why"
 
 test "a cook who loses a tick is told which" {
   wrong: [Notice?] = [none, Notice.removed, Notice.named_cook(none), Notice.named_cook(1)]
@@ -309,18 +310,18 @@ test "prizes are only added, renamed or deleted before voting opens" {
   }
 }
 
-test "only the organizer changes a pot's entries, and only while nobody has it ticked" {
+test "only the organizer changes a pot's entries, and never enters one that someone has ticked" {
   before = with_prize(:voting)
   late: [PotNumber] = [1, 3, 4]
   expect rule_broken_from(before, "ann", db => set_prize(edit db, 1, "Hottest", late)) is none
   expect rule_broken_from(before, "bo", db => set_prize(edit db, 1, "Hottest", late))
     == "only its organizer changes a cook-off or its pots"
 
-  changes: [List<PotNumber>] = [[1], [1, 2, 3]]
-  for pots in changes {
-    expect rule_broken_from(before, "ann", db => set_prize(edit db, 1, "Hottest", pots))
-      == "a ticked pot's entries don't change"
-  }
+  expect rule_broken_from(before, "ann", db => set_prize(edit db, 1, "Hottest", [1, 2, 3]))
+    == "a ticked pot isn't entered in a prize"
+  expect rule_broken_from(before, "ann", db => set_prize(edit db, 1, "Hottest", [1])) is none
+  expect rule_broken_from(with_prize(:closed), "ann", db => set_prize(edit db, 1, "Hottest", [1]))
+    == "a closed cook-off never changes"
 }
 
 // The taster's first tick is their favorite, and they pick this pot for this prize.
@@ -357,4 +358,68 @@ test "nobody makes a pick for someone else, or takes one away without cause" {
   expect rule_broken_from(before, who, db => vote(edit db, "bo", [1, 3], 1)) == rule
   expect rule_broken_from(before, who, db => vote(edit db, "bo", [1, 3])) is not none
   expect rule_broken_from(before, "ann", db => hand_back(edit db, [1], notice: none)) == must_tell
+}
+
+// ## Taking a pot out of a prize
+
+fn put_card(edit db: State, taster: Str, card: Card) {
+  db.cards.put(("chili", taster), Private(taster, card))
+}
+
+// Both prizes have pots 1 to 4. The taster has ticked 3 and 4, and picked 3 for both.
+fn with_two_picks(taster: Str) -> (State, Card) {
+  var db = with_prize(:voting)
+  set_prize(edit db, 1, "Hottest", [1, 2, 3, 4])
+  set_prize(edit db, 2, "Mildest", [1, 2, 3, 4])
+  card = Card { tried: Set.of([3, 4]), favorite: 4, picks: Map.of_pairs([(1, 3), (2, 3)]) }
+  put_card(edit db, taster, card)
+  (db, card)
+}
+
+// Ann leaves these pots in Hottest, and the taster with this card.
+fn rule_broken_by_taking_out(before: State, left: [PotNumber], taster: Str, card: Card) -> Text? {
+  rule_broken_from(before, "ann", db => {
+    set_prize(edit db, 1, "Hottest", left)
+    put_card(edit db, taster, card)
+  })
+}
+
+test "taking a pot out costs its visitors that one pick, and tells them, even the organizer" {
+  taster = each("bo", "ann")
+  (before, card) = with_two_picks(taster)
+  told = card.with_pick_lost(1, 3)
+  expect rule_broken_by_taking_out(before, [1, 2, 4], taster, told) is none
+  expect rule_broken_by_taking_out(before, [1, 2, 4], taster, card)
+    == "a change to the prizes spoils no pick"
+  for untold in [Card { ..told, lost_picks: Map() }, card.with_pick_lost(1, 4)] {
+    expect rule_broken_by_taking_out(before, [1, 2, 4], taster, untold) == must_tell
+  }
+
+  rule = if taster == "bo" {
+    "nobody votes for someone else"
+  } else {
+    "a card is only cut if its taster is removed or cooked a pot on it, or one leaves a prize"
+  }
+
+  too_much = [
+    told.with_pick_lost(2, 3),
+    Card { ..told, favorite: 3 },
+    Card { ..told, picks: Map.of_pairs([(2, 4)]) },
+  ]
+
+  for cut in too_much {
+    expect rule_broken_by_taking_out(before, [1, 2, 4], taster, cut) == rule
+  }
+
+  expect rule_broken_by_taking_out(before, [2, 3, 4], taster, card.with_pick_lost(1, 1)) == rule
+}
+
+test "the notice of a lost pick stays until its taster picks for that prize again" {
+  var (before, card) = with_two_picks("bo")
+  told = card.with_pick_lost(1, 1)
+  put_card(edit before, "bo", told)
+  untold = Card { ..told, lost_picks: Map() }
+  expect rule_broken_from(before, each("ann", "bo"), db => put_card(edit db, "bo", untold))
+    == must_tell
+  expect rule_broken_from(before, "bo", db => put_card(edit db, "bo", card)) is none
 }

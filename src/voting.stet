@@ -18,8 +18,9 @@ pub data SheetPot {
   prizes: List<Text>,
 }
 
-// `choices` are the pots that this taster may pick now.
-pub data SheetPrize { key number: Int, name: Text, choices: List<Int>, pick: Int? }
+// `choices` are the pots that this taster may pick now. If they've lost their pick, `taken_out` is
+// the pot that cost them it.
+pub data SheetPrize { key number: Int, name: Text, choices: List<Int>, pick: Int?, taken_out: Int? }
 
 // Every pot, and what this taster has made of them. It's a ballot if it has a favorite.
 pub data Sheet { pots: List<SheetPot>, favorite: Int?, notice: Notice?, prizes: List<SheetPrize> }
@@ -46,6 +47,7 @@ export query sheet(user: User, db: State, id: Text) -> Sheet {
     name: prize.name,
     choices: card.tried.filter(pot => card.may_pick(prize, pot)).map(pot => Int(pot)).sorted(),
     pick: card.picks.get(number),
+    taken_out: card.lost_picks.get(number),
   })
 
   Sheet { pots, favorite: card.favorite, notice: card.notice, prizes }
