@@ -10,7 +10,7 @@ import ./cook_offs { Details }
 import ./main { play }
 import ./organizing
 import ./pots { Entry, ListedPot }
-import ./prizes
+import ./prizes { ListedPrize }
 import ./results { Placing }
 import ./tasters { Progress }
 import ./turnout
@@ -32,7 +32,8 @@ data ModelTaster {
   tried: List<Int> = [],
   favorite: Int? = none,
   notice: Notice? = none,
-  picks: Map<Int, Int> = Map(),  // by prize
+  picks: Map<Int, Int> = Map(),      // by prize
+  taken_out: Map<Int, Int> = Map(),  // the pot that cost them a pick, by prize
 }
 
 data Model {
@@ -53,6 +54,7 @@ type Step =
   | withdraw
   | add_pot(cooks: List<Int>, prizes: List<Int>)
   | set_entered(prize: Int, pot: Int, is_entered: Bool)
+  | take_out(prize: Int, pot: Int)
   | name_cooks(Int, List<Int>)
   | remove_pot(Int)
   | set_removed(Int, Bool)
@@ -84,6 +86,18 @@ fn Model.apply(edit self, person: Int, step: Step) -> Bool {
       @pots[at].prizes.retain(other => other != prize)
       if is_entered { @pots[at].prizes.push(prize) }
     }
+    :take_out(prize, number) => {
+      if not @entered(prize).has(number) { return true }
+      for edit pot in @pots {
+        if pot.number == number { pot.prizes.retain(other => other != prize) }
+      }
+
+      for edit taster in @tasters {
+        if taster.tried.has(number) and taster.picks.swap_remove(prize) is not none {
+          taster.taken_out[prize] = number
+        }
+      }
+    }
     :name_cooks(number, cooks) => {
       at = @pots.find_where(pot => pot.number == number) else return false
       @pots[at].cooks = cooks
@@ -93,6 +107,7 @@ fn Model.apply(edit self, person: Int, step: Step) -> Bool {
         taster.tried.retain(pot => pot != number)
         taster.favorite = none
         taster.picks.clear()
+        taster.taken_out.clear()
         taster.notice = Notice.named_cook(number)
       }
     }
@@ -128,11 +143,14 @@ fn Model.vote(edit self, person: Int, step: Step) -> Bool {
     }
     :pick(number) => {
       if taster.tried.size < 2 or not taster.tried.has(number) { return false }
-      taster = ModelTaster { tried: taster.tried, favorite: number, picks: taster.picks }
+      taster = ModelTaster { ..taster, favorite: number, notice: none }
     }
-    :pick_for(prize, some(number)) => taster.picks[prize] = number
+    :pick_for(prize, some(number)) => {
+      taster.picks[prize] = number
+      taster.taken_out.swap_remove(prize)
+    }
     :pick_for(prize, none) => { taster.picks.swap_remove(prize) }
-    else => taster = ModelTaster { tried: taster.tried, notice: taster.notice }
+    else => taster = ModelTaster { ..taster, favorite: none, picks: Map() }
   }
 
   if taster.picks.any((prize, pot) => not @choices(taster, prize).has(pot)) { return false }
@@ -201,6 +219,10 @@ fn send(people: [TestClient], model: Model, person: Int, step: Step) -> Int {
     :set_entered(prize, pot, is_entered) => {
       client.post_call(Server.prizes.set_entered(id, prize, [pot], is_entered))
     }
+    :take_out(prize, pot) => {
+      seen = ListedPrize { number: prize, name: "Prize {prize}", pots: model.entered(prize) }
+      client.post_call(Server.prizes.take_out(id, Seen.of(seen), pot))
+    }
     :name_cooks(number, cooks) => {
       change = Edit.of(model.listed(number).entry, entry(number, cooks))
       client.post_call(Server.pots.change(id, number, change))
@@ -239,6 +261,8 @@ fn check_sheets(people: [TestClient], model: Model) {
       == model.pots.map(pot => pot.prizes.sorted().map(prize => "Prize {prize}"))
     expect sheet.prizes.map(it => (it.pick, it.choices))
       == all_prizes.map(prize => (taster.picks.get(prize), model.choices(taster, prize)))
+    expect sheet.prizes.map(it => it.taken_out)
+      == all_prizes.map(prize => taster.taken_out.get(prize))
   }
 }
 
@@ -338,7 +362,7 @@ fn drawn_step(edit rng: random.Rng, model: Model) -> (Int, Step) {
   manager = if rng.below(5) == 0 { anyone } else { model.organizer }
   cooks = [0, 1, 2, 3].filter(_ => rng.below(4) == 0)
   prize = 1 + rng.below(all_prizes.size)
-  match rng.below(37) {
+  match rng.below(39) {
     0..=8 => (anyone, :tick(pot))
     9..=15 => (anyone, :pick(pot))
     16 | 17 => (anyone, :untick(pot))
@@ -357,6 +381,9 @@ fn drawn_step(edit rng: random.Rng, model: Model) -> (Int, Step) {
     }
     34 => (anyone, :pick_for(prize, none))
     35 | 36 => (manager, :set_entered(prize, pot, rng.below(2) == 0))
+    // Taken out sooner, pots would leave too few picks to disturb.
+    37 | 38 if model.tasters.any(it => it.picks.has(prize)) => (manager, :take_out(prize, pot))
+    37 | 38 => (anyone, :tick(pot))
     else => (manager, :remove_pot(pot))
   }
 }

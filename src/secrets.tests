@@ -258,3 +258,31 @@ test "not even the organizer can tell which of two tasters made a pick, before o
     if is_closed { close(event) }
   })
 }
+
+test "taking a pot out of a prize doesn't show whether someone had picked it" {
+  set_time_limit(5m)
+
+  // With pot 4 too, a pick of pot 3 would still be valid without pot 2.
+  tried: List<Int> = if each(true, false) { [2, 3, 4] } else { [2, 3] }
+  two_worlds.run(play, worlds => {
+    event = under_way()
+    Event { id, ann, bo, cy, .. } = event
+    vote(bo, id, tried, 3)
+    _ = worlds.secretly_either(
+      owner: bo,
+      outsiders: [ann, cy],
+      () => bo.post_call(Server.voting.set_pick(id, hottest, 2)),
+      () => bo.post_call(Server.voting.set_pick(id, hottest, 3)),
+    )
+
+    // Bo reads his pick now, since afterwards not even he can tell the two worlds apart.
+    _ = bo.send(Server.voting.sheet(id))
+    event.take_out(hottest, 2)
+    for outsider in [ann, cy] {
+      _ = outsider.send(Server.voting.write_note(id, 4, Edit.of("", "Hot")))
+      vote(outsider, id, [3, 4], 3)
+      outsider.send(Server.voting.withdraw(id))
+      vote_and_pick(outsider, id, [3, 4])
+    }
+  })
+}
