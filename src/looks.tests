@@ -253,8 +253,14 @@ test "with prizes too, the ballot's status covers neither the focus nor a refusa
     event = largest("Mole ")
     Event { id, cy, .. } = event
     vote(cy, id, [1, 2, 3], 1)
-    has_notice = each(false, true)
+    (has_notice, has_lost_picks) = each((false, false), (true, false), (false, true))
     if has_notice { event.name_cooks(3, ["cy@example.com"]) }
+    for prize in 1..=5 {
+      if not has_lost_picks { break }
+      pick(cy, id, prize, 1)
+      event.take_out(prize, 3)
+    }
+
     tab = cy.open_tab("/cook-offs/{id}")
     tab.resize(360, 720)
     tab.focus(css("#pot-1 input"))

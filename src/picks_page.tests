@@ -5,6 +5,7 @@ import ./cast { Event, best_name, card_of, pick, picks_of, vegetarian, vote, vot
 import ./main { play }
 import ./organizing
 import ./prizes
+import ./voting
 
 with scenarios, test_tabs
 
@@ -171,5 +172,55 @@ test "the question before closing names each prize that has no picks" {
       )
       tab.click("Cancel")
     }
+  })
+}
+
+fn of_taking_out(pot: Int, prize: Str) -> Text {
+  "The organizer took pot {pot} out of “{prize}”. You had ticked it, so your pick for that prize was cleared."
+}
+
+test "someone whose picks are cleared is told why, until they pick for each prize again" {
+  play(() => {
+    event = voting_for_prizes()
+    Event { id, cy, .. } = event
+    vote(cy, id, [1, 2, 3, 4], 4)
+    for prize in [vegetarian, best_name] { pick(cy, id, prize, 2) }
+    tab = cy.open_tab("/cook-offs/{id}")
+    event.take_out(vegetarian, 3)
+    event.take_out(best_name, 2)
+    both = [of_taking_out(3, "Best vegetarian"), of_taking_out(2, "Best name")]
+    expect becomes_true(5s, () => tab.texts(css(".lost-pick")) == both)
+    expect status(tab).contains("Your ballot is in.")
+    expect status(tab).contains("2 picks were cleared. Picked for 0 of 2.")
+
+    // Neither withdrawing nor a new favorite makes up for a pick.
+    for label in ["Withdraw", "Favorite Verde", "Prize picks"] { tab.click(label) }
+    expect tab.texts(css("dialog .lost-pick")) == both
+    tab.type("Your pick for Best vegetarian", "2")
+    tab.click("Done")
+    expect tab.texts(css(".lost-pick")) == both[1..]
+    expect status(tab).contains("1 pick was cleared. Picked for 1 of 2.")
+
+    event.name_cooks(4, ["cy@example.com"])
+    expect becomes_true(5s, () => status(tab).contains("Any prize picks went too."))
+    expect tab.count(css(".lost-pick")) == 0 and not status(tab).contains("cleared")
+  })
+}
+
+test "a cleared pick's notice outlasts the pot's return and the close, and only its taster sees it" {
+  play(() => {
+    event = voting_for_prizes()
+    Event { id, ann, cy, .. } = event
+    vote(cy, id, [1, 2, 3], 1)
+    pick(cy, id, vegetarian, 3)
+    event.take_out(vegetarian, 3)
+    cy.send(Server.voting.set_tried(id, 3, false))
+    event.enter(vegetarian, [3])
+    if each(false, true) { ann.send(Server.organizing.close_voting(id)) }
+    expect picks_of(cy, id) == [none, none]
+    expect cy.open_tab("/cook-offs/{id}").texts(css(".lost-pick"))
+      == [of_taking_out(3, "Best vegetarian")]
+    expect ann.open_tab("/cook-offs/{id}").count(css(".lost-pick")) == 0
+    expect cy.open_tab("/cook-offs/{id}/screen").count(css(".lost-pick")) == 0
   })
 }

@@ -104,6 +104,7 @@ view Choices(id: Text, pot: SheetPot, is_favorite: Bool) {
 view BallotStatus(id: Text, sheet: Sheet, on.pick) {
   live tried = sheet.pots.count(pot => pot.is_tried)
   live picked = sheet.prizes.count(prize => prize.pick is not none)
+  live lost = sheet.prizes.count(prize => prize.taken_out is not none)
 
   fn withdraw() {
     if not sheet.prizes.is_empty() and not await agrees_to_lose_picks(id) { return }
@@ -140,7 +141,15 @@ view BallotStatus(id: Text, sheet: Sheet, on.pick) {
     if not sheet.prizes.is_empty() {
       <div class="picked">
         <button on.click={on.pick()}>"Prize picks"</button>
-        <p>"You've picked for {@picked} of {sheet.prizes.size.with_noun("prize", "prizes")}."</p>
+        <p>
+          // The reasons are above the ballot and with the picks, since five wouldn't fit here.
+          if @lost > 0 {
+            <strong class="warning">"{@lost.with_noun("pick was", "picks were")} cleared. "</strong>
+            "Picked for {@picked} of {sheet.prizes.size}."
+          } else {
+            "You've picked for {@picked} of {sheet.prizes.size.with_noun("prize", "prizes")}."
+          }
+        </p>
       </div>
     }
   </div>

@@ -5,7 +5,7 @@ import ../../src/turnout
 import ../../src/voting
 import ./ballot_sheet { BallotSheet }
 import ./cook_off_layout { CookOffLayout }
-import ./loss_notice { LossNotice }
+import ./loss_notice { LossNotice, LostPickNotice }
 import ./standings { PrizeStandings, PrizeWinners, Standings, Winners }
 import ./scoring_notes { HowScoringWorks, OwnBallot }
 
@@ -15,6 +15,7 @@ view CookOffScreen(id: Text) at "/cook-offs/{id}" in CookOffLayout {
   live so_far = await Server.turnout.so_far(id)
   live standings = await Server.results.standings(id)
 
+  for prize in @sheet.prizes { <LostPickNotice prize={prize}/> }
   if @standings is some(outcome) {
     if @sheet.notice is some(notice) {
       <p class="alert warning">

@@ -1,4 +1,4 @@
-h2, p { margin: 0 }
+h2, p, .prize-pick :global(.alert) { margin: 0 }
 .prize-pick { display: grid; grid-template-columns: minmax(0, 1fr); gap: 0.3rem }
 .about { display: flex; align-items: baseline; justify-content: space-between; gap: 0.75rem; overflow-wrap: anywhere }
 .about small { flex: none }

@@ -4,6 +4,7 @@ import ../../share/limits { min_pots }
 import ../../src/ballot { PotNumber }
 import ../../src/turnout { Turnout }
 import ../../src/voting { Sheet, SheetPrize }
+import ./loss_notice { LostPickNotice }
 
 pub view PicksDialog(id: Text, sheet: Sheet, turnout: Turnout, on.close) {
   <dialog.Dialog aria-label="Prize picks" on.close={on.close()}>
@@ -20,6 +21,7 @@ pub view PicksDialog(id: Text, sheet: Sheet, turnout: Turnout, on.close) {
               <small class="muted">"{count.picks.with_noun("pick", "picks")} in"</small>
             }
           </div>
+          <LostPickNotice prize={prize}/>
           if prize.choices.is_empty() {
             <p class="muted">{why_no_choices(prize, sheet)}</p>
           } else {
