@@ -159,7 +159,12 @@ pub fn Card.handed_back(self, own_pot: PotNumber) -> Card {
   claim result.favorite is none
   claim result.notice == Notice.named_cook(own_pot)
 
-  Card { tried: without(@tried, own_pot), notice: Notice.named_cook(own_pot), picks: Map(), lost_picks: Map() }
+  Card {
+    tried: without(@tried, own_pot),
+    notice: Notice.named_cook(own_pot),
+    picks: Map(),
+    lost_picks: Map(),
+  }
 }
 
 fn without(pots: Set<PotNumber>, pot: PotNumber) -> Set<PotNumber> {

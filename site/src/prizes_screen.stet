@@ -1,9 +1,9 @@
 // The organizer's list of extra prizes, and the pots that are entered in each.
-import calls
+import calls { Seen }
 import editing { Draft }
 import icons { Icon }
 import widgets/dialog
-import ../../share/limits { max_prizes }
+import ../../share/limits { max_prizes, min_pots }
 import ../../src/ballot { PotNumber }
 import ../../src/cook_offs
 import ../../src/prizes { ListedPrize }
@@ -21,7 +21,7 @@ view PrizesScreen(id: Text) at "/cook-offs/{id}/prizes" in CookOffLayout {
   <p class="muted">
     match @cook_off.phase {
       :setup => "Give up to {max_prizes} extra prizes from the same ballot. Each needs at least two pots."
-      :voting => "The list of prizes is fixed. A pot can be entered or taken out until someone ticks it."
+      :voting => "The list of prizes is fixed. A pot can be entered until someone ticks it, and taken out until voting closes."
       :closed => "Voting has closed, so the prizes can't be changed."
     }
   </p>
@@ -51,6 +51,11 @@ view PrizeEntries(id: Text, prize: ListedPrize, pots: [Traffic], phase: Phase) {
     <header class="row">
       <h2>{prize.name}</h2>
       <span class="muted">"{prize.pots.size.with_noun("pot", "pots")} entered"</span>
+      if phase is not :setup and prize.pots.size < min_pots {
+        <span class="badge warning">
+          if phase is :voting { "Too few pots to pick from" } else { "Too few pots for a winner" }
+        </span>
+      }
       <span class="row end">
         if phase is not :closed {
           <button
@@ -67,7 +72,8 @@ view PrizeEntries(id: Text, prize: ListedPrize, pots: [Traffic], phase: Phase) {
     </header>
     <div class="entries">
       for pot in pots {
-        <EntryBox id={id} prize={prize} pot={pot} is_fixed={phase is :closed or pot.visitors > 0}/>
+        is_too_late = pot.visitors > 0 and not prize.pots.has(pot.number)
+        <EntryBox id={id} prize={prize} pot={pot} is_fixed={phase is :closed or is_too_late}/>
       }
     </div>
   </section>
@@ -81,16 +87,41 @@ view EntryBox(id: Text, prize: ListedPrize, pot: Traffic, is_fixed: Bool) {
       and call.args.pots.has(PotNumber(pot.number))
   })
 
+  fn change(is_entered: Bool) {
+    if is_entered or pot.visitors == 0 {
+      Server.prizes.set_entered(id, prize.number, [pot.number], is_entered)
+      return
+    }
+
+    // allow(unchecked-edit): the question is made from this same value, so it shows any change.
+    seen = Seen.of(prize)
+    question = "Take pot {pot.number}, {pot.name}, out of “{prize.name}”?"
+    if await dialog.confirm(
+      question,
+      taking_out_warning(prize),
+      accept: "Take it out",
+      is_destructive: true,
+    ) {
+      await Server.prizes.take_out(id, seen, pot.number)
+    }
+  }
+
   <label>
     <input
       type="checkbox"
       aria-label="Enter {pot.name} in {prize.name}"
       checked={@saving?.args.is_entered else prize.pots.has(pot.number)}
       disabled={is_fixed}
-      on.change={Server.prizes.set_entered(id, prize.number, [pot.number], checked)}
+      on.change={await change(checked)}
     />
     <PotTitle number={pot.number} name={pot.name}/>
   </label>
+}
+
+fn taking_out_warning(prize: ListedPrize) -> Text {
+  warning = "It can't be entered again while anyone has it ticked. Everyone who has ticked it will lose any pick for this prize, and be told why."
+  if prize.pots.size > min_pots { return warning }
+  "{warning} The prize will have fewer than two pots, so nobody can pick for it, and it will have no winner unless you enter more."
 }
 
 view PrizeButtons(id: Text, prize: ListedPrize) {
