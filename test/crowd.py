@@ -19,6 +19,7 @@ from fractions import Fraction
 POTS = range(1, 41)
 TASTERS = 500
 PRIZES = {1: POTS, 2: POTS, 3: POTS, 4: POTS[::2], 5: POTS[:3]}  # the pots entered in each
+TAKEN_OUT = {3: 7, 5: 2}  # the pot that leaves each of these prizes after everyone has voted
 FULL = dict(kind="invalid", message="This cook-off is full.")
 is_ready = threading.Event()
 mailed_codes = queue.Queue()
@@ -136,6 +137,9 @@ def run_cook_off():
 
     check_places(host, id, code, tasters[2])
     vote(tasters[2], ballots[2])
+    for prize, pot in TAKEN_OUT.items():
+        seen = host.call("prizes/list", id=id)[prize - 1]
+        host.call("prizes/take_out", id=id, seen=seen, pot=pot)
     counts = host.call("turnout/so_far", id=id)["prizes"]
     host.call("organizing/close_voting", id=id)
     started = time.monotonic()
@@ -144,9 +148,11 @@ def run_cook_off():
     assert results["ballots"] == TASTERS
     check_standings(results["placings"], ballots)
     for prize, count, result in zip(PRIZES, counts, results["prizes"], strict=True):
-        picked = [ballot for tried in ballots if (ballot := prize_ballot(tried, prize))]
+        out = TAKEN_OUT.get(prize)
+        kept = [tried for tried in ballots if out not in tried]
+        picked = [ballot for tried in kept if (ballot := prize_ballot(tried, prize))]
         assert count["picks"] == result["ballots"] == len(picked)
-        check_standings(result["placings"], picked, PRIZES[prize])
+        check_standings(result["placings"], picked, [pot for pot in PRIZES[prize] if pot != out])
 
 
 def watch_log(server):
