@@ -83,7 +83,7 @@ pub fn Card.ticked(self, pot: PotNumber) -> Card {
   }
 
   claim result.favorite == @favorite and result.notice == @notice
-  claim identical(result.picks, @picks)
+  claim identical(result.picks, @picks) and identical(result.lost_picks, @lost_picks)
 
   var tried = copy @tried
   tried.add(pot)
@@ -105,7 +105,10 @@ pub fn Card.unticked(self, pot: PotNumber) -> Card {
   }
 
   claim if succeeds { result.favorite == @favorite and result.notice == @notice }
-  claim if succeeds { identical(result.picks, @picks) }
+  claim if succeeds {
+    identical(result.picks, @picks) and identical(result.lost_picks, @lost_picks)
+  }
+
   claim never panics
 
   tried = without(@tried, pot)
@@ -128,7 +131,10 @@ pub fn Card.with_favorite(self, pot: PotNumber) -> Card {
     result.favorite == pot and result.tried == @tried and result.notice is none
   }
 
-  claim if succeeds { identical(result.picks, @picks) }
+  claim if succeeds {
+    identical(result.picks, @picks) and identical(result.lost_picks, @lost_picks)
+  }
+
   claim never panics
 
   if not @tried.has(pot) {
@@ -144,6 +150,7 @@ pub fn Card.with_favorite(self, pot: PotNumber) -> Card {
 
 pub fn Card.withdrawn(self) -> Card {
   claim result.tried == @tried and result.favorite is none and result.notice == @notice
+  claim identical(result.lost_picks, @lost_picks)
   claim never panics
 
   Card { ..self, favorite: none, picks: Map() }
@@ -235,10 +242,27 @@ pub fn Card.with_pick(self, number: PrizeNumber, prize: Prize, pot: PotNumber?) 
 // For a taster who has ticked a pot that's taken out of the prize. They have to pick again
 // whichever pot they had picked, or else the count of picks would show how many this one had won.
 pub fn Card.with_pick_lost(self, prize: PrizeNumber, taken_out: PotNumber) -> Card {
+  claim result.has_lost_pick(self, prize, taken_out)
+
   var picks = copy @picks, lost_picks = copy @lost_picks
   picks.swap_remove(prize)
   lost_picks[prize] = taken_out
   Card { ..self, picks, lost_picks }
+}
+
+// Whether the card has no pick for this prize, names the pot as the reason, and is otherwise as it
+// was.
+pub spec fn Card.has_lost_pick(self, was: Card, prize: PrizeNumber, taken_out: PotNumber) -> Bool {
+  opaque
+
+  identical(self, Card { ..was, picks: @picks, lost_picks: @lost_picks })
+    and every other: PrizeNumber {
+      @picks.get(other) == if other == prize { none } else { was.picks.get(other) }
+    }
+    and every other: PrizeNumber {
+      @lost_picks.get(other)
+        == if other == prize { some(taken_out) } else { was.lost_picks.get(other) }
+    }
 }
 
 fn Card.check_may_pick(self, prize: Prize, pot: PotNumber) {

@@ -57,6 +57,44 @@ pub spec fn State.has_handed_back(self, was: State, key: TasterKey, number: PotN
     }
 }
 
+pub spec fn State.has_entry(self, id: Str, number: PrizeNumber, pot: PotNumber) -> Bool {
+  @prizes_in(id).get(number) is some(prize) and prize.pots.has(pot)
+}
+
+// Whether the taster has ticked the pot, and has a pick for the prize, whichever pot that is.
+pub spec fn State.has_pick_at_stake(
+  self,
+  key: TasterKey,
+  prize: PrizeNumber,
+  pot: PotNumber,
+) -> Bool {
+  @card_at(key).tried.has(pot) and @card_at(key).picks.has(prize)
+}
+
+pub spec fn State.has_cleared_pick(
+  self,
+  was: State,
+  key: TasterKey,
+  prize: PrizeNumber,
+  pot: PotNumber,
+) -> Bool {
+  @cards.row(key)?.owner == key.1 and @card_at(key).has_lost_pick(was.card_at(key), prize, pot)
+}
+
+// Whether the card has lost just one pick, because a pot on it has left that prize, and says so.
+pub spec fn State.has_lost_pick_fairly(self, was: State, key: TasterKey) -> Bool {
+  opaque
+
+  any prize: PrizeNumber {
+    any pot: PotNumber {
+      was.has_entry(key.0, prize, pot)
+        and not @has_entry(key.0, prize, pot)
+        and was.has_pick_at_stake(key, prize, pot)
+        and @has_cleared_pick(was, key, prize, pot)
+    }
+  }
+}
+
 // Each of a cook-off's cards, once.
 pub spec fn State.card_keys(self, id: Str) -> [TasterKey] {
   claim every key: TasterKey {

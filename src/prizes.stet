@@ -120,6 +120,47 @@ export mutation take_out(
   seen: Seen<ListedPrize>,
   pot: PotNumber,
 ) {
+  claim if succeeds { (old db).may_edit(id, user.id) }
+  claim every number, prize in (old db).prizes_in(id) {
+    if (old db).may_edit(id, user.id) and seen.value == ListedPrize(number, prize) { succeeds }
+  }
+
+  // Just this pot leaves just this prize.
+  claim if succeeds {
+    every number: PrizeNumber {
+      every other: PotNumber {
+        db.has_entry(id, number, other)
+          == ((old db).has_entry(id, number, other)
+            and not (number == seen.value.number and other == pot))
+      }
+    }
+  }
+
+  // Who loses a pick doesn't depend on which pot they picked, so neither does the count of picks.
+  spec is_open = (old db).cook_offs.row(id)?.phase == :voting
+  claim every key: TasterKey {
+    if succeeds
+        and is_open
+        and key.0 == id
+        and PrizeNumber.of(seen.value.number) is some(number)
+        and (old db).has_entry(id, number, pot)
+        and (old db).has_pick_at_stake(key, number, pot) {
+      db.has_cleared_pick(old db, key, number, pot)
+    } else {
+      identical(db.cards.row(key), (old db).cards.row(key))
+    }
+  }
+
+  // Nobody loses a tick, a favorite or a note, and the overall standings' ballots are the same.
+  claim identical(db, State { ..old db, cards: db.cards, cook_offs: db.cook_offs })
+  claim every key: TasterKey { identical(db.ballot_at(key), (old db).ballot_at(key)) }
+  claim every key: TasterKey {
+    identical(db.cards.row(key), (old db).cards.row(key))
+      or (key.0 == id and is_open and db.has_lost_pick_fairly(old db, key))
+  }
+
+  claim if succeeds and (old db).is_valid() { db.is_valid() }
+
   host = access.editor(db, user, id)
   var cook_off = copy host.viewer.cook_off
   number = PrizeNumber.of(seen.value.number) else return
@@ -127,8 +168,15 @@ export mutation take_out(
   if not prize.pots.has(pot) { return }
   seen.check_unchanged(ListedPrize(number, prize))
   if cook_off.phase is :voting { access.clear_visitors_picks(edit db, host, number, pot) }
-  cook_off.prizes[number] = Prize { ..prize, pots: prize.pots.filter(other => other != pot) }
+  var pots = copy prize.pots
+  pots.swap_remove(pot)
+  cook_off.prizes[number] = Prize { ..prize, pots }
   db.cook_offs.put(id, cook_off)
+  prove every key: TasterKey {
+    if (old db).is_fair(key) { db.is_fair(key) }
+  } by {
+    state.taking_out_spoils_no_card(old db, db, id, number, pot, key)
+  }
 }
 
 // Trims what was typed as this prize's name, and refuses it if another prize has it.

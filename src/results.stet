@@ -55,6 +55,11 @@ export query standings(user: User, db: State, id: Text) -> Results? {
 
   claim if succeeds and result is some(sent) { are_right_prizes(sent.prizes, db, id) }
 
+  // A pot that's out of a prize isn't in its table, and so can't win it.
+  claim if succeeds and result is some(sent) {
+    every i, prize in sent.prizes { lists_only(prize.placings, db.prizes_in(id).value_at(i)) }
+  }
+
   access.Unveiled { pots, ballots, prizes } = try access.unveil(db, access.taster(db, user, id))
   prove pots.keys().map(number => Int(number)) == db.pot_numbers(id)
   Results {
@@ -74,7 +79,7 @@ fn score_prize(
 
   spec numbers = pots.keys().map(number => Int(number))
   claim result.number == unveiled.number and result.name == unveiled.prize.name
-  claim result.ballots == unveiled.ballots.size
+  claim result.ballots == unveiled.ballots.size and lists_only(result.placings, unveiled.prize)
   claim are_right(result.placings, entered_in(unveiled.prize, numbers), unveiled.ballots)
   claim every placing in result.placings {
     placing.number >= 1
@@ -117,6 +122,10 @@ spec fn is_right_prize(
         and placing.name == pot.dish.name
         and placing.cooks.size == pot.cooks.size
     }
+}
+
+spec fn lists_only(placings: [Placing], prize: Prize) -> Bool {
+  every placing in placings { placing.number >= 1 and prize.pots.has(placing.number) }
 }
 
 spec fn entered_in(prize: Prize, pots: [Int]) -> [Int] {

@@ -121,6 +121,8 @@ fn only_takes_away(earlier: Card, later: Card) -> Bool {
 
 // Whether the card loses nothing but picks, and those only for prizes that a pot on it has left.
 fn only_clears_picks(before: State, after: State, key: TasterKey) -> Bool {
+  claim if after.has_lost_pick_fairly(before, key) { result }
+
   (earlier, later) = (before.card(key), after.card(key))
   later.tried == earlier.tried
     and later.favorite == earlier.favorite
@@ -137,6 +139,8 @@ fn is_taken_out(before: State, after: State, id: Str, prize: PrizeNumber, pot: P
 }
 
 fn State.is_entered(self, id: Str, number: PrizeNumber, pot: PotNumber) -> Bool {
+  claim result == @has_entry(id, number, pot)
+
   cook_off = @cook_offs.get(id) else return false
   cook_off.prizes.get(number) is some(prize) and prize.pots.has(pot)
 }
@@ -175,13 +179,10 @@ fn explains_losses(before: State, after: State, user_id: Str) -> Bool {
     (earlier, later) = (before.card(key), after.card(key))
     keeps_notice =
       later.notice == earlier.notice or (later.notice is none and later.favorite is not none)
-    keeps_lost_picks = earlier.lost_picks.all((prize, pot) => {
-      later.lost_picks.get(prize) == pot or later.picks.has(prize) or earlier.picks.has(prize)
-    })
-
-    if key.1 == user_id and has_same_lineup and keeps_notice and keeps_lost_picks { return true }
+    keeps_losses = keeps_lost_picks(before, after, key)
+    if key.1 == user_id and has_same_lineup and keeps_notice and keeps_losses { return true }
     if only_clears_picks(before, after, key)
-        and keeps_lost_picks
+        and keeps_losses
         and explains_lost_picks(before, after, key) {
       return true
     }
@@ -198,8 +199,20 @@ fn explains_losses(before: State, after: State, user_id: Str) -> Bool {
   })
 }
 
+// Whether the notice of each lost pick stays, unless the taster has picked for that prize since.
+fn keeps_lost_picks(before: State, after: State, key: TasterKey) -> Bool {
+  claim if after.has_lost_pick_fairly(before, key) { result }
+
+  (earlier, later) = (before.card(key), after.card(key))
+  earlier.lost_picks.all((prize, pot) => {
+    later.lost_picks.get(prize) == pot or later.picks.has(prize) or earlier.picks.has(prize)
+  })
+}
+
 // Whether, for each pick that it loses, the card names a ticked pot that has just left that prize.
 fn explains_lost_picks(before: State, after: State, key: TasterKey) -> Bool {
+  claim if after.has_lost_pick_fairly(before, key) { result }
+
   (earlier, later) = (before.card(key), after.card(key))
   earlier.picks.all((prize, _) => {
     if later.picks.has(prize) { return true }
@@ -256,7 +269,7 @@ fn State.has_valid_picks(self, id: Str, card: Card) -> Bool {
 }
 
 // The same rule, as the proofs know it.
-spec fn State.is_fair(self, key: TasterKey) -> Bool {
+pub spec fn State.is_fair(self, key: TasterKey) -> Bool {
   stored = @cards.row(key) else return true
   card = stored.read(private_rows.read_as(key.1)) else return false
   taster = @tasters.row(key) else return false
@@ -276,3 +289,32 @@ pub spec fn State.is_valid(self) -> Bool {
 }
 
 pub proof fn new_state_is_valid() { claim State {}.is_valid() }
+
+pub proof fn taking_out_spoils_no_card(
+  before: State,
+  after: State,
+  id: Text,
+  number: PrizeNumber,
+  pot: PotNumber,
+  key: TasterKey,
+) {
+  require identical(after, State { ..before, cards: after.cards, cook_offs: after.cook_offs })
+  require after.cook_offs.differs_only_at(before.cook_offs, id)
+  require after.cook_offs.row(id)?.phase == before.cook_offs.row(id)?.phase
+  require every other: PrizeNumber {
+    other == number or identical(after.prizes_in(id).get(other), before.prizes_in(id).get(other))
+  }
+
+  require before.prizes_in(id).get(number) is some(was)
+    and after.prizes_in(id).get(number) is some(now)
+    and every other: PotNumber { other == pot or now.pots.has(other) == was.pots.has(other) }
+  require if key.0 == id
+      and before.cook_offs.row(id)?.phase != :setup
+      and before.has_pick_at_stake(key, number, pot) {
+    after.has_cleared_pick(before, key, number, pot)
+  } else {
+    identical(after.cards.row(key), before.cards.row(key))
+  }
+
+  claim if before.is_fair(key) { after.is_fair(key) }
+}

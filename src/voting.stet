@@ -28,6 +28,13 @@ pub data Sheet { pots: List<SheetPot>, favorite: Int?, notice: Notice?, prizes: 
 export query sheet(user: User, db: State, id: Text) -> Sheet {
   claim succeeds == db.is_taster(id, user.id)
   claim if succeeds { result.notice == db.card_at((id, user.id)).notice }
+  claim if succeeds {
+    every number, _ in db.prizes_in(id) {
+      any sent in result.prizes {
+        sent.number == number and sent.taken_out == db.card_at((id, user.id)).lost_picks.get(number)
+      }
+    }
+  }
 
   viewer = access.taster(db, user, id)
   card = access.own_card(db, viewer)
