@@ -85,9 +85,9 @@ Prizes
 - A prize's name is trimmed, has 1 to 40 characters, and differs from the other prizes' names, ignoring case. Prizes are shown in the order added.
 - Voting won't open while a prize has fewer than two pots, and the refusal names each such prize.
 - "Enter all" enters the pots that are listed then, and not later ones. If someone has ticked a pot that it would enter, it's refused, and enters none. A new pot can be entered as it's added.
-- Taking a pot out of a prize needs confirming just if the pot has visitors. The question names both, and says whose picks will be cleared, and that the pot can't be entered again while anyone has it ticked. It warns if the prize would be left with fewer than two pots. If the screen was out of date about the visitors or the prize's pots, nothing changes, and the organizer is told.
+- Taking a pot out of a prize needs confirming just if the pot has visitors. The question names both, and says whose picks will be cleared, and that the pot can't be entered again while anyone has it ticked. It warns if the prize would be left with fewer than two pots. If the pot's first tick hadn't shown yet, or the prize's pots change while the question is open, nothing is taken out, and the organizer is told.
 - Once voting is open, a prize may fall below two pots. Nobody can pick for it meanwhile, and if it closes that way it has no winner. The Prizes screen marks it.
-- Someone whose pick is cleared that way gets a notice with the prize and the pot's number, one for each prize. It's on their ballot until they pick for that prize again, even if the pot is entered again, unless a notice of being removed or named as a cook replaces it. If voting closes first, it's shown with their standings. Someone who had no pick for the prize gets none.
+- Someone whose pick is cleared that way gets a notice with the prize and the pot's number, one for each prize. It's on their ballot until they pick for that prize again, even if the pot is entered again, unless a notice of being removed or named as a cook replaces it. If voting closes first, it's shown with their standings. Someone who had no pick for the prize gets none. The ballot's status says how many picks were cleared.
 - A pot's tile and sign list its prizes, after "Entered in".
 - Picks are optional. They're made in one place, a tap from the ballot's status, which offers only valid picks and says why if a prize has none. The status says how many prizes the taster has picked for.
 - A later tick on an entered pot joins that prize's ballot. An untick that would spoil a pick is refused, naming each such prize, even if it would spoil the favorite too.
