@@ -58,6 +58,15 @@ pub fn with_one_cook() -> Event {
   event
 }
 
+// The same four pots have no cooks, and voting isn't open yet.
+pub fn with_no_cooks() -> Event {
+  event = gathered()
+  for name in ["Texas Red", "Verde", "Three Bean", "White"] { event.add_pot(name, []) }
+  event
+}
+
+pub fn Event.open(self) { @ann.send(Server.organizing.open_voting(@id)) }
+
 pub fn Event.add_prize(self, name: Str) { @ann.send(Server.prizes.add(@id, name)) }
 
 // There are five pots, and Bo cooked pot 1. Prize 1 is Best vegetarian, which has pots 1 to 3, and
