@@ -1,8 +1,11 @@
 // The big screen is in front of the whole room, with nobody at its keyboard.
 import test_tabs { BrowserTab, css }
 import server/scenarios { becomes_true, wait }
-import ./cast { Event, vote, with_no_cooks }
+import ./account { signed_in }
+import ./cast { Event, pick, vegetarian, vote, voting_for_prizes, with_no_cooks }
 import ./main { play }
+import ./organizing
+import ./people
 
 with scenarios, test_tabs
 
@@ -52,5 +55,91 @@ test "a refusal that names someone's favorite doesn't follow them to the big scr
     tab.click("Big screen")
     expect becomes_true(5s, () => tab.texts(css(".count")) == ["1 ballot in"])
     expect not tab.screen().contains("favorite")
+  })
+}
+
+// What a taster can leave behind them on their ballot.
+type LooseEnd = saved_note | unsaved_note | late_note | spoiled_pick | open_question | open_picks
+
+fn leave(tab: BrowserTab, loose_end: LooseEnd) {
+  match loose_end {
+    :saved_note | :late_note => {
+      start_note(tab)
+      if loose_end is :late_note { tab.set_network(:late_request(1s)) }
+      tab.click("Save")
+    }
+    :unsaved_note => start_note(tab)
+    :spoiled_pick => {
+      tab.set_network(:late_reply(1s))
+      tab.click("Tried Three Bean")
+    }
+    :open_question => tab.click("Withdraw")
+    :open_picks => tab.click("Prize picks")
+  }
+}
+
+// What can take a taster's ballot off their screen.
+type Upset = nothing | close | removal | end_of_session
+
+fn Event.upset(self, upset: Upset, names: [Str]) {
+  match upset {
+    :nothing => {}
+    :close => @ann.send(Server.organizing.close_voting(@id))
+    :removal => for name in names { @remove(name) }
+    :end_of_session => {
+      admin = signed_in("admin")
+      for name in names {
+        admin.send(Server.people.set_disabled(people.id_of(admin, name), true))
+      }
+    }
+  }
+}
+
+// A scene's second browser reaches the site by another name.
+fn shown(tab: BrowserTab) -> Text { tab.screen().replace("//browser-2.", "//") }
+
+// Cy and Bo go the same way, but only Cy has anything private. A refused screen counts too, since
+// it's on the same TV.
+test "the big screen is the same whoever opened it, whatever they did first" {
+  set_time_limit(10m)
+  play(() => {
+    event = voting_for_prizes()
+    Event { id, bo, cy, .. } = event
+    vote(cy, id, [2, 3, 4], 2)
+    pick(cy, id, vegetarian, 3)
+    address = "/cook-offs/{id}/screen"
+    tabs = [cy.open_tab(address), bo.open_tab(address)]
+    for tab in tabs { tab.click("Chili Friday") }
+    leave(tabs[0], each(LooseEnd.all))
+
+    upset = each(Upset.all)
+    is_upset_first = each(true, false)
+    if is_upset_first {
+      event.upset(upset, ["Cy", "Bo"])
+      wait(500ms)
+    }
+
+    is_by_back = each(true, false)
+    for tab in tabs {
+      if is_by_back { tab.back() } else { tab.visit(address) }
+    }
+
+    if not is_upset_first { event.upset(upset, ["Cy", "Bo"]) }
+    for pause in [5s, 1m] {
+      wait(pause)
+      expect tabs[0].address() == address and shown(tabs[0]) == shown(tabs[1])
+    }
+  })
+}
+
+test "the big screen says when it's out of date" {
+  play(() => {
+    Event { id, cy, .. } = voting_for_prizes()
+    tab = cy.open_tab("/cook-offs/{id}/screen")
+    warning = "This page couldn't be brought up to date. It will keep trying."
+    tab.set_network(:offline)
+    expect becomes_true(1m, () => tab.is_visible(warning))
+    tab.set_network(:ok)
+    expect becomes_true(1m, () => not tab.is_visible(warning))
   })
 }
