@@ -52,6 +52,7 @@ Who may see what
 - Someone who hasn't joined sees nothing of a cook-off. With an account and its code, they see its name, its description and who organizes it.
 - Nobody sees wins or standings, overall or for a prize, before voting closes, not even the organizer.
 - Nobody is shown another person's favorite, picks or tasting notes.
+- Beyond its totals, the big screen never shows anyone's note, favorite or pick, saved or not, whoever opened it and however they got there.
 - While voting is open, tasters see how many visitors each pot has had, how many ballots are in, how many picks each prize has, and how many tasters are undecided. Only the organizer is shown who has voted, and nobody is shown which pots another person ticked.
 - The totals always show, even where they give someone away. So in a tiny cook-off, or by watching a count move, a taster can work out who ticked or voted, and the standings can show who picked a pot that's on very few ballots, overall or in a prize.
 - Until voting closes, only the organizer sees who cooked what. A cook sees which pots are their own.
@@ -76,6 +77,7 @@ Who may see what
 - The old code is then refused like an unknown one, even for a taster. Invitation links, signs and the big screen give the new one. Tasters stay in, and removed ones stay out.
 - A cook-off leaves the list of a taster who's removed. They're only told of the removal if they have it open, follow its link or enter its current code.
 - Any taster can pass on the code. Someone who joins after the close can see the standings.
+- The big screen says if it's out of date. A refusal, an offer of unsaved text or any other warning from an earlier screen is hidden there, and waits for that tab's next screen.
 - Until voting closes, the big screen fits every pot at 1920 by 1080, with its number, its visitors and whether it needs more, along with the link and the count of ballots. Long names are shortened, and so are the cook-off's title and description.
 - Scores are shown to two decimals, so two pots can look level without being tied. A real tie says so, and its pots are listed by number. If every pot scores 0, there's no winner. The winner's banner gives the ballots cast in all, and then the winner's own.
 - The standings credit a cook who hasn't joined by the part of their address before the @. Once they join, even after the close, it's by their name.

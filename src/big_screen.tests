@@ -50,11 +50,16 @@ test "a refusal that names someone's favorite doesn't follow them to the big scr
     event.open()
     vote(ann, id, [2, 3], 2)
     tab = ann.open_tab("/cook-offs/{id}")
-    if each(false, true) { tab.set_network(:late_reply(1s)) }
+    is_late = each(false, true)
+    if is_late { tab.set_network(:late_reply(1s)) }
     tab.click("Tried Verde")
     tab.click("Big screen")
     expect becomes_true(5s, () => tab.texts(css(".count")) == ["1 ballot in"])
     expect not tab.screen().contains("favorite")
+
+    // If she hasn't seen the refusal yet, it's waiting for her.
+    tab.click("Chili Friday")
+    expect tab.screen().contains("That's your favorite.") == is_late
   })
 }
 
@@ -122,6 +127,10 @@ test "the big screen is the same whoever opened it, whatever they did first" {
     is_by_back = each(true, false)
     for tab in tabs {
       if is_by_back { tab.back() } else { tab.visit(address) }
+
+      // This runs its queries. A page that the server drew has another sign-in form until it has.
+      tab.hide()
+      tab.show()
     }
 
     if not is_upset_first { event.upset(upset, ["Cy", "Bo"]) }

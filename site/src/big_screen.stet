@@ -5,12 +5,12 @@ import ../../src/results
 import ../../src/turnout { Turnout }
 import ./cook_off_layout { Byline, invitation_link }
 import ./dish_views { PotTitle }
-import ./layout { Layout }
 import ./prize_picks { PickCounts }
+import ./room_layout { RoomLayout }
 import ./standings { PrizeWinners, Standings, Winners }
 import ./traffic_views { TrafficBar }
 
-view BigScreen(id: Text) at "/cook-offs/{id}/screen" in Layout {
+view BigScreen(id: Text) at "/cook-offs/{id}/screen" in RoomLayout {
   live cook_off = await Server.cook_offs.overview(id)
   live so_far = await Server.turnout.so_far(id)
   live standings = await Server.results.standings(id)
