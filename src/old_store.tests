@@ -73,3 +73,25 @@ test "an account with a +tag carries on in its cook-off, but can't join or host 
     expect di.send(Server.cook_offs.mine()).map(it => it.id) == [id]
   })
 }
+
+test "a +tag address is only named as a cook where it's a taster's" {
+  play_upgraded(event => {
+    Event { id, bo, .. } = event
+    tagged: List<Text> = ["di+chili@example.com"]
+    event.name_cooks(2, tagged)
+    event.add_pot("Mole", tagged)
+    di = signed_in("di+chili")
+    for pot in [2, 5] {
+      expect taste(di, id, [pot]) fails e and e.message == "Your own pot can't be on your ballot."
+    }
+
+    pie_day = Event { ..event, id: bo.send(Server.cook_offs.mine())[0].id, ann: bo }
+    expect pie_day.add_pot("Apple", tagged) fails e and e.message.contains("Leave the tag out")
+    expect event.name_cooks(3, ["di+pie@example.com"]) fails e and e.message.contains("+tag")
+
+    // She may have been removed so as to join without the tag.
+    event.remove("Di")
+    expect event.name_cooks(3, tagged) fails e and e.message.contains("+tag")
+    event.name_cooks(2, tagged + ["ed@example.com"])
+  })
+}

@@ -2,7 +2,7 @@ import test_tabs { css }
 import server/scenarios
 import ./account { joined_at }
 import ./cook_offs
-import ./cast { Event, card_of, gathered, guest, taste, under_way, vote, with_pots }
+import ./cast { Event, card_of, gathered, guest, taste, under_way, vote, with_no_cooks, with_pots }
 import ./main { play }
 import ./tasters
 import ./voting
@@ -120,6 +120,29 @@ test "a typed cook is the one person with that whole address or name, or else is
     }
 
     expect ann.send(Server.pots.list(id)).map(pot => pot.entry.cooks.join(" ")) == expected
+  })
+}
+
+test "a cook isn't named with a +tag, since they'd join without it and could vote for their pot"
+    with test_tabs {
+  play(() => {
+    event = with_no_cooks()
+    Event { id, ann, bo, .. } = event
+    event.open()
+    listed = ann.send(Server.pots.list(id))
+    refusal = "“bo+chili@example.com” has a +tag. Leave the tag out, and try again."
+    tab = ann.open_tab("/cook-offs/{id}/pots")
+    tab.click(each("Edit Texas Red", "Add a pot"))
+    tab.type("Name", "Rojo")
+    tab.type("Cooks", "bo+chili@example.com,")
+    tab.click("Save pot")
+    expect tab.is_visible(refusal)
+    expect event.name_cooks(1, ["cy@example.com", " Bo+Chili@example.com"]) fails e
+      and e.message == refusal
+    expect ann.send(Server.pots.list(id)) == listed
+
+    event.name_cooks(1, ["bo@example.com"])
+    expect taste(bo, id, [1]) fails e and e.message == "Your own pot can't be on your ballot."
   })
 }
 

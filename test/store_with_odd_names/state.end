@@ -1,0 +1,2 @@
+
+2374148355 15084 27 2 5317
