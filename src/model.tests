@@ -56,6 +56,7 @@ type Step =
   | set_entered(prize: Int, pot: Int, is_entered: Bool)
   | take_out(prize: Int, pot: Int)
   | name_cooks(Int, List<Int>)
+  | name_by_tag(pot: Int, cook: Int)
   | remove_pot(Int)
   | set_removed(Int, Bool)
   | draw_code
@@ -111,6 +112,7 @@ fn Model.apply(edit self, person: Int, step: Step) -> Bool {
         taster.notice = Notice.named_cook(number)
       }
     }
+    :name_by_tag(_, _) => return false  // None of these tasters' addresses has a +tag.
     :remove_pot(number) => {
       if @visitors(number) > 0 { return false }
       @pots.retain(pot => pot.number != number)
@@ -226,6 +228,16 @@ fn send(people: [TestClient], model: Model, person: Int, step: Step) -> Int {
     :name_cooks(number, cooks) => {
       change = Edit.of(model.listed(number).entry, entry(number, cooks))
       client.post_call(Server.pots.change(id, number, change))
+    }
+    :name_by_tag(number, cook) => {
+      tagged = Entry { ..entry(number, []), cooks: ["{names[cook]}+chili@example.com"] }
+      if number == model.next_pot {
+        client.post_call(Server.pots.add(id, tagged))
+      } else {
+        client.post_call(
+          Server.pots.change(id, number, Edit.of(model.listed(number).entry, tagged))
+        )
+      }
     }
     :remove_pot(number) => client.post_call(Server.pots.remove(id, Seen.of(model.listed(number))))
     :set_removed(other, is_removed) => {
@@ -362,7 +374,7 @@ fn drawn_step(edit rng: random.Rng, model: Model) -> (Int, Step) {
   manager = if rng.below(5) == 0 { anyone } else { model.organizer }
   cooks = [0, 1, 2, 3].filter(_ => rng.below(4) == 0)
   prize = 1 + rng.below(all_prizes.size)
-  match rng.below(39) {
+  match rng.below(40) {
     0..=8 => (anyone, :tick(pot))
     9..=15 => (anyone, :pick(pot))
     16 | 17 => (anyone, :untick(pot))
@@ -384,6 +396,7 @@ fn drawn_step(edit rng: random.Rng, model: Model) -> (Int, Step) {
     // Taken out sooner, pots would leave too few picks to disturb.
     37 | 38 if model.tasters.any(it => it.picks.has(prize)) => (manager, :take_out(prize, pot))
     37 | 38 => (anyone, :tick(pot))
+    39 => (manager, :name_by_tag(pot, anyone))
     else => (manager, :remove_pot(pot))
   }
 }

@@ -92,7 +92,7 @@ export mutation delete(user: User, edit db: State, id: Text) {
 
   for key in db.pots.all().under(id).keys() {
     invariant every pot: PotKey {
-      db.pots.row(pot) is none or (old db).pots.row(pot) is not none
+      db.pots.row(pot) is none or identical(db.pots.row(pot), (old db).pots.row(pot))
     }
 
     db.pots.remove(key)

@@ -25,6 +25,17 @@ fn adds_no_tagged_taster(before: State, after: State) -> Bool {
   after.tasters.all_new_values(before.tasters, it => it.email, it => not it.local_part.has('+'))
 }
 
+// A cook who had to join by another address could vote for their own pot. An earlier release let
+// such cooks be named, and those stay.
+fn names_only_possible_tasters(before: State, after: State) -> Bool {
+  after.pots.all_changes(before.pots, (key, _, later) => {
+    pot = later else return true
+    pot.cooks.all(cook => {
+      not cook.local_part.has('+') or before.names_cook(key, cook) or before.is_in(key.0, cook)
+    })
+  })
+}
+
 // A larger cook-off couldn't be scored.
 fn stays_within_limits(before: State, after: State) -> Bool {
   pots_fit = after.pots.all_changes(before.pots, (key, earlier, later) => {

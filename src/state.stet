@@ -145,6 +145,18 @@ pub type State {
 
 pub State is store.Tables
 
+// Whether one of the cook-off's tasters has this very address, and hasn't been removed.
+pub fn State.is_in(self, id: Str, address: Email) -> Bool {
+  claim if result {
+    any user_id: Text {
+      @tasters.row((id, user_id)) is some(it) and it.email == address and not it.is_removed
+    }
+  }
+
+  (_, taster) = @tasters.find(it => it.email, (id, "{address}")) else return false
+  taster.email == address and not taster.is_removed
+}
+
 pub const database = saved_state.Database<State>.new()
 
 // Users sign in with an email address that they've shown is theirs. Their session is in a cookie.
@@ -190,6 +202,12 @@ pub State is saved_state.Stored {
       adds_no_tagged_taster(before, after),
     )
     proved require kept_untagged
+
+    kept_cooks = tx.keeps_rule(
+      "a newly named cook's address is a taster's, or has no +tag to keep it from joining",
+      names_only_possible_tasters(before, after),
+    )
+    proved require kept_cooks
 
     kept_limits = tx.keeps_rule(
       "no pot or taster is added to a full cook-off",

@@ -88,6 +88,22 @@ test "no address with a +tag joins a cook-off" {
     == "no address with a +tag joins or hosts a cook-off"
 }
 
+test "a newly named cook's address is a taster's, or one that can join" {
+  (is_saved, is_taster, is_removed) = (each(false, true), each(false, true), each(false, true))
+  var before = sample(:voting)
+  tagged = Taster { email: address_of("di+chili"), is_removed }
+  before.tasters.put((if is_taster { "chili" } else { "pie" }, "di"), tagged)
+  before.pots.put(("chili", if is_saved { 4 } else { 5 }), pot_by("di+chili"))
+  renamed = Pot { ..pot_by("di+chili"), dish: Dish { name: "Rojo" } }
+  broken = rule_broken_from(before, "ann", db => db.pots.put(("chili", 4), renamed))
+  if is_saved or (is_taster and not is_removed) {
+    expect broken is none
+  } else {
+    expect broken
+      == "a newly named cook's address is a taster's, or has no +tag to keep it from joining"
+  }
+}
+
 test "only the organizer removes a taster, whose card has to go too" {
   removed = Taster { email: address_of("cy"), is_removed: true }
   expect is_allowed("ann", db => db.tasters.put(("chili", "cy"), removed))
