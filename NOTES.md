@@ -37,6 +37,7 @@ Prizes
 Who may do what
 - Anyone with an account can host a cook-off, and is its organizer. Anyone with an account and its code can join it as a taster. The organizer is a taster too.
 - No account whose address has a + before the @ joins or hosts a cook-off. One that's in some already can still sign in, and carry on in those.
+- No cook is newly named with a + before the @, unless one of that cook-off's tasters has that very address and hasn't been removed. The refusal says to leave the tag out. A cook who's already saved on a pot stays, and blocks no other edit to it.
 - An old +tag account and its plain address are two people, since cooks go by address. The organizer sees both addresses, and can remove one.
 - A cook-off never has more than 500 tasters who haven't been removed. Joining and being let back in are refused while it has that many.
 - Only a cook-off's current code lets anyone join, and changing it changes no card or score.

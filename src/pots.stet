@@ -6,6 +6,7 @@ import server/backend { User }
 import ../share/dishes { Dish }
 import ../share/limits { max_cooks, max_pots }
 import ./access
+import ./account_mail
 import ./ballot { PotNumber, Prize, PrizeNumber, Prizes }
 import ./state { CookOff, Pot, State, TasterKey }
 
@@ -48,6 +49,20 @@ fn Entry.to_pot(self) -> Pot {
   Pot { dish: @dish, cooks }
 }
 
+// An address with a +tag can't join, so its owner would join without it, and could then vote for
+// their own pot. `saved` are the pot's cooks so far, who can stay.
+fn check_new_cooks(db: State, id: Str, cooks: [Email], saved: [Email]) {
+  claim succeeds == every cook in cooks {
+    not cook.local_part.has('+') or saved.has(cook) or db.is_in(id, cook)
+  }
+
+  for cook in cooks {
+    if account_mail.has_tag(cook) and not saved.has(cook) and not db.is_in(id, cook) {
+      fail calls.invalid("“{cook}” has a +tag. Leave the tag out, and try again.")
+    }
+  }
+}
+
 export query list(user: User, db: State, id: Text) -> List<ListedPot> {
   claim succeeds == db.is_organizer(id, user.id)
 
@@ -79,8 +94,10 @@ export mutation add(
   }
 
   for prize in prizes { _ = access.prize(cook_off, prize) }
+  added = entry.to_pot()
+  check_new_cooks(db, id, added.cooks, [])
   number = cook_off.next_pot
-  db.pots.insert((id, number), entry.to_pot())
+  db.pots.insert((id, number), added)
   db.cook_offs.put(id, CookOff {
     ..cook_off,
     next_pot: number + 1,
@@ -146,6 +163,7 @@ export mutation change(
   host = access.editor(db, user, id)
   saved = db.pots.get((id, number)) else fail calls.not_found("That pot has been removed.")
   pot = entry.over(Entry(saved)).to_pot()
+  check_new_cooks(db, id, pot.cooks, saved.cooks)
   if host.viewer.cook_off.phase is :voting {
     access.hand_back_cooks_cards(edit db, host, number, pot.cooks)
   }
