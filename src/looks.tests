@@ -4,6 +4,7 @@ import test_tabs { BrowserTab, css }
 import server/scenarios { becomes_true }
 import ../share/dishes { Dish }
 import ./account { joined_at }
+import ./ballot { PrizeNumber }
 import ./cast { Event, gathered, guest, pick, taste, vote, with_one_cook }
 import ./cook_offs { Details }
 import ./main { play }
@@ -197,21 +198,20 @@ test "any number of pots fits on the big screen, however long everything's name 
 
 // ## Prizes
 
-// Voting is open on 40 pots, all entered in five prizes. Each has the longest name, made of `word`.
-pub fn largest(word: Str) -> Event {
+// Voting is open on 40 pots, all entered in every prize. Each has the longest name, made of `word`.
+pub fn largest(word: Str, prizes: Int = 5) -> Event {
   event = gathered()
   details = copy event.ann.send(Server.cook_offs.overview(event.id)).details
   longest = Details { title: filler(word, 60), description: filler(word, 200) }
   _ = event.ann.send(Server.organizing.describe(event.id, Edit.of(details, longest)))
-  for number in 1..=5 {
+  entered = List.filled_by(prizes, i => PrizeNumber(i + 1))
+  for number in entered {
     event.add_prize("{number}{filler(word, 40)}".first_chars(40))
   }
 
   cooks = List.filled_by(8, i => Text("a.very.long.address.from.accounting.{i}@example.com"))
   entry = Entry { dish: Dish { name: filler(word, 50) }, cooks }
-  for _ in 0..40 {
-    event.ann.send(Server.pots.add(event.id, entry, [1, 2, 3, 4, 5]))
-  }
+  for _ in 0..40 { event.ann.send(Server.pots.add(event.id, entry, entered)) }
 
   event.ann.send(Server.organizing.open_voting(event.id))
   event
@@ -314,6 +314,10 @@ test "with five prizes, the big screen fits all 40 pots, and then all six winner
   })
 }
 
+fn numbers_in(text: Str) -> List<Int> {
+  text.replace(",", "").words().list().filter_map(word => word.to_int())
+}
+
 test "the big screen fits ties by giving only the pots' numbers" with scenarios, test_tabs {
   set_time_limit(5m)
   play(() => {
@@ -333,8 +337,53 @@ test "the big screen fits ties by giving only the pots' numbers" with scenarios,
     expect is_on_tv(tab, "html, .hero, .award", 7)
     expect is_on_each_card(tab, ":is(.hero, .award)", ".tied")
     for shown in tab.texts(css(".tied")) {
-      expect shown.replace(",", "").words().list().filter_map(word => word.to_int())
-        == List.filled_by(tied, i => 40 - tied + i)
+      expect numbers_in(shown) == List.filled_by(tied, i => 40 - tied + i)
     }
+  })
+}
+
+// ## The winners, with no prizes
+
+test "the big screen's banner gives all of a tie of four, and a phone gives each one's details"
+    with scenarios, test_tabs {
+  set_time_limit(2m)
+  play(() => {
+    event = gathered()
+    Event { id, code, ann, .. } = event
+    names: List<Text> = ["Texas Red", "Hatch Verde", "Three Bean", "White Lightning"]
+    for i, name in names + ["Mole", "Rojo", "Kid", "Plain"] {
+      event.add_pot(name, ["cook{i + 1}@example.com"])
+    }
+
+    event.open()
+    for pot in 1..=4 { vote(guest("taster{pot}", code), id, [pot, 8], pot) }
+    ann.send(Server.organizing.close_voting(id))
+    tab = ann.open_tab("/cook-offs/{id}/screen")
+    tab.resize(1920, 1080)
+    expect is_on_tv(tab, ".hero", 1)
+    expect tab.texts(css(".hero .tied")) == ["Pots 1, 2, 3, and 4"]
+    expect tab.texts(css(".ahead")) == List.filled(4, Text("+0.50"))
+
+    tab.resize(390, 800)
+    tab.visit("/cook-offs/{id}")
+    figures = "It has 1 win from 1 ballot. Luck alone would have given it 0.50."
+    for i, name in names {
+      expect tab.has_text(css(".hero"), "{name} by cook{i + 1} {figures}")
+    }
+  })
+}
+
+test "with the longest names, the big screen's banner has room for the winner's figures"
+    with scenarios, test_tabs {
+  set_time_limit(2m)
+  play(() => {
+    Event { id, ann, cy, .. } = largest("Mole ", prizes: 0)
+    vote(cy, id, [1, 2], 1)
+    ann.send(Server.organizing.close_voting(id))
+    tab = ann.open_tab("/cook-offs/{id}/screen")
+    tab.resize(1920, 1080)
+    expect is_on_tv(tab, ".hero", 1) and is_on_each_card(tab, ".hero", "> :last-child")
+    expect tab.texts(css(".hero > :last-child"))
+      == ["It has 1 win from 1 ballot. Luck alone would have given it 0.50."]
   })
 }
