@@ -1,5 +1,5 @@
 // A realistic cook-off, to lay the screens out with. It suits screenshots by `stet eval` too.
-import calls { Edit }
+import calls { Edit, Seen }
 import test_tabs { BrowserTab, css }
 import server/scenarios { becomes_true }
 import ../share/dishes { Dish }
@@ -199,8 +199,15 @@ test "any number of pots fits on the big screen, however long everything's name 
 // ## Prizes
 
 // Voting is open on 40 pots, all entered in every prize. Each has the longest name, made of `word`.
-pub fn largest(word: Str, prizes: Int = 5) -> Event {
+// Their numbers follow those of the `removed` pots.
+pub fn largest(word: Str, prizes: Int = 5, removed: Int = 0) -> Event {
   event = gathered()
+  for _ in 0..removed {
+    event.add_pot("Gone", [])
+    gone = Seen.of(event.ann.send(Server.pots.list(event.id))[0])
+    event.ann.send(Server.pots.remove(event.id, gone))
+  }
+
   details = copy event.ann.send(Server.cook_offs.overview(event.id)).details
   longest = Details { title: filler(word, 60), description: filler(word, 200) }
   _ = event.ann.send(Server.organizing.describe(event.id, Edit.of(details, longest)))
@@ -318,26 +325,38 @@ fn numbers_in(text: Str) -> List<Int> {
   text.replace(",", "").words().list().filter_map(word => word.to_int())
 }
 
-test "the big screen fits ties by giving only the pots' numbers" with scenarios, test_tabs {
-  set_time_limit(5m)
+test "the closed big screen shows every winner, with any prizes, any names and any tie"
+    with scenarios, test_tabs {
+  set_time_limit(10m)
   play(() => {
-    Event { id, code, ann, .. } = largest("W")
+    prizes = each(0, 1, 5)
+    (word, tied) = each(("W", 1), ("Mole ", 1), ("🌶", 1), ("W", 2), ("W", 8), ("W", 9), ("W", 39))
 
-    // Each of these pots beats pot 40 once, overall and in every prize.
-    tied = each(2, 8, 39)
-    for pot in 40 - tied..40 {
+    // A tie is given by numbers, and those grow longer as pots are removed.
+    removed = if tied > 2 { each(0, 100) } else { 0 }
+    Event { id, code, ann, .. } = largest(word, prizes: prizes, removed: removed)
+
+    // Each of these pots beats the last one once, overall and in every prize.
+    last = removed + 40
+    winners = List.filled_by(tied, i => last - tied + i)
+    for pot in winners {
       taster = guest("taster{pot}", code)
-      vote(taster, id, [pot, 40], pot)
-      for prize in 1..=5 { pick(taster, id, prize, pot) }
+      vote(taster, id, [pot, last], pot)
+      for prize in 1..=prizes { pick(taster, id, prize, pot) }
     }
 
     ann.send(Server.organizing.close_voting(id))
     tab = ann.open_tab("/cook-offs/{id}/screen")
     tab.resize(1920, 1080)
-    expect is_on_tv(tab, "html, .hero, .award", 7)
-    expect is_on_each_card(tab, ":is(.hero, .award)", ".tied")
-    for shown in tab.texts(css(".tied")) {
-      expect numbers_in(shown) == List.filled_by(tied, i => 40 - tied + i)
+    expect is_on_tv(tab, "html, .hero, .award", 2 + prizes)
+    expect not tab.overflows_horizontally(css("html, .hero, .award"))
+    if tied == 1 {
+      for part in ["h2", "strong", "> :last-child"] { expect is_on_each_card(tab, ".hero", part) }
+      expect tab.has_text(css(".hero > :last-child"), "It has 1 win from 1 ballot.")
+      expect is_on_each_card(tab, ".award", ".pot-name")
+    } else {
+      expect is_on_each_card(tab, ":is(.hero, .award)", ".tied")
+      for shown in tab.texts(css(".tied")) { expect numbers_in(shown) == winners }
     }
   })
 }
