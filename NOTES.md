@@ -22,6 +22,7 @@ Scores
 - A pot that's on no ballot scores 0, so it ranks above those that did worse than luck. It's marked "On no ballot", and never wins.
 - Pots with exactly the same score share a place.
 - Picking a pot never lowers its score, and passing it over never raises it.
+- At 1920 by 1080, the closed big screen shows every winner without scrolling, with prizes or without, whatever the names and however many tie.
 
 Prizes
 - A pick is part of its taster's one ballot, so it needs a favorite. It's an entered pot that they've ticked, and they've ticked at least two of that prize's pots. While voting is open, any such pick is accepted, and so is clearing one.
@@ -80,6 +81,7 @@ Who may see what
 - Any taster can pass on the code. Someone who joins after the close can see the standings.
 - The big screen says if it's out of date. A refusal, an offer of unsaved text or any other warning from an earlier screen is hidden there, and waits for that tab's next screen.
 - Until voting closes, the big screen fits every pot at 1920 by 1080, with its number, its visitors and whether it needs more, along with the link and the count of ballots. Long names are shortened, and so are the cook-off's title and description.
+- The closed big screen shortens long names, titles and lists of cooks, and gives a tie by pot numbers alone. A single winner's banner always has its wins and ballots. Only the table scrolls.
 - Scores are shown to two decimals, so two pots can look level without being tied. A real tie says so, and its pots are listed by number. If every pot scores 0, there's no winner. The winner's banner gives the ballots cast in all, and then the winner's own.
 - The standings credit a cook who hasn't joined by the part of their address before the @. Once they join, even after the close, it's by their name.
 - Tasting notes can only be written while voting is open, and not on one's own pot. They can still be read after that, whether or not the pot is on the ballot. Removing a pot erases the notes on it.
@@ -97,4 +99,4 @@ Prizes
 - Where there are prizes, a notice says that any picks went too, and withdrawing warns first if it would lose a pick.
 - The question before closing names each prize that has no picks.
 - The results give the overall winner, then each prize's winners with their cooks, and then a full table overall and for each prize. A pot may win several prizes. Each taster also sees their own picks there.
-- At 1920 by 1080, the closed big screen shows the overall winner and every prize's without scrolling. Where there are prizes, it shortens long names, and gives a tie by pot numbers alone. The prizes' tables aren't on it. While voting is open, it has each prize's count of picks, in a labeled panel below the pots.
+- The prizes' tables aren't on the big screen. While voting is open, it has each prize's count of picks, in a labeled panel below the pots.

@@ -336,12 +336,13 @@ test "the closed big screen shows every winner, with any prizes, any names and a
     removed = if tied > 2 { each(0, 100) } else { 0 }
     Event { id, code, ann, .. } = largest(word, prizes: prizes, removed: removed)
 
-    // Each of these pots beats the last one once, overall and in every prize.
+    // Each of these pots beats the last one once in every prize, and overall unless that's swept.
+    is_swept = tied > 1 and prizes == 5 and each(false, true)
     last = removed + 40
     winners = List.filled_by(tied, i => last - tied + i)
     for pot in winners {
       taster = guest("taster{pot}", code)
-      vote(taster, id, [pot, last], pot)
+      vote(taster, id, [pot, last], if is_swept { last } else { pot })
       for prize in 1..=prizes { pick(taster, id, prize, pot) }
     }
 
@@ -350,14 +351,18 @@ test "the closed big screen shows every winner, with any prizes, any names and a
     tab.resize(1920, 1080)
     expect is_on_tv(tab, "html, .hero, .award", 2 + prizes)
     expect not tab.overflows_horizontally(css("html, .hero, .award"))
-    if tied == 1 {
+    if tied == 1 or is_swept {
       for part in ["h2", "strong", "> :last-child"] { expect is_on_each_card(tab, ".hero", part) }
-      expect tab.has_text(css(".hero > :last-child"), "It has 1 win from 1 ballot.")
-      expect is_on_each_card(tab, ".award", ".pot-name")
+      expect tab.has_text(css(".hero > :last-child"), "It has {tied} win")
     } else {
-      expect is_on_each_card(tab, ":is(.hero, .award)", ".tied")
-      for shown in tab.texts(css(".tied")) { expect numbers_in(shown) == winners }
+      expect is_on_each_card(tab, ".hero", ".tied")
     }
+
+    if prizes > 0 {
+      expect is_on_each_card(tab, ".award", if tied == 1 { ".pot-name" } else { ".tied" })
+    }
+
+    for shown in tab.texts(css(".tied")) { expect numbers_in(shown) == winners }
   })
 }
 
@@ -386,9 +391,9 @@ test "the big screen's banner gives all of a tie of four, and a phone gives each
     tab.resize(390, 800)
     tab.visit("/cook-offs/{id}")
     figures = "It has 1 win from 1 ballot. Luck alone would have given it 0.50."
-    for i, name in names {
-      expect tab.has_text(css(".hero"), "{name} by cook{i + 1} {figures}")
-    }
+    expect tab.texts(css(".hero h2")) == names
+    expect tab.texts(css(".hero strong")) == ["by cook1", "by cook2", "by cook3", "by cook4"]
+    expect tab.texts(css(".hero strong + p")) == List.filled(4, Text(figures))
   })
 }
 

@@ -41,17 +41,17 @@ main :global(.badge) { font-size: 0.85em }
 
 /* Nobody scrolls a TV. So the pots share the height that's left, and their text shrinks to fit. */
 @media screen and (width >= 56rem) and (height >= 30rem) {
-  .fitted { grid-template-rows: auto minmax(0, 1fr); gap: 0.6em; height: 100dvh; padding-block: 0.8em }
+  main { grid-template-rows: auto minmax(0, 1fr); gap: 0.6em; height: 100dvh; padding-block: 0.8em }
   .tasting { grid-template-rows: auto auto minmax(0, 1fr) }
   .tasting.prized { grid-template-rows: auto auto minmax(0, 1fr) auto; gap: 0.4em; padding-block: 0.4em }
   .prized .invitation { margin: 0 }
   .picks { font-size: 0.75em; line-height: 1.2; text-align: center }
   .picks :global(.pick-counts) { display: flex; flex-wrap: wrap; justify-content: center; gap: 0.1em 4% }
   .picks :global(.pick-counts li) { max-width: 30% }
-  .fitted header { flex-wrap: nowrap }
+  header { flex-wrap: nowrap }
   .count { flex: none }
-  .fitted hgroup { min-width: 0 }
-  .fitted hgroup > :global(*) { max-width: none; overflow: hidden; white-space: nowrap; text-overflow: ellipsis }
+  hgroup { min-width: 0 }
+  hgroup > :global(*) { max-width: none; overflow: hidden; white-space: nowrap; text-overflow: ellipsis }
   .invitation { padding-block: 0.3em }
 
   .tiles { grid-template-columns: repeat(3, 1fr); grid-auto-rows: minmax(0, 7em); gap: 0.3em; margin: 0 }
@@ -76,14 +76,25 @@ main :global(.badge) { font-size: 0.85em }
 .outcome :global(.score .axis) { width: 7vw }
 .podium { display: grid; grid-template-columns: minmax(0, 1fr); gap: 0.3em }
 
-/* With prizes, all the winners have to fit. So long names are cut short, and only the table scrolls. */
+/* All the winners have to fit. So long names are cut short, and only the table scrolls. */
 @media screen and (width >= 56rem) and (height >= 30rem) {
-  .prized .outcome { flex-wrap: nowrap; gap: 0.8em }
-  .prized .outcome > :global(*) { flex: 1 1 0; max-height: 100% }
+  .outcome { flex-wrap: nowrap }
+  .outcome > :global(*) { max-height: 100% }
+  .outcome :global(.hero) { grid-template-columns: minmax(0, 1fr) }
+
+  /* With no prizes, the banner has its side of the screen to itself. */
+  .outcome > :global(.hero) { font-size: min(1.5vw, 2.67dvh) }
+  .outcome > :global(.hero .tied) { font-size: 1.5em }
+  .outcome > :global(.hero :is(h2, strong)) { display: -webkit-box; -webkit-box-orient: vertical; overflow: hidden }
+  .outcome > :global(.hero h2) { -webkit-line-clamp: 4; font-size: 2.8em }
+  .outcome > :global(.hero strong) { -webkit-line-clamp: 3; overflow-wrap: anywhere }
+
+  .prized .outcome { gap: 0.8em }
+  .prized .outcome > :global(*) { flex: 1 1 0 }
   .prized .outcome :global(.score .axis) { display: none }
   .podium { font-size: min(1.3vw, 2.3dvh); line-height: 1.2 }
   .podium :global(.emblem) { display: none }
-  .podium :global(.hero) { grid-template-columns: minmax(0, 1fr); gap: 0.3em; padding: 0.7em }
+  .podium :global(.hero) { gap: 0.3em; padding: 0.7em }
   .podium :global(.hero h2) { font-size: 2em }
   .podium :global(.awards) { grid-template-columns: minmax(0, 1fr); gap: 0.3em; margin: 0 }
   .podium :global(.award) { gap: 0.1em; padding: 0.25em 0.6em }
@@ -91,6 +102,7 @@ main :global(.badge) { font-size: 0.85em }
   .podium :global(.award .pot-title) { font-size: 1.15em }
   .podium :global(.award .pot-number) { height: 1.5em }
   .podium :global(.award p.muted) { font-size: 0.9em }
+  .podium :global(.tied.many) { line-height: 1 }
 
   .podium :global(:is(.hero strong, .prize-name, .pot-name, .award p.muted)) {
     max-width: 100%;

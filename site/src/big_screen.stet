@@ -22,7 +22,6 @@ view BigScreen(id: Text) at "/cook-offs/{id}/screen" in RoomLayout {
   <main
     class="dark"
     class.tasting={@standings is none}
-    class.fitted={@standings is none or @has_prizes}
     class.prized={@has_prizes}
   >
     <header>
@@ -46,7 +45,7 @@ view BigScreen(id: Text) at "/cook-offs/{id}/screen" in RoomLayout {
             <PrizeWinners prizes={outcome.prizes} is_brief={true}/>
           </div>
         } else {
-          <Winners outcome={outcome}/>
+          <Winners outcome={outcome} is_brief={true}/>
         }
         <Standings placings={outcome.placings}/>
       </div>
