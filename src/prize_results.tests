@@ -2,7 +2,9 @@
 import tasks
 import test_tabs { css }
 import server/scenarios { kill, start }
-import ./cast { Event, best_name, guest, pick, taste, vegetarian, vote, voting_for_prizes }
+import ./cast {
+  Event, best_name, guest, pick, taste, vegetarian, vote, voting_for_prizes, with_no_cooks,
+}
 import ./main { play }
 import ./organizing
 import ./prizes
@@ -164,6 +166,33 @@ test "a prize has no winner if its picks cancel out, or if it has none, or no po
     expect bo.open_tab("/cook-offs/{id}").texts(css(".award")) == [
       "Best vegetarian No winner, since nobody picked for it.",
       "Best name No winner, since it's a dead heat.",
+    ]
+  })
+}
+
+test "a prize whose picks were cleared, or that's down to one pot, says so" with test_tabs {
+  play(() => {
+    event = with_no_cooks()
+    Event { id, ann, cy, .. } = event
+    for name in ["Best vegetarian", "Hottest", "Best name"] { event.add_prize(name) }
+    event.enter(1, [1, 2, 3])
+    event.enter(2, [1, 2])
+    event.enter(3, [1, 2, 3, 4])
+    event.open()
+    for taster in [ann, cy] {
+      vote(taster, id, [1, 2, 3], 2)
+      for prize in 1..=2 { pick(taster, id, prize, 2) }
+    }
+
+    event.take_out(1, 3)
+    event.take_out(2, 1)
+    _ = close(event)
+    tab = ann.open_tab("/cook-offs/{id}{each("", "/screen")}")
+    expect tab.texts(css(".hero h2")) == ["Verde"] and tab.texts(css(".ahead")) == ["+1.33"]
+    expect tab.texts(css(".award")) == [
+      "Best vegetarian No winner, since it had no picks at the close.",
+      "Hottest No winner, since it was left with fewer than two pots.",
+      "Best name No winner, since it had no picks at the close.",
     ]
   })
 }
