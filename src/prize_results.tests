@@ -196,3 +196,46 @@ test "a prize whose picks were cleared, or that's down to one pot, says so" with
     ]
   })
 }
+
+// What became of the picks that Bo and Cy made for a prize, if any.
+type Fate = never_made | agreed | opposed | cleared | withdrawn | removed | named_as_cooks
+
+test "the reason that a prize has no winner is true, whatever became of its picks and its pots"
+    with test_tabs {
+  set_time_limit(5m)
+  play(() => {
+    event = with_no_cooks()
+    Event { id, ann, bo, cy, .. } = event
+    event.add_prize("Hottest")
+    event.enter(1, [1, 2, 3])
+    event.open()
+    fate = each(Fate.all)
+    for (taster, pot) in [(bo, 1), (cy, if fate is :opposed { 2 } else { 1 })] {
+      vote(taster, id, [1, 2], 1)
+      if fate is not :never_made { pick(taster, id, 1, pot) }
+      if fate is :cleared { pick(taster, id, 1, none) }
+      if fate is :withdrawn { taster.send(Server.voting.withdraw(id)) }
+    }
+
+    if fate is :removed {
+      for name in ["Bo", "Cy"] { event.remove(name) }
+    }
+
+    if fate is :named_as_cooks { event.name_cooks(2, ["bo@example.com", "cy@example.com"]) }
+    pots_left = each(0, 1, 2)
+    for pot in pots_left + 1..=3 { event.take_out(1, pot) }
+    ann.send(Server.organizing.close_voting(id))
+
+    expected = match fate {
+      _ if pots_left < 2 => "No winner, since it was left with fewer than two pots."
+      :agreed => "1 Texas Red"
+      :opposed => "No winner, since it's a dead heat."
+      else => "No winner, since it had no picks at the close."
+    }
+
+    screens: [Str] = ["", "/screen"]
+    for screen in screens {
+      expect ann.open_tab("/cook-offs/{id}{screen}").texts(css(".award")) == ["Hottest {expected}"]
+    }
+  })
+}
