@@ -99,4 +99,5 @@ Prizes
 - Where there are prizes, a notice says that any picks went too, and withdrawing warns first if it would lose a pick.
 - The question before closing names each prize that has no picks.
 - The results give the overall winner, then each prize's winners with their cooks, and then a full table overall and for each prize. A pot may win several prizes. Each taster also sees their own picks there.
+- A prize with no winner gives the first of these reasons that's true: it was left with fewer than two pots, it had no picks at the close, or it's a dead heat.
 - The prizes' tables aren't on the big screen. While voting is open, it has each prize's count of picks, in a labeled panel below the pots.

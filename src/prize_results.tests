@@ -153,7 +153,8 @@ test "a prize has no winner if its picks cancel out, or if it has none, or no po
   play(() => {
     event = voting_for_prizes()
     Event { id, ann, bo, cy, .. } = event
-    if each(false, true) {
+    is_empty = each(false, true)
+    if is_empty {
       ann.send(Server.prizes.set_entered(id, vegetarian, [1, 2, 3], false))
     }
 
@@ -163,8 +164,9 @@ test "a prize has no winner if its picks cancel out, or if it has none, or no po
     }
 
     _ = close(event)
+    why = if is_empty { "was left with fewer than two pots" } else { "had no picks at the close" }
     expect bo.open_tab("/cook-offs/{id}").texts(css(".award")) == [
-      "Best vegetarian No winner, since nobody picked for it.",
+      "Best vegetarian No winner, since it {why}.",
       "Best name No winner, since it's a dead heat.",
     ]
   })

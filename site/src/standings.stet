@@ -2,7 +2,7 @@
 import icons { Icon }
 import locale
 import extra/data_table { Query }
-import ../../share/limits { max_pots }
+import ../../share/limits { max_pots, min_pots }
 import ../../src/results { Placing, PrizeResults, Results, Wins }
 import ./dish_views { PotTitle }
 
@@ -47,8 +47,10 @@ pub view PrizeWinners(prizes: [PrizeResults], is_brief: Bool = false) {
           <span class="prize-name">{prize.name}</span>
           if winners.size > 1 { " " <small class="muted">"Joint winners"</small> }
         </h3>
-        if prize.ballots == 0 {
-          <p class="muted">"No winner, since nobody picked for it."</p>
+        if prize.placings.size < min_pots {
+          <p class="muted">"No winner, since it was left with fewer than two pots."</p>
+        } else if prize.ballots == 0 {
+          <p class="muted">"No winner, since it had no picks at the close."</p>
         } else if winners.is_empty() {
           <p class="muted">"No winner, since it's a dead heat."</p>
         }
