@@ -152,3 +152,35 @@ test "the big screen says when it's out of date" {
     expect becomes_true(1m, () => not tab.is_visible(warning))
   })
 }
+
+const removal = "The organizer has removed you from this cook-off."
+
+test "the big screen and the signs come back when their account is let back in, and not otherwise" {
+  play(() => {
+    event = with_no_cooks()
+    Event { id, ann, bo, cy, .. } = event
+    event.open()
+    vote(bo, id, [2, 3], 2)
+    (tv, signs) = (cy.open_tab("/cook-offs/{id}/screen"), cy.open_tab("/cook-offs/{id}/signs"))
+    event.remove("Cy")
+    expect becomes_true(10s, () => tv.is_visible(removal) and signs.is_visible(removal))
+
+    is_let_back_in = each(true, false)
+    if is_let_back_in {
+      event.let_back_in("Cy")
+      wait(10s)
+      expect tv.is_visible("1 ballot in") and signs.count(css(".sign")) == 4
+    }
+
+    ann.send(Server.organizing.close_voting(id))
+    wait(10s)
+    if is_let_back_in {
+      expect shows_verde_winning(tv)
+    } else {
+      for tab in [tv, signs] {
+        expect tab.texts(css("body")) == ["{removal} Go to your cook-offs"]
+        expect tab.title() == "Best of What You Tasted"
+      }
+    }
+  })
+}

@@ -19,11 +19,7 @@ view BigScreen(id: Text) at "/cook-offs/{id}/screen" in RoomLayout {
   task live { await Server.follow_changes() }
 
   <title>{@cook_off.details.title}</title>
-  <main
-    class="dark"
-    class.tasting={@standings is none}
-    class.prized={@has_prizes}
-  >
+  <main class="dark" class.tasting={@standings is none} class.prized={@has_prizes}>
     <header>
       <hgroup>
         <h1><a href="/cook-offs/{id}">{@cook_off.details.title}</a></h1>
