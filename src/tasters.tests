@@ -1,5 +1,5 @@
 import test_tabs { css }
-import server/scenarios
+import server/scenarios { wait }
 import ./cast { Event, card_of, guest, taste, under_way, vote }
 import ./cook_offs
 import ./main { play }
@@ -50,5 +50,27 @@ test "only the organizer removes a taster, never themselves, and not after the c
     expect ann.send(remove_ann) fails e and e.message.contains("can't remove yourself")
     ann.send(Server.organizing.close_voting(id))
     expect ann.send(remove_cy) fails e and e.message.contains("Voting has closed")
+  })
+}
+
+test "every screen follows a removal and a return by itself, as if it had been loaded again"
+    with test_tabs {
+  set_time_limit(5m)
+  play(() => {
+    event = under_way()
+    Event { id, cy, .. } = event
+    address = "/cook-offs/{id}{each("", "/screen", "/signs", "/pots", "/prizes", "/tasters")}"
+    if each(false, true) { event.remove("Cy") }
+    (left_open, reloaded) = (cy.open_tab(address), cy.open_tab(address))
+    for is_removed in [true, false, true, false] {
+      if is_removed { event.remove("Cy") } else { event.let_back_in("Cy") }
+      wait(10s)
+      reloaded.reload()
+      expect left_open.screen() == reloaded.screen() and left_open.title() == reloaded.title()
+      expect left_open.screen().contains("has removed you") == is_removed
+      if is_removed {
+        expect not "{left_open.title()} {left_open.screen()}".contains("Chili")
+      }
+    }
   })
 }
