@@ -78,6 +78,7 @@ Who may see what
 - Until voting closes, the organizer can draw a new code, on the Tasters screen. They confirm first, warned that printed signs and sent links will stop working, and that every taster will see it, so gatecrashers should be removed first.
 - The old code is then refused like an unknown one, even for a taster. Invitation links, signs and the big screen give the new one. Tasters stay in, and removed ones stay out.
 - A cook-off leaves the list of a taster who's removed. They're only told of the removal if they have it open, follow its link or enter its current code.
+- Every screen of a cook-off that someone has open says so when they're removed, and comes back by itself within ten seconds if they're let back in.
 - Any taster can pass on the code. Someone who joins after the close can see the standings.
 - The big screen says if it's out of date. A refusal, an offer of unsaved text or any other warning from an earlier screen is hidden there, and waits for that tab's next screen.
 - Until voting closes, the big screen fits every pot at 1920 by 1080, with its number, its visitors and whether it needs more, along with the link and the count of ballots. Long names are shortened, and so are the cook-off's title and description.

@@ -1,5 +1,5 @@
 import test_tabs { css }
-import server/scenarios { wait }
+import server/scenarios { kill, start, wait }
 import ./cast { Event, card_of, guest, taste, under_way, vote }
 import ./cook_offs
 import ./main { play }
@@ -62,7 +62,14 @@ test "every screen follows a removal and a return by itself, as if it had been l
     address = "/cook-offs/{id}{each("", "/screen", "/signs", "/pots", "/prizes", "/tasters")}"
     if each(false, true) { event.remove("Cy") }
     (left_open, reloaded) = (cy.open_tab(address), cy.open_tab(address))
+    has_outages = each(false, true)
     for is_removed in [true, false, true, false] {
+      if has_outages {
+        kill()
+        wait(1m)
+        start([])
+      }
+
       if is_removed { event.remove("Cy") } else { event.let_back_in("Cy") }
       wait(10s)
       reloaded.reload()
@@ -72,5 +79,18 @@ test "every screen follows a removal and a return by itself, as if it had been l
         expect not "{left_open.title()} {left_open.screen()}".contains("Chili")
       }
     }
+  })
+}
+
+test "a screen comes back however soon its account is let back in" with test_tabs {
+  play(() => {
+    event = under_way()
+    tab = event.cy.open_tab("/cook-offs/{event.id}{each("/screen", "/signs")}")
+    event.remove("Cy")
+    wait(each(0ms, 50ms, 300ms, 1s))
+    event.let_back_in("Cy")
+    event.add_pot("Latecomer", [])
+    wait(10s)
+    expect tab.texts(css(".pot-name")).has("Latecomer")
   })
 }

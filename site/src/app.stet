@@ -22,6 +22,14 @@ const config = site.Config {}
 // This takes a screen's place if there's no such address, or if a query that the screen awaits is
 // refused.
 view ErrorPage(error: CallError) at else in Layout {
+  // A screen that follows changes stops when this takes its place, and a refusal can end, as when
+  // someone is let back in. A visitor's only ends when they sign in.
+  task live {
+    run while error.kind is not :signed_out
+
+    await Server.follow_changes()
+  }
+
   // If a session has just ended, the layout is already offering a sign-in.
   if error.kind is :signed_out and not Server.session_ended {
     <Welcome/>
