@@ -1,5 +1,5 @@
 import server/scenarios
-import ../share/dishes { Dish }
+import ../share/dishes { Dish, DishName }
 import ./cast { Event, best_name, gathered, taste, vegetarian, voting_for_prizes, with_prizes }
 import ./main { play }
 import ./organizing
@@ -34,6 +34,25 @@ test "a prize's name is trimmed, has 1 to 40 characters, and isn't another's" {
     expect event.add_prize("É".repeat(40)) fails e and e.message == "Another prize has that name."
     expect ann.send(Server.prizes.rename(id, 2, Edit.of("Best name", " Best NAME"))) == "Best NAME"
     expect names(event) == ["Best vegetarian", "Best NAME", longest]
+  })
+}
+
+test "a prize's name can't be invisible, any more than a pot's can" {
+  play(() => {
+    event = gathered()
+    Event { id, ann, .. } = event
+    event.add_prize("Hottest")
+    why = "Enter a name of up to 40 characters."
+    blanks: [Str] = ["\u{200b}", " \u{200b}\u{200b} ", "\u{200c} \u{200d}", "\u{2060}\u{feff}"]
+    for name in blanks {
+      expect DishName.of(name) is none
+      expect event.add_prize(name) fails e and e.message == why
+      expect ann.send(Server.prizes.rename(id, 1, Edit.of("Hottest", Text(name)))) fails e
+        and e.message == why
+    }
+
+    for name in [Text("🌶"), Text("👩\u{200d}🍳")] { event.add_prize(name) }
+    expect names(event) == ["Hottest", "🌶", "👩\u{200d}🍳"]
   })
 }
 
