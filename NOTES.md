@@ -88,7 +88,7 @@ Who may see what
 - Tasting notes can only be written while voting is open, and not on one's own pot. They can still be read after that, whether or not the pot is on the ballot. Removing a pot erases the notes on it.
 
 Prizes
-- A prize's name is trimmed, has 1 to 40 characters, and differs from the other prizes' names, ignoring case. Prizes are shown in the order added.
+- A prize's name is trimmed, has 1 to 40 characters, and differs from the other prizes' names, ignoring case. Like a cook-off's or a pot's, it can't be just spaces and zero-width characters, though one that an earlier release saved stays. Prizes are shown in the order added.
 - Voting won't open while a prize has fewer than two pots, and the refusal names each such prize.
 - "Enter all" enters the pots that are listed then, and not later ones. If someone has ticked a pot that it would enter, it's refused, and enters none. A new pot can be entered as it's added.
 - Taking a pot out of a prize needs confirming just if the pot has visitors. The question names both, and says whose picks will be cleared, and that the pot can't be entered again while anyone has it ticked. It warns if the prize would be left with fewer than two pots. If the pot's first tick hadn't shown yet, or the prize's pots change while the question is open, nothing is taken out, and the organizer is told.

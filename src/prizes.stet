@@ -181,8 +181,11 @@ export mutation take_out(
 
 // Trims what was typed as this prize's name, and refuses it if another prize has it.
 fn name_for(prizes: Prizes, number: PrizeNumber, typed: Str) -> PrizeName {
-  name = PrizeName.of(unicode.trim(typed))
-    else fail calls.invalid("Enter a name of up to {max_prize_name} characters.")
+  misfit = "Enter a name of up to {max_prize_name} characters."
+  name = PrizeName.of(unicode.trim(typed)) else fail calls.invalid(misfit)
+
+  // PrizeName can't rule this out, since earlier releases saved such names.
+  if name.is_blank() { fail calls.invalid(misfit) }
 
   key = unicode.name_key(name)
   if prizes.any((other, prize) => other != number and unicode.name_key(prize.name) == key) {
