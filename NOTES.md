@@ -1,7 +1,8 @@
 # Notes
 
 ## Open questions
-- **When a pot is taken out of a prize, should those who ticked it but picked another pot keep their pick?** The ticket doesn't say. For now they lose it too, and are asked to pick again. If only the spoiled picks went, the fall in the count of picks would show that pot's wins before the close, and could show whose they were. The cost is that anyone who doesn't pick again isn't counted in that prize.
+- **Does a removed taster's +tag address still count as a taster's, when it's named as a cook?** The ticket doesn't say. For now it doesn't, since they may have been removed so as to join without the tag, and could then vote for their own pot. The organizer can let them back in, and then name them.
+- **Should the overall banner still say "Nobody voted" when every ballot was withdrawn or thrown away?** It does for now, since the ticket only rewords the prizes' reasons. "No ballots at the close" would always be true.
 
 ## Rules that always hold
 Ballots
@@ -71,9 +72,11 @@ Who may see what
 - Someone who's removed while voting is open, and let back in, gets a notice of that, and that any vote of theirs was thrown away. If they were removed before it opened, they don't.
 - A taster's latest notice of either kind is on their ballot until they next pick a favorite, even if the organizer undoes the change. If voting closes first, it's shown with their standings, but never on the big screen.
 - Pots can be added and edited until voting closes, but not removed once they've been ticked. A removed pot's number isn't used again.
-- Voting needs two pots to open. A cook-off can only be deleted before then.
+- Two pots can have the same name.
+- Voting needs two pots to open, and opens at one press, with no question. A cook-off can only be deleted before then.
 - A cook-off has up to 40 pots, and a pot has up to 8 cooks. An account can host up to 100 cook-offs, counting those that have closed.
 - Removing a taster throws away their ballot, and the code won't let them back in. The organizer can, and they then start with a blank card, but keep their notes.
+- A disabled account's ballot still counts, and the organizer isn't told.
 - An account's address has to be in ASCII, with none of `% ! / ?`, and at a named domain. Sign-up and invitations also refuse a + before the @, and say to leave the tag out. ADMIN_EMAIL isn't checked for that, and an account with any other address can't host or join.
 - Until voting closes, the organizer can draw a new code, on the Tasters screen. They confirm first, warned that printed signs and sent links will stop working, and that every taster will see it, so gatecrashers should be removed first.
 - The old code is then refused like an unknown one, even for a taster. Invitation links, signs and the big screen give the new one. Tasters stay in, and removed ones stay out.
