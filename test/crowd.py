@@ -106,6 +106,21 @@ def check_places(host, id, code, cy):
     assert host.call("cook_offs/overview", id=id)["taster_count"] == TASTERS
 
 
+def check_cooks(host, id):
+    """Names the largest team for a pot, none of whom has joined, and then tries one with a +tag."""
+    def name_cooks(cooks, status):
+        was = host.call("pots/list", id=id)[0]["entry"]
+        edit = dict(was=was, now={**was, "cooks": cooks})
+        return host.call("pots/change", status, id=id, number=1, entry=edit)
+
+    team = [f"cook{number}@example.com" for number in range(8)]
+    started = time.monotonic()
+    name_cooks(team, 200)
+    print(f"Naming the cooks took {time.monotonic() - started:.3f} s.")
+    assert "+tag" in name_cooks([*team[1:], "taster1+chili@example.com"], 400)["message"]
+    assert host.call("pots/list", id=id)[0]["entry"]["cooks"] == team
+
+
 def run_cook_off():
     host = Person(0)
     id = host.call("cook_offs/host", details=dict(title="All hands", description=""))
@@ -137,6 +152,7 @@ def run_cook_off():
 
     check_places(host, id, code, tasters[2])
     vote(tasters[2], ballots[2])
+    check_cooks(host, id)
     for prize, pot in TAKEN_OUT.items():
         seen = host.call("prizes/list", id=id)[prize - 1]
         host.call("prizes/take_out", id=id, seen=seen, pot=pot)
