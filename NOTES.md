@@ -1,9 +1,5 @@
 # Notes
 
-## Open questions
-- **Does a removed taster's +tag address still count as a taster's, when it's named as a cook?** The ticket doesn't say. For now it doesn't, since they may have been removed so as to join without the tag, and could then vote for their own pot. The organizer can let them back in, and then name them.
-- **Should the overall banner still say "Nobody voted" when every ballot was withdrawn or thrown away?** It does for now, since the ticket only rewords the prizes' reasons. "No ballots at the close" would always be true.
-
 ## Rules that always hold
 Ballots
 - A ballot has at least two pots, and its favorite is one of them.
@@ -39,7 +35,7 @@ Prizes
 Who may do what
 - Anyone with an account can host a cook-off, and is its organizer. Anyone with an account and its code can join it as a taster. The organizer is a taster too.
 - No account whose address has a + before the @ joins or hosts a cook-off. One that's in some already can still sign in, and carry on in those.
-- No cook is newly named with a + before the @, unless one of that cook-off's tasters has that very address and hasn't been removed. The refusal says to leave the tag out. A cook who's already saved on a pot stays, and blocks no other edit to it.
+- No cook is newly named with a + before the @, unless one of that cook-off's tasters has that very address and hasn't been removed, or has been let back in. The refusal says to leave the tag out. A cook who's already saved on a pot stays, and blocks no other edit to it.
 - An old +tag account and its plain address are two people, since cooks go by address. The organizer sees both addresses, and can remove one.
 - A cook-off never has more than 500 tasters who haven't been removed. Joining and being let back in are refused while it has that many.
 - Only a cook-off's current code lets anyone join, and changing it changes no card or score.
@@ -86,12 +82,12 @@ Who may see what
 - The big screen says if it's out of date. A refusal, an offer of unsaved text or any other warning from an earlier screen is hidden there, and waits for that tab's next screen.
 - Until voting closes, the big screen fits every pot at 1920 by 1080, with its number, its visitors and whether it needs more, along with the link and the count of ballots. Long names are shortened, and so are the cook-off's title and description.
 - The closed big screen shortens long names, titles and lists of cooks, and gives a tie by pot numbers alone. A single winner's banner always has its wins and ballots. Only the table scrolls.
-- Scores are shown to two decimals, so two pots can look level without being tied. A real tie says so, and its pots are listed by number. If every pot scores 0, there's no winner. The winner's banner gives the ballots cast in all, and then the winner's own.
+- Scores are shown to two decimals, so two pots can look level without being tied. A real tie says so, and its pots are listed by number. If every pot scores 0, there's no winner. The banner says "Nobody voted" whenever there are no ballots at the close. The winner's banner gives the ballots cast in all, and then the winner's own.
 - The standings credit a cook who hasn't joined by the part of their address before the @. Once they join, even after the close, it's by their name.
 - Tasting notes can only be written while voting is open, and not on one's own pot. They can still be read after that, whether or not the pot is on the ballot. Removing a pot erases the notes on it.
 
 Prizes
-- A prize's name is trimmed, has 1 to 40 characters, and differs from the other prizes' names, ignoring case. Like a cook-off's or a pot's, it can't be just spaces and zero-width characters, though one that an earlier release saved stays. Prizes are shown in the order added.
+- A prize's name is trimmed, has 1 to 40 characters, and differs from the other prizes' names, ignoring case. Like a cook-off's or a pot's, it can't be just spaces, or zero-width spaces and joiners, though one that an earlier release saved stays. A name that's just a soft hyphen or a direction mark is accepted for all three. Prizes are shown in the order added.
 - Voting won't open while a prize has fewer than two pots, and the refusal names each such prize.
 - "Enter all" enters the pots that are listed then, and not later ones. If someone has ticked a pot that it would enter, it's refused, and enters none. A new pot can be entered as it's added.
 - Taking a pot out of a prize needs confirming just if the pot has visitors. The question names both, and says whose picks will be cleared, and that the pot can't be entered again while anyone has it ticked. It warns if the prize would be left with fewer than two pots. If the pot's first tick hadn't shown yet, or the prize's pots change while the question is open, nothing is taken out, and the organizer is told.
