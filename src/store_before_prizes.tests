@@ -6,41 +6,20 @@
 // Pie Day has closed. Ann ticked 1, 2 and 3, and picked 1, which is Bo's. Bo ticked 2 and 3, and
 // picked 3. Cy voted, was removed, and was let back in.
 import test_tabs { css }
-import server/scenarios { day, wait }
+import server/scenarios
 import ./account { signed_in }
 import ./cast { Event, card_of, vote }
 import ./cook_offs
-import ./main { play_from }
+import ./earlier_releases { play_saved }
 import ./organizing
 import ./results
 
 with scenarios, test_tabs
 
-const first_part: [u8] = embed "../test/store_before_prizes/state.0"
-const second_part: [u8] = embed "../test/store_before_prizes/state.1"
-const end: [u8] = embed "../test/store_before_prizes/state.end"
-const repeats: [u8] = embed "../test/store_before_prizes/state.repeats"
-
-fn play_saved(title: Str, scene: fn(Event)) {
-  files: [(Str, [u8])] = [
-    ("data/state.0", first_part),
-    ("data/state.1", second_part),
-    ("data/state.end", end),
-    ("data/state.repeats", repeats),
-  ]
-
-  play_from(files, () => {
-    // Every scene uses the same idempotency keys, so the saved ones have to expire.
-    wait(day * 2)
-    ann = signed_in("ann")
-    hosted = ann.send(Server.cook_offs.mine())
-    found = hosted.first_where(it => it.details.title == title) else panic("it was saved")
-    scene(Event { id: found.id, code: found.code, ann, bo: signed_in("bo"), cy: signed_in("cy") })
-  })
-}
+const saved = embed "../test/store_before_prizes/"
 
 test "a cook-off that was open before there were prizes carries on" {
-  play_saved("Chili Friday", event => {
+  play_saved(saved, event => {
     Event { id, ann, bo, cy, .. } = event
     expect card_of(bo, id) == ([2, 3], some(3)) and card_of(cy, id) == ([1, 3], none)
     expect cy.open_tab("/cook-offs/{id}").texts(css(".loss"))
@@ -58,7 +37,7 @@ test "a cook-off that was open before there were prizes carries on" {
 }
 
 test "a cook-off that closed before there were prizes has its cards, notices and standings" {
-  play_saved("Pie Day", event => {
+  play_saved(saved, title: "Pie Day", event => {
     Event { id, bo, cy, .. } = event
     expect card_of(bo, id) == ([2, 3], some(3)) and card_of(cy, id) == ([], none)
     tab = cy.open_tab("/cook-offs/{id}")

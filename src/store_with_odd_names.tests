@@ -3,11 +3,11 @@
 // prize is named with just a zero-width space, and has pots 1 and 2.
 import calls { Edit }
 import test_tabs
-import server/scenarios { day, wait }
+import server/scenarios
 import ./account { signed_in }
 import ./cast { Event, pick, vote }
 import ./cook_offs
-import ./main { play_from }
+import ./earlier_releases { play_saved }
 import ./organizing
 import ./pots
 import ./prizes
@@ -15,31 +15,11 @@ import ./results
 
 with scenarios
 
-const first_part: [u8] = embed "../test/store_with_odd_names/state.0"
-const second_part: [u8] = embed "../test/store_with_odd_names/state.1"
-const end: [u8] = embed "../test/store_with_odd_names/state.end"
-const repeats: [u8] = embed "../test/store_with_odd_names/state.repeats"
-
-fn play_saved(scene: fn(Event)) {
-  files: [(Str, [u8])] = [
-    ("data/state.0", first_part),
-    ("data/state.1", second_part),
-    ("data/state.end", end),
-    ("data/state.repeats", repeats),
-  ]
-
-  play_from(files, () => {
-    // Every scene uses the same idempotency keys, so the saved ones have to expire.
-    wait(day * 2)
-    ann = signed_in("ann")
-    chili = copy ann.send(Server.cook_offs.mine())[0]
-    scene(Event { id: chili.id, code: chili.code, ann, bo: signed_in("bo"), cy: signed_in("cy") })
-  })
-}
+const saved = embed "../test/store_with_odd_names/"
 
 test "a cook who was saved with a +tag stays through other edits, but can't be named anew"
     with test_tabs {
-  play_saved(event => {
+  play_saved(saved, event => {
     Event { id, ann, .. } = event
     event.open()
     tab = ann.open_tab("/cook-offs/{id}/pots")
@@ -59,7 +39,7 @@ test "a cook who was saved with a +tag stays through other edits, but can't be n
 }
 
 test "a prize that was saved with an invisible name carries on, and can be given a better one" {
-  play_saved(event => {
+  play_saved(saved, event => {
     Event { id, ann, bo, .. } = event
     name = each("\u{200b}", "Hottest")
     if name == "Hottest" {

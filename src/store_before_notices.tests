@@ -1,41 +1,21 @@
-// test/old_store has the data folder that commit d3e5860 saved in a scene. It's `with_one_cook()`,
-// and Di, at di+chili@example.com, has joined and is the cook of pot 4. Bo ticked 2 and 3, and
-// picked 3. Cy ticked 1, 2 and 3, picked 1, and was then named as the cook of pot 2. Ed voted, and
-// was removed. Bo also hosts Pie Day.
+// test/store_before_notices has the data folder that commit d3e5860 saved in a scene. It's
+// `with_one_cook()`, and Di, at di+chili@example.com, has joined and is the cook of pot 4. Bo
+// ticked 2 and 3, and picked 3. Cy ticked 1, 2 and 3, picked 1, and was then named as the cook of
+// pot 2. Ed voted, and was removed. Bo also hosts Pie Day.
 import test_tabs { css }
-import server/scenarios { day, wait }
+import server/scenarios
 import ./account { signed_in }
 import ./cast { Event, card_of, taste, vote }
 import ./cook_offs { Details }
-import ./main { play_from }
+import ./earlier_releases { play_saved }
 import ./voting
 
 with scenarios
 
-const first_part: [u8] = embed "../test/old_store/state.0"
-const second_part: [u8] = embed "../test/old_store/state.1"
-const end: [u8] = embed "../test/old_store/state.end"
-const repeats: [u8] = embed "../test/old_store/state.repeats"
-
-fn play_upgraded(scene: fn(Event)) {
-  files: [(Str, [u8])] = [
-    ("data/state.0", first_part),
-    ("data/state.1", second_part),
-    ("data/state.end", end),
-    ("data/state.repeats", repeats),
-  ]
-
-  play_from(files, () => {
-    // Every scene uses the same idempotency keys, so the saved ones have to expire.
-    wait(day * 2)
-    ann = signed_in("ann")
-    chili = copy ann.send(Server.cook_offs.mine())[0]
-    scene(Event { id: chili.id, code: chili.code, ann, bo: signed_in("bo"), cy: signed_in("cy") })
-  })
-}
+const saved = embed "../test/store_before_notices/"
 
 test "cards that were saved before there were notices are kept" with test_tabs {
-  play_upgraded(event => {
+  play_saved(saved, event => {
     Event { id, bo, cy, .. } = event
     expect card_of(bo, id) == ([2, 3], some(3)) and card_of(cy, id) == ([1, 3], none)
     expect bo.send(Server.voting.sheet(id)).notice is none
@@ -44,15 +24,15 @@ test "cards that were saved before there were notices are kept" with test_tabs {
   })
 }
 
-test "someone whom the old release removed is told so when they're let back in" {
-  play_upgraded(event => {
+test "someone who was removed before there were notices is told so when they're let back in" {
+  play_saved(saved, event => {
     event.let_back_in("Ed")
     expect signed_in("ed").send(Server.voting.sheet(event.id)).notice == :removed
   })
 }
 
 test "an account with a +tag carries on in its cook-off, but can't join or host another" {
-  play_upgraded(event => {
+  play_saved(saved, event => {
     Event { id, code, bo, .. } = event
     di = signed_in("di+chili")
     vote(di, id, [2, 3], 2)
@@ -75,7 +55,7 @@ test "an account with a +tag carries on in its cook-off, but can't join or host 
 }
 
 test "a +tag address is only named as a cook where it's a taster's" {
-  play_upgraded(event => {
+  play_saved(saved, event => {
     Event { id, bo, .. } = event
     tagged: List<Text> = ["di+chili@example.com"]
     event.name_cooks(2, tagged)
