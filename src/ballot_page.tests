@@ -2,10 +2,9 @@
 import calls { Edit }
 import test_tabs { BrowserTab, css }
 import server/scenarios { becomes_true, wait }
-import ./cast { Event, card_of, taste, under_way, vote, with_pots }
+import ./cast { Event, card_of, taste, vote, with_pots }
 import ./main { play }
 import ./organizing
-import ./pots { Entry }
 import ./voting
 
 with scenarios
@@ -14,7 +13,7 @@ fn status(tab: BrowserTab) -> Text { tab.texts(css(".ballot-status p")).join("")
 
 test "a taster is led from their first tick to a ballot" with test_tabs {
   play(() => {
-    Event { id, bo, .. } = under_way()
+    Event { id, bo, .. } = with_pots().opened()
     tab = bo.open_tab("/cook-offs/{id}")
     expect not tab.is_visible("Tried Texas Red") and tab.is_disabled("Favorite Verde")
     expect status(tab) == "You haven't voted yet. Tick at least two pots, then pick your favorite."
@@ -45,7 +44,7 @@ test "before voting opens, the pots are listed but can't be ticked" with test_ta
 
 test "unticking a favorite is explained, and the tick comes back" with test_tabs {
   play(() => {
-    Event { id, bo, .. } = under_way()
+    Event { id, bo, .. } = with_pots().opened()
     vote(bo, id, [2, 3, 4], 2)
     tab = bo.open_tab("/cook-offs/{id}")
     tab.click("Tried Verde")
@@ -55,7 +54,7 @@ test "unticking a favorite is explained, and the tick comes back" with test_tabs
 
 test "quick taps all count, whatever the network does" with test_tabs {
   play(() => {
-    Event { id, bo, .. } = under_way()
+    Event { id, bo, .. } = with_pots().opened()
     tab = bo.open_tab("/cook-offs/{id}")
     tab.set_network(each(:lost_request(1), :lost_reply(1), :late_request(3s), :repeat(5s)))
     for label in ["Tried Verde", "Tried White", "Favorite White"] { tab.click(label) }
@@ -67,7 +66,7 @@ test "quick taps all count, whatever the network does" with test_tabs {
 test "a favorite that arrives after the close isn't counted, and its taster is told"
     with test_tabs {
   play(() => {
-    Event { id, ann, bo, .. } = under_way()
+    Event { id, ann, bo, .. } = with_pots().opened()
     taste(bo, id, [2, 3])
     tab = bo.open_tab("/cook-offs/{id}")
     tab.set_network(:late_request(2s))
@@ -81,14 +80,10 @@ test "a favorite that arrives after the close isn't counted, and its taster is t
 
 test "a taster whose ballot is handed back is asked to vote again" with test_tabs {
   play(() => {
-    Event { id, ann, bo, .. } = under_way()
+    event = with_pots().opened()
+    Event { id, bo, .. } = event
     vote(bo, id, [2, 3, 4], 2)
-    white = copy ann.send(Server.pots.list(id))[3].entry
-    _ = ann.send(Server.pots.change(id, 4, Edit.of(white, Entry {
-      ..white,
-      cooks: ["bo@example.com"],
-    })))
-
+    event.name_cooks(4, ["bo@example.com"])
     tab = bo.open_tab("/cook-offs/{id}")
     expect status(tab).starts_with("Please vote again. You were named as a cook of pot 4,")
     tab.click("Favorite Verde")
@@ -98,7 +93,7 @@ test "a taster whose ballot is handed back is asked to vote again" with test_tab
 
 test "a tasting note stays with its pot, and comes back with the results" with test_tabs {
   play(() => {
-    Event { id, ann, bo, .. } = under_way()
+    Event { id, ann, bo, .. } = with_pots().opened()
     vote(bo, id, [2, 3], 2)
     tab = bo.open_tab("/cook-offs/{id}")
     tab.click(css("#pot-3 .note"))
@@ -113,7 +108,7 @@ test "a tasting note stays with its pot, and comes back with the results" with t
 
 test "a taster who picked no favorite can still read their notes after the close" with test_tabs {
   play(() => {
-    Event { id, ann, bo, .. } = under_way()
+    Event { id, ann, bo, .. } = with_pots().opened()
     taste(bo, id, [2, 3])
     _ = bo.send(Server.voting.write_note(id, 2, Edit.of("", "Get the recipe")))
     ann.send(Server.organizing.close_voting(id))
@@ -125,18 +120,14 @@ test "each note is shown once, whatever has become of the ballot or the pot's co
     with test_tabs {
   set_time_limit(3m)
   play(() => {
-    Event { id, ann, bo, .. } = under_way()
+    event = with_pots().opened()
+    Event { id, ann, bo, .. } = event
     for pot in 2..=4 {
       _ = bo.send(Server.voting.write_note(id, pot, Edit.of("", "On {pot}")))
     }
 
     if each(true, false) { vote(bo, id, [2, 3], 2) }
-    if each(false, true) {
-      white = copy ann.send(Server.pots.list(id))[3].entry
-      claimed = Entry { ..white, cooks: ["bo@example.com"] }
-      _ = ann.send(Server.pots.change(id, 4, Edit.of(white, claimed)))
-    }
-
+    if each(false, true) { event.name_cooks(4, ["bo@example.com"]) }
     if each(false, true) { ann.send(Server.organizing.close_voting(id)) }
     tab = bo.open_tab("/cook-offs/{id}")
     expect tab.texts(css("q")) == ["On 2", "On 3", "On 4"]

@@ -2,7 +2,7 @@
 import test_tabs { BrowserTab, css }
 import server/scenarios { becomes_true, wait }
 import ./account { signed_in }
-import ./cast { Event, pick, vegetarian, vote, voting_for_prizes, with_no_cooks }
+import ./cast { Event, pick, vegetarian, vote, with_no_cooks, with_prizes }
 import ./main { play }
 import ./organizing
 import ./people
@@ -22,9 +22,8 @@ fn shows_verde_winning(tab: BrowserTab) -> Bool {
 
 test "a note that's unsaved at the close is offered back to its writer, and not to the room" {
   play(() => {
-    event = with_no_cooks()
+    event = with_no_cooks().opened()
     Event { id, ann, bo, .. } = event
-    event.open()
     vote(bo, id, [2, 3], 2)
     tab = ann.open_tab("/cook-offs/{id}/screen")
     tab.click("Chili Friday")
@@ -45,9 +44,8 @@ test "a note that's unsaved at the close is offered back to its writer, and not 
 
 test "a refusal that names someone's favorite doesn't follow them to the big screen" {
   play(() => {
-    event = with_no_cooks()
+    event = with_no_cooks().opened()
     Event { id, ann, .. } = event
-    event.open()
     vote(ann, id, [2, 3], 2)
     tab = ann.open_tab("/cook-offs/{id}")
     is_late = each(false, true)
@@ -108,7 +106,7 @@ fn shown(tab: BrowserTab) -> Text { tab.screen().replace("//browser-2.", "//") }
 test "the big screen is the same whoever opened it, whatever they did first" {
   set_time_limit(10m)
   play(() => {
-    event = voting_for_prizes()
+    event = with_prizes().opened()
     Event { id, bo, cy, .. } = event
     vote(cy, id, [2, 3, 4], 2)
     pick(cy, id, vegetarian, 3)
@@ -143,7 +141,7 @@ test "the big screen is the same whoever opened it, whatever they did first" {
 
 test "the big screen says when it's out of date" {
   play(() => {
-    Event { id, cy, .. } = voting_for_prizes()
+    Event { id, cy, .. } = with_prizes().opened()
     tab = cy.open_tab("/cook-offs/{id}/screen")
     warning = "This page couldn't be brought up to date. It will keep trying."
     tab.set_network(:offline)
@@ -157,9 +155,8 @@ const removal = "The organizer has removed you from this cook-off."
 
 test "the big screen and the signs come back when their account is let back in, and not otherwise" {
   play(() => {
-    event = with_no_cooks()
+    event = with_no_cooks().opened()
     Event { id, ann, bo, cy, .. } = event
-    event.open()
     vote(bo, id, [2, 3], 2)
     (tv, signs) = (cy.open_tab("/cook-offs/{id}/screen"), cy.open_tab("/cook-offs/{id}/signs"))
     event.remove("Cy")

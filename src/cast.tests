@@ -1,4 +1,5 @@
-// The people and the cook-off that most scenes start from.
+// The people and the cook-offs that most scenes start from, and the steps that they share. Each
+// `with_` cook-off is still being set up, so one that's under way is `with_pots().opened()`.
 import calls { Edit, Seen }
 import server/scenarios { TestClient }
 import ../share/dishes { Dish }
@@ -43,22 +44,15 @@ pub fn Event.add_pot(self, name: Str, cooks: List<Text>) {
   @ann.send(Server.pots.add(@id, Entry { dish: Dish { name }, cooks }))
 }
 
-pub fn under_way() -> Event {
-  event = with_pots()
-  event.ann.send(Server.organizing.open_voting(event.id))
-  event
-}
-
-// Voting is open on the same four pots, but the only cook is Bo, of pot 1.
+// The same four pots, but the only cook is Bo, of pot 1.
 pub fn with_one_cook() -> Event {
   event = gathered()
   event.add_pot("Texas Red", ["bo@example.com"])
   for name in ["Verde", "Three Bean", "White"] { event.add_pot(name, []) }
-  event.ann.send(Server.organizing.open_voting(event.id))
   event
 }
 
-// The same four pots have no cooks, and voting isn't open yet.
+// The same four pots, with no cooks.
 pub fn with_no_cooks() -> Event {
   event = gathered()
   for name in ["Texas Red", "Verde", "Three Bean", "White"] { event.add_pot(name, []) }
@@ -66,6 +60,11 @@ pub fn with_no_cooks() -> Event {
 }
 
 pub fn Event.open(self) { @ann.send(Server.organizing.open_voting(@id)) }
+
+pub fn Event.opened(take self) -> Event {
+  @open()
+  self
+}
 
 pub fn Event.add_prize(self, name: Str) { @ann.send(Server.prizes.add(@id, name)) }
 
@@ -96,12 +95,6 @@ pub fn Event.take_out(self, number: PrizeNumber, pot: PotNumber) {
 pub fn Event.seen_prize(self, number: PrizeNumber) -> Seen<prizes.ListedPrize> {
   listed = @ann.send(Server.prizes.list(@id))
   Seen.of(listed.first_where(it => it.number == number) else panic("not listed"))
-}
-
-pub fn voting_for_prizes() -> Event {
-  event = with_prizes()
-  event.ann.send(Server.organizing.open_voting(event.id))
-  event
 }
 
 pub fn Event.name_cooks(self, number: PotNumber, cooks: List<Text>) {

@@ -55,7 +55,7 @@ pub fn lunchtime() -> Event {
   event = gathered()
   Event { id, code, ann, bo, cy } = event
   for entry in lineup { ann.send(Server.pots.add(id, entry)) }
-  ann.send(Server.organizing.open_voting(id))
+  event.open()
   vote(bo, id, [2, 3], 2)
   taste(cy, id, [1, 3])
   vote(guest("Priya", code), id, [1, 3, 4], 4)
@@ -132,7 +132,7 @@ test "the big screen shows all 40 pots, the link and the count of ballots, with 
     with scenarios, test_tabs {
   set_time_limit(2m)
   play(() => {
-    event = with_one_cook()
+    event = with_one_cook().opened()
     for i in 5..=40 {
       event.add_pot("Grandma Rosalind's Five-Alarm Peanut Mole, Take {i.zero_pad(2)}", [])
     }
@@ -220,8 +220,7 @@ pub fn largest(word: Str, prizes: Int = 5, removed: Int = 0) -> Event {
   entry = Entry { dish: Dish { name: filler(word, 50) }, cooks }
   for _ in 0..40 { event.ann.send(Server.pots.add(event.id, entry, entered)) }
 
-  event.ann.send(Server.organizing.open_voting(event.id))
-  event
+  event.opened()
 }
 
 test "on a phone, the picks are one tap away, and offer just the pots that were ticked"

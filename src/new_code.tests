@@ -16,7 +16,7 @@ fn current_code(event: Event) -> Text {
 
 test "the old code is refused like an unknown one, and nobody's place or card changes" {
   play(() => {
-    event = with_one_cook()
+    event = with_one_cook().opened()
     Event { id, code: old_code, ann, bo, cy } = event
     (di, drawing) = (joined("Di"), Server.organizing.draw_code(id))
     vote(bo, id, [2, 3], 2)
@@ -46,7 +46,7 @@ test "the old code is refused like an unknown one, and nobody's place or card ch
 
 test "the organizer is warned first, and then every open screen gives the new code" with test_tabs {
   play(() => {
-    event = with_one_cook()
+    event = with_one_cook().opened()
     Event { id, code: old_code, ann, bo, .. } = event
     screen = ann.open_tab("/cook-offs/{id}/screen", browser: "tv")
     signs = ann.open_tab("/cook-offs/{id}/signs", browser: "laptop")

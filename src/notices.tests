@@ -28,7 +28,7 @@ fn notices(taster: TestClient, id: Str) -> List<Text> {
 
 test "someone who's removed and let back in is told so, until they pick a favorite" {
   play(() => {
-    event = with_one_cook()
+    event = with_one_cook().opened()
     Event { id, cy, .. } = event
     vote(cy, id, [1, 2, 3], 1)
     event.remove("Cy")
@@ -48,7 +48,7 @@ test "someone who's removed and let back in is told so, until they pick a favori
 
 test "someone who's still removed is told so, in place of their ballot and the standings" {
   play(() => {
-    event = with_one_cook()
+    event = with_one_cook().opened()
     Event { id, ann, cy, .. } = event
     vote(cy, id, [1, 2], 1)
     (tab, why) =
@@ -63,7 +63,7 @@ test "someone who's still removed is told so, in place of their ballot and the s
 
 test "someone who loses a tick as a cook is told which pot, even after that's undone" {
   play(() => {
-    event = with_one_cook()
+    event = with_one_cook().opened()
     Event { id, bo, cy, .. } = event
     taste(cy, id, [2, 3])
     event.name_cooks(2, ["bo@example.com", "cy@example.com"])
@@ -75,7 +75,7 @@ test "someone who loses a tick as a cook is told which pot, even after that's un
 
 test "if voting closes first, the notice is with that taster's standings, and nobody else's" {
   play(() => {
-    event = with_one_cook()
+    event = with_one_cook().opened()
     Event { id, ann, bo, cy, .. } = event
     vote(bo, id, [2, 3], 2)
     vote(cy, id, [1, 2, 3], 1)
@@ -97,7 +97,7 @@ test "if voting closes first, the notice is with that taster's standings, and no
 
 test "only the latest notice is shown, and withdrawing doesn't clear it" {
   play(() => {
-    event = with_one_cook()
+    event = with_one_cook().opened()
     Event { id, cy, .. } = event
     vote(cy, id, [2, 3, 4], 4)
     for pot in [3, 2] { event.name_cooks(pot, ["cy@example.com"]) }
@@ -115,9 +115,9 @@ test "only the latest notice is shown, and withdrawing doesn't clear it" {
 test "someone who was removed before voting opened had no vote to lose, and has no notice" {
   play(() => {
     event = with_pots()
-    Event { id, ann, cy, .. } = event
+    Event { id, cy, .. } = event
     event.remove("Cy")
-    ann.send(Server.organizing.open_voting(id))
+    event.open()
     if each(false, true) { event.remove("Cy") }
     event.let_back_in("Cy")
     expect notices(cy, id).is_empty()
@@ -129,7 +129,7 @@ test "someone who was removed before voting opened had no vote to lose, and has 
 
 test "a tick that races its taster's being named as the cook is refused, or else explained" {
   play(() => {
-    Event { id, ann, cy, .. } = with_one_cook()
+    Event { id, ann, cy, .. } = with_one_cook().opened()
     verde = copy ann.send(Server.pots.list(id))[1].entry
     naming = Server.pots.change(id, 2, Edit.of(verde, Entry { ..verde, cooks: ["cy@example.com"] }))
     simulate(only: [], () => {

@@ -2,9 +2,7 @@
 import tasks
 import server/scenarios { TestClient, kill, start }
 import ./account { joined }
-import ./cast {
-  Event, best_name, card_of, pick, picks_of, taste, vegetarian, vote, voting_for_prizes,
-}
+import ./cast { Event, best_name, card_of, pick, picks_of, taste, vegetarian, vote, with_prizes }
 import ./main { play }
 import ./organizing
 import ./prizes
@@ -23,7 +21,7 @@ fn untick(taster: TestClient, id: Str, pot: Int) {
 
 test "a pick needs a favorite, and is one of at least two entered pots that were ticked" {
   play(() => {
-    Event { id, cy, .. } = voting_for_prizes()
+    Event { id, cy, .. } = with_prizes().opened()
     taste(cy, id, [2, 4])
     expect pick(cy, id, best_name, 2) fails e and e.message.contains("Pick your favorite")
     vote(cy, id, [], 4)
@@ -43,7 +41,7 @@ test "a pick needs a favorite, and is one of at least two entered pots that were
 
 test "a pick is changed or cleared by itself, and outlasts a restart" {
   play(() => {
-    Event { id, ann, cy, .. } = voting_for_prizes()
+    Event { id, ann, cy, .. } = with_prizes().opened()
     vote(cy, id, [2, 3, 4], 4)
     for prize in [vegetarian, best_name] { pick(cy, id, prize, 2) }
     pick(cy, id, vegetarian, 3)
@@ -59,7 +57,7 @@ test "a pick is changed or cleared by itself, and outlasts a restart" {
 
 test "an untick that would spoil a pick is refused, naming the prize" {
   play(() => {
-    Event { id, cy, .. } = voting_for_prizes()
+    Event { id, cy, .. } = with_prizes().opened()
     vote(cy, id, [2, 3, 4, 5], 4)
     pick(cy, id, vegetarian, 2)
     for pot in [2, 3] {
@@ -79,7 +77,7 @@ test "an untick that would spoil a pick is refused, naming the prize" {
 
 test "whenever the favorite goes, all picks go too, and don't return" {
   play(() => {
-    event = voting_for_prizes()
+    event = with_prizes().opened()
     Event { id, ann, cy, .. } = event
     vote(cy, id, [2, 3, 4, 5], 4)
     pick(cy, id, vegetarian, 2)
@@ -101,7 +99,7 @@ test "whenever the favorite goes, all picks go too, and don't return" {
 
 test "a pick can't be made or cleared after the close" {
   play(() => {
-    Event { id, ann, cy, .. } = voting_for_prizes()
+    Event { id, ann, cy, .. } = with_prizes().opened()
     vote(cy, id, [2, 3], 2)
     pick(cy, id, vegetarian, 2)
     ann.send(Server.organizing.close_voting(id))
@@ -113,7 +111,7 @@ test "a pick can't be made or cleared after the close" {
 
 test "picking on one device while unticking on another can't spoil the pick" {
   play(() => {
-    Event { id, cy, .. } = voting_for_prizes()
+    Event { id, cy, .. } = with_prizes().opened()
     vote(cy, id, [2, 3, 4], 4)
     racing = [Server.voting.set_pick(id, vegetarian, 2), Server.voting.set_tried(id, 3, false)]
     simulate(only: [], () => {
@@ -131,7 +129,7 @@ test "picking on one device while unticking on another can't spoil the pick" {
 
 test "a pot that's ticked as it's taken out of a prize is either still in it, or was out first" {
   play(() => {
-    Event { id, ann, cy, .. } = voting_for_prizes()
+    Event { id, ann, cy, .. } = with_prizes().opened()
     vote(cy, id, [2, 4], 4)
     simulate(only: [], () => {
       (picked, taken_out) = tasks.all(

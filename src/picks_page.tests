@@ -1,7 +1,7 @@
 // A taster picks for the extra prizes through the page.
 import test_tabs { BrowserTab, css }
 import server/scenarios { becomes_true, wait }
-import ./cast { Event, best_name, card_of, pick, picks_of, vegetarian, vote, voting_for_prizes }
+import ./cast { Event, best_name, card_of, pick, picks_of, vegetarian, vote, with_prizes }
 import ./main { play }
 import ./organizing
 import ./prizes
@@ -21,7 +21,7 @@ fn offers(tab: BrowserTab) -> List<Text> {
 
 test "a taster is offered only valid picks, and is told why if a prize has none" {
   play(() => {
-    Event { id, cy, .. } = voting_for_prizes()
+    Event { id, cy, .. } = with_prizes().opened()
     tab = cy.open_tab("/cook-offs/{id}")
     expect offers(tab)
       == List.filled(2, Text("You've tried none of its pots. A pick needs two, and a favorite."))
@@ -45,7 +45,7 @@ test "a taster is offered only valid picks, and is told why if a prize has none"
 
 test "a cook is told if a prize has too few pots besides their own" {
   play(() => {
-    Event { id, ann, bo, .. } = voting_for_prizes()
+    Event { id, ann, bo, .. } = with_prizes().opened()
     ann.send(Server.prizes.set_entered(id, vegetarian, [2], false))
     vote(bo, id, [3, 4], 4)
     expect offers(bo.open_tab("/cook-offs/{id}"))[0]
@@ -55,7 +55,7 @@ test "a cook is told if a prize has too few pots besides their own" {
 
 test "a taster makes, changes and clears picks, and everyone sees how many there are" {
   play(() => {
-    Event { id, bo, cy, .. } = voting_for_prizes()
+    Event { id, bo, cy, .. } = with_prizes().opened()
     vote(cy, id, [2, 3, 4], 4)
     (tab, other) = (cy.open_tab("/cook-offs/{id}"), bo.open_tab("/cook-offs/{id}"))
     expect status(tab).contains("You've picked for 0 of 2 prizes.")
@@ -82,7 +82,7 @@ test "a taster makes, changes and clears picks, and everyone sees how many there
 
 test "the last of some quick picks counts, whatever the network does" {
   play(() => {
-    Event { id, cy, .. } = voting_for_prizes()
+    Event { id, cy, .. } = with_prizes().opened()
     vote(cy, id, [2, 3, 4], 4)
     tab = cy.open_tab("/cook-offs/{id}")
     tab.click("Prize picks")
@@ -95,7 +95,7 @@ test "the last of some quick picks counts, whatever the network does" {
 
 test "a pick that arrives after the close isn't counted, and its taster is told" {
   play(() => {
-    Event { id, ann, cy, .. } = voting_for_prizes()
+    Event { id, ann, cy, .. } = with_prizes().opened()
     vote(cy, id, [2, 3], 2)
     tab = cy.open_tab("/cook-offs/{id}")
     tab.click("Prize picks")
@@ -110,7 +110,7 @@ test "a pick that arrives after the close isn't counted, and its taster is told"
 
 test "someone whose favorite is taken away is told that any picks went too" {
   play(() => {
-    event = voting_for_prizes()
+    event = with_prizes().opened()
     Event { id, ann, cy, .. } = event
     vote(cy, id, [2, 3, 4, 5], 4)
     pick(cy, id, vegetarian, 2)
@@ -132,7 +132,7 @@ test "someone whose favorite is taken away is told that any picks went too" {
 
 test "withdrawing warns first just if it would lose a pick" {
   play(() => {
-    Event { id, cy, .. } = voting_for_prizes()
+    Event { id, cy, .. } = with_prizes().opened()
     vote(cy, id, [2, 3, 4], 4)
     tab = cy.open_tab("/cook-offs/{id}")
     tab.click("Withdraw")
@@ -155,7 +155,7 @@ test "withdrawing warns first just if it would lose a pick" {
 
 test "the question before closing names each prize that has no picks" {
   play(() => {
-    Event { id, ann, cy, .. } = voting_for_prizes()
+    Event { id, ann, cy, .. } = with_prizes().opened()
     vote(cy, id, [2, 3], 2)
     tab = ann.open_tab("/cook-offs/{id}")
     warnings: [Str] = [
@@ -181,7 +181,7 @@ fn of_taking_out(pot: Int, prize: Str) -> Text {
 
 test "someone whose picks are cleared is told why, until they pick for each prize again" {
   play(() => {
-    event = voting_for_prizes()
+    event = with_prizes().opened()
     Event { id, cy, .. } = event
     vote(cy, id, [1, 2, 3, 4], 4)
     for prize in [vegetarian, best_name] { pick(cy, id, prize, 2) }
@@ -209,7 +209,7 @@ test "someone whose picks are cleared is told why, until they pick for each priz
 
 test "a cleared pick's notice outlasts the pot's return and the close, and only its taster sees it" {
   play(() => {
-    event = voting_for_prizes()
+    event = with_prizes().opened()
     Event { id, ann, cy, .. } = event
     vote(cy, id, [1, 2, 3], 1)
     pick(cy, id, vegetarian, 3)

@@ -2,7 +2,7 @@ import test_tabs { css }
 import server/scenarios
 import ./account { joined_at }
 import ./cook_offs
-import ./cast { Event, card_of, gathered, guest, taste, under_way, vote, with_no_cooks, with_pots }
+import ./cast { Event, card_of, gathered, guest, taste, vote, with_no_cooks, with_pots }
 import ./main { play }
 import ./tasters
 import ./voting
@@ -126,9 +126,8 @@ test "a typed cook is the one person with that whole address or name, or else is
 test "a cook isn't named with a +tag, since they'd join without it and could vote for their pot"
     with test_tabs {
   play(() => {
-    event = with_no_cooks()
+    event = with_no_cooks().opened()
     Event { id, ann, bo, .. } = event
-    event.open()
     listed = ann.send(Server.pots.list(id))
     refusal = "“bo+chili@example.com” has a +tag. Leave the tag out, and try again."
     tab = ann.open_tab("/cook-offs/{id}/pots")
@@ -156,7 +155,7 @@ fn remove_taster(event: Event, mailbox: Str) {
 
 test "the organizer is warned of a cook who has been removed" with test_tabs {
   play(() => {
-    event = under_way()
+    event = with_pots().opened()
     remove_taster(event, "bo")
     tab = event.ann.open_tab("/cook-offs/{event.id}/pots")
     expect tab.texts(css(".cooks .warning"))
@@ -168,7 +167,7 @@ test "a name alone stands for a cook just if they're the only taster left who ha
     with test_tabs {
   set_time_limit(2m)
   play(() => {
-    event = under_way()
+    event = with_pots().opened()
     Event { id, code, ann, .. } = event
     _ = joined_at("bo.home", "Bo").send(Server.cook_offs.join(code))
     var left = List<Text>()
@@ -217,15 +216,14 @@ test "a number isn't used twice, and there's room for 40 pots" {
 
 test "a cook who is named after voting gets their ballot back, without their own pot" {
   play(() => {
-    Event { id, ann, bo, cy, .. } = under_way()
+    event = with_pots().opened()
+    Event { id, ann, bo, cy, .. } = event
 
     // Either favorite ends the same way, so the organizer can't learn which it was.
     vote(bo, id, [2, 3, 4], each(2, 4))
     vote(cy, id, [1, 3], 3)
     vote(ann, id, [1, 4], 4)
-    white = copy ann.send(Server.pots.list(id))[3].entry
-    claimed = Entry { ..white, cooks: ["bo@example.com", "cy@example.com"] }
-    _ = ann.send(Server.pots.change(id, 4, Edit.of(white, claimed)))
+    event.name_cooks(4, ["bo@example.com", "cy@example.com"])
     expect card_of(bo, id) == ([2, 3], none)
     expect bo.send(Server.voting.sheet(id)).notice == :named_cook(4)
     expect card_of(cy, id) == ([1, 3], some(3))
@@ -235,7 +233,7 @@ test "a cook who is named after voting gets their ballot back, without their own
 
 test "a pot can't be removed once someone has tried it" {
   play(() => {
-    Event { id, ann, bo, .. } = under_way()
+    Event { id, ann, bo, .. } = with_pots().opened()
     listed = ann.send(Server.pots.list(id))
     taste(bo, id, [4])
     expect ann.send(Server.pots.remove(id, Seen.of(listed[3]))) fails e

@@ -2,9 +2,7 @@
 import tasks
 import test_tabs { css }
 import server/scenarios { kill, start }
-import ./cast {
-  Event, best_name, guest, pick, taste, vegetarian, vote, voting_for_prizes, with_no_cooks,
-}
+import ./cast { Event, best_name, guest, pick, taste, vegetarian, vote, with_no_cooks, with_prizes }
 import ./main { play }
 import ./organizing
 import ./prizes
@@ -16,7 +14,7 @@ with scenarios
 
 // Four ballots, with three picks for Best vegetarian and two for Best name, if `has_picks`.
 fn four_ballots(has_picks: Bool = true) -> Event {
-  event = voting_for_prizes()
+  event = with_prizes().opened()
   Event { id, code, ann, bo, cy } = event
   di = guest("Di", code)
   vote(ann, id, [2, 3], 3)
@@ -84,7 +82,7 @@ test "each prize is scored among its entered pots, from the ballots with a pick 
 
 test "a later tick joins a prize's ballot, and a prize with no picks has no winner" {
   play(() => {
-    event = voting_for_prizes()
+    event = with_prizes().opened()
     Event { id, cy, .. } = event
     vote(cy, id, [2, 3, 4, 5], 4)
     pick(cy, id, vegetarian, 2)
@@ -103,7 +101,7 @@ test "a later tick joins a prize's ballot, and a prize with no picks has no winn
 
 test "when picks race the close, just those that were accepted are counted" {
   play(() => {
-    Event { id, ann, bo, cy, .. } = voting_for_prizes()
+    Event { id, ann, bo, cy, .. } = with_prizes().opened()
     for taster in [bo, cy] { vote(taster, id, [2, 3], 2) }
     picking = Server.voting.set_pick(id, vegetarian, 3)
     racers = [(bo, picking), (ann, Server.organizing.close_voting(id)), (cy, picking)]
@@ -151,7 +149,7 @@ test "the results have the overall winner, then each prize's with their cooks, t
 
 test "a prize has no winner if its picks cancel out, or if it has none, or no pots" with test_tabs {
   play(() => {
-    event = voting_for_prizes()
+    event = with_prizes().opened()
     Event { id, ann, bo, cy, .. } = event
     is_empty = each(false, true)
     if is_empty {

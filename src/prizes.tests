@@ -1,6 +1,6 @@
 import server/scenarios
 import ../share/dishes { Dish, DishName }
-import ./cast { Event, best_name, gathered, taste, vegetarian, voting_for_prizes, with_prizes }
+import ./cast { Event, best_name, gathered, taste, vegetarian, with_prizes }
 import ./main { play }
 import ./organizing
 import ./pots { Entry }
@@ -79,7 +79,7 @@ test "only the organizer adds, renames or deletes a prize, and only until voting
     Event { id, ann, bo, .. } = event
     first = copy ann.send(Server.prizes.list(id))[0]
     is_open = each(false, true)
-    if is_open { ann.send(Server.organizing.open_voting(id)) }
+    if is_open { event.open() }
     (caller, status) = if is_open { (ann, 400) } else { (bo, 403) }
     expect caller.post_call(Server.prizes.add(id, "Hottest")).status() == status
     expect caller.post_call(Server.prizes.rename(id, 1, Edit.of(first.name, "A"))).status()
@@ -102,10 +102,9 @@ fn remove_pot(event: Event, at: Size) {
 test "voting won't open while a prize has fewer than two pots, and the refusal names it" {
   play(() => {
     event = with_prizes()
-    open = Server.organizing.open_voting(event.id)
     for name in ["Hottest", "Mildest"] { event.add_prize(name) }
     event.enter(3, [4, 4])
-    expect event.ann.send(open) fails e
+    expect event.open() fails e
       and e.message == "Enter at least two pots in “Hottest” and “Mildest” before you open voting."
 
     // A removed pot leaves its prizes, and so doesn't count.
@@ -113,17 +112,17 @@ test "voting won't open while a prize has fewer than two pots, and the refusal n
     event.enter(4, [1, 2])
     remove_pot(event, 4)
     expect entries(event) == ["1 2 3", "1 2 3 4", "4", "1 2"]
-    expect event.ann.send(open) fails e
+    expect event.open() fails e
       and e.message == "Enter at least two pots in “Hottest” before you open voting."
     expect event.enter(3, [5]) fails e and e.message == "That pot has been removed."
     event.enter(3, [1])
-    event.ann.send(open)
+    event.open()
   })
 }
 
 test "until the close, a pot's entries change with no question just while nobody has it ticked" {
   play(() => {
-    event = voting_for_prizes()
+    event = with_prizes().opened()
     Event { id, ann, bo, cy, .. } = event
     taste(cy, id, [3, 4])
     expect ann.send(Server.prizes.set_entered(id, vegetarian, [3], false)) fails e

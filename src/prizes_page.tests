@@ -1,7 +1,7 @@
 // The organizer sets up prizes through the page.
 import test_tabs { BrowserTab, css }
 import server/scenarios { becomes_true, wait }
-import ./cast { Event, taste, vegetarian, vote, voting_for_prizes, with_prizes }
+import ./cast { Event, taste, vegetarian, vote, with_prizes }
 import ./main { play }
 import ./prizes
 import ./voting
@@ -56,7 +56,7 @@ test "one step enters all the pots that are listed" {
 
 test "while voting is open, the organizer takes out an unticked pot, and enters a late one" {
   play(() => {
-    Event { id, ann, cy, .. } = voting_for_prizes()
+    Event { id, ann, cy, .. } = with_prizes().opened()
     taste(cy, id, [3, 4])
     tab = ann.open_tab("/cook-offs/{id}/prizes")
     expect not tab.is_disabled("Enter Three Bean in Best vegetarian")
@@ -107,7 +107,7 @@ fn vegetarian_pots(event: Event) -> List<Int> {
 
 test "the organizer confirms taking out a pot just if it has visitors" {
   play(() => {
-    event = voting_for_prizes()
+    event = with_prizes().opened()
     Event { id, ann, cy, .. } = event
     taste(cy, id, [3, 4])
     tab = ann.open_tab("/cook-offs/{id}/prizes")
@@ -136,7 +136,7 @@ test "the organizer confirms taking out a pot just if it has visitors" {
 
 test "the question warns if a prize would have too few pots, and the screen then marks it" {
   play(() => {
-    Event { id, ann, cy, .. } = voting_for_prizes()
+    Event { id, ann, cy, .. } = with_prizes().opened()
     vote(cy, id, [2, 3], 2)
     tab = ann.open_tab("/cook-offs/{id}/prizes")
     for name in ["Verde", "Three Bean"] {
@@ -164,7 +164,7 @@ test "the question warns if a prize would have too few pots, and the screen then
 
 test "a pot that's ticked just before it's taken out stays in until the organizer has confirmed" {
   play(() => {
-    event = voting_for_prizes()
+    event = with_prizes().opened()
     tab = event.ann.open_tab("/cook-offs/{event.id}/prizes")
     tab.set_network(:late_request(2s))
     tab.click(third)
@@ -181,7 +181,7 @@ test "a pot that's ticked just before it's taken out stays in until the organize
 
 test "if the prize's pots change while the question is open, it has to be asked again" {
   play(() => {
-    event = voting_for_prizes()
+    event = with_prizes().opened()
     taste(event.cy, event.id, [3])
     tab = event.ann.open_tab("/cook-offs/{event.id}/prizes")
     tab.click(third)

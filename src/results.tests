@@ -2,7 +2,7 @@ import tasks
 import test_tabs { css }
 import server/scenarios { becomes_true, kill, start }
 import ./account { joined, signed_in }
-import ./cast { Event, guest, taste, under_way, vote }
+import ./cast { Event, guest, taste, vote, with_pots }
 import ./main { play }
 import ./organizing
 import ./people
@@ -13,7 +13,7 @@ with scenarios
 
 test "the standings appear on a taster's screen when voting closes" with test_tabs {
   play(() => {
-    event = under_way()
+    event = with_pots().opened()
     Event { id, code, ann, bo, cy } = event
     event.add_pot("Latecomer", [])
     vote(ann, id, [1, 2, 3, 4], 3)
@@ -47,7 +47,7 @@ test "the standings appear on a taster's screen when voting closes" with test_ta
 
 test "pots that tie share the win" with test_tabs {
   play(() => {
-    Event { id, ann, bo, .. } = under_way()
+    Event { id, ann, bo, .. } = with_pots().opened()
     vote(ann, id, [1, 2], 1)
     vote(bo, id, [3, 4], 4)
     ann.send(Server.organizing.close_voting(id))
@@ -60,7 +60,7 @@ test "pots that tie share the win" with test_tabs {
 
 test "there's no winner if nobody voted, or if the ballots cancel out" with test_tabs {
   play(() => {
-    Event { id, ann, bo, .. } = under_way()
+    Event { id, ann, bo, .. } = with_pots().opened()
     has_ballots = each(true, false)
     if has_ballots {
       vote(ann, id, [3, 4], 3)
@@ -75,7 +75,7 @@ test "there's no winner if nobody voted, or if the ballots cancel out" with test
 
 test "when ballots race the close, just those that were accepted are counted" {
   play(() => {
-    Event { id, ann, bo, cy, .. } = under_way()
+    Event { id, ann, bo, cy, .. } = with_pots().opened()
     taste(bo, id, [3, 4])
     taste(cy, id, [3, 4])
     (pick, close) = (Server.voting.pick_favorite(id, 4), Server.organizing.close_voting(id))
@@ -91,7 +91,7 @@ test "when ballots race the close, just those that were accepted are counted" {
 
 test "one cook-off's ballots don't count in another" {
   play(() => {
-    first = under_way()
+    first = with_pots().opened()
     id = first.ann.send(Server.cook_offs.host(cook_offs.Details {
       title: "Pie Day",
       description: "",
@@ -99,7 +99,7 @@ test "one cook-off's ballots don't count in another" {
 
     second = Event { ..first, id }
     for name in ["Apple", "Pecan"] { second.add_pot(name, []) }
-    second.ann.send(Server.organizing.open_voting(id))
+    second.open()
     vote(first.ann, first.id, [1, 2], 1)
     vote(second.ann, id, [1, 2], 2)
     second.ann.send(Server.organizing.close_voting(id))
@@ -113,7 +113,7 @@ test "one cook-off's ballots don't count in another" {
 
 test "after the close, the standings only change to credit a cook who joins by their name" {
   play(() => {
-    Event { id, code, ann, bo, cy } = under_way()
+    Event { id, code, ann, bo, cy } = with_pots().opened()
     vote(bo, id, [2, 3, 4], 3)
     vote(cy, id, [1, 3], 3)
     ann.send(Server.organizing.close_voting(id))

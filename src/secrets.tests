@@ -19,13 +19,12 @@ const hottest = 1
 
 // Voting is open, and all four pots are entered in a prize, so that the calls about prizes are
 // compared too.
-fn under_way() -> Event {
+fn voting_for_hottest() -> Event {
   event = with_pots()
   event.add_prize("Hot")
   _ = event.ann.send(Server.prizes.rename(event.id, hottest, Edit.of("Hot", "Hottest")))
   event.enter(hottest, [1, 2, 3, 4])
-  event.ann.send(Server.organizing.open_voting(event.id))
-  event
+  event.opened()
 }
 
 fn vote_and_pick(taster: TestClient, id: Str, tried: [Int]) {
@@ -38,7 +37,7 @@ test "until voting closes, nobody can tell which pot is someone's favorite" {
   two_worlds.run(
     play,
     worlds => {
-      Event { id, ann, bo, cy, .. } = under_way()
+      Event { id, ann, bo, cy, .. } = voting_for_hottest()
       taste(bo, id, [2, 3, 4])
       _ = worlds.secretly_either(
         owner: bo,
@@ -56,7 +55,7 @@ test "until voting closes, nobody can tell which pot is someone's favorite" {
 test "nobody can tell what's in someone's notes" {
   set_time_limit(5m)
   two_worlds.run(play, worlds => {
-    Event { id, ann, bo, cy, .. } = under_way()
+    Event { id, ann, bo, cy, .. } = voting_for_hottest()
     _ = worlds.secretly(owner: bo, outsiders: [ann, cy], () => {
       bo.post_call(Server.voting.write_note(id, 2, Edit.of("", "Too salty")))
     })
@@ -68,7 +67,7 @@ test "nobody can tell what's in someone's notes" {
 test "until voting closes, a taster can't tell who cooked someone else's pot" {
   set_time_limit(5m)
   two_worlds.run(play, worlds => {
-    Event { id, ann, bo, .. } = under_way()
+    Event { id, ann, bo, .. } = voting_for_hottest()
     dish = Dish { name: "Mystery" }
     _ = worlds.secretly_either(
       owner: ann,
@@ -86,7 +85,7 @@ test "nobody can tell whether someone has a notice" {
   set_time_limit(5m)
   is_closed = each(false, true)
   two_worlds.run(play, worlds => {
-    event = under_way()
+    event = voting_for_hottest()
     Event { id, ann, bo, cy, .. } = event
     event.remove("Bo")
     event.let_back_in("Bo")
@@ -125,7 +124,7 @@ test "a taster can't tell what another's address is" {
   set_time_limit(5m)
   is_closed = each(false, true)
   two_worlds.run(play, worlds => {
-    (event, ed, eddy) = (under_way(), ed_at("ed"), ed_at("eddy"))
+    (event, ed, eddy) = (voting_for_hottest(), ed_at("ed"), ed_at("eddy"))
     _ = worlds.secretly_either(
       owner: event.ann,
       outsiders: [event.bo],
@@ -141,7 +140,7 @@ test "a taster can't tell what another's address is" {
 test "the standings don't give away a cook's whole address, whether or not they've joined" {
   set_time_limit(5m)
   two_worlds.run(play, worlds => {
-    event = under_way()
+    event = voting_for_hottest()
     for cook in [ed_at("ed"), ed_at("eddy")] { _ = cook.send(Server.cook_offs.join(event.code)) }
     first = Entry { dish: Dish { name: "Mystery" }, cooks: ["ed@example.com", "zed@example.com"] }
     second = Entry { ..first, cooks: ["eddy@example.com", "zed@example.org"] }
@@ -161,7 +160,7 @@ test "a taster can't tell which of two others has voted" {
   set_time_limit(5m)
   is_closed = each(false, true)
   two_worlds.run(play, worlds => {
-    event = under_way()
+    event = voting_for_hottest()
     Event { id, code, bo, cy, .. } = event
     di = guest("Di", code)
     for taster in [bo, cy] { taste(taster, id, [3, 4]) }
@@ -181,7 +180,7 @@ test "a taster can't tell which of two others has ticked a pot, even one that th
   set_time_limit(5m)
   is_closed = each(false, true)
   two_worlds.run(play, worlds => {
-    event = under_way()
+    event = voting_for_hottest()
     Event { id, code, bo, cy, .. } = event
     di = guest("Di", code)
     _ = worlds.secretly_either(
@@ -200,7 +199,7 @@ test "a taster can't tell which of two others has ticked a pot, even one that th
 test "after the close, not even the organizer can tell which of two ballots is whose" {
   set_time_limit(5m)
   two_worlds.run(play, worlds => {
-    event = under_way()
+    event = voting_for_hottest()
     Event { id, code, ann, bo, cy } = event
     di = guest("Di", code)
     for taster in [bo, cy] { vote(taster, id, [3, 4], 3) }
@@ -223,7 +222,7 @@ test "until voting closes, nobody can tell which pot someone picked for a prize"
   two_worlds.run(
     play,
     worlds => {
-      Event { id, ann, bo, cy, .. } = under_way()
+      Event { id, ann, bo, cy, .. } = voting_for_hottest()
       vote(bo, id, [2, 3, 4], 4)
       _ = worlds.secretly_either(
         owner: bo,
@@ -243,7 +242,7 @@ test "not even the organizer can tell which of two tasters made a pick, before o
   set_time_limit(5m)
   is_closed = each(false, true)
   two_worlds.run(play, worlds => {
-    event = under_way()
+    event = voting_for_hottest()
     Event { id, code, ann, bo, cy } = event
     di = guest("Di", code)
     for taster in [bo, cy] { vote(taster, id, [3, 4], 3) }
@@ -265,7 +264,7 @@ test "taking a pot out of a prize doesn't show whether someone had picked it" {
   // With pot 4 too, a pick of pot 3 would still be valid without pot 2.
   tried: List<Int> = if each(true, false) { [2, 3, 4] } else { [2, 3] }
   two_worlds.run(play, worlds => {
-    event = under_way()
+    event = voting_for_hottest()
     Event { id, ann, bo, cy, .. } = event
     vote(bo, id, tried, 3)
     _ = worlds.secretly_either(

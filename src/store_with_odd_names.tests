@@ -4,9 +4,7 @@
 import calls { Edit }
 import test_tabs
 import server/scenarios
-import ./account { signed_in }
 import ./cast { Event, pick, vote }
-import ./cook_offs
 import ./earlier_releases { play_saved }
 import ./organizing
 import ./pots

@@ -4,7 +4,7 @@ import tasks
 import server/scenarios { TestClient, kill, start }
 import ./account { joined }
 import ./cast {
-  Event, best_name, card_of, guest, pick, picks_of, taste, vegetarian, vote, voting_for_prizes,
+  Event, best_name, card_of, guest, pick, picks_of, taste, vegetarian, vote, with_prizes,
 }
 import ./main { play }
 import ./organizing
@@ -35,7 +35,7 @@ fn lines(placings: [Placing]) -> List<Text> {
 
 test "a pot that's taken out stays in the rest of the contest, and the prize is scored without it" {
   play(() => {
-    event = voting_for_prizes()
+    event = with_prizes().opened()
     Event { id, code, cy, .. } = event
     vote(cy, id, [1, 2, 3], 3)
     _ = cy.send(Server.voting.write_note(id, 3, Edit.of("", "Smoky")))
@@ -70,7 +70,7 @@ test "a pot that's taken out stays in the rest of the contest, and the prize is 
 
 test "someone who hasn't ticked the pot keeps their pick, and has no notice" {
   play(() => {
-    event = voting_for_prizes()
+    event = with_prizes().opened()
     Event { id, code, ann, bo, cy } = event
     di = guest("Di", code)
     vote(di, id, [1, 2], 1)
@@ -92,7 +92,7 @@ test "someone who hasn't ticked the pot keeps their pick, and has no notice" {
 
 test "everyone who ticked the pot loses that one pick, whichever pot it was for, and is told" {
   play(() => {
-    event = voting_for_prizes()
+    event = with_prizes().opened()
     Event { id, ann, cy, .. } = event
     taster = if each(false, true) { ann } else { cy }
     tried: List<Int> = if each(false, true) { [2, 3] } else { [1, 2, 3] }
@@ -110,7 +110,7 @@ test "everyone who ticked the pot loses that one pick, whichever pot it was for,
 
 test "taking out a pot that's out already clears no pick" {
   play(() => {
-    event = voting_for_prizes()
+    event = with_prizes().opened()
     Event { id, ann, cy, .. } = event
     vote(cy, id, [1, 2, 3, 4], 4)
     taking = Server.prizes.take_out(id, event.seen_prize(vegetarian), 3)
@@ -124,7 +124,7 @@ test "taking out a pot that's out already clears no pick" {
 
 test "only the organizer takes a pot out, until the close, and it can't go back while it's ticked" {
   play(() => {
-    event = voting_for_prizes()
+    event = with_prizes().opened()
     Event { id, ann, bo, cy, .. } = event
     taste(cy, id, [3, 4])
     taking = Server.prizes.take_out(id, event.seen_prize(vegetarian), 3)
@@ -144,7 +144,7 @@ test "only the organizer takes a pot out, until the close, and it can't go back 
 
 test "nobody can pick for a prize that's left with one pot, and it has no winner" {
   play(() => {
-    event = voting_for_prizes()
+    event = with_prizes().opened()
     Event { id, cy, .. } = event
     vote(cy, id, [2, 3], 2)
     for pot in [2, 3] { event.take_out(vegetarian, pot) }
@@ -158,7 +158,7 @@ test "nobody can pick for a prize that's left with one pot, and it has no winner
 
 test "a pick that races a pot's being taken out is counted without it, refused, or explained" {
   play(() => {
-    event = voting_for_prizes()
+    event = with_prizes().opened()
     Event { id, code, ann, cy, .. } = event
     di = guest("Di", code)
     for taster in [cy, di] { vote(taster, id, [1, 2, 3], 1) }

@@ -1,6 +1,6 @@
 import test_tabs { css }
 import server/scenarios { kill, start, wait }
-import ./cast { Event, card_of, guest, taste, under_way, vote }
+import ./cast { Event, card_of, guest, taste, vote, with_pots }
 import ./cook_offs
 import ./main { play }
 import ./organizing
@@ -10,7 +10,7 @@ with scenarios
 
 test "the organizer sees who has voted, removes someone and lets them back in" with test_tabs {
   play(() => {
-    Event { id, code, ann, bo, cy } = under_way()
+    Event { id, code, ann, bo, cy } = with_pots().opened()
     vote(bo, id, [2, 3], 2)
     vote(guest("Ed", code), id, [1, 2], 2)
     taste(cy, id, [1])
@@ -28,10 +28,10 @@ test "the organizer sees who has voted, removes someone and lets them back in" w
 
 test "someone who is removed can't get back in, and their ballot isn't counted" {
   play(() => {
-    event = under_way()
+    event = with_pots().opened()
     Event { id, code, ann, bo, .. } = event
     vote(bo, id, [2, 3], 2)
-    ann.send(Server.tasters.set_removed(id, event.id_of("Bo"), true))
+    event.remove("Bo")
     expect bo.send(Server.cook_offs.join(code)) fails e and e.message.contains("has removed you")
     expect taste(bo, id, [4]) fails e and e.kind is :forbidden
     expect bo.send(Server.cook_offs.mine()).is_empty()
@@ -42,7 +42,7 @@ test "someone who is removed can't get back in, and their ballot isn't counted" 
 
 test "only the organizer removes a taster, never themselves, and not after the close" {
   play(() => {
-    event = under_way()
+    event = with_pots().opened()
     Event { id, ann, bo, .. } = event
     remove_cy = Server.tasters.set_removed(id, event.id_of("Cy"), true)
     remove_ann = Server.tasters.set_removed(id, event.id_of("Ann"), true)
@@ -57,7 +57,7 @@ test "every screen follows a removal and a return by itself, as if it had been l
     with test_tabs {
   set_time_limit(5m)
   play(() => {
-    event = under_way()
+    event = with_pots().opened()
     Event { id, cy, .. } = event
     address = "/cook-offs/{id}{each("", "/screen", "/signs", "/pots", "/prizes", "/tasters")}"
     if each(false, true) { event.remove("Cy") }
@@ -84,7 +84,7 @@ test "every screen follows a removal and a return by itself, as if it had been l
 
 test "a screen comes back however soon its account is let back in" with test_tabs {
   play(() => {
-    event = under_way()
+    event = with_pots().opened()
     tab = event.cy.open_tab("/cook-offs/{event.id}{each("/screen", "/signs")}")
     event.remove("Cy")
     wait(each(0ms, 50ms, 300ms, 1s))

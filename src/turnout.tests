@@ -1,6 +1,6 @@
 import test_tabs { css }
 import server/scenarios { becomes_true }
-import ./cast { Event, guest, taste, under_way, vote }
+import ./cast { Event, guest, taste, vote, with_pots }
 import ./main { play }
 import ./voting
 import ./organizing
@@ -10,7 +10,7 @@ with scenarios
 test "tasters watch the visitors arrive, and are sent to the quiet pots that they can try"
     with test_tabs {
   play(() => {
-    Event { id, code, ann, bo, cy } = under_way()
+    Event { id, code, ann, bo, cy } = with_pots().opened()
     tab = ann.open_tab("/cook-offs/{id}")
     expect tab.count(css(".try-next button")) == 0
     vote(bo, id, [3, 4], 3)
@@ -38,7 +38,7 @@ test "tasters watch the visitors arrive, and are sent to the quiet pots that the
 
 test "the organizer is told how many haven't finished before they close" with test_tabs {
   play(() => {
-    Event { id, ann, bo, cy, .. } = under_way()
+    Event { id, ann, bo, cy, .. } = with_pots().opened()
     vote(ann, id, [3, 4], 3)
     vote(bo, id, [3, 4], 3)
     taste(cy, id, [1])
@@ -51,7 +51,7 @@ test "the organizer is told how many haven't finished before they close" with te
 
 test "the big screen has the quietest pots first, and then the winner" with test_tabs {
   play(() => {
-    Event { id, ann, bo, cy, .. } = under_way()
+    Event { id, ann, bo, cy, .. } = with_pots().opened()
     vote(bo, id, [3, 4], 4)
     taste(cy, id, [1, 3])
     tab = ann.open_tab("/cook-offs/{id}/screen")

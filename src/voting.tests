@@ -3,7 +3,7 @@ import calls { Edit }
 import tasks
 import server/scenarios { anonymous, checkpoint, kill, start }
 import ./account { joined, mailed_code, signed_in }
-import ./cast { Event, card_of, guest, taste, under_way, vote, with_pots }
+import ./cast { Event, card_of, guest, taste, vote, with_pots }
 import ./main { play }
 import ./cook_offs
 import ./organizing
@@ -14,7 +14,7 @@ with scenarios
 
 test "a taster casts a ballot, changes it and withdraws it" {
   play(() => {
-    Event { id, ann, .. } = under_way()
+    Event { id, ann, .. } = with_pots().opened()
     vote(ann, id, [1, 2], 1)
     vote(ann, id, [3], 3)
     ann.send(Server.voting.set_tried(id, 1, false))
@@ -26,7 +26,7 @@ test "a taster casts a ballot, changes it and withdraws it" {
 
 test "a ballot outlasts its taster's joining again, writing a note or renaming the cook-off" {
   play(() => {
-    Event { id, code, ann, .. } = under_way()
+    Event { id, code, ann, .. } = with_pots().opened()
     vote(ann, id, [1, 2], 1)
     _ = ann.send(Server.cook_offs.join(code))
     _ = ann.send(Server.voting.write_note(id, 3, Edit.of("", "Smoky")))
@@ -39,7 +39,7 @@ test "a ballot outlasts its taster's joining again, writing a note or renaming t
 
 test "a ballot needs two listed pots, with the favorite among them" {
   play(() => {
-    Event { id, ann, .. } = under_way()
+    Event { id, ann, .. } = with_pots().opened()
     expect vote(ann, id, [1, 1], 1) fails e and e.message.contains("at least two pots")
     expect vote(ann, id, [9], 1) fails e and e.message == "That pot has been removed."
     expect vote(ann, id, [2], 3) fails e and e.message.contains("a pot that you've tried")
@@ -49,7 +49,7 @@ test "a ballot needs two listed pots, with the favorite among them" {
 
 test "no cook can tick their own pot, even one who was named before they had an account" {
   play(() => {
-    Event { id, code, bo, .. } = under_way()
+    Event { id, code, bo, .. } = with_pots().opened()
     expect taste(bo, id, [1]) fails e and e.message == "Your own pot can't be on your ballot."
     expect vote(bo, id, [2, 3], 1) fails _
     expect taste(guest("Di", code), id, [3]) fails e and e.kind is :forbidden
@@ -59,7 +59,7 @@ test "no cook can tick their own pot, even one who was named before they had an 
 test "whoever is offered an account can join a cook-off, and be kept from their own pot" {
   set_time_limit(5m)
   play(() => {
-    event = under_way()
+    event = with_pots().opened()
     sign = each(".", "+", "-", "_", "'", "X", "/", "?", "!", "%", "#", "=", "é")
     is_invited = each(false, true)
     mailbox: Text = "di{sign}lee"
@@ -91,9 +91,10 @@ test "whoever is offered an account can join a cook-off, and be kept from their 
 
 test "nobody votes before voting opens, or after it closes" {
   play(() => {
-    Event { id, ann, bo, .. } = with_pots()
+    event = with_pots()
+    Event { id, ann, bo, .. } = event
     expect taste(bo, id, [2]) fails e and e.message == "Voting hasn't opened yet."
-    ann.send(Server.organizing.open_voting(id))
+    event.open()
     vote(bo, id, [2, 3], 2)
     ann.send(Server.organizing.close_voting(id))
     for call in [
@@ -108,7 +109,7 @@ test "nobody votes before voting opens, or after it closes" {
 
 test "someone who hasn't joined can't vote, even the site's admin" {
   play(() => {
-    id = under_way().id
+    id = with_pots().opened().id
     for stranger in [joined("Mal"), signed_in("admin")] {
       expect taste(stranger, id, [1]) fails e and e.kind is :not_found
       expect card_of(stranger, id) fails e and e.kind is :not_found
@@ -120,7 +121,7 @@ test "someone who hasn't joined can't vote, even the site's admin" {
 
 test "picking a pot on one device while unticking it on another can't spoil the ballot" {
   play(() => {
-    Event { id, ann, .. } = under_way()
+    Event { id, ann, .. } = with_pots().opened()
     vote(ann, id, [1, 2, 3], 1)
     racing = [Server.voting.pick_favorite(id, 2), Server.voting.set_tried(id, 2, false)]
     simulate(only: [], () => {
@@ -137,7 +138,7 @@ test "picking a pot on one device while unticking it on another can't spoil the 
 
 test "a ballot outlasts a crash, a failing disk and a restart" {
   play(() => {
-    Event { id, bo, .. } = under_way()
+    Event { id, bo, .. } = with_pots().opened()
     taste(bo, id, [2, 3])
     same_call = bo.with_header("idempotency-key", "pick")
     _ = simulate(() => same_call.post_call(Server.voting.pick_favorite(id, 3)))
