@@ -4,7 +4,6 @@ import test_tabs { BrowserTab, css }
 import server/scenarios { becomes_true, wait }
 import ./cast { Event, card_of, taste, vote, with_pots }
 import ./main { play }
-import ./organizing
 import ./voting
 
 with scenarios
@@ -66,13 +65,14 @@ test "quick taps all count, whatever the network does" with test_tabs {
 test "a favorite that arrives after the close isn't counted, and its taster is told"
     with test_tabs {
   play(() => {
-    Event { id, ann, bo, .. } = with_pots().opened()
+    event = with_pots().opened()
+    Event { id, bo, .. } = event
     taste(bo, id, [2, 3])
     tab = bo.open_tab("/cook-offs/{id}")
     tab.set_network(:late_request(2s))
     tab.click("Favorite Verde")
     expect status(tab).starts_with("You haven't voted yet.")
-    ann.send(Server.organizing.close_voting(id))
+    event.close()
     expect becomes_true(10s, () => tab.has_text(css("body"), "that change wasn't counted"))
     expect card_of(bo, id) == ([2, 3], none)
   })
@@ -93,14 +93,15 @@ test "a taster whose ballot is handed back is asked to vote again" with test_tab
 
 test "a tasting note stays with its pot, and comes back with the results" with test_tabs {
   play(() => {
-    Event { id, ann, bo, .. } = with_pots().opened()
+    event = with_pots().opened()
+    Event { id, bo, .. } = event
     vote(bo, id, [2, 3], 2)
     tab = bo.open_tab("/cook-offs/{id}")
     tab.click(css("#pot-3 .note"))
     tab.type("Your note on Three Bean", "Smoky")
     tab.click("Save")
     expect tab.texts(css(".note")) == ["Add a private note", "Smoky", "Add a private note"]
-    ann.send(Server.organizing.close_voting(id))
+    event.close()
     tab.reload()
     expect tab.texts(css(".own-ballot q")) == ["Smoky"]
   })
@@ -108,10 +109,11 @@ test "a tasting note stays with its pot, and comes back with the results" with t
 
 test "a taster who picked no favorite can still read their notes after the close" with test_tabs {
   play(() => {
-    Event { id, ann, bo, .. } = with_pots().opened()
+    event = with_pots().opened()
+    Event { id, bo, .. } = event
     taste(bo, id, [2, 3])
     _ = bo.send(Server.voting.write_note(id, 2, Edit.of("", "Get the recipe")))
-    ann.send(Server.organizing.close_voting(id))
+    event.close()
     expect bo.open_tab("/cook-offs/{id}").texts(css("q")) == ["Get the recipe"]
   })
 }
@@ -121,14 +123,14 @@ test "each note is shown once, whatever has become of the ballot or the pot's co
   set_time_limit(3m)
   play(() => {
     event = with_pots().opened()
-    Event { id, ann, bo, .. } = event
+    Event { id, bo, .. } = event
     for pot in 2..=4 {
       _ = bo.send(Server.voting.write_note(id, pot, Edit.of("", "On {pot}")))
     }
 
     if each(true, false) { vote(bo, id, [2, 3], 2) }
     if each(false, true) { event.name_cooks(4, ["bo@example.com"]) }
-    if each(false, true) { ann.send(Server.organizing.close_voting(id)) }
+    if each(false, true) { event.close() }
     tab = bo.open_tab("/cook-offs/{id}")
     expect tab.texts(css("q")) == ["On 2", "On 3", "On 4"]
     expect tab.texts(css("li:has(q) .pot-number")) == ["2", "3", "4"]

@@ -4,7 +4,6 @@ import server/scenarios { becomes_true, wait }
 import ./account { signed_in }
 import ./cast { Event, pick, vegetarian, vote, with_no_cooks, with_prizes }
 import ./main { play }
-import ./organizing
 import ./people
 
 with scenarios, test_tabs
@@ -87,7 +86,7 @@ type Upset = nothing | close | removal | end_of_session
 fn Event.upset(self, upset: Upset, names: [Str]) {
   match upset {
     :nothing => {}
-    :close => @ann.send(Server.organizing.close_voting(@id))
+    :close => @close()
     :removal => for name in names { @remove(name) }
     :end_of_session => {
       admin = signed_in("admin")
@@ -156,7 +155,7 @@ const removal = "The organizer has removed you from this cook-off."
 test "the big screen and the signs come back when their account is let back in, and not otherwise" {
   play(() => {
     event = with_no_cooks().opened()
-    Event { id, ann, bo, cy, .. } = event
+    Event { id, bo, cy, .. } = event
     vote(bo, id, [2, 3], 2)
     (tv, signs) = (cy.open_tab("/cook-offs/{id}/screen"), cy.open_tab("/cook-offs/{id}/signs"))
     event.remove("Cy")
@@ -169,7 +168,7 @@ test "the big screen and the signs come back when their account is let back in, 
       expect tv.is_visible("1 ballot in") and signs.count(css(".sign")) == 4
     }
 
-    ann.send(Server.organizing.close_voting(id))
+    event.close()
     wait(10s)
     if is_let_back_in {
       expect shows_verde_winning(tv)

@@ -9,6 +9,7 @@ import ./cook_offs { Details }
 import ./pots { Entry }
 import ./organizing
 import ./prizes
+import ./results { Placing, Results }
 import ./tasters
 import ./voting
 
@@ -64,6 +65,14 @@ pub fn Event.open(self) { @ann.send(Server.organizing.open_voting(@id)) }
 pub fn Event.opened(take self) -> Event {
   @open()
   self
+}
+
+pub fn Event.close(self) { @ann.send(Server.organizing.close_voting(@id)) }
+
+// Returns the standings as Bo gets them.
+pub fn Event.close_and_count(self) -> Results {
+  @close()
+  @bo.send(Server.results.standings(@id)) else panic("it's closed")
 }
 
 pub fn Event.add_prize(self, name: Str) { @ann.send(Server.prizes.add(@id, name)) }
@@ -138,4 +147,12 @@ pub fn pick(taster: TestClient, id: Str, prize: PrizeNumber, pot: PotNumber?) {
 // The taster's pick for each prize.
 pub fn picks_of(taster: TestClient, id: Str) -> List<Int?> {
   taster.send(Server.voting.sheet(id)).prizes.map(prize => prize.pick)
+}
+
+// Each placing, as in "pot 2 wins 1: 2/2 - 0.83 = 1.17".
+pub fn lines(placings: [Placing]) -> List<Text> {
+  placings.map(it => {
+    place = if it.is_winner { "wins" } else { "is" }
+    "pot {it.number} {place} {it.place}: {it.wins}/{it.ballots} - {it.expected} = {it.score}"
+  })
 }

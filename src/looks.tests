@@ -69,7 +69,8 @@ test "no screen is too wide for a phone or a laptop, and no score is cut off"
     with scenarios, test_tabs {
   set_time_limit(2m)
   play(() => {
-    Event { id, ann, .. } = lunchtime()
+    event = lunchtime()
+    Event { id, ann, .. } = event
     tab = ann.open_tab("/")
     tab.resize(each(360, 1280), 800)
     screens: [Str] = ["/pots", "/prizes", "/tasters", "/screen", "/signs", ""]
@@ -78,7 +79,7 @@ test "no screen is too wide for a phone or a laptop, and no score is cut off"
       expect not tab.overflows_horizontally(css("html"))
     }
 
-    ann.send(Server.organizing.close_voting(id))
+    event.close()
     tab.reload()
     expect not tab.overflows_horizontally(css("html, td:has(.score)"))
   })
@@ -286,7 +287,8 @@ test "with five prizes, the big screen fits all 40 pots, and then all six winner
     with scenarios, test_tabs {
   set_time_limit(3m)
   play(() => {
-    Event { id, ann, cy, .. } = largest(each("W", "Mole ", "🌶"))
+    event = largest(each("W", "Mole ", "🌶"))
+    Event { id, ann, cy, .. } = event
     vote(cy, id, [1, 2, 3, 4, 5, 6], 6)
     for prize in 1..=5 { pick(cy, id, prize, prize) }
     tab = ann.open_tab("/cook-offs/{id}/screen")
@@ -306,7 +308,7 @@ test "with five prizes, the big screen fits all 40 pots, and then all six winner
     expect tab.bounding_boxes(css(".card")).all(it => it.y + it.height < label.y)
     expect tab.bounding_boxes(css(".picks li")).all(it => it.y >= label.y + label.height)
 
-    ann.send(Server.organizing.close_voting(id))
+    event.close()
     expect becomes_true(5s, () => tab.texts(css(".award .pot-number")) == ["1", "2", "3", "4", "5"])
     expect is_on_tv(tab, "html, .hero, .award", 7) and is_on_each_card(tab, ".hero", "h2")
     for part in [".prize-name", ".pot-number", ".pot-name", "p"] {
@@ -333,7 +335,8 @@ test "the closed big screen shows every winner, with any prizes, any names and a
 
     // A tie is given by numbers, and those grow longer as pots are removed.
     removed = if tied > 2 { each(0, 100) } else { 0 }
-    Event { id, code, ann, .. } = largest(word, prizes: prizes, removed: removed)
+    event = largest(word, prizes: prizes, removed: removed)
+    Event { id, code, ann, .. } = event
 
     // Each of these pots beats the last one once in every prize, and overall unless that's swept.
     is_swept = tied > 1 and prizes == 5 and each(false, true)
@@ -345,7 +348,7 @@ test "the closed big screen shows every winner, with any prizes, any names and a
       for prize in 1..=prizes { pick(taster, id, prize, pot) }
     }
 
-    ann.send(Server.organizing.close_voting(id))
+    event.close()
     tab = ann.open_tab("/cook-offs/{id}/screen")
     tab.resize(1920, 1080)
     expect is_on_tv(tab, "html, .hero, .award", 2 + prizes)
@@ -380,7 +383,7 @@ test "the big screen's banner gives all of a tie of four, and a phone gives each
 
     event.open()
     for pot in 1..=4 { vote(guest("taster{pot}", code), id, [pot, 8], pot) }
-    ann.send(Server.organizing.close_voting(id))
+    event.close()
     tab = ann.open_tab("/cook-offs/{id}/screen")
     tab.resize(1920, 1080)
     expect is_on_tv(tab, ".hero", 1)
@@ -400,9 +403,10 @@ test "with the longest names, the big screen's banner has room for the winner's 
     with scenarios, test_tabs {
   set_time_limit(2m)
   play(() => {
-    Event { id, ann, cy, .. } = largest("Mole ", prizes: 0)
+    event = largest("Mole ", prizes: 0)
+    Event { id, ann, cy, .. } = event
     vote(cy, id, [1, 2], 1)
-    ann.send(Server.organizing.close_voting(id))
+    event.close()
     tab = ann.open_tab("/cook-offs/{id}/screen")
     tab.resize(1920, 1080)
     expect is_on_tv(tab, ".hero", 1) and is_on_each_card(tab, ".hero", "> :last-child")

@@ -39,7 +39,7 @@ test "the old code is refused like an unknown one, and nobody's place or card ch
     expect di.send(joining) == id
     expect cy.send(joining) fails e and e.message.contains("has removed you")
     expect card_of(bo, id) == ([2, 3], some(2))
-    ann.send(Server.organizing.close_voting(id))
+    event.close()
     expect ann.send(drawing) fails e and e.message.contains("Voting has closed")
   })
 }
@@ -67,7 +67,7 @@ test "the organizer is warned first, and then every open screen gives the new co
     ballot.click("Copy invitation link")
     expect ballot.copied() is some(link) and link.ends_with("/join/{code}")
 
-    ann.send(Server.organizing.close_voting(id))
+    event.close()
     expect becomes_true(5s, () => not tab.is_visible("Draw a new code"))
   })
 }

@@ -5,7 +5,6 @@ import test_tabs { css }
 import server/scenarios { TestClient, becomes_true, kill, start }
 import ./cast { Event, card_of, taste, vote, with_one_cook, with_pots }
 import ./main { play }
-import ./organizing
 import ./pots { Entry }
 import ./voting
 
@@ -49,13 +48,13 @@ test "someone who's removed and let back in is told so, until they pick a favori
 test "someone who's still removed is told so, in place of their ballot and the standings" {
   play(() => {
     event = with_one_cook().opened()
-    Event { id, ann, cy, .. } = event
+    Event { id, cy, .. } = event
     vote(cy, id, [1, 2], 1)
     (tab, why) =
       (cy.open_tab("/cook-offs/{id}"), "The organizer has removed you from this cook-off.")
     event.remove("Cy")
     expect becomes_true(5s, () => tab.is_visible(why))
-    ann.send(Server.organizing.close_voting(id))
+    event.close()
     tab.reload()
     expect tab.is_visible(why)
   })
@@ -81,7 +80,7 @@ test "if voting closes first, the notice is with that taster's standings, and no
     vote(cy, id, [1, 2, 3], 1)
     event.remove("Cy")
     event.let_back_in("Cy")
-    ann.send(Server.organizing.close_voting(id))
+    event.close()
     expect cy.open_tab("/cook-offs/{id}").texts(css("tbody tr:has(.place)")) == [
       "1 2 Verde 1 1 0.50 +0.50",
       "tied 2 1 Texas Red by Bo On no ballot 0 0 0.00 0.00",

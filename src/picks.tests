@@ -4,7 +4,6 @@ import server/scenarios { TestClient, kill, start }
 import ./account { joined }
 import ./cast { Event, best_name, card_of, pick, picks_of, taste, vegetarian, vote, with_prizes }
 import ./main { play }
-import ./organizing
 import ./prizes
 import ./turnout
 import ./voting
@@ -99,10 +98,11 @@ test "whenever the favorite goes, all picks go too, and don't return" {
 
 test "a pick can't be made or cleared after the close" {
   play(() => {
-    Event { id, ann, cy, .. } = with_prizes().opened()
+    event = with_prizes().opened()
+    Event { id, cy, .. } = event
     vote(cy, id, [2, 3], 2)
     pick(cy, id, vegetarian, 2)
-    ann.send(Server.organizing.close_voting(id))
+    event.close()
     expect pick(cy, id, best_name, 2) fails e and e.message.contains("Voting has closed")
     expect pick(cy, id, vegetarian, none) fails e and e.message.contains("Voting has closed")
     expect picks_of(cy, id) == [some(2), none]

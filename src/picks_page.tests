@@ -3,7 +3,6 @@ import test_tabs { BrowserTab, css }
 import server/scenarios { becomes_true, wait }
 import ./cast { Event, best_name, card_of, pick, picks_of, vegetarian, vote, with_prizes }
 import ./main { play }
-import ./organizing
 import ./prizes
 import ./voting
 
@@ -95,14 +94,15 @@ test "the last of some quick picks counts, whatever the network does" {
 
 test "a pick that arrives after the close isn't counted, and its taster is told" {
   play(() => {
-    Event { id, ann, cy, .. } = with_prizes().opened()
+    event = with_prizes().opened()
+    Event { id, cy, .. } = event
     vote(cy, id, [2, 3], 2)
     tab = cy.open_tab("/cook-offs/{id}")
     tab.click("Prize picks")
     tab.set_network(:late_request(2s))
     tab.type("Your pick for Best name", "3")
     expect status(tab).contains("0 of 2 prizes")
-    ann.send(Server.organizing.close_voting(id))
+    event.close()
     expect becomes_true(10s, () => tab.has_text(css("body"), "that change wasn't counted"))
     expect picks_of(cy, id) == [none, none]
   })
@@ -111,7 +111,7 @@ test "a pick that arrives after the close isn't counted, and its taster is told"
 test "someone whose favorite is taken away is told that any picks went too" {
   play(() => {
     event = with_prizes().opened()
-    Event { id, ann, cy, .. } = event
+    Event { id, cy, .. } = event
     vote(cy, id, [2, 3, 4, 5], 4)
     pick(cy, id, vegetarian, 2)
     pick(cy, id, best_name, 3)
@@ -125,7 +125,7 @@ test "someone whose favorite is taken away is told that any picks went too" {
       "The organizer removed you and let you back in. Any vote of yours was thrown away."
     }
 
-    if each(false, true) { ann.send(Server.organizing.close_voting(id)) }
+    if each(false, true) { event.close() }
     expect cy.open_tab("/cook-offs/{id}").texts(css(".loss")) == ["{why} Any prize picks went too."]
   })
 }
@@ -216,7 +216,7 @@ test "a cleared pick's notice outlasts the pot's return and the close, and only 
     event.take_out(vegetarian, 3)
     cy.send(Server.voting.set_tried(id, 3, false))
     event.enter(vegetarian, [3])
-    if each(false, true) { ann.send(Server.organizing.close_voting(id)) }
+    if each(false, true) { event.close() }
     expect picks_of(cy, id) == [none, none]
     expect cy.open_tab("/cook-offs/{id}").texts(css(".lost-pick"))
       == [of_taking_out(3, "Best vegetarian")]

@@ -2,11 +2,13 @@
 import tasks
 import test_tabs { css }
 import server/scenarios { kill, start }
-import ./cast { Event, best_name, guest, pick, taste, vegetarian, vote, with_no_cooks, with_prizes }
+import ./cast {
+  Event, best_name, guest, lines, pick, taste, vegetarian, vote, with_no_cooks, with_prizes,
+}
 import ./main { play }
 import ./organizing
 import ./prizes
-import ./results { Placing, Results }
+import ./results
 import ./turnout
 import ./voting
 
@@ -29,21 +31,9 @@ fn four_ballots(has_picks: Bool = true) -> Event {
   event
 }
 
-fn close(event: Event) -> Results {
-  event.ann.send(Server.organizing.close_voting(event.id))
-  event.bo.send(Server.results.standings(event.id)) else panic("it's closed")
-}
-
-fn lines(placings: [Placing]) -> List<Text> {
-  placings.map(it => {
-    place = if it.is_winner { "wins" } else { "is" }
-    "pot {it.number} {place} {it.place}: {it.wins}/{it.ballots} - {it.expected} = {it.score}"
-  })
-}
-
 test "no pick changes the overall standings" {
   play(() => {
-    outcome = close(four_ballots(has_picks: each(true, false)))
+    outcome = four_ballots(has_picks: each(true, false)).close_and_count()
     expect outcome.ballots == 4
     expect outcome.placings.map(it => "{it.number} {it.score}")
       == ["4 1.33", "5 0.75", "3 -0.42", "1 -0.58", "2 -1.08"]
@@ -62,7 +52,7 @@ test "each prize is scored among its entered pots, from the ballots with a pick 
       expect taster.send(Server.results.standings(id)) is none
     }
 
-    prizes = copy close(event).prizes
+    prizes = copy event.close_and_count().prizes
     expect prizes.map(it => "{it.name} {it.ballots}") == ["Best vegetarian 3", "Best name 2"]
     expect lines(prizes[0].placings) == [
       "pot 2 wins 1: 2/2 - 0.83 = 1.17",
@@ -88,7 +78,7 @@ test "a later tick joins a prize's ballot, and a prize with no picks has no winn
     pick(cy, id, vegetarian, 2)
     taste(cy, id, [1])
     cy.send(Server.voting.set_tried(id, 3, false))
-    prizes = copy close(event).prizes
+    prizes = copy event.close_and_count().prizes
     expect lines(prizes[0].placings) == [
       "pot 2 wins 1: 1/1 - 0.50 = 0.50",
       "pot 3 is 2: 0/0 - 0.00 = 0.00",
@@ -121,7 +111,7 @@ test "the results have the overall winner, then each prize's with their cooks, t
     event = four_ballots()
     event.name_cooks(2, ["ed@example.com"])
     event.name_cooks(4, ["flo@example.com", "gus@example.com"])
-    _ = close(event)
+    event.close()
     tab = event.bo.open_tab("/cook-offs/{event.id}")
     expect tab.texts(css(".hero h2, .award, .prize-standings h2")) == [
       "White",
@@ -161,7 +151,7 @@ test "a prize has no winner if its picks cancel out, or if it has none, or no po
       pick(taster, id, best_name, pot)
     }
 
-    _ = close(event)
+    event.close()
     why = if is_empty { "was left with fewer than two pots" } else { "had no picks at the close" }
     expect bo.open_tab("/cook-offs/{id}").texts(css(".award")) == [
       "Best vegetarian No winner, since it {why}.",
@@ -186,7 +176,7 @@ test "a prize whose picks were cleared, or that's down to one pot, says so" with
 
     event.take_out(1, 3)
     event.take_out(2, 1)
-    _ = close(event)
+    event.close()
     tab = ann.open_tab("/cook-offs/{id}{each("", "/screen")}")
     expect tab.texts(css(".hero h2")) == ["Verde"] and tab.texts(css(".ahead")) == ["+1.33"]
     expect tab.texts(css(".award")) == [
@@ -224,7 +214,7 @@ test "the reason that a prize has no winner is true, whatever became of its pick
     if fate is :named_as_cooks { event.name_cooks(2, ["bo@example.com", "cy@example.com"]) }
     pots_left = each(0, 1, 2)
     for pot in pots_left + 1..=3 { event.take_out(1, pot) }
-    ann.send(Server.organizing.close_voting(id))
+    event.close()
 
     expected = match fate {
       _ if pots_left < 2 => "No winner, since it was left with fewer than two pots."

@@ -2,7 +2,6 @@ import server/scenarios
 import ../share/dishes { Dish, DishName }
 import ./cast { Event, best_name, gathered, taste, vegetarian, with_prizes }
 import ./main { play }
-import ./organizing
 import ./pots { Entry }
 import ./voting
 
@@ -148,7 +147,7 @@ test "until the close, a pot's entries change with no question just while nobody
 
     cy.send(Server.voting.set_tried(id, 4, false))
     event.enter(vegetarian, [4])
-    ann.send(Server.organizing.close_voting(id))
+    event.close()
     expect event.enter(vegetarian, [7]) fails e and e.message.contains("Voting has closed")
     expect entries(event) == ["1 3 4 5 6", "1 2 3 4 5 6"]
   })

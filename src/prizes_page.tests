@@ -5,7 +5,6 @@ import ./cast { Event, taste, vegetarian, vote, with_prizes }
 import ./main { play }
 import ./prizes
 import ./voting
-import ./organizing
 
 with scenarios, test_tabs
 
@@ -129,14 +128,15 @@ test "the organizer confirms taking out a pot just if it has visitors" {
     tab.click("Enter Verde in Best vegetarian")
     expect not tab.is_visible("Take it out") and vegetarian_pots(event) == [1, 3]
 
-    ann.send(Server.organizing.close_voting(id))
+    event.close()
     expect becomes_true(5s, () => tab.is_disabled("Enter Texas Red in Best vegetarian"))
   })
 }
 
 test "the question warns if a prize would have too few pots, and the screen then marks it" {
   play(() => {
-    Event { id, ann, cy, .. } = with_prizes().opened()
+    event = with_prizes().opened()
+    Event { id, ann, cy, .. } = event
     vote(cy, id, [2, 3], 2)
     tab = ann.open_tab("/cook-offs/{id}/prizes")
     for name in ["Verde", "Three Bean"] {
@@ -151,7 +151,7 @@ test "the question warns if a prize would have too few pots, and the screen then
     tab.click("Enter Mole in Best vegetarian")
     expect tab.count(css(".prize .badge")) == 0
     tab.click("Enter Mole in Best vegetarian")
-    ann.send(Server.organizing.close_voting(id))
+    event.close()
     tab.reload()
     expect tab.texts(css(".prize .badge")) == ["Too few pots for a winner"]
     expect tab.texts(css(".prize header .muted"))[0] == "1 pot entered"

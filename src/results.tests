@@ -24,7 +24,7 @@ test "the standings appear on a taster's screen when voting closes" with test_ta
     tab = bo.open_tab("/cook-offs/{id}")
     expect ann.send(Server.results.standings(id)) is none
 
-    ann.send(Server.organizing.close_voting(id))
+    event.close()
     expect becomes_true(5s, () => tab.is_visible("The winner · 4 ballots cast in all"))
     expect tab.texts(css(".hero h2")) == ["Verde"]
     expect tab.is_visible("It has 2 wins from 3 ballots. Luck alone would have given it 1.08.")
@@ -47,10 +47,11 @@ test "the standings appear on a taster's screen when voting closes" with test_ta
 
 test "pots that tie share the win" with test_tabs {
   play(() => {
-    Event { id, ann, bo, .. } = with_pots().opened()
+    event = with_pots().opened()
+    Event { id, ann, bo, .. } = event
     vote(ann, id, [1, 2], 1)
     vote(bo, id, [3, 4], 4)
-    ann.send(Server.organizing.close_voting(id))
+    event.close()
     tab = bo.open_tab("/cook-offs/{id}")
     expect tab.texts(css(".hero h2")) == ["Texas Red", "White"]
     expect tab.is_visible("Joint winners · 2 ballots cast in all")
@@ -60,14 +61,15 @@ test "pots that tie share the win" with test_tabs {
 
 test "there's no winner if nobody voted, or if the ballots cancel out" with test_tabs {
   play(() => {
-    Event { id, ann, bo, .. } = with_pots().opened()
+    event = with_pots().opened()
+    Event { id, ann, bo, .. } = event
     has_ballots = each(true, false)
     if has_ballots {
       vote(ann, id, [3, 4], 3)
       vote(bo, id, [3, 4], 4)
     }
 
-    ann.send(Server.organizing.close_voting(id))
+    event.close()
     headline = if has_ballots { "It's a dead heat" } else { "Nobody voted" }
     expect bo.open_tab("/cook-offs/{id}").texts(css(".hero h2")) == [headline]
   })
@@ -102,7 +104,7 @@ test "one cook-off's ballots don't count in another" {
     second.open()
     vote(first.ann, first.id, [1, 2], 1)
     vote(second.ann, id, [1, 2], 2)
-    second.ann.send(Server.organizing.close_voting(id))
+    second.close()
     kill()
     start([])
     outcome = second.ann.send(Server.results.standings(id)) else panic("it's closed")
@@ -113,10 +115,11 @@ test "one cook-off's ballots don't count in another" {
 
 test "after the close, the standings only change to credit a cook who joins by their name" {
   play(() => {
-    Event { id, code, ann, bo, cy } = with_pots().opened()
+    event = with_pots().opened()
+    Event { id, code, ann, bo, cy } = event
     vote(bo, id, [2, 3, 4], 3)
     vote(cy, id, [1, 3], 3)
-    ann.send(Server.organizing.close_voting(id))
+    event.close()
     asking = Server.results.standings(id)
     var expected = ann.send(asking) else panic("it's closed")
     expect expected.placings.map(it => it.cooks.join(",")) == ["di", "Cy", "", "Bo"]

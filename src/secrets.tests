@@ -8,7 +8,6 @@ import ./account { joined_at }
 import ./cast { Event, guest, pick, taste, vote, with_pots }
 import ./cook_offs
 import ./main { play }
-import ./organizing
 import ./pots { Entry }
 import ./prizes
 import ./voting
@@ -100,15 +99,13 @@ test "nobody can tell whether someone has a notice" {
       vote_and_pick(outsider, id, [3, 4])
     }
 
-    if is_closed { close(event) }
+    if is_closed { event.close() }
   })
 }
 
 // ## What one taster can tell of another
 // Everyone sees the totals. So in these tests the totals are equal, and the secret is whose they
 // are.
-
-fn close(event: Event) { event.ann.send(Server.organizing.close_voting(event.id)) }
 
 // An outsider makes each kind of change, so that those replies are compared too.
 fn take_part(taster: TestClient, id: Str) {
@@ -133,7 +130,7 @@ test "a taster can't tell what another's address is" {
     )
 
     take_part(event.bo, event.id)
-    if is_closed { close(event) }
+    if is_closed { event.close() }
   })
 }
 
@@ -152,7 +149,7 @@ test "the standings don't give away a cook's whole address, whether or not they'
     )
 
     take_part(event.bo, event.id)
-    close(event)
+    event.close()
   })
 }
 
@@ -172,7 +169,7 @@ test "a taster can't tell which of two others has voted" {
     )
 
     take_part(di, id)
-    if is_closed { close(event) }
+    if is_closed { event.close() }
   })
 }
 
@@ -192,7 +189,7 @@ test "a taster can't tell which of two others has ticked a pot, even one that th
 
     expect taste(di, id, [3]) fails _
     take_part(di, id)
-    if is_closed { close(event) }
+    if is_closed { event.close() }
   })
 }
 
@@ -211,7 +208,7 @@ test "after the close, not even the organizer can tell which of two ballots is w
     )
 
     for outsider in [ann, di] { take_part(outsider, id) }
-    close(event)
+    event.close()
   })
 }
 
@@ -254,7 +251,7 @@ test "not even the organizer can tell which of two tasters made a pick, before o
     )
 
     for outsider in [ann, di] { take_part(outsider, id) }
-    if is_closed { close(event) }
+    if is_closed { event.close() }
   })
 }
 

@@ -9,8 +9,6 @@ import test_tabs { css }
 import server/scenarios
 import ./cast { Event, card_of, vote }
 import ./earlier_releases { play_saved }
-import ./organizing
-import ./results
 
 with scenarios, test_tabs
 
@@ -18,7 +16,7 @@ const saved = embed "../test/store_before_prizes/"
 
 test "a cook-off that was open before there were prizes carries on" {
   play_saved(saved, event => {
-    Event { id, ann, bo, cy, .. } = event
+    Event { id, bo, cy, .. } = event
     expect card_of(bo, id) == ([2, 3], some(3)) and card_of(cy, id) == ([1, 3], none)
     expect cy.open_tab("/cook-offs/{id}").texts(css(".loss"))
       == ["You were named as a cook of pot 2, so you lost your tick on it, and any favorite."]
@@ -26,8 +24,7 @@ test "a cook-off that was open before there were prizes carries on" {
       == ["Your ballot is in. Three Bean is the best of the 2 you've tried. Withdraw"]
 
     vote(cy, id, [4], 4)
-    ann.send(Server.organizing.close_voting(id))
-    outcome = ann.send(Server.results.standings(id)) else panic("it's closed")
+    outcome = event.close_and_count()
     expect outcome.prizes.is_empty()
     expect outcome.placings.map(it => "{it.number} {it.score}")
       == ["4 0.67", "3 0.17", "1 -0.33", "2 -0.50"]

@@ -6,10 +6,8 @@ import test_tabs
 import server/scenarios
 import ./cast { Event, pick, vote }
 import ./earlier_releases { play_saved }
-import ./organizing
 import ./pots
 import ./prizes
-import ./results
 
 with scenarios
 
@@ -49,8 +47,7 @@ test "a prize that was saved with an invisible name carries on, and can be given
     event.open()
     vote(bo, id, [2, 3], 2)
     pick(bo, id, 1, 3)
-    ann.send(Server.organizing.close_voting(id))
-    outcome = bo.send(Server.results.standings(id)) else panic("it's closed")
+    outcome = event.close_and_count()
     expect outcome.prizes[0].name == name and outcome.prizes[0].placings[0].number == 3
   })
 }

@@ -4,13 +4,11 @@ import tasks
 import server/scenarios { TestClient, kill, start }
 import ./account { joined }
 import ./cast {
-  Event, best_name, card_of, guest, pick, picks_of, taste, vegetarian, vote, with_prizes,
+  Event, best_name, card_of, guest, lines, pick, picks_of, taste, vegetarian, vote, with_prizes,
 }
 import ./main { play }
-import ./organizing
 import ./pots
 import ./prizes
-import ./results { Placing, Results }
 import ./turnout
 import ./voting
 
@@ -19,18 +17,6 @@ with scenarios
 // For each prize, the pot that the taster is told cost them their pick.
 fn losses_of(taster: TestClient, id: Str) -> List<Int?> {
   taster.send(Server.voting.sheet(id)).prizes.map(prize => prize.taken_out)
-}
-
-fn close(event: Event) -> Results {
-  event.ann.send(Server.organizing.close_voting(event.id))
-  event.bo.send(Server.results.standings(event.id)) else panic("it's closed")
-}
-
-fn lines(placings: [Placing]) -> List<Text> {
-  placings.map(it => {
-    place = if it.is_winner { "wins" } else { "is" }
-    "pot {it.number} {place} {it.place}: {it.wins}/{it.ballots} - {it.expected} = {it.score}"
-  })
 }
 
 test "a pot that's taken out stays in the rest of the contest, and the prize is scored without it" {
@@ -54,7 +40,7 @@ test "a pot that's taken out stays in the rest of the contest, and the prize is 
     pick(di, id, vegetarian, 2)
     kill()
     start([])
-    outcome = close(event)
+    outcome = event.close_and_count()
     expect lines(outcome.prizes[0].placings)
       == ["pot 2 wins 1: 2/2 - 1.00 = 1.00", "pot 1 is 2: 0/2 - 1.00 = -1.00"]
     expect lines(outcome.prizes[1].placings)[0] == "pot 3 wins 1: 1/1 - 0.33 = 0.67"
@@ -85,7 +71,7 @@ test "someone who hasn't ticked the pot keeps their pick, and has no notice" {
         and taster.send(Server.voting.sheet(id)).notice is none
     }
 
-    expect lines(close(event).prizes[0].placings)
+    expect lines(event.close_and_count().prizes[0].placings)
       == ["pot 1 wins 1: 1/1 - 0.50 = 0.50", "pot 2 is 2: 0/1 - 0.50 = -0.50"]
   })
 }
@@ -104,7 +90,7 @@ test "everyone who ticked the pot loses that one pick, whichever pot it was for,
     start([])
     expect card_of(taster, id) == (tried, some(3)) and picks_of(taster, id) == [none, some(3)]
     expect losses_of(taster, id) == [some(3), none]
-    expect close(event).prizes.map(it => it.ballots) == [0, 1]
+    expect event.close_and_count().prizes.map(it => it.ballots) == [0, 1]
   })
 }
 
@@ -136,7 +122,7 @@ test "only the organizer takes a pot out, until the close, and it can't go back 
     expect ann.send(Server.pots.remove(id, third)) fails e and e.message.contains("has to stay")
     cy.send(Server.voting.set_tried(id, 3, false))
     event.enter(vegetarian, [3])
-    _ = close(event)
+    _ = event.close_and_count()
     expect event.take_out(vegetarian, 1) fails e and e.message.contains("Voting has closed")
     expect ann.send(Server.prizes.list(id))[0].pots == [1, 2, 3]
   })
@@ -150,7 +136,7 @@ test "nobody can pick for a prize that's left with one pot, and it has no winner
     for pot in [2, 3] { event.take_out(vegetarian, pot) }
     taste(cy, id, [1])
     expect pick(cy, id, vegetarian, 1) fails e and e.message.contains("at least two")
-    outcome = close(event)
+    outcome = event.close_and_count()
     expect lines(outcome.prizes[0].placings) == ["pot 1 is 1: 0/0 - 0.00 = 0.00"]
     expect lines(outcome.placings)[0] == "pot 2 wins 1: 1/1 - 0.33 = 0.67"
   })

@@ -3,7 +3,6 @@ import server/scenarios { kill, start, wait }
 import ./cast { Event, card_of, guest, taste, vote, with_pots }
 import ./cook_offs
 import ./main { play }
-import ./organizing
 import ./results
 
 with scenarios
@@ -35,7 +34,7 @@ test "someone who is removed can't get back in, and their ballot isn't counted" 
     expect bo.send(Server.cook_offs.join(code)) fails e and e.message.contains("has removed you")
     expect taste(bo, id, [4]) fails e and e.kind is :forbidden
     expect bo.send(Server.cook_offs.mine()).is_empty()
-    ann.send(Server.organizing.close_voting(id))
+    event.close()
     expect ann.send(Server.results.standings(id))?.ballots == 0
   })
 }
@@ -48,7 +47,7 @@ test "only the organizer removes a taster, never themselves, and not after the c
     remove_ann = Server.tasters.set_removed(id, event.id_of("Ann"), true)
     expect bo.send(remove_cy) fails e and e.kind is :forbidden
     expect ann.send(remove_ann) fails e and e.message.contains("can't remove yourself")
-    ann.send(Server.organizing.close_voting(id))
+    event.close()
     expect ann.send(remove_cy) fails e and e.message.contains("Voting has closed")
   })
 }

@@ -3,7 +3,6 @@ import server/scenarios { becomes_true }
 import ./cast { Event, guest, taste, vote, with_pots }
 import ./main { play }
 import ./voting
-import ./organizing
 
 with scenarios
 
@@ -51,7 +50,8 @@ test "the organizer is told how many haven't finished before they close" with te
 
 test "the big screen has the quietest pots first, and then the winner" with test_tabs {
   play(() => {
-    Event { id, ann, bo, cy, .. } = with_pots().opened()
+    event = with_pots().opened()
+    Event { id, ann, bo, cy, .. } = event
     vote(bo, id, [3, 4], 4)
     taste(cy, id, [1, 3])
     tab = ann.open_tab("/cook-offs/{id}/screen")
@@ -59,7 +59,7 @@ test "the big screen has the quietest pots first, and then the winner" with test
     expect tab.texts(css(".pot-title")) == ["2 Verde", "1 Texas Red", "4 White", "3 Three Bean"]
     expect tab.count(css(`.track [style*="width: 50%"]`)) == 2
     expect tab.count(css(`li:last-child .track [style*="width: 100%"]`)) == 1
-    ann.send(Server.organizing.close_voting(id))
+    event.close()
     expect becomes_true(5s, () => tab.texts(css(".hero h2")) == ["White"])
   })
 }

@@ -92,11 +92,11 @@ test "whoever is offered an account can join a cook-off, and be kept from their 
 test "nobody votes before voting opens, or after it closes" {
   play(() => {
     event = with_pots()
-    Event { id, ann, bo, .. } = event
+    Event { id, bo, .. } = event
     expect taste(bo, id, [2]) fails e and e.message == "Voting hasn't opened yet."
     event.open()
     vote(bo, id, [2, 3], 2)
-    ann.send(Server.organizing.close_voting(id))
+    event.close()
     for call in [
       Server.voting.set_tried(id, 4, true),
       Server.voting.pick_favorite(id, 3),
