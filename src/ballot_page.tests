@@ -2,7 +2,7 @@
 import calls { Edit }
 import test_tabs { BrowserTab, css }
 import server/scenarios { becomes_true, wait }
-import ./cast { Event, card_of, taste, vote, with_pots }
+import ./cast { Event, card_of, taste, vote, with_one_cook, with_pots, write_note }
 import ./main { play }
 import ./voting
 
@@ -112,7 +112,7 @@ test "a taster who picked no favorite can still read their notes after the close
     event = with_pots().opened()
     Event { id, bo, .. } = event
     taste(bo, id, [2, 3])
-    _ = bo.send(Server.voting.write_note(id, 2, Edit.of("", "Get the recipe")))
+    write_note(bo, id, 2, "Get the recipe")
     event.close()
     expect bo.open_tab("/cook-offs/{id}").texts(css("q")) == ["Get the recipe"]
   })
@@ -124,9 +124,7 @@ test "each note is shown once, whatever has become of the ballot or the pot's co
   play(() => {
     event = with_pots().opened()
     Event { id, bo, .. } = event
-    for pot in 2..=4 {
-      _ = bo.send(Server.voting.write_note(id, pot, Edit.of("", "On {pot}")))
-    }
+    for pot in 2..=4 { write_note(bo, id, pot, "On {pot}") }
 
     if each(true, false) { vote(bo, id, [2, 3], 2) }
     if each(false, true) { event.name_cooks(4, ["bo@example.com"]) }
@@ -134,5 +132,30 @@ test "each note is shown once, whatever has become of the ballot or the pot's co
     tab = bo.open_tab("/cook-offs/{id}")
     expect tab.texts(css("q")) == ["On 2", "On 3", "On 4"]
     expect tab.texts(css("li:has(q) .pot-number")) == ["2", "3", "4"]
+  })
+}
+
+test "a note has up to 200 characters, and is only written during voting, on someone else's pot"
+    with test_tabs {
+  play(() => {
+    event = with_one_cook()
+    Event { id, bo, .. } = event
+    expect write_note(bo, id, 2, "Early") fails e and e.message == "Voting hasn't opened yet."
+    event.open()
+    expect write_note(bo, id, 1, "Mine") fails e
+      and e.message == "Your own pot can't be on your ballot."
+
+    longest = "x".repeat(200)
+    tab = bo.open_tab("/cook-offs/{id}")
+    for (pot, name, note) in [(2, Text("Verde"), longest), (3, Text("Three Bean"), longest + "x")] {
+      tab.click(css("#pot-{pot} .note"))
+      tab.type("Your note on {name}", note)
+      tab.click("Save")
+    }
+
+    expect tab.is_visible("Keep that to 200 characters.")
+    event.close()
+    expect write_note(bo, id, 4, "Late") fails e and e.message.contains("Voting has closed")
+    expect bo.send(Server.voting.sheet(id)).pots.map(it => Text(it.note)) == ["", longest, "", ""]
   })
 }

@@ -10,6 +10,7 @@ import ./pots { Entry }
 import ./organizing
 import ./prizes
 import ./results { Placing, Results }
+import ./state { Blurb }
 import ./tasters
 import ./voting
 
@@ -132,6 +133,11 @@ pub fn taste(taster: TestClient, id: Str, pots: [Int]) {
 pub fn vote(taster: TestClient, id: Str, tried: [Int], favorite: Int) {
   taste(taster, id, tried)
   taster.send(Server.voting.pick_favorite(id, favorite))
+}
+
+// The taster's first note on this pot.
+pub fn write_note(taster: TestClient, id: Str, pot: PotNumber, note: Blurb) {
+  _ = taster.send(Server.voting.write_note(id, pot, Edit.of("", note)))
 }
 
 // The taster's ticks and favorite, as the server has them.

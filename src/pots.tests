@@ -145,6 +145,18 @@ test "a cook isn't named with a +tag, since they'd join without it and could vot
   })
 }
 
+test "a cook who is named twice is saved once, and a pot has up to eight" {
+  play(() => {
+    event = with_no_cooks().opened()
+    listing = Server.pots.list(event.id)
+    event.name_cooks(1, ["bo@example.com", "BO@Example.com"])
+    expect event.ann.send(listing)[0].entry.cooks == ["bo@example.com"]
+    nine = List.filled_by(9, i => Text("cook{i}@example.com"))
+    expect event.name_cooks(1, nine) fails e and e.message == "A pot can have up to 8 cooks."
+    expect event.ann.send(listing)[0].entry.cooks == ["bo@example.com"]
+  })
+}
+
 fn remove_taster(event: Event, mailbox: Str) {
   for taster in event.ann.send(Server.tasters.list(event.id)) {
     if taster.email == "{mailbox}@example.com" {

@@ -187,6 +187,24 @@ test "a prize whose picks were cleared, or that's down to one pot, says so" with
   })
 }
 
+test "a prize that loses all its pots has an empty table, and they can still win overall"
+    with test_tabs {
+  play(() => {
+    event = with_no_cooks()
+    Event { id, bo, .. } = event
+    event.add_prize("Hottest")
+    event.enter(1, [1, 2])
+    event.open()
+    vote(bo, id, [1, 2], 1)
+    for pot in [1, 2] { event.take_out(1, pot) }
+    event.close()
+    tab = bo.open_tab("/cook-offs/{id}")
+    expect tab.texts(css(".hero h2")) == ["Texas Red"] and tab.texts(css(".ahead")) == ["+0.50"]
+    expect tab.texts(css(".prize-standings h2")) == ["Hottest 0 picks"]
+    expect tab.has_text(css(".prize-standings"), "No pots were entered.")
+  })
+}
+
 // What became of the picks that Bo and Cy made for a prize, if any.
 type Fate = never_made | agreed | opposed | cleared | withdrawn | removed | named_as_cooks
 

@@ -1,6 +1,7 @@
 import server/scenarios
 import ../share/dishes { Dish, DishName }
 import ./cast { Event, best_name, gathered, taste, vegetarian, with_prizes }
+import ./cook_offs { Details }
 import ./main { play }
 import ./pots { Entry }
 import ./voting
@@ -52,6 +53,17 @@ test "a prize's name can't be invisible, any more than a pot's can" {
 
     for name in [Text("🌶"), Text("👩\u{200d}🍳")] { event.add_prize(name) }
     expect names(event) == ["Hottest", "🌶", "👩\u{200d}🍳"]
+  })
+}
+
+test "a soft hyphen or a direction mark is a name, for a cook-off, a pot or a prize" {
+  play(() => {
+    event = gathered()
+    name = Text(each("\u{ad}", "\u{200e}"))
+    _ = event.ann.send(Server.cook_offs.host(Details { title: name, description: "" }))
+    event.add_pot(name, [])
+    event.add_prize(name)
+    expect names(event) == [name]
   })
 }
 

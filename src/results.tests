@@ -2,7 +2,7 @@ import tasks
 import test_tabs { css }
 import server/scenarios { becomes_true, kill, start }
 import ./account { joined, signed_in }
-import ./cast { Event, guest, taste, vote, with_pots }
+import ./cast { Event, guest, taste, vote, with_no_cooks, with_pots }
 import ./main { play }
 import ./organizing
 import ./people
@@ -136,5 +136,40 @@ test "after the close, the standings only change to credit a cook who joins by t
     kill()
     start([])
     for taster in [ann, cy, di] { expect taster.send(asking) == expected }
+  })
+}
+
+test "two pots that show the same score aren't tied unless their exact scores are" with test_tabs {
+  play(() => {
+    event = with_no_cooks().opened()
+    Event { id, bo, cy, .. } = event
+    for number in 5..=16 { event.add_pot("Chili {number}", []) }
+    shared = List.filled_by(13, i => i + 3)
+    vote(bo, id, [1] + shared, 1)
+    vote(cy, id, [2, 16] + shared, 2)
+    event.close()
+    tab = bo.open_tab("/cook-offs/{id}")
+    expect tab.texts(css(".hero h2")) == ["Verde"]
+    expect tab.texts(css("tbody .pot-number")) == ["2", "1", "16"] + shared.map(pot => "{pot}")
+    expect tab.texts(css(".place")) == ["1", "2", "3"] + List.filled(13, Text("tied 4"))
+    expect tab.texts(css(".score")) == ["+0.93", "+0.93", "−0.07"] + List.filled(13, Text("−0.14"))
+  })
+}
+
+test "nobody voted, if the only ballot was withdrawn" with test_tabs {
+  play(() => {
+    event = with_no_cooks().opened()
+    Event { id, bo, .. } = event
+    vote(bo, id, [2, 3], 2)
+    bo.send(Server.voting.withdraw(id))
+    event.close()
+    tab = bo.open_tab("/cook-offs/{id}{each("", "/screen")}")
+    expect tab.texts(css(".hero h2")) == ["Nobody voted"]
+    expect tab.texts(css("tbody tr:has(.place)")) == [
+      "tied 1 1 Texas Red On no ballot 0 0 0.00 0.00",
+      "tied 1 2 Verde On no ballot 0 0 0.00 0.00",
+      "tied 1 3 Three Bean On no ballot 0 0 0.00 0.00",
+      "tied 1 4 White On no ballot 0 0 0.00 0.00",
+    ]
   })
 }

@@ -5,7 +5,7 @@ import server/scenarios { TestClient }
 import server/two_worlds
 import ../share/dishes { Dish }
 import ./account { joined_at }
-import ./cast { Event, guest, pick, taste, vote, with_pots }
+import ./cast { Event, guest, pick, taste, vote, with_pots, write_note }
 import ./cook_offs
 import ./main { play }
 import ./pots { Entry }
@@ -95,7 +95,7 @@ test "nobody can tell whether someone has a notice" {
     })
 
     for outsider in [ann, cy] {
-      _ = outsider.send(Server.voting.write_note(id, 4, Edit.of("", "Hot")))
+      write_note(outsider, id, 4, "Hot")
       vote_and_pick(outsider, id, [3, 4])
     }
 
@@ -111,7 +111,7 @@ test "nobody can tell whether someone has a notice" {
 fn take_part(taster: TestClient, id: Str) {
   vote_and_pick(taster, id, [2, 4])
   taster.send(Server.voting.withdraw(id))
-  _ = taster.send(Server.voting.write_note(id, 4, Edit.of("", "Smoky")))
+  write_note(taster, id, 4, "Smoky")
 }
 
 // Someone called Ed signs up, with an address that has this before the @.
@@ -275,7 +275,7 @@ test "taking a pot out of a prize doesn't show whether someone had picked it" {
     _ = bo.send(Server.voting.sheet(id))
     event.take_out(hottest, 2)
     for outsider in [ann, cy] {
-      _ = outsider.send(Server.voting.write_note(id, 4, Edit.of("", "Hot")))
+      write_note(outsider, id, 4, "Hot")
       vote(outsider, id, [3, 4], 3)
       outsider.send(Server.voting.withdraw(id))
       vote_and_pick(outsider, id, [3, 4])

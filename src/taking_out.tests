@@ -5,6 +5,7 @@ import server/scenarios { TestClient, kill, start }
 import ./account { joined }
 import ./cast {
   Event, best_name, card_of, guest, lines, pick, picks_of, taste, vegetarian, vote, with_prizes,
+  write_note,
 }
 import ./main { play }
 import ./pots
@@ -24,7 +25,7 @@ test "a pot that's taken out stays in the rest of the contest, and the prize is 
     event = with_prizes().opened()
     Event { id, code, cy, .. } = event
     vote(cy, id, [1, 2, 3], 3)
-    _ = cy.send(Server.voting.write_note(id, 3, Edit.of("", "Smoky")))
+    write_note(cy, id, 3, "Smoky")
     pick(cy, id, best_name, 3)
     event.take_out(vegetarian, 3)
     sheet = cy.send(Server.voting.sheet(id))

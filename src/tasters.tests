@@ -1,6 +1,6 @@
 import test_tabs { css }
 import server/scenarios { kill, start, wait }
-import ./cast { Event, card_of, guest, taste, vote, with_pots }
+import ./cast { Event, card_of, guest, taste, vote, with_no_cooks, with_pots, write_note }
 import ./cook_offs
 import ./main { play }
 import ./results
@@ -91,5 +91,18 @@ test "a screen comes back however soon its account is let back in" with test_tab
     event.add_pot("Latecomer", [])
     wait(10s)
     expect tab.texts(css(".pot-name")).has("Latecomer")
+  })
+}
+
+test "someone who is let back in has a blank card, but keeps their notes" with test_tabs {
+  play(() => {
+    event = with_no_cooks().opened()
+    Event { id, cy, .. } = event
+    vote(cy, id, [2, 3], 2)
+    write_note(cy, id, 3, "Smoky")
+    event.remove("Cy")
+    event.let_back_in("Cy")
+    expect card_of(cy, id) == ([], none)
+    expect cy.open_tab("/cook-offs/{id}").texts(css("#pot-3 .note")) == ["Smoky"]
   })
 }

@@ -1,6 +1,6 @@
 import test_tabs { css }
 import server/scenarios { becomes_true }
-import ./cast { Event, guest, taste, vote, with_pots }
+import ./cast { Event, guest, taste, vote, with_no_cooks, with_pots }
 import ./main { play }
 import ./voting
 
@@ -32,6 +32,22 @@ test "tasters watch the visitors arrive, and are sent to the quiet pots that the
     di.send(Server.voting.set_tried(id, 2, false))
     turnout = di.send(Server.turnout.so_far(id))
     expect turnout.pots[1].visitors == 0 and (turnout.ballots, turnout.undecided) == (1, 1)
+  })
+}
+
+test "up to three pots are suggested, until the taster has tried them all" with test_tabs {
+  play(() => {
+    event = with_no_cooks().opened()
+    Event { id, bo, cy, .. } = event
+    for name in ["Mole", "Rojo"] { event.add_pot(name, []) }
+    tab = cy.open_tab("/cook-offs/{id}")
+    expect tab.texts(css(".try-next")) == ["Try any pots you like, and skip the rest."]
+    taste(bo, id, [5, 6])
+    expect becomes_true(5s, () => tab.texts(css(".try-next .pot-number")) == ["1", "2", "3"])
+    tab.click("Tried Texas Red")
+    expect tab.texts(css(".try-next .pot-number")) == ["2", "3", "4"]
+    for name in ["Verde", "Three Bean", "White", "Mole", "Rojo"] { tab.click("Tried {name}") }
+    expect tab.texts(css(".try-next")) == ["You've tried all that you can."]
   })
 }
 

@@ -3,7 +3,7 @@ import calls { Edit }
 import tasks
 import server/scenarios { anonymous, checkpoint, kill, start }
 import ./account { joined, mailed_code, signed_in }
-import ./cast { Event, card_of, guest, taste, vote, with_pots }
+import ./cast { Event, card_of, guest, taste, vote, with_pots, write_note }
 import ./main { play }
 import ./cook_offs
 import ./organizing
@@ -29,7 +29,7 @@ test "a ballot outlasts its taster's joining again, writing a note or renaming t
     Event { id, code, ann, .. } = with_pots().opened()
     vote(ann, id, [1, 2], 1)
     _ = ann.send(Server.cook_offs.join(code))
-    _ = ann.send(Server.voting.write_note(id, 3, Edit.of("", "Smoky")))
+    write_note(ann, id, 3, "Smoky")
     details = copy ann.send(Server.cook_offs.overview(id)).details
     renamed = cook_offs.Details { ..details, title: "Chili Monday" }
     _ = ann.send(Server.organizing.describe(id, Edit.of(details, renamed)))
