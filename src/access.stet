@@ -178,13 +178,18 @@ spec fn is_cooks_tick(db: State, key: TasterKey, number: PotNumber, cooks: [Emai
     and db.card_at(key).tried.has(number)
 }
 
-// Clears this prize's pick on each card that has the pot ticked. This returns nothing either.
-pub fn clear_visitors_picks(edit db: State, host: Organizer, prize: PrizeNumber, pot: PotNumber) {
+// Each card that has the pot ticked loses its pick for this prize. This returns nothing either.
+pub fn make_visitors_lose_picks(
+  edit db: State,
+  host: Organizer,
+  prize: PrizeNumber,
+  pot: PotNumber,
+) {
   spec id = host.viewer.cook_off_id
   claim identical(db, State { ..old db, cards: db.cards })
   claim every key: TasterKey {
     if key.0 == id and (old db).has_pick_at_stake(key, prize, pot) {
-      db.has_cleared_pick(old db, key, prize, pot)
+      db.has_lost_pick(old db, key, prize, pot)
     } else {
       identical(db.cards.row(key), (old db).cards.row(key))
     }
@@ -195,7 +200,7 @@ pub fn clear_visitors_picks(edit db: State, host: Organizer, prize: PrizeNumber,
     invariant identical(db, State { ..old db, cards: db.cards })
     invariant every other: TasterKey {
       if keys[..done].has(other) and (old db).has_pick_at_stake(other, prize, pot) {
-        db.has_cleared_pick(old db, other, prize, pot)
+        db.has_lost_pick(old db, other, prize, pot)
       } else {
         identical(db.cards.row(other), (old db).cards.row(other))
       }
@@ -206,8 +211,8 @@ pub fn clear_visitors_picks(edit db: State, host: Organizer, prize: PrizeNumber,
     card = open_card(db, key)
     prove identical(card, (old db).card_at(key))
     if card.tried.has(pot) and card.picks.has(prize) {
-      db.cards.put(key, Private(key.1, card.with_pick_lost(prize, pot)))
-      prove db.has_cleared_pick(old db, key, prize, pot)
+      db.cards.put(key, Private(key.1, card.with_lost_pick(prize, pot)))
+      prove db.has_lost_pick(old db, key, prize, pot)
       prove every other: TasterKey {
         other == key or identical(db.card_at(other), earlier.card_at(other))
       }

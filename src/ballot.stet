@@ -1,4 +1,8 @@
-// A taster's card, and the ballot that it becomes when they pick a favorite.
+// A taster's card, and the ballot that it becomes when they choose a favorite.
+//
+// A taster *chooses* a favorite, and *picks* only for an extra prize. They can *clear* a pick
+// themselves, and they *lose* one when the organizer *takes out* of that prize a pot that they've
+// ticked.
 import calls
 import server/store
 import ../share/limits { max_pots, max_prize_name, max_prizes, min_pots }
@@ -29,7 +33,7 @@ pub type Notice = removed | named_cook(PotNumber?)
 pub data Card {
   tried: Set<PotNumber> = Set(),
   favorite: PotNumber? = none,
-  notice: Notice? = none,  // the latest, until they next pick a favorite
+  notice: Notice? = none,  // the latest, until they next choose a favorite
   picks: Map<PrizeNumber, PotNumber> = Map(),
 
   // The pot whose being taken out of a prize cost them their pick, until they pick for it again.
@@ -156,8 +160,9 @@ pub fn Card.withdrawn(self) -> Card {
   Card { ..self, favorite: none, picks: Map() }
 }
 
-// For a taster who turns out to have cooked a pot that they've ticked. They have to pick a favorite
-// again whichever it was, or else the count of ballots would tell the organizer if it was this one.
+// For a taster who turns out to have cooked a pot that they've ticked. They have to choose a
+// favorite again whichever it was, or else the count of ballots would tell the organizer if it was
+// this one.
 pub fn Card.handed_back(self, own_pot: PotNumber) -> Card {
   claim every other: PotNumber {
     result.tried.has(other) == (other != own_pot and @tried.has(other))
@@ -241,18 +246,18 @@ pub fn Card.with_pick(self, number: PrizeNumber, prize: Prize, pot: PotNumber?) 
 
 // For a taster who has ticked a pot that's taken out of the prize. They have to pick again
 // whichever pot they had picked, or else the count of picks would show how many this one had won.
-pub fn Card.with_pick_lost(self, prize: PrizeNumber, taken_out: PotNumber) -> Card {
-  claim result.has_lost_pick(self, prize, taken_out)
+pub fn Card.with_lost_pick(self, prize: PrizeNumber, pot: PotNumber) -> Card {
+  claim result.has_lost_pick(self, prize, pot)
 
   var picks = copy @picks, lost_picks = copy @lost_picks
   picks.swap_remove(prize)
-  lost_picks[prize] = taken_out
+  lost_picks[prize] = pot
   Card { ..self, picks, lost_picks }
 }
 
 // Whether the card has no pick for this prize, names the pot as the reason, and is otherwise as it
 // was.
-pub spec fn Card.has_lost_pick(self, was: Card, prize: PrizeNumber, taken_out: PotNumber) -> Bool {
+pub spec fn Card.has_lost_pick(self, was: Card, prize: PrizeNumber, pot: PotNumber) -> Bool {
   opaque
 
   identical(self, Card { ..was, picks: @picks, lost_picks: @lost_picks })
@@ -260,8 +265,7 @@ pub spec fn Card.has_lost_pick(self, was: Card, prize: PrizeNumber, taken_out: P
       @picks.get(other) == if other == prize { none } else { was.picks.get(other) }
     }
     and every other: PrizeNumber {
-      @lost_picks.get(other)
-        == if other == prize { some(taken_out) } else { was.lost_picks.get(other) }
+      @lost_picks.get(other) == if other == prize { some(pot) } else { was.lost_picks.get(other) }
     }
 }
 

@@ -107,7 +107,7 @@ test "a tasting note stays with its pot, and comes back with the results" with t
   })
 }
 
-test "a taster who picked no favorite can still read their notes after the close" with test_tabs {
+test "a taster who chose no favorite can still read their notes after the close" with test_tabs {
   play(() => {
     event = with_pots().opened()
     Event { id, bo, .. } = event

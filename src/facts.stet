@@ -71,7 +71,7 @@ pub spec fn State.has_pick_at_stake(
   @card_at(key).tried.has(pot) and @card_at(key).picks.has(prize)
 }
 
-pub spec fn State.has_cleared_pick(
+pub spec fn State.has_lost_pick(
   self,
   was: State,
   key: TasterKey,
@@ -90,7 +90,7 @@ pub spec fn State.has_lost_pick_fairly(self, was: State, key: TasterKey) -> Bool
       was.has_entry(key.0, prize, pot)
         and not @has_entry(key.0, prize, pot)
         and was.has_pick_at_stake(key, prize, pot)
-        and @has_cleared_pick(was, key, prize, pot)
+        and @has_lost_pick(was, key, prize, pot)
     }
   }
 }

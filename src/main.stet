@@ -25,7 +25,7 @@ claim never uses private_rows.read_as except [
   access.own_note,
   access.unveil,
   access.hand_back_cooks_cards,
-  access.clear_visitors_picks,
+  access.make_visitors_lose_picks,
   state.State.rules,
   state.State.invariants,
 ]

@@ -32,8 +32,8 @@ data ModelTaster {
   tried: List<Int> = [],
   favorite: Int? = none,
   notice: Notice? = none,
-  picks: Map<Int, Int> = Map(),      // by prize
-  taken_out: Map<Int, Int> = Map(),  // the pot that cost them a pick, by prize
+  picks: Map<Int, Int> = Map(),       // by prize
+  lost_picks: Map<Int, Int> = Map(),  // the pot that cost them a pick, by prize
 }
 
 data Model {
@@ -49,8 +49,8 @@ data Model {
 type Step =
   | tick(Int)
   | untick(Int)
-  | pick(Int)
-  | pick_for(prize: Int, pot: Int?)
+  | choose_favorite(Int)
+  | pick(prize: Int, pot: Int?)
   | withdraw
   | add_pot(cooks: List<Int>, prizes: List<Int>)
   | set_entered(prize: Int, pot: Int, is_entered: Bool)
@@ -70,7 +70,7 @@ fn Model.apply(edit self, person: Int, step: Step) -> Bool {
   }
 
   if @is_closed { return step is :close and person == @organizer }
-  if step is :tick(_) | :untick(_) | :pick(_) | :pick_for(_, _) | :withdraw {
+  if step is :tick(_) | :untick(_) | :choose_favorite(_) | :pick(_, _) | :withdraw {
     return @vote(person, step)
   }
 
@@ -95,7 +95,7 @@ fn Model.apply(edit self, person: Int, step: Step) -> Bool {
 
       for edit taster in @tasters {
         if taster.tried.has(number) and taster.picks.swap_remove(prize) is not none {
-          taster.taken_out[prize] = number
+          taster.lost_picks[prize] = number
         }
       }
     }
@@ -108,7 +108,7 @@ fn Model.apply(edit self, person: Int, step: Step) -> Bool {
         taster.tried.retain(pot => pot != number)
         taster.favorite = none
         taster.picks.clear()
-        taster.taken_out.clear()
+        taster.lost_picks.clear()
         taster.notice = Notice.named_cook(number)
       }
     }
@@ -143,15 +143,15 @@ fn Model.vote(edit self, person: Int, step: Step) -> Bool {
       if taster.favorite is some(pot) and (left.size < 2 or not left.has(pot)) { return false }
       taster.tried = left
     }
-    :pick(number) => {
+    :choose_favorite(number) => {
       if taster.tried.size < 2 or not taster.tried.has(number) { return false }
       taster = ModelTaster { ..taster, favorite: number, notice: none }
     }
-    :pick_for(prize, some(number)) => {
+    :pick(prize, some(number)) => {
       taster.picks[prize] = number
-      taster.taken_out.swap_remove(prize)
+      taster.lost_picks.swap_remove(prize)
     }
-    :pick_for(prize, none) => { taster.picks.swap_remove(prize) }
+    :pick(prize, none) => { taster.picks.swap_remove(prize) }
     else => taster = ModelTaster { ..taster, favorite: none, picks: Map() }
   }
 
@@ -209,9 +209,9 @@ fn send(people: [TestClient], model: Model, person: Int, step: Step) -> Int {
   reply = match step {
     :tick(number) => client.post_call(Server.voting.set_tried(id, number, true))
     :untick(number) => client.post_call(Server.voting.set_tried(id, number, false))
-    :pick(number) => client.post_call(Server.voting.pick_favorite(id, number))
+    :choose_favorite(number) => client.post_call(Server.voting.pick_favorite(id, number))
     :withdraw => client.post_call(Server.voting.withdraw(id))
-    :pick_for(prize, pot) => {
+    :pick(prize, pot) => {
       client.post_call(Server.voting.set_pick(id, prize, pot.map(it => PotNumber(it))))
     }
     :add_pot(cooks, entered) => {
@@ -274,7 +274,7 @@ fn check_sheets(people: [TestClient], model: Model) {
     expect sheet.prizes.map(it => (it.pick, it.choices))
       == all_prizes.map(prize => (taster.picks.get(prize), model.choices(taster, prize)))
     expect sheet.prizes.map(it => it.taken_out)
-      == all_prizes.map(prize => taster.taken_out.get(prize))
+      == all_prizes.map(prize => taster.lost_picks.get(prize))
   }
 }
 
@@ -368,7 +368,7 @@ fn opened_by(people: [TestClient], organizer: Int) -> Model {
   model
 }
 
-// Most steps are ticks and picks, so that the organizer's steps have ballots to disturb.
+// Most steps are ticks, favorites and picks, so that the organizer's steps have ballots to disturb.
 fn drawn_step(edit rng: random.Rng, model: Model) -> (Int, Step) {
   (anyone, pot) = (rng.below(names.size), 1 + rng.below(model.next_pot))
   manager = if rng.below(5) == 0 { anyone } else { model.organizer }
@@ -376,7 +376,7 @@ fn drawn_step(edit rng: random.Rng, model: Model) -> (Int, Step) {
   prize = 1 + rng.below(all_prizes.size)
   match rng.below(40) {
     0..=8 => (anyone, :tick(pot))
-    9..=15 => (anyone, :pick(pot))
+    9..=15 => (anyone, :choose_favorite(pot))
     16 | 17 => (anyone, :untick(pot))
     18 => (anyone, :withdraw)
     19 | 20 => (manager, :name_cooks(pot, cooks))
@@ -389,9 +389,9 @@ fn drawn_step(edit rng: random.Rng, model: Model) -> (Int, Step) {
       // A pot that's drawn at random is seldom a valid pick.
       choices = model.choices(model.tasters[anyone], prize)
       is_valid = rng.below(4) > 0 and not choices.is_empty()
-      (anyone, :pick_for(prize, if is_valid { choices[rng.below(choices.size)] } else { pot }))
+      (anyone, :pick(prize, if is_valid { choices[rng.below(choices.size)] } else { pot }))
     }
-    34 => (anyone, :pick_for(prize, none))
+    34 => (anyone, :pick(prize, none))
     35 | 36 => (manager, :set_entered(prize, pot, rng.below(2) == 0))
     // Taken out sooner, pots would leave too few picks to disturb.
     37 | 38 if model.tasters.any(it => it.picks.has(prize)) => (manager, :take_out(prize, pot))

@@ -25,7 +25,7 @@ fn notices(taster: TestClient, id: Str) -> List<Text> {
   shown
 }
 
-test "someone who's removed and let back in is told so, until they pick a favorite" {
+test "someone who's removed and let back in is told so, until they choose a favorite" {
   play(() => {
     event = with_one_cook().opened()
     Event { id, cy, .. } = event

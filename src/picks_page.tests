@@ -179,7 +179,7 @@ fn of_taking_out(pot: Int, prize: Str) -> Text {
   "The organizer took pot {pot} out of “{prize}”. You had ticked it, so your pick for that prize was cleared."
 }
 
-test "someone whose picks are cleared is told why, until they pick for each prize again" {
+test "someone who loses picks is told why, until they pick for each prize again" {
   play(() => {
     event = with_prizes().opened()
     Event { id, cy, .. } = event
@@ -207,7 +207,7 @@ test "someone whose picks are cleared is told why, until they pick for each priz
   })
 }
 
-test "a cleared pick's notice outlasts the pot's return and the close, and only its taster sees it" {
+test "a lost pick's notice outlasts the pot's return and the close, and only its taster sees it" {
   play(() => {
     event = with_prizes().opened()
     Event { id, ann, cy, .. } = event

@@ -69,7 +69,7 @@ test "a cook's address isn't taken for a longer one that contains it" with test_
   })
 }
 
-test "a cook can be picked from the tasters whose names contain what's typed" with test_tabs {
+test "a cook can be selected from the tasters whose names contain what's typed" with test_tabs {
   play(() => {
     Event { id, code, ann, .. } = gathered()
     _ = guest("Heidi", code)

@@ -160,7 +160,7 @@ test "a prize has no winner if its picks cancel out, or if it has none, or no po
   })
 }
 
-test "a prize whose picks were cleared, or that's down to one pot, says so" with test_tabs {
+test "a prize whose picks were lost, or that's down to one pot, says so" with test_tabs {
   play(() => {
     event = with_no_cooks()
     Event { id, ann, cy, .. } = event

@@ -145,7 +145,7 @@ export mutation take_out(
         and PrizeNumber.of(seen.value.number) is some(number)
         and (old db).has_entry(id, number, pot)
         and (old db).has_pick_at_stake(key, number, pot) {
-      db.has_cleared_pick(old db, key, number, pot)
+      db.has_lost_pick(old db, key, number, pot)
     } else {
       identical(db.cards.row(key), (old db).cards.row(key))
     }
@@ -167,7 +167,7 @@ export mutation take_out(
   prize = cook_off.prizes.get(number) else return
   if not prize.pots.has(pot) { return }
   seen.check_unchanged(ListedPrize(number, prize))
-  if cook_off.phase is :voting { access.clear_visitors_picks(edit db, host, number, pot) }
+  if cook_off.phase is :voting { access.make_visitors_lose_picks(edit db, host, number, pot) }
   var pots = copy prize.pots
   pots.swap_remove(pot)
   cook_off.prizes[number] = Prize { ..prize, pots }

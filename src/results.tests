@@ -80,8 +80,8 @@ test "when ballots race the close, just those that were accepted are counted" {
     Event { id, ann, bo, cy, .. } = with_pots().opened()
     taste(bo, id, [3, 4])
     taste(cy, id, [3, 4])
-    (pick, close) = (Server.voting.pick_favorite(id, 4), Server.organizing.close_voting(id))
-    racers = [(bo, pick), (ann, close), (cy, pick)]
+    (choosing, closing) = (Server.voting.pick_favorite(id, 4), Server.organizing.close_voting(id))
+    racers = [(bo, choosing), (ann, closing), (cy, choosing)]
     simulate(only: [], () => {
       replies = tasks.map_index(3, i => racers[i].0.post_call(racers[i].1))
       expect replies[1].status() == 200

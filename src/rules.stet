@@ -114,13 +114,13 @@ fn leaves_results_alone(before: State, after: State) -> Bool {
 }
 
 // The organizer can hand a ballot back, which leaves no favorite, and so no picks. Or they can
-// clear picks by taking a pot out of a prize. They can't add anything.
+// make it lose picks by taking a pot out of a prize. They can't add anything.
 fn is_own_vote(before: State, after: State, user_id: Str) -> Bool {
   after.cards.all_changes(before.cards, (key, _, _) => {
     key.1 == user_id
       or (before.is_run_by(key.0, user_id)
         and (only_takes_away(before.card(key), after.card(key))
-          or only_clears_picks(before, after, key)))
+          or only_loses_picks(before, after, key)))
   })
 }
 
@@ -131,7 +131,7 @@ fn only_takes_away(earlier: Card, later: Card) -> Bool {
 }
 
 // Whether the card loses nothing but picks, and those only for prizes that a pot on it has left.
-fn only_clears_picks(before: State, after: State, key: TasterKey) -> Bool {
+fn only_loses_picks(before: State, after: State, key: TasterKey) -> Bool {
   claim if after.has_lost_pick_fairly(before, key) { result }
 
   (earlier, later) = (before.card(key), after.card(key))
@@ -167,7 +167,7 @@ fn leaves_cards_alone(before: State, after: State, user_id: Str) -> Bool {
   after.cards.all_changes(before.cards, (key, _, _) => {
     (key.1 == user_id and has_same_lineup)
       or has_cause_to_cut(before, after, key)
-      or only_clears_picks(before, after, key)
+      or only_loses_picks(before, after, key)
   })
 }
 
@@ -192,7 +192,7 @@ fn explains_losses(before: State, after: State, user_id: Str) -> Bool {
       later.notice == earlier.notice or (later.notice is none and later.favorite is not none)
     keeps_losses = keeps_lost_picks(before, after, key)
     if key.1 == user_id and has_same_lineup and keeps_notice and keeps_losses { return true }
-    if only_clears_picks(before, after, key)
+    if only_loses_picks(before, after, key)
         and keeps_losses
         and explains_lost_picks(before, after, key) {
       return true
@@ -322,7 +322,7 @@ pub proof fn taking_out_spoils_no_card(
   require if key.0 == id
       and before.cook_offs.row(id)?.phase != :setup
       and before.has_pick_at_stake(key, number, pot) {
-    after.has_cleared_pick(before, key, number, pot)
+    after.has_lost_pick(before, key, number, pot)
   } else {
     identical(after.cards.row(key), before.cards.row(key))
   }

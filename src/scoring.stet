@@ -95,7 +95,7 @@ pub fn standings(pots: [PotNumber], ballots: [Ballot]) -> List<Standing> {
         and every other in result { other.tally.score <= standing.tally.score })
   }
 
-  // A pot that nobody picked is never called the winner.
+  // A pot that's nobody's favorite is never called the winner.
   claim every standing in result {
     if standing.is_winner { standing.tally.wins > 0 }
   }
@@ -135,7 +135,7 @@ pub proof fn untried_pot_is_untouched(pot: PotNumber, ballots: [Ballot], at: Siz
   claim tally(pot, ballots) == tally(pot, ballots.without(at))
 }
 
-// Nobody hurts a pot by picking it, or helps one by passing it over.
+// Nobody hurts a pot by making it their favorite, or helps one by passing it over.
 pub proof fn vote_never_backfires(pot: PotNumber, ballots: [Ballot], at: Size) {
   require at < ballots.size <= max_tasters and ballots[at].tried.has(pot)
 

@@ -42,10 +42,10 @@ test "an eighth rounds alike on both sides of zero" {
 type OneOfSix = Int where 1 <= it <= 6
 
 test "scores match a count in sixtieths, and add up to zero" (
-  picks: List<(OneOfSix, List<OneOfSix>)>,
+  votes: List<(OneOfSix, List<OneOfSix>)>,
 ) {
   var ballots = List<Ballot>(), sixtieths = [0; 7]
-  for (favorite, ticked) in picks[..min(picks.size, max_tasters)] {
+  for (favorite, ticked) in votes[..min(votes.size, max_tasters)] {
     losers = Set.of(ticked.filter(pot => pot != favorite)).keys()
     if losers.is_empty() { continue }
     ballots.push(cast(favorite, losers.map(pot => PotNumber(pot))))

@@ -271,7 +271,7 @@ test "someone who was removed during the vote isn't let back in without a notice
   }) == must_tell
 }
 
-test "a notice stays until its taster picks a favorite" {
+test "a notice stays until its taster chooses a favorite" {
   var told = sample(:voting)
   vote(edit told, "bo", [1], notice: Notice.removed)
   expect rule_broken_from(told, "bo", db => vote(edit db, "bo", [1, 3])) == must_tell
@@ -403,11 +403,11 @@ fn rule_broken_by_taking_out(before: State, left: [PotNumber], taster: Str, card
 test "taking a pot out costs its visitors that one pick, and tells them, even the organizer" {
   taster = each("bo", "ann")
   (before, card) = with_two_picks(taster)
-  told = card.with_pick_lost(1, 3)
+  told = card.with_lost_pick(1, 3)
   expect rule_broken_by_taking_out(before, [1, 2, 4], taster, told) is none
   expect rule_broken_by_taking_out(before, [1, 2, 4], taster, card)
     == "a change to the prizes spoils no pick"
-  for untold in [Card { ..told, lost_picks: Map() }, card.with_pick_lost(1, 4)] {
+  for untold in [Card { ..told, lost_picks: Map() }, card.with_lost_pick(1, 4)] {
     expect rule_broken_by_taking_out(before, [1, 2, 4], taster, untold) == must_tell
   }
 
@@ -418,7 +418,7 @@ test "taking a pot out costs its visitors that one pick, and tells them, even th
   }
 
   too_much = [
-    told.with_pick_lost(2, 3),
+    told.with_lost_pick(2, 3),
     Card { ..told, favorite: 3 },
     Card { ..told, picks: Map.of_pairs([(2, 4)]) },
   ]
@@ -427,12 +427,12 @@ test "taking a pot out costs its visitors that one pick, and tells them, even th
     expect rule_broken_by_taking_out(before, [1, 2, 4], taster, cut) == rule
   }
 
-  expect rule_broken_by_taking_out(before, [2, 3, 4], taster, card.with_pick_lost(1, 1)) == rule
+  expect rule_broken_by_taking_out(before, [2, 3, 4], taster, card.with_lost_pick(1, 1)) == rule
 }
 
 test "the notice of a lost pick stays until its taster picks for that prize again" {
   var (before, card) = with_two_picks("bo")
-  told = card.with_pick_lost(1, 1)
+  told = card.with_lost_pick(1, 1)
   put_card(edit before, "bo", told)
   untold = Card { ..told, lost_picks: Map() }
   expect rule_broken_from(before, each("ann", "bo"), db => put_card(edit db, "bo", untold))

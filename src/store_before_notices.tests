@@ -1,7 +1,7 @@
 // test/store_before_notices has the data folder that commit d3e5860 saved in a scene. It's
 // `with_one_cook().opened()`, and Di, at di+chili@example.com, has joined and is the cook of pot 4.
-// Bo ticked 2 and 3, and picked 3. Cy ticked 1, 2 and 3, picked 1, and was then named as the cook
-// of pot 2. Ed voted, and was removed. Bo also hosts Pie Day.
+// Bo ticked 2 and 3, and chose 3 as his favorite. Cy ticked 1, 2 and 3, chose 1, and was then named
+// as the cook of pot 2. Ed voted, and was removed. Bo also hosts Pie Day.
 import test_tabs { css }
 import server/scenarios
 import ./account { signed_in }

@@ -1,10 +1,10 @@
 // test/store_before_prizes has the data folder that commit c849264 saved in a scene.
 //
-// Chili Friday is `with_one_cook().opened()`. Bo ticked 2 and 3, and picked 3. Cy ticked 1, 2 and
-// 3, picked 1, and was then named as the cook of pot 2.
+// Chili Friday is `with_one_cook().opened()`. Bo ticked 2 and 3, and chose 3 as his favorite. Cy
+// ticked 1, 2 and 3, chose 1, and was then named as the cook of pot 2.
 //
-// Pie Day has closed. Ann ticked 1, 2 and 3, and picked 1, which is Bo's. Bo ticked 2 and 3, and
-// picked 3. Cy voted, was removed, and was let back in.
+// Pie Day has closed. Ann ticked 1, 2 and 3, and chose 1, which is Bo's. Bo ticked 2 and 3, and
+// chose 3. Cy voted, was removed, and was let back in.
 import test_tabs { css }
 import server/scenarios
 import ./cast { Event, card_of, vote }

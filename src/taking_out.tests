@@ -16,7 +16,7 @@ import ./voting
 with scenarios
 
 // For each prize, the pot that the taster is told cost them their pick.
-fn losses_of(taster: TestClient, id: Str) -> List<Int?> {
+fn lost_picks_of(taster: TestClient, id: Str) -> List<Int?> {
   taster.send(Server.voting.sheet(id)).prizes.map(prize => prize.taken_out)
 }
 
@@ -30,7 +30,7 @@ test "a pot that's taken out stays in the rest of the contest, and the prize is 
     event.take_out(vegetarian, 3)
     sheet = cy.send(Server.voting.sheet(id))
     expect card_of(cy, id) == ([1, 2, 3], some(3)) and sheet.pots[2].note == "Smoky"
-    expect picks_of(cy, id) == [none, some(3)] and losses_of(cy, id) == [none, none]
+    expect picks_of(cy, id) == [none, some(3)] and lost_picks_of(cy, id) == [none, none]
     expect cy.send(Server.turnout.so_far(id)).pots[2].visitors == 1
     expect sheet.pots[2].prizes == ["Best name"] and sheet.prizes[0].choices == [1, 2]
     expect pick(cy, id, vegetarian, 3) fails e and e.message.contains("one of its pots")
@@ -68,7 +68,7 @@ test "someone who hasn't ticked the pot keeps their pick, and has no notice" {
     for taster in [ann, bo, cy, di] {
       so_far = taster.send(Server.turnout.so_far(id))
       expect so_far.ballots == 2 and so_far.prizes.map(it => it.picks) == [1, 0]
-      expect losses_of(taster, id) == [none, none]
+      expect lost_picks_of(taster, id) == [none, none]
         and taster.send(Server.voting.sheet(id)).notice is none
     }
 
@@ -90,12 +90,12 @@ test "everyone who ticked the pot loses that one pick, whichever pot it was for,
     kill()
     start([])
     expect card_of(taster, id) == (tried, some(3)) and picks_of(taster, id) == [none, some(3)]
-    expect losses_of(taster, id) == [some(3), none]
+    expect lost_picks_of(taster, id) == [some(3), none]
     expect event.close_and_count().prizes.map(it => it.ballots) == [0, 1]
   })
 }
 
-test "taking out a pot that's out already clears no pick" {
+test "taking out a pot that's out already costs nobody a pick" {
   play(() => {
     event = with_prizes().opened()
     Event { id, ann, cy, .. } = event
@@ -158,8 +158,8 @@ test "a pick that races a pot's being taken out is counted without it, refused, 
     simulate(only: [], () => {
       statuses = tasks.map_index(3, i => racers[i].0.post_call(racers[i].1).status())
       expect statuses[1..] == [200, 200] and picks_of(cy, id)[0] is none
-      expect (statuses[0], losses_of(cy, id)[0]) is (200, some(3)) | (400, none)
-      expect (picks_of(di, id)[0], losses_of(di, id)[0]) is (some(2), none) | (none, some(3))
+      expect (statuses[0], lost_picks_of(cy, id)[0]) is (200, some(3)) | (400, none)
+      expect (picks_of(di, id)[0], lost_picks_of(di, id)[0]) is (some(2), none) | (none, some(3))
     })
   })
 }

@@ -8,7 +8,7 @@ pub data Traffic { key number: Int, name: Text, visitors: Int, needs_visitors: B
 
 pub data PickCount { key number: Int, name: Text, picks: Int }
 
-// `undecided` counts the tasters who have ticked a pot, but haven't picked a favorite.
+// `undecided` counts the tasters who have ticked a pot, but haven't chosen a favorite.
 pub data Turnout { pots: List<Traffic>, ballots: Int, undecided: Int, prizes: List<PickCount> }
 
 export query so_far(user: User, db: State, id: Text) -> Turnout {

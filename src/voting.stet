@@ -1,4 +1,4 @@
-// A taster ticks the pots that they've tried, and picks a favorite. The rules in state.stet would
+// A taster ticks the pots that they've tried, and chooses a favorite. The rules in state.stet would
 // hold even if every vote were refused or dropped, so the claims here say that none is.
 import calls { Edit }
 import server/backend { User }
@@ -18,8 +18,8 @@ pub data SheetPot {
   prizes: List<Text>,
 }
 
-// `choices` are the pots that this taster may pick now. If they've lost their pick, `taken_out` is
-// the pot that cost them it.
+// `choices` are the pots that this taster may pick now. `taken_out` is the pot that cost them
+// their pick, from the card's `lost_picks`.
 pub data SheetPrize { key number: Int, name: Text, choices: List<Int>, pick: Int?, taken_out: Int? }
 
 // Every pot, and what this taster has made of them. It's a ballot if it has a favorite.

@@ -119,7 +119,7 @@ test "someone who hasn't joined can't vote, even the site's admin" {
   })
 }
 
-test "picking a pot on one device while unticking it on another can't spoil the ballot" {
+test "choosing a favorite on one device while unticking it on another can't spoil the ballot" {
   play(() => {
     Event { id, ann, .. } = with_pots().opened()
     vote(ann, id, [1, 2, 3], 1)
@@ -140,7 +140,7 @@ test "a ballot outlasts a crash, a failing disk and a restart" {
   play(() => {
     Event { id, bo, .. } = with_pots().opened()
     taste(bo, id, [2, 3])
-    same_call = bo.with_header("idempotency-key", "pick")
+    same_call = bo.with_header("idempotency-key", "favorite")
     _ = simulate(() => same_call.post_call(Server.voting.pick_favorite(id, 3)))
     same_call.send(Server.voting.pick_favorite(id, 3))
     kill()

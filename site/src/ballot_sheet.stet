@@ -158,12 +158,12 @@ view BallotStatus(id: Text, sheet: Sheet, on.pick) {
 // This reads the sheet again, since a pick that was made on another device may not have shown yet.
 fn agrees_to_lose_picks(id: Text) -> Bool {
   latest = await Server.voting.sheet(id)
-  lost = latest.prizes.filter(prize => prize.pick is not none).map(prize => "“{prize.name}”")
-  if lost.is_empty() { return true }
-  noun = if lost.size == 1 { "pick" } else { "picks" }
+  at_stake = latest.prizes.filter(prize => prize.pick is not none).map(prize => "“{prize.name}”")
+  if at_stake.is_empty() { return true }
+  noun = if at_stake.size == 1 { "pick" } else { "picks" }
   await dialog.confirm(
     "Withdraw your ballot?",
-    "You'll lose your {noun} for {locale.list(lost)} too. Picks don't come back when you vote again.",
+    "You'll lose your {noun} for {locale.list(at_stake)} too. Picks don't come back when you vote again.",
     accept: "Withdraw ballot",
     is_destructive: true,
   )

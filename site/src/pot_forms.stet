@@ -116,7 +116,7 @@ view CooksField(edit entry: Draft<Entry>, roster: [ListedTaster]) {
   </div>
 }
 
-// Enter picks the first of these, so that has to be just what was typed, and not a taster whose
+// Enter selects the first of these, so that has to be just what was typed, and not a taster whose
 // name or address contains it. The list leaves out whoever is chosen already.
 fn suggestions(typed: Str, chosen: [Option], roster: [ListedTaster]) -> List<Option> {
   matches = roster
@@ -133,7 +133,7 @@ fn option_for(cook: Str, roster: [ListedTaster]) -> Option {
   Option { value: cook, label: roster.first_where(it => it.email == cook)?.name else cook }
 }
 
-// A name that's typed in full counts as picking that taster, unless two have it.
+// A name that's typed in full counts as selecting that taster, unless two have it.
 fn address_for(typed: Str, roster: [ListedTaster]) -> Text {
   if tasters_named(typed, roster) is [only] and not typed.has('@') { only.email } else { typed }
 }
