@@ -5,7 +5,8 @@ import email { Email }
 import server/backend { User }
 import server/private_rows { Private }
 import ../share/dishes { Dish }
-import ./ballot { Ballot, Card, PotNumber, Prize, PrizeNumber }
+import ./ballot { Ballot, Card }
+import ./lineup { PotNumber, Prize, PrizeNumber }
 import ./state { Blurb, CookOff, Pot, State, Taster, TasterKey }
 
 // A user and a cook-off that they're in. Only this module can make one.

@@ -5,22 +5,8 @@
 // ticked.
 import calls
 import server/store
-import ../share/limits { max_pots, max_prize_name, max_prizes, min_pots }
-
-// A pot's number in its cook-off, as on its sign.
-pub type PotNumber = Int where it >= 1
-
-pub type PrizeNumber = Int where it >= 1
-pub type PrizeName = Text where 1 <= it.char_count() <= max_prize_name
-
-// An extra prize, and the pots that are entered in it.
-pub data Prize { name: PrizeName, pots: Set<PotNumber> = Set() }
-
-// A cook-off's prizes, in the order added.
-pub type Prizes = Map<PrizeNumber, Prize> where it.size <= max_prizes
-
-// For a refusal.
-pub fn names_of(prizes: [Prize]) -> Text { prizes.map(prize => "“{prize.name}”").join(" and ") }
+import ../share/limits { max_pots, min_pots }
+import ./lineup { PotNumber, Prize, PrizeNumber, Prizes, quoted_prize_names }
 
 pub data Ballot { tried: Set<PotNumber>, favorite: PotNumber }
   where min_pots <= tried.size <= max_pots and tried.has(favorite)
@@ -293,7 +279,7 @@ pub fn Card.check_picks_can_spare(self, pot: PotNumber, prizes: Prizes) {
 
   if not spoiled.is_empty() {
     fail calls.invalid(
-      "That would spoil your pick for {names_of(spoiled.values())}. A pick has to be one of at least two entered pots that you've tried, so change or clear it first."
+      "That would spoil your pick for {quoted_prize_names(spoiled.values())}. A pick has to be one of at least two entered pots that you've tried, so change or clear it first."
     )
   }
 }

@@ -4,8 +4,8 @@ import calls { Edit, Seen }
 import server/scenarios { TestClient }
 import ../share/dishes { Dish }
 import ./account { joined }
-import ./ballot { PotNumber, PrizeNumber }
 import ./cook_offs { Details }
+import ./lineup { PotNumber, PrizeNumber }
 import ./pots { Entry }
 import ./organizing
 import ./prizes

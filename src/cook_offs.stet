@@ -5,7 +5,7 @@ import server/backend { After, Tx, User }
 import ../share/limits { max_hosted, max_tasters }
 import ./access { Viewer }
 import ./account
-import ./account_mail
+import ./addresses
 import ./join_code
 import ./state { Blurb, CookOff, Phase, State, Taster, TasterKey, Title }
 
@@ -117,7 +117,7 @@ fn add_taster(edit db: State, tx: Tx, id: Str) {
   address = Email.read(tx.members.get(tx.user_id)?.name else "")
     else fail calls.invalid("Your account's email address can't be used in a cook-off.")
 
-  if account_mail.has_tag(address) {
+  if addresses.has_tag(address) {
     fail calls.invalid(
       "Your address has a +tag, so you can't join or host another cook-off. Use an account without the tag."
     )

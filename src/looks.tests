@@ -4,14 +4,14 @@ import test_tabs { BrowserTab, css }
 import server/scenarios { becomes_true }
 import ../share/dishes { Dish }
 import ./account { joined_at }
-import ./ballot { PrizeNumber }
 import ./cast { Event, gathered, guest, pick, taste, vote, with_one_cook }
 import ./cook_offs { Details }
+import ./lineup { PrizeNumber }
 import ./main { play }
 import ./organizing
 import ./pots { Entry }
 
-const lineup: List<Entry> = [
+const entries: List<Entry> = [
   Entry {
     dish: Dish {
       name: "Texas Red",
@@ -54,7 +54,7 @@ const lineup: List<Entry> = [
 pub fn lunchtime() -> Event {
   event = gathered()
   Event { id, code, ann, bo, cy } = event
-  for entry in lineup { ann.send(Server.pots.add(id, entry)) }
+  for entry in entries { ann.send(Server.pots.add(id, entry)) }
   event.open()
   vote(bo, id, [2, 3], 2)
   taste(cy, id, [1, 3])

@@ -5,8 +5,9 @@ import random
 import server/scenarios { TestClient, kill, start }
 import ../share/dishes { Dish }
 import ./account { joined }
-import ./ballot { Notice, PotNumber, PrizeNumber }
+import ./ballot { Notice }
 import ./cook_offs { Details }
+import ./lineup { PotNumber, PrizeNumber }
 import ./main { play }
 import ./organizing
 import ./pots { Entry, ListedPot }

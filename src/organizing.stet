@@ -3,9 +3,9 @@ import calls { Edit }
 import server/backend { After, Tx, User }
 import ../share/limits { min_pots }
 import ./access
-import ./ballot { names_of }
 import ./cook_offs { Details }
 import ./join_code
+import ./lineup { quoted_prize_names }
 import ./state { CookOff, PotKey, State, TasterKey }
 
 export mutation describe(user: User, edit db: State, id: Text, change: Edit<Details>) -> Details {
@@ -63,7 +63,9 @@ export mutation open_voting(user: User, edit db: State, id: Text) {
 
   short = cook_off.prizes.values().filter(prize => prize.pots.size < min_pots)
   if cook_off.phase is :setup and not short.is_empty() {
-    fail calls.invalid("Enter at least two pots in {names_of(short)} before you open voting.")
+    fail calls.invalid(
+      "Enter at least two pots in {quoted_prize_names(short)} before you open voting."
+    )
   }
 
   db.cook_offs.put(id, CookOff { ..cook_off, phase: :voting })

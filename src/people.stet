@@ -10,6 +10,7 @@ import server/password_reset
 import ./account
 import ./account { UserName }
 import ./account_mail
+import ./addresses
 import ./roles
 import ./roles { Role }
 import ./state { database, State }
@@ -54,7 +55,7 @@ export query list(staff: Staff) -> List<Person> {
 // and Invitation's `save` is the transaction.
 export mutation invite(_: Staff, name: UserName, email: Text, role: Role) -> After<Invitation, ()> {
   account_mail.check_can_send()
-  account_mail.check_address(email)
+  addresses.check_address(email)
   After(Invitation { name, email, role })
 }
 

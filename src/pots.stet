@@ -6,8 +6,8 @@ import server/backend { User }
 import ../share/dishes { Dish }
 import ../share/limits { max_cooks, max_pots }
 import ./access
-import ./account_mail
-import ./ballot { PotNumber, Prize, PrizeNumber, Prizes }
+import ./addresses
+import ./lineup { PotNumber, Prize, PrizeNumber, Prizes }
 import ./state { CookOff, Pot, State, TasterKey }
 
 // A pot as its form has it. `cooks` are email addresses.
@@ -57,7 +57,7 @@ fn check_new_cooks(db: State, id: Str, cooks: [Email], saved: [Email]) {
   }
 
   for cook in cooks {
-    if account_mail.has_tag(cook) and not saved.has(cook) and not db.is_in(id, cook) {
+    if addresses.has_tag(cook) and not saved.has(cook) and not db.is_in(id, cook) {
       fail calls.invalid("“{cook}” has a +tag. Leave the tag out, and try again.")
     }
   }

@@ -4,7 +4,7 @@ import unicode
 import server/backend { User }
 import ../share/limits { max_prize_name, max_prizes }
 import ./access
-import ./ballot { PotNumber, Prize, PrizeName, PrizeNumber, Prizes }
+import ./lineup { PotNumber, Prize, PrizeName, PrizeNumber, Prizes }
 import ./state { CookOff, State, TasterKey }
 
 pub data ListedPrize { key number: Int, name: Text, pots: List<Int> }

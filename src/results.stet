@@ -6,7 +6,8 @@ import fields
 import server/backend { User }
 import ./access
 import ./account
-import ./ballot { Ballot, PotNumber, Prize, PrizeNumber }
+import ./ballot { Ballot }
+import ./lineup { PotNumber, Prize, PrizeNumber }
 import ./scoring { Standing, comes_before, is_rounded, one_win, score_of }
 import ./state { Pot, State }
 

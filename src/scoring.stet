@@ -1,6 +1,7 @@
 // Compares each pot's wins with what luck alone would have given it.
 import ../share/limits { max_tasters }
-import ./ballot { Ballot, PotNumber }
+import ./ballot { Ballot }
+import ./lineup { PotNumber }
 
 // Scores are counted in parts of a win. Every number up to `max_pots` divides this, so thirds and
 // sevenths add up exactly, and rounding can't make or break a tie.

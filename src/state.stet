@@ -10,7 +10,8 @@ import server/saved_state
 import server/store
 import ../share/dishes { Dish }
 import ../share/limits { max_hosted, max_pots, max_tasters }
-import ./ballot { Ballot, Card, Notice, PotNumber, Prize, PrizeNumber, Prizes }
+import ./ballot { Ballot, Card, Notice }
+import ./lineup { PotNumber, Prize, PrizeNumber, Prizes }
 import ./roles { Role }
 
 // A form shows the message that follows each `where`.

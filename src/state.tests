@@ -1,6 +1,6 @@
 // These tests break each rule on purpose. The mutations never do, so nothing else would notice if
 // a rule were weakened or removed.
-import ./ballot { PrizeName }
+import ./lineup { PrizeName }
 
 fn address_of(name: Str) -> Email {
   Email.read("{name}@example.com") else panic("that's an address")

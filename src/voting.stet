@@ -5,7 +5,8 @@ import server/backend { User }
 import server/private_rows { Private }
 import ../share/dishes { Dish }
 import ./access { Viewer }
-import ./ballot { Card, Notice, PotNumber, PrizeNumber }
+import ./ballot { Card, Notice }
+import ./lineup { PotNumber, PrizeNumber }
 import ./state { Blurb, State }
 
 // `prizes` are the names of those that the pot is entered in.

@@ -1,7 +1,7 @@
 // The one place where a taster picks for the extra prizes. Each choice is saved at once.
 import widgets/dialog
 import ../../share/limits { min_pots }
-import ../../src/ballot { PotNumber }
+import ../../src/lineup { PotNumber }
 import ../../src/turnout { Turnout }
 import ../../src/voting { Sheet, SheetPrize }
 import ./loss_notice { LostPickNotice }

@@ -4,8 +4,8 @@ import editing { Draft }
 import icons { Icon }
 import widgets/dialog
 import ../../share/limits { max_prizes, min_pots }
-import ../../src/ballot { PotNumber }
 import ../../src/cook_offs
+import ../../src/lineup { PotNumber }
 import ../../src/prizes { ListedPrize }
 import ../../src/state { Phase }
 import ../../src/turnout { Traffic }
