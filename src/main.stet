@@ -12,7 +12,7 @@ import server/earlier_pages
 import server/http
 import server/private_rows
 import server/saved_state
-import ./access
+import ./cards
 import ./people
 import ./privacy
 import ./routes
@@ -21,11 +21,11 @@ import ./state { database }
 // Only these can look inside a saved card or note, apart from `CardIndexes.add_keys`. Any code can
 // still compare one with a guess, which privacy.stet rules out for the queries that it lists.
 claim never uses private_rows.read_as except [
-  access.own_card,
-  access.own_note,
-  access.unveil,
-  access.hand_back_cooks_cards,
-  access.make_visitors_lose_picks,
+  cards.own_card,
+  cards.own_note,
+  cards.unveil,
+  cards.hand_back_cooks_cards,
+  cards.make_visitors_lose_picks,
   state.State.rules,
   state.State.invariants,
 ]

@@ -7,6 +7,7 @@ import ../share/dishes { Dish }
 import ../share/limits { max_cooks, max_pots }
 import ./access
 import ./addresses
+import ./cards
 import ./lineup { PotNumber, Prize, PrizeNumber, Prizes }
 import ./state { CookOff, Pot, State, TasterKey }
 
@@ -165,7 +166,7 @@ export mutation change(
   pot = entry.over(Entry(saved)).to_pot()
   check_new_cooks(db, id, pot.cooks, saved.cooks)
   if host.viewer.cook_off.phase is :voting {
-    access.hand_back_cooks_cards(edit db, host, number, pot.cooks)
+    cards.hand_back_cooks_cards(edit db, host, number, pot.cooks)
   }
 
   db.pots.put((id, number), pot)

@@ -4,6 +4,7 @@ import unicode
 import server/backend { User }
 import ../share/limits { max_prize_name, max_prizes }
 import ./access
+import ./cards
 import ./lineup { PotNumber, Prize, PrizeName, PrizeNumber, Prizes }
 import ./state { CookOff, State, TasterKey }
 
@@ -167,7 +168,7 @@ export mutation take_out(
   prize = cook_off.prizes.get(number) else return
   if not prize.pots.has(pot) { return }
   seen.check_unchanged(ListedPrize(number, prize))
-  if cook_off.phase is :voting { access.make_visitors_lose_picks(edit db, host, number, pot) }
+  if cook_off.phase is :voting { cards.make_visitors_lose_picks(edit db, host, number, pot) }
   var pots = copy prize.pots
   pots.swap_remove(pot)
   cook_off.prizes[number] = Prize { ..prize, pots }

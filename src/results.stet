@@ -7,6 +7,7 @@ import server/backend { User }
 import ./access
 import ./account
 import ./ballot { Ballot }
+import ./cards
 import ./lineup { PotNumber, Prize, PrizeNumber }
 import ./scoring { Standing, comes_before, is_rounded, one_win, score_of }
 import ./state { Pot, State }
@@ -61,7 +62,7 @@ export query standings(user: User, db: State, id: Text) -> Results? {
     every i, prize in sent.prizes { lists_only(prize.placings, db.prizes_in(id).value_at(i)) }
   }
 
-  access.Unveiled { pots, ballots, prizes } = try access.unveil(db, access.taster(db, user, id))
+  cards.Unveiled { pots, ballots, prizes } = try cards.unveil(db, access.taster(db, user, id))
   prove pots.keys().map(number => Int(number)) == db.pot_numbers(id)
   Results {
     placings: list_placings(db, id, pots, ballots),
@@ -74,7 +75,7 @@ fn score_prize(
   db: State,
   id: Str,
   pots: Map<PotNumber, Pot>,
-  unveiled: access.UnveiledPrize,
+  unveiled: cards.UnveiledPrize,
 ) -> PrizeResults {
   proved require pots.keys().strictly_sorted((a, b) => a < b)
 
@@ -89,7 +90,7 @@ fn score_prize(
       and placing.cooks.size == pot.cooks.size
   }
 
-  access.UnveiledPrize { number, prize, ballots } = unveiled
+  cards.UnveiledPrize { number, prize, ballots } = unveiled
   entered = pots.filter((pot, _) => prize.pots.has(pot))
   prove entered.keys() == pots.keys().filter(pot => prize.pots.has(pot))
   prove entered.keys().map(pot => Int(pot)) == entered_in(prize, numbers)

@@ -6,6 +6,7 @@ import server/private_rows { Private }
 import ../share/dishes { Dish }
 import ./access { Viewer }
 import ./ballot { Card, Notice }
+import ./cards
 import ./lineup { PotNumber, PrizeNumber }
 import ./state { Blurb, State }
 
@@ -38,13 +39,13 @@ export query sheet(user: User, db: State, id: Text) -> Sheet {
   }
 
   viewer = access.taster(db, user, id)
-  card = access.own_card(db, viewer)
+  card = cards.own_card(db, viewer)
   pots = access.blind_pots(db, viewer).map(pot => SheetPot {
     number: pot.number,
     dish: pot.dish,
     is_own: pot.is_own,
     is_tried: card.tried.has(pot.number),
-    note: access.own_note(db, viewer, pot.number),
+    note: cards.own_note(db, viewer, pot.number),
     prizes: viewer.cook_off.prizes.filter_map((_, prize) => {
       if prize.pots.has(pot.number) { some(Text(prize.name)) } else { none }
     }),
@@ -80,7 +81,7 @@ export mutation set_tried(user: User, edit db: State, id: Text, pot: PotNumber, 
   claim db.differs_only_in_card(old db, key)
 
   viewer = access.voter(db, user, id)
-  card = access.own_card(db, viewer)
+  card = cards.own_card(db, viewer)
   if is_tried {
     access.check_may_tick(db, viewer, pot)
     save(edit db, viewer, card.ticked(pot))
@@ -104,7 +105,7 @@ export mutation pick_favorite(user: User, edit db: State, id: Text, pot: PotNumb
   claim db.differs_only_in_card(old db, key)
 
   viewer = access.voter(db, user, id)
-  card = access.own_card(db, viewer)
+  card = cards.own_card(db, viewer)
   save(edit db, viewer, card.with_favorite(pot))
 }
 
@@ -133,7 +134,7 @@ export mutation set_pick(
 
   viewer = access.voter(db, user, id)
   given = access.prize(viewer.cook_off, prize)
-  card = access.own_card(db, viewer)
+  card = cards.own_card(db, viewer)
   save(edit db, viewer, card.with_pick(prize, given, pot))
 }
 
@@ -149,7 +150,7 @@ export mutation withdraw(user: User, edit db: State, id: Text) {
   claim db.differs_only_in_card(old db, key)
 
   viewer = access.voter(db, user, id)
-  card = access.own_card(db, viewer)
+  card = cards.own_card(db, viewer)
   save(edit db, viewer, card.withdrawn())
 }
 
@@ -164,7 +165,7 @@ export mutation write_note(
 
   viewer = access.voter(db, user, id)
   access.check_may_tick(db, viewer, pot)
-  note = change.over(access.own_note(db, viewer, pot))
+  note = change.over(cards.own_note(db, viewer, pot))
   db.notes.put((id, pot, user.id), Private(user.id, note))
   note
 }
