@@ -39,6 +39,29 @@ pub spec fn State.card_at(self, key: TasterKey) -> Card {
   stored.read(private_rows.read_as(key.1)) else Card {}
 }
 
+// Whether the taster's card, if they have one, has only listed pots that aren't their own, and only
+// valid picks. The server tests this with `has_fair_card`.
+pub spec fn State.is_fair(self, key: TasterKey) -> Bool {
+  stored = @cards.row(key) else return true
+  card = stored.read(private_rows.read_as(key.1)) else return false
+  taster = @tasters.row(key) else return false
+  cook_off = @cook_offs.row(key.0) else return false
+  cook_off.phase != :setup
+    and not taster.is_removed
+    and every number in card.tried {
+      @pots.row((key.0, number)) is some(pot) and not pot.cooks.has(taster.email)
+    }
+    and every number, pick in card.picks {
+      cook_off.prizes.get(number) is some(prize) and card.allows_pick(prize, pick)
+    }
+}
+
+pub spec fn State.is_valid(self) -> Bool {
+  every key: TasterKey { @is_fair(key) }
+}
+
+pub proof fn new_state_is_valid() { claim State {}.is_valid() }
+
 pub spec fn State.is_untried(self, id: Str, pot: PotNumber) -> Bool {
   every key: TasterKey { key.0 != id or not @card_at(key).tried.has(pot) }
 }

@@ -54,11 +54,11 @@ fn Entry.to_pot(self) -> Pot {
 // their own pot. `saved` are the pot's cooks so far, who can stay.
 fn check_new_cooks(db: State, id: Str, cooks: [Email], saved: [Email]) {
   claim succeeds == every cook in cooks {
-    not cook.local_part.has('+') or saved.has(cook) or db.is_in(id, cook)
+    not cook.local_part.has('+') or saved.has(cook) or db.has_taster_with_email(id, cook)
   }
 
   for cook in cooks {
-    if addresses.has_tag(cook) and not saved.has(cook) and not db.is_in(id, cook) {
+    if addresses.has_tag(cook) and not saved.has(cook) and not db.has_taster_with_email(id, cook) {
       fail calls.invalid("“{cook}” has a +tag. Leave the tag out, and try again.")
     }
   }

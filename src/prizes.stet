@@ -176,8 +176,38 @@ export mutation take_out(
   prove every key: TasterKey {
     if (old db).is_fair(key) { db.is_fair(key) }
   } by {
-    state.taking_out_spoils_no_card(old db, db, id, number, pot, key)
+    taking_out_spoils_no_card(old db, db, id, number, pot, key)
   }
+}
+
+// The step by which `take_out` keeps every card fair: any pick that the pot could spoil is lost.
+proof fn taking_out_spoils_no_card(
+  before: State,
+  after: State,
+  id: Text,
+  number: PrizeNumber,
+  pot: PotNumber,
+  key: TasterKey,
+) {
+  require identical(after, State { ..before, cards: after.cards, cook_offs: after.cook_offs })
+  require after.cook_offs.differs_only_at(before.cook_offs, id)
+  require after.cook_offs.row(id)?.phase == before.cook_offs.row(id)?.phase
+  require every other: PrizeNumber {
+    other == number or identical(after.prizes_in(id).get(other), before.prizes_in(id).get(other))
+  }
+
+  require before.prizes_in(id).get(number) is some(was)
+    and after.prizes_in(id).get(number) is some(now)
+    and every other: PotNumber { other == pot or now.pots.has(other) == was.pots.has(other) }
+  require if key.0 == id
+      and before.cook_offs.row(id)?.phase != :setup
+      and before.has_pick_at_stake(key, number, pot) {
+    after.has_lost_pick(before, key, number, pot)
+  } else {
+    identical(after.cards.row(key), before.cards.row(key))
+  }
+
+  claim if before.is_fair(key) { after.is_fair(key) }
 }
 
 // Trims what was typed as this prize's name, and refuses it if another prize has it.

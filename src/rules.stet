@@ -1,12 +1,6 @@
 // The tests behind the rules in state.stet. Each compares the State before and after one change.
 part of state
 
-fn State.is_run_by(self, id: Str, user_id: Str) -> Bool {
-  @cook_offs.get(id)?.organizer_id == user_id
-}
-
-fn State.phase_of(self, id: Str) -> Phase? { @cook_offs.get(id)?.phase }
-
 fn is_by_organizer(before: State, after: State, user_id: Str) -> Bool {
   after.cook_offs.all_old_rows(before.cook_offs, it => it.organizer_id == user_id)
     and after.cook_offs.all_new_values(before.cook_offs, it => it.organizer_id, id => id == user_id)
@@ -31,7 +25,9 @@ fn names_only_possible_tasters(before: State, after: State) -> Bool {
   after.pots.all_changes(before.pots, (key, _, later) => {
     pot = later else return true
     pot.cooks.all(cook => {
-      not cook.local_part.has('+') or before.names_cook(key, cook) or before.is_in(key.0, cook)
+      not cook.local_part.has('+')
+        or before.names_cook(key, cook)
+        or before.has_taster_with_email(key.0, cook)
     })
   })
 }
@@ -99,10 +95,6 @@ fn enters_no_ticked_pot(before: State, after: State) -> Bool {
   })
 }
 
-fn State.is_ticked(self, key: PotKey) -> Bool {
-  @pots.has(key) and @cards.count_by(it => it.visited, key) > 0
-}
-
 // People can still join, but nobody loses sight of the standings, or their credit as a cook.
 fn leaves_results_alone(before: State, after: State) -> Bool {
   after.cook_offs.all_old_rows(before.cook_offs, it => it.phase != :closed)
@@ -147,13 +139,6 @@ fn only_loses_picks(before: State, after: State, key: TasterKey) -> Bool {
 
 fn is_taken_out(before: State, after: State, id: Str, prize: PrizeNumber, pot: PotNumber) -> Bool {
   before.is_entered(id, prize, pot) and not after.is_entered(id, prize, pot)
-}
-
-fn State.is_entered(self, id: Str, number: PrizeNumber, pot: PotNumber) -> Bool {
-  claim result == @has_entry(id, number, pot)
-
-  cook_off = @cook_offs.get(id) else return false
-  cook_off.prizes.get(number) is some(prize) and prize.pots.has(pot)
 }
 
 fn has_same_pots_and_prizes(before: State, after: State) -> Bool {
@@ -230,102 +215,4 @@ fn explains_lost_picks(before: State, after: State, key: TasterKey) -> Bool {
     pot = later.lost_picks.get(prize) else return false
     earlier.tried.has(pot) and is_taken_out(before, after, key.0, prize, pot)
   })
-}
-
-// Whether the taster was removed after voting opened. While they're out, each refusal says so.
-fn State.owes_notice(self, key: TasterKey) -> Bool {
-  taster = @tasters.get(key) else return false
-  taster.is_removed and not taster.was_removed_in_setup and @phase_of(key.0) == :voting
-}
-
-fn State.names_cook(self, key: PotKey, address: Email) -> Bool {
-  @pots.get(key) is some(pot) and pot.cooks.has(address)
-}
-
-fn State.card(self, key: TasterKey) -> Card {
-  stored = @cards.get(key) else return Card {}
-  stored.read(private_rows.read_as(stored.owner)) else never
-}
-
-fn State.has_fair_cards_in(self, id: Str) -> Bool {
-  @cards.all().under(id).keys().all(key => @has_fair_card(key))
-}
-
-fn State.has_only_fair_cards(self) -> Bool {
-  claim if result { @is_valid() }
-
-  @cards.all().keys().all(key => @has_fair_card(key))
-}
-
-// Whether this taster's card, if they have one, has only pots that they may vote for, and only
-// valid picks.
-fn State.has_fair_card(self, key: TasterKey) -> Bool {
-  claim result == @is_fair(key)
-
-  stored = @cards.get(key) else return true
-  card = stored.read(private_rows.read_as(key.1)) else return false
-  taster = @tasters.get(key) else return false
-  if taster.is_removed or @phase_of(key.0) is none | some(:setup) { return false }
-  @has_valid_picks(key.0, card)
-    and card.tried.all(
-      number => @pots.get((key.0, number)) is some(pot) and not pot.cooks.has(taster.email)
-    )
-}
-
-fn State.has_valid_picks(self, id: Str, card: Card) -> Bool {
-  cook_off = @cook_offs.get(id) else return false
-  card.picks.all((number, pick) => {
-    cook_off.prizes.get(number) is some(prize) and card.may_pick(prize, pick)
-  })
-}
-
-// The same rule, as the proofs know it.
-pub spec fn State.is_fair(self, key: TasterKey) -> Bool {
-  stored = @cards.row(key) else return true
-  card = stored.read(private_rows.read_as(key.1)) else return false
-  taster = @tasters.row(key) else return false
-  cook_off = @cook_offs.row(key.0) else return false
-  cook_off.phase != :setup
-    and not taster.is_removed
-    and every number in card.tried {
-      @pots.row((key.0, number)) is some(pot) and not pot.cooks.has(taster.email)
-    }
-    and every number, pick in card.picks {
-      cook_off.prizes.get(number) is some(prize) and card.allows_pick(prize, pick)
-    }
-}
-
-pub spec fn State.is_valid(self) -> Bool {
-  every key: TasterKey { @is_fair(key) }
-}
-
-pub proof fn new_state_is_valid() { claim State {}.is_valid() }
-
-pub proof fn taking_out_spoils_no_card(
-  before: State,
-  after: State,
-  id: Text,
-  number: PrizeNumber,
-  pot: PotNumber,
-  key: TasterKey,
-) {
-  require identical(after, State { ..before, cards: after.cards, cook_offs: after.cook_offs })
-  require after.cook_offs.differs_only_at(before.cook_offs, id)
-  require after.cook_offs.row(id)?.phase == before.cook_offs.row(id)?.phase
-  require every other: PrizeNumber {
-    other == number or identical(after.prizes_in(id).get(other), before.prizes_in(id).get(other))
-  }
-
-  require before.prizes_in(id).get(number) is some(was)
-    and after.prizes_in(id).get(number) is some(now)
-    and every other: PotNumber { other == pot or now.pots.has(other) == was.pots.has(other) }
-  require if key.0 == id
-      and before.cook_offs.row(id)?.phase != :setup
-      and before.has_pick_at_stake(key, number, pot) {
-    after.has_lost_pick(before, key, number, pot)
-  } else {
-    identical(after.cards.row(key), before.cards.row(key))
-  }
-
-  claim if before.is_fair(key) { after.is_fair(key) }
 }

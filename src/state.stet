@@ -1,6 +1,8 @@
 // What the server saves, and the rules that every change has to pass. rules.stet says how each
-// rule is tested.
+// rule is tested, and fairness.stet how the invariants are.
 part facts
+part fairness
+part lookups
 part rules
 
 import email { Email }
@@ -145,18 +147,6 @@ pub type State {
 }
 
 pub State is store.Tables
-
-// Whether one of the cook-off's tasters has this very address, and hasn't been removed.
-pub fn State.is_in(self, id: Str, address: Email) -> Bool {
-  claim if result {
-    any user_id: Text {
-      @tasters.row((id, user_id)) is some(it) and it.email == address and not it.is_removed
-    }
-  }
-
-  (_, taster) = @tasters.find(it => it.email, (id, "{address}")) else return false
-  taster.email == address and not taster.is_removed
-}
 
 pub const database = saved_state.Database<State>.new()
 
