@@ -1,6 +1,171 @@
 // The tests behind the rules in state.stet. Each compares the State before and after one change.
 part of state
 
+// ## Cards
+// A taster changes their own card. The organizer can only *cut* one, and in just three ways:
+//
+//   The cut        Its cause                      What goes               The notice
+//   -------------  -----------------------------  ----------------------  ----------------------
+//   removal        The taster is removed.         the whole card          `:removed`, once
+//                                                                         they're let back in
+//   handing back   They're named as a cook of     that tick, the          `:named_cook`, with
+//                  a pot that they ticked.        favorite and the picks  the pot
+//   lost picks     A pot that they ticked is      their pick for that     `lost_picks`, with the
+//                  taken out of a prize.          prize                   prize and the pot
+//
+// Every change to a card has to pass the next three rules, which ask who made it, whether it had
+// cause, and whether its taster is told. Each way of cutting then has a section of its own.
+
+// Only its taster adds to a card, and only the organizer cuts someone else's.
+fn is_own_vote(before: State, after: State, user_id: Str) -> Bool {
+  after.cards.all_changes(before.cards, (key, _, _) => {
+    key.1 == user_id or (before.is_run_by(key.0, user_id) and only_takes_away(before, after, key))
+  })
+}
+
+// An edit to a pot or a prize mustn't cost anyone a vote without cause, not even whoever makes it.
+fn only_cuts_with_cause(before: State, after: State, user_id: Str) -> Bool {
+  is_same_lineup = has_same_lineup(before, after)
+  after.cards.all_changes(before.cards, (key, _, _) => {
+    (key.1 == user_id and is_same_lineup)
+      or is_removal(before, after, key)
+      or is_handing_back(before, after, key)
+      or is_loss_of_picks(before, after, key)
+  })
+}
+
+// Each cut leaves a notice. Only its taster's choosing again clears that, and only a later cut
+// replaces it.
+fn explains_losses(before: State, after: State, user_id: Str) -> Bool {
+  is_same_lineup = has_same_lineup(before, after)
+  delivers_owed_notices(before, after) and after.cards.all_changes(before.cards, (key, _, _) => {
+    (key.1 == user_id and is_same_lineup and keeps_notices(before, after, key))
+      or explains_removal(before, after, key)
+      or explains_handing_back(before, after, key)
+      or explains_loss_of_picks(before, after, key)
+  })
+}
+
+// A removal or a handing back voids the ballot, and a loss of picks leaves it standing.
+fn only_takes_away(before: State, after: State, key: TasterKey) -> Bool {
+  voids_ballot(before.card(key), after.card(key)) or is_loss_of_picks(before, after, key)
+}
+
+// A card with no favorite has no picks either.
+fn voids_ballot(earlier: Card, later: Card) -> Bool {
+  claim result == (later.favorite is none and every pot in later.tried { earlier.tried.has(pot) })
+
+  later.favorite is none and later.tried.all(pot => earlier.tried.has(pot))
+}
+
+// ## A taster's own change
+
+// The organizer is a taster too. If their card changes along with a pot or a prize, that's a cut.
+fn has_same_lineup(before: State, after: State) -> Bool {
+  after.pots.all_changes(before.pots, (_, _, _) => false)
+    and after.cook_offs.all_changes(before.cook_offs, (_, _, _) => false)
+}
+
+// Whether each notice stays, unless the taster has chosen again.
+fn keeps_notices(before: State, after: State, key: TasterKey) -> Bool {
+  (earlier, later) = (before.card(key), after.card(key))
+  (later.notice == earlier.notice or (later.notice is none and later.favorite is not none))
+    and keeps_lost_picks(before, after, key)
+}
+
+// Whether the notice of each lost pick stays, unless the taster has picked for that prize since.
+fn keeps_lost_picks(before: State, after: State, key: TasterKey) -> Bool {
+  claim if after.has_lost_pick_fairly(before, key) { result }
+
+  (earlier, later) = (before.card(key), after.card(key))
+  earlier.lost_picks.all((prize, pot) => {
+    later.lost_picks.get(prize) == pot or later.picks.has(prize) or earlier.picks.has(prize)
+  })
+}
+
+// ## Removal
+// A removed taster has no card to hold a notice, so they're *owed* one until they're let back in.
+
+// Letting them back in counts too, since it gives them a new card.
+fn is_removal(before: State, after: State, key: TasterKey) -> Bool {
+  taster = after.tasters.get(key) else return false
+  taster.is_removed or before.tasters.get(key)?.is_removed == true
+}
+
+// Whether the taster is now owed a notice, or has just been given the one that they were owed.
+fn explains_removal(before: State, after: State, key: TasterKey) -> Bool {
+  match after.card(key).notice {
+    none => after.owes_notice(key)
+    some(:removed) => before.owes_notice(key)
+    some(:named_cook(_)) => false
+  }
+}
+
+// This goes by the tasters, since someone could be let back in with no change to any card.
+fn delivers_owed_notices(before: State, after: State) -> Bool {
+  after.tasters.all_changes(before.tasters, (key, _, _) => {
+    not before.owes_notice(key) or after.owes_notice(key) or after.card(key).notice == :removed
+  })
+}
+
+// ## Handing back
+
+// Whether the taster cooked a pot on their card, and loses no other tick.
+fn is_handing_back(before: State, after: State, key: TasterKey) -> Bool {
+  taster = after.tasters.get(key) else return false
+  (earlier, later) = (before.card(key), after.card(key))
+  earlier.tried.any(pot => after.names_cook((key.0, pot), taster.email))
+    and earlier.tried.all(
+      pot => later.tried.has(pot) or after.names_cook((key.0, pot), taster.email)
+    )
+}
+
+// Whether the card names a pot whose tick it has just lost.
+fn explains_handing_back(before: State, after: State, key: TasterKey) -> Bool {
+  later = after.card(key)
+  later.notice is some(:named_cook(some(pot)))
+    and before.card(key).tried.has(pot)
+    and not later.tried.has(pot)
+}
+
+// ## Lost picks
+
+// Whether the card loses nothing but picks, and those only for prizes that a pot on it has left.
+fn is_loss_of_picks(before: State, after: State, key: TasterKey) -> Bool {
+  claim if after.has_lost_pick_fairly(before, key) { result }
+
+  (earlier, later) = (before.card(key), after.card(key))
+  later.tried == earlier.tried
+    and later.favorite == earlier.favorite
+    and later.notice == earlier.notice
+    and later.picks.all((prize, pot) => earlier.picks.get(prize) == pot)
+    and earlier.picks.all((prize, _) => {
+      later.picks.has(prize)
+        or earlier.tried.any(pot => is_taken_out(before, after, key.0, prize, pot))
+    })
+}
+
+// Whether it also keeps its notices, and for each pick that it loses, names a ticked pot that has
+// just left that prize.
+fn explains_loss_of_picks(before: State, after: State, key: TasterKey) -> Bool {
+  claim if after.has_lost_pick_fairly(before, key) { result }
+
+  (earlier, later) = (before.card(key), after.card(key))
+  is_loss_of_picks(before, after, key)
+    and keeps_lost_picks(before, after, key)
+    and earlier.picks.all((prize, _) => {
+      if later.picks.has(prize) { return true }
+      pot = later.lost_picks.get(prize) else return false
+      earlier.tried.has(pot) and is_taken_out(before, after, key.0, prize, pot)
+    })
+}
+
+fn is_taken_out(before: State, after: State, id: Str, prize: PrizeNumber, pot: PotNumber) -> Bool {
+  before.is_entered(id, prize, pot) and not after.is_entered(id, prize, pot)
+}
+
+// ## The cook-off, its tasters, its pots and its prizes
+
 fn is_by_organizer(before: State, after: State, user_id: Str) -> Bool {
   after.cook_offs.all_old_rows(before.cook_offs, it => it.organizer_id == user_id)
     and after.cook_offs.all_new_values(before.cook_offs, it => it.organizer_id, id => id == user_id)
@@ -103,116 +268,4 @@ fn leaves_results_alone(before: State, after: State) -> Bool {
       before.tasters,
       (key, earlier, _) => earlier is none or before.phase_of(key.0) != :closed,
     )
-}
-
-// The organizer can hand a ballot back, which leaves no favorite, and so no picks. Or they can
-// make it lose picks by taking a pot out of a prize. They can't add anything.
-fn is_own_vote(before: State, after: State, user_id: Str) -> Bool {
-  after.cards.all_changes(before.cards, (key, _, _) => {
-    key.1 == user_id
-      or (before.is_run_by(key.0, user_id)
-        and (only_takes_away(before.card(key), after.card(key))
-          or only_loses_picks(before, after, key)))
-  })
-}
-
-fn only_takes_away(earlier: Card, later: Card) -> Bool {
-  claim result == (later.favorite is none and every pot in later.tried { earlier.tried.has(pot) })
-
-  later.favorite is none and later.tried.all(pot => earlier.tried.has(pot))
-}
-
-// Whether the card loses nothing but picks, and those only for prizes that a pot on it has left.
-fn only_loses_picks(before: State, after: State, key: TasterKey) -> Bool {
-  claim if after.has_lost_pick_fairly(before, key) { result }
-
-  (earlier, later) = (before.card(key), after.card(key))
-  later.tried == earlier.tried
-    and later.favorite == earlier.favorite
-    and later.notice == earlier.notice
-    and later.picks.all((prize, pot) => earlier.picks.get(prize) == pot)
-    and earlier.picks.all((prize, _) => {
-      later.picks.has(prize)
-        or earlier.tried.any(pot => is_taken_out(before, after, key.0, prize, pot))
-    })
-}
-
-fn is_taken_out(before: State, after: State, id: Str, prize: PrizeNumber, pot: PotNumber) -> Bool {
-  before.is_entered(id, prize, pot) and not after.is_entered(id, prize, pot)
-}
-
-fn has_same_pots_and_prizes(before: State, after: State) -> Bool {
-  after.pots.all_changes(before.pots, (_, _, _) => false)
-    and after.cook_offs.all_changes(before.cook_offs, (_, _, _) => false)
-}
-
-// An edit to a pot or a prize mustn't cost anyone a vote without cause, not even whoever makes it.
-fn leaves_cards_alone(before: State, after: State, user_id: Str) -> Bool {
-  has_same_lineup = has_same_pots_and_prizes(before, after)
-  after.cards.all_changes(before.cards, (key, _, _) => {
-    (key.1 == user_id and has_same_lineup)
-      or has_cause_to_cut(before, after, key)
-      or only_loses_picks(before, after, key)
-  })
-}
-
-// Whether the taster is or was removed, or else cooked a pot on their card and loses no other tick.
-fn has_cause_to_cut(before: State, after: State, key: TasterKey) -> Bool {
-  taster = after.tasters.get(key) else return false
-  (earlier, later) = (before.card(key), after.card(key))
-  taster.is_removed
-    or before.tasters.get(key)?.is_removed == true
-    or (earlier.tried.any(pot => after.names_cook((key.0, pot), taster.email))
-      and earlier.tried.all(
-        pot => later.tried.has(pot) or after.names_cook((key.0, pot), taster.email)
-      ))
-}
-
-// Only its taster's choosing again clears a notice, and only a later loss replaces it.
-fn explains_losses(before: State, after: State, user_id: Str) -> Bool {
-  has_same_lineup = has_same_pots_and_prizes(before, after)
-  cards_say_why = after.cards.all_changes(before.cards, (key, _, _) => {
-    (earlier, later) = (before.card(key), after.card(key))
-    keeps_notice =
-      later.notice == earlier.notice or (later.notice is none and later.favorite is not none)
-    keeps_losses = keeps_lost_picks(before, after, key)
-    if key.1 == user_id and has_same_lineup and keeps_notice and keeps_losses { return true }
-    if only_loses_picks(before, after, key)
-        and keeps_losses
-        and explains_lost_picks(before, after, key) {
-      return true
-    }
-
-    match later.notice {
-      some(:named_cook(some(pot))) => earlier.tried.has(pot) and not later.tried.has(pot)
-      some(:removed) => before.owes_notice(key)
-      else => after.owes_notice(key)
-    }
-  })
-
-  cards_say_why and after.tasters.all_changes(before.tasters, (key, _, _) => {
-    not before.owes_notice(key) or after.owes_notice(key) or after.card(key).notice == :removed
-  })
-}
-
-// Whether the notice of each lost pick stays, unless the taster has picked for that prize since.
-fn keeps_lost_picks(before: State, after: State, key: TasterKey) -> Bool {
-  claim if after.has_lost_pick_fairly(before, key) { result }
-
-  (earlier, later) = (before.card(key), after.card(key))
-  earlier.lost_picks.all((prize, pot) => {
-    later.lost_picks.get(prize) == pot or later.picks.has(prize) or earlier.picks.has(prize)
-  })
-}
-
-// Whether, for each pick that it loses, the card names a ticked pot that has just left that prize.
-fn explains_lost_picks(before: State, after: State, key: TasterKey) -> Bool {
-  claim if after.has_lost_pick_fairly(before, key) { result }
-
-  (earlier, later) = (before.card(key), after.card(key))
-  earlier.picks.all((prize, _) => {
-    if later.picks.has(prize) { return true }
-    pot = later.lost_picks.get(prize) else return false
-    earlier.tried.has(pot) and is_taken_out(before, after, key.0, prize, pot)
-  })
 }

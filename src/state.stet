@@ -236,7 +236,7 @@ pub State is saved_state.Stored {
 
     kept_cards = tx.keeps_rule(
       "a card is only cut if its taster is removed or cooked a pot on it, or one leaves a prize",
-      leaves_cards_alone(before, after, tx.user_id),
+      only_cuts_with_cause(before, after, tx.user_id),
     )
     proved require kept_cards
 
