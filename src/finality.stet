@@ -1,8 +1,8 @@
-// Proves that the standings never change once voting has closed. Nothing calls this code.
+// Proves that the standings never change once voting has closed. `State.rules` proves
+// `has_same_result` of every change, and the two theorems here go on from that. Tasters and names
+// may differ in any way, and so may who is asking.
 part of results
 
-// `State.rules` proves `has_same_result` of every change. Tasters and names may differ in any way,
-// and so may who is asking. Only the names by which the cooks are credited can then differ.
 pub proof fn standings_are_final(before: State, after: State, id: Text, first: User, second: User) {
   require after.has_same_result(before, id) and after.is_taster(id, second.id)
 
@@ -13,14 +13,18 @@ pub proof fn standings_are_final(before: State, after: State, id: Text, first: U
   }
 
   same_rows_give_same_count(before, after, id)
-  prove if standings(first, before, id) returns some(earlier) {
+  if standings(first, before, id) returns some(earlier) {
     if standings(second, after, id) returns some(later) {
-      earlier.placings.map(it => it.number) == later.placings.map(it => it.number)
+      same_ballots_give_same_order(
+        earlier.placings,
+        later.placings,
+        before.pot_numbers(id),
+        before.ballots_in(id),
+      )
     }
   }
 }
 
-// The same holds for each prize.
 pub proof fn prizes_are_final(before: State, after: State, id: Text, first: User, second: User) {
   require after.has_same_result(before, id) and after.is_taster(id, second.id)
 
@@ -36,7 +40,7 @@ pub proof fn prizes_are_final(before: State, after: State, id: Text, first: User
   if standings(first, before, id) returns some(earlier) {
     if standings(second, after, id) returns some(later) {
       prove every i, prize in later.prizes { is_same_prize(earlier.prizes[i], prize) } by {
-        only_one_result_is_right(
+        same_rows_give_same_prize(
           before,
           after,
           id,
@@ -50,6 +54,12 @@ pub proof fn prizes_are_final(before: State, after: State, id: Text, first: User
   }
 }
 
+// ## What stays the same
+
+spec fn differ_only_in_credits(earlier: Results, later: Results) -> Bool {
+  earlier.ballots == later.ballots and are_same_placings(earlier.placings, later.placings)
+}
+
 spec fn is_same_prize(earlier: PrizeResults, later: PrizeResults) -> Bool {
   earlier.number == later.number
     and earlier.name == later.name
@@ -57,7 +67,42 @@ spec fn is_same_prize(earlier: PrizeResults, later: PrizeResults) -> Bool {
     and are_same_placings(earlier.placings, later.placings)
 }
 
-proof fn only_one_result_is_right(
+// Only the names by which the cooks are credited can differ.
+spec fn are_same_placings(earlier: [Placing], later: [Placing]) -> Bool {
+  earlier.size == later.size and every i, placing in later {
+    placing == Placing { ..earlier[i], cooks: placing.cooks }
+      and placing.cooks.size == earlier[i].cooks.size
+  }
+}
+
+// ## The steps of those proofs
+
+// The same pots are ranked, by the same ballots.
+proof fn same_rows_give_same_count(before: State, after: State, id: Text) {
+  require after.has_same_result(before, id)
+
+  claim identical(after.pot_numbers(id), before.pot_numbers(id))
+  claim identical(after.ballots_in(id), before.ballots_in(id))
+
+  same_members_sorted(after.pot_keys(id), before.pot_keys(id), (a, b) => a < b)
+  same_members_sorted(after.card_keys(id), before.card_keys(id), (a, b) => a < b)
+}
+
+// Ties go by number, so any table, overall or a prize's, has only one right order.
+proof fn same_ballots_give_same_order(a: [Placing], b: [Placing], pots: [Int], ballots: [Ballot]) {
+  require are_right(a, pots, ballots) and are_right(b, pots, ballots)
+
+  claim a.map(it => it.number) == b.map(it => it.number)
+
+  permutation_sorted(
+    a.map(it => it.number),
+    b.map(it => it.number),
+    (pot, other) => comes_before(pot, other, ballots),
+  )
+}
+
+// Takes both of those steps for one prize.
+proof fn same_rows_give_same_prize(
   before: State,
   after: State,
   id: Text,
@@ -72,42 +117,10 @@ proof fn only_one_result_is_right(
 
   claim is_same_prize(earlier, later)
 
+  spec ballots = before.prize_ballots(id, number, prize)
+  spec entered = entered_in(prize, before.pot_numbers(id))
   same_rows_give_same_count(before, after, id)
   same_members_sorted(after.card_keys(id), before.card_keys(id), (a, b) => a < b)
-  prove identical(after.prize_ballots(id, number, prize), before.prize_ballots(id, number, prize))
-  prove earlier.placings.map(it => it.number) == later.placings.map(it => it.number)
-}
-
-spec fn differ_only_in_credits(earlier: Results, later: Results) -> Bool {
-  earlier.ballots == later.ballots and are_same_placings(earlier.placings, later.placings)
-}
-
-spec fn are_same_placings(earlier: [Placing], later: [Placing]) -> Bool {
-  earlier.size == later.size and every i, placing in later {
-    placing == Placing { ..earlier[i], cooks: placing.cooks }
-      and placing.cooks.size == earlier[i].cooks.size
-  }
-}
-
-proof fn same_rows_give_same_count(before: State, after: State, id: Text) {
-  require after.has_same_result(before, id)
-
-  claim identical(after.pot_numbers(id), before.pot_numbers(id))
-  claim identical(after.ballots_in(id), before.ballots_in(id))
-
-  same_members_sorted(after.pot_keys(id), before.pot_keys(id), (a, b) => a < b)
-  same_members_sorted(after.card_keys(id), before.card_keys(id), (a, b) => a < b)
-}
-
-proof fn only_one_order_is_right(a: [Placing], b: [Placing], pots: [Int], ballots: [Ballot]) {
-  require are_right(a, pots, ballots) and are_right(b, pots, ballots)
-
-  about are_right(a, pots, ballots), are_right(b, pots, ballots)
-  claim a.map(it => it.number) == b.map(it => it.number)
-
-  permutation_sorted(
-    a.map(it => it.number),
-    b.map(it => it.number),
-    (pot, other) => comes_before(pot, other, ballots),
-  )
+  prove identical(after.prize_ballots(id, number, prize), ballots)
+  same_ballots_give_same_order(earlier.placings, later.placings, entered, ballots)
 }

@@ -1,5 +1,7 @@
-// The standings, which appear when voting closes.
+// The standings, which appear when voting closes. right_results.stet says what the claims here
+// mean, and finality.stet proves that the standings then stay the same.
 part finality
+part right_results
 
 import email { Email }
 import fields
@@ -45,21 +47,16 @@ export query standings(user: User, db: State, id: Text) -> Results? {
   claim if succeeds and result is some(sent) {
     sent.ballots == db.ballots_in(id).size
       and are_right(sent.placings, db.pot_numbers(id), db.ballots_in(id))
-  }
-
-  claim if succeeds and result is some(sent) {
-    every placing in sent.placings {
-      db.pots.row((id, placing.number)) is some(pot)
-        and placing.name == pot.dish.name
-        and placing.cooks.size == pot.cooks.size
-    }
+      and match_their_pots(sent.placings, db, id)
   }
 
   claim if succeeds and result is some(sent) { are_right_prizes(sent.prizes, db, id) }
 
   // A pot that's out of a prize isn't in its table, and so can't win it.
   claim if succeeds and result is some(sent) {
-    every i, prize in sent.prizes { lists_only(prize.placings, db.prizes_in(id).value_at(i)) }
+    every i, prize in sent.prizes {
+      lists_only_entered(prize.placings, db.prizes_in(id).value_at(i))
+    }
   }
 
   cards.Unveiled { pots, ballots, prizes } = try cards.unveil(db, access.taster(db, user, id))
@@ -71,24 +68,26 @@ export query standings(user: User, db: State, id: Text) -> Results? {
   }
 }
 
+// Whether these are some of the cook-off's pots, in the order of their numbers.
+spec fn are_saved_pots(pots: Map<PotNumber, Pot>, db: State, id: Str) -> Bool {
+  pots.keys().strictly_sorted((a, b) => a < b)
+    and every number, pot in pots { identical(db.pots.row((id, number)), some(pot)) }
+}
+
 fn score_prize(
   db: State,
   id: Str,
   pots: Map<PotNumber, Pot>,
   unveiled: cards.UnveiledPrize,
 ) -> PrizeResults {
-  proved require pots.keys().strictly_sorted((a, b) => a < b)
+  proved require are_saved_pots(pots, db, id)
 
   spec numbers = pots.keys().map(number => Int(number))
   claim result.number == unveiled.number and result.name == unveiled.prize.name
-  claim result.ballots == unveiled.ballots.size and lists_only(result.placings, unveiled.prize)
+  claim result.ballots == unveiled.ballots.size
+    and lists_only_entered(result.placings, unveiled.prize)
   claim are_right(result.placings, entered_in(unveiled.prize, numbers), unveiled.ballots)
-  claim every placing in result.placings {
-    placing.number >= 1
-      and pots.get(placing.number) is some(pot)
-      and placing.name == pot.dish.name
-      and placing.cooks.size == pot.cooks.size
-  }
+  claim match_their_pots(result.placings, db, id)
 
   cards.UnveiledPrize { number, prize, ballots } = unveiled
   entered = pots.filter((pot, _) => prize.pots.has(pot))
@@ -98,85 +97,17 @@ fn score_prize(
   PrizeResults { number, name: prize.name, placings, ballots: ballots.size }
 }
 
-// Whether each prize is listed once, in the order added, and is scored as the cook-off is: among
-// its entered pots, from the ballots with a pick for it.
-spec fn are_right_prizes(listed: [PrizeResults], db: State, id: Str) -> Bool {
-  prizes = db.prizes_in(id)
-  listed.size == prizes.size and every i, sent in listed {
-    is_right_prize(sent, db, id, prizes.key_at(i), prizes.value_at(i))
-  }
-}
-
-spec fn is_right_prize(
-  sent: PrizeResults,
-  db: State,
-  id: Str,
-  number: PrizeNumber,
-  prize: Prize,
-) -> Bool {
-  ballots = db.prize_ballots(id, number, prize)
-  sent.number == number
-    and sent.name == prize.name
-    and sent.ballots == ballots.size
-    and are_right(sent.placings, entered_in(prize, db.pot_numbers(id)), ballots)
-    and every placing in sent.placings {
-      db.pots.row((id, placing.number)) is some(pot)
-        and placing.name == pot.dish.name
-        and placing.cooks.size == pot.cooks.size
-    }
-}
-
-spec fn lists_only(placings: [Placing], prize: Prize) -> Bool {
-  every placing in placings { placing.number >= 1 and prize.pots.has(placing.number) }
-}
-
-spec fn entered_in(prize: Prize, pots: [Int]) -> [Int] {
-  pots.filter(pot => pot >= 1 and prize.pots.has(pot))
-}
-
-// Whether each pot is listed once, best first, with the figures that these ballots give it.
-spec fn are_right(listed: [Placing], pots: [Int], ballots: [Ballot]) -> Bool {
-  is_permutation(listed.map(it => it.number), pots)
-    and every i in 1..listed.size {
-      comes_before(listed[i - 1].number, listed[i].number, ballots)
-    }
-    and every placing in listed {
-      has_right_figures(placing, ballots) and has_right_place(placing, pots, ballots)
-    }
-}
-
-spec fn has_right_figures(placing: Placing, ballots: [Ballot]) -> Bool {
-  score = score_of(placing.number, ballots)
-  placing.number >= 1
-    and placing.ballots == ballots.count(ballot => ballot.tried.has(placing.number))
-    and placing.wins == ballots.count(ballot => ballot.favorite == placing.number)
-    and is_rounded(placing.expected.units, placing.wins * one_win - score)
-    and is_rounded(placing.score.units, score)
-}
-
-spec fn has_right_place(placing: Placing, pots: [Int], ballots: [Ballot]) -> Bool {
-  score = score_of(placing.number, ballots)
-  placing.place == 1 + pots.count(pot => score_of(pot, ballots) > score)
-    and placing.is_tied == (pots.count(pot => score_of(pot, ballots) == score) > 1)
-    and placing.is_winner == (placing.place == 1 and score > 0)
-}
-
 fn list_placings(
   db: State,
   id: Str,
   pots: Map<PotNumber, Pot>,
   ballots: [Ballot],
 ) -> List<Placing> {
-  proved require pots.keys().strictly_sorted((a, b) => a < b)
+  proved require are_saved_pots(pots, db, id)
 
   spec numbers = pots.keys().map(number => Int(number))
   claim are_right(result, numbers, ballots)
-  claim every placing in result {
-    placing.number >= 1
-      and pots.get(placing.number) is some(pot)
-      and placing.name == pot.dish.name
-      and placing.cooks.size == pot.cooks.size
-  }
+  claim match_their_pots(result, db, id)
 
   ranked = scoring.standings(pots.keys(), ballots)
   listed = ranked.map(standing => {
