@@ -265,3 +265,14 @@ test "each pot gets a sign with the link to join, and without its cooks" with te
     expect signs.all(sign => sign.ends_with("/join/{code}"))
   })
 }
+
+test "a sign's link has a line to itself, half as large again as the words that lead to it"
+    with test_tabs {
+  play(() => {
+    Event { id, ann, .. } = with_pots()
+    tab = ann.open_tab("/cook-offs/{id}/signs")
+    both = tab.bounding_boxes(css(".sign .muted"))[0].height
+    link = tab.bounding_boxes(css(".sign strong"))[0].height
+    expect 1.49 < link / (both - link) < 1.51
+  })
+}

@@ -75,7 +75,7 @@ test "while voting is open, the organizer takes out an unticked pot, and enters 
   })
 }
 
-test "a pot's tile and its sign list its prizes, and the sign's link is half as large again" {
+test "a pot's tile and its sign list its prizes" {
   play(() => {
     event = with_prizes()
     Event { id, ann, bo, .. } = event
@@ -88,11 +88,6 @@ test "a pot's tile and its sign list its prizes, and the sign's link is half as 
 
     tab = ann.open_tab("/cook-offs/{id}/signs")
     expect tab.texts(css(".sign .prizes")) == expected
-
-    // The link has a line to itself, below a line of the size that it used to have.
-    both = tab.bounding_boxes(css(".sign .muted"))[0].height
-    link = tab.bounding_boxes(css(".sign strong"))[0].height
-    expect 1.49 < link / (both - link) < 1.51
   })
 }
 

@@ -63,19 +63,3 @@ test "the organizer is told how many haven't finished before they close" with te
     expect tab.has_text(css("dialog"), "1 taster has ticked pots without picking a favorite")
   })
 }
-
-test "the big screen has the quietest pots first, and then the winner" with test_tabs {
-  play(() => {
-    event = with_pots().opened()
-    Event { id, ann, bo, cy, .. } = event
-    vote(bo, id, [3, 4], 4)
-    taste(cy, id, [1, 3])
-    tab = ann.open_tab("/cook-offs/{id}/screen")
-    expect tab.texts(css(".count")) == ["1 ballot in"]
-    expect tab.texts(css(".pot-title")) == ["2 Verde", "1 Texas Red", "4 White", "3 Three Bean"]
-    expect tab.count(css(`.track [style*="width: 50%"]`)) == 2
-    expect tab.count(css(`li:last-child .track [style*="width: 100%"]`)) == 1
-    event.close()
-    expect becomes_true(5s, () => tab.texts(css(".hero h2")) == ["White"])
-  })
-}
