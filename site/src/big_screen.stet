@@ -35,14 +35,10 @@ view BigScreen(id: Text) at "/cook-offs/{id}/screen" in RoomLayout {
     </header>
     if @standings is some(outcome) {
       <div class="outcome">
-        if @has_prizes {
-          <div class="podium">
-            <Winners outcome={outcome} is_brief={true}/>
-            <PrizeWinners prizes={outcome.prizes} is_brief={true}/>
-          </div>
-        } else {
+        <div class="podium">
           <Winners outcome={outcome} is_brief={true}/>
-        }
+          if @has_prizes { <PrizeWinners prizes={outcome.prizes} is_brief={true}/> }
+        </div>
         <Standings placings={outcome.placings}/>
       </div>
     } else {
@@ -62,8 +58,16 @@ view BigScreen(id: Text) at "/cook-offs/{id}/screen" in RoomLayout {
   </main>
 }
 
+// On a TV, the pots gain a column when they outgrow a square, so that their rows stay tall enough
+// to read. That stops at five columns, which leaves each pot's name some width.
+table grid_for(pot_count: Int) -> Literal {
+  0..=9   => "three-across"  // 3 by 3
+  10..=16 => "four-across"   // 4 by 4
+  else    => "five-across"
+}
+
 view QuietestFirst(turnout: Turnout) {
-  <ul class="tiles" class.busy={turnout.pots.size > 9} class.crowded={turnout.pots.size > 16}>
+  <ul class="tiles {grid_for(turnout.pots.size)}">
     for pot in turnout.pots.sorted_by(it => it.visitors) {
       <li class="card" class.quiet={pot.needs_visitors}>
         <PotTitle number={pot.number} name={pot.name}/>
