@@ -26,10 +26,16 @@ pub fn hand_back_cooks_cards(edit db: State, host: Organizer, number: PotNumber,
 
     invariant every i in 0..done { not is_cooks_tick(db, keys[i], number, cooks) }
 
+    spec earlier = db
     member = db.tasters.get(key) else continue
     card = open_card(db, key)
     if cooks.has(member.email) and card.tried.has(number) {
       db.cards.put(key, Private(key.1, card.handed_back(number)))
+      prove identical(card, (old db).card_at(key))
+      prove db.has_handed_back(old db, key, number)
+      prove every other: TasterKey {
+        other == key or identical(db.card_at(other), earlier.card_at(other))
+      }
     }
   }
 }
